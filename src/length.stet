@@ -1,0 +1,75 @@
+// Exact lengths, as quilters write them.
+//
+// A length is a whole number of ticks, so sums never round. With 400 ticks to the inch or the
+// centimeter, both sixteenths and hundredths are exact.
+
+pub const ticks_per_unit = 400
+
+// This is far beyond any quilt. It only keeps the arithmetic on lengths from overflowing.
+pub const max_units = 10_000
+
+pub type Length = Int where 1 <= it <= max_units * ticks_per_unit
+
+pub table Unit | symbol: Str {
+  inches       | "in"
+  centimeters  | "cm"
+}
+
+// Reads "2", "2.5", "1/2" or "2 1/2". Returns none for anything else, including a length that
+// would have to be rounded.
+pub fn parse(text: Str) -> Length? {
+  ticks = match text.words().list() {
+    [word] if word.has('/') => try fraction_ticks(word)
+    [word] => try decimal_ticks(word)
+    [whole, fraction] => try mixed_ticks(whole, fraction)
+    else => return none
+  }
+
+  Length.of(ticks)
+}
+
+fn digits(text: Str) -> u32? { u32.of(try text.parse_digits(10)) }
+
+fn exact_ticks(numerator: u32, denominator: u32) -> Int? {
+  scaled = Int(numerator) * ticks_per_unit
+  if denominator == 0 or scaled % denominator != 0 { return none }
+  scaled / denominator
+}
+
+fn fraction_ticks(text: Str) -> Int? {
+  (numerator, denominator) = text.cut('/')
+  exact_ticks(try digits(numerator), try digits(try denominator))
+}
+
+fn mixed_ticks(whole: Str, fraction: Str) -> Int? {
+  units = try digits(whole)
+  part = try fraction_ticks(fraction)
+  if part >= ticks_per_unit { return none }
+  Int(units) * ticks_per_unit + part
+}
+
+fn decimal_ticks(text: Str) -> Int? {
+  (whole, after_point) = text.cut('.')
+  places = after_point else ""
+  scale = try u32.of(try 10.checked_pow(places.size))
+  exact_ticks(try digits("{whole}{places}"), scale)
+}
+
+// Writes a number of ticks without its unit: as a fraction if an inch ruler shows it, and otherwise
+// as a decimal.
+pub fn Unit.number(self, ticks: Size) -> Text {
+  whole = ticks / ticks_per_unit
+  part = ticks % ticks_per_unit
+  if part == 0 { return "{whole}" }
+
+  if self is :inches and part % (ticks_per_unit / 16) == 0 {
+    common = part.gcd(ticks_per_unit)
+    fraction = "{part / common}/{ticks_per_unit / common}"
+    return if whole == 0 { fraction } else { "{whole} {fraction}" }
+  }
+
+  "{whole}.{(part * 10_000 / ticks_per_unit).zero_pad(4)}".without_trailing_zeros()
+}
+
+// Writes a number of ticks with its unit, as in "2 1/2 in".
+pub fn Unit.show(self, ticks: Size) -> Text { "{@number(ticks)} {@symbol}" }

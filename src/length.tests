@@ -1,0 +1,27 @@
+test "each way of writing a length" {
+  expect parse("2") == 800
+  expect parse(each("2.5", "2.50", "5/2", "2 1/2", " 2  8/16 ")) == 1000
+  expect parse(each(".25", "0.25", "1/4")) == 100
+  expect parse(each("0.0625", "1/16")) == 25
+  expect parse("10000") == 4_000_000
+}
+
+test "a length is never rounded" { expect parse(each("1/3", "1/32", "0.001", "2.333")) is none }
+
+test "what isn't a length is refused" {
+  expect parse(each("", ".", "0", "0/4", "1/0", "-1", "+1", "1,5", "1.2.3", "2in", "1/")) is none
+  expect parse(each("1 2", "1 3/2", "1.5 1/2", "1 1/2 1/4")) is none
+  expect parse(each("10000.01", "99999999999999999999", "0.00000000000000000000001")) is none
+}
+
+test "inches are shown as fractions, and centimeters as decimals" {
+  expect Unit.inches.show(1000) == "2 1/2 in"
+  expect Unit.inches.show(75) == "3/16 in"
+  expect Unit.inches.show(440) == "1.1 in"
+  expect Unit.centimeters.show(300) == "0.75 cm"
+  expect Unit.centimeters.show(4000) == "10 cm"
+}
+
+test "a length reads back exactly as it was shown" (unit: Unit, length: Length) {
+  expect parse(unit.number(length)) == length
+}
