@@ -1,0 +1,72 @@
+// A cutting plan, and the rules that every plan keeps.
+//
+// Strips are numbered from 0 round the tube, and seam n is the one just before strip n.
+import ./design { Design, FabricIndex }
+import ./length { Length }
+
+// One ring of the tube, opened at the seam `opening`.
+pub data Column { opening: Size, is_turned: Bool, width: Length }
+
+// Returns the column's fabrics, from the top of the quilt to the bottom.
+pub fn Column.fabrics(self, tube: [FabricIndex]) -> List<FabricIndex> {
+  require @opening < tube.size
+
+  // It's the loop, parted at one seam, and perhaps read backward.
+  claim if not @is_turned { result == tube[@opening..] + tube[..@opening] }
+  claim if @is_turned { result == (tube[@opening..] + tube[..@opening]).reversed() }
+
+  // No patch is needed that the ring doesn't have, and none is left over.
+  claim is_permutation(result, tube)
+
+  var fabrics = copy tube[@opening..]
+  fabrics.extend(tube[..@opening])
+  if @is_turned { fabrics.reverse() }
+  fabrics
+}
+
+// Returns how many strips lie between two seams, the short way round the tube.
+pub fn step(strips: Size, from: Size, to: Size) -> Size {
+  require from < strips, to < strips
+
+  // Going that far one way or the other arrives, and the other way round is no shorter.
+  claim (from + result) % strips == to or (to + result) % strips == from
+  claim 2 * result <= strips
+
+  apart = (from - to).abs()
+  min(apart, strips - apart)
+}
+
+// The columns of a quilt, from left to right.
+pub type Plan { pub readonly design: Design, pub readonly columns: List<Column> }
+  claim keeps_the_rules(@design, @columns)
+
+pub spec fn keeps_the_rules(design: Design, columns: [Column]) -> Bool {
+  (every column in columns { column.opening < design.tube.size })
+    and (every column in columns { design.may_turn or not column.is_turned })
+    and (every column in columns { design.widths.has(column.width) })
+    and columns.sum(column => column.width) == design.quilt_width
+    and (every i in 1..columns.size {
+      design.min_step
+        <= step(design.tube.size, columns[i - 1].opening, columns[i].opening)
+        <= design.max_step
+    })
+}
+
+// This is the only way to make a Plan, so the search that proposes the columns needn't be trusted.
+pub fn Plan.of(design: Design, take columns: List<Column>) -> Plan? {
+  claim (result is not none) == keeps_the_rules(design, old columns)
+  claim if result is some(plan) { plan.design == design and plan.columns == old columns }
+
+  strips = design.tube.size
+  if columns.any(column => column.opening >= strips) { return none }
+  if not design.may_turn and columns.any(column => column.is_turned) { return none }
+  if columns.any(column => not design.widths.has(column.width)) { return none }
+  if columns.sum(column => column.width) != design.quilt_width { return none }
+
+  for i in 1..columns.size {
+    moved = step(strips, columns[i - 1].opening, columns[i].opening)
+    if moved < design.min_step or moved > design.max_step { return none }
+  }
+
+  Plan { design, columns }
+}
