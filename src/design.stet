@@ -9,6 +9,12 @@ pub type FabricIndex = u8 where it < max_fabrics
 // The letter stands for the fabric in the tube, in a sketch and in the instructions.
 pub data Fabric { letter: Char, color: Color, name: Text }
 
+pub fn find_letter(fabrics: [Fabric], letter: Char) -> FabricIndex? {
+  require fabrics.size <= max_fabrics
+
+  u8(try fabrics.find_where(fabric => fabric.letter == letter))
+}
+
 // Every length is a finished one, without seam allowances, unless its name says otherwise.
 pub data Design {
   unit: Unit,

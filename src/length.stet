@@ -10,9 +10,11 @@ pub const max_units = 10_000
 
 pub type Length = Int where 1 <= it <= max_units * ticks_per_unit
 
-pub table Unit | symbol: Str {
-  inches       | "in"
-  centimeters  | "cm"
+// Where each unit is used, a seam allowance is 1/4 in or 0.75 cm, and quilting cotton gives strips
+// of 40 in or 100 cm once its selvages are off.
+pub table Unit | symbol: Str | usual_seam: Length     | usual_fabric_width: Length {
+  inches       | "in"        | ticks_per_unit / 4     | 40 * ticks_per_unit
+  centimeters  | "cm"        | ticks_per_unit * 3 / 4 | 100 * ticks_per_unit
 }
 
 // Reads "2", "2.5", "1/2" or "2 1/2". Returns none for anything else, including a length that

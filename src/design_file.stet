@@ -1,0 +1,210 @@
+// Reads a design from its text, which has one setting on each line. README.md lists the settings.
+import colors
+import ./design { Design, Fabric, FabricIndex, find_letter, max_fabrics }
+import ./length { Length, Unit, max_units }
+
+// The line is none if the mistake is something that's missing.
+pub data Mistake { line: Size?, message: Text }
+
+Mistake is Shown {
+  fn text(self) -> Text {
+    if @line is some(line) { "line {line}: {@message}" } else { @message }
+  }
+}
+
+table Key      | word: Str {
+  units        | "units"
+  width        | "width"
+  strip        | "strip"
+  widths       | "widths"
+  steps        | "steps"
+  turn         | "turn"
+  seam         | "seam"
+  fabric_width | "fabric-width"
+  fabric       | "fabric"
+  tube         | "tube"
+}
+
+data Setting { line: Size, key: Key, value: Text }
+
+fn Setting.mistake(self, message: Str) -> Mistake { Mistake { line: @line, message } }
+
+pub fn parse(text: Str) -> Design {
+  settings = read_settings(text)
+  unit = if find(settings, :units) is some(given) { given.unit() } else { Unit.inches }
+  seam = find(settings, :seam)?.length() else unit.usual_seam
+  fabric_width = find(settings, :fabric_width)?.length() else unit.usual_fabric_width
+  may_turn = find(settings, :turn)?.yes_or_no() else false
+
+  fabrics = read_fabrics(settings)
+  tube = read_tube(settings, fabrics)
+  (min_step, max_step) = required(settings, :steps).steps(tube.size)
+
+  widths_setting = required(settings, :widths)
+  widths = widths_setting.widths()
+  if widths.first_where(width => width + 2 * seam > fabric_width) is some(too_wide) {
+    fail widths_setting.mistake(
+      "a ring for a column of {unit.show(too_wide)} can't be cut from fabric that's "
+        + "{unit.show(fabric_width)} wide"
+    )
+  }
+
+  Design {
+    unit,
+    fabrics,
+    tube,
+    strip_height: required(settings, :strip).length(),
+    seam,
+    fabric_width,
+    quilt_width: required(settings, :width).length(),
+    widths,
+    min_step,
+    max_step,
+    may_turn,
+  }
+}
+
+fn read_settings(text: Str) -> List<Setting> {
+  var settings = List<Setting>()
+  for index, raw_line in text.trim_prefix("\u{feff}").lines() {
+    line = index + 1
+    words = raw_line.words().list()
+    [word, ..] = words else continue
+    if word.starts_with("#") { continue }
+
+    key = Key.all.first_where(each_key => each_key.word == word) else {
+      known = Key.all.map(each_key => each_key.word).join(", ")
+      fail Mistake { line, message: "'{word}' isn't a setting. The settings are {known}" }
+    }
+
+    if key is not :fabric and find(settings, key) is some(earlier) {
+      fail Mistake { line, message: "'{word}' was already set on line {earlier.line}" }
+    }
+
+    settings.push(Setting { line, key, value: words[1..].join(" ") })
+  }
+
+  settings
+}
+
+fn find(settings: [Setting], key: Key) -> read Setting? {
+  settings.first_where(setting => setting.key == key)
+}
+
+fn required(settings: [Setting], key: Key) -> read Setting {
+  find(settings, key) else fail Mistake { line: none, message: "there's no '{key.word}' line" }
+}
+
+fn Setting.unit(self) -> Unit {
+  Unit.all.first_where(unit => unit.symbol == @value) else fail @mistake("expected 'in' or 'cm'")
+}
+
+fn Setting.yes_or_no(self) -> Bool {
+  match @value {
+    "yes" => true
+    "no" => false
+    else => fail @mistake("expected 'yes' or 'no'")
+  }
+}
+
+fn Setting.length(self) -> Length { @length_in(@value) }
+
+fn Setting.length_in(self, text: Str) -> Length {
+  length.parse(text) else fail @mistake(
+    "'{text}' isn't a length. Write one like 2, 2.5 or 2 1/2, in sixteenths or hundredths, above 0 "
+      + "and up to {max_units}"
+  )
+}
+
+// Reads "1 to 2". No two seams are more than half the tube apart, so a larger limit means the same.
+fn Setting.steps(self, strips: Size) -> (Size, Size) {
+  form = "expected the smallest step and the largest, such as '1 to 2'"
+  [low_word, "to", high_word] = @value.words().list() else fail @mistake(form)
+  (some(low), some(high)) = (low_word.to_int(), high_word.to_int()) else fail @mistake(form)
+  if not (0 <= low <= high) { fail @mistake(form) }
+  if low > strips / 2 {
+    fail @mistake("a tube of {strips} strips has no step above {strips / 2}")
+  }
+
+  (low, min(high, strips / 2))
+}
+
+// Reads "1/2, 1 to 3 by 1/4". The comma needs its space, so that 1,5 isn't taken for two widths.
+fn Setting.widths(self) -> List<Length> {
+  var widths = List<Length>()
+  for item in @value.split_text(", ") {
+    (first, some(rest)) = item.cut_text(" to ") else {
+      widths.push(@length_in(item))
+      continue
+    }
+
+    form = "expected a rising range, such as '1 to 3 by 1/4'"
+    (last, some(increment)) = rest.cut_text(" by ") else fail @mistake(form)
+    low = @length_in(first)
+    high = @length_in(last)
+    if low > high { fail @mistake(form) }
+    for width in low..=high by @length_in(increment) { widths.push(width) }
+  }
+
+  widths.sort()
+  widths.dedup()
+  widths
+}
+
+// Reads "N #1b2a49 Midnight blue".
+fn Setting.fabric(self) -> Fabric {
+  words = @value.words().list()
+  if words.size < 3
+      or words[0].size != 1
+      or not (words[0][0].is_letter() or words[0][0].is_digit()) {
+    fail @mistake("expected a letter or digit, a color and a name, such as 'N #1b2a49 Midnight'")
+  }
+
+  if colors.parse(words[1]) is some(color) and color.alpha() == 255 {
+    return Fabric { letter: Char(words[0][0]), color, name: words[2..].join(" ") }
+  }
+
+  fail @mistake("'{words[1]}' isn't a solid color, such as #1b2a49 or navy")
+}
+
+fn read_fabrics(settings: [Setting]) -> List<Fabric> {
+  _ = required(settings, :fabric)
+  var fabrics = List<Fabric>()
+  for setting in settings {
+    if setting.key is not :fabric { continue }
+    if fabrics.size == max_fabrics {
+      fail setting.mistake("a quilt has at most {max_fabrics} fabrics")
+    }
+
+    fabric = setting.fabric()
+    if find_letter(fabrics, fabric.letter) is not none {
+      fail setting.mistake("another fabric has the letter {fabric.letter}")
+    }
+
+    fabrics.push(fabric)
+  }
+
+  fabrics
+}
+
+// Without a tube line, the tube has one strip of each fabric, in the order that they're listed.
+fn read_tube(settings: [Setting], fabrics: [Fabric]) -> List<FabricIndex> {
+  given = find(settings, :tube)
+  var tube = List<FabricIndex>()
+  if given is some(setting) {
+    for letter in setting.value.chars {
+      if letter == ' ' { continue }
+      tube.push(
+        find_letter(fabrics, letter) else fail setting.mistake("no fabric has the letter {letter}")
+      )
+    }
+  } else {
+    tube = List.filled_by(fabrics.size, index => u8(index))
+  }
+
+  if tube.size < 2 {
+    fail Mistake { line: given?.line, message: "a tube needs at least two strips" }
+  }
+
+  tube
+}

@@ -1,0 +1,98 @@
+import ./samples { inch, small_design }
+
+const small = """
+  # Comments and blank lines are skipped.
+
+  width 6
+  strip 2
+  widths 1 to 3 by 1
+  steps 1 to 2
+  fabric K black Black
+  fabric B #00f Blue
+  fabric G #00a000 Green
+  fabric W white White
+  fabric Y #ffdc00 Yellow
+  fabric R #dc0000 Red
+  """
+
+// Reads the small design, with this as line 1 in place of any other line for that setting.
+fn parse_with(line: Str) -> Design {
+  key = line.cut(' ').0
+  others = small.lines().filter(other => key == "fabric" or not other.starts_with("{key} "))
+  parse("{line}\n{others.join("\n")}")
+}
+
+fn mistake_in(line: Str) -> Text {
+  _ = parse_with(line) catch mistake { return "{mistake}" }
+  "no mistake"
+}
+
+test "a design with only the required settings" { expect parse(small) == small_design() }
+
+test "a file from Windows, with tabs" {
+  expect parse("\u{feff}" + small.replace("\n", "\r\n").replace(" ", "\t")) == small_design()
+}
+
+test "the optional settings" {
+  expect parse_with("turn yes").may_turn and not parse_with("turn no").may_turn
+  expect parse_with("seam 3/8").seam == 150
+  expect parse_with("fabric-width 20 1/2").fabric_width == 8200
+  expect parse_with("tube KBW WBK R").tube == [0, 1, 3, 3, 1, 0, 5]
+  expect parse_with("fabric 7 teal Deep  sea").fabrics[0].name == "Deep sea"
+}
+
+test "centimeters have their own defaults" {
+  design = parse_with("units cm")
+  expect design.unit.show(design.seam) == "0.75 cm"
+  expect design.unit.show(design.fabric_width) == "100 cm"
+}
+
+test "widths are lengths and ranges, in any order" {
+  expect parse_with("widths 3, 1 1/2, 1 to 2.2 by 1/2").widths == [400, 600, 800, 1200]
+  expect parse_with("widths 39 1/2").widths == [40 * inch - inch / 2]
+}
+
+test "a step limit beyond half the tube is no limit" {
+  expect parse_with("steps 0 to 99").max_step == 3
+}
+
+test "each mistake is explained" {
+  expect mistake_in("height 3").starts_with("line 1: 'height' isn't a setting")
+  expect mistake_in("seam 1\nseam 2") == "line 2: 'seam' was already set on line 1"
+  expect mistake_in("units feet") == "line 1: expected 'in' or 'cm'"
+  expect mistake_in("turn") == "line 1: expected 'yes' or 'no'"
+  expect mistake_in("strip 1/3").starts_with("line 1: '1/3' isn't a length")
+  expect mistake_in("widths 1,5").starts_with("line 1: '1,5' isn't a length")
+  expect mistake_in(each("widths 1 to 3", "widths 3 to 1 by 1")).contains("expected a rising range")
+  expect mistake_in("widths 1, 39 3/4")
+    == "line 1: a ring for a column of 39 3/4 in can't be cut from fabric that's 40 in wide"
+  expect mistake_in("steps 4 to 5") == "line 1: a tube of 6 strips has no step above 3"
+  expect mistake_in("tube KBX") == "line 1: no fabric has the letter X"
+  expect mistake_in("tube K") == "line 1: a tube needs at least two strips"
+  expect mistake_in("fabric K gray Slate") == "line 8: another fabric has the letter K"
+}
+
+test "steps are two whole numbers, the smaller first" {
+  line = each("steps 2", "steps 2 to 1", "steps -1 to 1", "steps 0 to 1.5")
+  expect mistake_in(line).starts_with("line 1: expected the smallest step")
+}
+
+test "a fabric has a letter, a solid color and a name" {
+  expect mistake_in(each("fabric X red", "fabric XY red Red", "fabric . red Red"))
+    .contains("a letter")
+  expect mistake_in(each("fabric X rde Red", "fabric X #ff000080 Red")).contains("a solid color")
+}
+
+test "each required setting is missed" {
+  key = each("width", "strip", "widths", "steps", "fabric")
+  text = small.lines().filter(line => not line.starts_with("{key} ")).join("\n")
+  expect parse(text) fails Mistake { line: none, .. }
+}
+
+test "sixteen fabrics are allowed, and no more" {
+  ten_more = List.filled_by(10, digit => "fabric {digit} gray Gray").join("\n")
+  expect parse("{small}\n{ten_more}").fabrics.size == 16
+  expect parse("{small}\n{ten_more}\nfabric X red Red") fails Mistake { line: some(23), .. }
+}
+
+test "no line makes it panic" (key: Key, value: Text) { _ = mistake_in("{key.word} {value}") }
