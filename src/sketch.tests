@@ -1,0 +1,18 @@
+import ./samples { small_design }
+
+fn read(text: Str) -> Picture { parse(text, small_design().fabrics) }
+
+test "each letter is a pixel of its fabric's color" {
+  picture = read(each("KB.\nWWR", "\u{feff}\r\n  KB. \r\n  WWR\r\n\r\n"))
+  expect picture.width == 3 and picture.height == 2
+  expect picture.pixel(1, 0) == [0, 0, 255, 255]
+  expect picture.pixel(2, 0) == transparent
+  expect picture.pixel(2, 1) == [220, 0, 0, 255]
+}
+
+test "each mistake has its line" {
+  expect read(each("", " \n")) fails :empty
+  expect read(each("KK\n\nK", "KK\nKK\nKKK")) fails :uneven(3)
+  expect read("KK\nKk") fails :unknown_letter(2, 'k')
+  expect read("K K") fails :unknown_letter(1, ' ')
+}
