@@ -1,7 +1,9 @@
-// Designs for the tests of several modules.
+// Designs and pictures for the tests of several modules.
 import colors
-import ./design { Design, Fabric }
+import random
+import ./design { Design, Fabric, FabricIndex }
 import ./length { ticks_per_unit }
+import ./picture { Picture, pixel_of }
 
 pub const inch = ticks_per_unit
 
@@ -28,3 +30,34 @@ pub fn small_design() -> Design {
     may_turn: false,
   }
 }
+
+// The small design, with a tube of any size that's drawn from sixteen fabrics.
+pub fn random_design(edit rng: random.Rng, strips: Size) -> Design {
+  fabrics = List.filled_by(16, index => {
+    color = colors.rgb(random_byte(edit rng), random_byte(edit rng), random_byte(edit rng))
+    Fabric { letter: Char(u8(65 + index)), color, name: "Fabric {index}" }
+  })
+
+  tube: List<FabricIndex> = List.filled_by(strips, _ => u8(rng.below(16)))
+  Design { ..small_design(), fabrics, tube, min_step: 0, max_step: 1 }
+}
+
+// Some pixels repeat the one above, and some are partly or wholly transparent.
+pub fn random_picture(edit rng: random.Rng, width: Size, height: Size) -> Picture {
+  var bytes = List<u8>()
+  for at in 0..width * height {
+    if at >= width and rng.below(4) == 0 {
+      bytes.extend(copy bytes[4 * (at - width)..][..4])
+      continue
+    }
+
+    opacity = [0, random_byte(edit rng), 255, 255][rng.below(4)]
+    bytes.extend(
+      pixel_of(random_byte(edit rng), random_byte(edit rng), random_byte(edit rng), opacity)
+    )
+  }
+
+  Picture { width, height, bytes }
+}
+
+fn random_byte(edit rng: random.Rng) -> u8 { u8(rng.below(256)) }
