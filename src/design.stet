@@ -33,7 +33,7 @@ pub data Design {
     tube.size >= 2,
     every fabric in tube { fabric < fabrics.size },
     min_step <= max_step <= tube.size / 2,
-    widths.is_sorted(),
+    widths.size >= 1 and widths.is_sorted(),
     every width in widths { width + 2 * seam <= fabric_width }
 
 // Returns the size to cut for a finished size, which has a seam on each side.

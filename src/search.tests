@@ -1,0 +1,158 @@
+import random
+import ./length { Length }
+import ./samples { inch, random_design, random_picture, small_design }
+import ./sketch
+
+fn plan_for(drawing: Str, design: Design = small_design()) -> Plan {
+  best_plan(design, sketch.parse(drawing, design.fabrics))
+}
+
+// Each column as its fabrics from the top, and its width in inches.
+fn summary(plan: Plan) -> Text {
+  plan.columns
+    .map(column => {
+      letters =
+        column.fabrics(plan.design.tube).map(fabric => "{plan.design.fabrics[fabric].letter}")
+      "{letters.join("")}:{column.width / inch}"
+    })
+    .join(" ")
+}
+
+test "a drawing that can be sewn is found exactly" {
+  drawing = """
+    KKBWWW
+    BBGYYY
+    GGWRRR
+    WWYKKK
+    YYRBBB
+    RRKGGG
+    """
+  expect summary(plan_for(drawing)) == "KBGWYR:2 BGWYRK:1 WYRKBG:3"
+}
+
+test "a step crosses the seam that closed the tube" {
+  expect summary(plan_for("KR\n..\n..\n..\n..\n..")) == "KBGWYR:3 RKBGWY:3"
+}
+
+test "a jump beyond the limit takes a column in between" {
+  design = Design { ..small_design(), max_step: 1, quilt_width: 7 * inch }
+  drawing = "KKK.GGG" + "\n.......".repeat(5)
+  expect summary(plan_for(drawing, design)) == "KBGWYR:3 BGWYRK:1 GWYRKB:3"
+}
+
+test "a column is turned only if that's allowed" {
+  drawing = "KK\nBR\nGY\nWW\nYG\nRB"
+  expect summary(plan_for(drawing, Design { ..small_design(), may_turn: true }))
+    == "KBGWYR:3 KRYWGB:3"
+  expect plan_for(drawing).columns.all(column => not column.is_turned)
+}
+
+test "a blank drawing gets the fewest columns, and no turns" {
+  plan = plan_for(".", Design { ..small_design(), min_step: 0, may_turn: true })
+  expect plan.columns.size == 2 and plan.columns.all(column => not column.is_turned)
+}
+
+test "widths that can't add up are refused, with the nearest that can" {
+  design = Design { ..small_design(), widths: [3 * inch, 5 * inch] }
+  expect plan_for(".", Design { ..design, quilt_width: 7 * inch }) fails :widths_miss(
+    some(2400),
+    3200,
+  )
+  expect plan_for(".", Design { ..design, quilt_width: 2401 }) fails :widths_miss(some(2400), 3200)
+  expect plan_for(".", Design { ..design, quilt_width: each(1, inch) }) fails :widths_miss(
+    none,
+    1200,
+  )
+}
+
+test "a grid whose costs could overflow is refused" {
+  design = Design { ..small_design(), widths: [1], quilt_width: 250_001 }
+  expect plan_for(".", design) fails :too_fine(250_001, 250_000)
+  expect max_cells * score.max_mismatch + max_cells / lanes * (column_cost + turn_cost) < 1 << 31
+}
+
+// The plain search tries every next column after every last one. It shares only the scores with the
+// real one, and measures steps by walking round the tube.
+data Model { design: Design, slice_width: Int, scores: Scores }
+
+fn Model.price(self, left: Int, column: Column) -> Int {
+  var total = if column.is_turned { 2 } else { 1 }
+  for slice in left / @slice_width..(left + column.width) / @slice_width {
+    total += @scores.totals[(2 * slice + Int(column.is_turned)) * @scores.stride + column.opening]
+  }
+
+  total
+}
+
+fn Model.may_follow(self, from: Int, to: Int) -> Bool {
+  strips = @design.tube.size
+  var walked = 0
+  while (from + walked) % strips != to and (to + walked) % strips != from { walked += 1 }
+  @design.min_step <= walked <= @design.max_step
+}
+
+// `known` keeps the answers so far, so that a long tube can be tried too.
+fn Model.cheapest(self, left: Int, last: Int?, edit known: Map<(Int, Int?), Int?>) -> Int? {
+  if left == @design.quilt_width { return 0 }
+  if known.get((left, last)) is some(answer) { return answer }
+
+  var prices = List<Int>()
+  for opening in 0..@design.tube.size {
+    if last is some(from) and not @may_follow(from, opening) { continue }
+    for width in @design.widths {
+      if left + width > @design.quilt_width { continue }
+      rest = @cheapest(left + width, opening, edit known) else continue
+      prices.push(rest + @price(left, Column { opening, is_turned: false, width }))
+      if @design.may_turn {
+        prices.push(rest + @price(left, Column { opening, is_turned: true, width }))
+      }
+    }
+  }
+
+  known[(left, last)] = prices.min()
+  prices.min()
+}
+
+fn expect_cheapest(strips: Size, may_turn: Bool, seed: Int) {
+  var rng = random.new(seed)
+  widths: List<Length> = List.filled_by(1 + rng.below(3), _ => 1 + rng.below(5))
+  steps = [rng.below(strips / 2 + 1), rng.below(strips / 2 + 1)].sorted()
+  design = Design {
+    ..random_design(edit rng, strips),
+    quilt_width: 1 + rng.below(12),
+    widths: widths.sorted(),
+    min_step: steps[0],
+    max_step: steps[1],
+    may_turn,
+  }
+
+  picture = random_picture(edit rng, 1 + rng.below(9), 1 + rng.below(9))
+  slice_width = [5, 4, 3, 2, 1].first_where(size => widths.all(width => width % size == 0))
+    else panic("1 divides everything")
+  resized = picture.resized(design.quilt_width.ceil_div(slice_width), strips)
+  model = Model { design, slice_width, scores: score_slices(design, resized) }
+
+  var known = Map<(Int, Int?), Int?>()
+  cheapest = model.cheapest(0, none, edit known) else {
+    expect best_plan(design, picture) fails :widths_miss(_, _)
+    return
+  }
+
+  var left = 0, cost = 0
+  for column in best_plan(design, picture).columns {
+    cost += model.price(left, column)
+    left += column.width
+  }
+
+  expect cost == cheapest
+}
+
+type Strips = Int where 2 <= it <= 9
+
+test "no plan is cheaper than the one that's found" (strips: Strips, may_turn: Bool, seed: u32) {
+  expect_cheapest(strips, may_turn, seed)
+}
+
+test "no plan is cheaper for a tube at the edge of a vector" {
+  expect_cheapest(each(31, 32, 33, 65), each(false, true), each(0..6))
+}
