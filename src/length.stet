@@ -10,11 +10,12 @@ pub const max_units = 10_000
 
 pub type Length = Int where 1 <= it <= max_units * ticks_per_unit
 
-// Where each unit is used, a seam allowance is 1/4 in or 0.75 cm, and quilting cotton gives strips
-// of 40 in or 100 cm once its selvages are off.
-pub table Unit | symbol: Str | usual_seam: Length     | usual_fabric_width: Length {
-  inches       | "in"        | ticks_per_unit / 4     | 40 * ticks_per_unit
-  centimeters  | "cm"        | ticks_per_unit * 3 / 4 | 100 * ticks_per_unit
+// Where each unit is used, a seam allowance is 1/4 in or 0.75 cm, quilting cotton gives strips of
+// 40 in or 100 cm once its selvages are off, and shops cut it by the 1/8 yd or by 10 cm.
+pub table Unit | symbol: Str | usual_seam: Length | usual_fabric_width: Length
+    | shop_increment: Length {
+  inches      | "in" | ticks_per_unit / 4     | 40 * ticks_per_unit  | 36 * ticks_per_unit / 8
+  centimeters | "cm" | ticks_per_unit * 3 / 4 | 100 * ticks_per_unit | 10 * ticks_per_unit
 }
 
 // Reads "2", "2.5", "1/2" or "2 1/2". Returns none for anything else, including a length that
@@ -75,3 +76,13 @@ pub fn Unit.number(self, ticks: Size) -> Text {
 
 // Writes a number of ticks with its unit, as in "2 1/2 in".
 pub fn Unit.show(self, ticks: Size) -> Text { "{@number(ticks)} {@symbol}" }
+
+// Writes a length of fabric in yards or meters.
+pub fn Unit.show_for_shop(self, ticks: Size) -> Text {
+  require ticks % @shop_increment == 0
+
+  match self {
+    :inches => "{@number(ticks / 36)} yd"
+    :centimeters => "{@number(ticks / 100)} m"
+  }
+}

@@ -25,3 +25,8 @@ test "inches are shown as fractions, and centimeters as decimals" {
 test "a length reads back exactly as it was shown" (unit: Unit, length: Length) {
   expect parse(unit.number(length)) == length
 }
+
+test "fabric is sold in yards and meters" {
+  expect Unit.inches.show_for_shop(11 * Unit.inches.shop_increment) == "1 3/8 yd"
+  expect Unit.centimeters.show_for_shop(11 * Unit.centimeters.shop_increment) == "1.1 m"
+}

@@ -1,0 +1,67 @@
+// Works out how many tubes a plan takes, and how much of each fabric to buy for them.
+import ./design { Design }
+import ./plan { Plan }
+
+// The ring for one column, and which copy of the tube it's cut from.
+pub data Ring { column: Size, cut_width: Size, tube: Size }
+
+// The rings are listed from the widest.
+pub data Cutting { tubes: Size, rings: List<Ring> }
+
+// The strips to cut from one fabric, the length of it that they take, and that length as it's sold.
+pub data Yardage { strips: Size, needed: Size, to_buy: Size }
+
+spec fn taken_from(rings: [Ring], tube: Int) -> Int {
+  rings.sum(ring => if ring.tube == tube { ring.cut_width } else { 0 })
+}
+
+// Cuts each ring from the first tube that has room, starting with the widest. That usually takes as
+// few tubes as possible, but not always.
+pub fn cut_rings(plan: Plan) -> Cutting {
+  // Each column gets one ring, with a seam allowance on both sides.
+  claim is_permutation(result.rings.map(ring => ring.column), range_list(0, plan.columns.size))
+  claim every ring in result.rings {
+    ring.column < plan.columns.size
+      and ring.cut_width == plan.columns[ring.column].width + 2 * plan.design.seam
+  }
+
+  // Each ring comes from a tube that's sewn. No tube runs out, and none is sewn for nothing.
+  claim every ring in result.rings { ring.tube < result.tubes }
+  claim every tube in 0..result.tubes {
+    0 < taken_from(result.rings, tube) <= plan.design.fabric_width
+  }
+
+  design = plan.design
+  order = List
+    .filled_by(plan.columns.size, column => column)
+    .sorted_by(column => -plan.columns[column].width)
+
+  var rings = List<Ring>(), used = List<Size>()
+  for at, column in order {
+    invariant rings.map(ring => ring.column) == order[..at]
+    invariant every ring in rings { ring.tube < used.size }
+    invariant every tube in 0..used.size {
+      used[tube] == taken_from(rings, tube) and 0 < used[tube] <= design.fabric_width
+    }
+
+    cut_width = design.cut_size(plan.columns[column].width)
+    tube = used.find_where(length => length + cut_width <= design.fabric_width) else used.size
+    if tube == used.size { used.push(cut_width) } else { used[tube] += cut_width }
+    rings.push(Ring { column, cut_width, tube })
+  }
+
+  Cutting { tubes: used.size, rings }
+}
+
+pub fn yardage(design: Design, tubes: Size, fabric: Size) -> Yardage {
+  // Every tube has all of its strips, each with a seam allowance on both sides.
+  claim result.strips == tubes * design.tube.count(strip => strip == fabric)
+  claim result.needed == result.strips * (design.strip_height + 2 * design.seam)
+
+  // What's bought is never short, and a smaller cut wouldn't do.
+  claim result.needed <= result.to_buy < result.needed + design.unit.shop_increment
+
+  strips = tubes * design.tube.count(strip => strip == fabric)
+  needed = strips * design.cut_size(design.strip_height)
+  Yardage { strips, needed, to_buy: needed.round_up(design.unit.shop_increment) }
+}
