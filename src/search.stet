@@ -20,6 +20,20 @@ pub type NoPlan =
   | widths_miss(narrower: Size?, wider: Size)  // The nearest quilt widths that can be made.
   | too_fine(slices: Size, max_slices: Size)
 
+pub fn NoPlan.explanation(self, design: Design) -> Text {
+  unit = design.unit
+  match self {
+    :widths_miss(narrower, wider) => {
+      other = if narrower is some(width) { "{unit.show(width)} or " } else { "" }
+      "no mix of the widths adds up to {unit.show(design.quilt_width)}. "
+        + "Try a quilt of {other}{unit.show(wider)}"
+    }
+    :too_fine(slices, max_slices) =>
+      "the widths divide the quilt into {slices} slices, and a tube of {design.tube.size} strips "
+        + "allows {max_slices}. Try rounder widths"
+  }
+}
+
 // `spans` has each allowed width as a number of slices, from the narrowest.
 data Grid { slice_width: Size, slices: Size, spans: List<Size> }
 

@@ -1,0 +1,5 @@
+KKWYYY
+WWRWWW
+RRWRRR
+WWYWWW
+YYKKKK
