@@ -1,4 +1,4 @@
-// quiltplan DESIGN PICTURE
+// quiltplan DESIGN PICTURE [--preview FILE]
 //
 // This is the only module that touches files.
 import cli
@@ -8,17 +8,23 @@ import ./design { Design }
 import ./design_file
 import ./instructions
 import ./picture { Picture }
+import ./plan { Plan }
+import ./png_writer
+import ./preview
 import ./search
 import ./sketch
 
 // Plans a bargello quilt that looks like a picture, and prints how much fabric to buy and how to
 // sew it.
 data Options {
-  design: cli.File,   // the fabrics, the tube and the limits
-  picture: cli.File,  // a sketch in the fabrics' letters
+  design: cli.File,    // the fabrics, the tube and the limits
+  picture: cli.File,   // a sketch in the fabrics' letters
+  preview: cli.File?,  // where to save a PNG of the finished quilt
 }
 
-Options is cli.Cli { design as "DESIGN", picture as "PICTURE" }
+Options is cli.Cli {
+  design as "DESIGN", picture as "PICTURE", preview as "-p --preview"
+}
 
 const no_plan = 1
 const bad_input = 2
@@ -46,6 +52,21 @@ fn read_picture(file: cli.File, design: Design) -> Picture {
   }
 }
 
+fn save_preview(options: Options, plan: Plan) {
+  file = options.preview else return
+  path = file.path()
+  {
+    if io.is_same_file(path, options.design.path())
+        or io.is_same_file(path, options.picture.path()) {
+      fail Failure { exit_code: bad_input, message: "{file}: the preview would overwrite an input" }
+    }
+
+    io.save_or_print(path, add => add(png_writer.encode(preview.draw(plan))))
+  } catch io.Error(e) {
+    fail Failure { exit_code: lost_output, message: "{e.unquoted()}" }
+  }
+}
+
 fn run(options: Options) {
   design = read_design(options.design)
   picture = read_picture(options.picture, design)
@@ -53,6 +74,7 @@ fn run(options: Options) {
     fail Failure { exit_code: no_plan, message: e.explanation(design) }
   }
 
+  save_preview(options, plan)
   io.with_stdout(print => print(instructions.write(plan))) catch e {
     fail Failure { exit_code: lost_output, message: "the instructions are incomplete: {e.text()}" }
   }

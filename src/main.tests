@@ -1,5 +1,7 @@
 // These tests run the real main on a simulated machine.
-import server/scenarios { CommandResult, run_command, start_command, write_file }
+import server/scenarios {
+  CommandResult, read_file, read_file_bytes, run_command, start_command, write_file,
+}
 
 const small_design: Str = embed "../test/golden/small.quilt"
 const small_sketch: Str = embed "../test/golden/small.txt"
@@ -52,5 +54,30 @@ test "a reader that goes away ends the tool with 141" with scenarios {
     process = start_command("design sketch")
     process.close_output()
     expect process.wait_for_exit(1m) == 141
+  })
+}
+
+test "a preview is saved beside the same instructions" with scenarios {
+  with_tool(() => {
+    expect run_command("design sketch -p out.png") == CommandResult { stdout: small_instructions }
+    expect read_file_bytes("out.png")?.starts_with(png_writer.signature) == true
+  })
+}
+
+test "a preview never overwrites an input" with scenarios {
+  with_tool(() => {
+    for name in ["design", "./sketch"] {
+      expect run_command("design sketch --preview {name}")
+        == refusal(2, "{name}: the preview would overwrite an input")
+    }
+
+    expect read_file("design") == small_design and read_file("sketch") == small_sketch
+  })
+}
+
+test "a preview that can't be saved is reported" with scenarios {
+  with_tool(() => {
+    expect run_command("design sketch -p gone/out.png")
+      == refusal(3, "gone/out.png: no such file or folder")
   })
 }
