@@ -1,4 +1,6 @@
 // The zlib format (RFC 1950 and 1951), in which a PNG keeps its pixels.
+part inflate
+
 import cursor/low_bits
 
 const end_of_block = 256

@@ -1,3 +1,5 @@
+import codec
+
 fn plain_adler32(bytes: [u8]) -> Int {
   var low = 1, high = 0
   for byte in bytes {
@@ -24,3 +26,82 @@ test "short input compresses as zlib does it" {
 }
 
 test "a long run shrinks" { expect compress(List.filled(100_000, u8(7))).size < 1100 }
+
+// These streams were made by zlib itself.
+const stored = "7801010500faff7175696c7406950230"
+const fixed = "78014b4c4a4ec48d8a4b8a320b74148a32f3d27514707300889918eb"
+
+const dynamic =
+  "78da158ec101c030080257610435d6c4fd17ebf12251c00ba55aab1cd5a733ead5b45e2a23948576b3c5b158"
+    + "f0d487bed5a9c64f1a5f37fa5a5fadbe3b1a7c835efe97f963bff876dc4b3083864caad29d5994e7f195f6b9"
+    + "cf77c70063920b51be36038415a6481357acea44ab3a123212357e5dcf9eb78bef3871e83734e487bed334ff"
+    + "18ee2eb2"
+
+const long_codes =
+  "780105c1418224499224b1b7ee7465b8a930e1ffd705fedffffddffffef7bffffefbefbffffefdfbf7efdfbf"
+    + "7ffffefefefefefefefefefefefefe7ebfdfeff7fbfd7ebfdfeff7fbfd7ebfdfeff77ddff77ddff77ddff77d"
+    + "dff77ddff77ddff77ddff77ddff77defbdf7de7befbdf7de7befbdf7de7befbdf7de7befbdf7de7befbdf7de"
+    + "7befbdf7debbbbbbbbbbbbbbbbbbbbbbbbbbbbbbbbbbbbbbbbbbbbbbbbbbbbbbbbbbbbbbbbbbbbbbbbbbbbbb"
+    + "bbbbbbbbbbbb6ddbb66ddbb66ddbb66ddbb66ddbb66ddbb66ddbb66ddbb66ddbb66ddbb66ddbb66ddbb66ddb"
+    + "b66ddbb66ddbb66ddbb66ddbb66ddbb6aaaaaaaaaaaaaaaaaaaaaaaaaaaaaaaaaaaaaaaaaaaaaaaaaaaaaaaa"
+    + "aaaaaaaaaaaaaaaaaaaaaaaaaaaaaaaaaaaaaaaaaaaaaaaaaaaaaaaaaaaa0000000000000000000000000000"
+    + "000000000000000000000000000000000000000000000000000000000000000000fc7fd2e69d55"
+
+fn bytes_of(hex: Str) -> List<u8> { codec.from_hex(hex) else panic("it's hex") }
+
+fn squares() -> Text { List.filled_by(60, n => "{n * n} ").join("") }
+
+test "each kind of block" {
+  expect decompress(bytes_of(stored), 5) == "quilt".bytes
+  expect decompress(bytes_of(fixed), 69) == ("abc".repeat(10) + "strip, ring, ".repeat(3)).bytes
+  expect decompress(bytes_of(dynamic), squares().size) == squares().bytes
+}
+
+test "codes that are too long for one lookup" {
+  var expected = List<u8>(), counts = (1, 2)
+  for letter in "abcdefghijklm".bytes {
+    expected.grow_by(counts.0, letter)
+    counts = (counts.1, counts.0 + counts.1)
+  }
+
+  expect decompress(bytes_of(long_codes), expected.size) == expected
+}
+
+test "what's compressed comes back" (runs: List<(u8, u16)>) {
+  var bytes = List<u8>()
+  for (byte, count) in runs { bytes.grow_by(count % 600, byte) }
+  expect decompress(compress(bytes), bytes.size) == bytes
+}
+
+test "a run of every length comes back" {
+  for count in 0..=2 * max_match + 5 {
+    bytes = List.filled(count, u8(200))
+    expect decompress(compress(bytes), count) == bytes
+  }
+}
+
+test "a stream of another size is refused" {
+  expect decompress(bytes_of(stored), each(0, 4, 6, 1 << 50)) fails Damaged {}
+  expect decompress(bytes_of(fixed), each(0, 10, 68, 70)) fails Damaged {}
+}
+
+test "a stream that's cut short anywhere is refused" {
+  (hex, size) = each((stored, 5), (fixed, 69), (dynamic, squares().size))
+  stream = bytes_of(hex)
+  for end in 0..stream.size { expect decompress(stream[..end], size) fails Damaged {} }
+}
+
+test "no flipped bit gives wrong bytes or a panic" {
+  (hex, size) = each((stored, 5), (fixed, 69), (dynamic, squares().size))
+  expected = decompress(bytes_of(hex), size)
+  for bit in 0..4 * hex.size {
+    var stream = bytes_of(hex)
+    stream[bit / 8] ^= u8(1) << (bit % 8)
+    bytes = decompress(stream, size) catch _ { continue }
+    expect bytes == expected
+  }
+}
+
+test "no bytes make it panic" (body: List<u8>, size: u8) {
+  _ = decompress(concat([[0x78, 0x01], body]), size) catch _ { return }
+}
