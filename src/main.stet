@@ -9,6 +9,7 @@ import ./design_file
 import ./instructions
 import ./picture { Picture }
 import ./plan { Plan }
+import ./png_reader
 import ./png_writer
 import ./preview
 import ./search
@@ -18,7 +19,7 @@ import ./sketch
 // sew it.
 data Options {
   design: cli.File,    // the fabrics, the tube and the limits
-  picture: cli.File,   // a sketch in the fabrics' letters
+  picture: cli.File,   // a PNG, or a sketch in the fabrics' letters
   preview: cli.File?,  // where to save a PNG of the finished quilt
 }
 
@@ -32,24 +33,30 @@ const lost_output = 3
 
 data Failure { exit_code: u8, message: Text }
 
-fn read_design(file: cli.File) -> Design {
-  text = io.read_text(file.path()) catch e {
-    fail Failure { exit_code: bad_input, message: "{e.unquoted()}" }
-  }
+fn bad_file(file: cli.File, message: Str) -> Failure {
+  Failure { exit_code: bad_input, message: "{file}: {message}" }
+}
 
-  design_file.parse(text) catch e {
-    fail Failure { exit_code: bad_input, message: "{file}: {e}" }
+fn read_input(file: cli.File) -> List<u8> {
+  io.read(file.path()) catch e {
+    fail Failure { exit_code: bad_input, message: "{e.unquoted()}" }
   }
 }
 
+fn read_design(file: cli.File) -> Design {
+  bytes = read_input(file)
+  text = bytes.utf8() else fail bad_file(file, "a design has to be text, in UTF-8")
+  design_file.parse(text) catch e { fail bad_file(file, "{e}") }
+}
+
 fn read_picture(file: cli.File, design: Design) -> Picture {
-  text = io.read_text(file.path()) catch e {
-    fail Failure { exit_code: bad_input, message: "{e.unquoted()}" }
+  bytes = read_input(file)
+  if png_reader.is_png(bytes) {
+    return png_reader.decode(bytes) catch problem { fail bad_file(file, problem.message) }
   }
 
-  sketch.parse(text, design.fabrics) catch e {
-    fail Failure { exit_code: bad_input, message: "{file}: {e}" }
-  }
+  text = bytes.utf8() else fail bad_file(file, "a picture has to be a PNG, or a sketch in letters")
+  sketch.parse(text, design.fabrics) catch e { fail bad_file(file, "{e}") }
 }
 
 fn save_preview(options: Options, plan: Plan) {
@@ -58,7 +65,7 @@ fn save_preview(options: Options, plan: Plan) {
   {
     if io.is_same_file(path, options.design.path())
         or io.is_same_file(path, options.picture.path()) {
-      fail Failure { exit_code: bad_input, message: "{file}: the preview would overwrite an input" }
+      fail bad_file(file, "the preview would overwrite an input")
     }
 
     io.save_or_print(path, add => add(png_writer.encode(preview.draw(plan))))

@@ -81,3 +81,21 @@ test "a preview that can't be saved is reported" with scenarios {
       == refusal(3, "gone/out.png: no such file or folder")
   })
 }
+
+test "a plan's own preview gives the same plan" with scenarios {
+  with_tool(() => {
+    expect run_command("design sketch -p out.png").exit_code == 0
+    expect run_command("design out.png") == CommandResult { stdout: small_instructions }
+  })
+}
+
+test "a picture that can't be read is explained" with scenarios {
+  with_tool(() => {
+    write_file("a.png", png_writer.signature)
+    write_file("a.jpg", [0xff, 0xd8, 0xff, 0xe0])
+    expect run_command("design a.png") == refusal(2, "a.png: the PNG is incomplete")
+    expect run_command("design a.jpg")
+      == refusal(2, "a.jpg: a picture has to be a PNG, or a sketch in letters")
+    expect run_command("a.png design") == refusal(2, "a.png: a design has to be text, in UTF-8")
+  })
+}

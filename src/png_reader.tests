@@ -1,0 +1,107 @@
+// test/pictures.py tries every kind of PNG, compressed by zlib itself, on the built program.
+import colors
+import ./png_writer { Indexed, put_chunk }
+
+// Builds a file from rows that each start with their filter.
+fn file_of(
+  size: (u32, u32),
+  depth: u8,
+  color_type: ColorType,
+  rows: [u8],
+  extras: [(Text, List<u8>)] = [],
+  interlace: u8 = 0,
+) -> List<u8> {
+  var file = copy signature[..]
+  header = concat([size.0.be_bytes(), size.1.be_bytes(), [depth, color_type.code, 0, 0, interlace]])
+  put_chunk(edit file, "IHDR", header)
+  for (kind, contents) in extras { put_chunk(edit file, kind, contents) }
+  put_chunk(edit file, "IDAT", zlib.compress(rows))
+  put_chunk(edit file, "IEND", [])
+  file
+}
+
+fn reds(file: [u8]) -> List<u8> { decode(file).bytes.chunks(4).map(pixel => pixel[0]) }
+
+test "each filter, worked by hand" {
+  rows: List<u8> = [0, 10, 20, 30, 1, 5, 5, 250, 2, 1, 1, 1, 3, 0, 1, 2, 4, 1, 1, 1]
+  expect reds(file_of((3, 5), 8, :gray, rows))
+    == [10, 20, 30, 5, 10, 4, 6, 11, 5, 3, 8, 8, 4, 9, 10]
+}
+
+test "samples of each depth fill the range of a byte" {
+  expect reds(file_of((3, 1), 1, :gray, [0, 0b101_00000])) == [255, 0, 255]
+  expect reds(file_of((3, 1), 2, :gray, [0, 0b11_01_10_00])) == [255, 85, 170]
+  expect reds(file_of((3, 1), 4, :gray, [0, 0xf1, 0x80])) == [255, 17, 136]
+  expect reds(file_of((2, 1), 16, :gray, [0, 0xff, 0xff, 0x12, 0x34])) == [255, 0x12]
+}
+
+test "each way of being transparent" {
+  expect decode(file_of((1, 1), 8, :rgba, [0, 255, 0, 100, 51])).bytes == [51, 0, 20, 51]
+  expect decode(file_of((1, 1), 8, :gray_alpha, [0, 100, 51])).bytes == [20, 20, 20, 51]
+  expect decode(file_of((2, 1), 8, :gray, [0, 7, 8], [("tRNS", [0, 7])])).bytes
+    == [0, 0, 0, 0, 8, 8, 8, 255]
+  expect decode(
+    file_of((2, 1), 8, :rgb, [0, 1, 2, 3, 1, 2, 4], [("tRNS", [0, 1, 0, 2, 0, 3])])
+  ).bytes == [0, 0, 0, 0, 1, 2, 4, 255]
+  expect decode(
+    file_of((2, 1), 8, :indexed, [0, 0, 1], [("PLTE", [1, 2, 3, 4, 5, 6]), ("tRNS", [0])])
+  ).bytes == [0, 0, 0, 0, 4, 5, 6, 255]
+}
+
+test "an interlaced picture is put back in order" {
+  rows: List<u8> = [0, 1, 0, 3, 0, 7, 9, 0, 2, 0, 8, 0, 4, 5, 6]
+  expect reds(file_of((3, 3), 8, :gray, rows, interlace: 1)) == [1, 2, 3, 4, 5, 6, 7, 8, 9]
+}
+
+test "what the writer makes reads back" (rows: List<[Bool; 5]>) {
+  if rows.is_empty() { return }
+  pixels = rows.flat_map(row => row.map(is_set => u8(Int(is_set))))
+  palette: List<colors.Color> = [colors.rgb(0, 9, 9), colors.rgb(1, 9, 9)]
+  expect reds(png_writer.encode(Indexed { width: 5, height: rows.size, palette, pixels })) == pixels
+}
+
+test "a file that breaks the format is refused" {
+  expect decode(file_of((0, 1), 8, :gray, [0])) fails :damaged
+  expect decode(file_of((1, 1), each(0, 3, 32), :gray, [0, 0])) fails :damaged
+  expect decode(file_of((1, 1), 8, :gray, [5, 0])) fails :damaged
+  expect decode(file_of((1, 2), 8, :gray, [0, 0])) fails :damaged
+  expect decode(file_of((1, 1), 8, :gray, [0, 0], [("NEWS", [])])) fails :damaged
+  expect decode(file_of((1, 1), 8, :indexed, [0, 1], [("PLTE", [1, 2, 3])])) fails :damaged
+  expect reds(file_of((1, 1), 8, :gray, [0, 9], [("tEXt", [1])])) == [9]
+}
+
+test "a header alone can't ask for memory" {
+  expect decode(file_of((0xffff_ffff, 0xffff_ffff), 16, :rgba, [0])) fails :too_large
+  expect decode(file_of((16_384, 16_384), 16, :rgba, [0])) fails :damaged
+}
+
+test "a file that's cut short or has a changed byte is refused" {
+  file = file_of((1, 1), 8, :rgb, [0, 1, 2, 3])
+  for at in signature.size..file.size {
+    expect decode(file[..at]) fails :cut_short
+    var changed = copy file
+    changed[at] ^= 1
+    expect decode(changed) fails :cut_short | :damaged
+  }
+}
+
+type Side = u32 where 1 <= it <= 9
+type DepthPower = Int where 0 <= it <= 4
+
+// The rows have the size that the header asks for, so that they get as far as being converted.
+test "no picture makes it panic" (
+  size: (Side, Side),
+  power: DepthPower,
+  color_type: ColorType,
+  is_interlaced: Bool,
+  palette: List<u8>,
+  transparency: List<u8>,
+  filter: u8,
+) {
+  header = Header { width: size.0, height: size.1, depth: 1 << power, color_type, is_interlaced }
+  count = header.passes().sum(pass => header.rows_in(pass) * (1 + header.row_size(pass)))
+  rows = List.filled_by(count, at => u8((at + filter) % 5))
+  extras: List<(Text, List<u8>)> = [("PLTE", palette), ("tRNS", transparency)]
+  file = file_of(size, u8(1 << power), color_type, rows, extras, u8(Int(is_interlaced)))
+  _ = decode(file) catch _ { return }
+}
