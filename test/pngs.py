@@ -44,3 +44,29 @@ def encode(pixels, depth, color_type, interlace, palette, rng):
     packer = zlib.compressobj(rng.choice([0, 1, 6, 9]), memLevel=rng.choice([1, 8]))
     stream = packer.compress(stored) + packer.flush()
     return assemble(len(pixels[0]), len(pixels), depth, color_type, stream, interlace, palette)
+
+
+def read_preview(path):
+    """Returns the palette as #rrggbb, and the rows of indexes into it."""
+    with open(path, "rb") as file:
+        rest = file.read()[8:]
+    chunks = {}
+    while rest:
+        (size,) = struct.unpack(">I", rest[:4])
+        kind, body = rest[4:8], rest[8:8 + size]
+        assert rest[:size + 12] == chunk(kind, body)
+        chunks[kind], rest = body, rest[size + 12:]
+
+    width, height, *kind = struct.unpack(">IIBBBBB", chunks[b"IHDR"])
+    stored = zlib.decompress(chunks[b"IDAT"])
+    assert kind == [8, 3, 0, 0, 0] and len(stored) == height * (width + 1)
+    rows = []
+    for at in range(0, len(stored), width + 1):
+        row = stored[at + 1:at + 1 + width]
+        if stored[at] != 0:
+            assert stored[at] == 2 and row == bytes(width)
+            row = rows[-1]
+        rows.append(row)
+
+    palette = chunks[b"PLTE"]
+    return ["#" + palette[at:at + 3].hex() for at in range(0, len(palette), 3)], rows
