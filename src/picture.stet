@@ -6,6 +6,8 @@ import colors { Color }
 pub data Picture { width: Size, height: Size, bytes: List<u8> }
   where width >= 1, height >= 1, bytes.size == 4 * width * height
 
+const tile_width = 512
+
 pub type Pixel = [u8; 4]
 
 pub const transparent: Pixel = [0, 0, 0, 0]
@@ -29,35 +31,48 @@ pub fn Picture.pixel(self, x: Size, y: Size) -> Pixel {
 pub fn Picture.resized(self, width: Size, height: Size) -> Picture {
   require width >= 1, height >= 1
 
-  row_size = 4 * @width
   area = u64(@width * @height)
   var bytes = List.filled(4 * width * height, u8(0))
   bytes.parallel_chunks(4 * width, (start, edit row) => {
-    var band = List.filled(row_size, u64(0))
-    for_each_overlap(start / (4 * width), height, @height, (y, weight) => {
-      add_weighted(edit band, @bytes[y * row_size..(y + 1) * row_size], weight)
-    })
-
-    for x in 0..width {
-      var sums = [u64(0); 4]
-      for_each_overlap(x, width, @width, (old_x, weight) => {
-        for channel in 0..4 { sums[channel] += band[4 * old_x + channel] * weight }
-      })
-
-      for channel in 0..4 { row[4 * x + channel] = u8((sums[channel] + area / 2) / area) }
-    }
+    sums = @row_sums(start / (4 * width), width, height)
+    for at, sum in sums { row[at] = u8((sum + area / 2) / area) }
   })
 
   Picture { width, height, bytes }
 }
 
-// A line is cut into `new_count` parts, and also into `old_count` parts. This visits each old part
-// that overlaps the new part `index`, with weights that add up to `old_count`.
-inline fn for_each_overlap(index: Int, new_count: Int, old_count: Int, visit: fn(Int, u32)) {
-  start = index * old_count
-  end = start + old_count
-  for part in start / new_count..end.ceil_div(new_count) {
-    visit(part, u32(min(end, (part + 1) * new_count) - max(start, part * new_count)))
+// Adds up what each pixel covers, for row `y` of a picture of that size. It adds down first and
+// then across, one tile at a time, so a very wide picture takes no more memory.
+fn Picture.row_sums(self, y: Size, width: Size, height: Size) -> List<u64> {
+  var sums = List.filled(4 * width, u64(0)), tile = [u64(0); 4 * tile_width]
+  for left in 0..@width by tile_width {
+    count = min(tile_width, @width - left)
+    tile.fill(0)
+    for_each_overlap(y, height, @height, (old_y, weight) => {
+      add_weighted(
+        edit tile[..4 * count],
+        @bytes[4 * (old_y * @width + left)..][..4 * count],
+        weight,
+      )
+    })
+
+    for offset in 0..count {
+      for_each_overlap(left + offset, @width, width, (x, weight) => {
+        for channel in 0..4 { sums[4 * x + channel] += tile[4 * offset + channel] * weight }
+      })
+    }
+  }
+
+  sums
+}
+
+// A line is cut into `count` equal parts, and also into `other_count`. This visits each of the
+// others that overlaps the part `index`, with weights that add up to `other_count`.
+inline fn for_each_overlap(index: Int, count: Int, other_count: Int, visit: fn(Int, u32)) {
+  start = index * other_count
+  end = start + other_count
+  for other in start / count..end.ceil_div(count) {
+    visit(other, u32(min(end, (other + 1) * count) - max(start, other * count)))
   }
 }
 

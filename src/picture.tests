@@ -16,7 +16,7 @@ test "the color of a transparent pixel doesn't count" {
 }
 
 // The model blows the picture up until both grids fit it exactly, and averages whole pixels.
-test "resizing matches a plain version" (old_size: (Side, Side), size: (Side, Side), seed: u32) {
+fn expect_plain_resize(old_size: (Size, Size), size: (Size, Size), seed: Int) {
   (old_width, old_height) = old_size
   (width, height) = size
   var rng = random.new(seed)
@@ -33,4 +33,12 @@ test "resizing matches a plain version" (old_size: (Side, Side), size: (Side, Si
 
   count = old_width * old_height
   expect picture.resized(width, height).bytes == sums.map(sum => u8((sum + count / 2) / count))
+}
+
+test "resizing matches a plain version" (old_size: (Side, Side), size: (Side, Side), seed: u32) {
+  expect_plain_resize(old_size, size, seed)
+}
+
+test "resizing matches a plain version across tiles" {
+  expect_plain_resize((each(tile_width, tile_width + 1, 2 * tile_width + 7), 3), (5, 2), 1)
 }

@@ -1,0 +1,48 @@
+#!/usr/bin/env python3
+"""Runs the built program on the largest quilts, and prints how long each takes."""
+import os
+import random
+import subprocess
+import time
+import zlib
+
+import pngs
+
+rng = random.Random(1)
+LETTERS = "ABCDEFGHIJKLMNOP"
+FABRICS = "".join(f"fabric {letter} #{rng.randrange(1 << 24):06x} Cotton\n" for letter in LETTERS)
+
+
+def run(name, design, picture):
+    with open("design", "w") as file:
+        file.write(design)
+    start = time.monotonic()
+    printed = subprocess.check_output([os.environ["PROGRAM"], "design", picture, "-p", "out.png"], text=True)
+    print(f"{name}: {time.monotonic() - start:.3f} s")
+    return printed
+
+
+def tube(strips):
+    return f"tube {''.join(rng.choices(LETTERS, k=strips))}\n"
+
+
+# Twelve megapixels of noise, which is stored with the slowest filter and compresses as a photo does.
+small_differences = bytes((byte % 16 - 8) % 256 for byte in range(256))
+rows = b"".join(b"\4" + rng.randbytes(3 * 4000).translate(small_differences) for _ in range(3000))
+with open("photo.png", "wb") as file:
+    file.write(pngs.assemble(4000, 3000, 8, 2, zlib.compress(rows, 1)))
+with open("sketch", "w") as file:
+    file.writelines("".join(rng.choices(LETTERS, k=200)) + "\n" for _ in range(200))
+with open("white", "w") as file:
+    file.write("W\n")
+
+king = "width 120\nstrip 1/2\nwidths 1/4 to 6 by 1/16\nsteps 0 to 120\nturn yes\n" + FABRICS + tube(240)
+assert "120 in wide and 120 in tall" in run("king size, from a sketch", king, "sketch")
+assert "120 in wide and 120 in tall" in run("king size, from a photo", king, "photo.png")
+
+long_tube = "width 250\nstrip 1/8\nwidths 1/4 to 6 by 1/16\nsteps 0 to 1000\nturn yes\n" + FABRICS + tube(1984)
+assert "of 1984 patches" in run("the most cells, with a long tube", long_tube, "sketch")
+
+# Every patch is as wrong as it can be, and there's a column for each slice, so no cost is higher.
+worst = "width 2500\nstrip 1\nwidths 0.01\nsteps 1 to 16\nturn yes\nfabric K black Black\nfabric W white White\n"
+assert "250,000 columns" in run("the most cells, at the highest cost", worst + "tube " + "K" * 32, "white")
