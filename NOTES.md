@@ -13,3 +13,19 @@
 5. If I buy what the plan says, I don't run out: every strip and every ring has a seam allowance on both sides, and every ring fits in the tube that it's cut from.
 6. If I follow the instructions, I get the quilt in the preview.
 7. No other plan within my limits scores better against my picture.
+
+## Other rules
+- A plan's score is the distance in Oklab between each patch and the picture under it, from 0 to 255 for each cell, added up over the quilt. Each column adds 1, and a turned one adds 1 more, so that seams and turns that gain nothing are left out. The lowest score wins.
+- A cell is one strip tall, and as wide as the largest length that divides every allowed width. Its color is the average of the picture there.
+- A sketch is matched by color too, so two fabrics of the same color are alike to it. Its rows have to be equally long, and blank lines are skipped.
+- A length is never rounded. It has to be a whole number of 400ths, which covers sixteenths and hundredths, above 0 and at most 10,000.
+- A tube has at least two strips. A smallest step of more than half the tube is refused, and a largest step of more than that is no limit.
+- A width whose ring is wider than the fabric is refused, even if the plan wouldn't use it.
+- If no mix of the widths adds up to the quilt's width, the message names the nearest widths that can be made.
+- A plan has at most 8 million cells, with the strips counted up to a multiple of 32, so that scores fit in 32 bits. A PNG has at most 2^28 pixels.
+- The time grows with the square of the number of strips: 100,000 of them take about 20 s for 80 slices.
+- The outer edges get seam allowances too, for the binding.
+- Rings go to the first tube with room, from the widest. That may take more tubes than the best packing would.
+- Fabric is rounded up to 1/8 yd or 10 cm, and has nothing extra for shrinkage, squaring up, backing or binding. A fabric that isn't in the tube isn't listed.
+- A preview is saved only if `--preview` names a file, which can't be one of the inputs. It's 1,600 pixels on its long side.
+- A PNG's color profile and gamma are ignored.
