@@ -49,6 +49,7 @@ pub fn parse(text: Str) -> Design {
     )
   }
 
+  // allow(slow-guard): a design is checked just once, here.
   Design {
     unit,
     fabrics,

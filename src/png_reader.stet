@@ -1,5 +1,4 @@
 // Reads a PNG of any color type and bit depth, interlaced or not. Its colors are taken as sRGB.
-import arrays
 import crc
 import cursor
 import ./picture { Picture, Pixel, pixel_of, transparent }
@@ -137,8 +136,10 @@ fn read_colors(header: Header, chunks: Chunks) -> Colors {
 
       Colors { palette }
     }
-    :gray if extra.size == 2 => Colors { key: [Int(extra.load_be16(0)); 3] }
-    :rgb if extra.size == 6 => Colors { key: arrays.map([0, 2, 4], at => Int(extra.load_be16(at))) }
+    :gray if extra.size == 2 => Colors { key: [sample(extra, 0, 16); 3] }
+    :rgb if extra.size == 6 => Colors {
+      key: [sample(extra, 0, 16), sample(extra, 1, 16), sample(extra, 2, 16)],
+    }
     :gray | :rgb if not extra.is_empty() => fail Problem.damaged
     :gray | :rgb | :gray_alpha | :rgba => Colors {}
   }
