@@ -47,5 +47,5 @@ On four cores, a quilt 120 inches square, with 240 strips and widths in sixteent
 
 **Only tested:**
 - The vector code scores as a plain version does, and the search finds a plan whenever there's one, with as good a score as an exhaustive search.
-- The printed instructions and the preview say what the plan says. test/sew.py follows the instructions for 150 random designs, and compares each quilt with its preview.
+- The printed instructions and the preview say what the plan and those amounts say. test/sew.py follows the instructions for 150 random designs, and compares each quilt with its preview.
 - Reading designs, sketches and PNGs, and refusing damaged ones.

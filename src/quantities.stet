@@ -58,7 +58,8 @@ pub fn yardage(design: Design, tubes: Size, fabric: Size) -> Yardage {
   claim result.strips == tubes * design.tube.count(strip => strip == fabric)
   claim result.needed == result.strips * (design.strip_height + 2 * design.seam)
 
-  // What's bought is never short, and a smaller cut wouldn't do.
+  // What's bought is a length that's sold. It's never short, and a smaller one wouldn't do.
+  claim result.to_buy % design.unit.shop_increment == 0
   claim result.needed <= result.to_buy < result.needed + design.unit.shop_increment
 
   strips = tubes * design.tube.count(strip => strip == fabric)
