@@ -10,7 +10,6 @@ import ./instructions
 import ./picture { Picture }
 import ./plan { Plan }
 import ./png_reader
-import ./png_writer
 import ./preview
 import ./search
 import ./sketch
@@ -68,7 +67,7 @@ fn save_preview(options: Options, plan: Plan) {
       fail bad_file(file, "the preview would overwrite an input")
     }
 
-    io.save_or_print(path, add => add(png_writer.encode(preview.draw(plan))))
+    io.save_or_print(path, add => add(preview.png(plan)))
   } catch io.Error(e) {
     fail Failure { exit_code: lost_output, message: "{e.unquoted()}" }
   }

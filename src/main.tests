@@ -2,6 +2,7 @@
 import server/scenarios {
   CommandResult, read_file, read_file_bytes, run_command, start_command, write_file,
 }
+import ./png_writer
 
 const small_design: Str = embed "../test/golden/small.quilt"
 const small_sketch: Str = embed "../test/golden/small.txt"

@@ -1,6 +1,7 @@
 // test/pictures.py tries every kind of PNG, compressed by zlib itself, on the built program.
 import colors
-import ./png_writer { Indexed, put_chunk }
+import ./plain_writer { Indexed }
+import ./png_writer { put_chunk }
 
 // Builds a file from rows that each start with their filter.
 fn file_of(
@@ -15,7 +16,7 @@ fn file_of(
   header = concat([size.0.be_bytes(), size.1.be_bytes(), [depth, color_type.code, 0, 0, interlace]])
   put_chunk(edit file, "IHDR", header)
   for (kind, contents) in extras { put_chunk(edit file, kind, contents) }
-  put_chunk(edit file, "IDAT", zlib.compress(rows))
+  put_chunk(edit file, "IDAT", plain_writer.compress(rows))
   put_chunk(edit file, "IEND", [])
   file
 }
@@ -57,7 +58,8 @@ test "what the writer makes reads back" (rows: List<[Bool; 5]>) {
   if rows.is_empty() { return }
   pixels = rows.flat_map(row => row.map(is_set => u8(Int(is_set))))
   palette: List<colors.Color> = [colors.rgb(0, 9, 9), colors.rgb(1, 9, 9)]
-  expect reds(png_writer.encode(Indexed { width: 5, height: rows.size, palette, pixels })) == pixels
+  expect reds(plain_writer.encode(Indexed { width: 5, height: rows.size, palette, pixels }))
+    == pixels
 }
 
 test "a file that breaks the format is refused" {

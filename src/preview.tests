@@ -1,6 +1,48 @@
+import random
 import ./design { Design }
+import ./plain_writer { Indexed }
 import ./plan { Column }
-import ./samples { inch, small_design }
+import ./samples { inch, random_design, small_design }
+
+// The plain version paints every pixel.
+fn plain_draw(plan: Plan, pixels_on_long_side: Size) -> Indexed {
+  design = plan.design
+  scale = Scale {
+    pixels: pixels_on_long_side,
+    ticks: max(design.quilt_width, design.quilt_height()),
+  }
+
+  width = scale.pixels_up_to(design.quilt_width)
+  height = scale.pixels_up_to(design.quilt_height())
+
+  var pixels = List.filled(width * height, u8(0)), ticks_done = 0
+  for column in plan.columns {
+    left = scale.pixels_up_to(ticks_done)
+    ticks_done += column.width
+    right = scale.pixels_up_to(ticks_done)
+
+    for row, fabric in column.fabrics(design.tube) {
+      top = scale.pixels_up_to(row * design.strip_height)
+      bottom = scale.pixels_up_to((row + 1) * design.strip_height)
+      shade = u8(design.fabrics.size + fabric)
+      for y in top..bottom {
+        edit line = pixels[y * width + left..y * width + right]
+        line.fill(if y == top and bottom - top >= min_pixels_for_seam { shade } else { fabric })
+        if line.size >= min_pixels_for_seam { line[0] = shade }
+      }
+    }
+  }
+
+  palette = design.fabrics.map(fabric => fabric.color)
+  Indexed { width, height, palette: palette + palette.map(darker), pixels }
+}
+
+// Returns the pixels of the real preview.
+fn draw(plan: Plan, pixels_on_long_side: Size) -> Indexed {
+  image = plain_draw(plan, pixels_on_long_side)
+  expect png(plan, pixels_on_long_side) == plain_writer.encode(image)
+  image
+}
 
 fn plan_of(design: Design, columns: List<Column>) -> Plan {
   Plan.of(design, columns) else panic("the columns are allowed")
@@ -34,4 +76,27 @@ test "a quilt that's thinner than a pixel still shows" {
   design = Design { ..small_design(), widths: [1], quilt_width: 1 }
   image = draw(plan_of(design, [Column { opening: 1, is_turned: false, width: 1 }]), 6)
   expect image.width == 1 and image.pixels == [1, 2, 3, 4, 5, 0]
+}
+
+test "any plan is drawn as the plain version draws it" (seed: u32) {
+  var rng = random.new(seed)
+  strips = 2 + rng.below(30)
+  columns = List.filled_by(1 + rng.below(20), _ => {
+    Column { opening: rng.below(strips), is_turned: rng.below(2) == 0, width: 1 + rng.below(9) }
+  })
+
+  // With few fabrics, neighboring patches and rows are often alike.
+  fabrics = u8(1 + rng.below(16))
+  sample = random_design(edit rng, strips)
+  design = Design {
+    ..sample,
+    tube: sample.tube.map(fabric => fabric % fabrics),
+    strip_height: 1 + rng.below(9),
+    quilt_width: columns.sum(column => column.width),
+    widths: [1, 2, 3, 4, 5, 6, 7, 8, 9],
+    max_step: strips / 2,
+    may_turn: true,
+  }
+
+  _ = draw(plan_of(design, columns), 1 + rng.below(300))
 }

@@ -1,5 +1,5 @@
 // The zlib format (RFC 1950 and 1951), in which a PNG keeps its pixels.
-part inflate
+part deflate, inflate
 
 import cursor/low_bits
 
@@ -20,32 +20,6 @@ const length_extra_bits: [u8; 29] = [
   0, 0, 0, 0, 0, 0, 0, 0, 1, 1, 1, 1, 2, 2, 2, 2, 3, 3, 3, 3, 4, 4, 4, 4, 5, 5, 5, 5, 0,
 ]
 
-// Only runs of one byte are made shorter, since a preview has little else.
-pub fn compress(bytes: [u8]) -> List<u8> {
-  var writer = low_bits.Writer.append_to([0x78, 0x01])
-  writer.put(1, 1)  // This is the last block,
-  writer.put(1, 2)  // and it uses the fixed codes.
-
-  var at = 0
-  while at < bytes.size {
-    byte = bytes[at]
-    put_symbol(edit writer, byte)
-    at += 1
-
-    ahead = bytes[at..].first_items(max_match)
-    run = ahead.find_where(next => next != byte) else ahead.size
-    if run >= min_match {
-      put_repeat(edit writer, run)
-      at += run
-    }
-  }
-
-  put_symbol(edit writer, end_of_block)
-  var out = writer.finish()
-  out.put_be32(adler32(bytes))
-  out
-}
-
 // Returns a symbol's code in a fixed block, and how many bits that has.
 fn fixed_code(symbol: Int) -> (Int, Int) {
   match symbol {
@@ -58,18 +32,6 @@ fn fixed_code(symbol: Int) -> (Int, Int) {
 
 // A code is sent from its highest bit, unlike every other field.
 fn reversed_code(code: Int, bits: Int) -> Int { Int(u32(code).reverse_bits() >> (32 - bits)) }
-
-fn put_symbol(edit writer: low_bits.Writer, symbol: Int) {
-  (code, bits) = fixed_code(symbol)
-  writer.put(reversed_code(code, bits), bits)
-}
-
-fn put_repeat(edit writer: low_bits.Writer, count: Size) {
-  index = length_bases.partition_point(base => base <= count) - 1
-  put_symbol(edit writer, end_of_block + 1 + index)
-  writer.put(count - length_bases[index], length_extra_bits[index])
-  writer.put(0, 5)  // The distance is 1.
-}
 
 // Each block's bytes are weighted by their distance from its end, which needs no running sum, and
 // so can be done in vectors.
@@ -87,4 +49,23 @@ simd fn adler32(bytes: [u8]) -> u32 {
   }
 
   u32((high << 16) | low)
+}
+
+// Adler-32 of the bytes so far.
+data Checksum { low: u16 = 1, high: u16 = 0 }
+
+fn Checksum.value(self) -> u32 { (u32(@high) << 16) | @low }
+
+fn Checksum.add_runs(edit self, runs: [Run]) {
+  // The sums of this many runs fit in an Int.
+  for some_runs in runs.chunks(1024) {
+    var low = Int(@low), high = Int(@high)
+    for run in some_runs {
+      count = Int(run.count)
+      high += count * low + run.byte * (count * (count + 1) / 2)
+      low += run.byte * count
+    }
+
+    (@low, @high) = (u16(low % adler_modulus), u16(high % adler_modulus))
+  }
 }

@@ -1,31 +1,37 @@
 import codec
+import ./plain_writer
 
-fn plain_adler32(bytes: [u8]) -> Int {
-  var low = 1, high = 0
-  for byte in bytes {
-    low = (low + byte) % 65_521
-    high = (high + low) % 65_521
-  }
+// Compresses the runs, and expects the bytes that the plain writer makes of them.
+fn compress_runs(runs: [Run]) -> List<u8> {
+  var writer = RunWriter.new(), bytes = List<u8>()
+  for some_runs in runs.chunks(3) { writer.add(some_runs) }
+  for run in runs { bytes.grow_by(run.count, run.byte) }
 
-  high * 65_536 + low
+  stream = writer.finish()
+  expect stream == plain_writer.compress(bytes)
+  expect decompress(stream, bytes.size) == bytes
+  stream
 }
 
 test "the checksum matches a plain version" (bytes: List<u8>) {
-  expect adler32(bytes) == plain_adler32(bytes)
+  expect adler32(bytes) == plain_writer.adler32(bytes)
 }
 
 test "the checksum of the largest bytes, at the edges of a block" {
   bytes = List.filled(each(4095, 4096, 4097, 20_000), u8(255))
-  expect adler32(bytes) == plain_adler32(bytes)
+  expect adler32(bytes) == plain_writer.adler32(bytes)
   expect adler32("Wikipedia") == 0x11e60398
 }
 
 test "short input compresses as zlib does it" {
-  expect compress("") == [0x78, 0x01, 0x03, 0x00, 0, 0, 0, 1]
-  expect compress("a") == [0x78, 0x01, 0x4b, 0x04, 0x00, 0x00, 0x62, 0x00, 0x62]
+  expect compress_runs([]) == [0x78, 0x01, 0x03, 0x00, 0, 0, 0, 1]
+  expect compress_runs([Run { byte: 'a', count: 1 }])
+    == [0x78, 0x01, 0x4b, 0x04, 0x00, 0x00, 0x62, 0x00, 0x62]
 }
 
-test "a long run shrinks" { expect compress(List.filled(100_000, u8(7))).size < 1100 }
+test "a long run shrinks" {
+  expect compress_runs([Run { byte: 7, count: 50_000 }; 2]).size < 1100
+}
 
 // These streams were made by zlib itself.
 const stored = "7801010500faff7175696c7406950230"
@@ -70,13 +76,21 @@ test "codes that are too long for one lookup" {
 test "what's compressed comes back" (runs: List<(u8, u16)>) {
   var bytes = List<u8>()
   for (byte, count) in runs { bytes.grow_by(count % 600, byte) }
-  expect decompress(compress(bytes), bytes.size) == bytes
+  expect decompress(plain_writer.compress(bytes), bytes.size) == bytes
+}
+
+test "runs compress as their bytes do" (runs: List<(RunByte, u16)>, kinds: u8) {
+  _ = compress_runs(runs.map(((byte, count)) => Run {
+    byte: byte % max(kinds, 1),
+    count: count % 600,
+  }))
 }
 
 test "a run of every length comes back" {
   for count in 0..=2 * max_match + 5 {
     bytes = List.filled(count, u8(200))
-    expect decompress(compress(bytes), count) == bytes
+    expect decompress(plain_writer.compress(bytes), count) == bytes
+    _ = compress_runs([Run { byte: 143, count: u16(count) }])
   }
 }
 
