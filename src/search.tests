@@ -1,7 +1,10 @@
 import random
 import ./length { Length }
+import ./plan { Column, step }
 import ./samples { inch, random_design, random_picture, small_design }
+import ./score { Scores, lanes }
 import ./sketch
+import ./sweep { column_cost, turn_cost }
 
 fn plan_for(drawing: Str, design: Design = small_design()) -> Plan {
   best_plan(design, sketch.parse(drawing, design.fabrics))
@@ -155,4 +158,103 @@ test "no plan is cheaper than the one that's found" (strips: Strips, may_turn: B
 
 test "no plan is cheaper for a tube at the edge of a vector" {
   expect_cheapest(each(31, 32, 33, 65), each(false, true), each(0..6))
+}
+
+// The plain sweep keeps every cost, and tries each width and each step in turn. A *way* is an index
+// into a row of scores. Among plans that cost the same, it takes the first way and then the
+// narrowest column, from the right.
+fn plain_columns(design: Design, grid: Grid, scores: Scores) -> List<Column> {
+  stride = scores.stride
+  is_edge = reachable_edges(grid)
+  var ending = List.filled(grid.slices + 1, List.filled(2 * stride, 0)), starting = copy ending
+  var running = List.filled(2 * stride, 0)
+  beside = List.filled_by(design.tube.size, seam => ways_beside(design, stride, seam))
+  for edge in 1..=grid.slices {
+    for way, edit total in running { total += scores.totals[2 * stride * (edge - 1) + way] }
+    if not is_edge[edge] { continue }
+
+    spans = spans_within(grid, edge).filter(span => is_edge[edge - span])
+    for way in ways_beside(design, stride, none) {
+      least = spans.map(span => starting[edge - span][way]).min() else panic("it's reachable")
+      ending[edge][way] = least + running[way] + if way < stride { 1 } else { 2 }
+    }
+
+    for seam, ways in beside {
+      least = ways.map(way => ending[edge][way]).min() else panic("there's a step")
+      for way in [seam, stride + seam] { starting[edge][way] = least - running[way] }
+    }
+  }
+
+  var columns = List<Column>(), edge = grid.slices
+  while edge > 0 {
+    way = ways_beside(design, stride, columns.last()?.opening).min_by(it => ending[edge][it])
+      else panic("there's a step")
+    spans = spans_within(grid, edge).filter(span => is_edge[edge - span])
+    span = spans.min_by(it => starting[edge - it][way]) else panic("it's reachable")
+    width = span * grid.slice_width
+    columns.push(Column { opening: way % stride, is_turned: way >= stride, width })
+    edge -= span
+  }
+
+  columns.reversed()
+}
+
+// Returns the ways that are allowed beside an opening, or all of them if there's none.
+fn ways_beside(design: Design, stride: Size, neighbor: Size?) -> List<Size> {
+  strips = design.tube.size
+  var ways = List<Size>()
+  for seam in 0..strips {
+    if neighbor is some(opening) {
+      if not (design.min_step <= step(strips, seam, opening) <= design.max_step) { continue }
+    }
+
+    ways.push(seam)
+    if design.may_turn { ways.push(stride + seam) }
+  }
+
+  ways
+}
+
+fn expect_plain_plan(design: Design, picture: Picture) {
+  grid = grid_for(design)
+  scores = score_slices(design, picture.resized(grid.slices, design.tube.size))
+  expect best_plan(design, picture).columns == plain_columns(design, grid, scores)
+}
+
+// The widths come in ranges, and with few fabrics or pixels many plans cost the same.
+test "the plan is the plain sweep's, even among equals" (may_turn: Bool, seed: u32) {
+  var rng = random.new(seed), widths = List<Length>()
+  for _ in 0..=rng.below(3) {
+    first = 1 + rng.below(12)
+    for width in first..=first + rng.below(9) { widths.push_unique(width) }
+  }
+
+  strips = 2 + rng.below(40)
+  steps = [rng.below(2), rng.below(strips / 2 + 1), rng.below(strips / 2 + 1), strips / 2].sorted()
+  fabrics = u8(1 + rng.below(16))
+  sample = random_design(edit rng, strips)
+  design = Design {
+    ..sample,
+    tube: sample.tube.map(fabric => fabric % fabrics),
+    quilt_width: List.filled_by(1 + rng.below(6), _ => widths[rng.below(widths.size)]).sum(),
+    widths: widths.sorted(),
+    min_step: steps[rng.below(2)],
+    max_step: steps[2 + rng.below(2)],
+    may_turn,
+  }
+
+  expect_plain_plan(design, random_picture(edit rng, 1 + rng.below(9), 1 + rng.below(9)))
+}
+
+test "a choice of way and width can take more than 16 bits" {
+  var rng = random.new(each(0..3))
+  design = Design {
+    ..random_design(edit rng, 130),
+    quilt_width: 601,
+    widths: [199, 300, 301],
+    max_step: 3,
+    may_turn: true,
+  }
+
+  expect_plain_plan(design, random_picture(edit rng, 2, 9))
 }
