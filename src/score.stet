@@ -6,7 +6,8 @@
 // of them at once.
 import colors
 import ./design { Design, FabricIndex, max_fabrics }
-import ./picture { Picture, Pixel }
+import ./picture { Pixel }
+import ./slices { Slices }
 
 pub const lanes = 32
 
@@ -19,38 +20,35 @@ const rows_per_batch = 256
 type Mismatches = [u8; max_fabrics]
 type Oklab = (F64, F64, F64)
 
-// A row for each slice of the picture. It has the total mismatch of each opening upright, and then
+// A row for each slice that's stored. It has the total mismatch of each opening upright, and then
 // of each one upside down. Both halves are padded to `stride` with numbers that mean nothing.
 pub data Scores { stride: Size, totals: List<i32> }
 
 // Returns how many entries a row of scores has for each way up.
 pub fn stride_for(strips: Size) -> Size { strips.round_up(lanes) }
 
-// The picture has a row of pixels for each strip, and each column of pixels is a slice.
-pub fn score_slices(design: Design, picture: Picture) -> Scores {
-  require picture.height == design.tube.size
+pub fn score_slices(design: Design, slices: Slices) -> Scores {
+  require slices.strips == design.tube.size
 
   strips = design.tube.size
   stride = stride_for(strips)
   unrolled = List.filled_by(stride + strips, strip => design.tube[strip % strips])
   palette = design.fabrics.map(fabric => fabric.color.to_oklab())
 
-  var totals = List.filled(picture.width * 2 * stride, i32(0))
+  var totals = List.filled(slices.repeats.size * 2 * stride, i32(0))
   totals.parallel_chunks(2 * stride, (start, edit row) => {
-    tables = slice_mismatches(picture, start / (2 * stride), palette)
+    tables = slice_mismatches(slices.cells.chunk(start / (2 * stride), strips), palette)
     score_slice(tables, unrolled, edit row[..stride], edit row[stride..])
   })
 
   Scores { stride, totals }
 }
 
-fn slice_mismatches(picture: Picture, x: Size, palette: [Oklab]) -> List<Mismatches> {
+fn slice_mismatches(cells: [Pixel], palette: [Oklab]) -> List<Mismatches> {
   var tables = List<Mismatches>()
-  for y in 0..picture.height {
-    pixel = picture.pixel(x, y)
-
+  for y, pixel in cells {
     // A drawing is mostly flat color, and converting a color is the slow part.
-    is_repeat = y > 0 and pixel == picture.pixel(x, y - 1)
+    is_repeat = y > 0 and pixel == cells[y - 1]
     tables.push(if is_repeat { tables[y - 1] } else { mismatches(pixel, palette) })
   }
 

@@ -1,5 +1,5 @@
 import random
-import ./picture { pixel_of, transparent }
+import ./picture { Picture, pixel_of, transparent }
 import ./plan { Column }
 import ./samples { random_design, random_picture, small_design }
 
@@ -7,7 +7,7 @@ type Strips = Int where 2 <= it <= 70
 
 // The plain version lays out each column, and adds up its patches one at a time.
 fn expect_plain_scores(design: Design, picture: Picture) {
-  scores = score_slices(design, picture)
+  scores = score_slices(design, Slices.of(picture, picture.width, picture.height))
   palette = design.fabrics.map(fabric => fabric.color.to_oklab())
   for x in 0..picture.width {
     tables = List.filled_by(picture.height, y => mismatches(picture.pixel(x, y), palette))
@@ -38,7 +38,7 @@ test "the shuffles match a plain version at the edges of a vector and of a batch
 test "a total can pass 16 bits" {
   all_black = Design { ..small_design(), tube: List.filled(600, FabricIndex(0)) }
   white = Picture { width: 1, height: 600, bytes: List.filled(4 * 600, u8(255)) }
-  expect score_slices(all_black, white).totals[599] == 600 * max_mismatch
+  expect score_slices(all_black, Slices.of(white, 1, 600)).totals[599] == 600 * max_mismatch
 }
 
 test "a mismatch goes by color and opacity" {

@@ -6,6 +6,7 @@ import ./design { Design }
 import ./picture { Picture }
 import ./plan { Plan }
 import ./score { score_slices, stride_for }
+import ./slices { Slices }
 import ./sweep { Sweep }
 
 // Up to this many cells, every cost fits in an i32.
@@ -41,10 +42,14 @@ pub fn best_plan(design: Design, picture: Picture) -> Plan {
     fail nearest_widths(grid, is_edge)
   }
 
-  scores = score_slices(design, picture.resized(grid.slices, design.tube.size))
-  var sweep = Sweep.new(design, grid.slices, spans_within(grid, grid.slices))
-  for edge in 1..=grid.slices {
-    sweep.add_slice(scores.totals.chunk(edge - 1, 2 * scores.stride), is_edge[edge])
+  slices = Slices.of(picture, grid.slices, design.tube.size)
+  scores = score_slices(design, slices)
+  var sweep = Sweep.new(design, grid.slices, spans_within(grid, grid.slices)), edge = 0
+  for at, count in slices.repeats {
+    for _ in 0..count {
+      edge += 1
+      sweep.add_slice(scores.totals.chunk(at, 2 * scores.stride), is_edge[edge])
+    }
   }
 
   Plan.of(design, sweep.columns(grid.slice_width))

@@ -74,6 +74,15 @@ test "a grid whose costs could overflow is refused" {
   expect max_cells * score.max_mismatch + max_cells / lanes * (column_cost + turn_cost) < 1 << 31
 }
 
+// Returns a row of scores for every slice, even one that repeats the last.
+fn scores_for(design: Design, picture: Picture, count: Size) -> Scores {
+  slices = Slices.of(picture, count, design.tube.size)
+  Scores { stride, totals: rows } = score_slices(design, slices)
+  var totals = List<i32>()
+  for at, repeats in slices.repeats { totals.extend(rows.chunk(at, 2 * stride).repeat(repeats)) }
+  Scores { stride, totals }
+}
+
 // The plain search tries every next column after every last one. It shares only the scores with the
 // real one, and measures steps by walking round the tube.
 data Model { design: Design, slice_width: Int, scores: Scores }
@@ -132,8 +141,8 @@ fn expect_cheapest(strips: Size, may_turn: Bool, seed: Int) {
   picture = random_picture(edit rng, 1 + rng.below(9), 1 + rng.below(9))
   slice_width = [5, 4, 3, 2, 1].first_where(size => widths.all(width => width % size == 0))
     else panic("1 divides everything")
-  resized = picture.resized(design.quilt_width.ceil_div(slice_width), strips)
-  model = Model { design, slice_width, scores: score_slices(design, resized) }
+  scores = scores_for(design, picture, design.quilt_width.ceil_div(slice_width))
+  model = Model { design, slice_width, scores }
 
   var known = Map<(Int, Int?), Int?>()
   cheapest = model.cheapest(0, none, edit known) else {
@@ -217,7 +226,7 @@ fn ways_beside(design: Design, stride: Size, neighbor: Size?) -> List<Size> {
 
 fn expect_plain_plan(design: Design, picture: Picture) {
   grid = grid_for(design)
-  scores = score_slices(design, picture.resized(grid.slices, design.tube.size))
+  scores = scores_for(design, picture, grid.slices)
   expect best_plan(design, picture).columns == plain_columns(design, grid, scores)
 }
 
