@@ -1,16 +1,29 @@
 import random
-import ./picture { Picture, pixel_of, transparent }
+import ./picture { Picture }
 import ./plan { Column }
 import ./samples { random_design, random_picture, small_design }
 
 type Strips = Int where 2 <= it <= 70
 
+// Returns the rows of scores, which have to be the same when several scorers share the slices.
+fn scores_for(design: Design, picture: Picture) -> List<List<i32>> {
+  slices = Slices.of(picture, picture.width, picture.height)
+  var rows = List<List<i32>>(), shared = List<List<i32>>()
+  score_slices(design, slices, (at, row) => rows.insert(at, copy row))
+  score_in_rounds(Scorer.new(design), slices, 2, (at, row) => shared.insert(at, copy row))
+  expect shared == rows
+  rows
+}
+
 // The plain version lays out each column, and adds up its patches one at a time.
 fn expect_plain_scores(design: Design, picture: Picture) {
-  scores = score_slices(design, Slices.of(picture, picture.width, picture.height))
-  palette = design.fabrics.map(fabric => fabric.color.to_oklab())
+  scores = scores_for(Design { ..design, may_turn: true }, picture)
+  stride = stride_for(design.tube.size)
+  expect scores_for(design, picture) == scores.map(row => copy row[..stride])
+
+  palette = Palette.of(design.fabrics)
   for x in 0..picture.width {
-    tables = List.filled_by(picture.height, y => mismatches(picture.pixel(x, y), palette))
+    tables = List.filled_by(picture.height, y => palette.mismatches(picture.pixel(x, y)))
     for half, is_turned in [false, true] {
       for opening in 0..design.tube.size {
         var total = 0
@@ -18,10 +31,24 @@ fn expect_plain_scores(design: Design, picture: Picture) {
           total += tables[y][fabric]
         }
 
-        expect scores.totals[(2 * x + half) * scores.stride + opening] == total
+        expect scores[x][half * stride + opening] == total
       }
     }
   }
+}
+
+// Each slice is the one before, with up to `most` of its cells changed.
+fn drifting_picture(edit rng: random.Rng, width: Size, height: Size, most: Size) -> Picture {
+  var bytes = random_picture(edit rng, width, height).bytes
+  for x in 1..width {
+    changes = rng.below(most + 1)
+    for y in 0..height {
+      at = 4 * (y * width + x)
+      if rng.below(height) >= changes { bytes.copy_items(at - 4, at, 4) }
+    }
+  }
+
+  Picture { width, height, bytes }
 }
 
 test "the shuffles match a plain version" (strips: Strips, seed: u32) {
@@ -38,18 +65,16 @@ test "the shuffles match a plain version at the edges of a vector and of a batch
 test "a total can pass 16 bits" {
   all_black = Design { ..small_design(), tube: List.filled(600, FabricIndex(0)) }
   white = Picture { width: 1, height: 600, bytes: List.filled(4 * 600, u8(255)) }
-  expect score_slices(all_black, Slices.of(white, 1, 600)).totals[599] == 600 * max_mismatch
+  expect scores_for(all_black, white)[0][599] == 600 * max_mismatch
 }
 
-test "a mismatch goes by color and opacity" {
-  palette = ["black", "white", "red", "orangered"].map(name => {
-    (colors.parse(name) else panic("it's a CSS color")).to_oklab()
-  })
+test "scoring only the changes matches a plain version" (strips: Strips, seed: u32) {
+  var rng = random.new(seed)
+  picture = drifting_picture(edit rng, 1 + rng.below(20), strips, strips)
+  expect_plain_scores(random_design(edit rng, strips), picture)
+}
 
-  expect mismatches(pixel_of(255, 255, 255, 255), palette)[..2] == [255, 0]
-  expect mismatches(pixel_of(255, 255, 255, 100), palette)[..2] == [100, 0]
-  expect mismatches(transparent, palette)[..4] == [0, 0, 0, 0]
-
-  for_red = mismatches(pixel_of(255, 0, 0, 255), palette)
-  expect for_red[2] == 0 and 0 < for_red[3] < 20 and for_red[0] > 100 and for_red[1] > 100
+test "changes can take more than one batch" {
+  var rng = random.new(each(0..3))
+  expect_plain_scores(random_design(edit rng, 400), drifting_picture(edit rng, 4, 400, 300))
 }

@@ -43,14 +43,13 @@ pub fn best_plan(design: Design, picture: Picture) -> Plan {
   }
 
   slices = Slices.of(picture, grid.slices, design.tube.size)
-  scores = score_slices(design, slices)
   var sweep = Sweep.new(design, grid.slices, spans_within(grid, grid.slices)), edge = 0
-  for at, count in slices.repeats {
-    for _ in 0..count {
+  score_slices(design, slices, (at, scores) => {
+    for _ in 0..slices.repeats[at] {
       edge += 1
-      sweep.add_slice(scores.totals.chunk(at, 2 * scores.stride), is_edge[edge])
+      sweep.add_slice(scores, is_edge[edge])
     }
-  }
+  })
 
   Plan.of(design, sweep.columns(grid.slice_width))
     else panic("the search proposed a plan that breaks a rule")

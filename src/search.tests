@@ -1,8 +1,9 @@
 import random
 import ./length { Length }
+import ./mismatch { max_mismatch }
 import ./plan { Column, step }
 import ./samples { inch, random_design, random_picture, small_design }
-import ./score { Scores, lanes }
+import ./score { lanes }
 import ./sketch
 import ./sweep { column_cost, turn_cost }
 
@@ -71,16 +72,20 @@ test "widths that can't add up are refused, with the nearest that can" {
 test "a grid whose costs could overflow is refused" {
   design = Design { ..small_design(), widths: [1], quilt_width: 250_001 }
   expect plan_for(".", design) fails :too_fine(250_001, 250_000)
-  expect max_cells * score.max_mismatch + max_cells / lanes * (column_cost + turn_cost) < 1 << 31
+  expect max_cells * max_mismatch + max_cells / lanes * (column_cost + turn_cost) < 1 << 31
 }
 
-// Returns a row of scores for every slice, even one that repeats the last.
+// A row of scores for every slice, with both ways up.
+data Scores { stride: Size, totals: List<i32> }
+
 fn scores_for(design: Design, picture: Picture, count: Size) -> Scores {
   slices = Slices.of(picture, count, design.tube.size)
-  Scores { stride, totals: rows } = score_slices(design, slices)
   var totals = List<i32>()
-  for at, repeats in slices.repeats { totals.extend(rows.chunk(at, 2 * stride).repeat(repeats)) }
-  Scores { stride, totals }
+  score_slices(Design { ..design, may_turn: true }, slices, (at, row) => {
+    totals.extend(row.repeat(slices.repeats[at]))
+  })
+
+  Scores { stride: stride_for(design.tube.size), totals }
 }
 
 // The plain search tries every next column after every last one. It shares only the scores with the

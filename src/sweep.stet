@@ -112,7 +112,7 @@ pub simd fn Sweep.add_slice(edit self, scores: [i32], is_edge: Bool) {
   ways = @running.size
   depth = @starting.size / ways
   @edge += 1
-  add_scores(edit @running, scores[..ways])
+  add_scores(edit @running, scores)
 
   @ending.fill(unreachable)
   for edit window in @windows {
