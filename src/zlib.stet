@@ -1,6 +1,9 @@
 // The zlib format (RFC 1950 and 1951), in which a PNG keeps its pixels.
-part deflate, inflate
+part codes, deflate, inflate, tokenizer
 
+import hint
+import masks
+import cpu/simd512
 import cursor/low_bits
 
 const end_of_block = 256

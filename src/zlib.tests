@@ -1,5 +1,8 @@
 import codec
+import random
+import ./plain_inflate
 import ./plain_writer
+import ./random_streams { random_stream }
 
 // Compresses the runs, and expects the bytes that the plain writer makes of them.
 fn compress_runs(runs: [Run]) -> List<u8> {
@@ -118,4 +121,44 @@ test "no flipped bit gives wrong bytes or a panic" {
 
 test "no bytes make it panic" (body: List<u8>, size: u8) {
   _ = decompress(concat([[0x78, 0x01], body]), size) catch _ { return }
+}
+
+// Returns what the stream holds, which has to be what the plain version finds, if anything.
+fn expect_plain_bytes(stream: [u8], size: Size) -> List<u8>? {
+  expected: List<u8>? = plain_inflate.decompress(stream, size) catch _ { none }
+  found: List<u8>? = decompress(stream, size) catch _ { none }
+  expect found == expected
+  found
+}
+
+test "a generated stream comes back, and a damaged one is treated as the plain version does" (
+  seed: u32,
+) {
+  var rng = random.new(seed)
+  (stream, bytes) = random_stream(edit rng, 1 + rng.below(4), rng.below(600))
+  expect expect_plain_bytes(stream, bytes.size) == bytes
+
+  var changed = copy stream
+  changed[rng.below(stream.size)] ^= u8(1) << rng.below(8)
+  _ = expect_plain_bytes(changed, bytes.size)
+  _ = expect_plain_bytes(stream[..rng.below(stream.size)], bytes.size)
+}
+
+test "a stream that's longer than the furthest match reaches comes back" {
+  var rng = random.new(each(0..4))
+  (stream, bytes) = random_stream(edit rng, 5, 12_000)
+  expect expect_plain_bytes(stream, bytes.size) == bytes
+}
+
+// Its checksum is that of zeros, which is what a careless version would copy.
+test "a match can't reach back past the start" {
+  var writer = low_bits.Writer.append_to([0x78, 0x01])
+  writer.put(0b011, 3)
+  writer.put(reversed_code(0x30, 8), 8)  // A zero,
+  writer.put(reversed_code(1, 7), 7)     // and 3 bytes
+  distance = each(1, 2)
+  writer.put(reversed_code(distance - 1, 5), 5)  // from this far back.
+  writer.put(0, 7)
+  stream = concat([writer.finish(), plain_writer.adler32([0; 4]).be_bytes()])
+  expect (expect_plain_bytes(stream, 4) is not none) == (distance == 1)
 }

@@ -1,0 +1,255 @@
+// A block's Huffman codes, and the tables that turn its bits into tokens.
+//
+// Decompressing has two stages: the bits become tokens, and the tokens become bytes. Literals and
+// matches come in no order that a processor can predict, so neither stage asks which is next. Every
+// token is up to four literals and then a match, and either may be empty.
+part of zlib
+
+// A token's bytes are:
+// - 0: how many bits it was read from.
+// - 1: how many literals it has, plus 8 times the match's length, or 31 if that's more.
+// - 2 to 5: the literals. Before a match there are at most two, and 4 and 5 have its whole length.
+// - 6 and 7: the match's distance. An empty match has any distance.
+//
+// The tables have parts of tokens as numbers, which add up to a whole one.
+data Token { bytes: [u8; 8] }
+
+inline fn Token.of(parts: u64) -> Token { Token { bytes: parts.le_bytes() } }
+inline fn Token.bits(self) -> Int { @bytes[0] }
+inline fn Token.literal_count(self) -> Int { @bytes[1] & 7 }
+inline fn Token.short_length(self) -> Int { @bytes[1] >> 3 }
+
+inline fn Token.length(self) -> Int {
+  if @short_length() == 0 { 0 } else { @bytes.load_le16(4) }
+}
+
+inline fn Token.distance(self) -> Int { @bytes.load_le16(6) }
+
+const one_literal: u64 = 1 << 8
+
+inline fn length_part(length: Int) -> u64 { u64((min(length, 31) << 11) | (length << 32)) }
+inline fn distance_part(distance: Int) -> u64 { u64(distance) << 48 }
+
+// In place of its bits, a part has this if its code is too long for the table, or ends the block.
+const unusual: u64 = 0x40
+
+const max_code_bits = 15
+const max_symbols = 288
+
+const distance_bases: [u16; 30] = [
+  1, 2, 3, 4, 5, 7, 9, 13, 17, 25, 33, 49, 65, 97, 129, 193, 257, 385, 513, 769, 1025, 1537, 2049,
+  3073, 4097, 6145, 8193, 12_289, 16_385, 24_577,
+]
+
+inline fn distance_extra_bits(symbol: Int) -> Int { max(symbol / 2 - 1, 0) }
+
+// The codes of each length are consecutive numbers, which follow on from the shorter ones.
+data Code {
+  // For each length: where its codes end, if they're padded with zeros to the longest length, and
+  // where its symbols end.
+  limits: [u16; max_code_bits + 1] = [0; max_code_bits + 1],
+  ends: [u16; max_code_bits + 1] = [0; max_code_bits + 1],
+  symbols: [u16; max_symbols] = [0; max_symbols],  // In the order of their codes.
+}
+
+// Takes the length of each symbol's code. Fails if there aren't that many codes to give out.
+fn Code.assign(edit self, lengths: [u8]) fails Damaged {
+  require lengths.size <= max_symbols
+
+  var counts = [0; max_code_bits + 1]
+  for length in lengths { counts[length] += 1 }
+
+  var places = [0; max_code_bits + 1], limit = 0, end = 0
+  for bits in 1..=max_code_bits {
+    places[bits] = end
+    end += counts[bits]
+    limit += counts[bits] << (max_code_bits - bits)
+    if limit > 1 << max_code_bits { fail Damaged {} }
+    (@limits[bits], @ends[bits]) = (u16(limit), u16(end))
+  }
+
+  // The symbols that have no code go last.
+  places[0] = end
+  for symbol, length in lengths {
+    @symbols[places[length]] = u16(symbol)
+    places[length] += 1
+  }
+}
+
+// Visits each symbol whose code has this many bits, with that code as it's read.
+inline fn Code.for_each_of_length(self, bits: Int, visit: fn(Int, Int)) {
+  require 1 <= bits <= first_bits
+
+  var code = Int(@limits[bits - 1]) >> (max_code_bits - first_bits)
+  for symbol in @symbols[@ends[bits - 1]..@ends[bits]] {
+    visit(symbol, reversed_codes[code])
+    code += 1 << (first_bits - bits)
+  }
+}
+
+const reversed_codes: List<u16> =
+  List.filled_by(1 << first_bits, code => u16(reversed_code(code, first_bits)))
+
+// Returns the symbol that these bits begin with, and its code's length.
+inline fn Code.decode(self, word: u64) -> (Int, Int)? {
+  code = u16.wrap(word).reverse_bits() >> 1
+  bits = masks.bitmask_x16(length => @limits[length] <= code).count_ones()
+  if bits > max_code_bits { return none }
+  rank = Int(code - @limits[bits - 1]) >> (max_code_bits - bits)
+  (Int(@symbols[@ends[bits - 1] + rank]), bits)
+}
+
+// A token takes two lookups, by this many bits each.
+const first_bits = 11
+const second_bits = 10
+
+// The first lookup finds a literal, a match's length, or a literal and then either. Where the
+// distance will go, it says where the table for the second lookup starts. After a length, that
+// finds the distance. After literals, it finds up to two more.
+const after_length = 0
+const after_one_literal = 1 << second_bits
+const after_two_literals = 2 << second_bits
+
+type Tables {
+  first: [u64; 1 << first_bits] = [0; 1 << first_bits],
+  second: [u64; 3 << second_bits] = [0; 3 << second_bits],
+
+  // For each second part, the place in its bits from which they add to the distance.
+  extra_starts: [u8; 3 << second_bits] = [second_bits; 3 << second_bits],
+  literals: Code = Code {},
+  distances: Code = Code {},
+
+  // Room for the literals and lengths that fit in the first table, from the fewest bits.
+  singles: [Single; 512] = [Single { code: 0, leading: 0, following: 0 }; 512],
+}
+
+// Its bits, and its part in a token that it starts and in one that starts with another literal.
+data Single { code: Int, leading: u64, following: u64 }
+
+// Takes the lengths of the codes for literals and lengths, and of those for distances.
+simd fn Tables.build(edit self, literals: [u8], distances: [u8]) fails Damaged {
+  simd512.enable()
+  @literals.assign(literals)
+  @distances.assign(distances)
+  @build_first()
+
+  edit parts = @second[after_length..after_one_literal]
+  edit extra_starts = @extra_starts[after_length..after_one_literal]
+  parts[0] = unusual
+  for bits in 1..=second_bits {
+    double(edit parts, bits)
+    double(edit extra_starts, bits)
+    @distances.for_each_of_length(bits, (symbol, code) => {
+      base = distance_bases.get(symbol) else return
+      parts[code] = distance_part(base) + u64(bits + distance_extra_bits(symbol))
+      extra_starts[code] = u8(bits)
+    })
+  }
+}
+
+// A table grows by a bit at a time: it's doubled, and then what takes just that many bits is put
+// in.
+inline fn double<T: Plain>(edit table: [T], bits: Int) {
+  half = 1 << (bits - 1)
+  table.copy_items(0, half, half)
+}
+
+inline fn Tables.build_first(edit self) {
+  // For each number of bits, where its singles end, and where the literals among them do.
+  var ends = [0; first_bits + 1], literal_ends = [0; first_bits + 1], count = 0
+
+  // The symbols whose lengths go on into extra bits, with their codes and the bits of those.
+  var long = [(0, 0, 0); 29], long_count = 0
+  @first[0] = unusual
+  for bits in 1..=first_bits {
+    double(edit @first, bits)
+    literal_ends[bits] = count
+    @literals.for_each_of_length(bits, (symbol, code) => {
+      if symbol < end_of_block {
+        (part, byte) = (one_literal + u64(bits), u64(symbol))
+        @first[code] = part + (byte << 16) + distance_part(after_one_literal)
+        following = part + (byte << 24) + distance_part(after_two_literals)
+        @singles[count] = Single { code, leading: part + (byte << 16), following }
+        count += 1
+        literal_ends[bits] = count
+      } else if end_of_block < symbol <= end_of_block + length_bases.size {
+        long[long_count] = (symbol - end_of_block - 1, code, bits)
+        long_count += 1
+      }
+    })
+
+    for (index, prefix, prefix_bits) in long[..long_count] {
+      if prefix_bits + length_extra_bits[index] != bits { continue }
+      for extra in 0..1 << (bits - prefix_bits) {
+        code = prefix | (extra << prefix_bits)
+        part = length_part(length_bases[index] + extra) + u64(bits)
+        @first[code] = part
+        @singles[count] = Single { code, leading: part, following: part }
+        count += 1
+      }
+    }
+
+    ends[bits] = count
+    for literal_bits in 1..bits {
+      rest = bits - literal_bits
+      followers = @singles[ends[rest - 1]..ends[rest]]
+      if followers.is_empty() { continue }
+      for literal in @singles[ends[literal_bits - 1]..literal_ends[literal_bits]] {
+        for next in followers {
+          @first[literal.code | (next.code << literal_bits)] = literal.leading + next.following
+        }
+      }
+    }
+
+    if bits == second_bits { @copy_literal_parts() }
+  }
+}
+
+// The tables for more literals are the first table's literals, moved along. Anything else there is
+// left for the next token.
+inline fn Tables.copy_literal_parts(edit self) {
+  for at in 0..1 << second_bits {
+    part = if @first[at] >= distance_part(after_one_literal) { @first[at] } else { 0 }
+    (counts, literals) = (part & 0xffff, part & 0xffff_0000)
+    @second[after_one_literal + at] = counts | (literals << 8)
+    @second[after_two_literals + at] = counts | (literals << 16)
+  }
+}
+
+// Returns the token that these bits begin with, of which it takes at most 48. It takes none at the
+// end of the block, or if they have no meaning.
+inline fn Tables.token(self, word: u64) -> u64 {
+  first = @first[Int(word & ((1 << first_bits) - 1))]
+  rest = word >> Int(first & 63)
+  at = Int(first >> 48) | Int(rest & ((1 << second_bits) - 1))
+  second = @second[at]
+  extra = (rest & ((u64(1) << Int(second & 63)) - 1)) >> Int(@extra_starts[at] & 63)
+  if (first | second) & unusual != 0 {
+    hint.cold_path()
+    return @unusual_token(word)
+  }
+
+  first + second + (extra << 48)
+}
+
+simd fn Tables.unusual_token(self, word: u64) -> u64 {
+  hint.no_inline()
+  (symbol, symbol_bits) = @literals.decode(word) else return 0
+  if symbol < end_of_block {
+    return one_literal + u64(symbol_bits | (symbol << 16)) + distance_part(after_one_literal)
+  }
+
+  index = symbol - end_of_block - 1
+  length_bits = Int(length_extra_bits.get(index) else return 0)
+  length = length_bases[index] + low_bits_of(word >> symbol_bits, length_bits)
+
+  rest = word >> (symbol_bits + length_bits)
+  (distance_symbol, code_bits) = @distances.decode(rest) else return 0
+  base = distance_bases.get(distance_symbol) else return 0
+  distance_bits = distance_extra_bits(distance_symbol)
+  distance = base + low_bits_of(rest >> code_bits, distance_bits)
+  bits = symbol_bits + length_bits + code_bits + distance_bits
+  u64(bits) + length_part(length) + distance_part(distance)
+}
+
+inline fn low_bits_of(word: u64, count: Int) -> Int { Int(word & ((u64(1) << count) - 1)) }
