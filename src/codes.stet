@@ -6,42 +6,68 @@
 part of zlib
 
 // A token's bytes are:
-// - 0: how many bits it was read from.
-// - 1: how many literals it has, plus 8 times the match's length, or 31 if that's more.
+// - 0: how many literals it has.
+// - 1: the match's length, or `slow_match` if it can't be copied as one block of 16 bytes.
 // - 2 to 5: the literals. Before a match there are at most two, and 4 and 5 have its whole length.
 // - 6 and 7: the match's distance. An empty match has any distance.
-//
-// The tables have parts of tokens as numbers, which add up to a whole one.
-data Token { bytes: [u8; 8] }
+type Token = [u8; 8]
 
-inline fn Token.of(parts: u64) -> Token { Token { bytes: parts.le_bytes() } }
-inline fn Token.bits(self) -> Int { @bytes[0] }
-inline fn Token.literal_count(self) -> Int { @bytes[1] & 7 }
-inline fn Token.short_length(self) -> Int { @bytes[1] >> 3 }
+const slow_match = 255
 
-inline fn Token.length(self) -> Int {
-  if @short_length() == 0 { 0 } else { @bytes.load_le16(4) }
+inline fn literal_count(token: Token) -> Int { token[0] }
+inline fn quick_length(token: Token) -> Int { token[1] }
+inline fn literals_of(token: Token) -> u32 { token.load_le32(2) }
+
+inline fn length_of(token: Token) -> Int {
+  if token[1] == 0 { 0 } else { token.load_le16(4) }
 }
 
-inline fn Token.distance(self) -> Int { @bytes.load_le16(6) }
+inline fn distance_of(token: Token) -> Int { token.load_le16(6) }
+
+// A token with only literals copies from here, which is too far back to wait for a recent store.
+const idle_distance: u64 = 1024 << 48
+
+// A draft has what's needed to find the next token, and leaves the rest to be done in vectors. It's
+// the sum of two parts from tables, and differs from a token in these bytes:
+// - 0: how many bits it was read from.
+// - 1: how many literals it has, plus 8 if it has a match.
+// - 6 and 7: for a match, see `distance_part`.
+type Draft = u64
+type Part = u64 where it < (after_two_literals + 1) << 48
+
+inline fn bits_of(draft: Draft) -> Int { Int(draft & 0xff) }
 
 const one_literal: u64 = 1 << 8
-
-inline fn length_part(length: Int) -> u64 { u64((min(length, 31) << 11) | (length << 32)) }
-inline fn distance_part(distance: Int) -> u64 { u64(distance) << 48 }
+const one_match: u64 = 8 << 8
 
 // In place of its bits, a part has this if its code is too long for the table, or ends the block.
 const unusual: u64 = 0x40
 
-const max_code_bits = 15
-const max_symbols = 288
+inline fn length_part(length: Int) -> u64 { one_match + (u64(length) << 32) }
 
-const distance_bases: [u16; 30] = [
-  1, 2, 3, 4, 5, 7, 9, 13, 17, 25, 33, 49, 65, 97, 129, 193, 257, 385, 513, 769, 1025, 1537, 2049,
-  3073, 4097, 6145, 8193, 12_289, 16_385, 24_577,
-]
+// A distance less 1 is two bits that its symbol gives, and then some extra bits. This has those
+// two, how many bits come before the extra ones, and how many there are.
+inline fn distance_part(symbol: Int, skipped: Int) -> u64 {
+  top = if symbol < 2 { symbol } else { 2 + symbol % 2 }
+  u64((top << 8) | (skipped << 4) | distance_extra_bits(symbol)) << 48
+}
 
 inline fn distance_extra_bits(symbol: Int) -> Int { max(symbol / 2 - 1, 0) }
+
+// `rest` has the bits that follow the match's length.
+inline fn finish_token(draft: Draft, rest: u32) -> u64 {
+  extra_bits = Int((draft >> 48) & 15)
+  extra = (u64(rest) >> Int((draft >> 52) & 15)) & ((u64(1) << extra_bits) - 1)
+  distance = (((((draft >> 56) & 3) << extra_bits) | extra) & 0x7fff) + 1
+  length = (draft >> 32) & 0xffff
+  quick = if length <= min(distance, 16) { length } else { slow_match }
+  found = if draft & one_match == 0 { idle_distance } else { (distance << 48) | (quick << 8) }
+  found | (draft & 0xffff_ffff_0000) | ((draft >> 8) & 7)
+}
+
+const max_code_bits = 15
+const max_symbols = 288
+const distance_symbols = 30
 
 // The codes of each length are consecutive numbers, which follow on from the shorter ones.
 data Code {
@@ -110,12 +136,11 @@ const after_length = 0
 const after_one_literal = 1 << second_bits
 const after_two_literals = 2 << second_bits
 
-type Tables {
-  first: [u64; 1 << first_bits] = [0; 1 << first_bits],
-  second: [u64; 3 << second_bits] = [0; 3 << second_bits],
+inline fn table_part(start: Int) -> u64 { u64(start) << 48 }
 
-  // For each second part, the place in its bits from which they add to the distance.
-  extra_starts: [u8; 3 << second_bits] = [second_bits; 3 << second_bits],
+type Tables {
+  first: [Part; 1 << first_bits] = [0; 1 << first_bits],
+  second: [Part; 3 << second_bits] = [0; 3 << second_bits],
   literals: Code = Code {},
   distances: Code = Code {},
 
@@ -134,15 +159,12 @@ simd fn Tables.build(edit self, literals: [u8], distances: [u8]) fails Damaged {
   @build_first()
 
   edit parts = @second[after_length..after_one_literal]
-  edit extra_starts = @extra_starts[after_length..after_one_literal]
   parts[0] = unusual
   for bits in 1..=second_bits {
     double(edit parts, bits)
-    double(edit extra_starts, bits)
     @distances.for_each_of_length(bits, (symbol, code) => {
-      base = distance_bases.get(symbol) else return
-      parts[code] = distance_part(base) + u64(bits + distance_extra_bits(symbol))
-      extra_starts[code] = u8(bits)
+      if symbol >= distance_symbols { return }
+      parts[code] = distance_part(symbol, bits) + u64(bits + distance_extra_bits(symbol))
     })
   }
 }
@@ -167,8 +189,8 @@ inline fn Tables.build_first(edit self) {
     @literals.for_each_of_length(bits, (symbol, code) => {
       if symbol < end_of_block {
         (part, byte) = (one_literal + u64(bits), u64(symbol))
-        @first[code] = part + (byte << 16) + distance_part(after_one_literal)
-        following = part + (byte << 24) + distance_part(after_two_literals)
+        @first[code] = part + (byte << 16) + table_part(after_one_literal)
+        following = part + (byte << 24) + table_part(after_two_literals)
         @singles[count] = Single { code, leading: part + (byte << 16), following }
         count += 1
         literal_ends[bits] = count
@@ -209,47 +231,42 @@ inline fn Tables.build_first(edit self) {
 // left for the next token.
 inline fn Tables.copy_literal_parts(edit self) {
   for at in 0..1 << second_bits {
-    part = if @first[at] >= distance_part(after_one_literal) { @first[at] } else { 0 }
+    part = if @first[at] >= table_part(after_one_literal) { @first[at] } else { 0 }
     (counts, literals) = (part & 0xffff, part & 0xffff_0000)
     @second[after_one_literal + at] = counts | (literals << 8)
     @second[after_two_literals + at] = counts | (literals << 16)
   }
 }
 
-// Returns the token that these bits begin with, of which it takes at most 48. It takes none at the
-// end of the block, or if they have no meaning.
-inline fn Tables.token(self, word: u64) -> u64 {
+// Returns a draft of the token at a position, and the `rest` that finishes it. It takes at most 48
+// bits, and none at the end of the block or if they have no meaning. `word` has the first 57.
+inline fn Tables.draft(self, word: u64, input: [u8], position: Size) -> (Draft, u32) {
   first = @first[Int(word & ((1 << first_bits) - 1))]
   rest = word >> Int(first & 63)
-  at = Int(first >> 48) | Int(rest & ((1 << second_bits) - 1))
-  second = @second[at]
-  extra = (rest & ((u64(1) << Int(second & 63)) - 1)) >> Int(@extra_starts[at] & 63)
-  if (first | second) & unusual != 0 {
+  draft = first + @second[Int(first >> 48) + Int(rest & ((1 << second_bits) - 1))]
+  if draft & (3 * unusual) != 0 {
     hint.cold_path()
-    return @unusual_token(word)
+    return @unusual_draft(input, position)
   }
 
-  first + second + (extra << 48)
+  (draft, u32.wrap(rest))
 }
 
-simd fn Tables.unusual_token(self, word: u64) -> u64 {
+simd fn Tables.unusual_draft(self, input: [u8], position: Size) -> (Draft, u32) {
   hint.no_inline()
-  (symbol, symbol_bits) = @literals.decode(word) else return 0
-  if symbol < end_of_block {
-    return one_literal + u64(symbol_bits | (symbol << 16)) + distance_part(after_one_literal)
-  }
+  word = low_bits.peek_at(input, position)
+  (symbol, symbol_bits) = @literals.decode(word) else return (0, 0)
+  if symbol < end_of_block { return (one_literal + u64(symbol_bits | (symbol << 16)), 0) }
 
   index = symbol - end_of_block - 1
-  length_bits = Int(length_extra_bits.get(index) else return 0)
+  length_bits = Int(length_extra_bits.get(index) else return (0, 0))
   length = length_bases[index] + low_bits_of(word >> symbol_bits, length_bits)
 
   rest = word >> (symbol_bits + length_bits)
-  (distance_symbol, code_bits) = @distances.decode(rest) else return 0
-  base = distance_bases.get(distance_symbol) else return 0
-  distance_bits = distance_extra_bits(distance_symbol)
-  distance = base + low_bits_of(rest >> code_bits, distance_bits)
-  bits = symbol_bits + length_bits + code_bits + distance_bits
-  u64(bits) + length_part(length) + distance_part(distance)
+  (distance_symbol, code_bits) = @distances.decode(rest) else return (0, 0)
+  if distance_symbol >= distance_symbols { return (0, 0) }
+  bits = symbol_bits + length_bits + code_bits + distance_extra_bits(distance_symbol)
+  (u64(bits) + length_part(length) + distance_part(distance_symbol, code_bits), u32.wrap(rest))
 }
 
 inline fn low_bits_of(word: u64, count: Int) -> Int { Int(word & ((u64(1) << count) - 1)) }

@@ -9,7 +9,7 @@ const max_expansion = 4 * max_match
 const max_distance = 32_768
 
 // A token may run past the end of what was asked for, and its copy further still, by this in all.
-const max_overrun = 4 + max_match + 64
+const max_overrun = 512
 
 // This many tokens stay in the processor's cache.
 const tokens_per_batch = 4096
@@ -42,9 +42,9 @@ fn check_distances(tokens: [Token], count: Size) fails Damaged {
   var before = count
   for token in tokens {
     if before >= max_distance { return }
-    before += token.literal_count()
-    if token.length() > 0 and token.distance() > before { fail Damaged {} }
-    before += token.length()
+    before += literal_count(token)
+    if length_of(token) > 0 and distance_of(token) > before { fail Damaged {} }
+    before += length_of(token)
   }
 }
 
@@ -53,36 +53,52 @@ fn check_distances(tokens: [Token], count: Size) fails Damaged {
 simd fn expand(tokens: [Token], edit out: [u8], edit filled: Size, end: Size) -> Size {
   require max_distance <= filled, end + max_overrun <= out.size
 
-  var at = filled, used: Size = 0
-  while used < tokens.size and at < end {
+  simd512.enable()
+  var used = 0
+  loop {
+    used += expand_quick(tokens[used..], edit out, edit filled, end)
+    if used == tokens.size or filled >= end { return used }
+
     token = tokens[used]
     used += 1
-    out.store_le32(at, token.bytes.load_le32(2))
-    at += token.literal_count()
-
-    (length, distance) = (token.short_length(), token.distance())
-    if length <= 16 and length <= distance {
-      out.copy16(at - distance, at)
-      at += length
-      continue
-    }
+    out.store_le32(filled, literals_of(token))
+    filled += literal_count(token)
 
     // A long run is the same token many times.
-    hint.cold_path()
-    var total = token.length()
-    if token.literal_count() == 0 {
-      while used < tokens.size and at + total < end and tokens[used] == token {
-        total += token.length()
+    var length = length_of(token)
+    if literal_count(token) == 0 {
+      while used < tokens.size
+          and filled + length < end
+          and tokens[used].load_le64(0) == token.load_le64(0) {
+        length += length_of(token)
         used += 1
       }
     }
 
-    copy_match(edit out, at, distance, total)
-    at += total
+    copy_match(edit out, filled, distance_of(token), length)
+    filled += length
+  }
+}
+
+// Does the same, but stops before a slow match.
+inline fn expand_quick(tokens: [Token], edit out: [u8], edit filled: Size, end: Size) -> Size {
+  require end + max_overrun <= out.size
+
+  var at = filled
+  for used, token in tokens {
+    if quick_length(token) > 16 or at >= end {
+      filled = at
+      return used
+    }
+
+    out.store_le32(at, literals_of(token))
+    at += literal_count(token)
+    out.copy16(at - distance_of(token), at)
+    at += quick_length(token)
   }
 
   filled = at
-  used
+  tokens.size
 }
 
 // For each short distance, which of the bytes that it goes back over belongs at each place.

@@ -27,13 +27,14 @@ pub type Tokenizer {
   phase: Phase = :stream_header,
   is_last_block: Bool = false,
   tables: Box<Tables> = Box.of(Tables {}),
+  lanes: Box<Lanes> = Box.of(Lanes {}),
   tokens: List<Token> = [],
 }
 
 // Adds tokens until there are about `limit`, or it can go no further.
 fn Tokenizer.run(edit self, limit: Size) {
   while @tokens.size < limit and @phase is not :ended(_) | :damaged {
-    @advance(limit) catch _ {
+    @advance() catch _ {
       if 8 * @input.size - @position >= max_header_bits { @phase = :damaged }
       return
     }
@@ -41,7 +42,7 @@ fn Tokenizer.run(edit self, limit: Size) {
 }
 
 // If it fails, the position is at the start of what couldn't be read.
-fn Tokenizer.advance(edit self, limit: Size) fails Damaged {
+fn Tokenizer.advance(edit self) fails Damaged {
   var input = Input { bytes: @input, position: @position }
   match @phase {
     :stream_header => {
@@ -57,6 +58,7 @@ fn Tokenizer.advance(edit self, limit: Size) fails Damaged {
       is_last = input.bits(1) == 1
       @phase = read_block_header(edit input, edit @tables.value)
       @is_last_block = is_last
+      @lanes.value.start_block()
     }
     :stored(left) => {
       bytes = @input[@position / 8..].first_items(left)
@@ -66,7 +68,7 @@ fn Tokenizer.advance(edit self, limit: Size) fails Damaged {
       @phase = if bytes.size < left { :stored(left - bytes.size) } else { @after_block() }
     }
     :coded => {
-      input.position = add_tokens(edit @tokens, limit, @tables.value, @input, @position)
+      input.position = @lanes.value.add_tokens(edit @tokens, @tables.value, @input, @position)
       if input.position == @position {
         (symbol, bits) = @tables.value.literals.decode(input.peek()) else fail Damaged {}
         if symbol != end_of_block { fail Damaged {} }
@@ -168,31 +170,11 @@ simd fn read_code_lengths(edit input: Input) -> CodeLengths {
 }
 
 simd fn add_literals(edit tokens: List<Token>, bytes: [u8]) {
-  empty = distance_part(after_one_literal)
   for at in 0..bytes.size / 4 {
-    tokens.push(Token.of(empty | (4 * one_literal) | (u64(bytes.load_le32(4 * at)) << 16)))
+    tokens.push((idle_distance | (u64(bytes.load_le32(4 * at)) << 16) | 4).le_bytes())
   }
 
   for byte in bytes.last_items(bytes.size % 4) {
-    tokens.push(Token.of(empty | one_literal | (u64(byte) << 16)))
+    tokens.push((idle_distance | (u64(byte) << 16) | 1).le_bytes())
   }
-}
-
-// Adds a block's tokens from `start`, and returns where they end.
-simd fn add_tokens(
-  edit tokens: List<Token>,
-  limit: Size,
-  tables: Tables,
-  input: [u8],
-  start: Size,
-) -> Size {
-  var position = start
-  while tokens.size < limit {
-    token = Token.of(tables.token(low_bits.peek_at(input, position)))
-    if token.bits() == 0 or position + token.bits() > 8 * input.size { break }
-    tokens.push(token)
-    position += token.bits()
-  }
-
-  position
 }
