@@ -1,6 +1,7 @@
 // Reads a PNG of any color type and bit depth, interlaced or not. Its colors are taken as sRGB.
 import crc
 import cursor
+import ./filters { unfilter }
 import ./picture { Picture, Pixel, pixel_of, transparent }
 import ./png_writer { signature }
 import ./zlib
@@ -57,12 +58,17 @@ pub fn decode(file: [u8]) -> Picture fails Problem {
   var bytes = List.filled(4 * header.width * header.height, u8(0)), at = 0
   for pass in passes {
     row_size = header.row_size(pass)
-    var above = List.filled(row_size, u8(0))
+    end = at + header.rows_in(pass) * (1 + row_size)
+    unfilter(
+      edit rows[at..end],
+      List.filled(row_size, u8(0)),
+      header.pixel_bits().ceil_div(8),
+    ) catch _ {
+      fail Problem.damaged
+    }
+
     for y in pass.top..header.height by pass.y_step {
-      filter = rows[at]
-      edit row = rows[at + 1..][..row_size]
-      unfilter(filter, edit row, above, header.pixel_bits().ceil_div(8))
-      above.copy_from(row)
+      row = rows[at + 1..][..row_size]
       at += 1 + row_size
 
       edit line = bytes[4 * (y * header.width + pass.left)..4 * (y + 1) * header.width]
@@ -143,38 +149,6 @@ fn read_colors(header: Header, chunks: Chunks) -> Colors {
     :gray | :rgb if not extra.is_empty() => fail Problem.damaged
     :gray | :rgb | :gray_alpha | :rgba => Colors {}
   }
-}
-
-// Each byte is stored as its difference from a prediction. `back` is how far off the same channel
-// of the pixel to the left is.
-simd fn unfilter(filter: u8, edit row: [u8], above: [u8], back: Size) {
-  require above.size == row.size, 1 <= back <= row.size
-
-  match filter {
-    0 => {}
-    1 => for i in back..row.size { row[i] = row[i] +% row[i - back] }
-    2 => for i in 0..row.size { row[i] = row[i] +% above[i] }
-    3 => {
-      for i in 0..back { row[i] = row[i] +% above[i] / 2 }
-      for i in back..row.size { row[i] = row[i] +% u8((Int(row[i - back]) + above[i]) / 2) }
-    }
-    4 => {
-      for i in 0..back { row[i] = row[i] +% above[i] }
-      for i in back..row.size {
-        row[i] = row[i] +% paeth(row[i - back], above[i], above[i - back])
-      }
-    }
-    else => fail Problem.damaged
-  }
-}
-
-// Returns whichever neighbor is nearest to left + up - corner.
-inline fn paeth(left: u8, up: u8, corner: u8) -> u8 {
-  from_left = (Int(up) - corner).abs()
-  from_up = (Int(left) - corner).abs()
-  from_corner = (Int(left) + up - 2 * Int(corner)).abs()
-  other = if from_up <= from_corner { up } else { corner }
-  if from_left <= min(from_up, from_corner) { left } else { other }
 }
 
 // Writes the row's pixels to every `x_step`th pixel of the line.
