@@ -1,34 +1,5 @@
 import random
-
-fn plain_unfilter(filter: u8, edit row: [u8], above: [u8], back: Size) {
-  require above.size == row.size, 1 <= back <= row.size
-
-  match filter {
-    0 => {}
-    1 => for i in back..row.size { row[i] = row[i] +% row[i - back] }
-    2 => for i in 0..row.size { row[i] = row[i] +% above[i] }
-    3 => {
-      for i in 0..back { row[i] = row[i] +% above[i] / 2 }
-      for i in back..row.size { row[i] = row[i] +% u8((Int(row[i - back]) + above[i]) / 2) }
-    }
-    4 => {
-      for i in 0..back { row[i] = row[i] +% above[i] }
-      for i in back..row.size {
-        row[i] = row[i] +% plain_paeth(row[i - back], above[i], above[i - back])
-      }
-    }
-    else => panic("there are five filters")
-  }
-}
-
-// Returns whichever neighbor is nearest to left + up - corner.
-fn plain_paeth(left: u8, up: u8, corner: u8) -> u8 {
-  from_left = (Int(up) - corner).abs()
-  from_up = (Int(left) - corner).abs()
-  from_corner = (Int(left) + up - 2 * Int(corner)).abs()
-  other = if from_up <= from_corner { up } else { corner }
-  if from_left <= min(from_up, from_corner) { left } else { other }
-}
+import ./plain_reader
 
 // One byte in `rarity` isn't zero. If `only` is given, every row has that filter.
 fn expect_plain_rows(
@@ -46,7 +17,7 @@ fn expect_plain_rows(
     var row =
       List.filled_by(row_size, _ => u8(if rng.below(rarity) == 0 { rng.below(256) } else { 0 }))
     rows.extend(concat([[filter], row]))
-    plain_unfilter(filter, edit row, above, back)
+    plain_reader.unfilter(filter, edit row, above, back)
     expected.extend(concat([[filter], row]))
     above = row
   }
@@ -70,7 +41,7 @@ test "bands of each size of pixel, and the rows after them" {
 
 test "both forms of Paeth's prediction" (left: u8, up: u8) {
   for corner in 0..256 {
-    expected = plain_paeth(left, up, u8(corner))
+    expected = plain_reader.paeth(left, up, u8(corner))
     expect paeth(left, up, u8(corner)) == expected
     expect paeth_in_bytes(left, up, u8(corner)) == expected
   }

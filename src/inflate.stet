@@ -4,7 +4,7 @@ part of zlib
 pub data Damaged {}
 
 // The longest match takes two bits at the least, so no byte of input stands for more than this.
-const max_expansion = 4 * max_match
+pub const max_expansion = 4 * max_match
 
 const max_distance = 32_768
 
@@ -14,27 +14,63 @@ const max_overrun = 512
 // This many tokens stay in the processor's cache.
 const tokens_per_batch = 4096
 
-// Fails unless the stream holds exactly `size` bytes, and its checksum is right.
-pub fn decompress(stream: [u8], size: Size) -> List<u8> fails Damaged {
-  if size / max_expansion > stream.size { fail Damaged {} }
+// Room for a piece of the output, after the bytes that its matches may reach back to.
+pub type Window { bytes: List<u8> = [], filled: Size = max_distance, end: Size = max_distance }
 
-  var tokenizer = Tokenizer { input: copy stream }
-  var out = List.filled(max_distance + size + 1 + max_overrun, u8(0)), at: Size = max_distance
-  end = max_distance + size
-  loop {
-    tokenizer.tokens.clear()
-    tokenizer.run(tokens_per_batch)
-    if tokenizer.tokens.is_empty() { break }
+pub fn Window.new() -> Window { Window {} }
 
-    check_distances(tokenizer.tokens, at - max_distance)
-    _ = expand(tokenizer.tokens, edit out, edit at, end + 1)
-    if at > end { fail Damaged {} }
+// Returns what has been decompressed, which its owner is free to change.
+pub fn Window.piece(self) -> edit [u8] { @bytes[max_distance..min(@filled, @end)] }
+
+// Why filling a window stopped. The caller has to check the checksum.
+pub type Progress = full | hungry | ended(checksum: u32)
+
+// Decompresses a stream that's given to it in pieces, into one window after another.
+pub type Inflater {
+  tokenizer: Tokenizer = Tokenizer {},
+  used: Size = 0,   // How many of its tokens have been expanded.
+  total: Size = 0,  // How many bytes the earlier windows had.
+
+  // The end of the last window, and whatever its last token ran on to.
+  history: List<u8> = List.filled(max_distance, 0),
+}
+
+pub fn Inflater.new() -> Inflater { Inflater {} }
+
+pub fn Inflater.feed(edit self, input: [u8]) { @tokenizer.feed(input) }
+
+// Makes a window ready for the next `size` bytes, once the last is full.
+pub fn Inflater.start(self, edit window: Window, size: Size) {
+  (window.filled, window.end) = (@history.size, max_distance + size)
+  if window.bytes.size < window.end + max_overrun {
+    window.bytes = List.filled(window.end + max_overrun, 0)
   }
 
-  out.truncate(at)
-  out.remove_range(0, max_distance)
-  if at != end or tokenizer.phase != :ended(adler32(out)) { fail Damaged {} }
-  out
+  window.bytes[..window.filled].copy_from(@history)
+}
+
+pub fn Inflater.fill(edit self, edit window: Window) -> Progress fails Damaged {
+  while window.filled < window.end {
+    if @used == @tokenizer.tokens.size {
+      @used = 0
+      @tokenizer.tokens.clear()
+      @tokenizer.run(tokens_per_batch)
+    }
+
+    tokens = @tokenizer.tokens[@used..]
+    if tokens.is_empty() {
+      if @tokenizer.phase is :damaged { fail Damaged {} }
+      return if @tokenizer.phase is :ended(checksum) { :ended(checksum) } else { :hungry }
+    }
+
+    check_distances(tokens, @total + window.filled - max_distance)
+    @used += expand(tokens, edit window.bytes, edit window.filled, window.end)
+  }
+
+  @total += window.end - max_distance
+  @history.clear()
+  @history.extend(window.bytes[window.end - max_distance..window.filled])
+  :full
 }
 
 // Fails if a match reaches back past the start, when there are `count` bytes before these tokens.

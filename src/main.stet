@@ -7,12 +7,13 @@ import system
 import ./design { Design }
 import ./design_file
 import ./instructions
-import ./picture { Picture }
 import ./plan { Plan }
+import ./png_format
 import ./png_reader
 import ./preview
 import ./search
 import ./sketch
+import ./slices { Slices }
 
 // Plans a bargello quilt that looks like a picture, and prints how much fabric to buy and how to
 // sew it.
@@ -25,6 +26,8 @@ data Options {
 Options is cli.Cli {
   design as "DESIGN", picture as "PICTURE", preview as "-p --preview"
 }
+
+const min_large_file = 1 << 18
 
 const no_plan = 1
 const bad_input = 2
@@ -48,14 +51,44 @@ fn read_design(file: cli.File) -> Design {
   design_file.parse(text) catch e { fail bad_file(file, "{e}") }
 }
 
-fn read_picture(file: cli.File, design: Design) -> Picture {
-  bytes = read_input(file)
-  if png_reader.is_png(bytes) {
-    return png_reader.decode(bytes) catch problem { fail bad_file(file, problem.message) }
-  }
+// Returns the picture, stretched over `count` slices.
+fn read_picture(file: cli.File, design: Design, count: Size) -> Slices {
+  strips = design.tube.size
+  {
+    if read_large_png(file, count, strips) is some(slices) { return slices }
 
-  text = bytes.utf8() else fail bad_file(file, "a picture has to be a PNG, or a sketch in letters")
-  sketch.parse(text, design.fabrics) catch e { fail bad_file(file, "{e}") }
+    bytes = read_input(file)
+    if png_reader.is_png(bytes) { return png_reader.read_bytes(bytes, count, strips) }
+
+    text =
+      bytes.utf8() else fail bad_file(file, "a picture has to be a PNG, or a sketch in letters")
+    picture = sketch.parse(text, design.fabrics) catch e { fail bad_file(file, "{e}") }
+    Slices.of(picture, count, strips)
+  } catch png_format.Problem(problem) {
+    fail bad_file(file, problem.message)
+  }
+}
+
+// Reads a large PNG a piece at a time. Returns none for anything else, and if anything goes wrong:
+// the file may only have been changing, and reading it whole deals with that.
+fn read_large_png(file: cli.File, count: Size, strips: Size) -> Slices? {
+  {
+    stat = try io.stat(file.path())
+    if stat.kind is not :file or stat.size < min_large_file { return none }
+
+    opened = io.open(file.path())
+    opened.fail_if_changed(() => {
+      if not png_reader.is_png(try opened.read_exact(0, 8)) { return none }
+      png_reader.read(
+        opened.size(),
+        count,
+        strips,
+        (at, edit into) => opened.read_at(at, edit into),
+      )
+    })
+  } catch _ {
+    none
+  }
 }
 
 fn save_preview(options: Options, plan: Plan) {
@@ -75,11 +108,13 @@ fn save_preview(options: Options, plan: Plan) {
 
 fn run(options: Options) {
   design = read_design(options.design)
-  picture = read_picture(options.picture, design)
-  plan = search.best_plan(design, picture) catch e {
+  grid = search.grid_for(design) catch e {
+    // A mistake in the picture is reported first.
+    _ = read_picture(options.picture, design, 1)
     fail Failure { exit_code: no_plan, message: e.explanation(design) }
   }
 
+  plan = search.best_plan(design, grid, read_picture(options.picture, design, grid.slices))
   save_preview(options, plan)
   io.with_stdout(print => print(instructions.write(plan))) catch e {
     fail Failure { exit_code: lost_output, message: "the instructions are incomplete: {e.text()}" }

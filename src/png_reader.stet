@@ -1,213 +1,106 @@
-// Reads a PNG of any color type and bit depth, interlaced or not. Its colors are taken as sRGB.
-import crc
-import cursor
-import ./filters { unfilter }
-import ./picture { Picture, Pixel, pixel_of, transparent }
+// Reads a PNG of any color type and bit depth, interlaced or not, straight into slices. Neither the
+// file nor its pixels are held whole, unless it's interlaced.
+import ./png_chunks { Reader }
+import ./png_format { Header, Problem, read_colors, read_header }
+import ./png_rows { Painter, pieces_of }
 import ./png_writer { signature }
-import ./zlib
+import ./slices { Slices }
+import ./zlib { Inflater, Window, max_expansion }
 
-// A small file can stand for a huge picture. This many pixels take a gigabyte.
-const max_pixels = 1 << 28
+const input_size = 1 << 15
 
-pub table Problem | message: Str {
-  cut_short       | "the PNG is incomplete"
-  damaged         | "the PNG is damaged"
-  too_large       | "the PNG has more than 268 million pixels"
-}
-
-table ColorType | code: u8 | channels: Int | min_depth: Int | max_depth: Int {
-  gray          | 0        | 1             | 1              | 16
-  rgb           | 2        | 3             | 8              | 16
-  indexed       | 3        | 1             | 1              | 8
-  gray_alpha    | 4        | 2             | 8              | 16
-  rgba          | 6        | 4             | 8              | 16
-}
-
-// The depth is the number of bits in one channel.
-data Header { width: Size, height: Size, depth: Int, color_type: ColorType, is_interlaced: Bool }
-
-data Chunks { header: [u8] = [], palette: [u8] = [], transparency: [u8] = [], data: List<u8> = [] }
-
-// A grid of pixels that's stored as a picture of its own.
-data Pass { left: Int, top: Int, x_step: Int, y_step: Int }
-
-const whole_picture = Pass { left: 0, top: 0, x_step: 1, y_step: 1 }
-
-const interlaced_passes: [Pass; 7] = [
-  Pass { left: 0, top: 0, x_step: 8, y_step: 8 },
-  Pass { left: 4, top: 0, x_step: 8, y_step: 8 },
-  Pass { left: 0, top: 4, x_step: 4, y_step: 8 },
-  Pass { left: 2, top: 0, x_step: 4, y_step: 4 },
-  Pass { left: 0, top: 2, x_step: 2, y_step: 4 },
-  Pass { left: 1, top: 0, x_step: 2, y_step: 2 },
-  Pass { left: 0, top: 1, x_step: 1, y_step: 2 },
-]
+// A picture that compresses this many times over is taken for a drawing.
+const flat_ratio = 40
 
 pub fn is_png(file: [u8]) -> Bool { file.starts_with(signature) }
 
-pub fn decode(file: [u8]) -> Picture fails Problem {
+pub fn read_bytes(file: [u8], count: Size, strips: Size) -> Slices fails Problem {
   require is_png(file)
 
-  chunks = read_chunks(file[signature.size..]) catch cursor.Error(_) { fail Problem.cut_short }
-  header = read_header(chunks.header)
-  colors = read_colors(header, chunks)
-  passes = header.passes()
-  size = passes.sum(pass => header.rows_in(pass) * (1 + header.row_size(pass)))
-  var rows = zlib.decompress(chunks.data, size) catch _ { fail Problem.damaged }
-
-  var bytes = List.filled(4 * header.width * header.height, u8(0)), at = 0
-  for pass in passes {
-    row_size = header.row_size(pass)
-    end = at + header.rows_in(pass) * (1 + row_size)
-    unfilter(
-      edit rows[at..end],
-      List.filled(row_size, u8(0)),
-      header.pixel_bits().ceil_div(8),
-    ) catch _ {
-      fail Problem.damaged
-    }
-
-    for y in pass.top..header.height by pass.y_step {
-      row = rows[at + 1..][..row_size]
-      at += 1 + row_size
-
-      edit line = bytes[4 * (y * header.width + pass.left)..4 * (y + 1) * header.width]
-      convert_row(header, colors, row, edit line, pass.x_step)
-    }
-  }
-
-  Picture { width: header.width, height: header.height, bytes }
-}
-
-fn read_chunks(bytes: [u8]) -> Chunks {
-  var chunks = Chunks {}, input = cursor.new(bytes)
-  loop {
-    size = input.be32()
-    kind = input.bytes(4)
-    contents = input.bytes(size)
-    if input.be32() != crc.crc32(crc.crc32(0, kind), contents) { fail Problem.damaged }
-
-    match kind {
-      "IHDR" => chunks.header = contents
-      "PLTE" => chunks.palette = contents
-      "tRNS" => chunks.transparency = contents
-      "IDAT" => chunks.data.extend(contents)
-      "IEND" => return chunks
-
-      // Only a chunk whose name starts in lower case may be skipped.
-      else => if kind[0] is not 'a'..='z' { fail Problem.damaged }
-    }
-  }
-}
-
-fn read_header(bytes: [u8]) -> Header {
-  [_, _, _, _, _, _, _, _, depth, code, 0, 0, interlace] = bytes else fail Problem.damaged
-  color_type =
-    ColorType.all.first_where(each_type => each_type.code == code) else fail Problem.damaged
-
-  (width, height) = (Int(bytes.load_be32(0)), Int(bytes.load_be32(4)))
-  is_depth = depth.is_power_of_two() and color_type.min_depth <= depth <= color_type.max_depth
-  if width == 0 or height == 0 or not is_depth or interlace > 1 { fail Problem.damaged }
-  if width > max_pixels / height { fail Problem.too_large }
-  Header { width, height, depth, color_type, is_interlaced: interlace == 1 }
-}
-
-// A pass with no pixels isn't stored.
-fn Header.passes(self) -> List<Pass> {
-  if not @is_interlaced { return [whole_picture] }
-  interlaced_passes.filter(pass => pass.left < @width and pass.top < @height)
-}
-
-fn Header.pixel_bits(self) -> Int { @depth * @color_type.channels }
-
-fn Header.rows_in(self, pass: Pass) -> Int { (@height - pass.top).ceil_div(pass.y_step) }
-
-fn Header.row_size(self, pass: Pass) -> Int {
-  ((@width - pass.left).ceil_div(pass.x_step) * @pixel_bits()).ceil_div(8)
-}
-
-// `key` is the one color that's transparent, in a picture that has no palette and no alpha channel.
-data Colors { palette: List<Pixel> = [], key: [Int; 3]? = none }
-
-fn read_colors(header: Header, chunks: Chunks) -> Colors {
-  extra = chunks.transparency
-  match header.color_type {
-    :indexed => {
-      if chunks.palette.size % 3 != 0 { fail Problem.damaged }
-      var palette = List<Pixel>()
-      for rgb in chunks.palette.chunks(3) {
-        // Entries past the end of the transparency chunk are opaque.
-        palette.push(pixel_of(rgb[0], rgb[1], rgb[2], extra.get(palette.size) else 255))
-      }
-
-      Colors { palette }
-    }
-    :gray if extra.size == 2 => Colors { key: [sample(extra, 0, 16); 3] }
-    :rgb if extra.size == 6 => Colors {
-      key: [sample(extra, 0, 16), sample(extra, 1, 16), sample(extra, 2, 16)],
-    }
-    :gray | :rgb if not extra.is_empty() => fail Problem.damaged
-    :gray | :rgb | :gray_alpha | :rgba => Colors {}
-  }
-}
-
-// Writes the row's pixels to every `x_step`th pixel of the line.
-fn convert_row(header: Header, colors: Colors, row: [u8], edit line: [u8], x_step: Int) {
-  // The two commonest kinds of picture get loops of their own.
-  is_simple = header.depth == 8 and colors.key is none
-  if is_simple and header.color_type is :rgb {
-    fill_line(edit line, x_step, x => [row[3 * x], row[3 * x + 1], row[3 * x + 2], 255])
-  } else if is_simple and header.color_type is :rgba {
-    fill_line(
-      edit line,
-      x_step,
-      x => pixel_of(row[4 * x], row[4 * x + 1], row[4 * x + 2], row[4 * x + 3]),
-    )
-  } else {
-    fill_line(edit line, x_step, x => any_pixel(header, colors, row, x))
-  }
-}
-
-inline fn fill_line<E>(edit line: [u8], x_step: Int, pixel_at: fn(Int) -> Pixel fails E) {
-  for x in 0..(line.size / 4).ceil_div(x_step) {
-    line[4 * x * x_step..][..4].copy_from(pixel_at(x))
-  }
-}
-
-fn any_pixel(header: Header, colors: Colors, row: [u8], x: Int) -> Pixel {
-  depth = header.depth
-  channels = header.color_type.channels
-  var samples = [0; 4]
-  for channel in 0..channels {
-    samples[channel] = sample(row, x * channels + channel, depth)
-  }
-
-  opaque = (1 << depth) - 1
-  [red, green, blue, alpha] = match header.color_type {
-    :indexed => return colors.palette.get(samples[0]) else fail Problem.damaged
-    :gray => [samples[0], samples[0], samples[0], opaque]
-    :gray_alpha => [samples[0], samples[0], samples[0], samples[1]]
-    :rgb => [samples[0], samples[1], samples[2], opaque]
-    :rgba => samples
-  }
-
-  if colors.key == [red, green, blue] { return transparent }
-  pixel_of(to_byte(red, depth), to_byte(green, depth), to_byte(blue, depth), to_byte(alpha, depth))
-}
-
-// Samples are packed from the highest bit of each byte.
-fn sample(row: [u8], index: Int, depth: Int) -> Int {
-  if depth == 16 { return row.load_be16(2 * index) }
-  bit = index * depth
-  (Int(row[bit / 8]) >> (8 - depth - bit % 8)) & ((1 << depth) - 1)
-}
-
-fn to_byte(value: Int, depth: Int) -> u8 {
-  u8(match depth {
-    1 => value * 255
-    2 => value * 85
-    4 => value * 17
-    8 => value
-    else => value >> 8
+  read(file.size, count, strips, (at, edit into) => {
+    bytes = file[at..].first_items(into.size)
+    into[..bytes.size].copy_from(bytes)
+    bytes.size
   })
+}
+
+// Returns the picture as `count` slices of `strips` cells. `read_at` fills a buffer from an offset
+// in the file, and returns how much it read.
+pub fn read<E>(
+  file_size: Size,
+  count: Size,
+  strips: Size,
+  read_at: fn(Int, edit [u8]) -> Int fails E,
+) -> Slices {
+  var reader = Reader.new(file_size), input = List<u8>()
+  reader.read_data(edit input, input_size, read_at)
+  var description = copy reader.description
+  loop {
+    var problem: Problem? = none
+    slices: Slices? = {
+      header = read_header(description.header)
+      colors = read_colors(header, description.palette, description.transparency)
+      if header.stored_size() / max_expansion > file_size { fail Problem.damaged }
+
+      is_flat = header.stored_size() / flat_ratio > file_size
+      read_rows(
+        header,
+        is_flat,
+        Painter.new(header, colors, count, strips),
+        edit reader,
+        edit input,
+        read_at,
+      )
+    } catch Problem(found) {
+      problem = found
+      none
+    }
+
+    // A fault in a later chunk comes before any in the picture, and a later description counts.
+    reader.read_to_end(read_at)
+    if reader.description == description {
+      return slices else fail problem else panic("there are slices or a problem")
+    }
+
+    description = reader.description
+    reader = Reader.new(file_size)
+    input.clear()
+  }
+}
+
+fn read_rows<E>(
+  header: Header,
+  is_flat: Bool,
+  take painter: Painter,
+  edit reader: Reader,
+  edit input: List<u8>,
+  read_at: fn(Int, edit [u8]) -> Int fails E,
+) -> Slices {
+  var inflater = Inflater.new(), window = Window.new()
+  inflater.feed(input)
+  pieces = pieces_of(header, is_flat)
+  for index, piece in pieces {
+    // Asking for a byte too many finds the end of the stream.
+    is_last = index == pieces.size - 1
+    inflater.start(edit window, piece.size + Int(is_last))
+    loop {
+      match inflater.fill(edit window) catch _ { fail Problem.damaged } {
+        :hungry if not reader.is_ended => {
+          input.clear()
+          reader.read_data(edit input, input_size, read_at)
+          inflater.feed(input)
+        }
+        :full if not is_last => break
+        :ended(checksum) if is_last and window.piece().size == piece.size => {
+          painter.paint(piece, edit window.piece())
+          return painter.finish(checksum)
+        }
+        else => fail Problem.damaged
+      }
+    }
+
+    painter.paint(piece, edit window.piece())
+  }
+
+  panic("a picture has a last piece")
 }

@@ -1,6 +1,10 @@
 // test/pictures.py tries every kind of PNG, compressed by zlib itself, on the built program.
 import colors
+import random
+import ./picture { Picture }
+import ./plain_reader
 import ./plain_writer { Indexed }
+import ./png_format { ColorType }
 import ./png_writer { put_chunk }
 
 // Builds a file from rows that each start with their filter.
@@ -19,6 +23,23 @@ fn file_of(
   put_chunk(edit file, "IDAT", plain_writer.compress(rows))
   put_chunk(edit file, "IEND", [])
   file
+}
+
+fn problem_in(file: [u8]) -> Problem? {
+  _ = read_bytes(file, 2, 2) catch problem { return problem }
+  none
+}
+
+// Expects the plain reader's answer, pixel for pixel, and returns it.
+fn decode(file: [u8]) -> Picture fails Problem {
+  picture = plain_reader.decode(file) catch problem {
+    expect problem_in(file) == problem
+    fail problem
+  }
+
+  expect read_bytes(file, picture.width, picture.height)
+    == Slices.of(picture, picture.width, picture.height)
+  picture
 }
 
 fn reds(file: [u8]) -> List<u8> { decode(file).bytes.chunks(4).map(pixel => pixel[0]) }
@@ -106,4 +127,63 @@ test "no picture makes it panic" (
   extras: List<(Text, List<u8>)> = [("PLTE", palette), ("tRNS", transparency)]
   file = file_of(size, u8(1 << power), color_type, rows, extras, u8(Int(is_interlaced)))
   _ = decode(file) catch _ { return }
+}
+
+// Most bytes are zero, so with Up or Paeth most pixels are the same as above.
+fn random_file(
+  edit rng: random.Rng,
+  size: (u32, u32),
+  color_type: ColorType,
+  depth: u8,
+) -> List<u8> {
+  is_interlaced = rng.below(4) == 0
+  header = Header { width: size.0, height: size.1, depth, color_type, is_interlaced }
+  rarity = 1 << rng.below(9)
+  var rows = List<u8>()
+  for pass in header.passes() {
+    for _ in 0..header.rows_in(pass) {
+      rows.push(u8([0, 1, 2, 2, 3, 4, 4][rng.below(7)]))
+      for _ in 0..header.row_size(pass) {
+        rows.push(u8(if rng.below(rarity) == 0 { rng.below(256) } else { 0 }))
+      }
+    }
+  }
+
+  palette = List.filled_by(3 * (256 - rng.below(2) * rng.below(256)), _ => u8(rng.below(256)))
+  clear = if color_type is :indexed {
+    rng.below(256)
+  } else {
+    rng.below(2) * 2 * color_type.channels
+  }
+
+  extras: List<(Text, List<u8>)> = [("PLTE", palette), ("tRNS", List.filled(clear, 0))]
+  file_of(size, depth, color_type, rows, extras, u8(Int(is_interlaced)))
+}
+
+test "any picture is read as the plain reader reads it" (color_type: ColorType, seed: u32) {
+  var rng = random.new(seed)
+  depth = u8((1 << rng.below(5)).clamp(color_type.min_depth, color_type.max_depth))
+  file = random_file(edit rng, (u32(1 + rng.below(150)), u32(1 + rng.below(20))), color_type, depth)
+  _ = decode(file) catch _ { return }
+}
+
+test "a picture can take several pieces" {
+  var rng = random.new(each(0..4))
+  _ = decode(random_file(edit rng, (300, 170), each(ColorType.rgb, :rgba), 8))
+}
+
+test "a chunk that describes the picture counts, even after its rows" {
+  file = file_of((1, 1), 8, :indexed, List.filled(2, 0), [("PLTE", [1, 2, 3])])
+  var later = copy file[..file.size - 12]
+  put_chunk(edit later, "IDAT", List.filled(100_000, 0))
+  put_chunk(edit later, "PLTE", [7, 8, 9])
+  put_chunk(edit later, "IEND", [])
+  expect reds(later) == [7]
+}
+
+test "a file that's cut short is said to be, even if its rows are damaged too" {
+  file = file_of((1, 1), 8, :gray, [5, 0])
+  var longer = copy file[..file.size - 12]
+  put_chunk(edit longer, "IDAT", List.filled(100_000, 0))
+  expect decode(longer) fails :cut_short
 }

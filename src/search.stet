@@ -3,7 +3,6 @@
 // The quilt is divided into equal slices, so that every allowed width spans a whole number of them.
 // Edge n is the line with n slices to its left.
 import ./design { Design }
-import ./picture { Picture }
 import ./plan { Plan }
 import ./score { score_slices, stride_for }
 import ./slices { Slices }
@@ -30,24 +29,25 @@ pub fn NoPlan.explanation(self, design: Design) -> Text {
   }
 }
 
-// `spans` has each allowed width as a number of slices, from the narrowest.
-data Grid { slice_width: Size, slices: Size, spans: List<Size> }
+// `spans` has each allowed width as a number of slices, from the narrowest, and `is_edge` says
+// whether some run of columns ends at each edge.
+pub type Grid {
+  slice_width: Size,
+  pub readonly slices: Size,
+  spans: List<Size>,
+  is_edge: List<Bool> = [],
+}
 
-pub fn best_plan(design: Design, picture: Picture) -> Plan {
-  claim if succeeds { result.design == design }
+pub fn best_plan(design: Design, grid: Grid, slices: Slices) -> Plan {
+  require slices.strips == design.tube.size
 
-  grid = grid_for(design)
-  is_edge = reachable_edges(grid)
-  if grid.slices * grid.slice_width != design.quilt_width or not is_edge[grid.slices] {
-    fail nearest_widths(grid, is_edge)
-  }
+  claim result.design == design
 
-  slices = Slices.of(picture, grid.slices, design.tube.size)
   var sweep = Sweep.new(design, grid.slices, spans_within(grid, grid.slices)), edge = 0
   score_slices(design, slices, (at, scores) => {
     for _ in 0..slices.repeats[at] {
       edge += 1
-      sweep.add_slice(scores, is_edge[edge])
+      sweep.add_slice(scores, grid.is_edge[edge])
     }
   })
 
@@ -55,14 +55,21 @@ pub fn best_plan(design: Design, picture: Picture) -> Plan {
     else panic("the search proposed a plan that breaks a rule")
 }
 
-fn grid_for(design: Design) -> Grid {
+pub fn grid_for(design: Design) -> Grid {
   var slice_width = 0
   for width in design.widths { slice_width = slice_width.gcd(width) }
 
   slices = design.quilt_width / slice_width
   max_slices = max_cells / stride_for(design.tube.size)
   if slices > max_slices { fail NoPlan.too_fine(slices, max_slices) }
-  Grid { slice_width, slices, spans: design.widths.map(width => width / slice_width) }
+
+  grid = Grid { slice_width, slices, spans: design.widths.map(width => width / slice_width) }
+  is_edge = reachable_edges(grid)
+  if slices * slice_width != design.quilt_width or not is_edge[slices] {
+    fail nearest_widths(grid, is_edge)
+  }
+
+  Grid { ..grid, is_edge }
 }
 
 // Returns whether some run of columns ends at each edge. It looks one column past the quilt's side,

@@ -1,14 +1,20 @@
 import random
 import ./length { Length }
 import ./mismatch { max_mismatch }
+import ./picture { Picture }
 import ./plan { Column, step }
 import ./samples { inch, random_design, random_picture, small_design }
 import ./score { lanes }
 import ./sketch
 import ./sweep { column_cost, turn_cost }
 
+fn plan_from(design: Design, picture: Picture) -> Plan {
+  grid = grid_for(design)
+  best_plan(design, grid, Slices.of(picture, grid.slices, design.tube.size))
+}
+
 fn plan_for(drawing: Str, design: Design = small_design()) -> Plan {
-  best_plan(design, sketch.parse(drawing, design.fabrics))
+  plan_from(design, sketch.parse(drawing, design.fabrics))
 }
 
 // Each column as its fabrics from the top, and its width in inches.
@@ -151,12 +157,12 @@ fn expect_cheapest(strips: Size, may_turn: Bool, seed: Int) {
 
   var known = Map<(Int, Int?), Int?>()
   cheapest = model.cheapest(0, none, edit known) else {
-    expect best_plan(design, picture) fails :widths_miss(_, _)
+    expect plan_from(design, picture) fails :widths_miss(_, _)
     return
   }
 
   var left = 0, cost = 0
-  for column in best_plan(design, picture).columns {
+  for column in plan_from(design, picture).columns {
     cost += model.price(left, column)
     left += column.width
   }
@@ -232,7 +238,7 @@ fn ways_beside(design: Design, stride: Size, neighbor: Size?) -> List<Size> {
 fn expect_plain_plan(design: Design, picture: Picture) {
   grid = grid_for(design)
   scores = scores_for(design, picture, grid.slices)
-  expect best_plan(design, picture).columns == plain_columns(design, grid, scores)
+  expect plan_from(design, picture).columns == plain_columns(design, grid, scores)
 }
 
 // The widths come in ranges, and with few fabrics or pixels many plans cost the same.

@@ -21,7 +21,7 @@ type Phase =
   | ended(checksum: u32)
   | damaged
 
-pub type Tokenizer {
+type Tokenizer {
   input: List<u8> = [],
   position: Size = 0,  // This counts the input's bits.
   phase: Phase = :stream_header,
@@ -29,6 +29,12 @@ pub type Tokenizer {
   tables: Box<Tables> = Box.of(Tables {}),
   lanes: Box<Lanes> = Box.of(Lanes {}),
   tokens: List<Token> = [],
+}
+
+fn Tokenizer.feed(edit self, input: [u8]) {
+  @input.remove_range(0, @position / 8)
+  @position %= 8
+  @input.extend(input)
 }
 
 // Adds tokens until there are about `limit`, or it can go no further.

@@ -11,7 +11,6 @@ const min_match = 3
 const max_match = 258
 
 const adler_modulus = 65_521
-const adler_block_size = 4096  // The weighted sum of this many bytes is below 2^32.
 
 // The shortest match for each length symbol from 257 on, and how many bits add to it.
 const length_bases: [u16; 29] = [
@@ -36,28 +35,12 @@ fn fixed_code(symbol: Int) -> (Int, Int) {
 // A code is sent from its highest bit, unlike every other field.
 fn reversed_code(code: Int, bits: Int) -> Int { Int(u32(code).reverse_bits() >> (32 - bits)) }
 
-// Each block's bytes are weighted by their distance from its end, which needs no running sum, and
-// so can be done in vectors.
-simd fn adler32(bytes: [u8]) -> u32 {
-  var low = 1, high = 0
-  for block in bytes.chunks(adler_block_size) {
-    var sum = u32(0), weighted = u32(0)
-    for i in 0..block.size {
-      sum = sum +% u32(block[i])
-      weighted = weighted +% u32(block[i]) *% u32.wrap(block.size - i)
-    }
-
-    high = (high + block.size * low + weighted) % adler_modulus
-    low = (low + sum) % adler_modulus
-  }
-
-  u32((high << 16) | low)
-}
-
 // Adler-32 of the bytes so far.
-data Checksum { low: u16 = 1, high: u16 = 0 }
+pub type Checksum { low: u16 = 1, high: u16 = 0 }
 
-fn Checksum.value(self) -> u32 { (u32(@high) << 16) | @low }
+pub fn Checksum.new() -> Checksum { Checksum {} }
+
+pub fn Checksum.value(self) -> u32 { (u32(@high) << 16) | @low }
 
 fn Checksum.add_runs(edit self, runs: [Run]) {
   // The sums of this many runs fit in an Int.
@@ -71,4 +54,45 @@ fn Checksum.add_runs(edit self, runs: [Run]) {
 
     (@low, @high) = (u16(low % adler_modulus), u16(high % adler_modulus))
   }
+}
+
+// A byte counts toward `high` once for each byte from it to the end. Within a row of 64 that's a
+// fixed weight, and each later row adds 64 more. So no lane needs another's sum.
+pub simd fn Checksum.add(edit self, bytes: [u8]) {
+  var low = Int(@low), high = Int(@high)
+  rest = bytes.last_items(bytes.size % 64)
+  for block in bytes[..bytes.size - rest.size].chunks(64 * 64) {
+    var sums = [i32(0); 16], earlier = [i32(0); 16], weighted = [i32(0); 16]
+    for at in 0..block.size / 64 {
+      var row = [u8(0); 64]
+      row.copy_from(block[64 * at..][..64])
+      (plain, by_place) = (add_fours(row, _ => 1), add_fours(row, k => i32(64 - k)))
+      for k in 0..16 { earlier[k] += sums[k] }
+      for k in 0..16 { sums[k] += plain[k] }
+      for k in 0..16 { weighted[k] += by_place[k] }
+    }
+
+    var sum = 0, extra = 0
+    for k in 0..16 { sum += sums[k] }
+    for k in 0..16 { extra += 64 * Int(earlier[k]) + weighted[k] }
+    high = (high + block.size * low + extra) % adler_modulus
+    low = (low + sum) % adler_modulus
+  }
+
+  for byte in rest {
+    low += byte
+    high += low
+  }
+
+  (@low, @high) = (u16(low % adler_modulus), u16(high % adler_modulus))
+}
+
+inline fn add_fours(row: [u8; 64], weight: fn(Int) -> i32) -> [i32; 16] {
+  var pairs = [i16(0); 32], fours = [i32(0); 16]
+  for k in 0..32 {
+    pairs[k] = i16(i32(row[2 * k]) * weight(2 * k) + i32(row[2 * k + 1]) * weight(2 * k + 1))
+  }
+
+  for k in 0..16 { fours[k] = i32(pairs[2 * k]) + i32(pairs[2 * k + 1]) }
+  fours
 }

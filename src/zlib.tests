@@ -4,6 +4,38 @@ import ./plain_inflate
 import ./plain_writer
 import ./random_streams { random_stream }
 
+fn adler32(bytes: [u8]) -> u32 {
+  var checksum = Checksum.new()
+  checksum.add(bytes[..bytes.size / 100])
+  checksum.add(bytes[bytes.size / 100..])
+  checksum.value()
+}
+
+// Feeds the stream in pieces, takes the bytes in pieces, and expects exactly `size` of them.
+fn decompress(stream: [u8], size: Size, pieces: (Size, Size) = (1 << 16, 5000)) -> List<u8> {
+  var inflater = Inflater.new(), window = Window.new(), fed = 0, out = List<u8>()
+  inflater.start(edit window, pieces.1)
+  loop {
+    match inflater.fill(edit window) {
+      :hungry => {
+        if fed >= stream.size { fail Damaged {} }
+        inflater.feed(stream[fed..].first_items(pieces.0))
+        fed += pieces.0
+      }
+      :full => {
+        out.extend(window.piece())
+        window.piece().fill(0)
+        inflater.start(edit window, pieces.1)
+      }
+      :ended(checksum) => {
+        out.extend(window.piece())
+        if out.size != size or adler32(out) != checksum { fail Damaged {} }
+        return out
+      }
+    }
+  }
+}
+
 // Compresses the runs, and expects the bytes that the plain writer makes of them.
 fn compress_runs(runs: [Run]) -> List<u8> {
   var writer = RunWriter.new(), bytes = List<u8>()
@@ -137,6 +169,7 @@ test "a generated stream comes back, and a damaged one is treated as the plain v
   var rng = random.new(seed)
   (stream, bytes) = random_stream(edit rng, 1 + rng.below(4), rng.below(600))
   expect expect_plain_bytes(stream, bytes.size) == bytes
+  expect decompress(stream, bytes.size, (1 + rng.below(40), 100 + rng.below(300))) == bytes
 
   var changed = copy stream
   changed[rng.below(stream.size)] ^= u8(1) << rng.below(8)
