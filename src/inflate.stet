@@ -25,7 +25,7 @@ pub fn Window.piece(self) -> edit [u8] { @bytes[max_distance..min(@filled, @end)
 // Why filling a window stopped. The caller has to check the checksum.
 pub type Progress = full | hungry | ended(checksum: u32)
 
-// Decompresses a stream that's given to it in pieces, into one window after another.
+// Decompresses a stream that's given to it in segments, into one window after another.
 pub type Inflater {
   tokenizer: Tokenizer = Tokenizer {},
   used: Size = 0,   // How many of its tokens have been expanded.
@@ -36,8 +36,6 @@ pub type Inflater {
 }
 
 pub fn Inflater.new() -> Inflater { Inflater {} }
-
-pub fn Inflater.feed(edit self, input: [u8]) { @tokenizer.feed(input) }
 
 // Makes a window ready for the next `size` bytes, once the last is full.
 pub fn Inflater.start(self, edit window: Window, size: Size) {

@@ -5,7 +5,7 @@ import ./png_format { Header, Problem, read_colors, read_header }
 import ./png_rows { Painter, pieces_of }
 import ./png_writer { signature }
 import ./slices { Slices }
-import ./zlib { Inflater, Window, max_expansion }
+import ./zlib { Inflater, Segment, Splitter, Window, max_expansion }
 
 const input_size = 1 << 15
 
@@ -77,7 +77,7 @@ fn read_rows<E>(
   read_at: fn(Int, edit [u8]) -> Int fails E,
 ) -> Slices {
   var inflater = Inflater.new(), window = Window.new()
-  inflater.feed(input)
+  var splitter = Splitter.new(input.take(), input_size, false), segment = Segment.new()
   pieces = pieces_of(header, is_flat)
   for index, piece in pieces {
     // Asking for a byte too many finds the end of the stream.
@@ -85,10 +85,12 @@ fn read_rows<E>(
     inflater.start(edit window, piece.size + Int(is_last))
     loop {
       match inflater.fill(edit window) catch _ { fail Problem.damaged } {
-        :hungry if not reader.is_ended => {
-          input.clear()
-          reader.read_data(edit input, input_size, read_at)
-          inflater.feed(input)
+        :hungry if not splitter.is_done => {
+          splitter.cut(
+            edit segment,
+            (edit data, size) => reader.read_data(edit data, size, read_at),
+          )
+          segment = inflater.add(segment)
         }
         :full if not is_last => break
         :ended(checksum) if is_last and window.piece().size == piece.size => {

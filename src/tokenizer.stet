@@ -23,22 +23,38 @@ type Phase =
 
 type Tokenizer {
   input: List<u8> = [],
+  offset: Size = 0,    // How many of the stream's bytes come before the input.
   position: Size = 0,  // This counts the input's bits.
   phase: Phase = :stream_header,
   is_last_block: Bool = false,
-  tables: Box<Tables> = Box.of(Tables {}),
-  lanes: Box<Lanes> = Box.of(Lanes {}),
   tokens: List<Token> = [],
+
+  // This is large, so it's made when it's first needed.
+  workspace: Box<Workspace>? = none,
+}
+
+data Workspace { tables: Tables = Tables {}, lanes: Lanes = Lanes {} }
+
+// Forgets the stream, but keeps the memory.
+fn Tokenizer.restart(edit self, offset: Size, start: Place?) {
+  @input.clear()
+  @tokens.clear()
+  @offset = offset
+  if start is some(place) {
+    (@position, @phase) = (place.position - 8 * offset, place.phase)
+  }
 }
 
 fn Tokenizer.feed(edit self, input: [u8]) {
   @input.remove_range(0, @position / 8)
+  @offset += @position / 8
   @position %= 8
   @input.extend(input)
 }
 
 // Adds tokens until there are about `limit`, or it can go no further.
 fn Tokenizer.run(edit self, limit: Size) {
+  if @input.is_empty() { return }
   while @tokens.size < limit and @phase is not :ended(_) | :damaged {
     @advance() catch _ {
       if 8 * @input.size - @position >= max_header_bits { @phase = :damaged }
@@ -49,6 +65,11 @@ fn Tokenizer.run(edit self, limit: Size) {
 
 // If it fails, the position is at the start of what couldn't be read.
 fn Tokenizer.advance(edit self) fails Damaged {
+  if @workspace is none { @workspace = Box.of(Workspace {}) }
+  edit workspace = @workspace else panic("it was just made")
+  edit tables = workspace.value.tables
+  edit lanes = workspace.value.lanes
+
   var input = Input { bytes: @input, position: @position }
   match @phase {
     :stream_header => {
@@ -62,9 +83,9 @@ fn Tokenizer.advance(edit self) fails Damaged {
     }
     :block_header => {
       is_last = input.bits(1) == 1
-      @phase = read_block_header(edit input, edit @tables.value)
+      @phase = read_block_header(edit input, edit tables)
       @is_last_block = is_last
-      @lanes.value.start_block()
+      lanes.start_block()
     }
     :stored(left) => {
       bytes = @input[@position / 8..].first_items(left)
@@ -74,9 +95,9 @@ fn Tokenizer.advance(edit self) fails Damaged {
       @phase = if bytes.size < left { :stored(left - bytes.size) } else { @after_block() }
     }
     :coded => {
-      input.position = @lanes.value.add_tokens(edit @tokens, @tables.value, @input, @position)
+      input.position = lanes.add_tokens(edit @tokens, tables, @input, @position)
       if input.position == @position {
-        (symbol, bits) = @tables.value.literals.decode(input.peek()) else fail Damaged {}
+        (symbol, bits) = tables.literals.decode(input.peek()) else fail Damaged {}
         if symbol != end_of_block { fail Damaged {} }
         _ = input.bits(bits)
         @phase = @after_block()

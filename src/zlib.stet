@@ -1,5 +1,5 @@
 // The zlib format (RFC 1950 and 1951), in which a PNG keeps its pixels.
-part codes, deflate, inflate, lanes, tokenizer
+part codes, deflate, inflate, lanes, segments, tokenizer
 
 import hint
 import masks

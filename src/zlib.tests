@@ -11,16 +11,32 @@ fn adler32(bytes: [u8]) -> u32 {
   checksum.value()
 }
 
-// Feeds the stream in pieces, takes the bytes in pieces, and expects exactly `size` of them.
-fn decompress(stream: [u8], size: Size, pieces: (Size, Size) = (1 << 16, 5000)) -> List<u8> {
+fn read_to(stream: [u8], edit fed: Int, edit input: List<u8>, wanted: Size) {
+  more = stream[fed..].first_items(max(wanted - input.size, 0))
+  input.extend(more)
+  fed += more.size
+}
+
+// Cuts the stream into segments, takes the bytes in pieces, and expects exactly `size` of them.
+fn decompress(
+  stream: [u8],
+  size: Size,
+  pieces: (Size, Size) = (1 << 16, 5000),
+  may_guess: Bool = false,
+) -> List<u8> {
   var inflater = Inflater.new(), window = Window.new(), fed = 0, out = List<u8>()
+  var splitter = Splitter.new([], pieces.0, may_guess), segment = Segment.new()
   inflater.start(edit window, pieces.1)
   loop {
     match inflater.fill(edit window) {
       :hungry => {
-        if fed >= stream.size { fail Damaged {} }
-        inflater.feed(stream[fed..].first_items(pieces.0))
-        fed += pieces.0
+        if splitter.is_done { fail Damaged {} }
+        splitter.cut(
+          edit segment,
+          (edit input, wanted) => read_to(stream, edit fed, edit input, wanted),
+        )
+        segment.read_ahead()
+        segment = inflater.add(segment)
       }
       :full => {
         out.extend(window.piece())
@@ -194,4 +210,38 @@ test "a match can't reach back past the start" {
   writer.put(0, 7)
   stream = concat([writer.finish(), plain_writer.adler32([0; 4]).be_bytes()])
   expect (expect_plain_bytes(stream, 4) is not none) == (distance == 1)
+}
+
+test "a stream comes back from segments that are read ahead" (seed: u32) {
+  var rng = random.new(seed)
+  (stream, bytes) = random_stream(edit rng, 12, 1500)
+  pieces = (1 + rng.below(2000), 5000)
+  expect decompress(stream, bytes.size, pieces, may_guess: true) == bytes
+
+  var changed = copy stream
+  changed[rng.below(stream.size)] ^= u8(1) << rng.below(8)
+  found: List<u8>? = decompress(changed, bytes.size, pieces, may_guess: true) catch _ { none }
+  expect found == expect_plain_bytes(changed, bytes.size)
+}
+
+fn stored_stream(bytes: [u8]) -> List<u8> {
+  var stream: List<u8> = [0x78, 0x01]
+  for block in bytes.chunks(0xffff) {
+    stream.extend(concat([[0], u16(block.size).le_bytes(), (~u16(block.size)).le_bytes(), block]))
+  }
+
+  concat([stream, [1, 0, 0, 0xff, 0xff], plain_writer.adler32(bytes).be_bytes()])
+}
+
+test "a header that's found inside a stored block isn't trusted" {
+  var rng = random.new(1)
+  inner = random_stream(edit rng, 20, 2000).0
+  stream = stored_stream(inner)
+  expect find_header(stream, 1000, 1000 + search_step) is not none
+  expect decompress(stream, inner.size, (1000, 5000), may_guess: true) == inner
+}
+
+test "a stream with no header to find comes back" {
+  bytes = List.filled(2 * max_search + 9000, u8(0))
+  expect decompress(stored_stream(bytes), bytes.size, (1000, 5000), may_guess: true) == bytes
 }
