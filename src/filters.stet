@@ -21,64 +21,78 @@ const up_filter = 2
 const average_filter = 3
 const paeth_filter = 4
 
-// Each row starts with its filter. `above` is the row before the first, without its filter.
-pub fn unfilter(edit rows: [u8], above: [u8], back: Size) fails UnknownFilter {
-  require rows.size % (above.size + 1) == 0, above.size >= back
+// Each of the `count` rows starts with its filter, and `above` is the one before them, without its
+// filter. Any room after them may be changed, and lets the last few be done as a band.
+pub fn unfilter(edit rows: [u8], count: Size, above: [u8], back: Size) fails UnknownFilter {
+  require count * (above.size + 1) <= rows.size, above.size >= back
 
-  for at in 0..rows.size by above.size + 1 {
-    if rows[at] > paeth_filter { fail UnknownFilter {} }
+  for index in 0..count {
+    if rows[index * (above.size + 1)] > paeth_filter { fail UnknownFilter {} }
   }
 
   match back {
-    1 => unfilter_rows<1>(edit rows, above)
-    2 => unfilter_rows<2>(edit rows, above)
-    3 => unfilter_rows<3>(edit rows, above)
-    4 => unfilter_rows<4>(edit rows, above)
-    6 => unfilter_rows<6>(edit rows, above)
-    8 => unfilter_rows<8>(edit rows, above)
+    1 => unfilter_rows<1>(edit rows, count, above)
+    2 => unfilter_rows<2>(edit rows, count, above)
+    3 => unfilter_rows<3>(edit rows, count, above)
+    4 => unfilter_rows<4>(edit rows, count, above)
+    6 => unfilter_rows<6>(edit rows, count, above)
+    8 => unfilter_rows<8>(edit rows, count, above)
     else => panic("no pixel has that size")
   }
 }
 
-fn unfilter_rows<back>(edit rows: [u8], above: [u8]) {
+fn unfilter_rows<back>(edit rows: [u8], count: Size, above: [u8]) {
   stride = above.size + 1
-  var at = 0, count = 0
-  while at < rows.size {
-    is_band = count % band_rows == 0 and suits_band(rows[at..], stride, back)
-    size = if is_band { band_rows * stride } else { stride }
-    if at == 0 {
-      unfilter_some<back>(edit rows[..size], above)
+  for first in 0..count by band_rows {
+    (at, some_count) = (first * stride, min(band_rows, count - first))
+    if first == 0 {
+      unfilter_some<back>(edit rows, some_count, above)
     } else {
-      unfilter_some<back>(edit rows[at..at + size], rows[at - above.size..at])
+      unfilter_some<back>(edit rows[at..], some_count, rows[at - above.size..at])
     }
-
-    at += size
-    count += Int(not is_band)
   }
 }
 
-// Takes one row or a band.
-inline fn unfilter_some<back>(edit rows: [u8], above: [u8]) {
-  if rows.size > above.size + 1 {
-    unfilter_band<back>(edit rows, above)
-    return
+// Takes up to a band of rows.
+fn unfilter_some<back>(edit rows: [u8], count: Size, above: [u8]) {
+  if suits_band(rows, count, above.size + 1, back) {
+    unfilter_band<back>(edit rows, count, above)
+  } else {
+    for_each_row(edit rows, count, above, (_, edit row, up) => undo_row<back>(edit row, up))
   }
+}
 
-  match rows[0] {
-    filters.sub_filter => undo_sub<back>(edit rows[1..])
-    filters.up_filter => undo_up(edit rows[1..], above)
-    filters.average_filter => undo_bytes<back>(average_filter, edit rows[1..], above, 0, above.size)
-    filters.paeth_filter => undo_flat_paeth<back>(edit rows[1..], above)
+// Visits each row's index, the row with its filter, and the one above without.
+inline fn for_each_row(
+  edit rows: [u8],
+  count: Size,
+  above: [u8],
+  visit: fn(Size, edit [u8], [u8]),
+) {
+  stride = above.size + 1
+  visit(0, edit rows[..stride], above)
+  for index in 1..count {
+    at = index * stride
+    visit(index, edit rows[at..at + stride], rows[at - above.size..at])
+  }
+}
+
+fn undo_row<back>(edit row: [u8], above: [u8]) {
+  match row[0] {
+    filters.sub_filter => undo_sub<back>(edit row[1..])
+    filters.up_filter => undo_up(edit row[1..], above)
+    filters.average_filter => undo_bytes<back>(average_filter, edit row[1..], above, 0, above.size)
+    filters.paeth_filter => undo_flat_paeth<back>(edit row[1..], above)
     else => {}
   }
 }
 
 // Looks at a few places in each row, to guess whether it's flat.
-fn suits_band(rows: [u8], stride: Size, back: Size) -> Bool {
+fn suits_band(rows: [u8], count: Size, stride: Size, back: Size) -> Bool {
   if rows.size < band_rows * stride or stride < 2 * band_rows * back + 64 { return false }
 
   var slow_rows = 0
-  for index in 0..band_rows {
+  for index in 0..count {
     row = rows.chunk(index, stride)
     if row[0] == average_filter { slow_rows += 1 }
     if row[0] != paeth_filter { continue }
@@ -230,42 +244,25 @@ type Lanes = [u8; band_rows]
 type Tile = [Lanes; 16]
 
 // Each row's ends are done a byte at a time, which leaves a slanted middle for the vectors.
-fn unfilter_band<back>(edit rows: [u8], above: [u8]) {
+fn unfilter_band<back>(edit rows: [u8], count: Size, above: [u8]) {
   stride = above.size + 1
   lead = (band_rows - 1) * back + 16
   size = (above.size - lead) / 16 * 16
-  for index in 0..band_rows {
-    undo_in_band<back>(edit rows, above, index, 0, lead - index * back)
-  }
-
   var kinds = [u8(0); band_rows]
-  for index in 0..band_rows { kinds[index] = rows[index * stride] }
+  for_each_row(edit rows, count, above, (index, edit row, up) => {
+    kinds[index] = row[0]
+    undo_bytes<back>(row[0], edit row[1..], up, 0, lead - index * back)
+  })
+
   undo_slant<back>(
     edit rows[1 + lead - 16..],
     stride - back,
     above[lead - 16..][..16 + size],
     kinds,
   )
-
-  for index in 0..band_rows {
-    undo_in_band<back>(edit rows, above, index, lead + size - index * back, above.size)
-  }
-}
-
-fn undo_in_band<back>(edit rows: [u8], above: [u8], index: Size, start: Size, end: Size) {
-  at = index * (above.size + 1)
-  filter = rows[at]
-  if index == 0 {
-    undo_bytes<back>(filter, edit rows[1..][..above.size], above, start, end)
-  } else {
-    undo_bytes<back>(
-      filter,
-      edit rows[at + 1..at + 1 + above.size],
-      rows[at - above.size..at],
-      start,
-      end,
-    )
-  }
+  for_each_row(edit rows, count, above, (index, edit row, up) => {
+    undo_bytes<back>(row[0], edit row[1..], up, lead + size - index * back, up.size)
+  })
 }
 
 type Pitch = Int where 16 <= it <= 1 << 40

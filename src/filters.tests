@@ -22,8 +22,9 @@ fn expect_plain_rows(
     above = row
   }
 
-  unfilter(edit rows, first_above, back)
-  expect rows == expected
+  rows.grow_by(rng.below(2) * band_rows * (row_size + 1), 99)
+  unfilter(edit rows, count, first_above, back)
+  expect rows[..expected.size] == expected
 }
 
 test "any rows come out as the plain version's do" (seed: u32) {

@@ -11,6 +11,8 @@ const max_distance = 32_768
 // A token may run past the end of what was asked for, and its copy further still, by this in all.
 const max_overrun = 512
 
+const growth_step = 1 << 14
+
 // This many tokens stay in the processor's cache.
 const tokens_per_batch = 4096
 
@@ -19,8 +21,16 @@ pub type Window { bytes: List<u8> = [], filled: Size = max_distance, end: Size =
 
 pub fn Window.new() -> Window { Window {} }
 
-// Returns what has been decompressed, which its owner is free to change.
-pub fn Window.piece(self) -> edit [u8] { @bytes[max_distance..min(@filled, @end)] }
+// How many bytes of the output it has.
+pub fn Window.size(self) -> Size { min(@filled, @end) - max_distance }
+
+// Returns the output and the room after it. Its owner may change them once it's closed.
+pub fn Window.room(self) -> edit [u8] { @bytes[max_distance..] }
+
+// Memory takes time when it's first touched, so a window grows as it's used.
+pub fn Window.grow(edit self, size: Size) {
+  @bytes.grow_to(min(max_distance + size, @end) + max_overrun, 0)
+}
 
 // Why filling a window stopped. The caller has to check the checksum.
 pub type Progress = full | hungry | ended(checksum: u32)
@@ -31,19 +41,17 @@ pub type Inflater {
   used: Size = 0,   // How many of its tokens have been expanded.
   total: Size = 0,  // How many bytes the earlier windows had.
 
-  // The end of the last window, and whatever its last token ran on to.
+  // The end of the last window, and whatever had been written past that.
   history: List<u8> = List.filled(max_distance, 0),
 }
 
 pub fn Inflater.new() -> Inflater { Inflater {} }
 
-// Makes a window ready for the next `size` bytes, once the last is full.
+// Makes a window ready for the next `size` bytes, once the last is closed.
 pub fn Inflater.start(self, edit window: Window, size: Size) {
   (window.filled, window.end) = (@history.size, max_distance + size)
-  if window.bytes.size < window.end + max_overrun {
-    window.bytes = List.filled(window.end + max_overrun, 0)
-  }
-
+  window.bytes.reserve(max(window.end + max_overrun - window.bytes.size, 0))
+  window.bytes.grow_to(window.filled + max_overrun, 0)
   window.bytes[..window.filled].copy_from(@history)
 }
 
@@ -62,13 +70,22 @@ pub fn Inflater.fill(edit self, edit window: Window) -> Progress fails Damaged {
     }
 
     check_distances(tokens, @total + window.filled - max_distance)
-    @used += expand(tokens, edit window.bytes, edit window.filled, window.end)
+    window.grow(window.size() + growth_step)
+    end = min(window.end, window.bytes.size - max_overrun)
+    @used += expand(tokens, edit window.bytes, edit window.filled, end)
   }
 
-  @total += window.end - max_distance
-  @history.clear()
-  @history.extend(window.bytes[window.end - max_distance..window.filled])
   :full
+}
+
+// Leaves the first `size` bytes in the window. Any others will start the next.
+pub fn Inflater.close(edit self, edit window: Window, size: Size) {
+  require size <= window.size()
+
+  @total += size
+  @history.clear()
+  @history.extend(window.bytes[size..window.filled])
+  window.filled = max_distance + size
 }
 
 // Fails if a match reaches back past the start, when there are `count` bytes before these tokens.

@@ -58,7 +58,9 @@ fn read_picture(file: cli.File, design: Design, count: Size) -> Slices {
     if read_large_png(file, count, strips) is some(slices) { return slices }
 
     bytes = read_input(file)
-    if png_reader.is_png(bytes) { return png_reader.read_bytes(bytes, count, strips) }
+    if png_reader.is_png(bytes) {
+      return png_reader.read_bytes(bytes, png_reader.sharing_for(bytes.size), count, strips)
+    }
 
     text =
       bytes.utf8() else fail bad_file(file, "a picture has to be a PNG, or a sketch in letters")
@@ -81,6 +83,7 @@ fn read_large_png(file: cli.File, count: Size, strips: Size) -> Slices? {
       if not png_reader.is_png(try opened.read_exact(0, 8)) { return none }
       png_reader.read(
         opened.size(),
+        png_reader.sharing_for(stat.size),
         count,
         strips,
         (at, edit into) => opened.read_at(at, edit into),

@@ -1,108 +1,173 @@
 // Reads a PNG of any color type and bit depth, interlaced or not, straight into slices. Neither the
 // file nor its pixels are held whole, unless it's interlaced.
-import ./png_chunks { Reader }
-import ./png_format { Header, Problem, read_colors, read_header }
-import ./png_rows { Painter, pieces_of }
+import cores
+import tasks
+import ./png_chunks { Description, Reader }
+import ./png_expander { Expander, Portion }
+import ./png_format { Problem, read_colors, read_header }
+import ./png_jobs { Agenda, Cutter, Job }
+import ./png_rows { Painter }
 import ./png_writer { signature }
 import ./slices { Slices }
-import ./zlib { Inflater, Segment, Splitter, Window, max_expansion }
-
-const input_size = 1 << 15
+import ./zlib { Splitter, max_expansion }
 
 // A picture that compresses this many times over is taken for a drawing.
 const flat_ratio = 40
 
+// The stages that can't be shared keep no more than this many cores busy.
+const max_workers = 6
+
+// A file of this size takes about as long to read as a core does to start.
+const bytes_per_worker = 1 << 18
+
+// How many cores share the reading, and about how many bytes each takes at a time.
+pub data Sharing { workers: Size, segment_size: Size }
+
+const alone = Sharing { workers: 1, segment_size: 1 << 15 }
+
+// Only main's own task can start cores.
+pub fn sharing_for(file_size: Size) -> Sharing {
+  if file_size < 2 * bytes_per_worker { return alone }
+  workers = min(file_size / bytes_per_worker, min(cores.count(), max_workers))
+  if workers == 1 { alone } else { Sharing { workers, segment_size: 128 << 10 } }
+}
+
 pub fn is_png(file: [u8]) -> Bool { file.starts_with(signature) }
 
-pub fn read_bytes(file: [u8], count: Size, strips: Size) -> Slices fails Problem {
+pub fn read_bytes(file: [u8], sharing: Sharing, count: Size, strips: Size) -> Slices fails Problem {
   require is_png(file)
 
-  read(file.size, count, strips, (at, edit into) => {
-    bytes = file[at..].first_items(into.size)
-    into[..bytes.size].copy_from(bytes)
-    bytes.size
-  })
+  read(file.size, sharing, count, strips, (at, edit into) => read_from(file, at, edit into))
+}
+
+fn read_from(file: [u8], at: Int, edit into: [u8]) -> Int {
+  bytes = file[at..].first_items(into.size)
+  into[..bytes.size].copy_from(bytes)
+  bytes.size
 }
 
 // Returns the picture as `count` slices of `strips` cells. `read_at` fills a buffer from an offset
 // in the file, and returns how much it read.
-pub fn read<E>(
+pub fn read<E: Copy>(
   file_size: Size,
+  sharing: Sharing,
   count: Size,
   strips: Size,
-  read_at: fn(Int, edit [u8]) -> Int fails E,
+  read_at: concurrent fn(Int, edit [u8]) -> Int fails E,
 ) -> Slices {
-  var reader = Reader.new(file_size), input = List<u8>()
-  reader.read_data(edit input, input_size, read_at)
-  var description = copy reader.description
+  var final: Description? = none
   loop {
-    var problem: Problem? = none
-    slices: Slices? = {
-      header = read_header(description.header)
-      colors = read_colors(header, description.palette, description.transparency)
-      if header.stored_size() / max_expansion > file_size { fail Problem.damaged }
+    var reader = Reader.new(file_size), first = List<u8>()
+    reader.read_data(edit first, 1, read_at)
+    description = final else copy reader.description
 
-      is_flat = header.stored_size() / flat_ratio > file_size
-      read_rows(
-        header,
-        is_flat,
-        Painter.new(header, colors, count, strips),
-        edit reader,
-        edit input,
-        read_at,
-      )
-    } catch Problem(found) {
+    var problem = Problem.damaged, slices: Slices? = none
+    stages: (Expander, Painter)? = prepare(
+      description, file_size, sharing, count, strips,
+    ) catch found {
       problem = found
       none
     }
 
+    if take stages is some((expander, painter)) {
+      cutter = Cutter {
+        reader,
+        splitter: Splitter.new(first, sharing.segment_size, sharing.workers > 1),
+      }
+
+      agenda = Agenda.new(cutter, expander, painter, sharing.workers)
+      (reader, slices) = work_through(agenda, sharing.workers, read_at).finish()
+    }
+
     // A fault in a later chunk comes before any in the picture, and a later description counts.
     reader.read_to_end(read_at)
-    if reader.description == description {
-      return slices else fail problem else panic("there are slices or a problem")
-    }
-
-    description = reader.description
-    reader = Reader.new(file_size)
-    input.clear()
+    if final is not none or reader.description == description { return slices else fail problem }
+    final = reader.description
   }
 }
 
-fn read_rows<E>(
-  header: Header,
-  is_flat: Bool,
-  take painter: Painter,
-  edit reader: Reader,
-  edit input: List<u8>,
-  read_at: fn(Int, edit [u8]) -> Int fails E,
-) -> Slices {
-  var inflater = Inflater.new(), window = Window.new()
-  var splitter = Splitter.new(input.take(), input_size, false), segment = Segment.new()
-  pieces = pieces_of(header, is_flat)
-  for index, piece in pieces {
-    // Asking for a byte too many finds the end of the stream.
-    is_last = index == pieces.size - 1
-    inflater.start(edit window, piece.size + Int(is_last))
-    loop {
-      match inflater.fill(edit window) catch _ { fail Problem.damaged } {
-        :hungry if not splitter.is_done => {
-          splitter.cut(
-            edit segment,
-            (edit data, size) => reader.read_data(edit data, size, read_at),
-          )
-          segment = inflater.add(segment)
+fn prepare(
+  description: Description,
+  file_size: Size,
+  sharing: Sharing,
+  count: Size,
+  strips: Size,
+) -> (Expander, Painter) {
+  header = read_header(description.header)
+  colors = read_colors(header, description.palette, description.transparency)
+  if header.stored_size() / max_expansion > file_size { fail Problem.damaged }
+
+  is_flat = header.stored_size() / flat_ratio > file_size
+  portion: Portion = if is_flat { :rows } else if sharing.workers == 1 { :bands } else { :segments }
+  (Expander.new(header, portion), Painter.new(header, colors, count, strips))
+}
+
+// Returns whether the job found the file damaged.
+fn attempt<E>(edit job: Job, read_at: fn(Int, edit [u8]) -> Int fails E) -> Bool {
+  job.run(read_at) catch Problem(_) { return true }
+  false
+}
+
+fn work_through<E: Copy>(
+  take agenda: Agenda,
+  workers: Size,
+  read_at: concurrent fn(Int, edit [u8]) -> Int fails E,
+) -> Agenda {
+  if workers == 1 {
+    while take agenda.take_job(0) is some(job) {
+      var running = job
+      has_failed = attempt(edit running, read_at)
+      agenda.put_back(0, running, has_failed)
+    }
+
+    return agenda
+  }
+
+  changed = tasks.Notify.new()
+  with Board = SharedAgenda { agenda, changed } {
+    cores.each(workers, worker => {
+      var turn = Turn.wait
+      loop {
+        match take turn {
+          :work(job) => {
+            var running = job
+            has_failed = attempt(edit running, read_at)
+            turn = Board.trade(worker, running, has_failed)
+          }
+          :wait => {
+            turn = :stop
+            _ = changed.wait_until(forever, () => {
+              next = Board.next(worker)
+              if next is :wait { return false }
+              turn = next
+              true
+            })
+          }
+          :stop => return
         }
-        :full if not is_last => break
-        :ended(checksum) if is_last and window.piece().size == piece.size => {
-          painter.paint(piece, edit window.piece())
-          return painter.finish(checksum)
-        }
-        else => fail Problem.damaged
       }
-    }
+    })
 
-    painter.paint(piece, edit window.piece())
+    Board.close()
   }
-
-  panic("a picture has a last piece")
 }
+
+type Turn = work(Job) | wait | stop
+
+type SharedAgenda { agenda: Agenda?, changed: tasks.Notify }
+
+locked port Board = SharedAgenda { next, trade, close }
+
+fn SharedAgenda.next(edit self, worker: Size) -> Turn {
+  edit agenda = @agenda else return :stop
+  if agenda.is_over() { return :stop }
+  :work(agenda.take_job(worker) else return :wait)
+}
+
+fn SharedAgenda.trade(edit self, worker: Size, take job: Job, has_failed: Bool) -> Turn {
+  if edit @agenda is some(agenda) { agenda.put_back(worker, job, has_failed) }
+  @changed.wake_all()
+  @next(worker)
+}
+
+fn SharedAgenda.close(edit self) -> Agenda { @agenda.take() else panic("it's closed once") }

@@ -4,8 +4,9 @@ import random
 import ./picture { Picture }
 import ./plain_reader
 import ./plain_writer { Indexed }
-import ./png_format { ColorType }
+import ./png_format { ColorType, Header }
 import ./png_writer { put_chunk }
+import ./random_streams { stream_in_blocks }
 
 // Builds a file from rows that each start with their filter.
 fn file_of(
@@ -26,7 +27,7 @@ fn file_of(
 }
 
 fn problem_in(file: [u8]) -> Problem? {
-  _ = read_bytes(file, 2, 2) catch problem { return problem }
+  _ = read_bytes(file, alone, 2, 2) catch problem { return problem }
   none
 }
 
@@ -37,7 +38,7 @@ fn decode(file: [u8]) -> Picture fails Problem {
     fail problem
   }
 
-  expect read_bytes(file, picture.width, picture.height)
+  expect read_bytes(file, alone, picture.width, picture.height)
     == Slices.of(picture, picture.width, picture.height)
   picture
 }
@@ -186,4 +187,69 @@ test "a file that's cut short is said to be, even if its rows are damaged too" {
   var longer = copy file[..file.size - 12]
   put_chunk(edit longer, "IDAT", List.filled(100_000, 0))
   expect decode(longer) fails :cut_short
+}
+
+// Noise with every filter, which takes several segments. It may have a row too many or too few.
+fn file_in_blocks(edit rng: random.Rng, extra_rows: Int) -> List<u8> {
+  (width, height) = (1 + rng.below(120), 2 + rng.below(60))
+  var rows = List<u8>()
+  for _ in 0..height + extra_rows {
+    rows.push(u8(rng.below(5)))
+    for _ in 0..3 * width { rows.push(u8(rng.below(256))) }
+  }
+
+  var file = copy file_of((u32(width), u32(height)), 8, :rgb, [])[..33]
+  for part in stream_in_blocks(rows, 500 + rng.below(1500)).chunks(1 + rng.below(9000)) {
+    put_chunk(edit file, "IDAT", part)
+  }
+
+  put_chunk(edit file, "IEND", [])
+  file
+}
+
+fn plain_slices(file: [u8]) -> Slices? {
+  Slices.of(plain_reader.decode(file) catch _ { return none }, 7, 5)
+}
+
+test "workers that take and finish jobs in any order read the same picture" (seed: u32) {
+  var rng = random.new(seed)
+  file = file_in_blocks(edit rng, [0, 0, -1, 1][rng.below(4)])
+  sharing = Sharing { workers: 2 + rng.below(4), segment_size: 1 + rng.below(3000) }
+  var reader = Reader.new(file.size), first = List<u8>()
+  reader.read_data(edit first, 1, (at, edit into) => read_from(file, at, edit into))
+  (expander, painter) = prepare(reader.description, file.size, sharing, 7, 5)
+  cutter = Cutter { reader, splitter: Splitter.new(first, sharing.segment_size, true) }
+
+  var agenda = Agenda.new(cutter, expander, painter, sharing.workers)
+  var jobs = List<Job?>.filled_by(sharing.workers, _ => none), idle_turns = 0
+  while not agenda.is_over() or jobs.any(job => job is not none) {
+    worker = rng.below(sharing.workers)
+    if take jobs[worker].take() is some(job) {
+      var running = job
+      has_failed = attempt(edit running, (at, edit into) => read_from(file, at, edit into))
+      agenda.put_back(worker, running, has_failed)
+      idle_turns = 0
+    } else {
+      jobs[worker] = agenda.take_job(worker)
+      idle_turns += 1
+      expect idle_turns < 1000
+    }
+  }
+
+  expect agenda.finish().1 == plain_slices(file)
+}
+
+test "several cores read the same picture, or find the same damage" {
+  var rng = random.new(each(1, 2))
+  var file = file_in_blocks(edit rng, each(0, -1, 1))
+  if each(false, true) { file.truncate(file.size * 3 / 4) }
+
+  expected = plain_slices(file)
+  simulate(() => {
+    found: Slices? = read_bytes(file, Sharing { workers: 3, segment_size: 1000 }, 7, 5) catch _ {
+      none
+    }
+
+    expect found == expected
+  })
 }

@@ -4,28 +4,10 @@ import cpu/simd512
 import ./filters { band_rows, unfilter }
 import ./png_format { Colors, Header, Pass, Problem, any_pixel }
 import ./slices { Slicer, Slices }
-import ./zlib { Checksum }
+import ./zlib { Checksum, Window }
 
-// A piece has about this many bytes, so that it stays in the processor's cache.
-const piece_size = 1 << 17
-
-// The rows of a pass from its `first`, which take `size` bytes.
-pub data Piece { pass: Pass, first: Size, size: Size }
-
-// Unless the picture is flat, a piece is whole bands of rows.
-pub fn pieces_of(header: Header, is_flat: Bool) -> List<Piece> {
-  var pieces = List<Piece>()
-  for pass in header.passes() {
-    (stride, rows) = (1 + header.row_size(pass), header.rows_in(pass))
-    fitting = piece_size.ceil_div(stride)
-    count = if is_flat { fitting } else { fitting.round_up(band_rows) }
-    for first in 0..rows by count {
-      pieces.push(Piece { pass, first, size: min(count, rows - first) * stride })
-    }
-  }
-
-  pieces
-}
+// `count` rows of a pass, from its `first`.
+pub data Piece { pass: Pass, first: Size, count: Size }
 
 pub type Painter {
   header: Header,
@@ -60,8 +42,8 @@ fn is_plain_rgb(header: Header, colors: Colors) -> Bool {
     and not header.is_interlaced
 }
 
-pub fn Painter.paint(edit self, piece: Piece, edit rows: [u8]) fails Problem {
-  require rows.size == piece.size
+pub fn Painter.paint(edit self, piece: Piece, edit window: Window) fails Problem {
+  require piece.count >= 1
 
   (header, pass) = (@header, piece.pass)
   row_size = header.row_size(pass)
@@ -71,10 +53,16 @@ pub fn Painter.paint(edit self, piece: Piece, edit rows: [u8]) fails Problem {
     if not is_plain { @line = List.filled(4 * header.columns_in(pass), 0) }
   }
 
-  @checksum.add(rows)
-  unfilter(edit rows, @above, header.pixel_bits().ceil_div(8)) catch _ { fail Problem.damaged }
+  size = piece.count * (row_size + 1)
+  window.grow(piece.count.round_up(band_rows) * (row_size + 1))
+  edit room = window.room()
+  @checksum.add(room[..size])
+  unfilter(edit room, piece.count, @above, header.pixel_bits().ceil_div(8)) catch _ {
+    fail Problem.damaged
+  }
 
-  for index in 0..rows.size / (row_size + 1) {
+  rows = room[..size]
+  for index in 0..piece.count {
     row = rows.chunk(index, row_size + 1)[1..]
     if is_plain {
       @slicer.add(row)
@@ -105,9 +93,9 @@ fn Painter.add_to_canvas(edit self, pass: Pass, index: Size) {
   }
 }
 
-// Takes the checksum that the stream ended with.
-pub fn Painter.finish(take self, checksum: u32) -> Slices fails Problem {
-  if checksum != @checksum.value() { fail Problem.damaged }
+// Returns none unless the rows have the checksum that the stream ended with.
+pub fn Painter.finish(take self, checksum: u32) -> Slices? {
+  if checksum != @checksum.value() { return none }
   for row in @canvas.chunks(4 * @header.width) { @slicer.add(row) }
   @slicer.finish()
 }

@@ -33,6 +33,20 @@ pub fn random_stream(edit rng: random.Rng, blocks: Size, most: Size) -> (List<u8
   (concat([writer.finish(), adler32(bytes).be_bytes()]), bytes)
 }
 
+// Writes the bytes as literals, in blocks that have their own codes.
+pub fn stream_in_blocks(bytes: [u8], block_size: Size) -> List<u8> {
+  var writer = low_bits.Writer.append_to([0x78, 0x01])
+  code = Code.of(List.filled_by(286, symbol => if symbol < 60 { 9 } else { 8 }))
+  for start in 0..bytes.size by block_size {
+    writer.put(4 + Int(start + block_size >= bytes.size), 3)
+    put_lengths(edit writer, code.lengths, [1, 1])
+    for byte in bytes[start..].first_items(block_size) { code.put(edit writer, byte) }
+    code.put(edit writer, 256)
+  }
+
+  concat([writer.finish(), adler32(bytes).be_bytes()])
+}
+
 // Grows a tree by splitting leaves, and gives them to symbols at random.
 fn random_lengths(edit rng: random.Rng, symbols: Size) -> List<Int> {
   var lengths: List<Int> = [1, 1]

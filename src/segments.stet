@@ -9,6 +9,9 @@ part of zlib
 const search_step = 4096
 const max_search = 1 << 16
 
+// This is twice what a photograph's segment has. A list that grew would be copied.
+const max_tokens_ahead = 200_000
+
 // A place in the stream, which counts bits, and what comes next there.
 data Place { position: Size, phase: Phase }
 
@@ -20,8 +23,8 @@ pub fn Segment.new() -> Segment { Segment {} }
 // Reads the tokens now, so that the Inflater won't have to.
 pub fn Segment.read_ahead(edit self) {
   if @start is none { return }
-  @tokenizer.tokens.reserve(@tokenizer.input.size)
-  @tokenizer.run(Size.largest())
+  @tokenizer.tokens.reserve(max_tokens_ahead + lane_count * max_steps)
+  @tokenizer.run(max_tokens_ahead)
 }
 
 pub type Splitter {
@@ -48,12 +51,12 @@ pub fn Splitter.cut<E>(edit self, edit segment: Segment, read_to: fn(edit List<u
   segment.start = if @may_guess { @start } else { none }
   segment.tokenizer.restart(@offset, segment.start)
   edit input = segment.tokenizer.input
-  input.reserve(@size + @size / 2)
+  input.reserve(if @may_guess { 2 * (@size + max_search) } else { @size })
   input.extend(@carried)
   @carried.clear()
 
   expected = @last_size - @last_size / 64
-  first = max(if @size * 3 / 4 < expected < 2 * @size { expected } else { @size }, input.size)
+  first = max(if @size * 3 / 4 < expected < @size * 9 / 8 { expected } else { @size }, input.size)
   var from = first, guess: Size? = none
   loop {
     wanted = if @may_guess { from + search_step + max_header_bits / 8 } else { first }
@@ -74,8 +77,8 @@ pub fn Splitter.cut<E>(edit self, edit segment: Segment, read_to: fn(edit List<u
   input.truncate(@last_size + 1)
 }
 
-// Takes the next segment, and returns one that can be filled again. Call it only when hungry.
-pub fn Inflater.add(edit self, take segment: Segment) -> Segment {
+// Takes in the next segment, and leaves one that can be filled again. Call it only when hungry.
+pub fn Inflater.add(edit self, edit segment: Segment) {
   (mine, its) = (@tokenizer.offset, segment.tokenizer.offset)
   if segment.start == Place { position: 8 * mine + @tokenizer.position, phase: @tokenizer.phase } {
     swap(edit @tokenizer, edit segment.tokenizer)
@@ -83,8 +86,18 @@ pub fn Inflater.add(edit self, take segment: Segment) -> Segment {
   } else {
     @tokenizer.feed(segment.tokenizer.input[mine + @tokenizer.input.size - its..])
   }
+}
 
-  segment
+// Once it's hungry again, trades the last segment's memory back, since that's in its owner's cache.
+// Between blocks, all that it has to keep is its place.
+pub fn Inflater.give_back(edit self, edit segment: Segment) {
+  if segment.start is none or @tokenizer.phase is not :block_header { return }
+
+  swap(edit @tokenizer, edit segment.tokenizer)
+  spent = segment.tokenizer
+  place = Place { position: 8 * spent.offset + spent.position, phase: :block_header }
+  @tokenizer.restart(place.position / 8, place)
+  @tokenizer.input.extend(spent.input[spent.position / 8..])
 }
 
 // Returns the first bit in those bytes at which a block's header seems to start. It only looks for

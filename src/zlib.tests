@@ -31,20 +31,22 @@ fn decompress(
     match inflater.fill(edit window) {
       :hungry => {
         if splitter.is_done { fail Damaged {} }
+        inflater.give_back(edit segment)
         splitter.cut(
           edit segment,
           (edit input, wanted) => read_to(stream, edit fed, edit input, wanted),
         )
         segment.read_ahead()
-        segment = inflater.add(segment)
+        inflater.add(edit segment)
       }
       :full => {
-        out.extend(window.piece())
-        window.piece().fill(0)
+        inflater.close(edit window, pieces.1 - pieces.1 / 4)
+        out.extend(window.room()[..window.size()])
+        window.room().fill(0)
         inflater.start(edit window, pieces.1)
       }
       :ended(checksum) => {
-        out.extend(window.piece())
+        out.extend(window.room()[..window.size()])
         if out.size != size or adler32(out) != checksum { fail Damaged {} }
         return out
       }
