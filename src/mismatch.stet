@@ -8,6 +8,7 @@ import hint
 import cpu/simd512
 import ./design { Fabric, max_fabrics }
 import ./picture { Pixel }
+import ./slices { Cell }
 
 // A mismatch is from 0, for the same color, to this, for black against white.
 pub const max_mismatch = 255
@@ -90,7 +91,7 @@ fn unfaded_channel(channel: u8, opacity: u8) -> u8 {
 const rows_per_batch = 8
 
 // Sets each table to `mismatches` of its pixel.
-pub simd fn Palette.fill_tables(self, pixels: [Pixel], edit tables: [Mismatches]) {
+pub simd fn Palette.fill_tables(self, pixels: [Cell], edit tables: [Mismatches]) {
   require tables.size == pixels.size
 
   simd512.enable()
@@ -99,7 +100,7 @@ pub simd fn Palette.fill_tables(self, pixels: [Pixel], edit tables: [Mismatches]
   for start in 0..pixels.size by 16 * rows_per_batch {
     some_pixels = pixels[start..].first_items(16 * rows_per_batch)
     for at, pixel in some_pixels {
-      (red, green, blue) = unfaded(pixel)
+      (red, green, blue) = unfaded(pixel.le_bytes())
       batch[at / 16].first[at % 16] = linear_light[red]
       batch[at / 16].second[at % 16] = linear_light[green]
       batch[at / 16].third[at % 16] = linear_light[blue]
@@ -110,7 +111,7 @@ pub simd fn Palette.fill_tables(self, pixels: [Pixel], edit tables: [Mismatches]
     for at, pixel in some_pixels {
       lightness = batch[at / 16].first[at % 16]
       (a, b) = (batch[at / 16].second[at % 16], batch[at / 16].third[at % 16])
-      scale = F32(Int(pixel[3]) << fraction_bits)
+      scale = F32(Int(pixel >> 24) << fraction_bits)
 
       // Each is raised by a half, to round it, and by the most that it can be off.
       var raised = [u32(0); max_fabrics]
@@ -130,7 +131,7 @@ pub simd fn Palette.fill_tables(self, pixels: [Pixel], edit tables: [Mismatches]
       tables[start + at] = table
       if doubts != 0 {
         hint.cold_path()
-        tables[start + at] = @mismatches(pixel)
+        tables[start + at] = @mismatches(pixel.le_bytes())
       }
     }
   }

@@ -26,6 +26,6 @@ test "the vectors give the definition's mismatches" (seed: u32) {
 
   palette = Palette.of(fabrics)
   var tables = List.filled(pixels.size, [u8(0); max_fabrics])
-  palette.fill_tables(pixels, edit tables)
+  palette.fill_tables(pixels.map(pixel => pixel.load_le32(0)), edit tables)
   expect tables == pixels.map(pixel => palette.mismatches(pixel))
 }

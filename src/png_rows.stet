@@ -1,7 +1,7 @@
 // Turns a PNG's decompressed rows into slices, a piece at a time.
-import masks
 import cpu/simd512
 import ./filters { band_rows, unfilter }
+import ./picture { Pixel, pixel_of }
 import ./png_format { Colors, Header, Pass, Problem, any_pixel }
 import ./slices { Slicer, Slices }
 import ./zlib { Checksum, Window }
@@ -15,117 +15,124 @@ pub type Painter {
   slicer: Slicer,
   checksum: Checksum,
 
-  // The last row, as it's stored and as pixels.
-  above: List<u8> = [],
-  line: List<u8> = [],
+  above: List<u8> = [],  // The last row, as it's stored.
+  line: List<u8> = [],   // Room for a row's pixels.
 
   // An interlaced picture has no whole row until its last pass, so its pixels are all kept.
   canvas: List<u8>,
 }
 
 pub fn Painter.new(header: Header, take colors: Colors, count: Size, strips: Size) -> Painter {
-  channels = if is_plain_rgb(header, colors) { 3 } else { 4 }
   Painter {
     header,
     colors,
-    slicer: Slicer.new((header.width, header.height), channels, count, strips),
+    slicer: Slicer.new((header.width, header.height), count, strips),
     checksum: Checksum.new(),
     canvas: List.filled(if header.is_interlaced { 4 * header.width * header.height } else { 0 }, 0),
   }
 }
 
-// The slicer takes such rows as they are.
-fn is_plain_rgb(header: Header, colors: Colors) -> Bool {
-  header.color_type is :rgb
-    and header.depth == 8
-    and colors.key is none
-    and not header.is_interlaced
-}
-
 pub fn Painter.paint(edit self, piece: Piece, edit window: Window) fails Problem {
   require piece.count >= 1
 
-  (header, pass) = (@header, piece.pass)
-  row_size = header.row_size(pass)
-  is_plain = is_plain_rgb(header, @colors)
-  if piece.first == 0 {
-    @above = List.filled(row_size, 0)
-    if not is_plain { @line = List.filled(4 * header.columns_in(pass), 0) }
-  }
+  stride = 1 + @header.row_size(piece.pass)
+  if piece.first == 0 { @above = List.filled(stride - 1, 0) }
 
-  size = piece.count * (row_size + 1)
-  window.grow(piece.count.round_up(band_rows) * (row_size + 1))
+  window.grow(piece.count.round_up(band_rows) * stride)
   edit room = window.room()
-  @checksum.add(room[..size])
-  unfilter(edit room, piece.count, @above, header.pixel_bits().ceil_div(8)) catch _ {
+  @checksum.add(room[..piece.count * stride])
+  unfilter(edit room, piece.count, @above, @header.pixel_bits().ceil_div(8)) catch _ {
     fail Problem.damaged
   }
 
-  rows = room[..size]
-  for index in 0..piece.count {
-    row = rows.chunk(index, row_size + 1)[1..]
-    if is_plain {
-      @slicer.add(row)
-      continue
-    }
-
-    if piece.first + index == 0 {
-      convert(header, @colors, row, edit @line, 0, row_size)
-    } else {
-      above = if index == 0 { @above[..] } else { rows.chunk(index - 1, row_size + 1)[1..] }
-      convert_changes(header, @colors, row, above, edit @line)
-    }
-
-    if header.is_interlaced {
-      @add_to_canvas(pass, piece.first + index)
-    } else {
-      @slicer.add(@line)
+  rows = room[..piece.count * stride]
+  if is_rgb(@header, @colors) and not @header.is_interlaced and @slicer.can_sum() {
+    @slicer.sum_rows(rows[1..], stride, piece.count, 3)
+  } else {
+    for index in 0..piece.count {
+      above: [u8]? = if index > 0 { rows.chunk(index - 1, stride)[1..] } else { none }
+      @paint_row(piece.pass, piece.first + index, rows.chunk(index, stride)[1..], above)
     }
   }
 
-  @above.copy_from(rows.last_items(row_size))
+  @above.copy_from(rows.last_items(stride - 1))
 }
 
-fn Painter.add_to_canvas(edit self, pass: Pass, index: Size) {
-  edit row = @canvas.chunk(pass.top + index * pass.y_step, 4 * @header.width)
-  for x in 0..@line.size / 4 {
-    row.store_le32(4 * (pass.left + x * pass.x_step), @line.load_le32(4 * x))
+// Takes the row above, unless that was in the last piece.
+simd fn Painter.paint_row(edit self, pass: Pass, index: Size, row: [u8], in_piece: [u8]?) {
+  simd512.enable()
+  (header, colors) = (@header, @colors)
+  if not header.is_interlaced and not @slicer.wants_sums() {
+    above: [u8]? = if index == 0 { none } else { in_piece else @above[..] }
+    if is_rgba(header) {
+      @slicer.follow_row(row, above, 32, rgba_pixel)
+    } else if is_indexed(header) {
+      @slicer.follow_row(row, above, 8, (stored, x) => indexed_pixel(colors, stored, x))
+    } else {
+      @slicer.follow_row(
+        row,
+        above,
+        header.pixel_bits(),
+        (stored, x) => any_pixel(header, colors, stored, x),
+      )
+    }
+
+    return
+  }
+
+  @line.grow_to(4 * header.width, 0)
+  edit pixels = @line[..4 * header.columns_in(pass)]
+  convert(header, colors, row, edit pixels)
+  if not header.is_interlaced {
+    @slicer.sum_rows(pixels, pixels.size, 1, 4)
+    return
+  }
+
+  edit line = @canvas.chunk(pass.top + index * pass.y_step, 4 * header.width)
+  for x in 0..pixels.size / 4 {
+    line.store_le32(4 * (pass.left + x * pass.x_step), pixels.load_le32(4 * x))
   }
 }
 
 // Returns none unless the rows have the checksum that the stream ended with.
 pub fn Painter.finish(take self, checksum: u32) -> Slices? {
   if checksum != @checksum.value() { return none }
-  for row in @canvas.chunks(4 * @header.width) { @slicer.add(row) }
+  if @header.is_interlaced { @slicer.add_picture(@canvas) }
   @slicer.finish()
 }
 
-// Most of a drawing's row is the same as above, and the line has those pixels already.
-simd fn convert_changes(header: Header, colors: Colors, row: [u8], above: [u8], edit line: [u8]) {
-  require above.size == row.size
+// The commonest kinds of picture get code of their own.
+fn is_rgb(header: Header, colors: Colors) -> Bool {
+  header.color_type is :rgb and header.depth == 8 and colors.key is none
+}
 
-  simd512.enable()
-  is_rgba = header.color_type is :rgba and header.depth == 8
-  for at in 0..row.size - 63 by 64 {
-    changes = masks.bitmask_x64(k => row[at + k] != above[at + k])
-    if changes == 0 { continue }
+fn is_rgba(header: Header) -> Bool { header.color_type is :rgba and header.depth == 8 }
+fn is_indexed(header: Header) -> Bool { header.color_type is :indexed and header.depth == 8 }
 
-    if is_rgba {
-      fade_block(row[at..][..64], edit line[at..][..64])
-    } else {
-      convert(
-        header,
-        colors,
-        row,
-        edit line,
-        at + changes.trailing_zeros(),
-        at + changes.bit_width(),
-      )
-    }
+inline fn rgba_pixel(row: [u8], x: Int) -> Pixel {
+  [red, green, blue, opacity] = row.load_le32(4 * x).le_bytes()
+  if opacity == 255 { [red, green, blue, opacity] } else { pixel_of(red, green, blue, opacity) }
+}
+
+inline fn indexed_pixel(colors: Colors, row: [u8], x: Int) -> Pixel {
+  colors.palette.get(row[x]) else fail Problem.damaged
+}
+
+simd fn convert(header: Header, colors: Colors, row: [u8], edit pixels: [u8]) {
+  if is_rgba(header) {
+    for at in 0..row.size - 63 by 64 { fade_block(row[at..][..64], edit pixels[at..][..64]) }
+    fill_from(row.size / 64 * 16, edit pixels, x => rgba_pixel(row, x))
+  } else if is_rgb(header, colors) {
+    fill_from(0, edit pixels, x => [row[3 * x], row[3 * x + 1], row[3 * x + 2], 255])
+  } else if is_indexed(header) {
+    fill_from(0, edit pixels, x => indexed_pixel(colors, row, x))
+  } else {
+    fill_from(0, edit pixels, x => any_pixel(header, colors, row, x))
   }
+}
 
-  rest = row.size - row.size % 64
-  if rest < row.size { convert(header, colors, row, edit line, rest, row.size) }
+inline fn fill_from<E>(first: Int, edit pixels: [u8], pixel_at: fn(Int) -> Pixel fails E) {
+  for x in first..pixels.size / 4 { pixels[4 * x..][..4].copy_from(pixel_at(x)) }
 }
 
 // Multiplies sixteen pixels' colors by their opacity, as `pixel_of` does.
@@ -140,21 +147,4 @@ inline fn fade_block(stored: [u8], edit pixels: [u8]) {
 
   for k in 0..64 { block[k] = u8((u16(block[k]) * u16(factors[k]) + 127) / 255) }
   pixels.copy_from(block)
-}
-
-// Converts each pixel that has any of the row's bytes from `start` to `end`.
-fn convert(header: Header, colors: Colors, row: [u8], edit line: [u8], start: Size, end: Size) {
-  bits = header.pixel_bits()
-  (first, last) = (8 * start / bits, min((8 * end).ceil_div(bits), line.size / 4))
-  if header.color_type is :indexed and bits == 8 {
-    for x in first..last {
-      line[4 * x..][..4].copy_from(colors.palette.get(row[x]) else fail Problem.damaged)
-    }
-
-    return
-  }
-
-  for x in first..last {
-    line[4 * x..][..4].copy_from(any_pixel(header, colors, row, x))
-  }
 }

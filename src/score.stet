@@ -10,8 +10,7 @@ import masks
 import cpu/simd512
 import ./design { Design, FabricIndex }
 import ./mismatch { Mismatches, Palette, max_mismatch }
-import ./picture { Pixel, transparent }
-import ./slices { Slices }
+import ./slices { Cell, Slices }
 
 pub const lanes = 32
 
@@ -80,10 +79,10 @@ simd fn count_changes(slices: Slices) -> Int {
   slices.strips + changes
 }
 
-inline fn changes_among_32(cells: [Pixel], before: [Pixel]) -> u32 {
+inline fn changes_among_32(cells: [Cell], before: [Cell]) -> u32 {
   require cells.size >= 32, before.size >= 32
 
-  masks.bitmask_x32(k => cells[k].load_le32(0) != before[k].load_le32(0))
+  masks.bitmask_x32(k => cells[k] != before[k])
 }
 
 // It starts from a transparent slice, which every fabric matches.
@@ -92,19 +91,19 @@ type Scorer {
   unrolled: List<FabricIndex>,  // The tube, repeated.
 
   // The last slice, its cells' tables, and its row of scores.
-  cells: List<Pixel>,
+  cells: List<Cell>,
   tables: List<Mismatches>,
   totals: List<i32>,
 
   // Room for the tables that are to be added up, the rows that they're for, and their pixels.
   terms: List<Mismatches>,
   rows: List<u32>,
-  pixels: List<Pixel>,
+  pixels: List<Cell>,
 }
 
 fn Scorer.new(design: Design) -> Scorer {
   strips = design.tube.size
-  cells = List.filled(strips, transparent)
+  cells = List.filled(strips, Cell(0))
   tables = List.filled(strips, [u8(0); 16])
   Scorer {
     palette: Palette.of(design.fabrics),
@@ -118,7 +117,7 @@ fn Scorer.new(design: Design) -> Scorer {
   }
 }
 
-fn Scorer.score(edit self, cells: [Pixel]) {
+fn Scorer.score(edit self, cells: [Cell]) {
   require cells.size == @cells.size
 
   count = list_changes(cells, @cells, edit @rows, edit @pixels)
@@ -149,12 +148,7 @@ fn Scorer.score(edit self, cells: [Pixel]) {
 }
 
 // Lists the rows in which the cells differ, with their new pixels, and returns how many there are.
-simd fn list_changes(
-  cells: [Pixel],
-  before: [Pixel],
-  edit rows: [u32],
-  edit pixels: [Pixel],
-) -> Size {
+simd fn list_changes(cells: [Cell], before: [Cell], edit rows: [u32], edit pixels: [Cell]) -> Size {
   require before.size == cells.size
 
   var count = 0

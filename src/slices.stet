@@ -1,215 +1,348 @@
 // Stretches a picture over the quilt's cells, taking it a row at a time. A cell is one strip tall
 // and one slice wide, and its color is the average of the area that it covers.
+//
+// There are two ways to add up what a cell covers. A drawing has few pixels that differ from the
+// one above, so only those *changes* are followed. A picture with too many has its columns summed.
+import masks
 import cpu/simd512
-import ./picture { Picture, Pixel }
+import ./picture { Picture, Pixel, transparent }
 
-// This many bytes add up in 16 bits.
-const max_stacked = 257
+// A pixel's four bytes, from the lowest.
+pub type Cell = u32
+
+// The cells, one slice after another, each from the top. Slices that lie in the same column of
+// pixels are alike, so they're stored once, and `repeats` says how many each stands for.
+pub data Slices { strips: Size, repeats: List<Size>, cells: List<Cell> }
+  where cells.size == repeats.size * strips
+
+pub fn Slices.of(picture: Picture, count: Size, strips: Size) -> Slices {
+  var slicer = Slicer.new((picture.width, picture.height), count, strips)
+  slicer.add_picture(picture.bytes)
+  slicer.finish()
+}
+
+// Following a change takes about as long as summing this many pixels. A picture may have a few
+// rows' worth more, since its first is all changes.
+const pixels_per_change = 24
+const spare_rows = 8
 
 // A wider picture's sums would take too much memory, and a taller one's wouldn't fit in an i32.
 const max_summed_width = 1 << 20
 const max_summed_height = 1 << 23
 
-// The cells, one slice after another, each from the top. Slices that lie in the same column of
-// pixels are alike, so they're stored once, and `repeats` says how many each stands for.
-pub data Slices { strips: Size, repeats: List<Size>, cells: List<Pixel> }
-  where cells.size == repeats.size * strips
+// This many bytes add up in 16 bits.
+const max_rows_at_once = 257
 
-pub fn Slices.of(picture: Picture, count: Size, strips: Size) -> Slices {
-  var slicer = Slicer.new((picture.width, picture.height), 4, count, strips)
-  for row in picture.bytes.chunks(4 * picture.width) { slicer.add(row) }
-  slicer.finish()
-}
-
-// With three channels, a picture is opaque.
 pub type Channels = Int where 3 <= it <= 4
-
-// The columns of pixels under a slice, and how much it has of the two at its sides. The measure is
-// such that a whole pixel is as wide as there are slices.
-data Footprint { first: Size, last: Size, first_weight: F64, last_weight: F64 }
-
-type Total = [F64; 4]
 type Weight = i32 where 0 <= it <= max_summed_height
 
+// The columns of pixels under a stored slice, and how much it has of the two at its sides.
+data Footprint { first: Size, last: Size, first_weight: F64, last_weight: F64 }
+
+// A number for each channel. All of them are whole and below 2^53, so the floats are exact.
+type Total = [F64; 4]
+
+// Areas are measured so that a pixel is as wide as there are slices, and as tall as there are
+// strips. A cell is then as wide and as tall as the picture is in pixels.
 pub type Slicer {
   width: Size,
   height: Size,
-  channels: Channels,
   count: Size,
   footprints: List<Footprint>,
   slices: Slices,
 
-  // How far down the rows have come, where a row is as tall as there are strips.
+  // The strip that's being added up, and how far into it the rows have come.
+  strip: Size = 0,
   depth: Size = 0,
 
-  // For each byte of a row: the sum over the `stacked` latest rows, which lie wholly in this strip,
-  // and the weighted sum over its other rows.
-  stack: List<u16> = [],
-  stacked: Size = 0,
-  sums: List<i32> = [],
+  // For each footprint, its total across the current row while changes are followed. The strip's
+  // total is that times the strip's height, and `extra`, which makes up for the rows that were
+  // different.
+  across: List<Total>,
+  extra: List<Total>,
+  footprint_of_slice: List<u32>,
+  changes_left: Int,
 
-  // A picture that's too large for those has a total for each footprint instead.
-  totals: List<Total> = [],
+  // Once columns are summed, this has the strip's weighted sum for each byte of a row.
+  sums: List<i32> = [],
+  channels: Channels = 4,
 }
 
-pub fn Slicer.new(size: (Size, Size), channels: Channels, count: Size, strips: Size) -> Slicer {
+pub fn Slicer.new(size: (Size, Size), count: Size, strips: Size) -> Slicer {
   require size.0 >= 1, size.1 >= 1, count >= 1, strips >= 1
 
   (width, height) = size
-  var footprints = List<Footprint>(), repeats = List<Size>()
+  var footprints = List<Footprint>(), repeats = List<Size>(), footprint_of_slice = List<u32>()
   footprints.reserve(min(count, 2 * width))
+  repeats.reserve(min(count, 2 * width))
+  footprint_of_slice.reserve(count)
   for slice in 0..count {
     (start, end) = (slice * width, (slice + 1) * width)
     (first, last) = (start / count, (end - 1) / count)
     if first == last and footprints.last()?.first == first {
       repeats[repeats.size - 1] += 1
-      continue
+    } else {
+      first_weight = F64(min(end, (first + 1) * count) - start)
+      last_weight = F64(if first == last { 0 } else { end - last * count })
+      footprints.push(Footprint { first, last, first_weight, last_weight })
+      repeats.push(1)
     }
 
-    first_weight = F64(min(end, (first + 1) * count) - start)
-    last_weight = F64(if first == last { 0 } else { end - last * count })
-    footprints.push(Footprint { first, last, first_weight, last_weight })
-    repeats.push(1)
+    footprint_of_slice.push(u32(footprints.size - 1))
   }
 
-  cells = List.filled(repeats.size * strips, [u8(0); 4])
-  slices = Slices { strips, repeats, cells }
-  var slicer = Slicer { width, height, channels, count, footprints, slices }
-  if width <= max_summed_width and height <= max_summed_height {
-    slicer.stack = List.filled(channels * width, u16(0))
-    slicer.sums = List.filled(channels * width + 1, i32(0))  // Any pixel can be read as four sums.
-  } else {
-    slicer.totals = List.filled(slicer.footprints.size, [0.0; 4])
+  cells = List.filled(repeats.size * strips, Cell(0))
+  zeros = List.filled(footprints.size, [0.0; 4])
+  Slicer {
+    width,
+    height,
+    count,
+    footprints,
+    slices: Slices { strips, repeats, cells },
+    across: zeros,
+    extra: zeros,
+    footprint_of_slice,
+    changes_left: spare_rows * width,
   }
-
-  slicer
 }
 
-// Takes the next row, whose colors are already multiplied by their opacity.
-pub fn Slicer.add(edit self, row: [u8]) {
-  require row.size == @channels * @width
+pub fn Slicer.can_sum(self) -> Bool { @width <= max_summed_width and @height <= max_summed_height }
 
-  bottom = @depth + @slices.strips
-  while @depth < bottom {
-    strip = @depth / @height
-    strip_bottom = (strip + 1) * @height
-    weight = min(bottom, strip_bottom) - @depth
-    @depth += weight
+// Once this is true, the rest of the rows have to go to `sum_rows`.
+pub fn Slicer.wants_sums(self) -> Bool {
+  not @sums.is_empty() or (@changes_left < 0 and @can_sum())
+}
 
-    if not @totals.is_empty() {
-      @add_to_totals(row, F64(weight))
-    } else if weight < @slices.strips {
-      add_weighted(edit @sums[..row.size], row, i32(weight))
-    } else {
-      add_bytes(edit @stack, row)
-      @stacked += 1
-      if @stacked == max_stacked { @unstack() }
+// Takes all of the rows, as a Picture has them.
+pub simd fn Slicer.add_picture(edit self, bytes: [u8]) {
+  stride = 4 * @width
+  for y in 0..@height {
+    if @wants_sums() {
+      @sum_rows(bytes[y * stride..], stride, @height - y, 4)
+      return
     }
 
-    if @depth == strip_bottom { @finish_strip(strip) }
+    above: [u8]? = if y == 0 { none } else { bytes.chunk(y - 1, stride) }
+    @follow_row(bytes.chunk(y, stride), above, 32, (row, x) => row.load_le32(4 * x).le_bytes())
   }
+}
+
+// Takes a row in any format that has `bits` for each pixel, and the one above it, if there's one.
+pub inline fn Slicer.follow_row<E>(
+  edit self,
+  row: [u8],
+  above: [u8]?,
+  bits: Int,
+  pixel_at: fn([u8], Int) -> Pixel fails E,
+) {
+  if above is some(before) {
+    var at = next_difference(row, before, 0)
+    while at < row.size {
+      // A byte may have several pixels, or be part of one.
+      end = min((8 * at + 8).ceil_div(bits), @width)
+      for x in 8 * at / bits..end { @follow_change(x, pixel_at(before, x), pixel_at(row, x)) }
+      at = next_difference(row, before, (end * bits).ceil_div(8))
+    }
+  } else {
+    for x in 0..@width { @follow_change(x, transparent, pixel_at(row, x)) }
+  }
+
+  @changes_left += @width.ceil_div(pixels_per_change)
+  @advance([], 0, 1)
+}
+
+// Returns the first place from `start` where the rows differ, or else their size.
+inline fn next_difference(row: [u8], above: [u8], start: Size) -> Size {
+  require above.size == row.size, start <= row.size
+
+  var at = start
+  while at + 64 <= row.size {
+    differences = masks.bitmask_x64(k => row[at + k] != above[at + k])
+    if differences != 0 { return at + differences.trailing_zeros() }
+    at += 64
+  }
+
+  while at + 8 <= row.size and row.load_le64(at) == above.load_le64(at) { at += 8 }
+  while at < row.size and row[at] == above[at] { at += 1 }
+  at
+}
+
+inline fn Slicer.follow_change(edit self, x: Size, before: Pixel, now: Pixel) {
+  @changes_left -= 1
+  var change = [0.0; 4]
+  for k in 0..4 { change[k] = F64(i32(now[k]) - i32(before[k])) }
+
+  depth = F64(@depth)
+  for at in Int(@footprint_of_slice[x * @count / @width])..@footprints.size {
+    footprint = @footprints[at]
+    if footprint.first > x { break }
+
+    inner = if x == footprint.last { footprint.last_weight } else { F64(@count) }
+    weight = if x == footprint.first { footprint.first_weight } else { inner }
+    for k in 0..4 { @across[at][k] += change[k] * weight }
+    for k in 0..4 { @extra[at][k] -= change[k] * weight * depth }
+  }
+}
+
+// Takes rows of pixels that start `stride` apart. With three channels they're opaque, and then all
+// of the picture has to come that way.
+pub fn Slicer.sum_rows(edit self, rows: [u8], stride: Size, count: Size, channels: Channels) {
+  require @can_sum()
+
+  if @sums.is_empty() { @start_summing(channels) }
+  @advance(rows, stride, count)
 }
 
 pub fn Slicer.finish(take self) -> Slices {
-  require @depth == @height * @slices.strips
+  require @strip == @slices.strips
 
   take @slices
 }
 
-fn Slicer.add_to_totals(edit self, row: [u8], weight: F64) {
-  for at, footprint in @footprints {
-    total = footprint.total(F64(@count), x => {
-      pixel = row[x * @channels..][..@channels]
-      [F64(pixel[0]), F64(pixel[1]), F64(pixel[2]), F64(pixel.get(3) else 255)]
-    })
+fn Slicer.start_summing(edit self, channels: Channels) {
+  for at, edit total in @across {
+    for k in 0..4 { @extra[at][k] += total[k] * F64(@depth) }
+    total = [0.0; 4]
+  }
 
-    for k in 0..4 { @totals[at][k] += total[k] * weight }
+  @channels = channels
+  @sums = List.filled(channels * @width + 1, 0)  // Any pixel can be read as four sums.
+}
+
+// Moves down past some rows. Each turn takes the part of a row that's in this strip, or some whole
+// rows that are.
+fn Slicer.advance(edit self, rows: [u8], stride: Size, count: Size) {
+  whole = @slices.strips
+  var index = 0, left = whole
+  while index < count {
+    weight = min(left, @height - @depth)
+    many = if weight < whole {
+      1
+    } else {
+      min(min(count - index, (@height - @depth) / whole), max_rows_at_once)
+    }
+
+    if not @sums.is_empty() {
+      add_weighted(
+        edit @sums[..@channels * @width],
+        rows[index * stride..],
+        stride,
+        many,
+        i32(weight),
+      )
+    }
+
+    @depth += many * weight
+    left -= weight
+    if left == 0 { (index, left) = (index + many, whole) }
+    if @depth == @height { @finish_strip() }
   }
 }
 
-simd fn add_bytes(edit sums: [u16], row: [u8]) {
-  require sums.size == row.size
+type RowCount = Int where 1 <= it <= max_rows_at_once
 
+simd fn add_weighted(edit sums: [i32], rows: [u8], stride: Size, count: RowCount, weight: Weight) {
   simd512.enable()
-  for i, byte in row { sums[i] += byte }
+  for at in 0..sums.size - 31 by 32 {
+    var column = [u16(0); 32]
+    for index in 0..count {
+      invariant every k in 0..32 { column[k] <= 255 * index }
+
+      bytes = rows[index * stride + at..][..32]
+      for k in 0..32 { column[k] += bytes[k] }
+    }
+
+    for k in 0..32 { sums[at + k] += i32(column[k]) * weight }
+  }
+
+  for at in sums.size - sums.size % 32..sums.size {
+    for index in 0..count { sums[at] += i32(rows[index * stride + at]) * weight }
+  }
 }
 
-simd fn add_weighted(edit sums: [i32], row: [u8], weight: Weight) {
-  require sums.size == row.size
+fn Slicer.finish_strip(edit self) {
+  if not @sums.is_empty() {
+    if @channels == 3 {
+      add_sums<3>(edit @extra, @footprints, @sums, F64(@count))
+    } else {
+      add_sums<4>(edit @extra, @footprints, @sums, F64(@count))
+    }
 
-  simd512.enable()
-  for i, byte in row { sums[i] += i32(byte) * weight }
+    @sums.fill(0)
+  }
+
+  average = Average.over(@width * @height, @channels == 3)
+  write_cells(
+    edit @slices.cells[@strip..],
+    @slices.strips,
+    average,
+    @across,
+    F64(@height),
+    edit @extra,
+  )
+  (@strip, @depth) = (@strip + 1, 0)
 }
 
-simd fn Slicer.unstack(edit self) {
-  simd512.enable()
-  weight = i32(@slices.strips)
-  edit sums = @sums[..@stack.size]
-  for i, edit sum in @stack {
-    sums[i] += i32(sum) * weight
-    sum = 0
-  }
+simd fn add_sums<channels>(
+  edit totals: [Total],
+  footprints: [Footprint],
+  sums: [i32],
+  whole_weight: F64,
+) {
+  require totals.size == footprints.size
 
-  @stacked = 0
+  for at, footprint in footprints {
+    var inner = [0.0; 4], x = footprint.first + 1
+    while x < footprint.last {
+      pixel = sums[channels * x..][..4]
+      for k in 0..4 { inner[k] += F64(pixel[k]) }
+      x += 1
+    }
+
+    (left, right) =
+      (sums[channels * footprint.first..][..4], sums[channels * footprint.last..][..4])
+    for k in 0..4 {
+      sides = F64(left[k]) * footprint.first_weight + F64(right[k]) * footprint.last_weight
+      totals[at][k] += inner[k] * whole_weight + sides
+    }
+  }
 }
 
-simd fn Slicer.finish_strip(edit self, strip: Size) {
-  if @stacked > 0 { @unstack() }
+// Sets every `stride`th cell, and clears `extra` for the next strip.
+simd fn write_cells(
+  edit cells: [Cell],
+  stride: Size,
+  average: Average,
+  across: [Total],
+  height: F64,
+  edit extra: [Total],
+) {
+  require extra.size == across.size
 
-  average = Average.over(@width * @height, @channels)
-  (strips, channels, whole) = (@slices.strips, @channels, F64(@count))
-  edit cells = @slices.cells[strip..]
-  if not @totals.is_empty() {
-    for at, total in @totals { cells[at * strips] = average.of(total) }
-    @totals.fill([0.0; 4])
-    return
+  for at in 0..across.size {
+    var total = [0.0; 4]
+    for k in 0..4 { total[k] = across[at][k] * height + extra[at][k] }
+    cells[at * stride] = average.of(total)
+    extra[at] = [0.0; 4]
   }
-
-  sums = @sums[..]
-  for at, footprint in @footprints {
-    cells[at * strips] = average.of(footprint.total(whole, x => {
-      pixel = sums[x * channels..][..4]
-      var floats = [0.0; 4]
-      for k in 0..4 { floats[k] = F64(pixel[k]) }
-      floats
-    }))
-  }
-
-  @sums.fill(0)
-}
-
-// Every number here is whole and below 2^53, so the floats are exact.
-inline fn Footprint.total(self, whole_weight: F64, pixel_at: fn(Size) -> Total) -> Total {
-  var total = [0.0; 4]
-  for x in @first + 1..@last {
-    pixel = pixel_at(x)
-    for k in 0..4 { total[k] += pixel[k] }
-  }
-
-  (left, right) = (pixel_at(@first), pixel_at(@last))
-  for k in 0..4 {
-    total[k] = total[k] * whole_weight + (left[k] * @first_weight + right[k] * @last_weight)
-  }
-
-  total
 }
 
 // Divides by an area, rounding to the nearest. The extra half in `offset` is far more than the
 // floats can be off by, and too little to reach the next whole number.
 data Average { scale: Total, offset: Total }
 
-fn Average.over(area: Size, channels: Channels) -> Average {
+fn Average.over(area: Size, is_opaque: Bool) -> Average {
   scale = 1.0 / F64(area)
   var average = Average { scale: [scale; 4], offset: [(F64(area / 2) + 0.5) * scale; 4] }
-  if channels == 3 { (average.scale[3], average.offset[3]) = (0.0, 255.0) }
+  if is_opaque { (average.scale[3], average.offset[3]) = (0.0, 255.0) }
   average
 }
 
-inline fn Average.of(self, total: Total) -> Pixel {
+inline fn Average.of(self, total: Total) -> Cell {
   var pixel = [u8(0); 4]
   for k in 0..4 {
     pixel[k] = u8((total[k] * @scale[k] + @offset[k]).to_int_clamped(0, 255))
   }
 
-  pixel
+  pixel.load_le32(0)
 }

@@ -6,7 +6,7 @@ fn as_picture(slices: Slices) -> Picture {
   var bytes = List<u8>()
   for y in 0..slices.strips {
     for x, count in slices.repeats {
-      bytes.extend(slices.cells[x * slices.strips + y].repeat(count))
+      bytes.extend(slices.cells[x * slices.strips + y].le_bytes().repeat(count))
     }
   }
 
@@ -44,20 +44,31 @@ fn expect_plain_resize(old_size: (Size, Size), size: (Size, Size), seed: Int) {
   expected = sums.map(sum => u8((sum + count / 2) / count))
   expect resized(picture, width, height).bytes == expected
 
-  // It does the same without the opacity, and in the way that it takes a huge picture.
-  for (channels, is_huge) in [(3, false), (3, true), (4, true)] {
-    var slicer = Slicer.new(old_size, channels, width, height)
-    if is_huge {
-      slicer.totals = List.filled(slicer.footprints.size, [0.0; 4])
+  // It does the same if it starts summing at any row, or never does.
+  for first_summed in [0, rng.below(old_height), old_height] {
+    var slicer = Slicer.new(old_size, width, height)
+    for y in 0..old_height {
+      row = bytes.chunk(y, 4 * old_width)
+      if y >= first_summed {
+        slicer.sum_rows(row, row.size, 1, 4)
+      } else {
+        above: [u8]? = if y == 0 { none } else { bytes.chunk(y - 1, row.size) }
+        slicer.follow_row(row, above, 32, (pixels, x) => pixels.load_le32(4 * x).le_bytes())
+      }
     }
 
-    for row in bytes.chunks(4 * old_width) {
-      slicer.add(row.chunks(4).list().flat_map(pixel => copy pixel[..channels]))
-    }
-
-    expect as_picture(slicer.finish()).bytes
-      == List.filled_by(expected.size, at => if at % 4 < channels { expected[at] } else { 255 })
+    expect as_picture(slicer.finish()).bytes == expected
   }
+
+  // Without their opacity, the rows can come several at a time.
+  var slicer = Slicer.new(old_size, width, height)
+  opaque = bytes.chunks(4).list().flat_map(pixel => copy pixel[..3])
+  for rows in opaque.chunks(3 * old_width * (1 + rng.below(old_height))) {
+    slicer.sum_rows(rows, 3 * old_width, rows.size / (3 * old_width), 3)
+  }
+
+  expect as_picture(slicer.finish()).bytes
+    == List.filled_by(expected.size, at => if at % 4 < 3 { expected[at] } else { 255 })
 }
 
 test "resizing matches a plain version" (old_size: (Side, Side), size: (Side, Side), seed: u32) {
@@ -73,12 +84,17 @@ test "a strip can have more rows than add up in 16 bits" {
   expect_plain_resize((2, height), (3, 2), 1)
   white = Picture { width: 1, height, bytes: List.filled(4 * height, u8(255)) }
   expect resized(white, 1, 1).bytes == [255, 255, 255, 255]
+
+  var slicer = Slicer.new((16, height), 1, 1)
+  slicer.sum_rows(List.filled(48 * height, 255), 48, height, 3)
+  expect slicer.finish().cells == [0xffff_ffff]
 }
 
 test "an average is rounded as whole numbers would be" (size: u32, whole: u8) {
   area = Int(size) + 1
   for total in [whole * area - area / 2 - 1, whole * area - area / 2, whole * area] {
     if total < 0 { continue }
-    expect Average.over(area, 4).of([F64(total); 4]) == [u8((total + area / 2) / area); 4]
+    expect Average.over(area, false).of([F64(total); 4]).le_bytes()
+      == [u8((total + area / 2) / area); 4]
   }
 }
