@@ -10,7 +10,9 @@ part of zlib
 // - 1: the match's length, or `slow_match` if it can't be copied as one block of 16 bytes.
 // - 2 to 5: the literals. Before a match there are at most two, and 4 and 5 have its whole length.
 // - 6 and 7: the match's distance. An empty match has any distance.
-type Token = [u8; 8]
+type Token = [u8]
+
+const token_size = 8
 
 const slow_match = 255
 
@@ -25,7 +27,7 @@ inline fn length_of(token: Token) -> Int {
 inline fn distance_of(token: Token) -> Int { token.load_le16(6) }
 
 // A token with only literals copies from here, which is too far back to wait for a recent store.
-const idle_distance: u64 = 1024 << 48
+const idle_distance = 1024
 
 // A draft has what's needed to find the next token, and leaves the rest to be done in vectors. It's
 // the sum of two parts from tables, and differs from a token in these bytes:
@@ -54,15 +56,19 @@ inline fn distance_part(symbol: Int, skipped: Int) -> u64 {
 
 inline fn distance_extra_bits(symbol: Int) -> Int { max(symbol / 2 - 1, 0) }
 
-// `rest` has the bits that follow the match's length.
-inline fn finish_token(draft: Draft, rest: u32) -> u64 {
-  extra_bits = Int((draft >> 48) & 15)
-  extra = (u64(rest) >> Int((draft >> 52) & 15)) & ((u64(1) << extra_bits) - 1)
-  distance = (((((draft >> 56) & 3) << extra_bits) | extra) & 0x7fff) + 1
-  length = (draft >> 32) & 0xffff
+// Takes a draft's halves and the bits that follow its match's length, and returns the token's
+// halves.
+inline fn finish_token(low: u32, high: u32, rest: u32) -> (u32, u32) {
+  extra_bits = Int((high >> 16) & 15)
+  extra = (rest >> Int((high >> 20) & 15)) & ((u32(1) << extra_bits) - 1)
+  distance = (((((high >> 24) & 3) << extra_bits) | extra) & 0x7fff) + 1
+  length = high & 0xffff
   quick = if length <= min(distance, 16) { length } else { slow_match }
-  found = if draft & one_match == 0 { idle_distance } else { (distance << 48) | (quick << 8) }
-  found | (draft & 0xffff_ffff_0000) | ((draft >> 8) & 7)
+  has_match = low & u32(one_match) != 0
+  (
+    (low & 0xffff_0000) | ((low >> 8) & 7) | (if has_match { (quick & 0xff) << 8 } else { 0 }),
+    length | ((if has_match { distance } else { idle_distance }) << 16),
+  )
 }
 
 const max_code_bits = 15

@@ -38,7 +38,7 @@ pub type Progress = full | hungry | ended(checksum: u32)
 // Decompresses a stream that's given to it in segments, into one window after another.
 pub type Inflater {
   tokenizer: Tokenizer = Tokenizer {},
-  used: Size = 0,   // How many of its tokens have been expanded.
+  used: Size = 0,   // How many bytes of its tokens have been expanded.
   total: Size = 0,  // How many bytes the earlier windows had.
 
   // The end of the last window, and whatever had been written past that.
@@ -89,9 +89,9 @@ pub fn Inflater.close(edit self, edit window: Window, size: Size) {
 }
 
 // Fails if a match reaches back past the start, when there are `count` bytes before these tokens.
-fn check_distances(tokens: [Token], count: Size) fails Damaged {
+fn check_distances(tokens: [u8], count: Size) fails Damaged {
   var before = count
-  for token in tokens {
+  for token in tokens.chunks(token_size) {
     if before >= max_distance { return }
     before += literal_count(token)
     if length_of(token) > 0 and distance_of(token) > before { fail Damaged {} }
@@ -99,9 +99,9 @@ fn check_distances(tokens: [Token], count: Size) fails Damaged {
   }
 }
 
-// Writes the tokens' bytes from `filled` until they reach `end`, and returns how many tokens it
+// Writes the tokens' bytes from `filled` until they reach `end`, and returns how much of them it
 // used. What a token writes past its own bytes is overwritten by the next.
-simd fn expand(tokens: [Token], edit out: [u8], edit filled: Size, end: Size) -> Size {
+simd fn expand(tokens: [u8], edit out: [u8], edit filled: Size, end: Size) -> Size {
   require max_distance <= filled, end + max_overrun <= out.size
 
   simd512.enable()
@@ -110,8 +110,8 @@ simd fn expand(tokens: [Token], edit out: [u8], edit filled: Size, end: Size) ->
     used += expand_quick(tokens[used..], edit out, edit filled, end)
     if used == tokens.size or filled >= end { return used }
 
-    token = tokens[used]
-    used += 1
+    token = tokens[used..][..token_size]
+    used += token_size
     out.store_le32(filled, literals_of(token))
     filled += literal_count(token)
 
@@ -120,9 +120,9 @@ simd fn expand(tokens: [Token], edit out: [u8], edit filled: Size, end: Size) ->
     if literal_count(token) == 0 {
       while used < tokens.size
           and filled + length < end
-          and tokens[used].load_le64(0) == token.load_le64(0) {
+          and tokens.load_le64(used) == token.load_le64(0) {
         length += length_of(token)
-        used += 1
+        used += token_size
       }
     }
 
@@ -132,11 +132,12 @@ simd fn expand(tokens: [Token], edit out: [u8], edit filled: Size, end: Size) ->
 }
 
 // Does the same, but stops before a slow match.
-inline fn expand_quick(tokens: [Token], edit out: [u8], edit filled: Size, end: Size) -> Size {
+inline fn expand_quick(tokens: [u8], edit out: [u8], edit filled: Size, end: Size) -> Size {
   require end + max_overrun <= out.size
 
   var at = filled
-  for used, token in tokens {
+  for used in 0..tokens.size - 7 by token_size {
+    token = tokens[used..][..token_size]
     if quick_length(token) > 16 or at >= end {
       filled = at
       return used

@@ -49,7 +49,7 @@ fn Lanes.bits_for_each(self) -> Size {
 // whole token starts there.
 simd fn Lanes.add_tokens(
   edit self,
-  edit tokens: List<Token>,
+  edit tokens: List<u8>,
   tables: Tables,
   input: [u8],
   start: Size,
@@ -62,7 +62,7 @@ simd fn Lanes.add_tokens(
     return position
   }
 
-  count_before = tokens.size
+  size_before = tokens.size
   for lane, reached in @read(tables, input, start, share) {
     last = @drafts[lane][..reached.count].find_last_where(draft => bits_of(draft) > 0) else break
     drafts = @drafts[lane][..last + 1]
@@ -79,12 +79,17 @@ simd fn Lanes.add_tokens(
     }
 
     if guess != position { break }
-    finish_tokens(edit tokens, drafts[skipped..], @rests[lane][skipped..drafts.size])
+    finish_tokens(
+      edit tokens,
+      @drafts[lane][skipped..],
+      @rests[lane][skipped..],
+      drafts.size - skipped,
+    )
     position = reached.position
   }
 
   if position > start {
-    @bits_per_token = (position - start) / (tokens.size - count_before)
+    @bits_per_token = token_size * (position - start) / (tokens.size - size_before)
   }
 
   @this_block_bits += position - start
@@ -93,23 +98,45 @@ simd fn Lanes.add_tokens(
 
 // Returns false if no whole token starts at the position.
 inline fn add_token(
-  edit tokens: List<Token>,
+  edit tokens: List<u8>,
   tables: Tables,
   input: [u8],
   edit position: Size,
 ) -> Bool {
   (draft, rest) = tables.draft(low_bits.peek_at(input, position), input, position)
   if bits_of(draft) == 0 or position + bits_of(draft) > 8 * input.size { return false }
-  tokens.push(finish_token(draft, rest).le_bytes())
+  (low, high) = finish_token(u32.wrap(draft), u32(draft >> 32), rest)
+  tokens.put_le64(u64(low) | (u64(high) << 32))
   position += bits_of(draft)
   true
 }
 
-simd fn finish_tokens(edit tokens: List<Token>, drafts: [Draft], rests: [u32]) {
-  require rests.size == drafts.size
+// The drafts go on past `count`, to fill a vector.
+simd fn finish_tokens(edit tokens: List<u8>, drafts: [Draft], rests: [u32], count: Size) {
+  require rests.size == drafts.size, count + 16 <= drafts.size
 
-  simd512.enable()
-  for at, draft in drafts { tokens.push(finish_token(draft, rests[at]).le_bytes()) }
+  hint.no_inline()
+  size = tokens.size + token_size * count
+  for at in 0..count by 16 {
+    var lows = [u32(0); 16], highs = [u32(0); 16], words = [u32(0); 32]
+    for k in 0..16 { lows[k] = u32.wrap(drafts[at + k]) }
+    for k in 0..16 { highs[k] = u32(drafts[at + k] >> 32) }
+    for k in 0..16 {
+      (lows[k], highs[k]) = finish_token(lows[k], highs[k], rests[at + k])
+    }
+
+    for k in 0..32 {
+      words[k] = if k % 2 == 0 { lows[k / 2] } else { highs[k / 2] }
+    }
+
+    for half in 0..2 {
+      var row = [u8(0); 64]
+      for k in 0..64 { row[k] = u8.wrap(words[16 * half + k / 4] >> (8 * (k % 4))) }
+      tokens.extend(row)
+    }
+  }
+
+  tokens.truncate(size)
 }
 
 // How many steps a lane took, and where they end. A step at the end of the block goes nowhere.
@@ -152,6 +179,7 @@ simd fn Lanes.read(
         is_done = false
       }
 
+      input.prefetch(positions[lane] / 8 + 128)
       if positions[lane] + max_stray_bits > 8 * input.size { is_near_end = true }
     }
 

@@ -23,7 +23,7 @@ pub fn Segment.new() -> Segment { Segment {} }
 // Reads the tokens now, so that the Inflater won't have to.
 pub fn Segment.read_ahead(edit self) {
   if @start is none { return }
-  @tokenizer.tokens.reserve(max_tokens_ahead + lane_count * max_steps)
+  @tokenizer.tokens.reserve(token_size * (max_tokens_ahead + lane_count * lane_size))
   @tokenizer.run(max_tokens_ahead)
 }
 
@@ -56,7 +56,7 @@ pub fn Splitter.cut<E>(edit self, edit segment: Segment, read_to: fn(edit List<u
   @carried.clear()
 
   expected = @last_size - @last_size / 64
-  first = max(if @size * 3 / 4 < expected < @size * 9 / 8 { expected } else { @size }, input.size)
+  first = max(if @size * 3 / 4 < expected < @size * 3 / 2 { expected } else { @size }, input.size)
   var from = first, guess: Size? = none
   loop {
     wanted = if @may_guess { from + search_step + max_header_bits / 8 } else { first }

@@ -27,7 +27,7 @@ type Tokenizer {
   position: Size = 0,  // This counts the input's bits.
   phase: Phase = :stream_header,
   is_last_block: Bool = false,
-  tokens: List<Token> = [],
+  tokens: List<u8> = [],
 
   // This is large, so it's made when it's first needed.
   workspace: Box<Workspace>? = none,
@@ -55,7 +55,7 @@ fn Tokenizer.feed(edit self, input: [u8]) {
 // Adds tokens until there are about `limit`, or it can go no further.
 fn Tokenizer.run(edit self, limit: Size) {
   if @input.is_empty() { return }
-  while @tokens.size < limit and @phase is not :ended(_) | :damaged {
+  while @tokens.size < token_size * limit and @phase is not :ended(_) | :damaged {
     @advance() catch _ {
       if 8 * @input.size - @position >= max_header_bits { @phase = :damaged }
       return
@@ -196,12 +196,11 @@ simd fn read_code_lengths(edit input: Input) -> CodeLengths {
   lengths
 }
 
-simd fn add_literals(edit tokens: List<Token>, bytes: [u8]) {
+simd fn add_literals(edit tokens: List<u8>, bytes: [u8]) {
+  idle: u64 = idle_distance << 48
   for at in 0..bytes.size / 4 {
-    tokens.push((idle_distance | (u64(bytes.load_le32(4 * at)) << 16) | 4).le_bytes())
+    tokens.put_le64(idle | (u64(bytes.load_le32(4 * at)) << 16) | 4)
   }
 
-  for byte in bytes.last_items(bytes.size % 4) {
-    tokens.push((idle_distance | (u64(byte) << 16) | 1).le_bytes())
-  }
+  for byte in bytes.last_items(bytes.size % 4) { tokens.put_le64(idle | (u64(byte) << 16) | 1) }
 }
