@@ -250,16 +250,12 @@ inline fn Tables.draft(self, word: u64, input: [u8], position: Size) -> (Draft, 
   first = @first[Int(word & ((1 << first_bits) - 1))]
   rest = word >> Int(first & 63)
   draft = first + @second[Int(first >> 48) + Int(rest & ((1 << second_bits) - 1))]
-  if draft & (3 * unusual) != 0 {
-    hint.cold_path()
-    return @unusual_draft(input, position)
-  }
+  if draft & (3 * unusual) != 0 { return @unusual_draft(input, position) }
 
   (draft, u32.wrap(rest))
 }
 
 simd fn Tables.unusual_draft(self, input: [u8], position: Size) -> (Draft, u32) {
-  hint.no_inline()
   word = low_bits.peek_at(input, position)
   (symbol, symbol_bits) = @literals.decode(word) else return (0, 0)
   if symbol < end_of_block { return (one_literal + u64(symbol_bits | (symbol << 16)), 0) }

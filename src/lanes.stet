@@ -115,7 +115,6 @@ inline fn add_token(
 simd fn finish_tokens(edit tokens: List<u8>, drafts: [Draft], rests: [u32], count: Size) {
   require rests.size == drafts.size, count + 16 <= drafts.size
 
-  hint.no_inline()
   size = tokens.size + token_size * count
   for at in 0..count by 16 {
     var lows = [u32(0); 16], highs = [u32(0); 16], words = [u32(0); 32]
@@ -151,7 +150,6 @@ simd fn Lanes.read(
   start: Size,
   share: Size,
 ) -> [Reached; lane_count] {
-  hint.no_inline()
   var positions = [start; lane_count], reached = [Reached {}; lane_count]
   for lane in 0..lane_count { positions[lane] += lane * share }
 

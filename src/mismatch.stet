@@ -4,7 +4,6 @@
 // That's defined in F64, and rounded to a byte. Vectors of F32 estimate it, and the few estimates
 // that are too near a half to round with certainty are worked out by the definition.
 import colors
-import hint
 import cpu/simd512
 import ./design { Fabric, max_fabrics }
 import ./picture { Pixel }
@@ -129,10 +128,7 @@ pub simd fn Palette.fill_tables(self, pixels: [Cell], edit tables: [Mismatches])
       }
 
       tables[start + at] = table
-      if doubts != 0 {
-        hint.cold_path()
-        tables[start + at] = @mismatches(pixel.le_bytes())
-      }
+      if doubts != 0 { tables[start + at] = @mismatches(pixel.le_bytes()) }
     }
   }
 }

@@ -1,7 +1,6 @@
 // The zlib format (RFC 1950 and 1951), in which a PNG keeps its pixels.
 part codes, deflate, inflate, lanes, segments, tokenizer
 
-import hint
 import masks
 import cpu/simd512
 import cursor/low_bits
