@@ -73,6 +73,9 @@ pub fn Header.stored_size(self) -> Int {
   @passes().sum(pass => @rows_in(pass) * (1 + @row_size(pass)))
 }
 
+// Such pixels are looked up in a palette, even if they're gray.
+pub fn Header.has_small_pixels(self) -> Bool { @pixel_bits() <= 8 }
+
 // `key` is the one color that's transparent, in a picture that has no palette and no alpha channel.
 pub data Colors { palette: List<Pixel> = [], key: [Int; 3]? = none }
 
@@ -89,7 +92,16 @@ pub fn read_colors(header: Header, entries: [u8], extra: [u8]) -> Colors {
 
       Colors { palette }
     }
-    :gray if extra.size == 2 => Colors { key: [sample(extra, 0, 16); 3] }
+    :gray if extra.size is 0 | 2 => {
+      key: Int? = if extra.is_empty() { none } else { sample(extra, 0, 16) }
+      if header.depth == 16 { return Colors { key: key.map(level => [level; 3]) } }
+      Colors {
+        palette: List.filled_by(1 << header.depth, level => {
+          gray = to_byte(level, header.depth)
+          if key == level { transparent } else { [gray, gray, gray, 255] }
+        }),
+      }
+    }
     :rgb if extra.size == 6 => Colors {
       key: [sample(extra, 0, 16), sample(extra, 1, 16), sample(extra, 2, 16)],
     }
@@ -98,35 +110,40 @@ pub fn read_colors(header: Header, entries: [u8], extra: [u8]) -> Colors {
   }
 }
 
-pub fn any_pixel(header: Header, colors: Colors, row: [u8], x: Int) -> Pixel {
-  depth = header.depth
-  channels = header.color_type.channels
-  var samples = [0; 4]
-  for channel in 0..channels {
-    samples[channel] = sample(row, x * channels + channel, depth)
+pub inline fn small_pixel(colors: Colors, row: [u8], x: Int, depth: Int) -> Pixel {
+  colors.palette.get(sample(row, x, depth)) else fail Problem.damaged
+}
+
+pub inline fn large_pixel(header: Header, colors: Colors, row: [u8], x: Int) -> Pixel {
+  (depth, channels) = (header.depth, header.color_type.channels)
+  at = x * channels
+  first = sample(row, at, depth)
+  color = if channels < 3 {
+    [first; 3]
+  } else {
+    [first, sample(row, at + 1, depth), sample(row, at + 2, depth)]
   }
 
-  opaque = (1 << depth) - 1
-  [red, green, blue, alpha] = match header.color_type {
-    :indexed => return colors.palette.get(samples[0]) else fail Problem.damaged
-    :gray => [samples[0], samples[0], samples[0], opaque]
-    :gray_alpha => [samples[0], samples[0], samples[0], samples[1]]
-    :rgb => [samples[0], samples[1], samples[2], opaque]
-    :rgba => samples
+  if colors.key == color { return transparent }
+
+  opacity = if channels % 2 == 0 {
+    to_byte(sample(row, at + channels - 1, depth), depth)
+  } else {
+    255
   }
 
-  if colors.key == [red, green, blue] { return transparent }
-  pixel_of(to_byte(red, depth), to_byte(green, depth), to_byte(blue, depth), to_byte(alpha, depth))
+  pixel_of(to_byte(color[0], depth), to_byte(color[1], depth), to_byte(color[2], depth), opacity)
 }
 
 // Samples are packed from the highest bit of each byte.
-fn sample(row: [u8], index: Int, depth: Int) -> Int {
+inline fn sample(row: [u8], index: Int, depth: Int) -> Int {
   if depth == 16 { return row.load_be16(2 * index) }
+  if depth == 8 { return row[index] }
   bit = index * depth
   (Int(row[bit / 8]) >> (8 - depth - bit % 8)) & ((1 << depth) - 1)
 }
 
-fn to_byte(value: Int, depth: Int) -> u8 {
+inline fn to_byte(value: Int, depth: Int) -> u8 {
   u8(match depth {
     1 => value * 255
     2 => value * 85

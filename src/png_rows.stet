@@ -2,7 +2,7 @@
 import cpu/simd512
 import ./filters { band_rows, unfilter }
 import ./picture { Pixel, pixel_of }
-import ./png_format { Colors, Header, Pass, Problem, any_pixel }
+import ./png_format { Colors, Header, Pass, Problem, large_pixel, small_pixel }
 import ./slices { Slicer, Slices }
 import ./zlib { Checksum, Window }
 
@@ -66,14 +66,19 @@ simd fn Painter.paint_row(edit self, pass: Pass, index: Size, row: [u8], in_piec
     above: [u8]? = if index == 0 { none } else { in_piece else @above[..] }
     if is_rgba(header) {
       @slicer.follow_row(row, above, 32, rgba_pixel)
-    } else if is_indexed(header) {
-      @slicer.follow_row(row, above, 8, (stored, x) => indexed_pixel(colors, stored, x))
+    } else if header.has_small_pixels() {
+      @slicer.follow_row(
+        row,
+        above,
+        header.depth,
+        (stored, x) => small_pixel(colors, stored, x, header.depth),
+      )
     } else {
       @slicer.follow_row(
         row,
         above,
         header.pixel_bits(),
-        (stored, x) => any_pixel(header, colors, stored, x),
+        (stored, x) => large_pixel(header, colors, stored, x),
       )
     }
 
@@ -107,15 +112,10 @@ fn is_rgb(header: Header, colors: Colors) -> Bool {
 }
 
 fn is_rgba(header: Header) -> Bool { header.color_type is :rgba and header.depth == 8 }
-fn is_indexed(header: Header) -> Bool { header.color_type is :indexed and header.depth == 8 }
 
 inline fn rgba_pixel(row: [u8], x: Int) -> Pixel {
   [red, green, blue, opacity] = row.load_le32(4 * x).le_bytes()
   if opacity == 255 { [red, green, blue, opacity] } else { pixel_of(red, green, blue, opacity) }
-}
-
-inline fn indexed_pixel(colors: Colors, row: [u8], x: Int) -> Pixel {
-  colors.palette.get(row[x]) else fail Problem.damaged
 }
 
 simd fn convert(header: Header, colors: Colors, row: [u8], edit pixels: [u8]) {
@@ -124,10 +124,12 @@ simd fn convert(header: Header, colors: Colors, row: [u8], edit pixels: [u8]) {
     fill_from(row.size / 64 * 16, edit pixels, x => rgba_pixel(row, x))
   } else if is_rgb(header, colors) {
     fill_from(0, edit pixels, x => [row[3 * x], row[3 * x + 1], row[3 * x + 2], 255])
-  } else if is_indexed(header) {
-    fill_from(0, edit pixels, x => indexed_pixel(colors, row, x))
+  } else if header.pixel_bits() == 8 {
+    fill_from(0, edit pixels, x => small_pixel(colors, row, x, 8))
+  } else if header.has_small_pixels() {
+    fill_from(0, edit pixels, x => small_pixel(colors, row, x, header.depth))
   } else {
-    fill_from(0, edit pixels, x => any_pixel(header, colors, row, x))
+    fill_from(0, edit pixels, x => large_pixel(header, colors, row, x))
   }
 }
 
