@@ -1,3 +1,4 @@
+import ./picture { transparent }
 import ./samples { small_design }
 
 fn read(text: Str) -> Picture { parse(text, small_design().fabrics) }
@@ -14,5 +15,6 @@ test "each mistake has its line" {
   expect read(each("", " \n")) fails :empty
   expect read(each("KK\n\nK", "KK\nKK\nKKK")) fails :uneven(3)
   expect read("KK\nKk") fails :unknown_letter(2, 'k')
+  expect read("KK\nKKé") fails :unknown_letter(2, 'é')
   expect read("K K") fails :unknown_letter(1, ' ')
 }
