@@ -22,6 +22,16 @@ def run(name, design, picture):
     return printed
 
 
+def attempt(picture, **options):
+    """Uses the last design, and returns the exit code and what was printed."""
+    done = subprocess.run([os.environ["PROGRAM"], "design", picture], capture_output=True, **options)
+    return done.returncode, done.stdout.decode(), done.stderr.decode()
+
+
+def flipped(data, at):
+    return data[:at] + bytes([data[at] ^ 16]) + data[at + 1:]
+
+
 def tube(strips):
     return f"tube {''.join(rng.choices(LETTERS, k=strips))}\n"
 
@@ -29,8 +39,9 @@ def tube(strips):
 # Twelve megapixels of noise, which is stored with the slowest filter and compresses as a photo does.
 small_differences = bytes((byte % 16 - 8) % 256 for byte in range(256))
 rows = b"".join(b"\4" + rng.randbytes(3 * 4000).translate(small_differences) for _ in range(3000))
+stream = zlib.compress(rows, 1)
 with open("photo.png", "wb") as file:
-    file.write(pngs.assemble(4000, 3000, 8, 2, zlib.compress(rows, 1)))
+    file.write(pngs.assemble(4000, 3000, 8, 2, stream))
 with open("sketch", "w") as file:
     file.writelines("".join(rng.choices(LETTERS, k=200)) + "\n" for _ in range(200))
 with open("white", "w") as file:
@@ -38,7 +49,25 @@ with open("white", "w") as file:
 
 king = "width 120\nstrip 1/2\nwidths 1/4 to 6 by 1/16\nsteps 0 to 120\nturn yes\n" + FABRICS + tube(240)
 assert "120 in wide and 120 in tall" in run("king size, from a sketch", king, "sketch")
-assert "120 in wide and 120 in tall" in run("king size, from a photo", king, "photo.png")
+from_photo = run("king size, from a photo", king, "photo.png")
+assert "120 in wide and 120 in tall" in from_photo
+
+# The plan is the same on one core, and from a pipe, which has to be read whole.
+with open("photo.png", "rb") as file:
+    photo = file.read()
+assert attempt("photo.png", env={**os.environ, "STET_CORES": "1"}) == (0, from_photo, "")
+assert attempt("/dev/stdin", input=photo) == (0, from_photo, "")
+
+# Damage is found wherever it is: in the file, in a chunk, or in the rows that a sound chunk holds.
+middle = len(photo) // 3
+for problem, damaged in [
+    ("incomplete", photo[:middle]),
+    ("damaged", flipped(photo, middle)),
+    ("damaged", pngs.assemble(4000, 3000, 8, 2, flipped(stream, middle))),
+]:
+    with open("bad.png", "wb") as file:
+        file.write(damaged)
+    assert attempt("bad.png") == (2, "", f"quiltplan: bad.png: the PNG is {problem}\n")
 
 long_tube = "width 250\nstrip 1/8\nwidths 1/4 to 6 by 1/16\nsteps 0 to 1000\nturn yes\n" + FABRICS + tube(1984)
 assert "of 1984 patches" in run("the most cells, with a long tube", long_tube, "sketch")

@@ -46,3 +46,7 @@ for color_type, depths in KINDS:
         for interlace in [0, 1]:
             for count, zoom in [(1, 1), (3, 1), (21, 1), (19, 5)]:
                 check(color_type, depth, interlace, count, zoom)
+
+# This is large enough to be read a piece at a time, by several cores.
+check(6, 16, 0, 19, 20)
+assert os.path.getsize("picture.png") > 1 << 19
