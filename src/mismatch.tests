@@ -1,7 +1,7 @@
 // test/colors.stet checks the estimate of every color.
 import random
 import ./picture { pixel_of, solid_pixel, transparent }
-import ./samples { random_design, random_picture }
+import ./samples { pixel_at, random_design, random_picture }
 
 test "a mismatch goes by color and opacity" {
   palette = Palette.of(["black", "white", "red", "orangered"].map(name => {
@@ -21,7 +21,7 @@ test "the vectors give the definition's mismatches" (seed: u32) {
   var rng = random.new(seed)
   fabrics = random_design(edit rng, 2).fabrics[..1 + rng.below(16)].list()
   picture = random_picture(edit rng, 1 + rng.below(300), 1)
-  var pixels = List.filled_by(picture.width, x => picture.pixel(x, 0))
+  var pixels = List.filled_by(picture.width, x => pixel_at(picture, x, 0))
   pixels.extend([[0, 0, 0, 255], [255, 255, 255, 255], [0, 0, 0, 1], solid_pixel(fabrics[0].color)])
 
   palette = Palette.of(fabrics)

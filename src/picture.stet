@@ -17,10 +17,3 @@ pub fn pixel_of(red: u8, green: u8, blue: u8, opacity: u8) -> Pixel {
 pub fn solid_pixel(color: Color) -> Pixel { [color.red(), color.green(), color.blue(), 255] }
 
 fn faded(channel: u8, opacity: u8) -> u8 { u8((Int(channel) * opacity + 127) / 255) }
-
-pub fn Picture.pixel(self, x: Size, y: Size) -> Pixel {
-  require x < @width, y < @height
-
-  at = 4 * (y * @width + x)
-  [@bytes[at], @bytes[at + 1], @bytes[at + 2], @bytes[at + 3]]
-}

@@ -3,7 +3,7 @@ import colors
 import random
 import ./design { Design, Fabric, FabricIndex }
 import ./length { ticks_per_unit }
-import ./picture { Picture, pixel_of }
+import ./picture { Picture, Pixel, pixel_of }
 
 pub const inch = ticks_per_unit
 
@@ -61,3 +61,9 @@ pub fn random_picture(edit rng: random.Rng, width: Size, height: Size) -> Pictur
 }
 
 fn random_byte(edit rng: random.Rng) -> u8 { u8(rng.below(256)) }
+
+pub fn pixel_at(picture: Picture, x: Size, y: Size) -> Pixel {
+  require x < picture.width, y < picture.height
+
+  picture.bytes.load_le32(4 * (y * picture.width + x)).le_bytes()
+}

@@ -1,7 +1,7 @@
 import random
 import ./picture { Picture }
 import ./plan { Column }
-import ./samples { random_design, random_picture, small_design }
+import ./samples { pixel_at, random_design, random_picture, small_design }
 
 type Strips = Int where 2 <= it <= 70
 
@@ -23,7 +23,7 @@ fn expect_plain_scores(design: Design, picture: Picture) {
 
   palette = Palette.of(design.fabrics)
   for x in 0..picture.width {
-    tables = List.filled_by(picture.height, y => palette.mismatches(picture.pixel(x, y)))
+    tables = List.filled_by(picture.height, y => palette.mismatches(pixel_at(picture, x, y)))
     for half, is_turned in [false, true] {
       for opening in 0..design.tube.size {
         var total = 0

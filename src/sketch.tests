@@ -1,14 +1,14 @@
 import ./picture { transparent }
-import ./samples { small_design }
+import ./samples { pixel_at, small_design }
 
 fn read(text: Str) -> Picture { parse(text, small_design().fabrics) }
 
 test "each letter is a pixel of its fabric's color" {
   picture = read(each("KB.\nWWR", "\u{feff}\r\n  KB. \r\n  WWR\r\n\r\n"))
   expect picture.width == 3 and picture.height == 2
-  expect picture.pixel(1, 0) == [0, 0, 255, 255]
-  expect picture.pixel(2, 0) == transparent
-  expect picture.pixel(2, 1) == [220, 0, 0, 255]
+  expect pixel_at(picture, 1, 0) == [0, 0, 255, 255]
+  expect pixel_at(picture, 2, 0) == transparent
+  expect pixel_at(picture, 2, 1) == [220, 0, 0, 255]
 }
 
 test "each mistake has its line" {

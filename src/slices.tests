@@ -1,4 +1,5 @@
 import random
+import ./samples { pixel_at }
 
 type Side = Int where 1 <= it <= 7
 
@@ -19,9 +20,9 @@ fn resized(picture: Picture, width: Size, height: Size) -> Picture {
 
 test "two pixels shrink to their average" {
   picture = Picture { width: 2, height: 1, bytes: [0, 100, 255, 255, 200, 100, 0, 255] }
-  expect resized(picture, 1, 1).pixel(0, 0) == [100, 100, 128, 255]
-  expect resized(picture, 3, 2).pixel(1, 1) == [100, 100, 128, 255]
-  expect resized(picture, 3, 2).pixel(2, 0) == [200, 100, 0, 255]
+  expect pixel_at(resized(picture, 1, 1), 0, 0) == [100, 100, 128, 255]
+  expect pixel_at(resized(picture, 3, 2), 1, 1) == [100, 100, 128, 255]
+  expect pixel_at(resized(picture, 3, 2), 2, 0) == [200, 100, 0, 255]
 }
 
 // The model blows the picture up until both grids fit it exactly, and averages whole pixels.
@@ -36,7 +37,7 @@ fn expect_plain_resize(old_size: (Size, Size), size: (Size, Size), seed: Int) {
   for y in 0..old_height * height {
     for x in 0..old_width * width {
       at = 4 * (y / old_height * width + x / old_width)
-      for channel, value in picture.pixel(x / width, y / height) { sums[at + channel] += value }
+      for channel, value in pixel_at(picture, x / width, y / height) { sums[at + channel] += value }
     }
   }
 
