@@ -23,7 +23,7 @@
 - A width whose ring is wider than the fabric is refused, even if the plan wouldn't use it.
 - If no mix of the widths adds up to the quilt's width, the message names the nearest widths that can be made.
 - A plan has at most 8 million cells, with the strips counted up to a multiple of 32, so that scores fit in 32 bits. A PNG has at most 2^28 pixels.
-- The time grows with the square of the number of strips: 100,000 of them take about 20 s for 80 slices.
+- The time grows with the square of the number of strips: 100,000 of them take about 3 s for 80 slices, or 6 s if columns may be turned.
 - The outer edges get seam allowances too, for the binding.
 - Rings go to the first tube with room, from the widest. That may take more tubes than the best packing would.
 - Fabric is rounded up to 1/8 yd or 10 cm, and has nothing extra for shrinkage, squaring up, backing or binding. A fabric that isn't in the tube isn't listed.

@@ -30,9 +30,17 @@ With `steps 1 to …` every seam shifts the stripes, so a level stretch of the d
 It's a PNG, or a text sketch in the fabrics' letters, like examples/wave.txt. It's stretched to fill the quilt. Any fabric will do where a PNG is transparent or a sketch has a dot, so you can draw just the line that one fabric should follow. Every column has all of the tube's strips, so waves, ridges and ribbons come out well, and closed shapes don't.
 
 ## How it works
-The picture is divided into thin vertical slices. Each cell gets a table of sixteen bytes, which say how far each fabric is from its color. One byte shuffle of that table by the tube's order scores 32 openings at once (src/score.stet). Dynamic programming then finds the best sequence of openings and widths (src/search.stet).
+The picture is divided into thin vertical slices (src/slices.stet). Each cell gets a table of sixteen bytes, which say how far each fabric is from its color. A byte shuffle of that table by the tube's order scores up to 64 openings at once, and only the cells that differ from the slice before are scored again (src/score.stet). Dynamic programming then finds the best sequence of openings and widths (src/sweep.stet).
 
-On four cores, a quilt 120 inches square, with 240 strips and widths in sixteenths, takes 0.04 s from a sketch and 0.25 s from a PNG of 12 megapixels.
+A PNG is decompressed a piece at a time, straight into the slices, and a large one is shared among the cores (src/png_jobs.stet). The preview is written from runs of color. So neither is held as pixels, unless the PNG is interlaced.
+
+`slow/round.py out/quiltplan` times 200 king-size quilts, of 96 to 120 inches and 48 to 240 strips. On four cores, each with its preview, they average:
+
+| Picture | Time | Memory |
+|-|-|-|
+| A sketch of 200 by 200 letters | 3 ms | 5 MB |
+| A drawing of 2,000 by 2,000 pixels | 6 ms | 6 MB |
+| A photograph of 4,000 by 3,000 pixels | 22 ms | 13 MB |
 
 ## How sure it is
 **Proved:**
@@ -46,6 +54,7 @@ On four cores, a quilt 120 inches square, with 240 strips and widths in sixteent
 - Every width is an allowed one, and they add up to exactly the quilt's width.
 
 **Only tested:**
-- The vector code scores as a plain version does, and the search finds a plan whenever there's one, with as good a score as an exhaustive search.
+- The vector code averages and scores as plain versions do. It estimates colors in single precision, and test/colors.stet checks every color against the error that it allows for.
+- The search finds a plan whenever there's one, with as good a score as an exhaustive search.
 - The printed instructions and the preview say what the plan and those amounts say. test/sew.py follows the instructions for 150 random designs, and compares each quilt with its preview.
-- Reading designs, sketches and PNGs, and refusing damaged ones.
+- Reading designs, sketches and PNGs, and refusing damaged ones. The PNG reader is compared with a plain one, on one core and on several, with its jobs in random orders.
