@@ -246,6 +246,7 @@ simd fn add_weighted(edit sums: [i32], rows: [u8], stride: Size, count: RowCount
   for at in 0..sums.size - 31 by 32 {
     var column = [u16(0); 32]
     for index in 0..count {
+      // So the sums fit in 16 bits, and the vectors need no guard.
       invariant every k in 0..32 { column[k] <= 255 * index }
 
       bytes = rows[index * stride + at..][..32]
