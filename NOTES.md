@@ -27,5 +27,5 @@
 - The outer edges get seam allowances too, for the binding.
 - Rings go to the first tube with room, from the widest. That may take more tubes than the best packing would.
 - Fabric is rounded up to 1/8 yd or 10 cm, and has nothing extra for shrinkage, squaring up, backing or binding. A fabric that isn't in the tube isn't listed.
-- A preview is saved only if `--preview` names a file, which can't be one of the inputs. It's 1,600 pixels on its long side.
+- A preview is saved only if `--preview` names a file, which can't be one of the inputs. It's 1,600 pixels on its long side, and each pixel shows the patch at its top left corner. A patch that's at least 4 pixels tall has a seam line along its top, an eighth darker, and one that's as wide has one down its left.
 - A PNG's color profile and gamma are ignored.

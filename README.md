@@ -56,5 +56,5 @@ A PNG is decompressed a piece at a time, straight into the slices, and a large o
 **Only tested:**
 - The vector code averages and scores as plain versions do. It estimates colors in single precision, and test/colors.stet checks every color against the error that it allows for.
 - The search finds a plan whenever there's one, with as good a score as an exhaustive search.
-- The printed instructions and the preview say what the plan and those amounts say. test/sew.py follows the instructions for 150 random designs, and compares each quilt with its preview.
+- The printed instructions and the preview say what the plan and those amounts say. test/sew.py follows the instructions for 215 random designs, and compares each quilt with its preview.
 - Reading designs, sketches and PNGs, and refusing damaged ones. The PNG reader is compared with a plain one, on one core and on several, with its jobs in random orders.

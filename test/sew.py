@@ -4,81 +4,39 @@
 It buys the fabric, cuts it, sews the tubes, slices and opens the rings, and joins them. Nothing may
 run out, the quilt has to keep to the design, and it has to be the one in the preview.
 """
-import os
+import math
 import random
 import re
-import subprocess
 from collections import Counter
 from fractions import Fraction
 
 import pngs
+import quilts
+from quilts import length, table
 
-UNITS = {"in": 1, "cm": 1, "yd": 36, "m": 100}
+SOLD_BY = {"in": Fraction(36, 8), "cm": 10}
 rng = random.Random(1)
-
-
-def length(text):
-    *numbers, unit = text.split()
-    return sum(map(Fraction, numbers)) * UNITS[unit]
-
-
-def table(section):
-    return [re.split(r"  +", line) for line in section.split("\n\n")[1].splitlines()[1:]]
-
-
-def random_design():
-    unit = rng.choice(["in", "cm"])
-    grain = Fraction(1, 8) if unit == "in" else Fraction(3, 10)
-    letters = "ABCDEFGHIJKLMNOP"[:rng.randint(2, 16)]
-    tube = rng.choices(letters, k=rng.randint(2, 40))
-    widths = [grain * count for count in rng.sample(range(4, 25), rng.randint(1, 5))]
-    seam = grain * rng.randint(1, 4)
-    return {
-        "unit": unit,
-        "colors": {letter: f"#{rng.randrange(1 << 24):06x}" for letter in letters},
-        "tube": tube,
-        "strip": grain * rng.randint(4, 24),
-        "seam": seam,
-        "fabric_width": max(widths) + 2 * seam + grain * rng.choice([0, 17, 100, 300]),
-        "widths": widths,
-        "width": sum(rng.choices(widths, k=rng.randint(1, 40))),
-        "steps": sorted(min(rng.randint(0, 3), len(tube) // 2) for _ in range(2)),
-        "turn": rng.choice(["yes", "no"]),
-    }
-
-
-def run(design):
-    with open("design", "w") as file:
-        file.write(
-            "units {unit}\nwidth {width}\nstrip {strip}\nseam {seam}\nfabric-width {fabric_width}\n"
-            "steps {steps[0]} to {steps[1]}\nturn {turn}\n".format(**design)
-        )
-        print("widths", ", ".join(map(str, design["widths"])), file=file)
-        print("tube", *design["tube"], file=file)
-        for letter, color in design["colors"].items():
-            print("fabric", letter, color, "Cotton", letter, file=file)
-    with open("sketch", "w") as file:
-        for _ in range(9):
-            print(*rng.choices([*design["colors"], "."], k=13), sep="", file=file)
-    command = [os.environ["PROGRAM"], "design", "sketch", "--preview", "preview.png"]
-    return subprocess.check_output(command, text=True)
 
 
 def sew(design, printed):
     """Returns each column's finished width, and its fabrics from the top."""
-    _, cutting, sewing, slicing, opening, joining = re.split(r"^\d\. ", printed, flags=re.M)
+    overview, cutting, sewing, slicing, opening, joining = quilts.sections(printed)
     allowances = 2 * design["seam"]
 
-    strip_width = length(re.search(r"Cut each strip (.*?) wide", cutting)[1])
-    assert strip_width - allowances == design["strip"]
+    strip_width, strip_length = map(length, re.search(r"strip (.*?) wide.* has to be (.*?) long", cutting).groups())
+    assert strip_width - allowances == design["strip"] and strip_length == design["fabric_width"]
     strips = Counter()
-    for letter, _, count, _, bought in table(cutting):
-        assert int(count) * strip_width <= length(bought)
+    for letter, name, count, taken, bought in table(cutting):
+        assert name == design["names"][letter] and letter not in strips
+        assert 0 < int(count) * strip_width == length(taken)
+        assert length(bought) == math.ceil(length(taken) / SOLD_BY[design["unit"]]) * SOLD_BY[design["unit"]]
         strips[letter] = int(count)
 
-    tube = [letter for _, letter, _ in table(sewing)]
-    tubes_left = [design["fabric_width"]] * int(re.match(r"SEW (\d+)", sewing)[1])
-    assert tube == design["tube"] and strips == Counter(tube * len(tubes_left))
+    tube = design["tube"]
+    assert table(sewing) == [[str(number), letter, design["names"][letter]] for number, letter in enumerate(tube, 1)]
+    assert f"Then sew strip {len(tube)} to strip 1." in sewing
+    tubes_left = [strip_length] * int(re.match(r"SEW (\d+)", sewing)[1])
+    assert strips == Counter(tube * len(tubes_left))
 
     rings = {}
     for tube_number, cut_width, count, labels in table(slicing):
@@ -108,28 +66,58 @@ def sew(design, printed):
         width = rings.pop(label) - allowances
         assert width == length(finished) and width in design["widths"]
         columns.append((width, fabrics))
+        assert int(label) == len(columns)
 
     assert not rings and sum(width for width, _ in columns) == design["width"]
     size = map(length, re.search(r"measures (.*?) by (.*?),", joining).groups())
     assert [side - allowances for side in size] == [design["width"], len(tube) * design["strip"]]
+
+    wide, tall, count, patches, seam = re.match(
+        r"BARGELLO QUILT, (.*) wide and (.*) tall\nIt has (\d+) columns? of (\d+) patches. Every seam is (.*?),", overview
+    ).groups()
+    assert (length(wide), length(tall)) == (design["width"], len(tube) * design["strip"])
+    assert (int(count), int(patches), length(seam)) == (len(columns), len(tube), design["seam"])
     return columns
 
 
 def compare_with_preview(design, columns):
+    """Checks every pixel. Each shows the patch that's at its top left corner."""
     palette, rows = pngs.read_preview("preview.png")
-    scale = max(len(rows), len(rows[0])) / max(design["width"], len(design["tube"]) * design["strip"])
-    left = 0
-    for width, fabrics in columns:
-        for row, letter in enumerate(fabrics):
-            x, y = (left + width / 2) * scale, (row + Fraction(1, 2)) * design["strip"] * scale
-            assert palette[rows[int(y)][int(x)]] == design["colors"][letter]
+    height = len(design["tube"]) * design["strip"]
+    scale = 1600 / max(design["width"], height)
+    assert (len(rows[0]), len(rows)) == (math.ceil(design["width"] * scale), math.ceil(height * scale))
+
+    edges, left = [0], 0
+    for width, _ in columns:
         left += width
+        edges.append(math.ceil(left * scale))
+
+    # Two entries of the palette may have the same color, and then the first stands for both.
+    first_alike = bytes(map(palette.index, palette)).ljust(256, b"\xff")
+
+    def entry(color):
+        return bytes([palette.index("#" + color.hex())])
+
+    plain = {letter: entry(color) for letter, color in design["colors"].items()}
+    dark = {letter: entry(bytes(part - part // 8 for part in color)) for letter, color in design["colors"].items()}
+    for strip in range(len(design["tube"])):
+        top, bottom = (math.ceil(seam * design["strip"] * scale) for seam in [strip, strip + 1])
+        seam_line = line = b""
+        for (_, fabrics), left, right in zip(columns, edges, edges[1:]):
+            letter, has_seam = fabrics[strip], right - left >= 4
+            seam_line += dark[letter] * (right - left)
+            line += dark[letter] * has_seam + plain[letter] * (right - left - has_seam)
+        for y in range(top, bottom):
+            assert rows[y].translate(first_alike) == (seam_line if y == top and bottom - top >= 4 else line)
 
 
-for _ in range(150):
-    design = random_design()
-    try:
-        compare_with_preview(design, sew(design, run(design)))
-    except AssertionError:
-        print(design)
-        raise
+# The longest tubes have more strips than the preview has pixels.
+for trials, fewest_strips, most_strips in [(150, 2, 40), (60, 41, 300), (5, 1601, 2500)]:
+    for _ in range(trials):
+        design = quilts.random_design(rng, rng.randint(fewest_strips, most_strips), 40)
+        quilts.write_picture(rng, design)
+        try:
+            compare_with_preview(design, sew(design, quilts.run(design, "--preview", "preview.png")))
+        except AssertionError:
+            print(design)
+            raise

@@ -1,0 +1,90 @@
+"""Makes random designs and pictures for the scripts, runs the program, and reads what it prints."""
+import os
+import re
+import subprocess
+from fractions import Fraction
+
+import pngs
+
+UNITS = {"in": 1, "cm": 1, "yd": 36, "m": 100}
+NAMES = ["Cotton", "Night sky", "Café au lait", "Kona #1019"]
+
+
+def length(text):
+    *numbers, unit = text.split()
+    return sum(map(Fraction, numbers)) * UNITS[unit]
+
+
+def sections(printed):
+    """Returns the overview, and the five numbered sections."""
+    return re.split(r"^\d\. ", printed, flags=re.M)
+
+
+def table(section):
+    return [re.split(r"  +", line) for line in section.split("\n\n")[1].splitlines()[1:]]
+
+
+def random_design(rng, strips, most_columns):
+    """Its widths are some runs of multiples of a grain, which may be a single one each."""
+    unit = rng.choice(["in", "cm"])
+    grain = Fraction(1, 8) if unit == "in" else Fraction(3, 10)
+    letters = rng.sample("ABCDEFGHIJKLMNOPxyz0123", rng.randint(2, 16))
+    firsts = rng.sample(range(1, 25), rng.randint(1, 5))
+    ranges = [(first, first + rng.choice([0, 0, rng.randint(1, 9)])) for first in firsts]
+    widths = sorted({grain * count for first, last in ranges for count in range(first, last + 1)})
+    seam = grain * rng.randint(1, 4)
+    fewest = min(rng.choice([0, 1, 2, rng.randint(0, strips // 2)]), strips // 2)
+    return {
+        "unit": unit,
+        "colors": {letter: rng.randbytes(3) for letter in letters},
+        "names": {letter: f"{rng.choice(NAMES)} {number}" for number, letter in enumerate(letters)},
+        "tube": rng.choices(letters, k=strips),
+        "strip": grain * rng.randint(4, 24),
+        "seam": seam,
+        "fabric_width": max(widths) + 2 * seam + grain * rng.choice([0, 17, 100, 300]),
+        "ranges": ", ".join(
+            f"{grain * first} to {grain * last} by {grain}" if first < last else f"{grain * first}"
+            for first, last in ranges
+        ),
+        "widths": widths,
+        "width": sum(rng.choices(widths, k=rng.randint(1, most_columns))),
+        "steps": (fewest, fewest + rng.choice([0, 1, 3, rng.randint(0, strips // 2), strips])),
+        "turn": rng.choice(["yes", "no"]),
+    }
+
+
+def write_picture(rng, design):
+    """Writes a sketch or a PNG, and returns its rows of red, green, blue and opacity."""
+    width, height = rng.randint(1, 30), rng.randint(1, 30)
+    repeats = rng.choice([0, 0.5, 0.9])
+
+    def draw(random_pixel):
+        rows = [[random_pixel()] for _ in range(height)]
+        for row in rows:
+            while len(row) < width:
+                row.append(row[-1] if rng.random() < repeats else random_pixel())
+        return rows
+
+    with open("picture", "wb") as file:
+        if rng.random() < 0.5:
+            rows = draw(lambda: [*rng.randbytes(3), rng.choice([0, rng.randrange(256), 255, 255])])
+            file.write(pngs.encode(rows, 8, 6, rng.randrange(2), b"", rng))
+            return rows
+
+        pixels = {letter: [*color, 255] for letter, color in design["colors"].items()} | {".": [0] * 4}
+        rows = draw(lambda: rng.choice([*pixels]))
+        file.writelines("".join(row).encode() + b"\n" for row in rows)
+        return [[pixels[letter] for letter in row] for row in rows]
+
+
+def run(design, *options):
+    """Plans the last picture that was written, and returns the instructions."""
+    with open("design", "w", encoding="utf-8") as file:
+        file.write(
+            "units {unit}\nwidth {width}\nstrip {strip}\nseam {seam}\nfabric-width {fabric_width}\n"
+            "widths {ranges}\nsteps {steps[0]} to {steps[1]}\nturn {turn}\n".format(**design)
+        )
+        print("tube", *design["tube"], file=file)
+        for letter, color in design["colors"].items():
+            print("fabric", letter, "#" + color.hex(), design["names"][letter], file=file)
+    return subprocess.check_output([os.environ["PROGRAM"], "design", "picture", *options], encoding="utf-8")
