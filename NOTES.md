@@ -17,6 +17,7 @@
 ## Other rules
 - A plan's score is the distance in Oklab between each patch and the picture under it, from 0 to 255 for each cell, added up over the quilt. Each column adds 1, and a turned one adds 1 more, so that seams and turns that gain nothing are left out. The lowest score wins.
 - A cell is one strip tall, and as wide as the largest length that divides every allowed width. Its color is the average of the picture there.
+- That average is of red, green and blue in sRGB, each multiplied by the opacity, and of the opacity itself. A distance is multiplied by the cell's opacity, from 0 to 255. Each of these steps rounds to the nearest whole number, with halves going up.
 - A sketch is matched by color too, so two fabrics of the same color are alike to it. Its rows have to be equally long, and blank lines are skipped.
 - A length is never rounded. It has to be a whole number of 400ths, which covers sixteenths and hundredths, above 0 and at most 10,000.
 - A tube has at least two strips. A smallest step of more than half the tube is refused, and a largest step of more than that is no limit.

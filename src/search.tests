@@ -136,13 +136,20 @@ fn Model.cheapest(self, left: Int, last: Int?, edit known: Map<(Int, Int?), Int?
   prices.min()
 }
 
-fn expect_cheapest(strips: Size, may_turn: Bool, seed: Int) {
+fn expect_cheapest(strips: Size, may_turn: Bool, seed: Int, has_ranges: Bool = false) {
   var rng = random.new(seed)
-  widths: List<Length> = List.filled_by(1 + rng.below(3), _ => 1 + rng.below(5))
+  var widths: List<Length> = List.filled_by(1 + rng.below(3), _ => 1 + rng.below(5))
+  if has_ranges {
+    for _ in 0..=rng.below(2) {
+      first = 1 + rng.below(12)
+      for width in first..first + 4 + rng.below(3) { widths.push(width) }
+    }
+  }
+
   steps = [rng.below(strips / 2 + 1), rng.below(strips / 2 + 1)].sorted()
   design = Design {
     ..random_design(edit rng, strips),
-    quilt_width: 1 + rng.below(12),
+    quilt_width: 1 + rng.below(if has_ranges { 40 } else { 12 }),
     widths: widths.sorted(),
     min_step: steps[0],
     max_step: steps[1],
@@ -174,6 +181,11 @@ type Strips = Int where 2 <= it <= 9
 
 test "no plan is cheaper than the one that's found" (strips: Strips, may_turn: Bool, seed: u32) {
   expect_cheapest(strips, may_turn, seed)
+}
+
+// The sweep tries four or more consecutive widths as a window.
+test "no plan is cheaper when widths come in ranges" (strips: Strips, may_turn: Bool, seed: u32) {
+  expect_cheapest(strips, may_turn, seed, has_ranges: true)
 }
 
 test "no plan is cheaper for a tube at the edge of a vector" {
