@@ -94,6 +94,24 @@ test "a file that breaks the format is refused" {
   expect reds(file_of((1, 1), 8, :gray, [0, 9], [("tEXt", [1])])) == [9]
 }
 
+test "a sound chunk that holds a broken header or stream is refused" {
+  sound = file_of((1, 1), 8, :gray, [0, 9])
+  (header, stream) = (sound[16..29], plain_writer.compress([0, 9]))
+  (bad_header, bad_stream) = each(
+    (copy header[..12], copy stream),
+    (concat([header[..9], [1], header[10..]]), copy stream),  // There's no such color type.
+    (copy header, concat([stream[..2], [7], stream[3..]])),   // There's no such kind of block.
+    (copy header, copy stream[..stream.size - 1]),
+    (copy header, concat([stream[..stream.size - 1], [~stream[stream.size - 1]]])),
+  )
+
+  var file = copy signature[..]
+  put_chunk(edit file, "IHDR", bad_header)
+  put_chunk(edit file, "IDAT", bad_stream)
+  put_chunk(edit file, "IEND", [])
+  expect decode(file) fails :damaged
+}
+
 test "a header alone can't ask for memory" {
   expect decode(file_of((0xffff_ffff, 0xffff_ffff), 16, :rgba, [0])) fails :too_large
   expect decode(file_of((16_384, 16_384), 16, :rgba, [0])) fails :damaged
@@ -207,17 +225,55 @@ fn file_in_blocks(edit rng: random.Rng, extra_rows: Int) -> List<u8> {
   file
 }
 
-fn plain_slices(file: [u8]) -> Slices? {
-  Slices.of(plain_reader.decode(file) catch _ { return none }, 7, 5)
+// A drawing has bands of rows that are alike, in a few flat colors. Any other picture is noise.
+fn file_of_kind(edit rng: random.Rng, header: Header, is_drawing: Bool) -> List<u8> {
+  back = header.pixel_bits().ceil_div(8)
+  var rows = List<u8>()
+  for pass in header.passes() {
+    var row = List.filled(header.row_size(pass), u8(0))
+    for _ in 0..header.rows_in(pass) {
+      if not is_drawing {
+        for edit byte in row { byte = u8(rng.below(256)) }
+      } else if rng.below(8) == 0 {
+        color = List.filled_by(back, _ => u8(rng.below(256)))
+        left = rng.below(row.size / back)
+        for x in left..=left + rng.below(row.size / back - left) {
+          row.chunk(x, back).copy_from(color)
+        }
+      }
+
+      rows.push(u8(if is_drawing { 0 } else { rng.below(5) }))
+      rows.extend(row)
+    }
+  }
+
+  var extras = List<(Text, List<u8>)>()
+  if header.color_type is :indexed {
+    extras.push(("PLTE", List.filled_by(3 * 256, _ => u8(rng.below(256)))))
+    extras.push(("tRNS", List.filled_by(rng.below(256), _ => u8(rng.below(256)))))
+  }
+
+  size = (u32(header.width), u32(header.height))
+  interlace = u8(Int(header.is_interlaced))
+  var file = file_of(size, u8(header.depth), header.color_type, rows, extras, interlace)
+  if is_drawing and rng.below(2) == 0 { return file }
+
+  // Only a stream in blocks has segments that can be read ahead.
+  file.truncate((file.find_bytes("IDAT") else panic("it has rows")) - 4)
+  put_chunk(edit file, "IDAT", stream_in_blocks(rows, 300 + rng.below(1500)))
+  put_chunk(edit file, "IEND", [])
+  file
 }
 
-test "workers that take and finish jobs in any order read the same picture" (seed: u32) {
-  var rng = random.new(seed)
-  file = file_in_blocks(edit rng, [0, 0, -1, 1][rng.below(4)])
+fn plain_slices(file: [u8], size: (Size, Size) = (7, 5)) -> Slices? {
+  Slices.of(plain_reader.decode(file) catch _ { return none }, size.0, size.1)
+}
+
+fn read_in_any_order(edit rng: random.Rng, file: [u8], size: (Size, Size)) -> Slices? {
   sharing = Sharing { workers: 2 + rng.below(4), segment_size: 1 + rng.below(3000) }
   var reader = Reader.new(file.size), first = List<u8>()
   reader.read_data(edit first, 1, (at, edit into) => read_from(file, at, edit into))
-  (expander, painter) = prepare(reader.description, file.size, sharing, 7, 5)
+  (expander, painter) = prepare(reader.description, file.size, sharing, size.0, size.1)
   cutter = Cutter { reader, splitter: Splitter.new(first, sharing.segment_size, true) }
 
   var agenda = Agenda.new(cutter, expander, painter, sharing.workers)
@@ -236,7 +292,51 @@ test "workers that take and finish jobs in any order read the same picture" (see
     }
   }
 
-  expect agenda.finish().1 == plain_slices(file)
+  agenda.finish().1
+}
+
+test "workers that take and finish jobs in any order read the same picture" (seed: u32) {
+  var rng = random.new(seed)
+  file = file_in_blocks(edit rng, [0, 0, -1, 1][rng.below(4)])
+  expect read_in_any_order(edit rng, file, (7, 5)) == plain_slices(file)
+}
+
+fn expect_shared_alike(edit rng: random.Rng, header: Header, is_drawing: Bool) {
+  file = file_of_kind(edit rng, header, is_drawing)
+  for size in [(header.width, header.height), (7, 5)] {
+    expected = plain_slices(file, size)
+    expect expected is not none and read_in_any_order(edit rng, file, size) == expected
+  }
+}
+
+test "workers share every kind of picture, as noise and as a drawing" {
+  (color_type, depth) = (each(ColorType.all), each(1, 2, 4, 8, 16))
+  if not (color_type.min_depth <= depth <= color_type.max_depth) { return }
+
+  var rng = random.new(depth)
+  width = 1 + 1200 / (depth * color_type.channels)
+  header = Header { width, height: 45, depth, color_type, is_interlaced: each(false, true) }
+  expect_shared_alike(edit rng, header, each(false, true))
+}
+
+test "workers share a picture of any size" (color_type: ColorType, is_drawing: Bool, seed: u32) {
+  var rng = random.new(seed)
+  depth = (1 << rng.below(5)).clamp(color_type.min_depth, color_type.max_depth)
+  (width, height) = (1 + rng.below(120), 1 + rng.below(60))
+  header = Header { width, height, depth, color_type, is_interlaced: rng.below(4) == 0 }
+  expect_shared_alike(edit rng, header, is_drawing)
+}
+
+test "several cores share a gray picture, one with a palette, and a drawing" {
+  var rng = random.new(1)
+  (color_type, is_drawing) =
+    each((ColorType.gray, false), (ColorType.indexed, false), (ColorType.rgba, true))
+  header = Header { width: 90, height: 70, depth: 8, color_type, is_interlaced: false }
+  file = file_of_kind(edit rng, header, is_drawing)
+  expected = plain_slices(file)
+  simulate(() => {
+    expect read_bytes(file, Sharing { workers: 3, segment_size: 1000 }, 7, 5) == expected
+  })
 }
 
 test "several cores read the same picture, or find the same damage" {

@@ -7,7 +7,6 @@ import subprocess
 import pngs
 
 TUBE = "KWWKKKWKWWWWK"
-KINDS = [(0, [1, 2, 4, 8, 16]), (2, [8, 16]), (3, [1, 2, 4, 8]), (4, [8, 16]), (6, [8, 16])]
 rng = random.Random(1)
 
 
@@ -41,7 +40,7 @@ def check(color_type, depth, interlace, count, zoom):
     assert found == columns, (color_type, depth, interlace, count, zoom)
 
 
-for color_type, depths in KINDS:
+for color_type, depths in pngs.DEPTHS.items():
     for depth in depths:
         for interlace in [0, 1]:
             for count, zoom in [(1, 1), (3, 1), (21, 1), (19, 5)]:
