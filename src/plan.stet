@@ -24,6 +24,18 @@ pub fn Column.fabrics(self, tube: [FabricIndex]) -> List<FabricIndex> {
   fabrics
 }
 
+// Whether counting `size` strips on from one of the seams arrives at the other, the short way
+// round.
+pub spec fn is_step(strips: Int, from: Int, to: Int, size: Int) -> Bool {
+  strips >= 1
+    and 0 <= 2 * size <= strips
+    and ((from + size) % strips == to or (to + size) % strips == from)
+}
+
+pub spec fn may_follow(design: Design, from: Int, to: Int) -> Bool {
+  any size in design.min_step..design.max_step + 1 { is_step(design.tube.size, from, to, size) }
+}
+
 // Returns how many strips lie between two seams, the short way round the tube.
 pub fn step(strips: Size, from: Size, to: Size) -> Size {
   require from < strips, to < strips
@@ -31,6 +43,9 @@ pub fn step(strips: Size, from: Size, to: Size) -> Size {
   // Going that far one way or the other arrives, and the other way round is no shorter.
   claim (from + result) % strips == to or (to + result) % strips == from
   claim 2 * result <= strips
+
+  // No other number does that.
+  claim every size: Int { is_step(strips, from, to, size) == (size == result) }
 
   apart = (from - to).abs()
   min(apart, strips - apart)
@@ -46,9 +61,7 @@ pub spec fn keeps_the_rules(design: Design, columns: [Column]) -> Bool {
     and (every column in columns { design.widths.has(column.width) })
     and columns.sum(column => column.width) == design.quilt_width
     and (every i in 1..columns.size {
-      design.min_step
-        <= step(design.tube.size, columns[i - 1].opening, columns[i].opening)
-        <= design.max_step
+      may_follow(design, columns[i - 1].opening, columns[i].opening)
     })
 }
 
@@ -64,7 +77,12 @@ pub fn Plan.of(design: Design, take columns: List<Column>) -> Plan? {
   if columns.sum(column => column.width) != design.quilt_width { return none }
 
   for i in 1..columns.size {
+    invariant every j in 1..i {
+      may_follow(design, columns[j - 1].opening, columns[j].opening)
+    }
+
     moved = step(strips, columns[i - 1].opening, columns[i].opening)
+    prove is_step(strips, columns[i - 1].opening, columns[i].opening, moved)
     if moved < design.min_step or moved > design.max_step { return none }
   }
 
