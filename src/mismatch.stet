@@ -15,6 +15,7 @@ pub const max_mismatch = 255
 pub type Mismatches = [u8; max_fabrics]
 
 type Oklab = (F64, F64, F64)
+type Estimate = (F32, F32, F32)
 type Row = [F32; 16]
 
 // No color's estimate is further than this from where it belongs, as test/colors.stet checks.
@@ -74,7 +75,14 @@ pub fn Palette.mismatches(self, pixel: Pixel) -> Mismatches {
   table
 }
 
+// Whether the colors could have been multiplied by the opacity.
+spec fn is_faded(pixel: Pixel) -> Bool {
+  pixel[3] == 0 or (pixel[0] <= pixel[3] and pixel[1] <= pixel[3] and pixel[2] <= pixel[3])
+}
+
 inline fn unfaded(pixel: Pixel) -> (u8, u8, u8) {
+  claim is_faded(pixel)
+
   [red, green, blue, opacity] = pixel
   if opacity == 0 or opacity == 255 { return (red, green, blue) }
   (unfaded_channel(red, opacity), unfaded_channel(green, opacity), unfaded_channel(blue, opacity))
@@ -93,56 +101,107 @@ const rows_per_batch = 8
 pub simd fn Palette.fill_tables(self, pixels: [Cell], edit tables: [Mismatches]) {
   require tables.size == pixels.size
 
+  claim every i in 0..pixels.size { tables[i] == table_for(self, pixels[i]) }
+
   simd512.enable()
   fabrics = @rounded
   var batch = [black; rows_per_batch]
   for start in 0..pixels.size by 16 * rows_per_batch {
+    invariant every i in 0..min(start, pixels.size) { tables[i] == table_for(self, pixels[i]) }
+
     some_pixels = pixels[start..].first_items(16 * rows_per_batch)
     for at, pixel in some_pixels {
-      (red, green, blue) = unfaded(pixel.le_bytes())
-      batch[at / 16].first[at % 16] = linear_light[red]
-      batch[at / 16].second[at % 16] = linear_light[green]
-      batch[at / 16].third[at % 16] = linear_light[blue]
+      invariant every i in 0..at {
+        is_faded(some_pixels[i].le_bytes())
+          and identical(batch[i / 16].at(i % 16), in_linear(some_pixels[i]))
+      }
+
+      edit row = batch[at / 16]
+      (row.first[at % 16], row.second[at % 16], row.third[at % 16]) = in_linear(pixel)
     }
 
-    for row in 0..some_pixels.size.ceil_div(16) { batch[row] = in_oklab(batch[row]) }
+    spec linear = batch
+    for row in 0..some_pixels.size.ceil_div(16) {
+      invariant every later in row..rows_per_batch { identical(batch[later], linear[later]) }
+      invariant every i in 0..16 * row {
+        identical(batch[i / 16].at(i % 16), to_oklab(linear[i / 16].at(i % 16)))
+      }
+
+      batch[row] = in_oklab(batch[row])
+    }
 
     for at, pixel in some_pixels {
-      lightness = batch[at / 16].first[at % 16]
-      (a, b) = (batch[at / 16].second[at % 16], batch[at / 16].third[at % 16])
-      scale = F32(Int(pixel >> 24) << fraction_bits)
+      invariant every i in 0..start + at { tables[i] == table_for(self, pixels[i]) }
 
-      // Each is raised by a half, to round it, and by the most that it can be off.
-      var raised = [u32(0); max_fabrics]
-      for k in 0..max_fabrics {
-        apart = (lightness - fabrics.first[k], a - fabrics.second[k], b - fabrics.third[k])
-        distance = (apart.0 * apart.0 + apart.1 * apart.1 + apart.2 * apart.2).sqrt()
-        estimate = distance * scale + F32((1 << (fraction_bits - 1)) + 1)
-        raised[k] = u32(estimate.to_int_clamped(0, ((max_mismatch + 1) << fraction_bits) - 1))
-      }
-
-      var table = [u8(0); max_fabrics], doubts = u16(0)
-      for k in 0..max_fabrics { table[k] = u8(raised[k] >> fraction_bits) }
-      for k in 0..max_fabrics {
-        doubts |= if raised[k] & ((1 << fraction_bits) - 2) == 0 { u16(1) << k } else { 0 }
-      }
-
-      tables[start + at] = table
-      if doubts != 0 { tables[start + at] = @mismatches(pixel.le_bytes()) }
+      prove is_faded(pixel.le_bytes())
+      prove identical(batch[at / 16].at(at % 16), to_oklab(in_linear(pixel)))
+      tables[start + at] = @table_near(fabrics, pixel, batch[at / 16].at(at % 16))
+      prove tables[start + at] == table_for(self, pixel) by { unfold table_for(self, pixel) }
     }
   }
 }
 
+// Takes the estimates of the fabrics' colors and the pixel's.
+inline fn Palette.table_near(self, fabrics: Colors, pixel: Cell, color: Estimate) -> Mismatches {
+  claim if pixel == 0 { result == [0; max_fabrics] }
+
+  if pixel == 0 { return [0; max_fabrics] }
+  (lightness, a, b) = color
+  scale = F32(Int(pixel >> 24) << fraction_bits)
+
+  // Each is raised by a half, to round it, and by the most that it can be off.
+  var raised = [u32(0); max_fabrics]
+  for k in 0..max_fabrics {
+    apart = (lightness - fabrics.first[k], a - fabrics.second[k], b - fabrics.third[k])
+    distance = (apart.0 * apart.0 + apart.1 * apart.1 + apart.2 * apart.2).sqrt()
+    estimate = distance * scale + F32((1 << (fraction_bits - 1)) + 1)
+    raised[k] = u32(estimate.to_int_clamped(0, ((max_mismatch + 1) << fraction_bits) - 1))
+  }
+
+  var table = [u8(0); max_fabrics], doubts = u16(0)
+  for k in 0..max_fabrics { table[k] = u8(raised[k] >> fraction_bits) }
+  for k in 0..max_fabrics {
+    doubts |= if raised[k] & ((1 << fraction_bits) - 2) == 0 { u16(1) << k } else { 0 }
+  }
+
+  if doubts != 0 { @mismatches(pixel.le_bytes()) } else { table }
+}
+
+inline fn Colors.at(self, k: Int) -> Estimate { (@first[k], @second[k], @third[k]) }
+
+inline fn in_linear(pixel: Cell) -> Estimate {
+  (red, green, blue) = unfaded(pixel.le_bytes())
+  (linear_light[red], linear_light[green], linear_light[blue])
+}
+
+// The table that a pixel gets, whichever others are in its batch. The proofs about scores start
+// from here, and only tests show that it's the one that `mismatches` defines.
+pub spec fn table_for(palette: Palette, pixel: Cell) -> Mismatches {
+  opaque
+
+  claim if pixel == 0 { result == [0; max_fabrics] }
+
+  if not is_faded(pixel.le_bytes()) { return [0; max_fabrics] }
+  if palette.table_near(palette.rounded, pixel, to_oklab(in_linear(pixel))) returns table {
+    return table
+  }
+
+  [0; max_fabrics]
+}
+
 // Returns the estimate that `fill_tables` uses for a color.
 pub fn estimate_oklab(red: u8, green: u8, blue: u8) -> (F32, F32, F32) {
-  to_oklab(linear_light[red], linear_light[green], linear_light[blue])
+  to_oklab((linear_light[red], linear_light[green], linear_light[blue]))
 }
 
 inline fn in_oklab(linear: Colors) -> Colors {
+  claim every k in 0..16 { identical(result.at(k), to_oklab(linear.at(k))) }
+
   var row = black
   for k in 0..16 {
-    (row.first[k], row.second[k], row.third[k]) =
-      to_oklab(linear.first[k], linear.second[k], linear.third[k])
+    invariant every i in 0..k { identical(row.at(i), to_oklab(linear.at(i))) }
+
+    (row.first[k], row.second[k], row.third[k]) = to_oklab(linear.at(k))
   }
 
   row
@@ -150,7 +209,8 @@ inline fn in_oklab(linear: Colors) -> Colors {
 
 // These are Björn Ottosson's matrices. Their rows for a and b add up to nothing, so they're applied
 // to differences, which loses less to rounding.
-inline fn to_oklab(red: F32, green: F32, blue: F32) -> (F32, F32, F32) {
+inline fn to_oklab(linear: Estimate) -> Estimate {
+  (red, green, blue) = linear
   long = cube_root(0.4122214708 * red + 0.5363325363 * green + 0.0514459929 * blue)
   medium = cube_root(0.2119034982 * red + 0.6806995451 * green + 0.1073969566 * blue)
   short = cube_root(0.0883024619 * red + 0.2817188376 * green + 0.6299787005 * blue)
@@ -164,7 +224,7 @@ inline fn to_oklab(red: F32, green: F32, blue: F32) -> (F32, F32, F32) {
 
 // Guesses the root's inverse by taking a third of the exponent, and refines it by Newton's method.
 inline fn cube_root(x: F32) -> F32 {
-  var inverse = F32.from_bits(0x54a2_fa8c - (x.bits() >> 16) * 0x5555)
+  var inverse = F32.from_bits(0x54a2_fa8c -% (x.bits() >> 16) * 0x5555)
   for _ in 0..2 {
     inverse *= 1.3333334 - x * inverse * inverse * (inverse * 0.33333334)
   }
