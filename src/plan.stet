@@ -7,6 +7,12 @@ import ./length { Length }
 // One ring of the tube, opened at the seam `opening`.
 pub data Column { opening: Size, is_turned: Bool, width: Length }
 
+// The fabric in one row of a ring that's opened at a seam. Upside down, the last strip is on top.
+pub spec fn fabric_at(tube: [FabricIndex], opening: Int, is_turned: Bool, row: Int) -> FabricIndex {
+  if tube.size == 0 { return 0 }
+  tube[(opening + if is_turned { tube.size - 1 - row } else { row }).floor_mod(tube.size)]
+}
+
 // Returns the column's fabrics, from the top of the quilt to the bottom.
 pub fn Column.fabrics(self, tube: [FabricIndex]) -> List<FabricIndex> {
   require @opening < tube.size
@@ -14,6 +20,7 @@ pub fn Column.fabrics(self, tube: [FabricIndex]) -> List<FabricIndex> {
   // It's the loop, parted at one seam, and perhaps read backward.
   claim if not @is_turned { result == tube[@opening..] + tube[..@opening] }
   claim if @is_turned { result == (tube[@opening..] + tube[..@opening]).reversed() }
+  claim every row in 0..tube.size { result[row] == fabric_at(tube, @opening, @is_turned, row) }
 
   // No patch is needed that the ring doesn't have, and none is left over.
   claim is_permutation(result, tube)

@@ -6,10 +6,13 @@
 // of them at once.
 //
 // Most of a drawing's cells are the same as in the slice before, so only the others are scored.
+part proofs/score
+
 import masks
 import cpu/simd512
 import ./design { Design, FabricIndex }
-import ./mismatch { Mismatches, Palette, max_mismatch }
+import ./mismatch { Mismatches, Palette, max_mismatch, table_for }
+import ./plan { fabric_at }
 import ./slices { Cell, Slices }
 
 pub const lanes = 32
@@ -29,7 +32,45 @@ const scores_per_round = 8192
 
 // A row of scores has the total mismatch of each opening upright, and then, if a column may be
 // turned, of each one upside down. Each part is padded to this size with numbers that mean nothing.
-pub fn stride_for(strips: Size) -> Size { strips.round_up(lanes) }
+pub fn stride_for(strips: Size) -> Size {
+  claim result == padded(strips)
+
+  strips.round_up(lanes)
+}
+
+pub spec fn padded(strips: Int) -> Int { (strips + lanes - 1) / lanes * lanes }
+
+pub fn ways_for(design: Design) -> Size {
+  stride_for(design.tube.size) * if design.may_turn { 2 } else { 1 }
+}
+
+pub spec fn opening_of(way: Int, stride: Int) -> Int {
+  if way < stride { way } else { way - stride }
+}
+
+// How badly a ring matches a slice: each cell's mismatch with the fabric that lies over it.
+pub spec fn ring_score(
+  palette: Palette,
+  tube: [FabricIndex],
+  cells: [Cell],
+  opening: Int,
+  is_turned: Bool,
+) -> Int {
+  opaque
+
+  claim 0 <= result <= max_mismatch * cells.size
+
+  range_list(0, cells.size).sum(row => {
+    table_for(palette, cells[row])[fabric_at(tube, opening, is_turned, row)]
+  })
+}
+
+pub spec fn are_scores(row: [i32], palette: Palette, tube: [FabricIndex], cells: [Cell]) -> Bool {
+  stride = padded(tube.size)
+  every way, score in row {
+    score == ring_score(palette, tube, cells, opening_of(way, stride), way >= stride)
+  }
+}
 
 // Visits each stored slice in order, with its row of scores.
 pub fn score_slices(design: Design, slices: Slices, visit: fn(Size, [i32])) {
@@ -82,12 +123,15 @@ simd fn count_changes(slices: Slices) -> Int {
 inline fn changes_among_32(cells: [Cell], before: [Cell]) -> u32 {
   require cells.size >= 32, before.size >= 32
 
+  claim every k in 0..32 { has_bit(result, k) == (cells[k] != before[k]) }
+
   masks.bitmask_x32(k => cells[k] != before[k])
 }
 
 // It starts from a transparent slice, which every fabric matches.
 type Scorer {
   palette: Palette,
+  tube: List<FabricIndex>,
   unrolled: List<FabricIndex>,  // The tube, repeated.
 
   // The last slice, its cells' tables, and its row of scores.
@@ -100,17 +144,29 @@ type Scorer {
   rows: List<u32>,
   pixels: List<Cell>,
 }
+  claim is_unrolled(@unrolled, @tube), @cells.size == @tube.size
+  claim @totals.size == padded(@tube.size) or @totals.size == 2 * padded(@tube.size)
+  claim @rows.size == @tube.size, @pixels.size == @tube.size, @terms.size == @tube.size
+  claim are_tables(@tables, @palette, @cells)
+  claim are_scores(@totals, @palette, @tube, @cells)
 
 fn Scorer.new(design: Design) -> Scorer {
+  claim identical(result.palette, Palette.of(design.fabrics)), result.tube == design.tube
+  claim result.totals.size == ways_for(design)
+
   strips = design.tube.size
+  palette = Palette.of(design.fabrics)
   cells = List.filled(strips, Cell(0))
   tables = List.filled(strips, [u8(0); 16])
+  totals = List.filled(ways_for(design), i32(0))
+  proof blank_scores(totals, palette, design.tube, cells)
   Scorer {
-    palette: Palette.of(design.fabrics),
-    unrolled: design.tube.repeat(2 + shuffle_lanes.ceil_div(strips)),
+    palette,
+    tube: design.tube,
+    unrolled: List.filled_by(2 * strips + shuffle_lanes + lanes, at => design.tube[at % strips]),
     cells,
     tables,
-    totals: List.filled(stride_for(strips) * (1 + Int(design.may_turn)), i32(0)),
+    totals,
     terms: tables,
     rows: List.filled(strips, u32(0)),
     pixels: cells,
@@ -120,57 +176,209 @@ fn Scorer.new(design: Design) -> Scorer {
 fn Scorer.score(edit self, cells: [Cell]) {
   require cells.size == @cells.size
 
+  claim identical(@palette, old @palette), @tube == old @tube, @totals.size == (old @totals).size
+  claim @cells == cells
+
   count = list_changes(cells, @cells, edit @rows, edit @pixels)
-  if count == 0 { return }
+  if count == 0 {
+    prove @cells == cells
+    return
+  }
 
   @cells.copy_from(cells)
   @palette.fill_tables(@pixels[..count], edit @terms[..count])
+  spec changed = @rows[..count]
+  prove every at, row in changed {
+    row < cells.size and @terms[at] == table_for(@palette, cells[row])
+  }
+
   if 2 * count > cells.size {
-    for at in 0..count { @tables[@rows[at]] = @terms[at] }
-    for row, edit entry in @rows { entry = u32(row) }
+    put_tables(edit @tables, @terms[..count], @rows[..count], @palette, cells)
+    prove are_tables(@tables, @palette, cells)
+    for row, edit entry in @rows {
+      invariant every at in 0..row { @rows[at] == at }
+
+      entry = u32(row)
+    }
+
     @totals.fill(0)
-    add_shuffled(edit @totals, @tables, @rows, @unrolled, cells.size, 0)
+    add_shuffled(edit @totals, @tables, @rows, @unrolled, @tube, 0)
+    proof whole_scores(@totals, @palette, @tube, cells, @tables, @rows)
     return
   }
 
   // An old table is taken away by adding its complement, and then taking off the largest mismatch.
-  for at in 0..count {
-    edit table = @tables[@rows[at]]
-    var complement = [u8(0); 16]
-    for k in 0..16 { complement[k] = max_mismatch - table[k] }
-    @terms[count + at] = complement
-    @rows[count + at] = @rows[at]
-    table = @terms[at]
+  swap_tables(
+    edit @tables,
+    @terms[..count],
+    @rows[..count],
+    edit @terms[count..2 * count],
+    @tube,
+    @palette,
+    cells,
+  )
+  prove are_tables(@tables, @palette, cells)
+  @rows[count..2 * count].copy_from(@rows[..count])
+  prove @rows[..count] == changed, @rows[count..2 * count] == changed
+  excess = i32(count * max_mismatch)
+  add_shuffled(edit @totals, @terms[..2 * count], @rows[..2 * count], @unrolled, @tube, excess)
+  spec stride = padded(cells.size)
+  prove every way, total in @totals {
+    total == ring_score(@palette, @tube, cells, opening_of(way, stride), way >= stride)
+  } by {
+    lookups_split(@terms, @rows, @tube, opening_of(way, stride), way >= stride, count, 2 * count)
+    tables_give_score(@palette, @tube, cells, @tables, opening_of(way, stride), way >= stride)
+    tables_give_score(
+      @palette,
+      @tube,
+      old @cells,
+      old @tables,
+      opening_of(way, stride),
+      way >= stride,
+    )
+  }
+}
+
+// Puts each new table in its row. The palette and the cells are only for the proof.
+inline fn put_tables(
+  edit tables: [Mismatches],
+  news: [Mismatches],
+  rows: [u32],
+  _palette: Palette,
+  _cells: [Cell],
+) {
+  require rows.size == news.size
+
+  proved require lead_to(tables, news, rows, _palette, _cells)
+  claim are_tables(tables, _palette, _cells)
+
+  for at, row in rows {
+    invariant every other in 0..tables.size {
+      tables[other] == table_for(_palette, _cells[other])
+        or any later in at..rows.size { rows[later] == other }
+    }
+
+    tables[row] = news[at]
+  }
+}
+
+// Does the same, and gives the complements of the tables that were there.
+inline fn swap_tables(
+  edit tables: [Mismatches],
+  news: [Mismatches],
+  rows: [u32],
+  edit complements: [Mismatches],
+  _tube: [FabricIndex],
+  _palette: Palette,
+  _cells: [Cell],
+) {
+  require rows.size == news.size, complements.size == news.size
+
+  proved require lead_to(tables, news, rows, _palette, _cells)
+  claim are_tables(tables, _palette, _cells)
+  claim every opening: Int {
+    every is_turned: Bool {
+      table_sum(tables, _tube, opening, is_turned)
+        == table_sum(old tables, _tube, opening, is_turned)
+          + change_in_sum(news, complements, rows, _tube, opening, is_turned)
+    }
   }
 
-  excess = i32(count * max_mismatch)
-  add_shuffled(edit @totals, @terms[..2 * count], @rows[..2 * count], @unrolled, cells.size, excess)
+  for at, row in rows {
+    invariant every other in 0..tables.size {
+      tables[other] == table_for(_palette, _cells[other])
+        or any later in at..rows.size { rows[later] == other }
+    }
+
+    invariant every opening: Int {
+      every is_turned: Bool {
+        table_sum(tables, _tube, opening, is_turned)
+          == table_sum(old tables, _tube, opening, is_turned)
+            + change_in_sum(news[..at], complements[..at], rows[..at], _tube, opening, is_turned)
+      }
+    }
+
+    spec (earlier, done) = (tables, complements[..at])
+    complements[at] = complement_of(tables[row])
+    tables[row] = news[at]
+    prove complements[..at] == done, tables == earlier.with_item_at(row, news[at])
+    proof one_swap(earlier, news[..at + 1], complements[..at + 1], rows[..at + 1], _tube)
+    prove news[..at + 1][..at] == news[..at],
+      rows[..at + 1][..at] == rows[..at],
+      complements[..at + 1][..at] == done
+  }
+}
+
+inline fn complement_of(table: Mismatches) -> Mismatches {
+  claim every k in 0..16 { result[k] == max_mismatch - table[k] }
+
+  var complement = [u8(0); 16]
+  for k in 0..16 { complement[k] = max_mismatch - table[k] }
+  complement
 }
 
 // Lists the rows in which the cells differ, with their new pixels, and returns how many there are.
 simd fn list_changes(cells: [Cell], before: [Cell], edit rows: [u32], edit pixels: [Cell]) -> Size {
   require before.size == cells.size
 
+  claim result <= rows.size, result <= pixels.size
+  claim every at in 0..result { rows[at] < cells.size and pixels[at] == cells[rows[at]] }
+  claim every row in 0..cells.size { cells[row] == before[row] or is_listed(rows[..result], row) }
+
   var count = 0
   for start in 0..cells.size by 32 {
-    var changes = u64(0)
-    if cells.size >= 32 {
-      // The last block overlaps the one before it.
-      at = min(start, cells.size - 32)
-      changes = changes_among_32(cells[at..], before[at..]) >> (start - at)
-    } else {
-      for row, cell in cells { changes |= u64(Int(cell != before[row])) << row }
+    invariant 0 <= count <= rows.size, count <= pixels.size
+    invariant every at in 0..count { rows[at] < cells.size and pixels[at] == cells[rows[at]] }
+    invariant every row in 0..min(start, cells.size) {
+      cells[row] == before[row] or is_listed(rows[..count], row)
     }
 
+    var changes = changes_from(start, cells, before)
     while changes != 0 {
+      invariant 0 <= count <= rows.size, count <= pixels.size
+      invariant every at in 0..count { rows[at] < cells.size and pixels[at] == cells[rows[at]] }
+      invariant every row in 0..min(start + 32, cells.size) {
+        cells[row] == before[row] or is_listed(rows[..count], row) or has_bit(changes, row - start)
+      }
+
       row = start + masks.first_set_bit(changes)
+      spec listed = rows[..count]
       (rows[count], pixels[count]) = (u32(row), cells[row])
       count += 1
+      prove rows[..count] == listed + [u32(row)]
       changes = masks.clear_first_set_bit(changes)
     }
   }
 
   count
+}
+
+// Returns a bit for each of the next 32 rows, which is set if the cells differ there.
+inline fn changes_from(start: Size, cells: [Cell], before: [Cell]) -> u64 {
+  require before.size == cells.size, start < cells.size
+
+  proved require start % 32 == 0
+  claim every row in start..min(start + 32, cells.size) {
+    cells[row] == before[row] or has_bit(result, row - start)
+  }
+
+  if cells.size >= 32 {
+    // The last block overlaps the one before it.
+    at = min(start, cells.size - 32)
+    mask = u64(changes_among_32(cells[at..], before[at..]))
+    proof shifted_bits(mask, start - at)
+    return mask >> (start - at)
+  }
+
+  var changes = u64(0)
+  for row, cell in cells {
+    invariant every done in 0..row { cells[done] == before[done] or has_bit(changes, done) }
+
+    proof set_bit_if(changes, row, cell != before[row])
+    changes |= if cell != before[row] { u64(1) <<% row } else { 0 }
+  }
+
+  changes
 }
 
 // Adds to each way's total what the tables say of its fabrics in those rows, less `excess`.
@@ -179,38 +387,113 @@ simd fn add_shuffled(
   tables: [Mismatches],
   rows: [u32],
   unrolled: [FabricIndex],
-  strips: Size,
+  tube: [FabricIndex],
   excess: i32,
 ) {
   require rows.size == tables.size
 
+  spec stride = padded(tube.size)
+  proved require tables.size >= 1,
+    is_unrolled(unrolled, tube),
+    every row in rows { row < tube.size }
+  proved require totals.size == stride or totals.size == 2 * stride
+  claim every way in 0..totals.size {
+    totals[way]
+      == (old totals)[way]
+        - excess
+        + looked_up(tables, rows, tube, opening_of(way, stride), way >= stride)
+  }
+
   simd512.enable()
-  stride = stride_for(strips)
-  for half in 0..totals.size / stride {
-    for first in 0..stride by shuffle_lanes {
-      edit block = totals[half * stride..][first..min(first + shuffle_lanes, stride)]
-      for batch in 0..tables.size by terms_per_batch {
-        end = min(batch + terms_per_batch, tables.size)
+  half = stride_for(tube.size)
+  add_half(edit totals[..half], tables, rows, unrolled, tube, false, excess)
+  if totals.size > half {
+    add_half(edit totals[half..], tables, rows, unrolled, tube, true, excess)
+  }
+}
 
-        // Upside down, the same strips lie as far from the bottom as they did from the top.
-        sums = if half == 0 {
-          sum_shuffled(tables[batch..end], rows[batch..end], unrolled, row => first + row)
-        } else {
-          sum_shuffled(
-            tables[batch..end],
-            rows[batch..end],
-            unrolled,
-            row => first + strips - 1 - row,
-          )
-        }
+inline fn add_half(
+  edit totals: [i32],
+  tables: [Mismatches],
+  rows: [u32],
+  unrolled: [FabricIndex],
+  tube: [FabricIndex],
+  is_turned: Bool,
+  excess: i32,
+) {
+  require rows.size == tables.size
 
-        change = if batch == 0 { -excess } else { 0 }
-        for k in 0..lanes { block[k] += i32(sums[k]) + change }
-        if block.size == shuffle_lanes {
-          for k in lanes..shuffle_lanes { block[k] += i32(sums[k]) + change }
-        }
-      }
+  proved require tables.size >= 1,
+    is_unrolled(unrolled, tube),
+    every row in rows { row < tube.size }
+  proved require totals.size % lanes == 0
+  claim every seam in 0..totals.size {
+    totals[seam] == (old totals)[seam] - excess + looked_up(tables, rows, tube, seam, is_turned)
+  }
+
+  for first in 0..totals.size by shuffle_lanes {
+    invariant every seam in 0..min(first, totals.size) {
+      totals[seam] == (old totals)[seam] - excess + looked_up(tables, rows, tube, seam, is_turned)
     }
+
+    invariant every seam in first..totals.size { totals[seam] == (old totals)[seam] }
+
+    end = min(first + shuffle_lanes, totals.size)
+    add_block(edit totals[first..end], tables, rows, unrolled, tube, first, is_turned, excess)
+  }
+}
+
+// The block has the totals for the openings from `first` on.
+inline fn add_block(
+  edit block: [i32],
+  tables: [Mismatches],
+  rows: [u32],
+  unrolled: [FabricIndex],
+  tube: [FabricIndex],
+  first: Size,
+  is_turned: Bool,
+  excess: i32,
+) {
+  require rows.size == tables.size
+
+  proved require tables.size >= 1,
+    is_unrolled(unrolled, tube),
+    every row in rows { row < tube.size }
+  proved require block.size == lanes or block.size == shuffle_lanes
+  claim every k in 0..block.size {
+    block[k] == (old block)[k] - excess + looked_up(tables, rows, tube, first + k, is_turned)
+  }
+
+  for batch in 0..tables.size by terms_per_batch {
+    spec done = min(batch, tables.size)
+
+    invariant every k in 0..block.size {
+      block[k]
+        == (old block)[k]
+          - (if batch == 0 { 0 } else { excess })
+          + looked_up(tables[..done], rows[..done], tube, first + k, is_turned)
+    }
+
+    end = min(batch + terms_per_batch, tables.size)
+    sums = sum_shuffled(tables[batch..end], rows[batch..end], unrolled, tube, first, is_turned)
+    prove every k in 0..block.size {
+      looked_up(tables[..end], rows[..end], tube, first + k, is_turned)
+        == looked_up(tables[..batch], rows[..batch], tube, first + k, is_turned) + sums[k]
+    } by {
+      lookups_split(tables, rows, tube, first + k, is_turned, batch, end)
+    }
+
+    add_sums(edit block, sums, if batch == 0 { -excess } else { 0 })
+  }
+}
+
+inline fn add_sums(edit block: [i32], sums: [u16; shuffle_lanes], change: i32) {
+  proved require block.size == lanes or block.size == shuffle_lanes
+  claim every k in 0..block.size { block[k] == (old block)[k] + sums[k] + change }
+
+  for k in 0..lanes { block[k] += i32(sums[k]) + change }
+  if block.size == shuffle_lanes {
+    for k in lanes..shuffle_lanes { block[k] += i32(sums[k]) + change }
   }
 }
 
@@ -220,18 +503,67 @@ inline fn sum_shuffled(
   tables: [Mismatches],
   rows: [u32],
   unrolled: [FabricIndex],
-  first_strip: fn(Int) -> Int,
+  tube: [FabricIndex],
+  first: Size,
+  is_turned: Bool,
 ) -> [u16; shuffle_lanes] {
   require rows.size == tables.size <= terms_per_batch
 
+  proved require is_unrolled(unrolled, tube), every row in rows { row < tube.size }
+  claim every k in 0..shuffle_lanes {
+    result[k] == looked_up(tables, rows, tube, first + k, is_turned)
+  }
+
   var pairs = [u16(0); lanes], odds = [u16(0); lanes]
   for at, table in tables {
-    fabrics = unrolled[first_strip(rows[at])..][..shuffle_lanes]
-    var picked = [u8(0); shuffle_lanes], both = [u16(0); lanes]
-    for k in 0..shuffle_lanes { picked[k] = table[fabrics[k]] }
-    for k in 0..lanes { both[k] = u16(picked[2 * k]) | (u16(picked[2 * k + 1]) << 8) }
-    for k in 0..lanes { pairs[k] = pairs[k] +% both[k] }
-    for k in 0..lanes { odds[k] = odds[k] +% (both[k] >> 8) }
+    invariant every k in 0..lanes {
+      odds[k] == looked_up(tables[..at], rows[..at], tube, first + 2 * k + 1, is_turned)
+        and pairs[k]
+          == (looked_up(tables[..at], rows[..at], tube, first + 2 * k, is_turned) + 256 * odds[k])
+            % 65_536
+    }
+
+    // Upside down, the same strips lie as far from the bottom as they did from the top.
+    row = Int(rows[at])
+    strip = first + if is_turned { tube.size - 1 - row } else { row }
+    fabrics = unrolled[strip..][..shuffle_lanes]
+    prove every k in 0..shuffle_lanes {
+      looked_up(tables[..at + 1], rows[..at + 1], tube, first + k, is_turned)
+        == looked_up(tables[..at], rows[..at], tube, first + k, is_turned) + table[fabrics[k]]
+    } by {
+      one_more_lookup(tables, rows, unrolled, tube, first + k, is_turned, at)
+    }
+
+    add_pairs(edit pairs, edit odds, table, fabrics)
+  }
+
+  split_pairs(pairs, odds)
+}
+
+inline fn add_pairs(
+  edit pairs: [u16; lanes],
+  edit odds: [u16; lanes],
+  table: Mismatches,
+  fabrics: [FabricIndex],
+) {
+  require fabrics.size == shuffle_lanes
+
+  claim every k in 0..lanes {
+    odds[k] == ((old odds)[k] + table[fabrics[2 * k + 1]]) % 65_536
+      and pairs[k]
+        == ((old pairs)[k] + table[fabrics[2 * k]] + 256 * table[fabrics[2 * k + 1]]) % 65_536
+  }
+
+  var picked = [u8(0); shuffle_lanes], both = [u16(0); lanes]
+  for k in 0..shuffle_lanes { picked[k] = table[fabrics[k]] }
+  for k in 0..lanes { both[k] = u16(picked[2 * k]) | (u16(picked[2 * k + 1]) << 8) }
+  for k in 0..lanes { pairs[k] = pairs[k] +% both[k] }
+  for k in 0..lanes { odds[k] = odds[k] +% (both[k] >> 8) }
+}
+
+inline fn split_pairs(pairs: [u16; lanes], odds: [u16; lanes]) -> [u16; shuffle_lanes] {
+  claim every k in 0..lanes {
+    result[2 * k + 1] == odds[k] and (result[2 * k] + 256 * odds[k]) % 65_536 == pairs[k]
   }
 
   var evens = [u16(0); lanes], sums = [u16(0); shuffle_lanes]
