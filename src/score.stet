@@ -40,7 +40,7 @@ pub fn stride_for(strips: Size) -> Size {
 
 pub spec fn padded(strips: Int) -> Int { (strips + lanes - 1) / lanes * lanes }
 
-pub fn ways_for(design: Design) -> Size {
+fn ways_for(design: Design) -> Size {
   stride_for(design.tube.size) * if design.may_turn { 2 } else { 1 }
 }
 
@@ -72,39 +72,114 @@ pub spec fn are_scores(row: [i32], palette: Palette, tube: [FabricIndex], cells:
   }
 }
 
-// Visits each stored slice in order, with its row of scores.
-pub fn score_slices(design: Design, slices: Slices, visit: fn(Size, [i32])) {
-  require slices.strips == design.tube.size
+// Gives the row of scores for each stored slice. That's quickest if they're asked for in order.
+pub type Scores {
+  pub readonly slices: read Slices,
+  pub readonly scorer: Scorer,
 
-  var scorer = Scorer.new(design)
-  shuffles = scorer.totals.size.ceil_div(shuffle_lanes)
-  if count_changes(slices) * (table_work + shuffles) >= min_parallel_work {
-    score_in_rounds(scorer, slices, scores_per_round.ceil_div(scorer.totals.size), visit)
-    return
+  // Much work is shared in rounds, in which each worker takes a run of `run_size` slices. The last
+  // round had `count` of them, from `first`. Without workers, the one scorer does it all.
+  workers: List<Worker> = [],
+  run_size: Size = 1,
+  first: Size = 0,
+  count: Size = 0,
+}
+  claim @slices.strips == @scorer.tube.size, @run_size >= 1
+  claim every worker in @workers { is_like(worker.scorer, @scorer) }
+  claim @count <= @workers.size * @run_size
+  claim every index, worker in @workers {
+    has_run(worker, @slices, @first + index * @run_size, min(@run_size, @count - index * @run_size))
   }
 
-  for at in 0..slices.repeats.size {
-    scorer.score(slices.cells.chunk(at, slices.strips))
-    visit(at, scorer.totals)
+data Worker { scorer: Scorer, rows: List<List<i32>> }
+
+pub fn Scores.new(design: Design, slices: Slices) -> Scores {
+  require slices.strips == design.tube.size
+
+  claim result.slices == slices, result.scorer.is_for(design)
+
+  scorer = Scorer.new(design)
+  shuffles = scorer.totals.size.ceil_div(shuffle_lanes)
+  if count_changes(slices) * (table_work + shuffles) < min_parallel_work {
+    return Scores { slices, scorer }
+  }
+
+  Scores.in_rounds(scorer, slices, scores_per_round.ceil_div(scorer.totals.size))
+}
+
+fn Scores.in_rounds(take scorer: Scorer, slices: Slices, run_size: Size) -> Scores {
+  require slices.strips == scorer.tube.size, run_size >= 1
+
+  claim result.slices == slices, is_like(result.scorer, old scorer)
+
+  worker = Worker { scorer: copy scorer, rows: List.filled(run_size, scorer.totals) }
+  Scores { slices, scorer, workers: List.filled(scorer_count, worker), run_size }
+}
+
+pub spec fn Scores.is_ready(self, at: Int) -> Bool {
+  if @workers.is_empty() {
+    @scorer.would_give(@scorer.totals, @slices.stored(at))
+  } else {
+    @first <= at < @first + @count
   }
 }
 
-// In each round, each scorer takes a run of `run_size` slices.
-fn score_in_rounds(scorer: Scorer, slices: Slices, run_size: Size, visit: fn(Size, [i32])) {
-  ways = scorer.totals.size
-  var workers = List.filled(scorer_count, (copy scorer, List.filled(run_size * ways, i32(0))))
-  for first in 0..slices.repeats.size by scorer_count * run_size {
-    count = min(scorer_count * run_size, slices.repeats.size - first)
-    workers.parallel_each((index, edit worker) => {
-      for offset in 0..min(run_size, count - index * run_size) {
-        worker.0.score(slices.cells.chunk(first + index * run_size + offset, slices.strips))
-        worker.1.chunk(offset, ways).copy_from(worker.0.totals)
-      }
-    })
+pub fn Scores.prepare(edit self, at: Size) {
+  require at < @slices.repeats.size
 
-    for at in 0..count {
-      visit(first + at, workers[at / run_size].1.chunk(at % run_size, ways))
+  claim @slices == old @slices, is_like(@scorer, old @scorer), @is_ready(at)
+
+  if @workers.is_empty() {
+    @scorer.score(@slices.cells_of(at))
+  } else if not (@first <= at < @first + @count) {
+    (@first, @count) = (at, min(@workers.size * @run_size, @slices.repeats.size - at))
+    score_round(edit @workers, @slices, @first, @count, @run_size)
+  }
+}
+
+pub fn Scores.row(self, at: Size) -> [i32] {
+  proved require @is_ready(at)
+  claim @scorer.would_give(result, @slices.stored(at))
+
+  if @workers.is_empty() { return @scorer.totals }
+
+  (index, offset) = ((at - @first) / @run_size, (at - @first) % @run_size)
+  prove at == @first + index * @run_size + offset, offset < @count - index * @run_size
+  @workers[index].rows[offset]
+}
+
+fn score_round(edit workers: [Worker], slices: Slices, first: Size, count: Size, run_size: Size) {
+  claim every index, worker in workers {
+    is_like(worker.scorer, (old workers)[index].scorer)
+      and has_run(worker, slices, first + index * run_size, min(run_size, count - index * run_size))
+  }
+
+  workers.parallel_each((index, edit worker) => {
+    invariant every done in 0..index {
+      is_like(workers[done].scorer, (old workers)[done].scorer)
+        and has_run(
+          workers[done],
+          slices,
+          first + done * run_size,
+          min(run_size, count - done * run_size),
+        )
     }
+
+    invariant every later in index..workers.size { identical(workers[later], (old workers)[later]) }
+
+    worker.score_run(slices, first + index * run_size, min(run_size, count - index * run_size))
+  })
+}
+
+// The count may be negative, for a worker that's past the last slice.
+fn Worker.score_run(edit self, slices: Slices, first: Int, count: Int) {
+  claim is_like(@scorer, old @scorer), has_run(self, slices, first, count)
+
+  for offset in 0..count {
+    invariant is_like(@scorer, old @scorer), has_run(self, slices, first, offset)
+
+    @scorer.score(slices.cells_of(first + offset))
+    @rows[offset].copy_from(@scorer.totals)
   }
 }
 
@@ -129,9 +204,9 @@ inline fn changes_among_32(cells: [Cell], before: [Cell]) -> u32 {
 }
 
 // It starts from a transparent slice, which every fabric matches.
-type Scorer {
-  palette: Palette,
-  tube: List<FabricIndex>,
+pub type Scorer {
+  pub readonly palette: Palette,
+  pub readonly tube: List<FabricIndex>,
   unrolled: List<FabricIndex>,  // The tube, repeated.
 
   // The last slice, its cells' tables, and its row of scores.
@@ -150,9 +225,24 @@ type Scorer {
   claim are_tables(@tables, @palette, @cells)
   claim are_scores(@totals, @palette, @tube, @cells)
 
+pub spec fn Scorer.is_for(self, design: Design) -> Bool {
+  identical(@palette, Palette.of(design.fabrics))
+    and @tube == design.tube
+    and @totals.size == ways_for(design)
+}
+
+pub spec fn is_like(one: Scorer, other: Scorer) -> Bool {
+  identical(one.palette, other.palette)
+    and one.tube == other.tube
+    and one.totals.size == other.totals.size
+}
+
+pub spec fn Scorer.would_give(self, row: [i32], cells: [Cell]) -> Bool {
+  row.size == @totals.size and are_scores(row, @palette, @tube, cells)
+}
+
 fn Scorer.new(design: Design) -> Scorer {
-  claim identical(result.palette, Palette.of(design.fabrics)), result.tube == design.tube
-  claim result.totals.size == ways_for(design)
+  claim result.is_for(design)
 
   strips = design.tube.size
   palette = Palette.of(design.fabrics)
@@ -176,8 +266,7 @@ fn Scorer.new(design: Design) -> Scorer {
 fn Scorer.score(edit self, cells: [Cell]) {
   require cells.size == @cells.size
 
-  claim identical(@palette, old @palette), @tube == old @tube, @totals.size == (old @totals).size
-  claim @cells == cells
+  claim is_like(self, old self), @would_give(@totals, cells)
 
   count = list_changes(cells, @cells, edit @rows, edit @pixels)
   if count == 0 {

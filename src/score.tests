@@ -8,9 +8,16 @@ type Strips = Int where 2 <= it <= 70
 // Returns the rows of scores, which have to be the same when several scorers share the slices.
 fn scores_for(design: Design, picture: Picture) -> List<List<i32>> {
   slices = Slices.of(picture, picture.width, picture.height)
+  var alone = Scores.new(design, slices)
+  var in_rounds = Scores.in_rounds(Scorer.new(design), slices, 2)
   var rows = List<List<i32>>(), shared = List<List<i32>>()
-  score_slices(design, slices, (at, row) => rows.insert(at, copy row))
-  score_in_rounds(Scorer.new(design), slices, 2, (at, row) => shared.insert(at, copy row))
+  for at in 0..slices.repeats.size {
+    alone.prepare(at)
+    in_rounds.prepare(at)
+    rows.push(copy alone.row(at))
+    shared.push(copy in_rounds.row(at))
+  }
+
   expect shared == rows
   rows
 }

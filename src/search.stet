@@ -4,7 +4,7 @@
 // Edge n is the line with n slices to its left.
 import ./design { Design }
 import ./plan { Plan }
-import ./score { score_slices, stride_for }
+import ./score { Scores, stride_for }
 import ./slices { Slices }
 import ./sweep { Sweep }
 
@@ -44,12 +44,15 @@ pub fn best_plan(design: Design, grid: Grid, slices: Slices) -> Plan {
   claim result.design == design
 
   var sweep = Sweep.new(design, grid.slices, spans_within(grid, grid.slices)), edge = 0
-  score_slices(design, slices, (at, scores) => {
-    for _ in 0..slices.repeats[at] {
+  var scores = Scores.new(design, slices)
+  for at, repeats in slices.repeats {
+    scores.prepare(at)
+    row = scores.row(at)
+    for _ in 0..repeats {
       edge += 1
-      sweep.add_slice(scores, grid.is_edge[edge])
+      sweep.add_slice(row, grid.is_edge[edge])
     }
-  })
+  }
 
   Plan.of(design, sweep.columns(grid.slice_width))
     else panic("the search proposed a plan that breaks a rule")

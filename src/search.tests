@@ -82,21 +82,23 @@ test "a grid whose costs could overflow is refused" {
 }
 
 // A row of scores for every slice, with both ways up.
-data Scores { stride: Size, totals: List<i32> }
+data AllScores { stride: Size, totals: List<i32> }
 
-fn scores_for(design: Design, picture: Picture, count: Size) -> Scores {
+fn scores_for(design: Design, picture: Picture, count: Size) -> AllScores {
   slices = Slices.of(picture, count, design.tube.size)
   var totals = List<i32>()
-  score_slices(Design { ..design, may_turn: true }, slices, (at, row) => {
-    totals.extend(row.repeat(slices.repeats[at]))
-  })
+  var scores = Scores.new(Design { ..design, may_turn: true }, slices)
+  for at, repeats in slices.repeats {
+    scores.prepare(at)
+    totals.extend(scores.row(at).repeat(repeats))
+  }
 
-  Scores { stride: stride_for(design.tube.size), totals }
+  AllScores { stride: stride_for(design.tube.size), totals }
 }
 
 // The plain search tries every next column after every last one. It shares only the scores with the
 // real one, and measures steps by walking round the tube.
-data Model { design: Design, slice_width: Int, scores: Scores }
+data Model { design: Design, slice_width: Int, scores: AllScores }
 
 fn Model.price(self, left: Int, column: Column) -> Int {
   var total = if column.is_turned { 2 } else { 1 }
@@ -195,7 +197,7 @@ test "no plan is cheaper for a tube at the edge of a vector" {
 // The plain sweep keeps every cost, and tries each width and each step in turn. A *way* is an index
 // into a row of scores. Among plans that cost the same, it takes the first way and then the
 // narrowest column, from the right.
-fn plain_columns(design: Design, grid: Grid, scores: Scores) -> List<Column> {
+fn plain_columns(design: Design, grid: Grid, scores: AllScores) -> List<Column> {
   stride = scores.stride
   is_edge = reachable_edges(grid)
   var ending = List.filled(grid.slices + 1, List.filled(2 * stride, 0)), starting = copy ending

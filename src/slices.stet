@@ -15,6 +15,22 @@ pub type Cell = u32
 pub data Slices { strips: Size, repeats: List<Size>, cells: List<Cell> }
   where cells.size == repeats.size * strips
 
+// The cells of a stored slice, if there's such a slice.
+pub spec fn Slices.stored(self, at: Int) -> [Cell] {
+  opaque
+
+  claim result.size <= @strips
+
+  start = at * @strips
+  if 0 <= start and start + @strips <= @cells.size { @cells[start..start + @strips] } else { [] }
+}
+
+pub inline fn Slices.cells_of(self, at: Size) -> [Cell] {
+  claim result == @stored(at)
+
+  @cells.chunk(at, @strips)
+}
+
 pub fn Slices.of(picture: Picture, count: Size, strips: Size) -> Slices {
   var slicer = Slicer.new((picture.width, picture.height), count, strips)
   slicer.add_picture(picture.bytes)

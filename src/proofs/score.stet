@@ -217,3 +217,10 @@ proof fn shifted_bits(mask: u64, shift: Int) {
   require 0 <= shift < 32
   claim every k in 0..32 { has_bit(mask >> shift, k) == has_bit(mask, k + shift) }
 }
+
+// Whether the worker has the rows for `count` slices from `first`.
+spec fn has_run(worker: Worker, slices: Slices, first: Int, count: Int) -> Bool {
+  count <= worker.rows.size and every offset in 0..count {
+    worker.scorer.would_give(worker.rows[offset], slices.stored(first + offset))
+  }
+}
