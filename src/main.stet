@@ -6,6 +6,7 @@ import io
 import system
 import ./design { Design }
 import ./design_file
+import ./grid { grid_for }
 import ./instructions
 import ./plan { Plan }
 import ./png_format
@@ -111,7 +112,7 @@ fn save_preview(options: Options, plan: Plan) {
 
 fn run(options: Options) {
   design = read_design(options.design)
-  grid = search.grid_for(design) catch e {
+  grid = grid_for(design) catch e {
     // A mistake in the picture is reported first.
     _ = read_picture(options.picture, design, 1)
     fail Failure { exit_code: no_plan, message: e.explanation(design) }

@@ -63,10 +63,15 @@ pub type Plan { pub readonly design: Design, pub readonly columns: List<Column> 
   claim keeps_the_rules(@design, @columns)
 
 pub spec fn keeps_the_rules(design: Design, columns: [Column]) -> Bool {
+  may_be_joined(design, columns) and width_of(columns) == design.quilt_width
+}
+
+pub spec fn width_of(columns: [Column]) -> Int { columns.sum(column => column.width) }
+
+pub spec fn may_be_joined(design: Design, columns: [Column]) -> Bool {
   (every column in columns { column.opening < design.tube.size })
     and (every column in columns { design.may_turn or not column.is_turned })
     and (every column in columns { design.widths.has(column.width) })
-    and columns.sum(column => column.width) == design.quilt_width
     and (every i in 1..columns.size {
       may_follow(design, columns[i - 1].opening, columns[i].opening)
     })

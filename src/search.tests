@@ -1,10 +1,11 @@
 import random
+import ./grid { grid_for, max_cells }
 import ./length { Length }
 import ./mismatch { max_mismatch }
 import ./picture { Picture }
 import ./plan { Column, step }
 import ./samples { inch, random_design, random_picture, small_design }
-import ./score { lanes }
+import ./score { lanes, stride_for }
 import ./sketch
 import ./sweep { column_cost, turn_cost }
 
@@ -199,7 +200,7 @@ test "no plan is cheaper for a tube at the edge of a vector" {
 // narrowest column, from the right.
 fn plain_columns(design: Design, grid: Grid, scores: AllScores) -> List<Column> {
   stride = scores.stride
-  is_edge = reachable_edges(grid)
+  is_edge = grid.is_edge
   var ending = List.filled(grid.slices + 1, List.filled(2 * stride, 0)), starting = copy ending
   var running = List.filled(2 * stride, 0)
   beside = List.filled_by(design.tube.size, seam => ways_beside(design, stride, seam))
@@ -207,7 +208,7 @@ fn plain_columns(design: Design, grid: Grid, scores: AllScores) -> List<Column> 
     for way, edit total in running { total += scores.totals[2 * stride * (edge - 1) + way] }
     if not is_edge[edge] { continue }
 
-    spans = spans_within(grid, edge).filter(span => is_edge[edge - span])
+    spans = grid.spans.filter(span => span <= edge and is_edge[edge - span])
     for way in ways_beside(design, stride, none) {
       least = spans.map(span => starting[edge - span][way]).min() else panic("it's reachable")
       ending[edge][way] = least + running[way] + if way < stride { 1 } else { 2 }
@@ -223,7 +224,7 @@ fn plain_columns(design: Design, grid: Grid, scores: AllScores) -> List<Column> 
   while edge > 0 {
     way = ways_beside(design, stride, columns.last()?.opening).min_by(it => ending[edge][it])
       else panic("there's a step")
-    spans = spans_within(grid, edge).filter(span => is_edge[edge - span])
+    spans = grid.spans.filter(span => span <= edge and is_edge[edge - span])
     span = spans.min_by(it => starting[edge - it][way]) else panic("it's reachable")
     width = span * grid.slice_width
     columns.push(Column { opening: way % stride, is_turned: way >= stride, width })
