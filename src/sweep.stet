@@ -5,10 +5,13 @@
 // that the opening, the turn and the span of the last column. So the least of some keys is the
 // cheapest, breaks ties, and also says which choice it was. Only those choices are kept for every
 // edge.
+part steps, proofs/steps
+
 import cpu/simd512
 import ./design { Design }
+import ./grid { max_cells }
 import ./plan { Column }
-import ./score { stride_for }
+import ./score { padded, stride_for }
 
 // A plan costs its total mismatch, and these for each column. They're as small as a mismatch can
 // be, and only keep a plan from having seams and turns that gain nothing.
@@ -21,12 +24,12 @@ const unreachable = Int.max_value()
 // This many consecutive spans are quicker to try as a Window than one at a time.
 const min_window = 4
 
+type SpanBits = Int where 0 <= it <= 20
+
 pub type Sweep {
   strips: Size,
   stride: Size,
-  min_step: Size,
-  max_step: Size,
-  span_bits: Int where 0 <= it <= 20,
+  span_bits: SpanBits,
   lone_spans: List<Size>,
   windows: List<Window>,
   edge: Size = 0,
@@ -44,10 +47,7 @@ pub type Sweep {
 
   // The least key for a column that ends at this edge in each way.
   ending: List<Int>,
-
-  // Room to work out the steps.
-  unrolled: List<Int>,
-  spare: List<Int>,
+  steps: Steps,
 
   // For each edge and opening, the low and high halves of the choice of the column before. The
   // second is empty unless a choice needs it.
@@ -87,8 +87,6 @@ pub fn Sweep.new(design: Design, slices: Size, spans: [Size]) -> Sweep {
   Sweep {
     strips,
     stride,
-    min_step: design.min_step,
-    max_step: design.max_step,
     span_bits,
     lone_spans,
     windows,
@@ -96,8 +94,7 @@ pub fn Sweep.new(design: Design, slices: Size, spans: [Size]) -> Sweep {
     running: List.filled(ways, 0),
     starting: List.filled(depth * ways, 0),
     ending: List.filled(ways, 0),
-    unrolled: List.filled(stride + 2 * design.max_step, 0),
-    spare: List.filled(stride + 2 * design.max_step, 0),
+    steps: Steps.new(Limits { strips, min_step: design.min_step, max_step: design.max_step }),
     low_choices: List.filled(choices, u16(0)),
     high_choices: List.filled(
       if (2 * strips) << span_bits > 1 << 16 { choices } else { 0 },
@@ -133,8 +130,8 @@ pub simd fn Sweep.add_slice(edit self, scores: [i32], is_edge: Bool) {
   end_columns(edit @ending, @running, @charges)
   if ways > @stride { keep_least(edit @ending[..@stride], @ending[@stride..]) }
 
-  @take_steps()
-  before = @spare[..@stride]
+  @steps.find_least(@ending[..@strips], @span_bits)
+  before = @steps.least[..@stride]
   edit row = @starting.chunk(@edge % depth, ways)
   for first in 0..ways by @stride {
     start_columns(edit row[first..][..@stride], before, @running[first..][..@stride])
@@ -144,40 +141,6 @@ pub simd fn Sweep.add_slice(edit self, scores: [i32], is_edge: Bool) {
   if not @high_choices.is_empty() {
     keep_bits(edit @high_choices.chunk(@edge, @strips), before[..@strips], 16)
   }
-}
-
-// Puts the least key that's a step away from each seam at the start of `spare`.
-inline fn Sweep.take_steps(edit self) {
-  keys = @ending[..@strips]
-  if @min_step <= 1 and @max_step == @strips / 2 {
-    best = least_of(keys)
-    @spare[..@stride].fill(best)
-    if @min_step == 1 {
-      seam = choice_in(best) >> (@span_bits + 1)
-      @spare[seam] = min(least_of(keys[..seam]), least_of(keys[seam + 1..]))
-    }
-
-    return
-  }
-
-  // The keys run on round the tube on both sides, so a step is a plain offset.
-  @unrolled[..@max_step].copy_from(keys[@strips - @max_step..])
-  @unrolled[@max_step..][..@strips].copy_from(keys)
-  @unrolled[@max_step + @strips..][..@max_step].copy_from(keys[..@max_step])
-
-  // Each pass makes an item the least of up to four times as many, until two cover all the steps.
-  steps = @max_step - @min_step + 1
-  var reach = 1
-  while 2 * reach < steps {
-    further = min(3 * reach, steps - reach)
-    offsets = [min(reach, further), min(2 * reach, further), further]
-    reach += further
-    least_of_four(edit @spare[..@unrolled.size - reach + 1], @unrolled, offsets)
-    swap(edit @spare, edit @unrolled)
-  }
-
-  ahead = @max_step + @min_step
-  least_of_four(edit @spare[..@stride], @unrolled, [steps - reach, ahead, ahead + steps - reach])
 }
 
 // Follows the cheapest choices from the last edge back to the left side.
@@ -254,7 +217,15 @@ inline fn add_to_block(
   }
 }
 
-inline fn choice_in(key: Int) -> Int { key & (cost_unit - 1) }
+inline fn choice_in(key: Int) -> Int {
+  claim result == key.floor_mod(cost_unit)
+
+  key & (cost_unit - 1)
+}
+
+spec fn opening_in(key: Int, span_bits: SpanBits) -> Int {
+  key.floor_mod(cost_unit) >> (span_bits + 1)
+}
 
 inline fn add_scores(edit running: [Int], scores: [i32]) {
   require scores.size == running.size
@@ -287,17 +258,10 @@ inline fn keep_least(edit least: [Int], keys: [Int]) {
 }
 
 inline fn least_of(keys: [Int]) -> Int {
+  claim every key in keys { result <= key }
+  claim keys.has(result) or (keys.is_empty() and result == unreachable)
+
   var least = unreachable
   for key in keys { least = min(least, key) }
   least
-}
-
-// Sets each item to the least of the key at its place, and of those at three offsets from there.
-inline fn least_of_four(edit least: [Int], keys: [Int], offsets: [Int; 3]) {
-  size = least.size
-  (first, second) = (keys[..size], keys[offsets[0]..][..size])
-  (third, fourth) = (keys[offsets[1]..][..size], keys[offsets[2]..][..size])
-  for i in 0..size {
-    least[i] = min(min(first[i], second[i]), min(third[i], fourth[i]))
-  }
 }

@@ -1,0 +1,145 @@
+// Finds, for every seam at once, the least of the keys at the seams that are a step away from it.
+part of sweep
+
+data Limits { strips: Size, min_step: Size, max_step: Size }
+  where 2 <= strips <= max_cells, min_step <= max_step <= strips / 2
+
+spec fn Limits.allow(self, from: Int, to: Int) -> Bool {
+  apart = max(from - to, to - from)
+  0 <= from < @strips
+    and 0 <= to < @strips
+    and @min_step <= min(apart, @strips - apart) <= @max_step
+}
+
+spec fn Limits.is_least(self, least: Int, keys: [Int], seam: Int) -> Bool {
+  (every from, key in keys {
+    if @allow(from, seam) { least <= key }
+  }) and (any from in 0..keys.size { @allow(from, seam) and least == keys[from] })
+}
+
+// Whether each seam's key has that seam as its opening.
+spec fn are_in_place(keys: [Int], span_bits: SpanBits) -> Bool {
+  every seam, key in keys { opening_in(key, span_bits) == seam }
+}
+
+// The answers are at the start of `least`. The rest of it, and `unrolled`, are room to work in.
+type Steps { limits: Limits, least: List<Int>, unrolled: List<Int> }
+  claim @least.size == padded(@limits.strips) + 2 * @limits.max_step, @unrolled.size == @least.size
+
+fn Steps.new(limits: Limits) -> Steps {
+  claim result.limits == limits
+
+  room = List.filled(stride_for(limits.strips) + 2 * limits.max_step, 0)
+  Steps { limits, least: room, unrolled: room }
+}
+
+// Takes a key for each seam. The padding gets zeros.
+inline fn Steps.find_least(edit self, keys: [Int], span_bits: SpanBits) {
+  require keys.size == @limits.strips
+
+  claim @limits == old @limits
+  claim if are_in_place(keys, span_bits) {
+    every seam in 0..keys.size { @limits.is_least(@least[seam], keys, seam) }
+  }
+
+  claim every seam in keys.size..padded(keys.size) { @least[seam] == 0 }
+
+  if @limits.min_step <= 1 and @limits.max_step == keys.size / 2 {
+    least_of_any(edit @least[..keys.size], keys, @limits, span_bits)
+  } else {
+    least_within(edit @least, edit @unrolled, keys, @limits)
+  }
+
+  @least[keys.size..stride_for(keys.size)].fill(0)
+}
+
+// Any step is allowed, except perhaps none at all.
+inline fn least_of_any(edit least: [Int], keys: [Int], limits: Limits, span_bits: SpanBits) {
+  proved require keys.size == limits.strips, least.size == keys.size
+  proved require limits.min_step <= 1, limits.max_step == keys.size / 2
+  claim if are_in_place(keys, span_bits) {
+    every seam in 0..keys.size { limits.is_least(least[seam], keys, seam) }
+  }
+
+  best = least_of(keys)
+  least.fill(best)
+  if limits.min_step == 1 {
+    seam = choice_in(best) >> (span_bits + 1)
+    prove if are_in_place(keys, span_bits) { keys[seam] == best }
+    least[seam] = min(least_of(keys[..seam]), least_of(keys[seam + 1..]))
+    prove if are_in_place(keys, span_bits) { limits.is_least(least[seam], keys, seam) }
+  }
+}
+
+inline fn least_within(
+  edit least: List<Int>,
+  edit unrolled: List<Int>,
+  keys: [Int],
+  limits: Limits,
+) {
+  proved require keys.size == limits.strips, unrolled.size == least.size
+  proved require least.size == padded(keys.size) + 2 * limits.max_step
+  claim least.size == (old least).size, unrolled.size == least.size
+  claim every seam in 0..keys.size { limits.is_least(least[seam], keys, seam) }
+
+  // The keys run on round the tube on both sides, so a step is a plain offset.
+  Limits { strips, min_step, max_step } = limits
+  unrolled[..max_step].copy_from(keys[strips - max_step..])
+  unrolled[max_step..][..strips].copy_from(keys)
+  unrolled[max_step + strips..][..max_step].copy_from(keys[..max_step])
+  spec around = unrolled
+  prove is_wrapped(around, keys, max_step)
+
+  // Each pass makes an item the least of up to four times as many, until two cover all the steps.
+  steps = max_step - min_step + 1
+  var reach = 1
+  while 2 * reach < steps {
+    invariant 1 <= reach <= steps, least.size == around.size, unrolled.size == around.size
+    invariant are_least(unrolled, around, reach)
+
+    further = min(3 * reach, steps - reach)
+    offsets = [min(reach, further), min(2 * reach, further), further]
+    least_of_four(edit least[..unrolled.size - reach - further + 1], unrolled, offsets)
+    prove are_least(least, around, reach + further) by {
+      unfold are_least(least, around, reach + further)
+      prove every i in 0..around.size - reach - further + 1 {
+        least[i] == least_in(around, i, i + reach + further)
+      } by {
+        runs_join(unrolled, around, reach, i, reach, offsets[0])
+        runs_join(unrolled, around, reach, i, reach + offsets[0], offsets[1])
+        runs_join(unrolled, around, reach, i, reach + offsets[1], offsets[2])
+      }
+    }
+
+    reach += further
+    swap(edit least, edit unrolled)
+  }
+
+  ahead = max_step + min_step
+  least_of_four(edit least[..stride_for(strips)], unrolled, [
+    steps - reach,
+    ahead,
+    ahead + steps - reach,
+  ])
+  prove every seam in 0..strips { limits.is_least(least[seam], keys, seam) } by {
+    runs_join(unrolled, around, reach, seam, reach, steps - reach)
+    runs_join(unrolled, around, reach, seam + ahead, reach, steps - reach)
+    runs_are_the_steps(around, keys, limits, seam)
+  }
+}
+
+// Sets each item to the least of the key at its place, and of those at three offsets from there.
+inline fn least_of_four(edit least: [Int], keys: [Int], offsets: [Int; 3]) {
+  proved require every offset in offsets { 0 <= offset <= keys.size - least.size }
+  claim every i in 0..least.size {
+    least[i]
+      == min(min(keys[i], keys[i + offsets[0]]), min(keys[i + offsets[1]], keys[i + offsets[2]]))
+  }
+
+  size = least.size
+  (first, second) = (keys[..size], keys[offsets[0]..][..size])
+  (third, fourth) = (keys[offsets[1]..][..size], keys[offsets[2]..][..size])
+  for i in 0..size {
+    least[i] = min(min(first[i], second[i]), min(third[i], fourth[i]))
+  }
+}
