@@ -5,13 +5,14 @@
 // that the opening, the turn and the span of the last column. So the least of some keys is the
 // cheapest, breaks ties, and also says which choice it was. Only those choices are kept for every
 // edge.
-part steps, proofs/steps
+part recurrence, steps, proofs/best, proofs/recurrence, proofs/steps
 
 import cpu/simd512
 import ./design { Design }
-import ./grid { max_cells }
-import ./plan { Column }
-import ./score { padded, stride_for }
+import ./grid { Grid, max_cells }
+import ./plan { Column, is_step, keeps_the_rules, may_be_joined, may_follow, width_of }
+import ./plan_score { Target, is_best }
+import ./score { opening_of, padded, stride_for }
 
 // A plan costs its total mismatch, and these for each column. They're as small as a mismatch can
 // be, and only keep a plan from having seams and turns that gain nothing.

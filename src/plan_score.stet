@@ -1,0 +1,47 @@
+// What a plan scores against the picture, as NOTES.md defines it. Only claims use this.
+import ./design { Design, FabricIndex }
+import ./mismatch { Palette }
+import ./plan { Column, keeps_the_rules, width_of }
+import ./score { ring_score }
+import ./slices { Slices }
+
+// The picture's cells, and what's laid over them.
+pub spec data Target { slices: Slices, slice_width: Int, palette: Palette, tube: List<FabricIndex> }
+  where slice_width >= 1
+
+pub spec fn is_best(design: Design, target: Target, columns: [Column]) -> Bool {
+  keeps_the_rules(design, columns) and every other: List<Column> {
+    if keeps_the_rules(design, other) { target.score(columns) <= target.score(other) }
+  }
+}
+
+// Each column scores its cells' mismatches, and 1 for itself, or 2 if it's turned.
+pub spec fn Target.score(self, columns: [Column]) -> Int {
+  column = columns.last() else return 0
+  earlier = columns[..columns.size - 1]
+  (left, right) = (width_of(earlier) / @slice_width, width_of(columns) / @slice_width)
+  mismatch =
+    range_list(left, right).sum(slice => @slice_score(slice, column.opening, column.is_turned))
+  @score(earlier) + mismatch + if column.is_turned { 2 } else { 1 }
+}
+
+pub spec fn Target.slice_score(self, slice: Int, opening: Int, is_turned: Bool) -> Int {
+  opaque
+
+  claim 0 <= result <= 255 * @slices.strips
+
+  ring_score(
+    @palette,
+    @tube,
+    @slices.stored(stored_for(@slices.repeats, slice)),
+    opening,
+    is_turned,
+  )
+}
+
+// Which stored slice stands for one of the quilt's.
+pub spec fn stored_for(repeats: [Size], slice: Int) -> Int {
+  if repeats.size == 0 { return 0 }
+  earlier = repeats[..repeats.size - 1]
+  if slice >= earlier.sum() { earlier.size } else { stored_for(earlier, slice) }
+}
