@@ -1,4 +1,4 @@
-// What a plan scores against the picture, as NOTES.md defines it. Only claims use this.
+// What a plan scores against the picture, as NOTES.md defines it.
 import ./design { Design, FabricIndex }
 import ./mismatch { Palette }
 import ./plan { Column, keeps_the_rules, width_of }
@@ -6,7 +6,7 @@ import ./score { ring_score }
 import ./slices { Slices }
 
 // The picture's cells, and what's laid over them.
-pub spec data Target { slices: Slices, slice_width: Int, palette: Palette, tube: List<FabricIndex> }
+pub data Target { slices: read Slices, slice_width: Size, palette: Palette, tube: [FabricIndex] }
   where slice_width >= 1
 
 pub spec fn is_best(design: Design, target: Target, columns: [Column]) -> Bool {

@@ -2,12 +2,16 @@
 // proofs/best.stet shows that they lead to a plan that keeps the rules and scores best.
 part of sweep
 
-pub spec data Model { design: Design, grid: Grid, target: Target, span_bits: SpanBits }
-  where grid.is_for(design),
-    target.slice_width == grid.slice_width,
-    target.slices.strips == design.tube.size,
-    every span in grid.spans { span < 1 << span_bits },
-    1 << span_bits <= 2 * grid.slices
+// All that decides the keys. A function that takes it as `_model` only needs it for its proof.
+pub type Model {
+  pub readonly design: read Design,
+  pub readonly grid: read Grid,
+  pub readonly target: read Target,
+  span_bits: SpanBits,
+}
+  claim @grid.is_for(@design)
+  claim @target.slice_width == @grid.slice_width, @target.slices.strips == @design.tube.size
+  claim every span in @grid.spans { span < 1 << @span_bits }, 1 << @span_bits <= 2 * @grid.slices
 
 spec fn Model.strips(self) -> Int { @design.tube.size }
 spec fn Model.stride(self) -> Int { padded(@strips()) }
@@ -24,8 +28,12 @@ spec fn Model.limits(self) -> Limits {
   Limits { strips: @design.tube.size, min_step: @design.min_step, max_step: @design.max_step }
 }
 
-pub spec fn Model.score(self, slice: Int, way: Int) -> Int {
+spec fn Model.score(self, slice: Int, way: Int) -> Int {
   @target.slice_score(slice, opening_of(way, @stride()), way >= @stride())
+}
+
+pub spec fn Model.are_scores(self, scores: [i32], slice: Int) -> Bool {
+  scores.size == @ways() and every way, score in scores { score == @score(slice, way) }
 }
 
 // A way's scores for all the slices up to an edge.

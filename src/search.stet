@@ -1,27 +1,77 @@
 // Chooses the sequence of columns with the lowest cost, by dynamic programming from left to right.
 import ./design { Design }
 import ./grid { Grid }
+import ./mismatch { Palette }
 import ./plan { Plan }
-import ./score { Scores }
+import ./plan_score { Target, is_best, stored_for }
+import ./score { Scores, is_like, opening_of, padded }
 import ./slices { Slices }
 import ./sweep { Sweep }
 
 pub fn best_plan(design: Design, grid: Grid, slices: Slices) -> Plan {
-  require slices.strips == design.tube.size
+  require slices.strips == design.tube.size, slices.repeats.sum() == grid.slices
 
+  proved require grid.is_for(design)
   claim result.design == design
 
-  var sweep = Sweep.new(design, grid.slices, grid.spans), edge = 0
+  // The plan keeps the rules, and no other that does has a lower score.
+  claim is_best(
+    design,
+    Target {
+      slices,
+      slice_width: grid.slice_width,
+      palette: Palette.of(design.fabrics),
+      tube: design.tube,
+    },
+    result.columns,
+  )
+
   var scores = Scores.new(design, slices)
+  target = Target {
+    slices,
+    slice_width: grid.slice_width,
+    palette: copy scores.scorer.palette,
+    tube: design.tube,
+  }
+
+  var sweep = Sweep.new(design, grid, target)
+  spec (model, scorer) = (sweep.model, scores.scorer)
   for at, repeats in slices.repeats {
+    invariant identical(sweep.model, model), sweep.edge == slices.repeats[..at].sum()
+    invariant scores.slices == slices, is_like(scores.scorer, scorer)
+
     scores.prepare(at)
     row = scores.row(at)
-    for _ in 0..repeats {
-      edge += 1
-      sweep.add_slice(row, grid.is_edge[edge])
+    prove sweep.edge + repeats <= grid.slices
+    for done in 0..repeats {
+      invariant identical(sweep.model, model), sweep.edge == slices.repeats[..at].sum() + done
+
+      proof slice_is_stored(slices.repeats, at, sweep.edge)
+      prove every way, score in row {
+        score == target.slice_score(
+          sweep.edge,
+          opening_of(way, padded(slices.strips)),
+          way >= padded(slices.strips),
+        )
+      } by {
+        unfold target.slice_score(
+          sweep.edge,
+          opening_of(way, padded(slices.strips)),
+          way >= padded(slices.strips),
+        )
+      }
+
+      sweep.add_slice(row)
     }
   }
 
-  Plan.of(design, sweep.columns(grid.slice_width))
-    else panic("the search proposed a plan that breaks a rule")
+  Plan.of(design, sweep.columns()) else panic("the columns are proved to keep the rules")
+}
+
+proof fn slice_is_stored(repeats: [Size], at: Int, slice: Int) {
+  require 0 <= at < repeats.size, repeats[..at].sum() <= slice < repeats[..at].sum() + repeats[at]
+  decreases repeats.size
+  claim stored_for(repeats, slice) == at
+
+  if at < repeats.size - 1 { slice_is_stored(repeats[..repeats.size - 1], at, slice) }
 }

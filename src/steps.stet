@@ -17,11 +17,6 @@ spec fn Limits.is_least(self, least: Int, keys: [Int], seam: Int) -> Bool {
   }) and (any from in 0..keys.size { @allow(from, seam) and least == keys[from] })
 }
 
-// Whether each seam's key has that seam as its opening.
-spec fn are_in_place(keys: [Int], span_bits: SpanBits) -> Bool {
-  every seam, key in keys { opening_in(key, span_bits) == seam }
-}
-
 // The answers are at the start of `least`. The rest of it, and `unrolled`, are room to work in.
 type Steps { limits: Limits, least: List<Int>, unrolled: List<Int> }
   claim @least.size == padded(@limits.strips) + 2 * @limits.max_step, @unrolled.size == @least.size
@@ -33,15 +28,12 @@ fn Steps.new(limits: Limits) -> Steps {
   Steps { limits, least: room, unrolled: room }
 }
 
-// Takes a key for each seam. The padding gets zeros.
+// Takes a key for each seam, which has that seam as its opening. The padding gets zeros.
 inline fn Steps.find_least(edit self, keys: [Int], span_bits: SpanBits) {
-  require keys.size == @limits.strips
-
+  proved require keys.size == @limits.strips
+  proved require every seam, key in keys { opening_in(key, span_bits) == seam }
   claim @limits == old @limits
-  claim if are_in_place(keys, span_bits) {
-    every seam in 0..keys.size { @limits.is_least(@least[seam], keys, seam) }
-  }
-
+  claim every seam in 0..keys.size { @limits.is_least(@least[seam], keys, seam) }
   claim every seam in keys.size..padded(keys.size) { @least[seam] == 0 }
 
   if @limits.min_step <= 1 and @limits.max_step == keys.size / 2 {
@@ -57,17 +49,16 @@ inline fn Steps.find_least(edit self, keys: [Int], span_bits: SpanBits) {
 inline fn least_of_any(edit least: [Int], keys: [Int], limits: Limits, span_bits: SpanBits) {
   proved require keys.size == limits.strips, least.size == keys.size
   proved require limits.min_step <= 1, limits.max_step == keys.size / 2
-  claim if are_in_place(keys, span_bits) {
-    every seam in 0..keys.size { limits.is_least(least[seam], keys, seam) }
-  }
+  proved require every seam, key in keys { opening_in(key, span_bits) == seam }
+  claim every seam in 0..keys.size { limits.is_least(least[seam], keys, seam) }
 
   best = least_of(keys)
   least.fill(best)
   if limits.min_step == 1 {
     seam = choice_in(best) >> (span_bits + 1)
-    prove if are_in_place(keys, span_bits) { keys[seam] == best }
+    prove keys[seam] == best
     least[seam] = min(least_of(keys[..seam]), least_of(keys[seam + 1..]))
-    prove if are_in_place(keys, span_bits) { limits.is_least(least[seam], keys, seam) }
+    prove limits.is_least(least[seam], keys, seam)
   }
 }
 

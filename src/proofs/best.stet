@@ -119,7 +119,7 @@ proof fn no_columns_beat_the_key(model: Model, columns: [Column]) {
   }
 }
 
-pub proof fn least_key_is_best(model: Model, key: Int) {
+proof fn least_key_is_best(model: Model, key: Int) {
   spec edge = model.grid.slices
 
   require every seam in 0..model.strips() { key <= model.ending(edge, seam) }
