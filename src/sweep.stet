@@ -66,6 +66,7 @@ pub type Sweep {
 pub fn Sweep.new(design: Design, grid: Grid, target: Target) -> Sweep {
   proved require grid.is_for(design)
   proved require target.slice_width == grid.slice_width, target.slices.strips == design.tube.size
+  claim never panics
   claim result.edge == 0, identical(result.model.target, target)
   claim identical(result.model.design, design), identical(result.model.grid, grid)
 
@@ -172,6 +173,7 @@ fn divide(spans: [Size], ways: Size, model: Model) -> (List<Size>, List<Window>,
 pub simd fn Sweep.add_slice(edit self, scores: [i32]) {
   proved require @edge < @model.grid.slices
   proved require @model.are_scores(scores, @edge)
+  claim never panics
   claim @edge == old @edge + 1, identical(@model, old @model)
 
   simd512.enable()
@@ -359,6 +361,8 @@ inline fn keep_choices(edit choices: Choices, before: [Int], edge: Size, model: 
 // Follows the cheapest choices from the last edge back to the left side.
 pub fn Sweep.columns(self) -> List<Column> {
   proved require @edge == @model.grid.slices
+  claim never panics
+  claim terminates
   claim is_best(@model.design, @model.target, result)
 
   best = least_of(@ending[..@strips])
