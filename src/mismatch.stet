@@ -7,7 +7,7 @@ import colors
 import cpu/simd512
 import ./design { Fabric, max_fabrics }
 import ./picture { Pixel }
-import ./slices { Cell }
+import ./slices { Cell, are_faded, is_faded }
 
 // A mismatch is from 0, for the same color, to this, for black against white.
 pub const max_mismatch = 255
@@ -43,7 +43,7 @@ data Colors { first: Row, second: Row, third: Row }
 
 const black = Colors { first: [0.0; 16], second: [0.0; 16], third: [0.0; 16] }
 
-pub type Palette { exact: List<Oklab>, rounded: Colors }
+pub type Palette { exact: List<Oklab>, rounded: Colors } where 1 <= exact.size <= max_fabrics
 
 pub fn Palette.of(fabrics: [Fabric]) -> Palette {
   require 1 <= fabrics.size <= max_fabrics
@@ -75,14 +75,7 @@ pub fn Palette.mismatches(self, pixel: Pixel) -> Mismatches {
   table
 }
 
-// Whether the colors could have been multiplied by the opacity.
-spec fn is_faded(pixel: Pixel) -> Bool {
-  pixel[3] == 0 or (pixel[0] <= pixel[3] and pixel[1] <= pixel[3] and pixel[2] <= pixel[3])
-}
-
 inline fn unfaded(pixel: Pixel) -> (u8, u8, u8) {
-  claim is_faded(pixel)
-
   [red, green, blue, opacity] = pixel
   if opacity == 0 or opacity == 255 { return (red, green, blue) }
   (unfaded_channel(red, opacity), unfaded_channel(green, opacity), unfaded_channel(blue, opacity))
@@ -101,6 +94,8 @@ const rows_per_batch = 8
 pub simd fn Palette.fill_tables(self, pixels: [Cell], edit tables: [Mismatches]) {
   require tables.size == pixels.size
 
+  proved require are_faded(pixels)
+  claim never panics
   claim every i in 0..pixels.size { tables[i] == table_for(self, pixels[i]) }
 
   simd512.enable()
@@ -112,8 +107,7 @@ pub simd fn Palette.fill_tables(self, pixels: [Cell], edit tables: [Mismatches])
     some_pixels = pixels[start..].first_items(16 * rows_per_batch)
     for at, pixel in some_pixels {
       invariant every i in 0..at {
-        is_faded(some_pixels[i].le_bytes())
-          and identical(batch[i / 16].at(i % 16), in_linear(some_pixels[i]))
+        identical(batch[i / 16].at(i % 16), in_linear(some_pixels[i]))
       }
 
       edit row = batch[at / 16]
@@ -133,7 +127,7 @@ pub simd fn Palette.fill_tables(self, pixels: [Cell], edit tables: [Mismatches])
     for at, pixel in some_pixels {
       invariant every i in 0..start + at { tables[i] == table_for(self, pixels[i]) }
 
-      prove is_faded(pixel.le_bytes())
+      prove is_faded(pixel)
       prove identical(batch[at / 16].at(at % 16), to_oklab(in_linear(pixel)))
       tables[start + at] = @table_near(fabrics, pixel, batch[at / 16].at(at % 16))
       prove tables[start + at] == table_for(self, pixel) by { unfold table_for(self, pixel) }
@@ -143,6 +137,9 @@ pub simd fn Palette.fill_tables(self, pixels: [Cell], edit tables: [Mismatches])
 
 // Takes the estimates of the fabrics' colors and the pixel's.
 inline fn Palette.table_near(self, fabrics: Colors, pixel: Cell, color: Estimate) -> Mismatches {
+  proved require is_faded(pixel)
+  claim never panics
+  claim terminates
   claim if pixel == 0 { result == [0; max_fabrics] }
 
   if pixel == 0 { return [0; max_fabrics] }
@@ -170,6 +167,9 @@ inline fn Palette.table_near(self, fabrics: Colors, pixel: Cell, color: Estimate
 inline fn Colors.at(self, k: Int) -> Estimate { (@first[k], @second[k], @third[k]) }
 
 inline fn in_linear(pixel: Cell) -> Estimate {
+  proved require is_faded(pixel)
+  claim never panics
+
   (red, green, blue) = unfaded(pixel.le_bytes())
   (linear_light[red], linear_light[green], linear_light[blue])
 }
@@ -181,12 +181,8 @@ pub spec fn table_for(palette: Palette, pixel: Cell) -> Mismatches {
 
   claim if pixel == 0 { result == [0; max_fabrics] }
 
-  if not is_faded(pixel.le_bytes()) { return [0; max_fabrics] }
-  if palette.table_near(palette.rounded, pixel, to_oklab(in_linear(pixel))) returns table {
-    return table
-  }
-
-  [0; max_fabrics]
+  if not is_faded(pixel) { return [0; max_fabrics] }
+  palette.table_near(palette.rounded, pixel, to_oklab(in_linear(pixel)))
 }
 
 // Returns the estimate that `fill_tables` uses for a color.

@@ -86,7 +86,7 @@ pub fn Plan.of(design: Design, take columns: List<Column>) -> Plan? {
   if columns.any(column => column.opening >= strips) { return none }
   if not design.may_turn and columns.any(column => column.is_turned) { return none }
   if columns.any(column => not design.widths.has(column.width)) { return none }
-  if columns.sum(column => column.width) != design.quilt_width { return none }
+  if columns.sum(column => i128(column.width)) != design.quilt_width { return none }
 
   for i in 1..columns.size {
     invariant every j in 1..i {

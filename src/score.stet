@@ -11,9 +11,10 @@ part proofs/score
 import masks
 import cpu/simd512
 import ./design { Design, FabricIndex }
+import ./grid { max_cells }
 import ./mismatch { Mismatches, Palette, max_mismatch, table_for }
 import ./plan { fabric_at }
-import ./slices { Cell, Slices }
+import ./slices { Cell, Slices, are_faded }
 
 pub const lanes = 32
 
@@ -84,8 +85,12 @@ pub type Scores {
   first: Size = 0,
   count: Size = 0,
 }
-  claim @slices.strips == @scorer.tube.size, @run_size >= 1
-  claim every worker in @workers { is_like(worker.scorer, @scorer) }
+  claim are_faded(@slices.cells)
+  claim @slices.strips == @scorer.tube.size, 1 <= @run_size <= scores_per_round
+  claim @workers.size <= scorer_count, @first + @count <= @slices.repeats.size
+  claim every worker in @workers {
+    is_like(worker.scorer, @scorer) and has_room(worker, @run_size)
+  }
   claim @count <= @workers.size * @run_size
   claim every index, worker in @workers {
     has_run(worker, @slices, @first + index * @run_size, min(@run_size, @count - index * @run_size))
@@ -96,11 +101,13 @@ data Worker { scorer: Scorer, rows: List<List<i32>> }
 pub fn Scores.new(design: Design, slices: Slices) -> Scores {
   require slices.strips == design.tube.size
 
+  proved require slices.strips <= max_cells, slices.repeats.size >= 1, are_faded(slices.cells)
+  claim never panics
   claim result.slices == slices, result.scorer.is_for(design)
 
   scorer = Scorer.new(design)
   shuffles = scorer.totals.size.ceil_div(shuffle_lanes)
-  if count_changes(slices) * (table_work + shuffles) < min_parallel_work {
+  if count_changes(slices) < min_parallel_work.ceil_div(table_work + shuffles) {
     return Scores { slices, scorer }
   }
 
@@ -108,8 +115,9 @@ pub fn Scores.new(design: Design, slices: Slices) -> Scores {
 }
 
 fn Scores.in_rounds(take scorer: Scorer, slices: Slices, run_size: Size) -> Scores {
-  require slices.strips == scorer.tube.size, run_size >= 1
+  require slices.strips == scorer.tube.size, 1 <= run_size <= scores_per_round
 
+  proved require are_faded(slices.cells)
   claim result.slices == slices, is_like(result.scorer, old scorer)
 
   worker = Worker { scorer: copy scorer, rows: List.filled(run_size, scorer.totals) }
@@ -127,6 +135,7 @@ pub spec fn Scores.is_ready(self, at: Int) -> Bool {
 pub fn Scores.prepare(edit self, at: Size) {
   require at < @slices.repeats.size
 
+  claim never panics
   claim @slices == old @slices, is_like(@scorer, old @scorer), @is_ready(at)
 
   if @workers.is_empty() {
@@ -149,14 +158,23 @@ pub fn Scores.row(self, at: Size) -> [i32] {
 }
 
 fn score_round(edit workers: [Worker], slices: Slices, first: Size, count: Size, run_size: Size) {
+  proved require workers.size <= scorer_count, run_size <= scores_per_round
+  proved require first + count <= slices.repeats.size, are_faded(slices.cells)
+  proved require every worker in workers {
+    has_room(worker, run_size) and worker.scorer.tube.size == slices.strips
+  }
+
+  claim never panics
   claim every index, worker in workers {
     is_like(worker.scorer, (old workers)[index].scorer)
+      and has_room(worker, run_size)
       and has_run(worker, slices, first + index * run_size, min(run_size, count - index * run_size))
   }
 
   workers.parallel_each((index, edit worker) => {
     invariant every done in 0..index {
       is_like(workers[done].scorer, (old workers)[done].scorer)
+        and has_room(workers[done], run_size)
         and has_run(
           workers[done],
           slices,
@@ -173,10 +191,18 @@ fn score_round(edit workers: [Worker], slices: Slices, first: Size, count: Size,
 
 // The count may be negative, for a worker that's past the last slice.
 fn Worker.score_run(edit self, slices: Slices, first: Int, count: Int) {
-  claim is_like(@scorer, old @scorer), has_run(self, slices, first, count)
+  spec room = (old @rows).size
+  proved require first >= 0, count <= @rows.size, first + count <= slices.repeats.size
+  proved require has_room(self, @rows.size),
+    @scorer.tube.size == slices.strips,
+    are_faded(slices.cells)
+  claim never panics
+  claim is_like(@scorer, old @scorer), has_run(self, slices, first, count), has_room(self, room)
 
   for offset in 0..count {
-    invariant is_like(@scorer, old @scorer), has_run(self, slices, first, offset)
+    invariant is_like(@scorer, old @scorer),
+      has_run(self, slices, first, offset),
+      has_room(self, room)
 
     @scorer.score(slices.cells_of(first + offset))
     @rows[offset].copy_from(@scorer.totals)
@@ -185,10 +211,14 @@ fn Worker.score_run(edit self, slices: Slices, first: Int, count: Int) {
 
 // Returns about how many cells differ from the one to their left.
 simd fn count_changes(slices: Slices) -> Int {
+  require slices.repeats.size >= 1
+
   cells = slices.cells[slices.strips..]
   before = slices.cells[..cells.size]
   var changes = 0
   for at in 0..cells.size - 31 by 32 {
+    invariant 0 <= changes <= at
+
     changes += changes_among_32(cells[at..], before[at..]).count_ones()
   }
 
@@ -198,7 +228,7 @@ simd fn count_changes(slices: Slices) -> Int {
 inline fn changes_among_32(cells: [Cell], before: [Cell]) -> u32 {
   require cells.size >= 32, before.size >= 32
 
-  claim every k in 0..32 { has_bit(result, k) == (cells[k] != before[k]) }
+  claim every k in 0..64 { has_bit(result, k) == (k < 32 and cells[k] != before[k]) }
 
   masks.bitmask_x32(k => cells[k] != before[k])
 }
@@ -219,7 +249,7 @@ pub type Scorer {
   rows: List<u32>,
   pixels: List<Cell>,
 }
-  claim is_unrolled(@unrolled, @tube), @cells.size == @tube.size
+  claim is_unrolled(@unrolled, @tube), @cells.size == @tube.size, @tube.size <= max_cells
   claim @totals.size == padded(@tube.size) or @totals.size == 2 * padded(@tube.size)
   claim @rows.size == @tube.size, @pixels.size == @tube.size, @terms.size == @tube.size
   claim are_tables(@tables, @palette, @cells)
@@ -242,6 +272,7 @@ pub spec fn Scorer.would_give(self, row: [i32], cells: [Cell]) -> Bool {
 }
 
 fn Scorer.new(design: Design) -> Scorer {
+  proved require design.tube.size <= max_cells
   claim result.is_for(design)
 
   strips = design.tube.size
@@ -266,6 +297,8 @@ fn Scorer.new(design: Design) -> Scorer {
 fn Scorer.score(edit self, cells: [Cell]) {
   require cells.size == @cells.size
 
+  proved require are_faded(cells)
+  claim never panics
   claim is_like(self, old self), @would_give(@totals, cells)
 
   count = list_changes(cells, @cells, edit @rows, edit @pixels)
@@ -310,10 +343,18 @@ fn Scorer.score(edit self, cells: [Cell]) {
   @rows[count..2 * count].copy_from(@rows[..count])
   prove @rows[..count] == changed, @rows[count..2 * count] == changed
   excess = i32(count * max_mismatch)
-  add_shuffled(edit @totals, @terms[..2 * count], @rows[..2 * count], @unrolled, @tube, excess)
   spec stride = padded(cells.size)
   prove every way, total in @totals {
-    total == ring_score(@palette, @tube, cells, opening_of(way, stride), way >= stride)
+    total
+        - excess
+        + looked_up(
+          @terms[..2 * count],
+          @rows[..2 * count],
+          @tube,
+          opening_of(way, stride),
+          way >= stride,
+        )
+      == ring_score(@palette, @tube, cells, opening_of(way, stride), way >= stride)
   } by {
     lookups_split(@terms, @rows, @tube, opening_of(way, stride), way >= stride, count, 2 * count)
     tables_give_score(@palette, @tube, cells, @tables, opening_of(way, stride), way >= stride)
@@ -326,6 +367,8 @@ fn Scorer.score(edit self, cells: [Cell]) {
       way >= stride,
     )
   }
+
+  add_shuffled(edit @totals, @terms[..2 * count], @rows[..2 * count], @unrolled, @tube, excess)
 }
 
 // Puts each new table in its row. The palette and the cells are only for the proof.
@@ -410,13 +453,16 @@ inline fn complement_of(table: Mismatches) -> Mismatches {
 simd fn list_changes(cells: [Cell], before: [Cell], edit rows: [u32], edit pixels: [Cell]) -> Size {
   require before.size == cells.size
 
-  claim result <= rows.size, result <= pixels.size
+  proved require cells.size <= max_cells, rows.size == cells.size, pixels.size == cells.size
+  claim never panics
+  claim terminates
+  claim result <= cells.size
   claim every at in 0..result { rows[at] < cells.size and pixels[at] == cells[rows[at]] }
   claim every row in 0..cells.size { cells[row] == before[row] or is_listed(rows[..result], row) }
 
   var count = 0
   for start in 0..cells.size by 32 {
-    invariant 0 <= count <= rows.size, count <= pixels.size
+    invariant 0 <= count <= min(start, cells.size)
     invariant every at in 0..count { rows[at] < cells.size and pixels[at] == cells[rows[at]] }
     invariant every row in 0..min(start, cells.size) {
       cells[row] == before[row] or is_listed(rows[..count], row)
@@ -424,7 +470,12 @@ simd fn list_changes(cells: [Cell], before: [Cell], edit rows: [u32], edit pixel
 
     var changes = changes_from(start, cells, before)
     while changes != 0 {
-      invariant 0 <= count <= rows.size, count <= pixels.size
+      invariant 0 <= count <= min(start + 32, cells.size)
+      invariant every k in 0..64 {
+        if has_bit(changes, k) { k < 32 and count <= start + k < cells.size }
+      }
+
+      decreases changes
       invariant every at in 0..count { rows[at] < cells.size and pixels[at] == cells[rows[at]] }
       invariant every row in 0..min(start + 32, cells.size) {
         cells[row] == before[row] or is_listed(rows[..count], row) or has_bit(changes, row - start)
@@ -447,6 +498,10 @@ inline fn changes_from(start: Size, cells: [Cell], before: [Cell]) -> u64 {
   require before.size == cells.size, start < cells.size
 
   proved require start % 32 == 0
+  claim every k in 0..64 {
+    if has_bit(result, k) { k < 32 and start + k < cells.size }
+  }
+
   claim every row in start..min(start + 32, cells.size) {
     cells[row] == before[row] or has_bit(result, row - start)
   }
@@ -462,6 +517,7 @@ inline fn changes_from(start: Size, cells: [Cell], before: [Cell]) -> u64 {
   var changes = u64(0)
   for row, cell in cells {
     invariant every done in 0..row { cells[done] == before[done] or has_bit(changes, done) }
+    invariant every k in row..64 { not has_bit(changes, k) }
 
     proof set_bit_if(changes, row, cell != before[row])
     changes |= if cell != before[row] { u64(1) <<% row } else { 0 }
@@ -486,6 +542,12 @@ simd fn add_shuffled(
     is_unrolled(unrolled, tube),
     every row in rows { row < tube.size }
   proved require totals.size == stride or totals.size == 2 * stride
+  proved require 0 <= excess, tube.size <= max_cells
+  proved require every way, total in totals {
+    fits(total, excess, looked_up(tables, rows, tube, opening_of(way, stride), way >= stride))
+  }
+
+  claim never panics
   claim every way in 0..totals.size {
     totals[way]
       == (old totals)[way]
@@ -515,7 +577,12 @@ inline fn add_half(
   proved require tables.size >= 1,
     is_unrolled(unrolled, tube),
     every row in rows { row < tube.size }
-  proved require totals.size % lanes == 0
+  proved require totals.size == padded(tube.size), 0 <= excess, tube.size <= max_cells
+  proved require every seam, total in totals {
+    fits(total, excess, looked_up(tables, rows, tube, seam, is_turned))
+  }
+
+  claim never panics
   claim every seam in 0..totals.size {
     totals[seam] == (old totals)[seam] - excess + looked_up(tables, rows, tube, seam, is_turned)
   }
@@ -548,7 +615,14 @@ inline fn add_block(
   proved require tables.size >= 1,
     is_unrolled(unrolled, tube),
     every row in rows { row < tube.size }
-  proved require block.size == lanes or block.size == shuffle_lanes
+  proved require block.size == lanes or block.size == shuffle_lanes,
+    first < padded(tube.size),
+    0 <= excess
+  proved require every k, total in block {
+    fits(total, excess, looked_up(tables, rows, tube, first + k, is_turned))
+  }
+
+  claim never panics
   claim every k in 0..block.size {
     block[k] == (old block)[k] - excess + looked_up(tables, rows, tube, first + k, is_turned)
   }
@@ -572,12 +646,25 @@ inline fn add_block(
       lookups_split(tables, rows, tube, first + k, is_turned, batch, end)
     }
 
+    prove every k in 0..block.size {
+      looked_up(tables[..end], rows[..end], tube, first + k, is_turned)
+        <= looked_up(tables, rows, tube, first + k, is_turned)
+    } by {
+      lookups_split(tables, rows, tube, first + k, is_turned, end, tables.size)
+    }
+
     add_sums(edit block, sums, if batch == 0 { -excess } else { 0 })
   }
 }
 
 inline fn add_sums(edit block: [i32], sums: [u16; shuffle_lanes], change: i32) {
   proved require block.size == lanes or block.size == shuffle_lanes
+  proved require change <= 0,
+    every k, total in block {
+      i32.min_value() <= total + sums[k] + change <= i32.max_value()
+    }
+
+  claim never panics
   claim every k in 0..block.size { block[k] == (old block)[k] + sums[k] + change }
 
   for k in 0..lanes { block[k] += i32(sums[k]) + change }
@@ -599,6 +686,8 @@ inline fn sum_shuffled(
   require rows.size == tables.size <= terms_per_batch
 
   proved require is_unrolled(unrolled, tube), every row in rows { row < tube.size }
+  proved require first < padded(tube.size)
+  claim never panics
   claim every k in 0..shuffle_lanes {
     result[k] == looked_up(tables, rows, tube, first + k, is_turned)
   }

@@ -1,6 +1,6 @@
 // Chooses the sequence of columns with the lowest cost, by dynamic programming from left to right.
 import ./design { Design }
-import ./grid { Grid }
+import ./grid { Grid, max_cells }
 import ./mismatch { Palette }
 import ./plan { Plan }
 import ./plan_score { Target, is_best, stored_for }
@@ -9,9 +9,12 @@ import ./slices { Slices }
 import ./sweep { Sweep }
 
 pub fn best_plan(design: Design, grid: Grid, slices: Slices) -> Plan {
-  require slices.strips == design.tube.size, slices.repeats.sum() == grid.slices
+  require slices.strips == design.tube.size, slices.repeats.sum() == grid.slices, slices.is_valid()
 
   proved require grid.is_for(design)
+
+  claim never panics
+  claim terminates
   claim result.design == design
 
   // The plan keeps the rules, and no other that does has a lower score.
@@ -26,6 +29,7 @@ pub fn best_plan(design: Design, grid: Grid, slices: Slices) -> Plan {
     result.columns,
   )
 
+  prove design.tube.size <= max_cells
   var scores = Scores.new(design, slices)
   target = Target {
     slices,

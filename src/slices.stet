@@ -15,19 +15,50 @@ pub type Cell = u32
 pub data Slices { strips: Size, repeats: List<Size>, cells: List<Cell> }
   where cells.size == repeats.size * strips
 
+// Whether the colors could have been multiplied by the opacity.
+pub spec fn is_faded(cell: Cell) -> Bool {
+  [red, green, blue, opacity] = cell.le_bytes()
+  red <= opacity and green <= opacity and blue <= opacity
+}
+
+pub spec fn are_faded(cells: [Cell]) -> Bool {
+  every cell in cells { is_faded(cell) }
+}
+
+// An average of faded colors is faded, but only tests show that the Slicer's are.
+pub simd fn Slices.is_valid(self) -> Bool {
+  claim never panics
+  claim result == are_faded(@cells)
+
+  simd512.enable()
+  var excess = u32(0)
+  for at, cell in @cells {
+    invariant (excess == 0) == are_faded(@cells[..at])
+
+    color = max(cell & 0xff, max((cell >> 8) & 0xff, (cell >> 16) & 0xff))
+    prove is_faded(cell) == (color <= cell >> 24)
+    excess = max(excess, color - min(color, cell >> 24))
+  }
+
+  excess == 0
+}
+
 // The cells of a stored slice, if there's such a slice.
 pub spec fn Slices.stored(self, at: Int) -> [Cell] {
   opaque
 
-  claim result.size <= @strips
+  claim result.size <= @strips, if are_faded(@cells) { are_faded(result) }
 
   start = at * @strips
   if 0 <= start and start + @strips <= @cells.size { @cells[start..start + @strips] } else { [] }
 }
 
 pub inline fn Slices.cells_of(self, at: Size) -> [Cell] {
-  claim result == @stored(at)
+  proved require at < @repeats.size
+  claim never panics
+  claim result == @stored(at), result.size == @strips
 
+  prove (at + 1) * @strips <= @repeats.size * @strips
   @cells.chunk(at, @strips)
 }
 

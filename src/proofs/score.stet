@@ -2,7 +2,9 @@
 part of score
 
 spec fn is_unrolled(unrolled: [FabricIndex], tube: [FabricIndex]) -> Bool {
-  tube.size >= 1 and every at, fabric in unrolled { fabric == tube[at % tube.size] }
+  tube.size >= 1
+    and unrolled.size == 2 * tube.size + shuffle_lanes + lanes
+    and every at, fabric in unrolled { fabric == tube[at % tube.size] }
 }
 
 // Adds up what each table says of the fabric that a ring has in that table's row.
@@ -215,7 +217,17 @@ proof fn one_swap(
 
 proof fn shifted_bits(mask: u64, shift: Int) {
   require 0 <= shift < 32
-  claim every k in 0..32 { has_bit(mask >> shift, k) == has_bit(mask, k + shift) }
+  claim every k in 0..64 { has_bit(mask >> shift, k) == has_bit(mask, k + shift) }
+}
+
+// Whether a total stays within 32 bits as the excess is taken off it, and then a sum is added.
+spec fn fits(total: Int, excess: Int, sum: Int) -> Bool {
+  total >= 0 and total - excess + sum <= i32.max_value()
+}
+
+spec fn has_room(worker: Worker, run_size: Int) -> Bool {
+  worker.rows.size == run_size
+    and every row in worker.rows { row.size == worker.scorer.totals.size }
 }
 
 // Whether the worker has the rows for `count` slices from `first`.
