@@ -72,6 +72,7 @@ pub spec fn are_edges(is_edge: [Bool], spans: [Size]) -> Bool {
 }
 
 pub fn grid_for(design: Design) -> Grid {
+  claim never panics
   claim if succeeds {
     result.is_for(design) and is_coarsest(result.slice_width, design.widths)
   }
@@ -105,6 +106,7 @@ pub fn grid_for(design: Design) -> Grid {
       mix_ends_at_an_edge(mix, design.widths, slice_width, spans, is_edge)
     }
 
+    proof an_edge_is_near(is_edge, spans, slices)
     fail nearest_widths(is_edge, slices, slice_width)
   }
 
@@ -175,6 +177,8 @@ fn spans_within(spans: [Size], edge: Size) -> [Size] {
 }
 
 fn nearest_widths(is_edge: [Bool], slices: Size, slice_width: Size) -> NoPlan {
+  proved require slices < is_edge.size <= 8_000_001, slice_width <= 4_000_000, is_edge[0]
+  proved require any edge in slices + 1..is_edge.size { is_edge[edge] }
   claim result is :widths_miss(_, _)
 
   below = is_edge[..slices + 1].find_last_where(is_reached => is_reached)
@@ -189,6 +193,18 @@ proof fn factor_divides(factor: Int, size: Int, width: Int) {
   claim width % factor == 0
 
   prove width == width / size * (size / factor) * factor
+}
+
+proof fn an_edge_is_near(is_edge: [Bool], spans: [Size], edge: Int) {
+  require are_edges(is_edge, spans),
+    spans.size >= 1,
+    spans[0] >= 1,
+    0 <= edge < is_edge.size - spans[0]
+  decreases edge
+  claim any later in edge + 1..edge + spans[0] + 1 { is_edge[later] }
+
+  if edge > 0 { an_edge_is_near(is_edge, spans, edge - 1) }
+  prove if is_edge[edge] { is_edge[edge + spans[0]] }
 }
 
 proof fn mix_ends_at_an_edge(
