@@ -6,6 +6,13 @@ pub type RunByte = u8 where it < 144
 
 pub data Run { byte: RunByte, count: u16 }
 
+pub spec fn bytes_of(runs: [Run]) -> List<u8> {
+  claim result.size == runs.sum(run => run.count)
+
+  last = runs.last() else return []
+  bytes_of(runs[..runs.size - 1]) + repeated_byte(last.byte, last.count)
+}
+
 // A run is cut into pieces of at most this size, each of which is its byte and then one match.
 const max_piece = 1 + max_match
 
@@ -39,9 +46,14 @@ pub type RunWriter {
   checksum: Checksum = Checksum {},
   last_byte: RunByte = 0,
   last_count: Size = 0,
+
+  // All that it has been given. Only tests show that the stream holds this.
+  pub readonly added: ProofOnly<List<u8>> = proof_only([]),
 }
 
 pub fn RunWriter.new() -> RunWriter {
+  claim result.added == []
+
   var out = low_bits.Writer.append_to([0x78, 0x01])
   out.put(1, 1)  // This is the last block,
   out.put(1, 2)  // and it uses the fixed codes.
@@ -49,6 +61,8 @@ pub fn RunWriter.new() -> RunWriter {
 }
 
 pub fn RunWriter.add(edit self, runs: [Run]) {
+  claim @added == old @added + bytes_of(runs)
+
   for run in runs {
     if run.byte != @last_byte and run.count > 0 {
       @write_last_run()
@@ -59,6 +73,7 @@ pub fn RunWriter.add(edit self, runs: [Run]) {
   }
 
   @checksum.add_runs(runs)
+  @added = proof_only(@added + bytes_of(runs))
 }
 
 pub fn RunWriter.finish(take self) -> List<u8> {
