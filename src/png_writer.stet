@@ -32,7 +32,7 @@ spec fn stores(bytes: [u8], rows: [List<u8>]) -> Bool {
 }
 
 pub fn Writer.new(width: u16) -> Writer {
-  require width >= 1
+  proved require width >= 1
 
   claim result.width == width, result.height == 0
 
@@ -42,7 +42,7 @@ pub fn Writer.new(width: u16) -> Writer {
 // Adds `count` copies of a row. Its runs should be as long as they can be, so that rows with the
 // same pixels have the same runs.
 pub fn Writer.add_rows(edit self, row: [Run], count: Size) {
-  require count >= 1, row.sum(run => Int(run.count)) == @width
+  proved require count >= 1, bytes_of(row).size == @width
 
   claim @width == old @width, @height == old @height + count, @rows[..old @height] == old @rows
   claim every y in old @height..@height { @rows[y] == bytes_of(row) }
@@ -87,7 +87,12 @@ proof fn one_more_row(bytes: [u8], line: [u8], rows: [List<u8>], row: List<u8>) 
 }
 
 pub fn Writer.finish(take self, palette: [Color]) -> List<u8> {
-  require palette.size <= 256, @height >= 1
+  require palette.size <= 256
+
+  proved require @height >= 1,
+    every row in @rows {
+      every index in row { index < palette.size }
+    }
 
   // The header has the picture's size.
   claim result.size >= 24,

@@ -1,11 +1,9 @@
 import random
-import ./design { Design }
 import ./plain_writer { Indexed }
-import ./plan { Column }
 import ./samples { inch, random_design, small_design }
 
 // The plain version paints every pixel.
-fn plain_draw(plan: Plan, pixels_on_long_side: Size) -> Indexed {
+fn plain_draw(plan: Plan, pixels_on_long_side: Side) -> Indexed {
   design = plan.design
   scale = Scale {
     pixels: pixels_on_long_side,
@@ -38,7 +36,7 @@ fn plain_draw(plan: Plan, pixels_on_long_side: Size) -> Indexed {
 }
 
 // Returns the pixels of the real preview.
-fn draw(plan: Plan, pixels_on_long_side: Size) -> Indexed {
+fn pixels_of(plan: Plan, pixels_on_long_side: Side) -> Indexed {
   image = plain_draw(plan, pixels_on_long_side)
   expect png(plan, pixels_on_long_side) == plain_writer.encode(image)
   image
@@ -58,14 +56,14 @@ fn small_plan() -> Plan {
 }
 
 test "each patch has its fabric, its place and its size" {
-  image = draw(small_plan(), 12)
+  image = pixels_of(small_plan(), 12)
   rows = image.pixels.chunks(image.width).map(row => row.map(index => "{index}").join(""))
   expect rows.join(" ")
     == "022222 022222 133311 133311 244400 244400 355555 355555 400044 400044 511133 511133"
 }
 
 test "a large patch has a seam line along its top and its left" {
-  image = draw(small_plan(), 48)
+  image = pixels_of(small_plan(), 48)
   expect image.pixels[..6] == [6, 6, 6, 6, 8, 8]
   expect image.pixels[image.width..][..6] == [6, 0, 0, 0, 8, 2]
   expect image.palette[3] == colors.rgb(255, 255, 255)
@@ -74,7 +72,7 @@ test "a large patch has a seam line along its top and its left" {
 
 test "a quilt that's thinner than a pixel still shows" {
   design = Design { ..small_design(), widths: [1], quilt_width: 1 }
-  image = draw(plan_of(design, [Column { opening: 1, is_turned: false, width: 1 }]), 6)
+  image = pixels_of(plan_of(design, [Column { opening: 1, is_turned: false, width: 1 }]), 6)
   expect image.width == 1 and image.pixels == [1, 2, 3, 4, 5, 0]
 }
 
@@ -98,5 +96,5 @@ test "any plan is drawn as the plain version draws it" (seed: u32) {
     may_turn: true,
   }
 
-  _ = draw(plan_of(design, columns), 1 + rng.below(300))
+  _ = pixels_of(plan_of(design, columns), 1 + rng.below(300))
 }
