@@ -1,10 +1,20 @@
 // Writes a plan for the quilter to follow. Here strips, tubes and columns are numbered from 1.
 import unicode
 import ./design { Design, FabricIndex }
-import ./plan { Column, Plan }
-import ./quantities { Cutting, cut_rings, yardage }
+import ./plan { Column, Plan, fabric_at }
+import ./quantities { Cutting, Ring, cut_rings, yardage }
 
 pub fn write(plan: Plan) -> Text {
+  // The fabric is bought for as many tubes as are sewn, and as the rings are cut from.
+  claim before yardage(design, tubes, _) {
+    design == plan.design
+      and any cut_rings(cut) returned rings { cut == plan and rings.tubes == tubes }
+  }
+
+  claim before tube_section(_, tubes) {
+    any cut_rings(cut) returned rings { cut == plan and rings.tubes == tubes }
+  }
+
   cutting = cut_rings(plan)
   [
     overview(plan),
@@ -68,8 +78,7 @@ fn tube_section(design: Design, tubes: Size) -> Text {
 
 fn ring_section(design: Design, cutting: Cutting) -> Text {
   var rows: List<List<Text>> = [["Tube", "Cut width", "Rings", "For columns"]]
-  rings = cutting.rings.sorted_by(ring => ring.tube)
-  for alike in rings.chunks_by(ring => (ring.tube, ring.cut_width)) {
+  for alike in batches_of(cutting.rings) {
     rows.push([
       "{alike[0].tube + 1}",
       design.unit.show(alike[0].cut_width),
@@ -86,6 +95,20 @@ fn ring_section(design: Design, cutting: Cutting) -> Text {
     """
 }
 
+// Groups the rings into the rows of their table.
+fn batches_of(rings: [Ring]) -> List<List<Ring>> {
+  // Every ring is listed once, in a row whose tube and width are its own.
+  claim is_permutation(result.flat_map(batch => batch), rings)
+  claim every batch in result {
+    batch.size >= 1 and every ring in batch {
+      ring.tube == batch[0].tube and ring.cut_width == batch[0].cut_width
+    }
+  }
+
+  by_tube = rings.sorted_by(ring => ring.tube)
+  by_tube.chunks_by(ring => (ring.tube, ring.cut_width)).map(batch => copy batch)
+}
+
 fn opening_section(plan: Plan) -> Text {
   design = plan.design
   var rows: List<List<Text>> = [
@@ -93,12 +116,12 @@ fn opening_section(plan: Plan) -> Text {
   ]
 
   for index, column in plan.columns {
-    (before, after) = strips_beside(column, design.tube.size)
+    Unpicking { before, after, top } = unpicking_for(column, design.tube)
     rows.push([
       "{index + 1}",
       design.unit.show(column.width),
       "{before} and {after}",
-      "{if column.is_turned { before } else { after }}",
+      "{top}",
       if column.is_turned { "upside down" } else { "upright" },
       letters(design, column.fabrics(design.tube)),
     ])
@@ -112,9 +135,26 @@ fn opening_section(plan: Plan) -> Text {
     """
 }
 
-// Returns the numbers of the two strips that the opened seam joined.
-fn strips_beside(column: Column, strips: Size) -> (Size, Size) {
-  (if column.opening == 0 { strips } else { column.opening }, column.opening + 1)
+// The numbers of the two strips that the unpicked seam joined, and of the one that goes on top.
+data Unpicking { before: Size, after: Size, top: Size }
+
+fn unpicking_for(column: Column, tube: [FabricIndex]) -> Unpicking {
+  require column.opening < tube.size, tube.size >= 2
+
+  // They're neighbors, and the later one is on top unless the ring is turned.
+  claim 1 <= result.before <= tube.size, result.after == result.before % tube.size + 1
+  claim result.top == if column.is_turned { result.before } else { result.after }
+
+  // Counting strips from the top one, away from the unpicked seam, gives the preview's fabrics.
+  claim every row in 0..tube.size {
+    number = if result.top == result.after { result.top + row } else { result.top - row }
+    tube[(number - 1).floor_mod(tube.size)]
+      == fabric_at(tube, column.opening, column.is_turned, row)
+  }
+
+  before = if column.opening == 0 { tube.size } else { column.opening }
+  after = column.opening + 1
+  Unpicking { before, after, top: if column.is_turned { before } else { after } }
 }
 
 fn letters(design: Design, fabrics: [FabricIndex]) -> Text {
