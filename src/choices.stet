@@ -29,7 +29,6 @@ inline fn Choices.get(self, edge: Size, seam: Size) -> Int {
   proved require edge < @edges, seam < @strips
   claim result == @stored(edge, seam)
 
-  proof unfold @stored(edge, seam)
   at = edge * @strips + seam
   if @is_wide { @low[at] + (Int(@high[at]) << 16) } else { @low[at] }
 }
@@ -38,16 +37,10 @@ inline fn Choices.keep(edit self, edge: Size, keys: [Int]) {
   proved require edge < @edges, keys.size == @strips
   proved require @is_wide or every key in keys { key.floor_mod(cost_unit) < 65_536 }
   claim @edges == old @edges, @strips == old @strips, @is_wide == old @is_wide
-  claim every seam, key in keys { @stored(edge, seam) == key.floor_mod(cost_unit) } by {
-    unfold @stored(edge, seam)
-  }
+  claim every seam, key in keys { @stored(edge, seam) == key.floor_mod(cost_unit) }
 
   claim every earlier in 0..edge {
     every seam in 0..@strips { @stored(earlier, seam) == (old self).stored(earlier, seam) }
-  } by {
-    prove 0 <= earlier * @strips + seam < edge * @strips
-    unfold @stored(earlier, seam)
-    unfold (old self).stored(earlier, seam)
   }
 
   keep_bits(edit @low.chunk(edge, @strips), keys, 0)

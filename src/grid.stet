@@ -110,12 +110,7 @@ pub fn grid_for(design: Design) -> Grid {
     fail nearest_widths(is_edge, slices, slice_width)
   }
 
-  fitting = spans_within(spans, slices)
-  prove every at in 0..spans.size {
-    (at < fitting.size) == (design.widths[at] <= design.quilt_width)
-  }
-
-  Grid { slice_width, slices, spans: fitting, is_edge: is_edge[..slices + 1] }
+  Grid { slice_width, slices, spans: spans_within(spans, slices), is_edge: is_edge[..slices + 1] }
 }
 
 fn common_size(widths: [Length]) -> Size {
@@ -126,16 +121,8 @@ fn common_size(widths: [Length]) -> Size {
   var size = widths[0].gcd(0)
   for at, width in widths {
     invariant size >= 1, every done in widths[..at] { done % size == 0 }
-    invariant every other: Size {
-      if divides_all(other, widths) { size % other == 0 }
-    }
 
-    common = size.gcd(width)
-    prove every done in widths[..at] { done % common == 0 } by {
-      factor_divides(common, size, done)
-    }
-
-    size = common
+    size = size.gcd(width)
   }
 
   size
@@ -160,8 +147,6 @@ fn reachable_edges(spans: [Size], last: Size) -> List<Bool> {
 
   var is_edge: List<Bool> = [true]
   for edge in 1..last + 1 {
-    invariant is_edge.size == edge, are_edges(is_edge, spans)
-
     is_edge.push(spans_within(spans, edge).any(span => is_edge[edge - span]))
   }
 
@@ -188,13 +173,6 @@ fn nearest_widths(is_edge: [Bool], slices: Size, slice_width: Size) -> NoPlan {
   :widths_miss(narrower, (slices + 1 + above) * slice_width)
 }
 
-proof fn factor_divides(factor: Int, size: Int, width: Int) {
-  require factor >= 1, size >= 1, width >= 0, size % factor == 0, width % size == 0
-  claim width % factor == 0
-
-  prove width == width / size * (size / factor) * factor
-}
-
 proof fn an_edge_is_near(is_edge: [Bool], spans: [Size], edge: Int) {
   require are_edges(is_edge, spans),
     spans.size >= 1,
@@ -204,7 +182,6 @@ proof fn an_edge_is_near(is_edge: [Bool], spans: [Size], edge: Int) {
   claim any later in edge + 1..edge + spans[0] + 1 { is_edge[later] }
 
   if edge > 0 { an_edge_is_near(is_edge, spans, edge - 1) }
-  prove if is_edge[edge] { is_edge[edge + spans[0]] }
 }
 
 proof fn mix_ends_at_an_edge(
@@ -226,7 +203,6 @@ proof fn mix_ends_at_an_edge(
     mix_ends_at_an_edge(earlier, widths, slice_width, spans, is_edge)
     if widths.find(mix[mix.size - 1]) is some(at) {
       prove mix.sum() == (earlier.sum() / slice_width + spans[at]) * slice_width
-      prove edge == earlier.sum() / slice_width + spans[at]
     }
   }
 }

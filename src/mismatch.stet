@@ -102,8 +102,6 @@ pub simd fn Palette.fill_tables(self, pixels: [Cell], edit tables: [Mismatches])
   fabrics = @rounded
   var batch = [black; rows_per_batch]
   for start in 0..pixels.size by 16 * rows_per_batch {
-    invariant every i in 0..min(start, pixels.size) { tables[i] == table_for(self, pixels[i]) }
-
     some_pixels = pixels[start..].first_items(16 * rows_per_batch)
     for at, pixel in some_pixels {
       invariant every i in 0..at {
@@ -116,7 +114,6 @@ pub simd fn Palette.fill_tables(self, pixels: [Cell], edit tables: [Mismatches])
 
     spec linear = batch
     for row in 0..some_pixels.size.ceil_div(16) {
-      invariant every later in row..rows_per_batch { identical(batch[later], linear[later]) }
       invariant every i in 0..16 * row {
         identical(batch[i / 16].at(i % 16), to_oklab(linear[i / 16].at(i % 16)))
       }
@@ -127,10 +124,7 @@ pub simd fn Palette.fill_tables(self, pixels: [Cell], edit tables: [Mismatches])
     for at, pixel in some_pixels {
       invariant every i in 0..start + at { tables[i] == table_for(self, pixels[i]) }
 
-      prove is_faded(pixel)
-      prove identical(batch[at / 16].at(at % 16), to_oklab(in_linear(pixel)))
       tables[start + at] = @table_near(fabrics, pixel, batch[at / 16].at(at % 16))
-      prove tables[start + at] == table_for(self, pixel) by { unfold table_for(self, pixel) }
     }
   }
 }
@@ -195,8 +189,6 @@ inline fn in_oklab(linear: Colors) -> Colors {
 
   var row = black
   for k in 0..16 {
-    invariant every i in 0..k { identical(row.at(i), to_oklab(linear.at(i))) }
-
     (row.first[k], row.second[k], row.third[k]) = to_oklab(linear.at(k))
   }
 

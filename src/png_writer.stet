@@ -56,20 +56,15 @@ pub fn Writer.add_rows(edit self, row: [Run], count: Size) {
     @above.clear()
     @above.extend(row)
     proof one_more_row(earlier, [0] + bytes_of(row), rows, bytes_of(row))
-    prove @stream.added == earlier + ([0] + bytes_of(row))
     spec rows = rows + [bytes_of(row)]
   }
 
   // A row that repeats the one above is written as its difference from that, which is all zeros.
   for done in Int(is_new)..count {
     invariant rows.size == @height + done, rows[..@height] == @rows, rows.last() == bytes_of(row)
-    invariant every y in @height..rows.size { rows[y] == bytes_of(row) }
     invariant stores(@stream.added, rows), @stream.added.size == rows.size * (1 + @width)
 
-    spec earlier = @stream.added
     @stream.add([Run { byte: up_filter, count: 1 }, Run { byte: 0, count: @width }])
-    proof one_more_row(earlier, [2] + repeated_byte(0, @width), rows, bytes_of(row))
-    prove @stream.added == earlier + ([2] + repeated_byte(0, @width))
     spec rows = rows + [bytes_of(row)]
   }
 
@@ -81,9 +76,6 @@ proof fn one_more_row(bytes: [u8], line: [u8], rows: [List<u8>], row: List<u8>) 
   require stores(bytes, rows)
   require line == [0] + row or (line == [2] + repeated_byte(0, row.size) and rows.last() == row)
   claim stores(bytes + line, rows + [row])
-
-  prove (bytes + line)[..bytes.size] == bytes, (bytes + line)[bytes.size..] == line
-  prove (rows + [row])[..rows.size] == rows
 }
 
 pub fn Writer.finish(take self, palette: [Color]) -> List<u8> {

@@ -48,7 +48,6 @@ fn draw(plan: Plan, scale: Scale) -> Writer {
   var writer = Writer.new(u16(scale.pixels_up_to(plan.design.quilt_width)))
   var runs = List.filled(2 * stripes.size, Run { byte: 0, count: 0 })
   for row in 0..plan.design.tube.size {
-    invariant writer.width == scale.edge(design.quilt_width)
     invariant writer.height == scale.edge(row * design.strip_height)
     invariant every line in writer.rows {
       every index in line { index < 2 * shades }
@@ -72,8 +71,6 @@ fn draw(plan: Plan, scale: Scale) -> Writer {
       writer.add_rows(runs[..count], height - Int(has_seam))
     }
 
-    prove writer.rows[..earlier.size] == earlier
-    prove shows_row(writer.rows, plan, scale, row)
     prove every done in 0..row { shows_row(writer.rows, plan, scale, done) } by {
       rows_stay(earlier, writer.rows, plan, scale, done)
     }
@@ -120,18 +117,13 @@ fn stripes_of(plan: Plan, scale: Scale) -> List<Stripe> {
   var stripes = List<Stripe>(), left = 0
   for at, column in plan.columns {
     invariant left == width_of(plan.columns[..at])
-    invariant are_stripes(stripes, plan.design.tube, plan.columns[..at], scale)
 
-    spec earlier = stripes
     width = u16(scale.pixels_across(left, column.width))
     if width > 0 {
       stripes.push(Stripe { width, fabrics: column.fabrics(plan.design.tube) })
-      prove stripes[..earlier.size] == earlier
     }
 
     left += column.width
-    prove plan.columns[..at + 1][..at] == plan.columns[..at],
-      left == width_of(plan.columns[..at + 1])
   }
 
   stripes
@@ -144,17 +136,11 @@ fn draw_line(edit runs: [Run], stripes: [Stripe], row: Size, seam: u8, rest: u8)
   claim result <= runs.size, bytes_of(runs[..result]) == line_of(stripes, row, seam, rest)
 
   var count = 0
-  for at, stripe in stripes {
-    invariant 0 <= count <= runs.size,
-      bytes_of(runs[..count]) == line_of(stripes[..at], row, seam, rest)
-
+  for stripe in stripes {
     fabric = stripe.fabrics[row]
     has_seam = seam != rest and stripe.width >= min_pixels_for_seam
     if has_seam { paint(edit runs, edit count, fabric + seam, 1) }
     paint(edit runs, edit count, fabric + rest, stripe.width - u16(Int(has_seam)))
-    prove bytes_of(runs[..count])
-      == line_of(stripes[..at], row, seam, rest) + patch_of(stripe, row, seam, rest)
-    prove stripes[..at + 1][..at] == stripes[..at]
   }
 
   count
@@ -167,13 +153,9 @@ inline fn paint(edit runs: [Run], edit count: Int, color: RunByte, width: u16) {
 
   if count > 0 and runs[count - 1].byte == color {
     runs[count - 1].count += width
-    prove runs[..count][..count - 1] == (old runs)[..count][..count - 1]
-    prove repeated_byte(color, runs[count - 1].count)
-      == repeated_byte(color, (old runs)[count - 1].count) + repeated_byte(color, width)
   } else {
     runs[count] = Run { byte: color, count: width }
     count += 1
-    prove runs[..count][..count - 1] == (old runs)[..count - 1]
   }
 }
 

@@ -39,7 +39,11 @@ pub fn stride_for(strips: Size) -> Size {
   strips.round_up(lanes)
 }
 
-pub spec fn padded(strips: Int) -> Int { (strips + lanes - 1) / lanes * lanes }
+pub spec fn padded(strips: Int) -> Int {
+  claim result % lanes == 0
+
+  (strips + lanes - 1) / lanes * lanes
+}
 
 fn ways_for(design: Design) -> Size {
   stride_for(design.tube.size) * if design.may_turn { 2 } else { 1 }
@@ -153,7 +157,6 @@ pub fn Scores.row(self, at: Size) -> [i32] {
   if @workers.is_empty() { return @scorer.totals }
 
   (index, offset) = ((at - @first) / @run_size, (at - @first) % @run_size)
-  prove at == @first + index * @run_size + offset, offset < @count - index * @run_size
   @workers[index].rows[offset]
 }
 
@@ -172,19 +175,6 @@ fn score_round(edit workers: [Worker], slices: Slices, first: Size, count: Size,
   }
 
   workers.parallel_each((index, edit worker) => {
-    invariant every done in 0..index {
-      is_like(workers[done].scorer, (old workers)[done].scorer)
-        and has_room(workers[done], run_size)
-        and has_run(
-          workers[done],
-          slices,
-          first + done * run_size,
-          min(run_size, count - done * run_size),
-        )
-    }
-
-    invariant every later in index..workers.size { identical(workers[later], (old workers)[later]) }
-
     worker.score_run(slices, first + index * run_size, min(run_size, count - index * run_size))
   })
 }
@@ -217,8 +207,6 @@ simd fn count_changes(slices: Slices) -> Int {
   before = slices.cells[..cells.size]
   var changes = 0
   for at in 0..cells.size - 31 by 32 {
-    invariant 0 <= changes <= at
-
     changes += changes_among_32(cells[at..], before[at..]).count_ones()
   }
 
@@ -280,7 +268,6 @@ fn Scorer.new(design: Design) -> Scorer {
   cells = List.filled(strips, Cell(0))
   tables = List.filled(strips, [u8(0); 16])
   totals = List.filled(ways_for(design), i32(0))
-  proof blank_scores(totals, palette, design.tube, cells)
   Scorer {
     palette,
     tube: design.tube,
@@ -302,26 +289,14 @@ fn Scorer.score(edit self, cells: [Cell]) {
   claim is_like(self, old self), @would_give(@totals, cells)
 
   count = list_changes(cells, @cells, edit @rows, edit @pixels)
-  if count == 0 {
-    prove @cells == cells
-    return
-  }
+  if count == 0 { return }
 
   @cells.copy_from(cells)
   @palette.fill_tables(@pixels[..count], edit @terms[..count])
-  spec changed = @rows[..count]
-  prove every at, row in changed {
-    row < cells.size and @terms[at] == table_for(@palette, cells[row])
-  }
 
   if 2 * count > cells.size {
     put_tables(edit @tables, @terms[..count], @rows[..count], @palette, cells)
-    prove are_tables(@tables, @palette, cells)
-    for row, edit entry in @rows {
-      invariant every at in 0..row { @rows[at] == at }
-
-      entry = u32(row)
-    }
+    for row, edit entry in @rows { entry = u32(row) }
 
     @totals.fill(0)
     add_shuffled(edit @totals, @tables, @rows, @unrolled, @tube, 0)
@@ -339,10 +314,10 @@ fn Scorer.score(edit self, cells: [Cell]) {
     @palette,
     cells,
   )
-  prove are_tables(@tables, @palette, cells)
   @rows[count..2 * count].copy_from(@rows[..count])
-  prove @rows[..count] == changed, @rows[count..2 * count] == changed
   excess = i32(count * max_mismatch)
+
+  // So the totals will be the new slice's scores.
   spec stride = padded(cells.size)
   prove every way, total in @totals {
     total
@@ -384,14 +359,7 @@ inline fn put_tables(
   proved require lead_to(tables, news, rows, _palette, _cells)
   claim are_tables(tables, _palette, _cells)
 
-  for at, row in rows {
-    invariant every other in 0..tables.size {
-      tables[other] == table_for(_palette, _cells[other])
-        or any later in at..rows.size { rows[later] == other }
-    }
-
-    tables[row] = news[at]
-  }
+  for at, row in rows { tables[row] = news[at] }
 }
 
 // Does the same, and gives the complements of the tables that were there.
@@ -430,14 +398,10 @@ inline fn swap_tables(
       }
     }
 
-    spec (earlier, done) = (tables, complements[..at])
+    spec earlier = tables
     complements[at] = complement_of(tables[row])
     tables[row] = news[at]
-    prove complements[..at] == done, tables == earlier.with_item_at(row, news[at])
     proof one_swap(earlier, news[..at + 1], complements[..at + 1], rows[..at + 1], _tube)
-    prove news[..at + 1][..at] == news[..at],
-      rows[..at + 1][..at] == rows[..at],
-      complements[..at + 1][..at] == done
   }
 }
 
@@ -463,29 +427,24 @@ simd fn list_changes(cells: [Cell], before: [Cell], edit rows: [u32], edit pixel
   var count = 0
   for start in 0..cells.size by 32 {
     invariant 0 <= count <= min(start, cells.size)
-    invariant every at in 0..count { rows[at] < cells.size and pixels[at] == cells[rows[at]] }
     invariant every row in 0..min(start, cells.size) {
       cells[row] == before[row] or is_listed(rows[..count], row)
     }
 
     var changes = changes_from(start, cells, before)
     while changes != 0 {
-      invariant 0 <= count <= min(start + 32, cells.size)
       invariant every k in 0..64 {
         if has_bit(changes, k) { k < 32 and count <= start + k < cells.size }
       }
 
       decreases changes
-      invariant every at in 0..count { rows[at] < cells.size and pixels[at] == cells[rows[at]] }
       invariant every row in 0..min(start + 32, cells.size) {
         cells[row] == before[row] or is_listed(rows[..count], row) or has_bit(changes, row - start)
       }
 
       row = start + masks.first_set_bit(changes)
-      spec listed = rows[..count]
       (rows[count], pixels[count]) = (u32(row), cells[row])
       count += 1
-      prove rows[..count] == listed + [u32(row)]
       changes = masks.clear_first_set_bit(changes)
     }
   }
@@ -510,16 +469,11 @@ inline fn changes_from(start: Size, cells: [Cell], before: [Cell]) -> u64 {
     // The last block overlaps the one before it.
     at = min(start, cells.size - 32)
     mask = u64(changes_among_32(cells[at..], before[at..]))
-    proof shifted_bits(mask, start - at)
     return mask >> (start - at)
   }
 
   var changes = u64(0)
   for row, cell in cells {
-    invariant every done in 0..row { cells[done] == before[done] or has_bit(changes, done) }
-    invariant every k in row..64 { not has_bit(changes, k) }
-
-    proof set_bit_if(changes, row, cell != before[row])
     changes |= if cell != before[row] { u64(1) <<% row } else { 0 }
   }
 
@@ -588,13 +542,12 @@ inline fn add_half(
   }
 
   for first in 0..totals.size by shuffle_lanes {
-    invariant every seam in 0..min(first, totals.size) {
-      totals[seam] == (old totals)[seam] - excess + looked_up(tables, rows, tube, seam, is_turned)
-    }
-
     invariant every seam in first..totals.size { totals[seam] == (old totals)[seam] }
 
     end = min(first + shuffle_lanes, totals.size)
+
+    // So the last block is whole, or is half of one.
+    prove first % lanes == 0, totals.size % lanes == 0
     add_block(edit totals[first..end], tables, rows, unrolled, tube, first, is_turned, excess)
   }
 }
@@ -644,13 +597,6 @@ inline fn add_block(
         == looked_up(tables[..batch], rows[..batch], tube, first + k, is_turned) + sums[k]
     } by {
       lookups_split(tables, rows, tube, first + k, is_turned, batch, end)
-    }
-
-    prove every k in 0..block.size {
-      looked_up(tables[..end], rows[..end], tube, first + k, is_turned)
-        <= looked_up(tables, rows, tube, first + k, is_turned)
-    } by {
-      lookups_split(tables, rows, tube, first + k, is_turned, end, tables.size)
     }
 
     add_sums(edit block, sums, if batch == 0 { -excess } else { 0 })
@@ -705,12 +651,6 @@ inline fn sum_shuffled(
     row = Int(rows[at])
     strip = first + if is_turned { tube.size - 1 - row } else { row }
     fabrics = unrolled[strip..][..shuffle_lanes]
-    prove every k in 0..shuffle_lanes {
-      looked_up(tables[..at + 1], rows[..at + 1], tube, first + k, is_turned)
-        == looked_up(tables[..at], rows[..at], tube, first + k, is_turned) + table[fabrics[k]]
-    } by {
-      one_more_lookup(tables, rows, unrolled, tube, first + k, is_turned, at)
-    }
 
     add_pairs(edit pairs, edit odds, table, fabrics)
   }

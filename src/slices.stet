@@ -32,11 +32,8 @@ pub simd fn Slices.is_valid(self) -> Bool {
 
   simd512.enable()
   var excess = u32(0)
-  for at, cell in @cells {
-    invariant (excess == 0) == are_faded(@cells[..at])
-
+  for cell in @cells {
     color = max(cell & 0xff, max((cell >> 8) & 0xff, (cell >> 16) & 0xff))
-    prove is_faded(cell) == (color <= cell >> 24)
     excess = max(excess, color - min(color, cell >> 24))
   }
 
@@ -58,7 +55,6 @@ pub inline fn Slices.cells_of(self, at: Size) -> [Cell] {
   claim never panics
   claim result == @stored(at), result.size == @strips
 
-  prove (at + 1) * @strips <= @repeats.size * @strips
   @cells.chunk(at, @strips)
 }
 

@@ -56,9 +56,7 @@ inline fn least_of_any(edit least: [Int], keys: [Int], limits: Limits, span_bits
   least.fill(best)
   if limits.min_step == 1 {
     seam = choice_in(best) >> (span_bits + 1)
-    prove keys[seam] == best
     least[seam] = min(least_of(keys[..seam]), least_of(keys[seam + 1..]))
-    prove limits.is_least(least[seam], keys, seam)
   }
 }
 
@@ -79,28 +77,17 @@ inline fn least_within(
   unrolled[max_step..][..strips].copy_from(keys)
   unrolled[max_step + strips..][..max_step].copy_from(keys[..max_step])
   spec around = unrolled
-  prove is_wrapped(around, keys, max_step)
 
   // Each pass makes an item the least of up to four times as many, until two cover all the steps.
   steps = max_step - min_step + 1
   var reach = 1
   while 2 * reach < steps {
-    invariant 1 <= reach <= steps, least.size == around.size, unrolled.size == around.size
+    // So far each item is the least of `reach` keys from its place.
     invariant are_least(unrolled, around, reach)
 
     further = min(3 * reach, steps - reach)
     offsets = [min(reach, further), min(2 * reach, further), further]
     least_of_four(edit least[..unrolled.size - reach - further + 1], unrolled, offsets)
-    prove are_least(least, around, reach + further) by {
-      unfold are_least(least, around, reach + further)
-      prove every i in 0..around.size - reach - further + 1 {
-        least[i] == least_in(around, i, i + reach + further)
-      } by {
-        runs_join(unrolled, around, reach, i, reach, offsets[0])
-        runs_join(unrolled, around, reach, i, reach + offsets[0], offsets[1])
-        runs_join(unrolled, around, reach, i, reach + offsets[1], offsets[2])
-      }
-    }
 
     reach += further
     swap(edit least, edit unrolled)
@@ -113,7 +100,6 @@ inline fn least_within(
     ahead + steps - reach,
   ])
   prove every seam in 0..strips { limits.is_least(least[seam], keys, seam) } by {
-    runs_join(unrolled, around, reach, seam, reach, steps - reach)
     runs_join(unrolled, around, reach, seam + ahead, reach, steps - reach)
     runs_are_the_steps(around, keys, limits, seam)
   }

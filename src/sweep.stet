@@ -73,7 +73,6 @@ pub fn Sweep.new(design: Design, grid: Grid, target: Target) -> Sweep {
   strips = design.tube.size
   stride = stride_for(strips)
   ways = if design.may_turn { 2 * stride } else { stride }
-  prove grid.spans.size >= 1, grid.slices <= 250_000, stride <= max_cells
   span_bits = bits_for(grid.spans[grid.spans.size - 1])
   model = Model { design, grid, target, span_bits }
 
@@ -117,7 +116,6 @@ fn charges_for(stride: Size, ways: Size, span_bits: SpanBits, model: Model) -> L
     proof choices_fit(model, opening)
     charges[way] =
       (column_cost + turns * turn_cost) * cost_unit + ((2 * opening + turns) << span_bits)
-    proof unfold model.charge(way)
   }
 
   charges
@@ -182,9 +180,7 @@ pub simd fn Sweep.add_slice(edit self, scores: [i32]) {
 
   @ending.fill(unreachable)
   slide_windows(edit @windows, @starting, edit @ending, @edge, @model)
-  prove covers(@lone_spans, @windows, @model.grid.spans, @starting.size) by {
-    same_spans_cover(@lone_spans, old @windows, @windows, @model.grid.spans, @starting.size)
-  }
+  prove covers(@lone_spans, @windows, @model.grid.spans, @starting.size)
 
   slot = @edge % @starting.size
   if @model.grid.is_edge[@edge] {
@@ -202,8 +198,6 @@ pub simd fn Sweep.add_slice(edit self, scores: [i32]) {
     @starting[slot].fill(unreachable)
     proof nothing_starts_here(@model, @starting[slot], @edge)
   }
-
-  proof ring_turns(@model, old @starting, @starting, @edge)
 }
 
 inline fn run_on(edit running: [Int], scores: [i32], _edge: Size, model: Model) {
@@ -213,9 +207,6 @@ inline fn run_on(edit running: [Int], scores: [i32], _edge: Size, model: Model) 
 
   proof running_fits(model, _edge - 1)
   proof running_fits(model, _edge)
-  prove every way, score in scores {
-    running[way] + score * cost_unit + 1 == model.running(_edge, way)
-  }
 
   add_scores(edit running, scores)
 }
@@ -238,22 +229,12 @@ inline fn slide_windows(
   proof nothing_starts_early(model)
   prove model.could_start(least, edge) by { unreachable_could_start(model, least, edge) }
   for at in 0..windows.size {
-    invariant have_same_spans(windows, old windows), model.could_start(least, edge)
-    invariant every later in at..windows.size { identical(windows[later], (old windows)[later]) }
     invariant every done in 0..at {
       model.has_slid(windows[done], edge) and model.has_tried_window(least, edge, windows[done])
     }
 
     narrowest = windows[at].narrowest
-    if narrowest > edge {
-      prove every later in at..windows.size {
-        windows[later].narrowest > edge
-          and model.has_slid(windows[later], edge)
-          and model.has_tried_window(least, edge, windows[later])
-      }
-
-      break
-    }
+    if narrowest > edge { break }
 
     spec earlier = least
     windows[at].slide(
@@ -279,17 +260,10 @@ inline fn try_spans(
   claim every span in spans { model.has_tried(least, edge, span) }
 
   proof nothing_starts_early(model)
-  for at, span in spans {
+  for span in spans {
     invariant model.could_start(least, edge), every way, key in least { key <= (old least)[way] }
-    invariant every done in 0..at { model.has_tried(least, edge, spans[done]) }
 
-    if span > edge {
-      prove every later in at..spans.size {
-        spans[later] > edge and model.has_tried(least, edge, spans[later])
-      }
-
-      break
-    }
+    if span > edge { break }
 
     keep_least(edit least, starting[(edge - span) % starting.size])
     prove every way, key in least { key >= model.best_start(edge, way) } by {
@@ -320,9 +294,6 @@ inline fn end_at_edge(
   proof endings_fit(model, _edge)
   end_columns(edit keys, running, charges)
   if keys.size > stride { keep_least(edit keys[..stride], keys[stride..]) }
-  prove every seam in 0..model.strips() { keys[seam] == model.ending(_edge, seam) } by {
-    unfold model.ending(_edge, seam)
-  }
 }
 
 inline fn start_at_edge(edit row: [Int], before: [Int], running: [Int], _edge: Size, model: Model) {
@@ -333,13 +304,9 @@ inline fn start_at_edge(edit row: [Int], before: [Int], running: [Int], _edge: S
 
   proof running_fits(model, _edge)
   proof edges_are_bounded(model, _edge + 1)
-  prove model.is_bounded(_edge)
   stride = before.size
   start_columns(edit row[..stride], before, running[..stride])
   if row.size > stride { start_columns(edit row[stride..], before, running[stride..]) }
-  prove every way, key in row { key == model.starting(_edge, way) } by {
-    unfold model.starting(_edge, way)
-  }
 }
 
 inline fn keep_choices(edit choices: Choices, before: [Int], edge: Size, model: Model) {
@@ -352,7 +319,6 @@ inline fn keep_choices(edit choices: Choices, before: [Int], edge: Size, model: 
     key.floor_mod(cost_unit) < (2 * before.size) << model.span_bits
   } by {
     before_is_a_column(model, edge, seam)
-    choice_is_below(key, before.size, model.span_bits)
   }
 
   choices.keep(edge, before)

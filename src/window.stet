@@ -19,7 +19,6 @@ fn Window.new(narrowest: Size, widest: Size, ways: Size, model: Model) -> Window
   proved require 1 <= narrowest <= widest <= model.grid.slices, ways == model.ways()
   claim result.narrowest == narrowest, result.widest == widest, result.has_rows_to(0, model)
 
-  proof nothing_starts_early(model)
   row = List.filled(ways, unreachable)
   Window { narrowest, widest, rows: List.filled(widest - narrowest + 2, row), least_filled: row }
 }
@@ -36,15 +35,8 @@ inline fn Window.slide(edit self, row: [Int], edit least: [Int], edge: Size, mod
       == min((old least)[way], model.least_among(edge - (@widest - @narrowest), edge + 1, way))
   }
 
-  spec (block, size) = (edge - @filled, @widest - @narrowest + 1)
   add_to_block(row, edit @rows[@filled], @rows[@filled + 1], edit @least_filled, edit least)
   @filled += 1
-  prove model.is_least_among(@least_filled, block, edge + 1)
-  prove every way in 0..least.size {
-    least[way] == min((old least)[way], model.least_among(edge + 1 - size, edge + 1, way))
-  } by {
-    rows_join(model, edge + 1 - size, block, edge + 1, way)
-  }
 
   if @filled + 1 < @rows.size { return }
 
@@ -61,17 +53,10 @@ inline fn close_block(edit rows: [List<Int>], _block: Size, model: Model) {
   claim rows[0].size == model.ways()
   claim every at in 1..rows.size { model.is_least_among(rows[at], _block + at, end) }
 
-  prove model.is_least_among(rows[rows.size - 2], end - 1, end)
   for later in reverse 2..rows.size - 1 {
-    invariant every at in 0..later - 1 { model.is_starting(rows[at], _block + at) }
     invariant every at in later - 1..rows.size { model.is_least_among(rows[at], _block + at, end) }
 
     keep_least(edit rows[later - 1], rows[later])
-    prove every way in 0..model.ways() {
-      rows[later - 1][way] == model.least_among(_block + later - 1, end, way)
-    } by {
-      rows_join(model, _block + later - 1, _block + later, end, way)
-    }
   }
 }
 

@@ -9,9 +9,6 @@ proof fn limits_are_the_rule(model: Model, from: Int, to: Int) {
   apart = max(from - to, to - from)
   shortest = min(apart, strips - apart)
   prove is_step(strips, from, to, shortest)
-  prove every size in 0..strips {
-    if is_step(strips, from, to, size) { size == shortest }
-  }
 }
 
 // The score of some columns is that of all but the last, and the last one's share of the totals.
@@ -33,8 +30,6 @@ proof fn score_of_one_more(model: Model, earlier: [Column], column: Column, left
   prove width_of(earlier) / model.target.slice_width == left
   prove width_of(columns) / model.target.slice_width == left + span
   totals_grow(model, left, left + span, way)
-  prove opening_of(way, model.stride()) == column.opening,
-    (way >= model.stride()) == column.is_turned
 }
 
 proof fn join_one_more(design: Design, earlier: [Column], column: Column) {
@@ -45,10 +40,6 @@ proof fn join_one_more(design: Design, earlier: [Column], column: Column) {
       and design.widths.has(column.width)
       and (earlier.size == 0
         or may_follow(design, earlier[earlier.size - 1].opening, column.opening)))
-
-  columns = earlier + [column]
-  prove columns[earlier.size] == column,
-    every at, each_column in earlier { columns[at] == each_column }
 }
 
 // Following the choices back gives columns that keep the rules, and that score the key's cost.
@@ -66,11 +57,8 @@ proof fn choices_make_a_plan(model: Model, edge: Int, key: Int) {
   prove 1 <= width <= model.design.quilt_width, model.design.widths.has(width)
   column = Column { opening, is_turned: is_turned_in(key, model.span_bits), width }
   earlier = model.columns(left, model.before(left, opening))
-  prove columns == earlier + [column] by { unfold model.columns(edge, key) }
-  if left == 0 {
-    unfold model.before(left, opening)
-    unfold model.columns(left, model.before(left, opening))
-  } else {
+  prove columns == earlier + [column]
+  if left > 0 {
     before_is_a_column(model, left, opening)
     choices_make_a_plan(model, left, model.before(left, opening))
     limits_are_the_rule(model, opening_in(model.before(left, opening), model.span_bits), opening)
@@ -96,10 +84,7 @@ proof fn no_columns_beat_the_key(model: Model, columns: [Column]) {
   join_one_more(model.design, earlier, column)
   prove width_of(columns) == width_of(earlier) + column.width, width_of(earlier) >= 0
   left = width_of(earlier) / model.grid.slice_width
-  if earlier.size == 0 {
-    prove left == 0
-    unfold model.before(left, column.opening)
-  } else {
+  if earlier.size > 0 {
     no_columns_beat_the_key(model, earlier)
     limits_are_the_rule(model, earlier[earlier.size - 1].opening, column.opening)
     edges_are_bounded(model, left)
@@ -112,7 +97,6 @@ proof fn no_columns_beat_the_key(model: Model, columns: [Column]) {
       is some(span) {
     score_of_one_more(model, earlier, column, left, span)
     prove edge == left + span, edge <= model.grid.slices
-    prove model.is_edge(edge)
     edges_are_bounded(model, edge)
     way_ends_well(model, edge, model.way_for(column.opening, column.is_turned))
     seam_ends_well(model, edge, column.opening)
@@ -137,6 +121,5 @@ proof fn least_key_is_best(model: Model, key: Int) {
     if keeps_the_rules(model.design, other) { cost_in(key) <= model.target.score(other) }
   } by {
     no_columns_beat_the_key(model, other)
-    prove width_of(other) / model.grid.slice_width == edge
   }
 }

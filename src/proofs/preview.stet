@@ -70,7 +70,6 @@ proof fn stripes_show_columns(
   claim line.size == scale.edge(width_of(columns)), every index in line { index < 2 * shades }
   claim shows_line(line, design, columns, scale, row, is_seam)
 
-  unfold shows_line(line, design, columns, scale, row, is_seam)
   if columns.size == 0 { return }
 
   (earlier, column) = (columns[..columns.size - 1], columns[columns.size - 1])
@@ -82,10 +81,8 @@ proof fn stripes_show_columns(
   unfold shows_line(before, design, earlier, scale, row, is_seam)
   prove line.size == scale.edge(width_of(columns)), line[..left] == before
   prove every at in 0..columns.size { earlier[..at] == columns[..at] }
-  prove columns[..earlier.size + 1] == columns
 
   fabric = Int(fabric_at(design.tube, column.opening, column.is_turned, row))
-  prove fabric < shades
   prove every x in left..line.size {
     line[x]
       == fabric + if is_seam or (x == left and line.size - left >= 4) { Int(shades) } else { 0 }

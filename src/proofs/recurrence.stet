@@ -35,7 +35,6 @@ proof fn costs_fit(model: Model, edge: Int) {
   claim 0 <= model.most_cost(edge) <= 2_040_500_000, edge <= 250_000
 
   prove model.grid.slices * 32 <= max_cells, model.grid.slices * model.strips() <= max_cells
-  prove edge * model.strips() <= max_cells
 }
 
 proof fn totals_grow(model: Model, from: Int, to: Int, way: Int) {
@@ -58,15 +57,11 @@ proof fn key_parts(key: Int, cost: Int, opening: Int, turns: Int, span: Int, spa
   require key == cost * cost_unit + ((2 * opening + turns) << span_bits) + span
   claim cost_in(key) == cost, opening_in(key, span_bits) == opening
   claim is_turned_in(key, span_bits) == (turns == 1), span_in(key, span_bits) == span
-
-  cases span_bits
 }
 
 proof fn choices_fit(model: Model, opening: Int) {
   require 0 <= opening < model.stride()
   claim (2 * opening + 2) << model.span_bits <= 4 * max_cells
-
-  prove (opening + 1) * (1 << model.span_bits) <= model.stride() * (2 * model.grid.slices)
 }
 
 proof fn column_key(model: Model, edge: Int, span: Int, way: Int) {
@@ -77,8 +72,6 @@ proof fn column_key(model: Model, edge: Int, span: Int, way: Int) {
   claim opening_in(key, model.span_bits) == opening_of(way, model.stride())
   claim is_turned_in(key, model.span_bits) == (way >= model.stride())
 
-  unfold model.starting(edge - span, way)
-  unfold model.charge(way)
   opening = opening_of(way, model.stride())
   turns = if way >= model.stride() { 1 } else { 0 }
   choices_fit(model, opening)
@@ -93,7 +86,6 @@ proof fn start_is_reachable(model: Model, edge: Int, way: Int) {
     model.starting(edge, way) == unreachable
   }
 
-  unfold model.starting(edge, way)
   if model.is_edge(edge) {
     costs_fit(model, edge)
     totals_grow(model, 0, edge, way)
@@ -110,11 +102,7 @@ proof fn least_start_is_least(model: Model, edge: Int, way: Int, count: Int) {
   claim least == unreachable
     or any at in 0..count { least == model.starting(edge - model.grid.spans[at], way) }
 
-  unfold model.least_start(edge, way, count)
-  if count > 0 {
-    least_start_is_least(model, edge, way, count - 1)
-    unfold model.starting(edge - model.grid.spans[count - 1], way)
-  }
+  if count > 0 { least_start_is_least(model, edge, way, count - 1) }
 }
 
 spec fn Model.best_start(self, edge: Int, way: Int) -> Int {
@@ -147,16 +135,11 @@ proof fn way_ends_well(model: Model, edge: Int, way: Int) {
   claim every span in model.grid.spans {
     if model.is_edge(edge - span) { cost_in(key) <= model.cost_with(edge, span, way) }
   } by {
-    best_start_is_least(model, edge, way)
     column_key(model, edge, span, way)
   }
 
   best_start_is_least(model, edge, way)
-  prove model.best_start(edge, way) < unreachable by {
-    if model.grid.spans.first_where(span => model.is_edge(edge - span)) is some(span) {
-      start_is_reachable(model, edge - span, way)
-    }
-  }
+  prove model.best_start(edge, way) < unreachable
 
   if model.grid.spans.first_where(
     span => model.best_start(edge, way) == model.starting(edge - span, way)
@@ -164,12 +147,6 @@ proof fn way_ends_well(model: Model, edge: Int, way: Int) {
     start_is_reachable(model, edge - span, way)
     column_key(model, edge, span, way)
     totals_grow(model, edge - span, edge, way)
-    prove model.is_bounded(edge - span)
-    prove 0
-      <= cost_in(model.before(edge - span, opening_of(way, model.stride())))
-      <= model.most_cost(edge - span)
-    prove model.most_cost(edge)
-      == model.most_cost(edge - span) + span * 255 * model.strips() + 2 * span
   }
 }
 
@@ -183,7 +160,6 @@ proof fn seam_ends_well(model: Model, edge: Int, seam: Int) {
   claim key <= model.ending_in(edge, seam)
   claim if model.design.may_turn { key <= model.ending_in(edge, model.stride() + seam) }
 
-  unfold model.ending(edge, seam)
   way_ends_well(model, edge, seam)
   if model.design.may_turn { way_ends_well(model, edge, model.stride() + seam) }
 }
@@ -201,7 +177,6 @@ proof fn least_ending_is_least(model: Model, edge: Int, seam: Int, count: Int) {
     model.limits().allow(from, seam) and least == model.ending(edge, from)
   }
 
-  unfold model.least_ending(edge, seam, count)
   if count > 0 { least_ending_is_least(model, edge, seam, count - 1) }
 }
 
@@ -218,13 +193,11 @@ proof fn before_is_least(model: Model, edge: Int, seam: Int) {
     model.limits().allow(from, seam) and key == model.ending(edge, from)
   }
 
-  unfold model.before(edge, seam)
   least_ending_is_least(model, edge, seam, model.strips())
 
   // Some step is always allowed.
   further = seam + model.design.min_step
   neighbor = if further < model.strips() { further } else { further - model.strips() }
-  prove model.limits().allow(neighbor, seam)
   seam_ends_well(model, edge, neighbor)
   costs_fit(model, edge)
 }
@@ -237,13 +210,10 @@ proof fn edges_are_bounded(model: Model, count: Int) {
   edge = count - 1
   edges_are_bounded(model, edge)
   if model.is_edge(edge) {
-    costs_fit(model, edge)
     prove every seam in 0..model.stride() {
       0 <= cost_in(model.before(edge, seam)) <= model.most_cost(edge)
     } by {
-      if edge == 0 or seam >= model.strips() {
-        unfold model.before(edge, seam)
-      } else {
+      if edge > 0 and seam < model.strips() {
         before_is_least(model, edge, seam)
         prove every from in 0..model.strips() {
           0 <= cost_in(model.ending(edge, from)) <= model.most_cost(edge)

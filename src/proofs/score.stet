@@ -23,25 +23,6 @@ spec fn looked_up(
     + tables[last][fabric_at(tube, opening, is_turned, rows[last])]
 }
 
-proof fn one_more_lookup(
-  tables: [Mismatches],
-  rows: [u32],
-  unrolled: [FabricIndex],
-  tube: [FabricIndex],
-  opening: Int,
-  is_turned: Bool,
-  at: Int,
-) {
-  require 0 <= at < tables.size, rows.size == tables.size, is_unrolled(unrolled, tube)
-
-  spec strip = opening + if is_turned { tube.size - 1 - rows[at] } else { rows[at] }
-
-  require 0 <= strip < unrolled.size
-
-  claim looked_up(tables[..at + 1], rows[..at + 1], tube, opening, is_turned)
-    == looked_up(tables[..at], rows[..at], tube, opening, is_turned) + tables[at][unrolled[strip]]
-}
-
 proof fn lookups_split(
   tables: [Mismatches],
   rows: [u32],
@@ -119,21 +100,6 @@ proof fn tables_give_score(
   require are_tables(tables, palette, cells)
   claim table_sum(tables, tube, opening, is_turned)
     == ring_score(palette, tube, cells, opening, is_turned)
-
-  unfold table_sum(tables, tube, opening, is_turned)
-  unfold ring_score(palette, tube, cells, opening, is_turned)
-}
-
-proof fn blank_scores(totals: [i32], palette: Palette, tube: [FabricIndex], cells: [Cell]) {
-  require every total in totals { total == 0 }, every cell in cells { cell == 0 }
-  claim are_scores(totals, palette, tube, cells)
-
-  stride = padded(tube.size)
-  prove every way in 0..totals.size {
-    ring_score(palette, tube, cells, opening_of(way, stride), way >= stride) == 0
-  } by {
-    unfold ring_score(palette, tube, cells, opening_of(way, stride), way >= stride)
-  }
 }
 
 proof fn every_row_looked_up(
@@ -178,7 +144,6 @@ proof fn whole_scores(
   } by {
     every_row_looked_up(tables, rows, tube, opening_of(way, stride), way >= stride, tables.size)
     tables_give_score(palette, tube, cells, tables, opening_of(way, stride), way >= stride)
-    unfold table_sum(tables, tube, opening_of(way, stride), way >= stride)
   }
 }
 
@@ -204,8 +169,6 @@ proof fn one_swap(
           - change_in_sum(news[..last], complements[..last], rows[..last], tube, opening, is_turned)
     }
   } by {
-    unfold table_sum(swapped, tube, opening, is_turned)
-    unfold table_sum(tables, tube, opening, is_turned)
     sum_differs_at(
       range_list(0, tables.size),
       rows[last],
@@ -213,11 +176,6 @@ proof fn one_swap(
       row => tables[row][fabric_at(tube, opening, is_turned, row)],
     )
   }
-}
-
-proof fn shifted_bits(mask: u64, shift: Int) {
-  require 0 <= shift < 32
-  claim every k in 0..64 { has_bit(mask >> shift, k) == has_bit(mask, k + shift) }
 }
 
 // Whether a total stays within 32 bits as the excess is taken off it, and then a sum is added.

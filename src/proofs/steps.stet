@@ -63,10 +63,4 @@ proof fn runs_are_the_steps(around: [Int], keys: [Int], limits: Limits, seam: In
     size = min(max(from - seam, seam - from), keys.size - max(from - seam, seam - from))
     prove around[middle - size] == key or around[middle + size] == key
   }
-
-  prove every place in seam..middle + limits.max_step + 1 {
-    if place <= middle - limits.min_step or place >= middle + limits.min_step {
-      limits.allow(seam_at(place, keys.size, limits.max_step), seam)
-    }
-  }
 }

@@ -102,46 +102,11 @@ spec fn Model.has_tried_window(self, keys: [Int], edge: Int, window: Window) -> 
 proof fn all_start_at_zero(model: Model, row: [Int]) {
   require row.size == model.ways(), every key in row { key == 0 }
   claim model.is_starting(row, 0), model.is_running(row, 0)
-
-  prove every way in 0..row.size { model.starting(0, way) == 0 } by {
-    unfold model.starting(0, way)
-    unfold model.before(0, opening_of(way, model.stride()))
-  }
 }
 
 proof fn nothing_starts_here(model: Model, row: [Int], edge: Int) {
   require not model.is_edge(edge), row.size == model.ways(), every key in row { key == unreachable }
   claim model.is_starting(row, edge)
-
-  prove every way in 0..row.size { model.starting(edge, way) == unreachable } by {
-    unfold model.starting(edge, way)
-  }
-}
-
-proof fn ring_turns(model: Model, earlier: [List<Int>], ring: [List<Int>], edge: Int) {
-  require edge >= 1, model.is_ring(earlier, edge - 1), ring.size == earlier.size
-  require model.is_starting(ring[edge % ring.size], edge)
-  require every slot in 0..ring.size { slot == edge % ring.size or ring[slot] == earlier[slot] }
-  claim model.is_ring(ring, edge)
-
-  prove every latest in max(edge + 1 - ring.size, 0)..edge {
-    latest % ring.size != edge % ring.size
-  }
-}
-
-proof fn same_spans_cover(
-  lone_spans: [Size],
-  earlier: [Window],
-  windows: [Window],
-  spans: [Size],
-  depth: Int,
-) {
-  require covers(lone_spans, earlier, spans, depth), have_same_spans(windows, earlier)
-  claim covers(lone_spans, windows, spans, depth)
-
-  prove every at, window in earlier {
-    window.narrowest == windows[at].narrowest and window.widest == windows[at].widest
-  }
 }
 
 proof fn unreachable_could_start(model: Model, keys: [Int], edge: Int) {
@@ -170,8 +135,6 @@ proof fn window_was_tried(model: Model, window: Window, earlier: [Int], keys: [I
     best_start_is_least(model, edge, way)
     prove every start in edge - window.widest..edge + 1 - window.narrowest {
       model.best_start(edge, way) <= model.starting(start, way)
-    } by {
-      prove is_span(edge - start, model.grid.spans)
     }
   }
 }
@@ -189,9 +152,6 @@ proof fn all_were_tried(
   require every window in windows { model.has_tried_window(keys, edge, window) }
   claim every way, key in keys { key == model.best_start(edge, way) } by {
     best_start_is_least(model, edge, way)
-    prove every span in model.grid.spans { key <= model.starting(edge - span, way) } by {
-      prove is_tried(span, lone_spans, windows)
-    }
   }
 }
 
@@ -213,8 +173,6 @@ proof fn endings_fit(model: Model, edge: Int) {
     edges_are_bounded(model, edge)
     way_ends_well(model, edge, way)
     costs_fit(model, edge)
-    choices_fit(model, opening_of(way, model.stride()))
-    unfold model.charge(way)
   }
 }
 
@@ -237,18 +195,6 @@ proof fn steps_give_before(model: Model, keys: [Int], before: [Int], edge: Int) 
     if seam < model.strips() {
       edges_are_bounded(model, edge)
       before_is_least(model, edge, seam)
-      prove every from in 0..model.strips() {
-        keys[..model.strips()][from] == model.ending(edge, from)
-      }
-    } else {
-      unfold model.before(edge, seam)
     }
   }
-}
-
-proof fn choice_is_below(key: Int, strips: Int, span_bits: SpanBits) {
-  require opening_in(key, span_bits) < strips
-  claim key.floor_mod(cost_unit) < (2 * strips) << span_bits
-
-  cases span_bits
 }

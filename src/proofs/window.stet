@@ -37,21 +37,10 @@ spec fn Window.has_rows_to(self, edge: Int, model: Model) -> Bool {
     })
 }
 
-proof fn rows_join(model: Model, from: Int, middle: Int, to: Int, way: Int) {
-  require from <= middle <= to
-  decreases to - middle
-  claim model.least_among(from, to, way)
-    == min(model.least_among(from, middle, way), model.least_among(middle, to, way))
-
-  if middle < to { rows_join(model, from, middle, to - 1, way) }
-}
-
 proof fn nothing_starts_early(model: Model) {
   claim every edge: Int {
     every way: Int {
       if edge < 0 { model.starting(edge, way) == unreachable }
     }
-  } by {
-    unfold model.starting(edge, way)
   }
 }
