@@ -43,18 +43,27 @@ A PNG is decompressed a piece at a time, straight into the slices, and a large o
 | A photograph of 4,000 by 3,000 pixels | 22 ms | 13 MB |
 
 ## How sure it is
+The proofs start from the design once it has been read, and from the picture once it has been averaged into cells. They stop at the numbers that go into the instructions, and at the preview's rows before they're compressed.
+
 **Proved:**
+- A design is refused for its widths only if no mix of them adds up to the quilt's width, or if it would have over 8 million cells (src/grid.stet).
+- Otherwise the search always ends with a plan, and never overflows or panics (src/search.stet).
+- In that plan, each column is opened at a seam of the tube, and is upside down only if that's allowed. Every step is within the limits. Every width is an allowed one, and they add up to exactly the quilt's width.
+- No other plan that keeps those rules has a lower score (src/plan_score.stet), given each cell's distances from the fabrics. That covers the byte shuffles, scoring only the cells that change, sharing that among cores, and the sweep. Working out the distances is only tested.
 - The fabrics that are worked out for a column are exactly the tube's, parted at one seam, and reversed only if the column is turned.
 - Each column gets one ring, with a seam allowance on both sides, and the rings that are cut from a tube fit in it.
 - A fabric's amount covers its strips in every tube, each with both seam allowances, and is rounded up to the next length that's sold.
+- The rows that are worked out for the table of rings have each ring once, under its own tube and width. The strip numbers that are worked out for opening a ring give that column's fabrics.
+- The preview has at least one pixel, and exactly as many as its header says. Each is drawn in the palette's entry for its patch's fabric, or for that fabric's seam line (src/preview.stet).
 
-**Checked on every run,** by a check that's proved to accept exactly the plans that keep these rules. The program stops if the search ever breaks one.
-- Each column is opened at a seam of the tube, and is upside down only if that's allowed.
-- Every step is within the limits.
-- Every width is an allowed one, and they add up to exactly the quilt's width.
+The last five are about calls that return: they rule out a wrong answer, and not a panic. The longer proofs are in src/proofs/, and the sweep's goes by way of a plain model, src/recurrence.stet.
+
+**Checked on every run,** before the search, since its proof relies on it: the cells have the quilt's strips and slices, and no cell's color is more than its opacity.
 
 **Only tested:**
-- The vector code averages and scores as plain versions do. It estimates colors in single precision, and test/colors.stet checks every color against the error that it allows for.
-- The search finds a plan whenever there's one, with as good a score as an exhaustive search.
-- The printed instructions and the preview say what the plan and those amounts say. test/sew.py follows the instructions for 215 random designs, and compares each quilt with its preview.
-- Reading designs, sketches and PNGs, and refusing damaged ones. The PNG reader is compared with a plain one, on one core and on several, with its jobs in random orders.
+- Averaging the picture into cells, which is compared with a plain version.
+- Each cell's distances from the fabrics. They're estimated in single precision and compared with their definition, and test/colors.stet checks every color against the error that's allowed for.
+- That all of this adds up to the score in NOTES.md. test/best.py works scores out from the picture and those words alone, for 127 random designs, and finds no better plan than the printed one.
+- The nearest widths that are suggested for a design that's refused.
+- Writing the numbers out as instructions, and writing the preview's palette, compressed rows and checksums. test/sew.py follows the instructions for 215 random designs, with sketches and PNGs and with tubes of up to thousands of strips. It compares each quilt with every pixel of its preview.
+- Reading designs, sketches and PNGs, and refusing damaged ones. The PNG reader is compared with a plain one, on one core and on several, with its jobs in random orders. Every color type and depth is shared among cores, as noise and as a drawing.
