@@ -46,7 +46,7 @@ A PNG is decompressed a piece at a time, straight into the slices, and a large o
 The proofs start from the design once it has been read, and from the picture once it has been averaged into cells. They stop at the numbers that go into the instructions, and at the preview's rows before they're compressed.
 
 **Proved:**
-- A design is refused for its widths only if no mix of them adds up to the quilt's width, or if it would have over 8 million cells (src/grid.stet).
+- A design that has been read is left without a plan only if no mix of its widths adds up to the quilt's width, or if it would have over 8 million cells, counted as NOTES.md says (src/grid.stet).
 - Otherwise the search always ends with a plan, and never overflows or panics (src/search.stet).
 - In that plan, each column is opened at a seam of the tube, and is upside down only if that's allowed. Every step is within the limits. Every width is an allowed one, and they add up to exactly the quilt's width.
 - No other plan that keeps those rules has a lower score (src/plan_score.stet), given each cell's distances from the fabrics. That covers the byte shuffles, scoring only the cells that change, sharing that among cores, and the sweep. Working out the distances is only tested.
