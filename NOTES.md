@@ -1,10 +1,5 @@
 # Notes
 
-## Open questions about the spec
-- **What is the step between an upright column and one that's upside down?** The spec doesn't say. Here a step is always the number of strips between the seams at which two rings were opened, the short way round the tube. So turning a ring over is no step by itself.
-- **Who orders the stripes?** "The stated tube" is taken to be the quilter's. The program rotates and reverses that order, and never rearranges it.
-- **What if the rings need more than one width of fabric?** The plan then asks for several copies of the same tube, and no ring is pieced from two of them.
-
 ## Rules that must always hold
 1. I can make every column from my tube by unpicking one seam.
 2. No column is upside down unless I allowed that.
@@ -15,6 +10,9 @@
 7. No other plan within my limits scores better against my picture.
 
 ## Other rules
+- A step is the number of strips between the seams at which two rings were opened, the short way round the tube, whichever way up the columns are. So turning a ring over is no step by itself.
+- The tube's order is the quilter's. It's rotated and reversed, and never rearranged.
+- If one tube is too short for the rings, the plan asks for more of the same, and no ring is pieced from two.
 - A plan's score is the distance in Oklab between each patch and the picture under it, from 0 to 255 for each cell, added up over the quilt. Each column adds 1, and a turned one adds 1 more, so that seams and turns that gain nothing are left out. The lowest score wins.
 - A cell is one strip tall, and as wide as the largest length that divides every allowed width. Its color is the average of the picture there.
 - That average is of red, green and blue in sRGB, each multiplied by the opacity, and of the opacity itself. A distance is multiplied by the cell's opacity, from 0 to 255. Each of these steps rounds to the nearest whole number, with halves going up.

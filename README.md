@@ -26,6 +26,8 @@ A design has one setting on each line. A line that starts with `#` is a comment.
 
 With `steps 1 to …` every seam shifts the stripes, so a level stretch of the drawing zigzags. `steps 0 to …` lets it lie flat.
 
+With `turn yes`, the stripes can jump beside a turned column, because a step is counted between the opened seams, whichever way up the columns are. Even `steps 0 to 0` allows ABCD next to DCBA.
+
 ## The picture
 It's a PNG, or a text sketch in the fabrics' letters, like examples/wave.txt. It's stretched to fill the quilt. Any fabric will do where a PNG is transparent or a sketch has a dot, so you can draw just the line that one fabric should follow. Every column has all of the tube's strips, so waves, ridges and ribbons come out well, and closed shapes don't.
 

@@ -7,6 +7,7 @@ import ./png_writer
 const small_design: Str = embed "../test/golden/small.quilt"
 const small_sketch: Str = embed "../test/golden/small.txt"
 const small_instructions: Str = embed "../test/golden/small.out"
+const golden = embed "../test/golden/"
 
 fn with_tool(scene: fn()) {
   scenarios.run(
@@ -25,6 +26,29 @@ test "a plan that was checked by hand" with scenarios {
   with_tool(() => {
     expect run_command("design sketch") == CommandResult { stdout: small_instructions }
   })
+}
+
+fn golden_file(name: Str) -> List<u8> {
+  (golden.first_where(file => file.0 == name) else panic("it's in test/golden")).1
+}
+
+fn expect_golden_plan(design: Str, picture: Str, plan: Str) {
+  write_file("design", golden_file(design))
+  write_file("picture", golden_file(picture))
+  expect run_command("design picture") == CommandResult { stdout: golden_file(plan).utf8_lossy() }
+}
+
+test "a step is counted between the seams, whichever way up the columns are" with scenarios {
+  name = each("turned-step", "turned-in-place")
+  with_tool(() => expect_golden_plan("{name}.quilt", "{name}.txt", "{name}.out"))
+}
+
+test "the tube isn't rearranged to suit the picture" with scenarios {
+  with_tool(() => expect_golden_plan("fixed-order.quilt", "fixed-order.txt", "fixed-order.out"))
+}
+
+test "rings that don't fit in one tube are cut whole from another" with scenarios {
+  with_tool(() => expect_golden_plan("two-tubes.quilt", "two-tubes.txt", "two-tubes.out"))
 }
 
 test "a mistake names its file" with scenarios {

@@ -1,0 +1,38 @@
+BARGELLO QUILT, 2 in wide and 4 in tall
+It has 1 column of 4 patches. Every seam is 1/4 in, and every size to cut allows for that.
+
+1. CUT THE STRIPS
+Cut each strip 1 1/2 in wide, across the fabric. It has to be 40 in long once it's trimmed.
+Buy more for shrinkage and squaring up, and for the backing and binding.
+
+Letter  Fabric  Strips  They take  Buy
+A       White   1       1 1/2 in   1/8 yd
+B       Red     1       1 1/2 in   1/8 yd
+C       Blue    1       1 1/2 in   1/8 yd
+D       Black   1       1 1/2 in   1/8 yd
+
+2. SEW 1 TUBE
+For each tube, join these strips along their long edges, in order, and press the seams one way.
+Chalk a line along the back of strip 1, to count from. Then sew strip 4 to strip 1.
+
+Strip  Letter  Fabric
+1      A       White
+2      B       Red
+3      C       Blue
+4      D       Black
+
+3. SLICE THE RINGS
+Lay each tube flat, and cut across its seams. Label each ring with its column.
+
+Tube  Cut width  Rings  For columns
+1     2 1/2 in   1      1
+
+4. OPEN THE RINGS
+Unpick one seam of each ring, and don't cut it. Lay the columns out face up, from left to right.
+
+Column  Finished width  Unpick between  Top strip  Way up   Fabrics from the top
+1       2 in            4 and 1         1          upright  ABCD
+
+5. JOIN THE COLUMNS
+Sew them together in order, matching the seams.
+The top now measures 2 1/2 in by 4 1/2 in, with a seam allowance all round for the binding.

@@ -1,0 +1,9 @@
+width 2
+strip 1
+widths 2
+steps 0 to 2
+tube ABCD
+fabric A #ffffff White
+fabric B #ff0000 Red
+fabric C #0000ff Blue
+fabric D #000000 Black

@@ -1,0 +1,4 @@
+A
+C
+B
+D

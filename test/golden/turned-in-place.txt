@@ -1,0 +1,4 @@
+AD
+BC
+CB
+DA

@@ -1,0 +1,4 @@
+AA
+BD
+CC
+DB

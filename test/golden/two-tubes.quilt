@@ -1,0 +1,10 @@
+width 6
+strip 1
+widths 2
+steps 1 to 1
+fabric-width 5
+tube ABCD
+fabric A #ffffff White
+fabric B #ff0000 Red
+fabric C #0000ff Blue
+fabric D #000000 Black

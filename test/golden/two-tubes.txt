@@ -1,0 +1,4 @@
+ABC
+BCD
+CDA
+DAB
