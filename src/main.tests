@@ -114,6 +114,11 @@ test "a plan's own preview gives the same plan" with scenarios {
   })
 }
 
+test "a drawing of smooth pen strokes gets its plan" with scenarios {
+  name = each("gray", "layer", "color")
+  with_tool(() => expect_golden_plan("lines.quilt", "{name}.png", "{name}-plan.txt"))
+}
+
 test "a picture that can't be read is explained" with scenarios {
   with_tool(() => {
     write_file("a.png", png_writer.signature)
