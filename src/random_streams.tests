@@ -3,8 +3,16 @@ import random
 import cursor/low_bits
 import ./plain_writer { adler32, fixed_code, length_bases, length_extra_bits, reversed_code }
 
+// How a block's own code for literals and lengths comes about.
+pub type Shape = grown | fitted
+
 // Returns a stream and the bytes that it holds. A block has up to `most` symbols.
-pub fn random_stream(edit rng: random.Rng, blocks: Size, most: Size) -> (List<u8>, List<u8>) {
+pub fn random_stream(
+  edit rng: random.Rng,
+  blocks: Size,
+  most: Size,
+  shape: Shape = :grown,
+) -> (List<u8>, List<u8>) {
   var writer = low_bits.Writer.append_to([0x78, 0x01]), bytes = List<u8>()
   for block in 1..=blocks {
     count = rng.below(most + 1)
@@ -22,8 +30,8 @@ pub fn random_stream(edit rng: random.Rng, blocks: Size, most: Size) -> (List<u8
     var literals = List.filled_by(288, symbol => fixed_code(symbol).1)
     var distances = List.filled(32, 5)
     if kind == 2 {
-      (literals, distances) = (random_lengths(edit rng, 286), random_lengths(edit rng, 30))
-      literals.swap(256, literals.find_where(length => length > 0) else panic("there are codes"))
+      literals = if shape is :grown { grown_literals(edit rng) } else { fitted_literals(edit rng) }
+      distances = random_lengths(edit rng, 30)
       put_lengths(edit writer, literals, distances)
     }
 
@@ -45,6 +53,43 @@ pub fn stream_in_blocks(bytes: [u8], block_size: Size) -> List<u8> {
   }
 
   concat([writer.finish(), adler32(bytes).be_bytes()])
+}
+
+fn grown_literals(edit rng: random.Rng) -> List<Int> {
+  var lengths = random_lengths(edit rng, 286)
+  lengths.swap(256, lengths.find_where(length => length > 0) else panic("there are codes"))
+  lengths
+}
+
+// Fits a code to how often each byte and each length of match is used, as an encoder does. They
+// range from all being used alike, to most being rare or unused.
+fn fitted_literals(edit rng: random.Rng) -> List<Int> {
+  (spread, unused) = (1 + rng.below(5), max(rng.below(200) - 100, 0))
+  (byte_weight, match_weight) = (1 + rng.below(4), 1 + rng.below(4))
+  counts = List.filled_by(286, symbol => {
+    if symbol == 256 { return 1 }
+    if rng.below(100) < unused { return 0 }
+    weight = if symbol < 256 {
+      byte_weight
+    } else {
+      match_weight << length_extra_bits[symbol - 257]
+    }
+
+    weight << rng.below(spread)
+  })
+
+  // Each code is as long as its share asks, and then the room that's left makes some shorter.
+  total = counts.sum()
+  var lengths =
+    counts.map(count => if count == 0 { 0 } else { max((total / count).bit_width(), 1) })
+  var room = (1 << 15) - lengths.sum(bits => if bits == 0 { 0 } else { 1 << (15 - bits) })
+  for edit bits in lengths {
+    if bits > 1 and room >= 1 << (15 - bits) {
+      (room, bits) = (room - (1 << (15 - bits)), bits - 1)
+    }
+  }
+
+  lengths
 }
 
 // Grows a tree by splitting leaves, and gives them to symbols at random.

@@ -195,6 +195,13 @@ test "a generated stream comes back, and a damaged one is treated as the plain v
   _ = expect_plain_bytes(stream[..rng.below(stream.size)], bytes.size)
 }
 
+test "a stream comes back whatever its codes were fitted to" (seed: u32) {
+  var rng = random.new(seed)
+  (stream, bytes) = random_stream(edit rng, 6, 1000, :fitted)
+  expect expect_plain_bytes(stream, bytes.size) == bytes
+  expect decompress(stream, bytes.size, (1 + rng.below(2000), 5000), may_guess: true) == bytes
+}
+
 test "a stream that's longer than the furthest match reaches comes back" {
   var rng = random.new(each(0..4))
   (stream, bytes) = random_stream(edit rng, 5, 12_000)
