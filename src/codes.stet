@@ -76,23 +76,47 @@ const max_symbols = 288
 const distance_symbols = 30
 
 // The codes of each length are consecutive numbers, which follow on from the shorter ones.
-data Code {
+type Code {
   // For each length: where its codes end, if they're padded with zeros to the longest length, and
   // where its symbols end.
   limits: [u16; max_code_bits + 1] = [0; max_code_bits + 1],
   ends: [u16; max_code_bits + 1] = [0; max_code_bits + 1],
   symbols: [u16; max_symbols] = [0; max_symbols],  // In the order of their codes.
 }
+  claim @limits[0] == 0, @ends[0] == 0
 
 // Takes the length of each symbol's code. Fails if there aren't that many codes to give out.
 fn Code.assign(edit self, lengths: [u8]) fails Damaged {
   require lengths.size <= max_symbols
+  proved require are_lengths(lengths)
+  claim never panics
+  claim if succeeds { @is_sound() }
+  claim every at, symbol in @symbols { symbol < lengths.size or symbol == (old @symbols)[at] }
 
   var counts = [0; max_code_bits + 1]
-  for length in lengths { counts[length] += 1 }
+  for at, length in lengths {
+    invariant counts.sum() == at
+    invariant every bits in 0..=max_code_bits {
+      counts[bits] == lengths[..at].count(other => other == bits)
+    }
+
+    counts[length] += 1
+  }
 
   var places = [0; max_code_bits + 1], limit = 0, end = 0
   for bits in 1..=max_code_bits {
+    invariant end == counts[1..bits].sum(),
+      end == @ends[bits - 1],
+      limit == @limits[bits - 1],
+      @limits[0] == 0,
+      @ends[0] == 0
+    invariant limit % (1 << (max_code_bits + 1 - bits)) == 0
+    invariant every shorter in 1..bits {
+      @has_room_at(shorter)
+        and places[shorter] >= 0
+        and places[shorter] + counts[shorter] <= lengths.size
+    }
+
     places[bits] = end
     end += counts[bits]
     limit += counts[bits] << (max_code_bits - bits)
@@ -103,6 +127,14 @@ fn Code.assign(edit self, lengths: [u8]) fails Damaged {
   // The symbols that have no code go last.
   places[0] = end
   for symbol, length in lengths {
+    invariant every bits in 0..=max_code_bits {
+      places[bits] >= 0
+        and places[bits] + counts[bits] - lengths[..symbol].count(other => other == bits)
+          <= lengths.size
+    }
+
+    invariant every at, kept in @symbols { kept < lengths.size or kept == (old @symbols)[at] }
+
     @symbols[places[length]] = u16(symbol)
     places[length] += 1
   }
@@ -111,9 +143,16 @@ fn Code.assign(edit self, lengths: [u8]) fails Damaged {
 // Visits each symbol whose code has this many bits, with that code as it's read.
 inline fn Code.for_each_of_length(self, bits: Int, visit: fn(Int, Int)) {
   require 1 <= bits <= first_bits
+  proved require @is_sound()
 
+  prove @has_room_at(bits)
   var code = Int(@limits[bits - 1]) >> (max_code_bits - first_bits)
-  for symbol in @symbols[@ends[bits - 1]..@ends[bits]] {
+  for at, symbol in @symbols[@ends[bits - 1]..@ends[bits]] {
+    invariant code
+      == (@limits[bits - 1] >> (max_code_bits - first_bits)) + (at << (first_bits - bits))
+    invariant code % (1 << (first_bits - bits)) == 0
+
+    proof reversed_fits(code, bits)
     visit(symbol, reversed_codes[code])
     code += 1 << (first_bits - bits)
   }
@@ -159,6 +198,10 @@ data Single { code: Int, leading: u64, following: u64 }
 
 // Takes the lengths of the codes for literals and lengths, and of those for distances.
 simd fn Tables.build(edit self, literals: [u8], distances: [u8]) fails Damaged {
+  require literals.size <= max_symbols, distances.size <= max_symbols
+  proved require are_lengths(literals), are_lengths(distances)
+  claim never panics
+
   simd512.enable()
   @literals.assign(literals)
   @distances.assign(distances)
@@ -183,6 +226,9 @@ inline fn double<T: Plain>(edit table: [T], bits: Int) {
 }
 
 inline fn Tables.build_first(edit self) {
+  proved require @literals.is_sound()
+  claim never panics
+
   // For each number of bits, where its singles end, and where the literals among them do.
   var ends = [0; first_bits + 1], literal_ends = [0; first_bits + 1], count = 0
 
@@ -190,9 +236,17 @@ inline fn Tables.build_first(edit self) {
   var long = [(0, 0, 0); 29], long_count = 0
   @first[0] = unusual
   for bits in 1..=first_bits {
+    invariant are_long(long[..long_count]),
+      are_listed(@singles[..count], ends, literal_ends, bits),
+      ends[bits - 1] == count
+
     double(edit @first, bits)
     literal_ends[bits] = count
     @literals.for_each_of_length(bits, (symbol, code) => {
+      invariant are_long(long[..long_count]),
+        are_listed(@singles[..count], ends, literal_ends, bits)
+      invariant ends[bits - 1] <= literal_ends[bits] <= count
+
       if symbol < end_of_block {
         (part, byte) = (one_literal + u64(bits), u64(symbol))
         @first[code] = part + (byte << 16) + table_part(after_one_literal)
@@ -207,8 +261,13 @@ inline fn Tables.build_first(edit self) {
     })
 
     for (index, prefix, prefix_bits) in long[..long_count] {
+      invariant are_listed(@singles[..count], ends, literal_ends, bits), literal_ends[bits] <= count
+      invariant every single in @singles[..count] { single.fits(bits) }
+
       if prefix_bits + length_extra_bits[index] != bits { continue }
       for extra in 0..1 << (bits - prefix_bits) {
+        invariant every single in @singles[..count] { single.fits(bits) }
+
         code = prefix | (extra << prefix_bits)
         part = length_part(length_bases[index] + extra) + u64(bits)
         @first[code] = part

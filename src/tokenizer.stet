@@ -129,6 +129,9 @@ inline fn Input.bits(edit self, count: Int) -> Int {
 }
 
 fn read_block_header(edit input: Input, edit tables: Tables) -> Phase {
+  // Whatever the bits are, and whatever codes they describe.
+  claim never panics
+
   match input.bits(2) {
     0 => {
       input.position = input.position.round_up(8)
@@ -155,6 +158,13 @@ fn CodeLengths.of_distances(self) -> [u8] { @all[@literal_count..@count] }
 
 // The lengths are themselves in a code.
 simd fn read_code_lengths(edit input: Input) -> CodeLengths {
+  claim never panics
+  claim if succeeds {
+    result.literal_count <= max_symbols
+      and 0 <= result.count - result.literal_count <= 32
+      and are_lengths(result.all)
+  }
+
   literal_count = input.bits(5) + 257
   count = literal_count + input.bits(5) + 1
 
@@ -165,7 +175,11 @@ simd fn read_code_lengths(edit input: Input) -> CodeLengths {
   // For each value of the next 7 bits, 8 times the symbol plus its code's length, if there's one.
   var table = [u8(0); 128]
   for bits in 1..=7 {
+    invariant every entry in table { entry < 8 * 19 }
+
     code.for_each_of_length(bits, (symbol, first) => {
+      invariant every entry in table { entry < 8 * 19 }
+
       for at in first..128 by 1 << bits { table[at] = u8(8 * symbol + bits) }
     })
   }
@@ -173,6 +187,8 @@ simd fn read_code_lengths(edit input: Input) -> CodeLengths {
   var lengths = CodeLengths { all: [0; 320 + 138], literal_count, count }, at = 0
   var rest = copy input
   while at < count {
+    invariant are_lengths(lengths.all), rest.position <= 8 * rest.bytes.size + 7 * at
+
     entry = table[low_bits_of(rest.peek(), 7)]
     if entry == 0 { fail Damaged {} }
     rest.position += entry % 8

@@ -1,5 +1,5 @@
 // The zlib format (RFC 1950 and 1951), in which a PNG keeps its pixels.
-part codes, deflate, inflate, lanes, segments, tokenizer
+part codes, deflate, inflate, lanes, segments, tokenizer, proofs/codes
 
 import masks
 import cpu/simd512
