@@ -189,8 +189,8 @@ type Tables {
   literals: Code = Code {},
   distances: Code = Code {},
 
-  // Room for the literals and lengths that fit in the first table, from the fewest bits.
-  singles: [Single; 512] = [Single { code: 0, leading: 0, following: 0 }; 512],
+  // The literals and lengths that fit in the first table, from the fewest bits.
+  singles: List<Single> = [],
 }
 
 // Its bits, and its part in a token that it starts and in one that starts with another literal.
@@ -230,53 +230,50 @@ inline fn Tables.build_first(edit self) {
   claim never panics
 
   // For each number of bits, where its singles end, and where the literals among them do.
-  var ends = [0; first_bits + 1], literal_ends = [0; first_bits + 1], count = 0
+  var ends = [0; first_bits + 1], literal_ends = [0; first_bits + 1]
 
   // The symbols whose lengths go on into extra bits, with their codes and the bits of those.
-  var long = [(0, 0, 0); 29], long_count = 0
+  var long = List<(Int, Int, Int)>()
+  @singles.clear()
   @first[0] = unusual
   for bits in 1..=first_bits {
-    invariant are_long(long[..long_count]),
-      are_listed(@singles[..count], ends, literal_ends, bits),
-      ends[bits - 1] == count
+    invariant are_long(long),
+      are_listed(@singles, ends, literal_ends, bits),
+      ends[bits - 1] == @singles.size
 
     double(edit @first, bits)
-    literal_ends[bits] = count
+    literal_ends[bits] = @singles.size
     @literals.for_each_of_length(bits, (symbol, code) => {
-      invariant are_long(long[..long_count]),
-        are_listed(@singles[..count], ends, literal_ends, bits)
-      invariant ends[bits - 1] <= literal_ends[bits] <= count
+      invariant are_long(long), are_listed(@singles, ends, literal_ends, bits)
+      invariant ends[bits - 1] <= literal_ends[bits] <= @singles.size
 
       if symbol < end_of_block {
         (part, byte) = (one_literal + u64(bits), u64(symbol))
         @first[code] = part + (byte << 16) + table_part(after_one_literal)
         following = part + (byte << 24) + table_part(after_two_literals)
-        @singles[count] = Single { code, leading: part + (byte << 16), following }
-        count += 1
-        literal_ends[bits] = count
+        @singles.push(Single { code, leading: part + (byte << 16), following })
+        literal_ends[bits] = @singles.size
       } else if end_of_block < symbol <= end_of_block + length_bases.size {
-        long[long_count] = (symbol - end_of_block - 1, code, bits)
-        long_count += 1
+        long.push((symbol - end_of_block - 1, code, bits))
       }
     })
 
-    for (index, prefix, prefix_bits) in long[..long_count] {
-      invariant are_listed(@singles[..count], ends, literal_ends, bits), literal_ends[bits] <= count
-      invariant every single in @singles[..count] { single.fits(bits) }
+    for (index, prefix, prefix_bits) in long {
+      invariant are_listed(@singles, ends, literal_ends, bits), literal_ends[bits] <= @singles.size
+      invariant every single in @singles { single.fits(bits) }
 
       if prefix_bits + length_extra_bits[index] != bits { continue }
       for extra in 0..1 << (bits - prefix_bits) {
-        invariant every single in @singles[..count] { single.fits(bits) }
+        invariant every single in @singles { single.fits(bits) }
 
         code = prefix | (extra << prefix_bits)
         part = length_part(length_bases[index] + extra) + u64(bits)
         @first[code] = part
-        @singles[count] = Single { code, leading: part, following: part }
-        count += 1
+        @singles.push(Single { code, leading: part, following: part })
       }
     }
 
-    ends[bits] = count
+    ends[bits] = @singles.size
     for literal_bits in 1..bits {
       rest = bits - literal_bits
       followers = @singles[ends[rest - 1]..ends[rest]]
