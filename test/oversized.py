@@ -1,12 +1,15 @@
 #!/usr/bin/env python3
 """Gives the program files that are larger than memory as its picture. They take no room on disk."""
 import os
+import random
 import subprocess
 from pathlib import Path
 
 PROJECT = Path(__file__).resolve().parent.parent
 COMMAND = [os.environ["PROGRAM"], PROJECT / "test/golden/lines.quilt"]
 TERABYTE = 1 << 40
+
+rng = random.Random(1)
 
 
 def answer(start, size):
@@ -21,6 +24,33 @@ def answer(start, size):
     return done.returncode, done.stdout, done.stderr
 
 
+def random_start():
+    """Some of a PNG, a sketch, other text or noise, which may have a byte changed."""
+    whole = rng.choice([
+        (PROJECT / "test/golden/gray.png").read_bytes(),
+        rng.choice([b"", b"\xef\xbb\xbf"]) + b" WK.W\r\n" * 20_000,
+        "Zigzag \u2013 a na\u00efve plan\n".encode() * 100,
+        rng.randbytes(100),
+    ])
+    start = bytearray(whole[:rng.choice([len(whole), rng.randint(1, len(whole))])])
+    if rng.random() < 0.5:
+        start[rng.randrange(len(start))] = rng.randrange(256)
+    return start
+
+
+def piped_answer(start):
+    """The pipe goes on with zeros for as long as it's read, which mustn't be for a gigabyte."""
+    pipes = dict.fromkeys(["stdin", "stdout", "stderr"], subprocess.PIPE)
+    with subprocess.Popen(COMMAND + ["/dev/stdin"], bufsize=0, **pipes) as child:
+        try:
+            for piece in [start] + [bytes(1 << 20)] * 1024:
+                child.stdin.write(piece)
+            raise AssertionError("it's still reading")
+        except BrokenPipeError:
+            printed, message = child.stdout.read().decode(), child.stderr.read().decode()
+            return child.wait(), printed, message.replace("/dev/stdin", "picture")
+
+
 for start, message in [
     (b"\0\0\0\x18ftypmp42\xff", "a picture has to be a PNG, or a sketch in letters"),
     (b"WK\nDear quilter", "line 2: no fabric has the letter 'D'"),
@@ -28,3 +58,11 @@ for start, message in [
 ]:
     found = answer(start, TERABYTE)
     assert found == (2, "", f"quiltplan: picture: {message}\n"), found
+
+# However long a file goes on, it gets the answer that it would if it were short.
+for case in range(40):
+    start = random_start()
+    expected = answer(start, len(start) + 100_000)
+    assert expected[0] in [0, 2] and answer(start, TERABYTE) == expected, case
+    if not start.startswith(b"\x89PNG\r\n\x1a\n"):
+        assert piped_answer(start) == expected, case
