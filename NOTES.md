@@ -1,5 +1,8 @@
 # Notes
 
+## Open questions about the spec
+- **How large may a sketch be?** Nothing sets a limit, so the program has none. A sketch takes about five bytes of memory for each letter, and a PNG that comes through a pipe is held whole. So gigabytes of either can use up the memory, which ends the program with 102, against rule 9. A limit would make that a plain refusal.
+
 ## Rules that must always hold
 1. I can make every column from my tube by unpicking one seam.
 2. No column is upside down unless I allowed that.
@@ -8,6 +11,8 @@
 5. If I buy what the plan says, I don't run out: every strip and every ring has a seam allowance on both sides, and every ring fits in the tube that it's cut from.
 6. If I follow the instructions, I get the quilt in the preview.
 7. No other plan within my limits scores better against my picture.
+8. The same pixels give me the same plan and preview, however the PNG was compressed.
+9. Whatever file I give as my picture, I get a plan or a plain refusal, and never a crash.
 
 ## Other rules
 - A step is the number of strips between the seams at which two rings were opened, the short way round the tube, whichever way up the columns are. So turning a ring over is no step by itself.
@@ -28,3 +33,5 @@
 - Fabric is rounded up to 1/8 yd or 10 cm, and has nothing extra for shrinkage, squaring up, backing or binding. A fabric that isn't in the tube isn't listed.
 - A preview is saved only if `--preview` names a file, which can't be one of the inputs. It's 1,600 pixels on its long side, and each pixel shows the patch at its top left corner. A patch that's at least 4 pixels tall has a seam line along its top, an eighth darker, and one that's as wide has one down its left.
 - A PNG's color profile and gamma are ignored.
+- Every sound PNG within the limits is read, and a damaged one is refused with exit 2.
+- A picture that isn't a PNG is read no further than 64 MB past the first byte that no sketch could have. It's refused for its first mistake if that much is UTF-8, and otherwise as neither a PNG nor a sketch.

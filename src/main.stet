@@ -30,6 +30,9 @@ Options is cli.Cli {
 
 const min_large_file = 1 << 18
 
+// A file that can't be a picture is read this much further, to tell whether it's text.
+const max_read_past_stray = 1 << 26
+
 const no_plan = 1
 const bad_input = 2
 const lost_output = 3
@@ -40,14 +43,12 @@ fn bad_file(file: cli.File, message: Str) -> Failure {
   Failure { exit_code: bad_input, message: "{file}: {message}" }
 }
 
-fn read_input(file: cli.File) -> List<u8> {
-  io.read(file.path()) catch e {
-    fail Failure { exit_code: bad_input, message: "{e.unquoted()}" }
-  }
+fn unreadable(error: io.Error) -> Failure {
+  Failure { exit_code: bad_input, message: "{error.unquoted()}" }
 }
 
 fn read_design(file: cli.File) -> Design {
-  bytes = read_input(file)
+  bytes = io.read(file.path()) catch e { fail unreadable(e) }
   text = bytes.utf8() else fail bad_file(file, "a design has to be text, in UTF-8")
   design_file.parse(text) catch e { fail bad_file(file, "{e}") }
 }
@@ -58,7 +59,7 @@ fn read_picture(file: cli.File, design: Design, count: Size) -> Slices {
   {
     if read_large_png(file, count, strips) is some(slices) { return slices }
 
-    bytes = read_input(file)
+    bytes = read_enough(file, design) catch e { fail unreadable(e) }
     if png_reader.is_png(bytes) {
       return png_reader.read_bytes(bytes, png_reader.sharing_for(bytes.size), count, strips)
     }
@@ -72,10 +73,33 @@ fn read_picture(file: cli.File, design: Design, count: Size) -> Slices {
   }
 }
 
-// Reads a large PNG a piece at a time. Returns none for anything else, and if anything goes wrong:
-// the file may only have been changing, and reading it whole deals with that.
+// A wrong file may be larger than memory, or endless. So this returns all of a file that could be a
+// picture, and otherwise enough of it to have its first mistake.
+fn read_enough(file: cli.File, design: Design) -> List<u8> {
+  opened = io.open(file.path())
+  stat = opened.stat()
+  if stat.kind is :file and stat.size <= max_read_past_stray { return opened.read_all() }
+
+  var bytes = List<u8>(), at: Size = 0, stray: Size = 0
+  while opened.next_at(edit at) is some(chunk) {
+    bytes.extend(chunk)
+    if png_reader.is_png(bytes) { continue }
+
+    stray = sketch.find_stray(bytes, stray, design.fabrics)
+    if bytes.size - stray > max_read_past_stray {
+      bytes.truncate(bytes.trim_partial_char().size)
+      break
+    }
+  }
+
+  bytes
+}
+
+// Reads a large PNG a piece at a time. Returns none for anything else, and if the file couldn't be
+// read or was changing: reading it whole deals with that.
 fn read_large_png(file: cli.File, count: Size, strips: Size) -> Slices? {
-  {
+  var problem: png_format.Problem? = none
+  slices: Slices? = {
     stat = try io.stat(file.path())
     if stat.kind is not :file or stat.size < min_large_file { return none }
 
@@ -88,11 +112,17 @@ fn read_large_png(file: cli.File, count: Size, strips: Size) -> Slices? {
         count,
         strips,
         (at, edit into) => opened.read_at(at, edit into),
-      )
+      ) catch png_format.Problem(found) {
+        problem = found
+        none
+      }
     })
   } catch _ {
-    none
+    return none
   }
+
+  if problem is some(found) { fail found }
+  slices
 }
 
 fn save_preview(options: Options, plan: Plan) {

@@ -1,6 +1,6 @@
 // Reads a picture that's typed as rows of fabric letters, where a dot means that any fabric will
 // do.
-import ./design { Fabric }
+import ./design { Fabric, find_letter }
 import ./picture { Picture, solid_pixel }
 
 pub type Mistake = empty | uneven(line: Size) | unknown_letter(line: Size, letter: Char)
@@ -15,6 +15,20 @@ Mistake is Shown {
   }
 }
 
+const byte_order_mark = "\u{feff}"
+
+// Returns the first place from `from` whose byte no sketch could have, or else the size. It passes
+// over the place where a byte order mark would be.
+pub fn find_stray(bytes: [u8], from: Size, fabrics: [Fabric]) -> Size {
+  require from <= bytes.size
+
+  allowed = ascii_set_where(byte => {
+    byte == '.' or byte.is_space() or find_letter(fabrics, Char(byte)) is not none
+  })
+
+  bytes.skip(max(from, min(byte_order_mark.size, bytes.size)), allowed)
+}
+
 // A fabric's letter is one byte.
 pub fn parse(text: Str, fabrics: [Fabric]) -> Picture {
   var pixels = [u32(0); 256], is_known = [false; 256]
@@ -26,7 +40,7 @@ pub fn parse(text: Str, fabrics: [Fabric]) -> Picture {
 
   var bytes = List<u8>(), width = 0, height = 0
   bytes.reserve(4 * text.size)
-  for index, line in text.trim_prefix("\u{feff}").lines() {
+  for index, line in text.trim_prefix(byte_order_mark).lines() {
     row = line.trim()
     if row.is_empty() { continue }
 
@@ -34,7 +48,8 @@ pub fn parse(text: Str, fabrics: [Fabric]) -> Picture {
     edit drawn = bytes[bytes.size - 4 * row.size..]
     for x in 0..row.size {
       if not is_known[row[x]] {
-        fail Mistake.unknown_letter(index + 1, row[x..].char_list()[0])
+        (letter, _) = row.bytes.decode_char(x) else panic("it follows a whole letter")
+        fail Mistake.unknown_letter(index + 1, letter)
       }
 
       drawn.store_le32(4 * x, pixels[row[x]])

@@ -18,3 +18,17 @@ test "each mistake has its line" {
   expect read("KK\nKKé") fails :unknown_letter(2, 'é')
   expect read("K K") fails :unknown_letter(1, ' ')
 }
+
+test "a byte is a stray if no sketch could have it" {
+  fabrics = small_design().fabrics
+  for byte in 0..256 {
+    bytes = concat(["\u{feff}K", [u8(byte)]])
+    is_sketch = if bytes.utf8() is some(text) {
+      (parse(text, fabrics).width > 0) catch _ { false }
+    } else {
+      false
+    }
+
+    expect find_stray(bytes, 0, fabrics) == if is_sketch { 5 } else { 4 }
+  }
+}

@@ -66,3 +66,12 @@ for case in range(40):
     assert expected[0] in [0, 2] and answer(start, TERABYTE) == expected, case
     if not start.startswith(b"\x89PNG\r\n\x1a\n"):
         assert piped_answer(start) == expected, case
+
+# A long sketch is read to its end, and long text is still text when it's cut inside a character.
+rows = [b"W" * 5000 + b"K" * 5000 + b"\n", b"K" * 5000 + b"W" * 5000 + b"\n"]
+short, long = b"".join(rows), b"".join(row * 4000 for row in rows)
+assert answer(long, len(long)) == answer(short, len(short))
+assert answer(long, TERABYTE) == (2, "", "quiltplan: picture: line 8001: no fabric has the letter '\\x00'\n")
+for indent in [b"", b" "]:
+    text = indent + "\u00e9".encode() * 40_000_000
+    assert answer(text, len(text)) == (2, "", "quiltplan: picture: line 1: no fabric has the letter '\u00e9'\n")
