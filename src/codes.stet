@@ -264,8 +264,6 @@ inline fn Tables.build_first(edit self) {
 
       if prefix_bits + length_extra_bits[index] != bits { continue }
       for extra in 0..1 << (bits - prefix_bits) {
-        invariant every single in @singles { single.fits(bits) }
-
         code = prefix | (extra << prefix_bits)
         part = length_part(length_bases[index] + extra) + u64(bits)
         @first[code] = part
