@@ -71,6 +71,12 @@ test "each way of being transparent" {
   ).bytes == [0, 0, 0, 0, 4, 5, 6, 255]
 }
 
+// The PNG standard has a reader mask those bits, and libpng shows this pixel as transparent.
+test "white is transparent even if its unused bits are set" {
+  file = file_of((1, 1), 8, :rgb, [0, 255, 255, 255], [("tRNS", List.filled(6, u8(255)))])
+  expect decode(file).bytes == [0, 0, 0, 0]
+}
+
 test "an interlaced picture is put back in order" {
   rows: List<u8> = [0, 1, 0, 3, 0, 7, 9, 0, 2, 0, 8, 0, 4, 5, 6]
   expect reds(file_of((3, 3), 8, :gray, rows, interlace: 1)) == [1, 2, 3, 4, 5, 6, 7, 8, 9]
