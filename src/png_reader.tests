@@ -154,6 +154,26 @@ test "no picture makes it panic" (
   _ = decode(file) catch _ { return }
 }
 
+// The answer is worked out from the samples, since the plain reader could share a mistake.
+test "a pixel is transparent just if it has the named color, in the bits that it has" (
+  color: [u16; 3],
+  power: DepthPower,
+  is_gray: Bool,
+  seed: u32,
+) {
+  var rng = random.new(seed)
+  color_type: ColorType = if is_gray { :gray } else { :rgb }
+  depth = max(1 << power, color_type.min_depth)
+  named = color[..color_type.channels]
+  key = named.map(level => Int(level) % (1 << depth))
+  samples = key.map(level => level ^ (Int(rng.below(3) == 0) << rng.below(depth)))
+
+  row = samples.flat_map(level => copy u16(level << (16 - depth)).be_bytes()[..depth.ceil_div(8)])
+  extras: List<(Text, List<u8>)> = [("tRNS", named.flat_map(level => copy level.be_bytes()[..]))]
+  pixel = decode(file_of((1, 1), u8(depth), color_type, concat([[0], row]), extras)).bytes
+  expect pixel[3] == if samples == key { 0 } else { 255 }
+}
+
 // Most bytes are zero, so with Up or Paeth most pixels are the same as above.
 fn random_file(
   edit rng: random.Rng,
