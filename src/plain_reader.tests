@@ -194,7 +194,10 @@ fn any_pixel(header: Header, colors: Colors, row: [u8], x: Int) -> Pixel {
     :rgba => samples
   }
 
-  if colors.key == [red, green, blue] { return transparent }
+  if colors.key is some(key) and key.map(level => level & opaque) == [red, green, blue] {
+    return transparent
+  }
+
   pixel_of(to_byte(red, depth), to_byte(green, depth), to_byte(blue, depth), to_byte(alpha, depth))
 }
 

@@ -93,7 +93,7 @@ pub fn read_colors(header: Header, entries: [u8], extra: [u8]) -> Colors {
       Colors { palette }
     }
     :gray if extra.size is 0 | 2 => {
-      key: Int? = if extra.is_empty() { none } else { sample(extra, 0, 16) }
+      key: Int? = if extra.is_empty() { none } else { key_sample(header, extra, 0) }
       if header.depth == 16 { return Colors { key: key.map(level => [level; 3]) } }
       Colors {
         palette: List.filled_by(1 << header.depth, level => {
@@ -103,11 +103,20 @@ pub fn read_colors(header: Header, entries: [u8], extra: [u8]) -> Colors {
       }
     }
     :rgb if extra.size == 6 => Colors {
-      key: [sample(extra, 0, 16), sample(extra, 1, 16), sample(extra, 2, 16)],
+      key: [
+        key_sample(header, extra, 0),
+        key_sample(header, extra, 1),
+        key_sample(header, extra, 2),
+      ],
     }
     :gray | :rgb if not extra.is_empty() => fail Problem.damaged
     :gray | :rgb | :gray_alpha | :rgba => Colors {}
   }
+}
+
+// The transparent color has 16 bits for each channel, of which only the picture's depth count.
+fn key_sample(header: Header, extra: [u8], channel: Int) -> Int {
+  sample(extra, channel, 16) % (1 << header.depth)
 }
 
 pub inline fn small_pixel(colors: Colors, row: [u8], x: Int, depth: Int) -> Pixel {
