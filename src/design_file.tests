@@ -83,6 +83,11 @@ test "a fabric has a letter, a solid color and a name" {
   expect mistake_in(each("fabric X rde Red", "fabric X #ff000080 Red")).contains("a solid color")
 }
 
+test "a color may have spaces" {
+  expect parse_with("fabric N rgb(43, 27, 69) Night sky").fabrics[0]
+    == Fabric { letter: 'N', color: colors.rgb(43, 27, 69), name: "Night sky" }
+}
+
 test "each required setting is missed" {
   key = each("width", "strip", "widths", "steps", "fabric")
   text = small.lines().filter(line => not line.starts_with("{key} ")).join("\n")
