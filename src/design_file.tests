@@ -88,6 +88,22 @@ test "a color may have spaces" {
     == Fabric { letter: 'N', color: colors.rgb(43, 27, 69), name: "Night sky" }
 }
 
+test "a fabric has the color that CSS means, and then all of its name" (a: u8, b: u8, c: u8) {
+  css = each(
+    "#{a.hex(2)}{b.hex(2)}{c.hex(2)}",
+    "rgb({a},{b},{c})",
+    "rgb( {a} , {b} , {c} )",
+    "rgba({a}, {b}, {c}, 1)",
+    "hsl({a} {b % 101}% {c % 101}% / 100%)",
+    "oklch({a % 101}% 0.{b} {c})",
+  )
+
+  name = each("Night", "Night sky (2)", "(Old)")
+  fabric = parse_with("fabric N {css} {name}").fabrics[0]
+  expect colors.parse(css) == fabric.color and fabric.name == name
+  expect mistake_in("fabric N {css}").contains("a color and a name")
+}
+
 test "each required setting is missed" {
   key = each("width", "strip", "widths", "steps", "fabric")
   text = small.lines().filter(line => not line.starts_with("{key} ")).join("\n")
