@@ -155,17 +155,28 @@ fn Setting.widths(self) -> List<Length> {
 // Reads "N #1b2a49 Midnight blue".
 fn Setting.fabric(self) -> Fabric {
   words = @value.words().list()
-  if words.size < 3
+  name_start = end_of_color(words)
+  if words.size <= name_start
       or words[0].size != 1
       or not (words[0][0].is_letter() or words[0][0].is_digit()) {
     fail @mistake("expected a letter or digit, a color and a name, such as 'N #1b2a49 Midnight'")
   }
 
-  if colors.parse(words[1]) is some(color) and color.alpha() == 255 {
-    return Fabric { letter: Char(words[0][0]), color, name: words[2..].join(" ") }
+  css = words[1..name_start].join(" ")
+  if colors.parse(css) is some(color) and color.alpha() == 255 {
+    return Fabric { letter: Char(words[0][0]), color, name: words[name_start..].join(" ") }
   }
 
-  fail @mistake("'{words[1]}' isn't a solid color, such as #1b2a49 or navy")
+  fail @mistake("'{css}' isn't a solid color, such as #1b2a49 or navy")
+}
+
+// A color is the word after the letter. One such as "rgb(27, 42, 73)" runs on until it's closed.
+fn end_of_color(words: [Str]) -> Size {
+  if words.get(1)?.has('(') == true and words[1..].find_where(word => word.has(')')) is some(last) {
+    return last + 2
+  }
+
+  2
 }
 
 fn read_fabrics(settings: [Setting]) -> List<Fabric> {
