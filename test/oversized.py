@@ -75,3 +75,12 @@ assert answer(long, TERABYTE) == (2, "", "quiltplan: picture: line 8001: no fabr
 for indent in [b"", b" "]:
     text = indent + "\u00e9".encode() * 40_000_000
     assert answer(text, len(text)) == (2, "", "quiltplan: picture: line 1: no fabric has the letter '\u00e9'\n")
+
+# A design can be the wrong file too, as when the two are given the wrong way round.
+try:
+    Path("design").touch()
+    os.truncate("design", TERABYTE)
+    done = subprocess.run([COMMAND[0], "design", COMMAND[1]], capture_output=True, text=True, timeout=30)
+finally:
+    Path("design").unlink()
+assert (done.returncode, done.stderr) == (2, "quiltplan: design: a design has at most 32 MB\n"), done
