@@ -26,7 +26,7 @@
 - A tube has at least two strips. A smallest step of more than half the tube is refused, and a largest step of more than that is no limit.
 - A width whose ring is wider than the fabric is refused, even if the plan wouldn't use it.
 - If no mix of the widths adds up to the quilt's width, the message names the nearest widths that can be made.
-- A plan has at most 8 million cells, with the strips counted up to a multiple of 32, so that scores fit in 32 bits. A PNG has at most 2^28 pixels.
+- A plan has at most 8 million cells, with the strips counted up to a multiple of 32, so that scores fit in 32 bits. A PNG has at most 2^28 pixels, and a design file at most 32 MB.
 - The time grows with the square of the number of strips: 100,000 of them take about 3 s for 80 slices, or 6 s if columns may be turned.
 - The outer edges get seam allowances too, for the binding.
 - Rings go to the first tube with room, from the widest. That may take more tubes than the best packing would.

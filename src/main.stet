@@ -28,6 +28,9 @@ Options is cli.Cli {
   design as "DESIGN", picture as "PICTURE", preview as "-p --preview"
 }
 
+// This is room for the longest tube that can be planned, four times over.
+const max_design_size = 32 << 20
+
 const min_large_file = 1 << 18
 
 // A file that can't be a picture is read this much further, to tell whether it's text.
@@ -48,7 +51,11 @@ fn unreadable(error: io.Error) -> Failure {
 }
 
 fn read_design(file: cli.File) -> Design {
-  bytes = io.read(file.path()) catch e { fail unreadable(e) }
+  bytes = io.read(file.path(), max_design_size) catch e {
+    if e.reason is not :too_large { fail unreadable(e) }
+    fail bad_file(file, "a design has at most {max_design_size >> 20} MB")
+  }
+
   text = bytes.utf8() else fail bad_file(file, "a design has to be text, in UTF-8")
   design_file.parse(text) catch e { fail bad_file(file, "{e}") }
 }

@@ -1,5 +1,5 @@
 #!/usr/bin/env python3
-"""Gives the program files that are larger than memory as its picture. They take no room on disk."""
+"""Gives the program files that are larger than memory as its inputs. They take no room on disk."""
 import os
 import random
 import subprocess
@@ -84,3 +84,9 @@ try:
 finally:
     Path("design").unlink()
 assert (done.returncode, done.stderr) == (2, "quiltplan: design: a design has at most 32 MB\n"), done
+
+# The longest design is read, and a byte more isn't.
+command = [COMMAND[0], "/dev/stdin", PROJECT / "test/golden/gray.png"]
+for size, expected in [(32 << 20, 0), ((32 << 20) + 1, 2)]:
+    done = subprocess.run(command, input=COMMAND[1].read_bytes().ljust(size), capture_output=True, timeout=30)
+    assert done.returncode == expected, done
