@@ -1,3 +1,4 @@
+import tasks
 import ./samples { inch, small_design }
 
 const small = """
@@ -50,6 +51,16 @@ test "centimeters have their own defaults" {
 test "widths are lengths and ranges, in any order" {
   expect parse_with("widths 3, 1 1/2, 1 to 2.2 by 1/2").widths == [400, 600, 800, 1200]
   expect parse_with("widths 39 1/2").widths == [40 * inch - inch / 2]
+}
+
+// Reads the widths with memory for a few copies of every length that there is.
+fn widths_in(items: [Text]) -> List<Length> {
+  setting = Setting { line: 1, key: :widths, value: items.join(", ") }
+  tasks.isolated(limits: tasks.Limits { memory: 128 << 20 }, () => setting.widths())
+}
+
+test "a range that's repeated takes no more memory" {
+  expect widths_in(List.filled(20, "0.0025 to 10000 by 0.0025")).size == 4_000_000
 }
 
 test "a step limit beyond half the tube is no limit" {
