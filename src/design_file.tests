@@ -1,3 +1,4 @@
+import random
 import tasks
 import ./samples { inch, small_design }
 
@@ -53,14 +54,28 @@ test "widths are lengths and ranges, in any order" {
   expect parse_with("widths 39 1/2").widths == [40 * inch - inch / 2]
 }
 
-// Reads the widths with memory for a few copies of every length that there is.
-fn widths_in(items: [Text]) -> List<Length> {
+fn widths_in(items: [Text], memory: Size) -> List<Length> {
   setting = Setting { line: 1, key: :widths, value: items.join(", ") }
-  tasks.isolated(limits: tasks.Limits { memory: 128 << 20 }, () => setting.widths())
+  tasks.isolated(limits: tasks.Limits { memory }, () => setting.widths())
 }
 
 test "a range that's repeated takes no more memory" {
-  expect widths_in(List.filled(20, "0.0025 to 10000 by 0.0025")).size == 4_000_000
+  expect widths_in(List.filled(20, "0.0025 to 10000 by 0.0025"), 128 << 20).size == 4_000_000
+}
+
+test "the widths are those in any range, in memory that doesn't grow with the ranges" (seed: u32) {
+  var rng = random.new(seed)
+  ranges = List.filled_by(1 + rng.below(100), _ => {
+    low = 1 + rng.below(2000)
+    (low, low + rng.below(2000), 1 + (rng.below(64) >> rng.below(12)))
+  })
+
+  items = ranges.map(((low, high, by)) => "{low}/400 to {high}/400 by {by}/400")
+  expected = List.filled_by(4000, width => width).filter(width => {
+    ranges.any(((low, high, by)) => low <= width <= high and (width - low) % by == 0)
+  })
+
+  expect widths_in(items, 256 << 10).map(width => Int(width)) == expected
 }
 
 test "a step limit beyond half the tube is no limit" {
