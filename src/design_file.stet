@@ -132,24 +132,34 @@ fn Setting.steps(self, strips: Size) -> (Size, Size) {
 
 // Reads "1/2, 1 to 3 by 1/4". The comma needs its space, so that 1,5 isn't taken for two widths.
 fn Setting.widths(self) -> List<Length> {
-  var widths = List<Length>()
+  // Ranges may overlap, so listing each in full could take any amount of memory.
+  var is_allowed = List<Bool>()
   for item in @value.split_text(", ") {
-    (first, some(rest)) = item.cut_text(" to ") else {
-      widths.push(@length_in(item))
-      continue
-    }
-
-    form = "expected a rising range, such as '1 to 3 by 1/4'"
-    (last, some(increment)) = rest.cut_text(" by ") else fail @mistake(form)
-    low = @length_in(first)
-    high = @length_in(last)
-    if low > high { fail @mistake(form) }
-    for width in low..=high by @length_in(increment) { widths.push(width) }
+    (low, high, increment) = @range_in(item)
+    is_allowed.grow_to(high + 1, false)
+    for width in low..=high by increment { is_allowed[width] = true }
   }
 
-  widths.sort()
-  widths.dedup()
+  var widths = List<Length>()
+  for width in 1..is_allowed.size {
+    if is_allowed[width] { widths.push(width) }
+  }
+
   widths
+}
+
+// Returns the lowest width, the highest and the increment. A lone width is a range of one.
+fn Setting.range_in(self, item: Str) -> (Length, Length, Length) {
+  (first, some(rest)) = item.cut_text(" to ") else {
+    width = @length_in(item)
+    return (width, width, 1)
+  }
+
+  form = "expected a rising range, such as '1 to 3 by 1/4'"
+  (last, some(increment)) = rest.cut_text(" by ") else fail @mistake(form)
+  (low, high) = (@length_in(first), @length_in(last))
+  if low > high { fail @mistake(form) }
+  (low, high, @length_in(increment))
 }
 
 // Reads "N #1b2a49 Midnight blue".
