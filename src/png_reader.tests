@@ -1,6 +1,7 @@
 // test/pictures.py tries every kind of PNG, compressed by zlib itself, on the built program.
 import colors
 import random
+import tasks
 import ./picture { Picture }
 import ./plain_reader
 import ./plain_writer { Indexed }
@@ -224,6 +225,40 @@ test "a chunk that describes the picture counts, even after its rows" {
   put_chunk(edit later, "PLTE", [7, 8, 9])
   put_chunk(edit later, "IEND", [])
   expect reds(later) == [7]
+}
+
+fn file_from(chunks: [(Text, List<u8>)]) -> List<u8> {
+  var file = copy signature[..]
+  for (kind, contents) in chunks { put_chunk(edit file, kind, contents) }
+  put_chunk(edit file, "IEND", [])
+  file
+}
+
+// The chunks of a sound picture of one pixel, which is half transparent.
+fn sound_chunks() -> List<(Text, List<u8>)> {
+  [
+    ("IHDR", [0, 0, 0, 1, 0, 0, 0, 1, 8, ColorType.indexed.code, 0, 0, 0]),
+    ("PLTE", [20, 40, 60]),
+    ("tRNS", [128]),
+    ("IDAT", plain_writer.compress([0, 0])),
+  ]
+}
+
+fn problem_in_a_megabyte(file: [u8]) -> Problem? {
+  tasks.isolated(limits: tasks.Limits { memory: 1 << 20 }, () => problem_in(file))
+}
+
+// libpng shows this pixel as opaque.
+test "transparency that comes after the rows is refused" {
+  var chunks = sound_chunks()
+  chunks.swap(2, 3)
+  expect problem_in(file_from(chunks)) == :damaged
+}
+
+test "a palette of megabytes is refused without being held" {
+  var chunks = sound_chunks()
+  chunks[1].1 = List.filled(3 << 20, 0)
+  expect problem_in_a_megabyte(file_from(chunks)) == :damaged
 }
 
 test "a file that's cut short is said to be, even if its rows are damaged too" {
