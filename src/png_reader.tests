@@ -261,6 +261,31 @@ test "a palette of megabytes is refused without being held" {
   expect problem_in_a_megabyte(file_from(chunks)) == :damaged
 }
 
+test "no extra chunk changes the picture, or is held" (seed: u32) {
+  var rng = random.new(seed), chunks = sound_chunks()
+  kind = ["IHDR", "PLTE", "tRNS", "IDAT", "tEXt"][rng.below(5)]
+  size = if rng.below(4) == 0 { rng.below(2 << 20) } else { 3 * rng.below(6) }
+  chunks.insert(rng.below(chunks.size + 1), (kind, List.filled(size, u8(rng.below(256)))))
+
+  file = file_from(chunks)
+  problem = problem_in_a_megabyte(file)
+  if problem is none or kind == "tEXt" {
+    expect decode(file).bytes == [10, 20, 30, 128]
+  } else {
+    expect decode(file) fails :damaged
+  }
+}
+
+test "a picture is read just if it's described before its rows" (seed: u32) {
+  var rng = random.new(seed), chunks = sound_chunks()
+  rng.shuffle(edit chunks)
+  if chunks[3].0 == "IDAT" {
+    expect decode(file_from(chunks)).bytes == [10, 20, 30, 128]
+  } else {
+    expect decode(file_from(chunks)) fails :damaged
+  }
+}
+
 test "a file that's cut short is said to be, even if its rows are damaged too" {
   file = file_of((1, 1), 8, :gray, [5, 0])
   var longer = copy file[..file.size - 12]
