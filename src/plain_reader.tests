@@ -67,10 +67,21 @@ pub fn decode(file: [u8]) -> Picture fails Problem {
 }
 
 fn read_chunks(bytes: [u8]) -> Chunks {
-  var chunks = Chunks {}, input = cursor.new(bytes)
+  var chunks = Chunks {}, input = cursor.new(bytes), has_rows = false
   loop {
     size = input.be32()
     kind = input.bytes(4)
+    earlier: [u8]? = match kind {
+      "IHDR" => chunks.header
+      "PLTE" => chunks.palette
+      "tRNS" => chunks.transparency
+      else => none
+    }
+
+    // Each of those comes once, before the rows, and none is longer than a full palette.
+    if earlier is some(had) and (had.size > 0 or has_rows or size > 768) { fail Problem.damaged }
+    has_rows = has_rows or kind == "IDAT".bytes
+
     contents = input.bytes(size)
     if input.be32() != crc.crc32(crc.crc32(0, kind), contents) { fail Problem.damaged }
 

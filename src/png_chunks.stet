@@ -7,12 +7,16 @@ import ./png_writer { signature }
 
 const buffer_size = 1 << 16
 
-// The contents of the last of each of these chunks so far.
+// A full palette is the longest chunk that describes a picture.
+const max_description_size = 3 * 256
+
+// The contents of these chunks. Each comes at most once, and before the rows.
 pub data Description { header: List<u8> = [], palette: List<u8> = [], transparency: List<u8> = [] }
 
 pub type Reader {
   pub readonly description: Description = Description {},
   pub readonly is_ended: Bool = false,
+  has_rows: Bool = false,  // Whether a chunk of rows has begun.
 
   // The file's bytes from `start` to `end` in the buffer come just before `offset`.
   buffer: List<u8>,
@@ -31,6 +35,7 @@ pub fn Reader.new(file_size: Size) -> Reader {
 }
 
 // Adds the compressed rows to `data` until it has `size` bytes, or the last chunk has been read.
+// If it finds a Problem, every later call finds the same.
 pub fn Reader.read_data<E>(
   edit self,
   edit data: List<u8>,
@@ -43,10 +48,7 @@ pub fn Reader.read_data<E>(
     ahead = @buffer[@start..@end]
     edit chunk = @chunk else {
       if ahead.size < 8 { fail Problem.cut_short }
-      kind = ahead.load_be32(4).be_bytes()
-      @chunk = Chunk { kind, left: ahead.load_be32(0), crc: crc.crc32(0, kind) }
-      @start += 8
-      @description.begin(kind)
+      @begin_chunk(ahead.load_be32(4).be_bytes(), ahead.load_be32(0))
       continue
     }
 
@@ -81,6 +83,17 @@ pub fn Reader.read_to_end<E>(edit self, read_at: fn(Int, edit [u8]) -> Int fails
   }
 }
 
+fn Reader.begin_chunk(edit self, kind: [u8; 4], size: Size) {
+  if @description.contents_of(kind) is some(earlier)
+      and (@has_rows or not earlier.is_empty() or size > max_description_size) {
+    fail Problem.damaged
+  }
+
+  if kind[..] == "IDAT".bytes { @has_rows = true }
+  @chunk = Chunk { kind, left: size, crc: crc.crc32(0, kind) }
+  @start += 8
+}
+
 fn Reader.refill<E>(edit self, read_at: fn(Int, edit [u8]) -> Int fails E) {
   kept = @end - @start
   @buffer.copy_items(@start, 0, kept)
@@ -103,8 +116,4 @@ fn Description.contents_of(self, kind: [u8]) -> edit List<u8>? {
     "tRNS" => @transparency
     else => none
   }
-}
-
-fn Description.begin(edit self, kind: [u8]) {
-  if edit @contents_of(kind) is some(contents) { contents.clear() }
 }

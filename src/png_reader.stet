@@ -55,35 +55,23 @@ pub fn read<E: Copy>(
   strips: Size,
   read_at: concurrent fn(Int, edit [u8]) -> Int fails E,
 ) -> Slices {
-  var final: Description? = none
-  loop {
-    var reader = Reader.new(file_size), first = List<u8>()
-    reader.read_data(edit first, 1, read_at)
-    description = final else copy reader.description
+  var reader = Reader.new(file_size), first = List<u8>()
+  reader.read_data(edit first, 1, read_at)
 
-    var problem = Problem.damaged, slices: Slices? = none
-    stages: (Expander, Painter)? = prepare(
-      description, file_size, sharing, count, strips,
-    ) catch found {
-      problem = found
-      none
-    }
-
-    if take stages is some((expander, painter)) {
-      cutter = Cutter {
-        reader,
-        splitter: Splitter.new(first, sharing.segment_size, sharing.workers > 1),
-      }
-
-      agenda = Agenda.new(cutter, expander, painter, sharing.workers)
-      (reader, slices) = work_through(agenda, sharing.workers, read_at).finish()
-    }
-
-    // A fault in a later chunk comes before any in the picture, and a later description counts.
+  // A fault in a later chunk comes before any in the picture, so the rest is read either way.
+  (expander, painter) = prepare(
+    reader.description, file_size, sharing, count, strips,
+  ) catch problem {
     reader.read_to_end(read_at)
-    if final is not none or reader.description == description { return slices else fail problem }
-    final = reader.description
+    fail problem
   }
+
+  splitter = Splitter.new(first, sharing.segment_size, sharing.workers > 1)
+  agenda = Agenda.new(Cutter { reader, splitter }, expander, painter, sharing.workers)
+  var slices: Slices? = none
+  (reader, slices) = work_through(agenda, sharing.workers, read_at).finish()
+  reader.read_to_end(read_at)
+  slices else fail Problem.damaged
 }
 
 fn prepare(

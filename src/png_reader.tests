@@ -218,13 +218,13 @@ test "a picture can take several pieces" {
   _ = decode(random_file(edit rng, (300, 170), each(ColorType.rgb, :rgba), 8))
 }
 
-test "a chunk that describes the picture counts, even after its rows" {
+test "a chunk that describes the picture is refused, even far past its rows" {
   file = file_of((1, 1), 8, :indexed, List.filled(2, 0), [("PLTE", [1, 2, 3])])
   var later = copy file[..file.size - 12]
   put_chunk(edit later, "IDAT", List.filled(100_000, 0))
   put_chunk(edit later, "PLTE", [7, 8, 9])
   put_chunk(edit later, "IEND", [])
-  expect reds(later) == [7]
+  expect decode(later) fails :damaged
 }
 
 fn file_from(chunks: [(Text, List<u8>)]) -> List<u8> {
