@@ -59,6 +59,9 @@ for start, message in [
     found = answer(start, TERABYTE)
     assert found == (2, "", f"quiltplan: picture: {message}\n"), found
 
+# A PNG that comes through a pipe isn't read to the pipe's end.
+assert piped_answer(b"\x89PNG\r\n\x1a\n") == (2, "", "quiltplan: picture: the PNG is damaged\n")
+
 # However long a file goes on, it gets the answer that it would if it were short.
 for case in range(40):
     start = random_start()
