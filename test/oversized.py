@@ -5,6 +5,8 @@ import random
 import subprocess
 from pathlib import Path
 
+import pngs
+
 PROJECT = Path(__file__).resolve().parent.parent
 COMMAND = [os.environ["PROGRAM"], PROJECT / "test/golden/lines.quilt"]
 TERABYTE = 1 << 40
@@ -67,8 +69,13 @@ for case in range(40):
     start = random_start()
     expected = answer(start, len(start) + 100_000)
     assert expected[0] in [0, 2] and answer(start, TERABYTE) == expected, case
-    if not start.startswith(b"\x89PNG\r\n\x1a\n"):
-        assert piped_answer(start) == expected, case
+    assert piped_answer(start) == expected, case
+
+# A long PNG gets its plan through a pipe, wherever in it the rows come.
+gray = (PROJECT / "test/golden/gray.png").read_bytes()
+for megabytes in [63, 64, 100]:
+    comment = pngs.chunk(b"tEXt", bytes((megabytes << 20) - 1000))
+    assert piped_answer(gray[:33] + comment + gray[33:]) == answer(gray, len(gray)), megabytes
 
 # A long sketch is read to its end, and long text is still text when it's cut inside a character.
 rows = [b"W" * 5000 + b"K" * 5000 + b"\n", b"K" * 5000 + b"W" * 5000 + b"\n"]
