@@ -1,7 +1,7 @@
 # Notes
 
 ## Open questions about the spec
-- **How large may a sketch be?** Nothing sets a limit, so the program has none. A sketch takes about five bytes of memory for each letter, and a PNG that comes through a pipe is held whole. So gigabytes of either can use up the memory, which ends the program with 102, against rule 9. A limit would make that a plain refusal.
+- **How large may a sketch be?** Nothing sets a limit, so the program has none. A sketch takes about five bytes of memory for each letter. So gigabytes of it can use up the memory, which ends the program with 102, against rule 9. A limit would make that a plain refusal.
 
 ## Rules that must always hold
 1. I can make every column from my tube by unpicking one seam.

@@ -66,31 +66,47 @@ fn read_picture(file: cli.File, design: Design, count: Size) -> Slices {
   {
     if read_large_png(file, count, strips) is some(slices) { return slices }
 
-    bytes = read_enough(file, design) catch e { fail unreadable(e) }
+    opened = io.open(file.path())
+    bytes = read_enough(opened, design)
     if png_reader.is_png(bytes) {
-      return png_reader.read_bytes(bytes, png_reader.sharing_for(bytes.size), count, strips)
+      if bytes.size <= png_reader.min_start {
+        return png_reader.read_bytes(bytes, png_reader.sharing_for(bytes.size), count, strips)
+      }
+
+      return png_reader.read_on(
+        bytes,
+        count,
+        strips,
+        (at, edit into) => opened.read_at(at, edit into),
+      )
     }
 
     text =
       bytes.utf8() else fail bad_file(file, "a picture has to be a PNG, or a sketch in letters")
     picture = sketch.parse(text, design.fabrics) catch e { fail bad_file(file, "{e}") }
     Slices.of(picture, count, strips)
-  } catch png_format.Problem(problem) {
-    fail bad_file(file, problem.message)
+  } catch e {
+    fail match e {
+      png_format.Problem(problem) => bad_file(file, problem.message)
+      io.Error(error) => unreadable(error)
+      Failure(failure) => failure
+    }
   }
 }
 
-// A wrong file may be larger than memory, or endless. So this returns all of a file that could be a
-// picture, and otherwise enough of it to have its first mistake.
-fn read_enough(file: cli.File, design: Design) -> List<u8> {
-  opened = io.open(file.path())
+// A wrong file may be larger than memory, or endless. So this returns just the start of a long PNG,
+// all of a file that could be a sketch, and otherwise enough of it to have its first mistake.
+fn read_enough(opened: io.File, design: Design) -> List<u8> {
   stat = opened.stat()
   if stat.kind is :file and stat.size <= max_read_past_stray { return opened.read_all() }
 
   var bytes = List<u8>(), at: Size = 0, stray: Size = 0
   while opened.next_at(edit at) is some(chunk) {
     bytes.extend(chunk)
-    if png_reader.is_png(bytes) { continue }
+    if png_reader.is_png(bytes) {
+      if bytes.size > png_reader.min_start { break }
+      continue
+    }
 
     stray = sketch.find_stray(bytes, stray, design.fabrics)
     if bytes.size - stray > max_read_past_stray {
@@ -103,7 +119,7 @@ fn read_enough(file: cli.File, design: Design) -> List<u8> {
 }
 
 // Reads a large PNG a piece at a time. Returns none for anything else, and if the file couldn't be
-// read or was changing: reading it whole deals with that.
+// read or was changing: reading it again deals with that.
 fn read_large_png(file: cli.File, count: Size, strips: Size) -> Slices? {
   var problem: png_format.Problem? = none
   slices: Slices? = {

@@ -20,6 +20,9 @@ const max_workers = 6
 // A file of this size takes about as long to read as a core does to start.
 const bytes_per_worker = 1 << 18
 
+// Every file of at least this size is read in the same way, so its start can stand for its size.
+pub const min_start = 64 << 20
+
 // How many cores share the reading, and about how many bytes each takes at a time.
 pub data Sharing { workers: Size, segment_size: Size }
 
@@ -38,6 +41,31 @@ pub fn read_bytes(file: [u8], sharing: Sharing, count: Size, strips: Size) -> Sl
   require is_png(file)
 
   read(file.size, sharing, count, strips, (at, edit into) => read_from(file, at, edit into))
+}
+
+// Reads a PNG of unknown size, such as one in a pipe, whose `start` has been read already.
+// `read_rest` is given offsets that follow on from each other.
+pub fn read_on<E: Copy>(
+  start: [u8],
+  count: Size,
+  strips: Size,
+  read_rest: concurrent fn(Int, edit [u8]) -> Int fails E,
+) -> Slices {
+  require is_png(start), start.size >= min_start
+
+  read(start.size, sharing_for(start.size), count, strips, (at, edit into) => {
+    read_from_both(start, read_rest, at, edit into)
+  })
+}
+
+fn read_from_both<E>(
+  start: [u8],
+  read_rest: fn(Int, edit [u8]) -> Int fails E,
+  at: Int,
+  edit into: [u8],
+) -> Int {
+  held = read_from(start, min(at, start.size), edit into)
+  if held == into.size { held } else { held + read_rest(at + held, edit into[held..]) }
 }
 
 fn read_from(file: [u8], at: Int, edit into: [u8]) -> Int {

@@ -439,3 +439,23 @@ test "several cores read the same picture, or find the same damage" {
     expect found == expected
   })
 }
+
+test "a file is read once and in order, wherever its start ends" (seed: u32) {
+  var rng = random.new(seed), got = List<u8>(), piped = 0
+  file = List.filled_by(rng.below(100), _ => u8(rng.below(256)))
+  start = file[..rng.below(file.size + 1)]
+  while got.size < file.size {
+    var buffer = List.filled(1 + rng.below(30), u8(0))
+    count = read_from_both(start, (at, edit into) => {
+      expect at == start.size + piped
+      size = read_from(file, at, edit into)
+      piped += size
+      size
+    }, got.size, edit buffer)
+
+    expect count == min(buffer.size, file.size - got.size)
+    got.extend(buffer[..count])
+  }
+
+  expect got == file
+}

@@ -52,11 +52,16 @@ assert "120 in wide and 120 in tall" in run("king size, from a sketch", king, "s
 from_photo = run("king size, from a photo", king, "photo.png")
 assert "120 in wide and 120 in tall" in from_photo
 
-# The plan is the same on one core, and from a pipe, which has to be read whole.
+# The plan is the same on one core, and from a pipe.
 with open("photo.png", "rb") as file:
     photo = file.read()
 assert attempt("photo.png", env={**os.environ, "STET_CORES": "1"}) == (0, from_photo, "")
 assert attempt("/dev/stdin", input=photo) == (0, from_photo, "")
+
+# A pipe's first 64 MB are held, and the cores take turns to read the rest.
+padded = photo[:33] + pngs.chunk(b"tEXt", bytes((64 << 20) - len(photo) // 2)) + photo[33:]
+assert attempt("/dev/stdin", input=padded) == (0, from_photo, "")
+assert attempt("/dev/stdin", input=padded[:-1000]) == (2, "", "quiltplan: /dev/stdin: the PNG is incomplete\n")
 
 # Damage is found wherever it is: in the file, in a chunk, or in the rows that a sound chunk holds.
 middle = len(photo) // 3
