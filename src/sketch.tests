@@ -1,3 +1,4 @@
+import tasks
 import ./picture { transparent }
 import ./samples { pixel_at, small_design }
 
@@ -31,4 +32,12 @@ test "a byte is a stray if no sketch could have it" {
 
     expect find_stray(bytes, 0, fabrics) == if is_sketch { 5 } else { 4 }
   }
+}
+
+fn read_in_memory(text: Str, memory: Size) -> Picture {
+  tasks.isolated(limits: tasks.Limits { memory }, () => read(text))
+}
+
+test "blank lines take no more memory than letters do" {
+  expect read_in_memory("\n".repeat(100_000) + "K", 1 << 20).height == 1
 }

@@ -40,12 +40,12 @@ def random_start():
     return start
 
 
-def piped_answer(start):
-    """The pipe goes on with zeros for as long as it's read, which mustn't be for a gigabyte."""
+def piped_answer(start, filler=b"\0"):
+    """The pipe goes on with the filler for as long as it's read, which mustn't be for a gigabyte."""
     pipes = dict.fromkeys(["stdin", "stdout", "stderr"], subprocess.PIPE)
     with subprocess.Popen(COMMAND + ["/dev/stdin"], bufsize=0, **pipes) as child:
         try:
-            for piece in [start] + [bytes(1 << 20)] * 1024:
+            for piece in [start] + [filler * ((1 << 20) // len(filler))] * 1024:
                 child.stdin.write(piece)
             raise AssertionError("it's still reading")
         except BrokenPipeError:
@@ -85,6 +85,10 @@ assert answer(long, TERABYTE) == (2, "", "quiltplan: picture: line 8001: no fabr
 for indent in [b"", b" "]:
     text = indent + "\u00e9".encode() * 40_000_000
     assert answer(text, len(text)) == (2, "", "quiltplan: picture: line 1: no fabric has the letter '\u00e9'\n")
+
+# A sketch that never ends is refused.
+TOO_LONG = (2, "", "quiltplan: picture: a sketch has at most 256 MB\n")
+assert piped_answer(b"", b"W\n") == TOO_LONG
 
 # A design can be the wrong file too, as when the two are given the wrong way round.
 try:
