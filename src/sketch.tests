@@ -1,3 +1,4 @@
+import random
 import tasks
 import ./picture { transparent }
 import ./samples { pixel_at, small_design }
@@ -40,4 +41,15 @@ fn read_in_memory(text: Str, memory: Size) -> Picture {
 
 test "blank lines take no more memory than letters do" {
   expect read_in_memory("\n".repeat(100_000) + "K", 1 << 20).height == 1
+}
+
+test "a sketch of any shape takes memory just for its pixels" (seed: u32) {
+  var rng = random.new(seed)
+  width = 1 + rng.below(1 << rng.below(12))
+  row = " ".repeat(rng.below(2))
+    + "K".repeat(width)
+    + ["\n", "\r\n"][rng.below(2)].repeat(1 + rng.below(3))
+  height = 50_000 / row.size
+  picture = read_in_memory(row.repeat(height), 6 * 50_000)
+  expect picture.width == width and picture.height == height
 }

@@ -86,9 +86,12 @@ for indent in [b"", b" "]:
     text = indent + "\u00e9".encode() * 40_000_000
     assert answer(text, len(text)) == (2, "", "quiltplan: picture: line 1: no fabric has the letter '\u00e9'\n")
 
-# A sketch that never ends is refused.
+# A sketch that never ends is refused, whatever its shape. The longest is read, and a byte more isn't.
 TOO_LONG = (2, "", "quiltplan: picture: a sketch has at most 256 MB\n")
-assert piped_answer(b"", b"W\n") == TOO_LONG
+for filler in [b"W\n", b"K", b"\n", b" ", b" .WK\r\n"]:
+    assert piped_answer(b"", filler) == TOO_LONG, filler
+assert answer(short.ljust(256 << 20), 256 << 20) == answer(short, len(short))
+assert answer(short.ljust((256 << 20) + 1), (256 << 20) + 1) == TOO_LONG
 
 # A design can be the wrong file too, as when the two are given the wrong way round.
 try:
