@@ -31,6 +31,9 @@ Options is cli.Cli {
 // This is room for the longest tube that can be planned, four times over.
 const max_design_size = 32 << 20
 
+// A sketch may have as many bytes as a PNG may have pixels.
+const max_sketch_size = 256 << 20
+
 const min_large_file = 1 << 18
 
 // A file that can't be a picture is read this much further, to tell whether it's text.
@@ -41,6 +44,8 @@ const bad_input = 2
 const lost_output = 3
 
 data Failure { exit_code: u8, message: Text }
+
+data LongSketch {}
 
 fn bad_file(file: cli.File, message: Str) -> Failure {
   Failure { exit_code: bad_input, message: "{file}: {message}" }
@@ -88,6 +93,7 @@ fn read_picture(file: cli.File, design: Design, count: Size) -> Slices {
   } catch e {
     fail match e {
       png_format.Problem(problem) => bad_file(file, problem.message)
+      LongSketch(_) => bad_file(file, "a sketch has at most {max_sketch_size >> 20} MB")
       io.Error(error) => unreadable(error)
       Failure(failure) => failure
     }
@@ -109,6 +115,7 @@ fn read_enough(opened: io.File, design: Design) -> List<u8> {
     }
 
     stray = sketch.find_stray(bytes, stray, design.fabrics)
+    if stray > max_sketch_size { fail LongSketch {} }
     if bytes.size - stray > max_read_past_stray {
       bytes.truncate(bytes.trim_partial_char().size)
       break

@@ -40,7 +40,9 @@ pub fn parse(text: Str, fabrics: [Fabric]) -> Picture {
 
   var bytes = List<u8>(), width = 0, height = 0
   bytes.reserve(4 * text.size)
-  for index, line in text.trim_prefix(byte_order_mark).lines() {
+
+  // A list of the lines could take more memory than the pixels.
+  for index, line in text.trim_prefix(byte_order_mark).split('\n') {
     row = line.trim()
     if row.is_empty() { continue }
 
