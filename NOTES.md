@@ -2,6 +2,7 @@
 
 ## Open questions about the spec
 - **Are 256 MB for a sketch and 32 MB for a design enough?** The spec sets no limit, but without one a long enough file ends in a crash. So longer ones are refused. The first matches a PNG's 2^28 pixels and takes about 1.3 GB to read, and the second is four times the longest tube that can be planned. Both are constants in src/main.stet.
+- **Should the rings be packed into as few tubes as possible?** They go to the first tube with room, so a plan sometimes buys and sews a whole tube that it doesn't need. With the tube and sketch of examples/wave, `width 61` and `widths 1 to 3 by 1/2` ask for three tubes, though the rings would fit in two. The alternative is to search for the best packing, which would change those plans' quantities.
 
 ## Rules that must always hold
 1. I can make every column from my tube by unpicking one seam.
@@ -32,6 +33,7 @@
 - Rings go to the first tube with room, from the widest. That may take more tubes than the best packing would.
 - Fabric is rounded up to 1/8 yd or 10 cm, and has nothing extra for shrinkage, squaring up, backing or binding. A fabric that isn't in the tube isn't listed.
 - A preview is saved only if `--preview` names a file, which can't be one of the inputs. It's 1,600 pixels on its long side, and each pixel shows the patch at its top left corner. A patch that's at least 4 pixels tall has a seam line along its top, an eighth darker, and one that's as wide has one down its left.
-- A PNG's color profile and gamma are ignored.
+- A PNG's color profile and gamma are ignored, and so is the low byte of a 16-bit sample, except to tell whether it's the transparent color.
 - Every sound PNG within the limits is read, and a damaged one is refused with exit 2. That includes a header, palette or transparency chunk that's repeated, comes after the rows or is over 768 bytes. A flaw that leaves no doubt about the pixels, such as a gap among unused codes, may be overlooked.
+- If whatever reads the instructions stops early, as `| head` does, the program ends quietly with 141.
 - A picture that isn't a PNG is read no further than 64 MB past the first byte that no sketch could have. It's refused for its first mistake if that much is UTF-8, and otherwise as neither a PNG nor a sketch.

@@ -13,7 +13,7 @@ A design has one setting on each line. A line that starts with `#` is a comment.
 
 | Setting | Meaning | If it's left out |
 |-|-|-|
-| `fabric N #2b1b45 Night sky` | A letter or digit, a CSS color and a name. Give up to sixteen. | required |
+| `fabric N #2b1b45 Night sky` | A letter or digit, a CSS color such as `navy` or `rgb(43, 27, 69)`, and a name. Give up to sixteen. | required |
 | `tube WBNB WBNB` | The strips, in order round the tube. Spaces are ignored. | each fabric once, in order |
 | `strip 1 1/2` | A strip's height. The quilt is as tall as all the strips together. | required |
 | `width 36` | The quilt's width. | required |
@@ -48,7 +48,7 @@ A PNG is decompressed a piece at a time, straight into the slices, and a large o
 Apart from one about PNGs, the proofs start from the design once it has been read, and from the picture once it has been averaged into cells. They stop at the numbers that go into the instructions, and at the preview's rows before they're compressed.
 
 **Proved:**
-- Reading the header of a PNG's compressed block, and building the tables for its codes, never panics, whatever its bits are (src/tokenizer.stet). That the tables are right, and that the rest of the reader never panics, is only tested.
+- Reading the header of a PNG's compressed block, and building the tables for its codes, never panics, whatever its bits are (src/tokenizer.stet). That the tables are right, and that the rest of the reader never panics, is only tested. That includes the search for headers at which cores can start (src/segments.stet).
 - A design that has been read is left without a plan only if no mix of its widths adds up to the quilt's width, or if it would have over 8 million cells, counted as NOTES.md says (src/grid.stet).
 - Otherwise the search always ends with a plan, and never overflows or panics (src/search.stet).
 - In that plan, each column is opened at a seam of the tube, and is upside down only if that's allowed. Every step is within the limits. Every width is an allowed one, and they add up to exactly the quilt's width.
@@ -71,4 +71,4 @@ The last five are about calls that return: they rule out a wrong answer, and not
 - Writing the numbers out as instructions, and writing the preview's palette, compressed rows and checksums. test/sew.py follows the instructions for 215 random designs, with sketches and PNGs and with tubes of up to thousands of strips. It compares each quilt with every pixel of its preview.
 - Reading designs, sketches and PNGs, and refusing damaged ones. The PNG reader is compared with a plain one, on one core and on several, with its jobs in random orders. Every color type and depth is shared among cores, as noise and as a drawing.
 - That the compression makes no difference. test/compression.py compresses 24 drawings of pen strokes in 15 ways each, and expects the same plan and preview. With the stream damaged, it expects that plan or a refusal.
-- That a wrong file is refused even if it's larger than memory, or endless (test/oversized.py).
+- That a wrong design or picture is refused even if it's larger than memory, or endless (test/oversized.py). Other tests limit the memory for reading a design's widths, a sketch's lines and a PNG's chunks.
