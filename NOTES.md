@@ -14,6 +14,7 @@
 7. No other plan within my limits scores better against my picture.
 8. The same pixels give me the same plan and preview, however the PNG was compressed.
 9. Whatever file I give as my picture, I get a plan or a plain refusal, and never a crash.
+10. If the program exits with 0, saving the preview hasn't cost me the instructions.
 
 ## Other rules
 - A step is the number of strips between the seams at which two rings were opened, the short way round the tube, whichever way up the columns are. So turning a ring over is no step by itself.
@@ -32,7 +33,7 @@
 - The outer edges get seam allowances too, for the binding.
 - Rings go to the first tube with room, from the widest. That may take more tubes than the best packing would.
 - Fabric is rounded up to 1/8 yd or 10 cm, and has nothing extra for shrinkage, squaring up, backing or binding. A fabric that isn't in the tube isn't listed.
-- A preview is saved only if `--preview` names a file, which can't be one of the inputs. It's 1,600 pixels on its long side, and each pixel shows the patch at its top left corner. A patch that's at least 4 pixels tall has a seam line along its top, an eighth darker, and one that's as wide has one down its left.
+- A preview is saved only if `--preview` names a file, which can't be one of the inputs, or the ordinary file that standard output goes to, by any name or link. Those are refused with exit 2, once the plan has been made. It's 1,600 pixels on its long side, and each pixel shows the patch at its top left corner. A patch that's at least 4 pixels tall has a seam line along its top, an eighth darker, and one that's as wide has one down its left.
 - A PNG's color profile and gamma are ignored, and so is the low byte of a 16-bit sample, except to tell whether it's the transparent color.
 - Every sound PNG within the limits is read, and a damaged one is refused with exit 2. That includes a header, palette or transparency chunk that's repeated, comes after the rows or is over 768 bytes. A flaw that leaves no doubt about the pixels, such as a gap among unused codes, may be overlooked.
 - If whatever reads the instructions stops early, as `| head` does, the program ends quietly with 141.

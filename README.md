@@ -72,3 +72,4 @@ The last five are about calls that return: they rule out a wrong answer, and not
 - Reading designs, sketches and PNGs, and refusing damaged ones. The PNG reader is compared with a plain one, on one core and on several, with its jobs in random orders. Every color type and depth is shared among cores, as noise and as a drawing.
 - That the compression makes no difference. test/compression.py compresses 24 drawings of pen strokes in 15 ways each, and expects the same plan and preview. With the stream damaged, it expects that plan or a refusal.
 - That a wrong design or picture is refused even if it's larger than memory, or endless (test/oversized.py). Other tests limit the memory for reading a design's widths, a sketch's lines and a PNG's chunks.
+- That the preview never overwrites the instructions. test/redirect.py sends both to files by many names and links. The program can't tell where a pipe leads, so `-p out | tee out` isn't refused.

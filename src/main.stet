@@ -155,6 +155,11 @@ fn read_large_png(file: cli.File, count: Size, strips: Size) -> Slices? {
   slices
 }
 
+// Whether standard output is an ordinary file, and `path` leads to it.
+fn is_file_for_instructions(path: Path) -> Bool {
+  io.stat("/dev/stdout")?.kind == :file and io.is_same_file(path, "/dev/stdout")
+}
+
 fn save_preview(options: Options, plan: Plan) {
   file = options.preview else return
   path = file.path()
@@ -162,6 +167,10 @@ fn save_preview(options: Options, plan: Plan) {
     if io.is_same_file(path, options.design.path())
         or io.is_same_file(path, options.picture.path()) {
       fail bad_file(file, "the preview would overwrite an input")
+    }
+
+    if is_file_for_instructions(path) {
+      fail bad_file(file, "the preview would overwrite the instructions")
     }
 
     io.save_or_print(path, add => add(preview.png(plan)))

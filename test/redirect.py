@@ -14,11 +14,14 @@ GOLDEN = Path(__file__).resolve().parent / "golden"
 COMMAND = [os.environ["PROGRAM"], GOLDEN / "small.quilt", GOLDEN / "small.txt"]
 INSTRUCTIONS = (GOLDEN / "small.out").read_bytes()
 
+# Stet's runtime adds this in the build that `stet test` makes.
+HARD_LINK_NOTICE = "A saved file had other names (hard links), which still have the old contents. (said once an hour)\n"
+
 
 def run(preview, **options):
     """Returns the exit code and the message."""
     done = subprocess.run(COMMAND + ["--preview", preview], stderr=subprocess.PIPE, timeout=30, **options)
-    return done.returncode, done.stderr.decode()
+    return done.returncode, done.stderr.decode().removeprefix(HARD_LINK_NOTICE)
 
 
 def refusal(name):
