@@ -7,6 +7,8 @@ import ./png_writer
 const small_design: Str = embed "../test/golden/small.quilt"
 const small_sketch: Str = embed "../test/golden/small.txt"
 const small_instructions: Str = embed "../test/golden/small.out"
+const wave_design: Str = embed "../examples/wave.quilt"
+const wave_sketch: Str = embed "../examples/wave.txt"
 const golden = embed "../test/golden/"
 
 fn with_tool(scene: fn()) {
@@ -49,6 +51,26 @@ test "the tube isn't rearranged to suit the picture" with scenarios {
 
 test "rings that don't fit in one tube are cut whole from another" with scenarios {
   with_tool(() => expect_golden_plan("two-tubes.quilt", "two-tubes.txt", "two-tubes.out"))
+}
+
+test "rings are cut from the fewest tubes" with scenarios {
+  name = each("rings-exact-fill", "rings-two-widths", "rings-centimeters", "rings-nine-tubes")
+  with_tool(() => expect_golden_plan("{name}.quilt", "{name}.txt", "{name}.out"))
+}
+
+test "rings go to the first tube with room, if no other way takes fewer" with scenarios {
+  name = each("rings-just-short", "rings-no-piecing", "rings-first-fit-kept")
+  with_tool(() => expect_golden_plan("{name}.quilt", "{name}.txt", "{name}.out"))
+}
+
+test "the wave takes two tubes when it's 61 inches wide" with scenarios {
+  with_tool(() => {
+    wider = wave_design.replace("width 36", "width 61")
+    write_file("design", wider.replace("1/2 to 2 1/2 by 1/4", "1 to 3 by 1/2"))
+    write_file("sketch", wave_sketch)
+    printed = run_command("design sketch").stdout
+    expect printed.contains("SEW 2 TUBES") and printed.count("3/8 yd") == 9
+  })
 }
 
 test "a mistake names its file" with scenarios {

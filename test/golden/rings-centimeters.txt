@@ -1,0 +1,3 @@
+AAABBCCCAABBCCAAABBCCAAABBBCCCAABBCCCAABBCCAAABBCCCAABBCCCAAABBCCAABBCCAAABBCCCAAA
+BBBCCAAABBCCAABBBCCAABBBCCCAAABBCCAAABBCCAABBBCCAAABBCCAAABBBCCAABBCCAABBBCCAAABBB
+CCCAABBBCCAABBCCCAABBCCCAAABBBCCAABBBCCAABBCCCAABBBCCAABBBCCCAABBCCAABBCCCAABBBCCC

@@ -1,0 +1,3 @@
+AAAAABBBBBBBBBCCCAAAAABBBBBBBCCCCC
+BBBBBCCCCCCCCCAAABBBBBCCCCCCCAAAAA
+CCCCCAAAAAAAAABBBCCCCCAAAAAAABBBBB

@@ -1,0 +1,3 @@
+AAABBBBBBBBBCCCCCAAABBBBBBB
+BBBCCCCCCCCCAAAAABBBCCCCCCC
+CCCAAAAAAAAABBBBBCCCAAAAAAA

@@ -1,0 +1,3 @@
+AAAAAAAAAAAAAAAAAAAAAAAAAAAAABBBBBBBBBBBCCCCCCCCCCCCCCAAAAAAAAAAAAAABBBBBBBBBBBBBBBBBBBBBBBBBBBBBCCCCCCCCCCCAAAAAAAAAAAAAAAAAAAAAAAAAAAAABBBBBBBBBBBBBBBCCCCCCCCCCCCCCAAAAAAAAAAAAAABBBBBBBBBBBCCCCCCCCCCCAAAAAAAAAAAAAABBBBBBBBBBBCCCCCCCCCCCCCCCAAAAAAAAAAAAAABBBBBBBBBBBCCCCCCCCCCCAAAAAAAAAAAAAAABBBBBBBBBBBCCCCCCCCCCCCCCCAAAAAAAAAAAAAAABBBBBBBBBBBCCCCCCCCCCCCCCCCCCCCCCCCCCCCCAAAAAAAAAAAAAAABBBBBBBBBBBCCCCCCCCCCCCCCCCCCCCCCCCCCCCCAAAAAAAAAAAAAAAAAAAAAAAAAAAAABBBBBBBBBBBCCCCCCCCCCC
+BBBBBBBBBBBBBBBBBBBBBBBBBBBBBCCCCCCCCCCCAAAAAAAAAAAAAABBBBBBBBBBBBBBCCCCCCCCCCCCCCCCCCCCCCCCCCCCCAAAAAAAAAAABBBBBBBBBBBBBBBBBBBBBBBBBBBBBCCCCCCCCCCCCCCCAAAAAAAAAAAAAABBBBBBBBBBBBBBCCCCCCCCCCCAAAAAAAAAAABBBBBBBBBBBBBBCCCCCCCCCCCAAAAAAAAAAAAAAABBBBBBBBBBBBBBCCCCCCCCCCCAAAAAAAAAAABBBBBBBBBBBBBBBCCCCCCCCCCCAAAAAAAAAAAAAAABBBBBBBBBBBBBBBCCCCCCCCCCCAAAAAAAAAAAAAAAAAAAAAAAAAAAAABBBBBBBBBBBBBBBCCCCCCCCCCCAAAAAAAAAAAAAAAAAAAAAAAAAAAAABBBBBBBBBBBBBBBBBBBBBBBBBBBBBCCCCCCCCCCCAAAAAAAAAAA
+CCCCCCCCCCCCCCCCCCCCCCCCCCCCCAAAAAAAAAAABBBBBBBBBBBBBBCCCCCCCCCCCCCCAAAAAAAAAAAAAAAAAAAAAAAAAAAAABBBBBBBBBBBCCCCCCCCCCCCCCCCCCCCCCCCCCCCCAAAAAAAAAAAAAAABBBBBBBBBBBBBBCCCCCCCCCCCCCCAAAAAAAAAAABBBBBBBBBBBCCCCCCCCCCCCCCAAAAAAAAAAABBBBBBBBBBBBBBBCCCCCCCCCCCCCCAAAAAAAAAAABBBBBBBBBBBCCCCCCCCCCCCCCCAAAAAAAAAAABBBBBBBBBBBBBBBCCCCCCCCCCCCCCCAAAAAAAAAAABBBBBBBBBBBBBBBBBBBBBBBBBBBBBCCCCCCCCCCCCCCCAAAAAAAAAAABBBBBBBBBBBBBBBBBBBBBBBBBBBBBCCCCCCCCCCCCCCCCCCCCCCCCCCCCCAAAAAAAAAAABBBBBBBBBBB

@@ -1,0 +1,3 @@
+AAAAAAABBBBBBBCCCCCAAAAAAABBBBBBB
+BBBBBBBCCCCCCCAAAAABBBBBBBCCCCCCC
+CCCCCCCAAAAAAABBBBBCCCCCCCAAAAAAA

@@ -1,0 +1,3 @@
+AAAAABBBBBCCCCCAAAAABBBBBCCCCCCAAAAABBBBBCCCCCAAAAAABBBBBCCCCCAAAAAABBBBBBCCCCCCAAAAAABBBBBCCCCCAAAAABBBBBCCCCCCAAAAAABBBBBBCCCCCAAAAAA
+BBBBBCCCCCAAAAABBBBBCCCCCAAAAAABBBBBCCCCCAAAAABBBBBBCCCCCAAAAABBBBBBCCCCCCAAAAAABBBBBBCCCCCAAAAABBBBBCCCCCAAAAAABBBBBBCCCCCCAAAAABBBBBB
+CCCCCAAAAABBBBBCCCCCAAAAABBBBBBCCCCCAAAAABBBBBCCCCCCAAAAABBBBBCCCCCCAAAAAABBBBBBCCCCCCAAAAABBBBBCCCCCAAAAABBBBBBCCCCCCAAAAAABBBBBCCCCCC
