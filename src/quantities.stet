@@ -15,20 +15,29 @@ spec fn taken_from(rings: [Ring], tube: Int) -> Int {
   rings.sum(ring => if ring.tube == tube { ring.cut_width } else { 0 })
 }
 
+pub spec fn is_cutting_for(plan: Plan, cutting: Cutting) -> Bool {
+  // Each column gets one ring, with a seam allowance on both sides.
+  is_permutation(cutting.rings.map(ring => ring.column), range_list(0, plan.columns.size))
+    and (every ring in cutting.rings {
+      ring.column < plan.columns.size
+        and ring.cut_width == plan.columns[ring.column].width + 2 * plan.design.seam
+    })
+    // Each ring comes from a tube that's sewn, and no tube runs out.
+    and (every ring in cutting.rings { ring.tube < cutting.tubes })
+    and (every tube in 0..cutting.tubes {
+      taken_from(cutting.rings, tube) <= plan.design.fabric_width
+    })
+}
+
 // Cuts each ring from the first tube that has room, starting with the widest. That usually takes as
 // few tubes as possible, but not always.
 pub fn cut_rings(plan: Plan) -> Cutting {
-  // Each column gets one ring, with a seam allowance on both sides.
-  claim is_permutation(result.rings.map(ring => ring.column), range_list(0, plan.columns.size))
-  claim every ring in result.rings {
-    ring.column < plan.columns.size
-      and ring.cut_width == plan.columns[ring.column].width + 2 * plan.design.seam
-  }
+  claim is_cutting_for(plan, result)
 
-  // Each ring comes from a tube that's sewn. No tube runs out, and none is sewn for nothing.
-  claim every ring in result.rings { ring.tube < result.tubes }
-  claim every tube in 0..result.tubes {
-    0 < taken_from(result.rings, tube) <= plan.design.fabric_width
+  // No tube is sewn for nothing, and no other way to cut the rings takes fewer.
+  claim every tube in 0..result.tubes { taken_from(result.rings, tube) > 0 }
+  claim every other: Cutting {
+    if is_cutting_for(plan, other) { result.tubes <= other.tubes }
   }
 
   design = plan.design

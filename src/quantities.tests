@@ -1,3 +1,4 @@
+import random
 import ./length { Length }
 import ./plan { Column }
 import ./samples { inch, small_design }
@@ -28,6 +29,84 @@ test "narrow rings fill what the wide ones leave" {
 
 test "a ring is never pieced from the ends of two tubes" {
   expect cutting_for([3, 3, 3], 6 * inch).tubes == 3
+}
+
+// Cuts rings of these widths from tubes of this length, all in ticks.
+fn cutting_of(cut_widths: [Int], fabric_width: Length) -> Cutting {
+  columns = cut_widths.map(width => Column { opening: 0, is_turned: false, width: width - 2 })
+  design = Design {
+    ..small_design(),
+    seam: 1,
+    fabric_width,
+    quilt_width: columns.sum(column => column.width),
+    widths: columns.map(column => column.width).sorted(),
+    min_step: 0,
+  }
+
+  cut_rings(Plan.of(design, columns) else panic("the columns are allowed"))
+}
+
+// Tries every order of the rings, and starts a new tube whenever one doesn't fit. For each set of
+// rings, it keeps the fewest tubes, and then the least that's taken from the last.
+fn plain_fewest_tubes(cut_widths: [Int], length: Int) -> Int {
+  var best: List<(Int, Int)> = [(0, length)]
+  for set in 1..1 << cut_widths.size {
+    var ways = List<(Int, Int)>()
+    for ring, width in cut_widths {
+      if (set >> ring) % 2 == 0 { continue }
+      (tubes, used) = best[set - (1 << ring)]
+      ways.push(if used + width <= length { (tubes, used + width) } else { (tubes + 1, width) })
+    }
+
+    best.push(ways.min() else panic("the set has a ring"))
+  }
+
+  best[best.size - 1].0
+}
+
+// Gives each ring the first tube with room, from the widest, and returns each column's tube.
+fn plain_first_fit(cut_widths: [Int], length: Int) -> List<Int> {
+  var tubes = List.filled(cut_widths.size, 0), used = List.filled(cut_widths.size, 0)
+  for column in List.filled_by(cut_widths.size, at => at).sorted_by(at => -cut_widths[at]) {
+    while used[tubes[column]] + cut_widths[column] > length { tubes[column] += 1 }
+    used[tubes[column]] += cut_widths[column]
+  }
+
+  tubes
+}
+
+fn expect_the_tickets_order(cutting: Cutting) {
+  // Of two tubes, the one with more of the widest rings comes first, and so on.
+  contents = List.filled_by(cutting.tubes, tube => {
+    cutting.rings.filter(ring => ring.tube == tube).map(ring => ring.cut_width)
+  })
+
+  expect contents.all(widths => widths.reversed().is_sorted()) and contents.reversed().is_sorted()
+
+  // Among rings of one width, lower-numbered columns go to earlier tubes.
+  for a in cutting.rings {
+    for b in cutting.rings {
+      if a.cut_width == b.cut_width and a.column < b.column { expect a.tube <= b.tube }
+    }
+  }
+}
+
+test "any few rings take the fewest tubes, and are listed in order" (seed: u64) {
+  var rng = random.new(seed)
+  for _ in 0..20 {
+    // First fit often goes wrong with rings of a fifth to a half of a tube.
+    length = 15 + rng.below([20, 400, 100_000][rng.below(3)])
+    widths = List.filled_by(2 + rng.below(8), _ => length / 5 + rng.below(length / 3))
+    rings = List.filled_by(1 + rng.below(10), _ => widths[rng.below(widths.size)])
+    cutting = cutting_of(rings, length)
+    expect cutting.tubes == plain_fewest_tubes(rings, length)
+    expect_the_tickets_order(cutting)
+
+    first_fit = plain_first_fit(rings, length)
+    if not first_fit.has(cutting.tubes) {
+      expect cutting.rings.all(ring => ring.tube == first_fit[ring.column])
+    }
+  }
 }
 
 test "yardage, worked by hand" {
