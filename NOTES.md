@@ -2,7 +2,6 @@
 
 ## Open questions about the spec
 - **Are 256 MB for a sketch and 32 MB for a design enough?** The spec sets no limit, but without one a long enough file ends in a crash. So longer ones are refused. The first matches a PNG's 2^28 pixels and takes about 1.3 GB to read, and the second is four times the longest tube that can be planned. Both are constants in src/main.stet.
-- **Should the rings be packed into as few tubes as possible?** They go to the first tube with room, so a plan sometimes buys and sews a whole tube that it doesn't need. With the tube and sketch of examples/wave, `width 61` and `widths 1 to 3 by 1/2` ask for three tubes, though the rings would fit in two. The alternative is to search for the best packing, which would change those plans' quantities.
 
 ## Rules that must always hold
 1. I can make every column from my tube by unpicking one seam.
@@ -15,6 +14,7 @@
 8. The same pixels give me the same plan and preview, however the PNG was compressed.
 9. Whatever file I give as my picture, I get a plan or a plain refusal, and never a crash.
 10. If the program exits with 0, saving the preview hasn't cost me the instructions.
+11. Unless the plan says that my rings might fit in fewer tubes, they can't.
 
 ## Other rules
 - A step is the number of strips between the seams at which two rings were opened, the short way round the tube, whichever way up the columns are. So turning a ring over is no step by itself.
@@ -31,7 +31,9 @@
 - A plan has at most 8 million cells, with the strips counted up to a multiple of 32, so that scores fit in 32 bits. A PNG has at most 2^28 pixels, a sketch at most 256 MB, and a design at most 32 MB.
 - The time grows with the square of the number of strips: 100,000 of them take about 3 s for 80 slices, or 6 s if columns may be turned.
 - The outer edges get seam allowances too, for the binding.
-- Rings go to the first tube with room, from the widest. That may take more tubes than the best packing would.
+- Rings go to the first tube with room, from the widest, unless a cutting with fewer tubes is found. Then, of two tubes, the one with more of the widest rings comes first, and the next widest decides a tie. Among rings of one width, lower-numbered columns go to earlier tubes. Either way, a tube's rows run from the widest, and its rings may fill it exactly.
+- The columns are chosen without regard to the number of tubes.
+- The search for fewer tubes gives up after a fixed amount of work, which should take under a second. It's never timed, so the same inputs give the same plan on any machine.
 - Fabric is rounded up to 1/8 yd or 10 cm, and has nothing extra for shrinkage, squaring up, backing or binding. A fabric that isn't in the tube isn't listed.
 - A preview is saved only if `--preview` names a file, which can't be one of the inputs, or the ordinary file that standard output goes to, by any name or link. Those are refused with exit 2, once the plan has been made. It's 1,600 pixels on its long side, and each pixel shows the patch at its top left corner. A patch that's at least 4 pixels tall has a seam line along its top, an eighth darker, and one that's as wide has one down its left.
 - A PNG's color profile and gamma are ignored, and so is the low byte of a 16-bit sample, except to tell whether it's the transparent color.

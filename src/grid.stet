@@ -113,7 +113,7 @@ pub fn grid_for(design: Design) -> Grid {
   Grid { slice_width, slices, spans: spans_within(spans, slices), is_edge: is_edge[..slices + 1] }
 }
 
-fn common_size(widths: [Length]) -> Size {
+pub fn common_size(widths: [Length]) -> Size {
   require widths.size >= 1
 
   claim is_coarsest(result, widths)

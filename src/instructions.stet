@@ -8,11 +8,11 @@ pub fn write(plan: Plan) -> Text {
   // The fabric is bought for as many tubes as are sewn, and as the rings are cut from.
   claim before yardage(design, tubes, _) {
     design == plan.design
-      and any cut_rings(cut) returned rings { cut == plan and rings.tubes == tubes }
+      and any cut_rings(cut, _) returned rings { cut == plan and rings.tubes == tubes }
   }
 
   claim before tube_section(_, tubes) {
-    any cut_rings(cut) returned rings { cut == plan and rings.tubes == tubes }
+    any cut_rings(cut, _) returned rings { cut == plan and rings.tubes == tubes }
   }
 
   cutting = cut_rings(plan)
@@ -87,10 +87,11 @@ fn ring_section(design: Design, cutting: Cutting) -> Text {
     ])
   }
 
+  doubt = if cutting.is_fewest { "" } else { "These rings might fit in fewer tubes.\n" }
   """
     3. SLICE THE RINGS
     Lay each tube flat, and cut across its seams. Label each ring with its column.
-
+    {doubt}
     {unicode.format_table(rows, [])}
     """
 }

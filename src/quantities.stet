@@ -1,12 +1,19 @@
 // Works out how many tubes a plan takes, and how much of each fabric to buy for them.
 import ./design { Design }
+import ./grid { common_size }
+import ./layouts { Batch, Budget, Sizes }
+import ./length { Length }
+import ./packing { Packing }
 import ./plan { Plan }
+
+// This much searching takes about half a second.
+const usual_budget = Budget { steps: 500_000_000 }
 
 // The ring for one column, and which copy of the tube it's cut from.
 pub data Ring { column: Size, cut_width: Size, tube: Size }
 
-// The rings are listed from the widest.
-pub data Cutting { tubes: Size, rings: List<Ring> }
+// The rings are listed from the widest. `is_fewest` says that they can't be cut from fewer tubes.
+pub data Cutting { tubes: Size, rings: List<Ring>, is_fewest: Bool = false }
 
 // The strips to cut from one fabric, the length of it that they take, and that length as it's sold.
 pub data Yardage { strips: Size, needed: Size, to_buy: Size }
@@ -29,16 +36,63 @@ pub spec fn is_cutting_for(plan: Plan, cutting: Cutting) -> Bool {
     })
 }
 
-// Cuts each ring from the first tube that has room, starting with the widest. That usually takes as
-// few tubes as possible, but not always.
-pub fn cut_rings(plan: Plan) -> Cutting {
+// Keeps the rings in the first tubes with room, unless a search finds a way that takes fewer.
+pub fn cut_rings(plan: Plan, budget: Budget = usual_budget) -> Cutting {
   claim is_cutting_for(plan, result)
 
-  // No tube is sewn for nothing, and no other way to cut the rings takes fewer.
+  // No tube is sewn for nothing, and if it's sure, no other way to cut the rings takes fewer.
   claim every tube in 0..result.tubes { taken_from(result.rings, tube) > 0 }
   claim every other: Cutting {
-    if is_cutting_for(plan, other) { result.tubes <= other.tubes }
+    if result.is_fewest and is_cutting_for(plan, other) { result.tubes <= other.tubes }
   }
+
+  var cutting = first_fit(plan, List.filled(plan.columns.size, 0))
+  packing = repack(cutting, plan.design.fabric_width, budget)
+  if packing.batches is some(batches) { cutting = first_fit(plan, tube_for_each_ring(batches)) }
+  cutting.is_fewest = cutting.tubes <= packing.min_tubes
+  cutting
+}
+
+// Measures everything in the largest length that divides all the rings, since what's left of a tube
+// after that is of no use.
+fn repack(cutting: Cutting, fabric_width: Length, budget: Budget) -> Packing {
+  var widths = List<Length>(), counts = List<Size>()
+  for ring in cutting.rings {
+    if widths.last() != ring.cut_width {
+      widths.push(ring.cut_width)
+      counts.push(0)
+    }
+
+    counts[counts.size - 1] += 1
+  }
+
+  measure = common_size(widths)
+  sizes = Sizes { widths: widths.map(width => width / measure), tube: fabric_width / measure }
+  packing.improve(sizes, counts, cutting.tubes, budget)
+}
+
+// Lists the rings from the widest, and those of one width from the first tube.
+fn tube_for_each_ring(batches: [Batch]) -> List<Size> {
+  var tubes = List<Size>()
+  for kind in 0..batches[0].rings.size {
+    var first: Size = 0
+    for batch in batches {
+      count = batch.rings[kind]
+      for ring in 0..batch.tubes * count { tubes.push(first + ring / count) }
+      first += batch.tubes
+    }
+  }
+
+  tubes
+}
+
+// Takes the rings from the widest, and cuts each from the first tube that has room. `earliest`
+// says, in that order, which tube to look at first.
+fn first_fit(plan: Plan, earliest: [Size]) -> Cutting {
+  require earliest.size == plan.columns.size
+
+  claim is_cutting_for(plan, result)
+  claim every tube in 0..result.tubes { taken_from(result.rings, tube) > 0 }
 
   design = plan.design
   order = List
@@ -54,7 +108,9 @@ pub fn cut_rings(plan: Plan) -> Cutting {
     }
 
     cut_width = design.cut_size(plan.columns[column].width)
-    tube = used.find_where(length => length + cut_width <= design.fabric_width) else used.size
+    start = earliest[at]
+    later = used[start..].find_where(length => length + cut_width <= design.fabric_width)
+    tube = start + (later else used.size - start)
     if tube == used.size { used.push(cut_width) } else { used[tube] += cut_width }
     rings.push(Ring { column, cut_width, tube })
   }

@@ -24,6 +24,7 @@ test "narrow rings fill what the wide ones leave" {
       Ring { column: 0, cut_width: 600, tube: 0 },
       Ring { column: 1, cut_width: 600, tube: 1 },
     ],
+    is_fewest: true,
   }
 }
 
@@ -32,7 +33,7 @@ test "a ring is never pieced from the ends of two tubes" {
 }
 
 // Cuts rings of these widths from tubes of this length, all in ticks.
-fn cutting_of(cut_widths: [Int], fabric_width: Length) -> Cutting {
+fn cutting_of(cut_widths: [Int], fabric_width: Length, budget: Budget = usual_budget) -> Cutting {
   columns = cut_widths.map(width => Column { opening: 0, is_turned: false, width: width - 2 })
   design = Design {
     ..small_design(),
@@ -43,7 +44,7 @@ fn cutting_of(cut_widths: [Int], fabric_width: Length) -> Cutting {
     min_step: 0,
   }
 
-  cut_rings(Plan.of(design, columns) else panic("the columns are allowed"))
+  cut_rings(Plan.of(design, columns) else panic("the columns are allowed"), budget)
 }
 
 // Tries every order of the rings, and starts a new tube whenever one doesn't fit. For each set of
@@ -91,21 +92,41 @@ fn expect_the_tickets_order(cutting: Cutting) {
   }
 }
 
+// Returns some rings and a tube's length. First fit often goes wrong with rings of a fifth to a
+// half of a tube.
+fn few_rings(edit rng: random.Rng) -> (List<Int>, Length) {
+  length = 15 + rng.below([20, 400, 100_000][rng.below(3)])
+  widths = List.filled_by(2 + rng.below(8), _ => length / 5 + rng.below(length / 3))
+  (List.filled_by(1 + rng.below(10), _ => widths[rng.below(widths.size)]), length)
+}
+
+fn expect_no_worse_than_first_fit(cutting: Cutting, cut_widths: [Int], length: Int) {
+  plain = plain_first_fit(cut_widths, length)
+  expect plain.has(cutting.tubes - 1)
+  if not plain.has(cutting.tubes) {
+    expect cutting.rings.all(ring => ring.tube == plain[ring.column])
+  }
+}
+
 test "any few rings take the fewest tubes, and are listed in order" (seed: u64) {
   var rng = random.new(seed)
   for _ in 0..20 {
-    // First fit often goes wrong with rings of a fifth to a half of a tube.
-    length = 15 + rng.below([20, 400, 100_000][rng.below(3)])
-    widths = List.filled_by(2 + rng.below(8), _ => length / 5 + rng.below(length / 3))
-    rings = List.filled_by(1 + rng.below(10), _ => widths[rng.below(widths.size)])
+    (rings, length) = few_rings(edit rng)
     cutting = cutting_of(rings, length)
-    expect cutting.tubes == plain_fewest_tubes(rings, length)
+    expect cutting.tubes == plain_fewest_tubes(rings, length) and cutting.is_fewest
     expect_the_tickets_order(cutting)
+    expect_no_worse_than_first_fit(cutting, rings, length)
+  }
+}
 
-    first_fit = plain_first_fit(rings, length)
-    if not first_fit.has(cutting.tubes) {
-      expect cutting.rings.all(ring => ring.tube == first_fit[ring.column])
-    }
+test "a search that gives up says so, and is no worse than first fit" (seed: u64) {
+  var rng = random.new(seed)
+  for _ in 0..20 {
+    (rings, length) = few_rings(edit rng)
+    cutting = cutting_of(rings, length, Budget { steps: rng.below(1 << rng.below(20)) })
+    if cutting.is_fewest { expect cutting.tubes == plain_fewest_tubes(rings, length) }
+    expect_the_tickets_order(cutting)
+    expect_no_worse_than_first_fit(cutting, rings, length)
   }
 }
 

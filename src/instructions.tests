@@ -1,0 +1,14 @@
+import ./samples { inch, small_design }
+
+test "a cutting that may not be the best says so, under the first line" {
+  rings: List<Ring> = [Ring { column: 0, cut_width: inch, tube: 0 }]
+  expect ring_section(small_design(), Cutting { tubes: 1, rings, is_fewest: false }) == """
+    3. SLICE THE RINGS
+    Lay each tube flat, and cut across its seams. Label each ring with its column.
+    These rings might fit in fewer tubes.
+
+    Tube  Cut width  Rings  For columns
+    1     1 in       1      1
+
+    """
+}
