@@ -32,7 +32,7 @@ With `turn yes`, the stripes can jump beside a turned column, because a step is 
 It's a PNG, or a text sketch in the fabrics' letters, like examples/wave.txt. It's stretched to fill the quilt. Any fabric will do where a PNG is transparent or a sketch has a dot, so you can draw just the line that one fabric should follow. Every column has all of the tube's strips, so waves, ridges and ribbons come out well, and closed shapes don't.
 
 ## The tubes
-If one tube is too short for the rings, the plan asks for the fewest tubes that they can be cut from. Some freak sets of rings would take too long to settle, so the search gives up after about half a second's work. The plan then has the best cutting that was found, and this line above its table of rings:
+If one tube is too short for the rings, the plan asks for the fewest tubes that they can be cut from. Some freak sets of rings would take too long to settle, so the search gives up after a fixed amount of work, which takes about a third of a second. The plan then has the best cutting that was found, and this line above its table of rings:
 
     These rings might fit in fewer tubes.
 
@@ -40,6 +40,8 @@ You can follow that plan like any other, and the program still exits with 0. At 
 
 ## How it works
 The picture is divided into thin vertical slices (src/slices.stet). Each cell gets a table of sixteen bytes, which say how far each fabric is from its color. A byte shuffle of that table by the tube's order scores up to 64 openings at once, and only the cells that differ from the slice before are scored again (src/score.stet). Dynamic programming then finds the best sequence of openings and widths (src/sweep.stet).
+
+Rings go to the first tube with room. Unless their total width shows that's the best, a search looks for fewer tubes (src/packing.stet). A linear program suggests which tubes to try first (src/blend.stet), and prices for the rings that rule most other ways out (src/prices.stet).
 
 A PNG is decompressed a piece at a time, straight into the slices, and a large one is shared among the cores (src/png_jobs.stet). The preview is written from runs of color. So neither is held as pixels, unless the PNG is interlaced.
 

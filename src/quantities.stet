@@ -6,7 +6,7 @@ import ./length { Length }
 import ./packing { Packing }
 import ./plan { Plan }
 
-// This much searching takes about half a second.
+// This much searching takes up to about a third of a second.
 const usual_budget = Budget { steps: 500_000_000 }
 
 // The ring for one column, and which copy of the tube it's cut from.
@@ -108,8 +108,8 @@ fn first_fit(plan: Plan, earliest: [Size]) -> Cutting {
     }
 
     cut_width = design.cut_size(plan.columns[column].width)
-    start = earliest[at]
-    later = used[start..].find_where(length => length + cut_width <= design.fabric_width)
+    (start, most_used) = (earliest[at], design.fabric_width - cut_width)
+    later = used[start..].find_where(length => length <= most_used)
     tube = start + (later else used.size - start)
     if tube == used.size { used.push(cut_width) } else { used[tube] += cut_width }
     rings.push(Ring { column, cut_width, tube })
