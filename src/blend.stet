@@ -23,6 +23,8 @@ pub type Blend { shares: List<Share>, pub readonly prices: Prices }
 pub fn best_blend(sizes: Sizes, rings: [Size], edit budget: Budget) -> Blend {
   require rings.size == sizes.widths.size
 
+  claim if succeeds { result.prices.hold_for(sizes, rings) }
+
   round_cost = cost_of_prices(sizes, rings) + rings.size * (100 + 3 * rings.size)
   if round_cost > budget.steps / min_rounds { fail OverBudget {} }
 

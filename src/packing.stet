@@ -1,7 +1,7 @@
 // Searches for a way to cut some rings from the fewest tubes.
 import ./blend { best_blend }
-import ./layouts { Batch, Budget, Sizes, total }
-import ./prices { Prices }
+import ./layouts { Batch, Budget, Sizes, can_cut, can_finish, total, tubes_are_long_enough }
+import ./prices { Prices, are_usable, prices_hold_for_fewer }
 
 // The best way that was found, if any, and a number of tubes that no way can go below. Of two
 // batches, the one with more of the widest rings comes first.
@@ -12,11 +12,15 @@ pub data Packing { batches: List<Batch>?, min_tubes: Size }
 pub fn improve(sizes: Sizes, rings: [Size], tubes: Size, budget: Budget) -> Packing {
   require rings.size == sizes.widths.size
 
+  claim result.min_tubes == 0 or not can_cut(sizes, rings, result.min_tubes - 1)
+
   half = Budget { steps: budget.steps / 2 }
   var search = Search { sizes, for_blends: half, for_tries: half }
   var best: List<Batch>? = none
   var fewest = tubes
   while fewest > 0 {
+    invariant search.sizes == sizes
+
     found = search.cut(rings, fewest - 1, none) catch _ {
       return Packing { batches: best, min_tubes: 0 }
     }
@@ -37,11 +41,16 @@ type Search {
   for_tries: Budget,
   too_few: Set<(List<Size>, Size)> = Set(),
 }
+  claim every attempt in @too_few { not can_cut(@sizes, attempt.0, attempt.1) }
 
 // Returns a way to cut the rings from this many tubes or fewer, or none if there isn't one.
 fn Search.cut(edit self, rings: [Size], tubes: Size, known: read Prices?) -> List<Batch>? {
   require rings.size == @sizes.widths.size
   max_depth 4096
+
+  proved require are_usable(known, @sizes, rings)
+  claim @sizes == old @sizes
+  claim if succeeds and result is none { not can_cut(@sizes, rings, tubes) }
 
   if rings.all(count => count == 0) { return [] }
   if @is_hopeless(rings, tubes, rings.size, 0, known) { return none }
@@ -59,6 +68,10 @@ fn Search.cut(edit self, rings: [Size], tubes: Size, known: read Prices?) -> Lis
 // tries every way. If there's no budget left for a blend, the prices from an earlier one still
 // hold.
 fn Search.start(edit self, rings: [Size], tubes: Size, known: read Prices?) -> List<Batch>? {
+  proved require are_usable(known, @sizes, rings)
+  claim @sizes == old @sizes
+  claim if succeeds and result is none { not can_finish(@sizes, rings, tubes - 1, 0, @sizes.tube) }
+
   blend = best_blend(@sizes, rings, edit @for_blends) catch _ {
     return @fill(rings, tubes - 1, 0, @sizes.tube, known)
   }
@@ -66,6 +79,7 @@ fn Search.start(edit self, rings: [Size], tubes: Size, known: read Prices?) -> L
   batch = blend.largest_batch(rings)
   if 1 <= batch.tubes <= tubes and not blend.prices.rule_out(rings, tubes, rings.size, 0) {
     rest = List.filled_by(rings.size, kind => Size(rings[kind] - batch.tubes * batch.rings[kind]))
+    proof prices_hold_for_fewer(blend.prices, @sizes, rings, rest)
     if @cut(rest, tubes - batch.tubes, blend.prices) is some(batches) { return batches + [batch] }
   }
 
@@ -85,18 +99,42 @@ fn Search.fill(
   require rings.size == @sizes.widths.size, first <= rings.size
   max_depth 4096
 
+  proved require are_usable(prices, @sizes, rings), room <= @sizes.tube
+  claim @sizes == old @sizes
+  claim if succeeds and result is none { not can_finish(@sizes, rings, spare, first, room) }
+
   @for_tries.spend(40 + 4 * rings.size)
   if @is_hopeless(rings, spare, first, room, prices) { return none }
 
   for kind in first..rings.size {
+    invariant @sizes == old @sizes
+    invariant if can_finish(@sizes, rings, spare, first, room) {
+      can_finish(@sizes, rings, spare, kind, room)
+    }
+
     width = @sizes.widths[kind]
-    for count in reverse 1..min(rings[kind], room / width) + 1 {
+    most = min(rings[kind], room / width)
+    for count in reverse 1..most + 1 {
+      invariant @sizes == old @sizes
+      invariant every tried in count..most + 1 {
+        not can_finish(
+          @sizes,
+          rings.with_item_at(kind, rings[kind] - tried),
+          spare,
+          kind + 1,
+          room - tried * width,
+        )
+      }
+
       var rest = copy rings
       rest[kind] -= count
+      proof prices_hold_for_fewer(prices, @sizes, rings, rest)
       var batches = @fill(rest, spare, kind + 1, room - count * width, prices) else continue
       batches[batches.size - 1].rings[kind] = count
       return batches
     }
+
+    prove rings.with_item_at(kind, rings[kind]) == rings
 
     // Some tube has the widest ring, and it may as well be this one.
     if room == @sizes.tube and rings[kind] > 0 { return none }
@@ -116,6 +154,10 @@ fn Search.is_hopeless(
   room: Size,
   prices: read Prices?,
 ) -> Bool {
+  proved require are_usable(prices, @sizes, rings), first <= rings.size, room <= @sizes.tube
+  claim if result { not can_finish(@sizes, rings, spare, first, room) }
+
+  proof tubes_are_long_enough(@sizes, rings, spare, first, room)
   total(@sizes.widths, rings) > room + spare * @sizes.tube
     or (prices is some(known) and known.rule_out(rings, spare, first, room))
 }

@@ -1,7 +1,12 @@
 // Works out how many tubes a plan takes, and how much of each fabric to buy for them.
+part proofs/quantities
+
 import ./design { Design }
 import ./grid { common_size }
-import ./layouts { Batch, Budget, Sizes }
+import ./layouts {
+  Batch, Budget, Sizes, can_cut, is_layout, layouts_can_be_cut, of_kind, total_after_change,
+  total_of, total_of_none,
+}
 import ./length { Length }
 import ./packing { Packing }
 import ./plan { Plan }
@@ -47,7 +52,7 @@ pub fn cut_rings(plan: Plan, budget: Budget = usual_budget) -> Cutting {
   }
 
   var cutting = first_fit(plan, List.filled(plan.columns.size, 0))
-  packing = repack(cutting, plan.design.fabric_width, budget)
+  packing = repack(plan, cutting.tubes, budget)
   if packing.batches is some(batches) { cutting = first_fit(plan, tube_for_each_ring(batches)) }
   cutting.is_fewest = cutting.tubes <= packing.min_tubes
   cutting
@@ -55,20 +60,45 @@ pub fn cut_rings(plan: Plan, budget: Budget = usual_budget) -> Cutting {
 
 // Measures everything in the largest length that divides all the rings, since what's left of a tube
 // after that is of no use.
-fn repack(cutting: Cutting, fabric_width: Length, budget: Budget) -> Packing {
-  var widths = List<Length>(), counts = List<Size>()
-  for ring in cutting.rings {
-    if widths.last() != ring.cut_width {
-      widths.push(ring.cut_width)
-      counts.push(0)
-    }
-
-    counts[counts.size - 1] += 1
+fn repack(plan: Plan, tubes: Size, budget: Budget) -> Packing {
+  claim every other: Cutting {
+    if is_cutting_for(plan, other) { result.min_tubes <= other.tubes }
   }
 
+  cut_widths = plan.columns.map(column => Length(plan.design.cut_size(column.width)))
+  var widths = cut_widths.sorted()
+  widths.dedup()
+  widths.reverse()
+  counts: List<Size> = widths.map(width => cut_widths.count(other => other == width))
+
   measure = common_size(widths)
-  sizes = Sizes { widths: widths.map(width => width / measure), tube: fabric_width / measure }
-  packing.improve(sizes, counts, cutting.tubes, budget)
+  sizes = Sizes {
+    widths: widths.map(width => width / measure),
+    tube: plan.design.fabric_width / measure,
+  }
+
+  found = packing.improve(sizes, counts, tubes, budget)
+  prove every other: Cutting {
+    if is_cutting_for(plan, other) and other.tubes < found.min_tubes {
+      can_cut(sizes, counts, found.min_tubes - 1)
+    }
+  } by {
+    prove every kind in 0..widths.size { counts[kind] == rings_of(other.rings, widths[kind]) } by {
+      rings_match_columns(plan, other, cut_widths, widths[kind])
+    }
+
+    cutting_can_be_cut(
+      other,
+      plan.design.fabric_width,
+      widths,
+      measure,
+      sizes,
+      counts,
+      found.min_tubes - 1,
+    )
+  }
+
+  found
 }
 
 // Lists the rings from the widest, and those of one width from the first tube.
