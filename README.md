@@ -64,11 +64,12 @@ Apart from one about PNGs, the proofs start from the design once it has been rea
 - No other plan that keeps those rules has a lower score (src/plan_score.stet), given each cell's distances from the fabrics. That covers the byte shuffles, scoring only the cells that change, sharing that among cores, and the sweep. Working out the distances is only tested.
 - The fabrics that are worked out for a column are exactly the tube's, parted at one seam, and reversed only if the column is turned.
 - Each column gets one ring, with a seam allowance on both sides, and the rings that are cut from a tube fit in it.
+- If the search says that it's sure, no cutting of the plan's rings takes fewer tubes (src/quantities.stet). That covers all of its shortcuts, whatever the linear program suggests.
 - A fabric's amount covers its strips in every tube, each with both seam allowances, and is rounded up to the next length that's sold.
 - The rows that are worked out for the table of rings have each ring once, under its own tube and width. The strip numbers that are worked out for opening a ring give that column's fabrics.
 - The preview has at least one pixel, and exactly as many as its header says. Each is drawn in the palette's entry for its patch's fabric, or for that fabric's seam line (src/preview.stet).
 
-The last five are about calls that return: they rule out a wrong answer, and not a panic. The longer proofs are in src/proofs/, and the sweep's goes by way of a plain model, src/recurrence.stet.
+The last six are about calls that return: they rule out a wrong answer, and not a panic. The longer proofs are in src/proofs/, and the sweep's goes by way of a plain model, src/recurrence.stet.
 
 **Checked on every run,** before the search, since its proof relies on it: the cells have the quilt's strips and slices, and no cell's color is more than its opacity.
 
@@ -76,6 +77,7 @@ The last five are about calls that return: they rule out a wrong answer, and not
 - Averaging the picture into cells, which is compared with a plain version.
 - Each cell's distances from the fabrics. They're estimated in single precision and compared with their definition, and test/colors.stet checks every color against the error that's allowed for.
 - That all of this adds up to the score in NOTES.md. test/best.py works scores out from the picture and those words alone, for 127 random designs, and finds no better plan than the printed one.
+- That the search for fewer tubes gets an answer. test/ordinary.stet settles 100,000 ordinary quilts on a twentieth of the allowed work, and test/tubes.py tries freak ones. Other tests check the order of the tubes, that first fit is kept unless it's beaten, and that the plan says so when the search isn't sure.
 - The nearest widths that are suggested for a design that's refused.
 - Writing the numbers out as instructions, and writing the preview's palette, compressed rows and checksums. test/sew.py follows the instructions for 215 random designs, with sketches and PNGs and with tubes of up to thousands of strips. It compares each quilt with every pixel of its preview.
 - Reading designs, sketches and PNGs, and refusing damaged ones. The PNG reader is compared with a plain one, on one core and on several, with its jobs in random orders. Every color type and depth is shared among cores, as noise and as a drawing.

@@ -15,6 +15,11 @@ pub fn write(plan: Plan) -> Text {
     any cut_rings(cut, _) returned rings { cut == plan and rings.tubes == tubes }
   }
 
+  // The table of rings shows that cutting, along with any doubt about it.
+  claim before ring_section(_, shown) {
+    any cut_rings(cut, _) returned rings { cut == plan and rings == shown }
+  }
+
   cutting = cut_rings(plan)
   [
     overview(plan),
