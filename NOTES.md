@@ -1,8 +1,5 @@
 # Notes
 
-## Open questions about the spec
-- **Are 256 MB for a sketch and 32 MB for a design enough?** The spec sets no limit, but without one a long enough file ends in a crash. So longer ones are refused. The first matches a PNG's 2^28 pixels and takes about 1.3 GB to read, and the second is four times the longest tube that can be planned. Both are constants in src/main.stet.
-
 ## Rules that must always hold
 1. I can make every column from my tube by unpicking one seam.
 2. No column is upside down unless I allowed that.
@@ -28,7 +25,7 @@
 - A tube has at least two strips. A smallest step of more than half the tube is refused, and a largest step of more than that is no limit.
 - A width whose ring is wider than the fabric is refused, even if the plan wouldn't use it.
 - If no mix of the widths adds up to the quilt's width, the message names the nearest widths that can be made.
-- A plan has at most 8 million cells, with the strips counted up to a multiple of 32, so that scores fit in 32 bits. A PNG has at most 2^28 pixels, a sketch at most 256 MB, and a design at most 32 MB.
+- A plan has at most 8 million cells, with the strips counted up to a multiple of 32, so that scores fit in 32 bits. A PNG has at most 2^28 pixels.
 - The time grows with the square of the number of strips: 100,000 of them take about 3 s for 80 slices, or 6 s if columns may be turned.
 - The outer edges get seam allowances too, for the binding.
 - Rings go to the first tube with room, from the widest, unless a cutting with fewer tubes is found. Then, of two tubes, the one with more of the widest rings comes first, and the next widest decides a tie. Among rings of one width, lower-numbered columns go to earlier tubes. Either way, a tube's rows run from the widest, and its rings may fill it exactly.

@@ -6,10 +6,10 @@ Plans a bargello quilt that looks like your drawing. You sew strips into a tube,
     out/quiltplan examples/mountains.quilt examples/mountains.png --preview out/mountains.png
     out/quiltplan examples/wave.quilt examples/wave.txt --preview out/wave.png > out/wave-plan.txt
 
-It exits with 1 if it can't make a plan from the widths, with 2 for a mistake in the input, and with 3 if it couldn't write the result.
+It exits with 1 if it can't make a plan from the widths, with 2 for a mistake in the input, and with 3 if it couldn't write the result. A preview that would overwrite an input, or the file that the instructions go to, is refused with 2.
 
 ## The design
-A design has one setting on each line. A line that starts with `#` is a comment. Write a length as `2`, `2.5`, `1/2` or `2 1/2`. Sizes are finished ones, and the program adds the seam allowances.
+A design has one setting on each line. A line that starts with `#` is a comment. Write a length as `2`, `2.5`, `1/2` or `2 1/2`. Sizes are finished ones, and the program adds the seam allowances. The file may be up to 32 MB.
 
 | Setting | Meaning | If it's left out |
 |-|-|-|
@@ -29,7 +29,7 @@ With `steps 1 to …` every seam shifts the stripes, so a level stretch of the d
 With `turn yes`, the stripes can jump beside a turned column, because a step is counted between the opened seams, whichever way up the columns are. Even `steps 0 to 0` allows ABCD next to DCBA.
 
 ## The picture
-It's a PNG, or a text sketch in the fabrics' letters, like examples/wave.txt. It's stretched to fill the quilt. Any fabric will do where a PNG is transparent or a sketch has a dot, so you can draw just the line that one fabric should follow. Every column has all of the tube's strips, so waves, ridges and ribbons come out well, and closed shapes don't.
+It's a PNG, or a text sketch in the fabrics' letters, like examples/wave.txt. A sketch may be up to 256 MB. The picture is stretched to fill the quilt. Any fabric will do where a PNG is transparent or a sketch has a dot, so you can draw just the line that one fabric should follow. Every column has all of the tube's strips, so waves, ridges and ribbons come out well, and closed shapes don't.
 
 ## The tubes
 If one tube is too short for the rings, the plan asks for the fewest tubes that they can be cut from. Some freak sets of rings would take too long to settle, so the search gives up after a fixed amount of work, which takes about a third of a second. The plan then has the best cutting that was found, and this line above its table of rings:
