@@ -62,11 +62,6 @@ pub fn total(amounts: [Size], rings: [Size]) -> Size {
   claim result == total_of(amounts, rings)
 
   var sum: Size = 0
-  for kind, count in rings {
-    invariant sum == total_of(amounts, rings[..kind])
-
-    sum += count * amounts[kind]
-  }
-
+  for kind, count in rings { sum += count * amounts[kind] }
   sum
 }

@@ -1,7 +1,7 @@
 // Searches for a way to cut some rings from the fewest tubes.
 import ./blend { best_blend }
 import ./layouts { Batch, Budget, Sizes, can_cut, can_finish, total, tubes_are_long_enough }
-import ./prices { Prices, are_usable, prices_hold_for_fewer }
+import ./prices { Prices, are_usable }
 
 // The best way that was found, if any, and a number of tubes that no way can go below. Of two
 // batches, the one with more of the widest rings comes first.
@@ -19,8 +19,6 @@ pub fn improve(sizes: Sizes, rings: [Size], tubes: Size, budget: Budget) -> Pack
   var best: List<Batch>? = none
   var fewest = tubes
   while fewest > 0 {
-    invariant search.sizes == sizes
-
     found = search.cut(rings, fewest - 1, none) catch _ {
       return Packing { batches: best, min_tubes: 0 }
     }
@@ -79,7 +77,6 @@ fn Search.start(edit self, rings: [Size], tubes: Size, known: read Prices?) -> L
   batch = blend.largest_batch(rings)
   if 1 <= batch.tubes <= tubes and not blend.prices.rule_out(rings, tubes, rings.size, 0) {
     rest = List.filled_by(rings.size, kind => Size(rings[kind] - batch.tubes * batch.rings[kind]))
-    proof prices_hold_for_fewer(blend.prices, @sizes, rings, rest)
     if @cut(rest, tubes - batch.tubes, blend.prices) is some(batches) { return batches + [batch] }
   }
 
@@ -107,7 +104,6 @@ fn Search.fill(
   if @is_hopeless(rings, spare, first, room, prices) { return none }
 
   for kind in first..rings.size {
-    invariant @sizes == old @sizes
     invariant if can_finish(@sizes, rings, spare, first, room) {
       can_finish(@sizes, rings, spare, kind, room)
     }
@@ -115,7 +111,6 @@ fn Search.fill(
     width = @sizes.widths[kind]
     most = min(rings[kind], room / width)
     for count in reverse 1..most + 1 {
-      invariant @sizes == old @sizes
       invariant every tried in count..most + 1 {
         not can_finish(
           @sizes,
@@ -128,13 +123,10 @@ fn Search.fill(
 
       var rest = copy rings
       rest[kind] -= count
-      proof prices_hold_for_fewer(prices, @sizes, rings, rest)
       var batches = @fill(rest, spare, kind + 1, room - count * width, prices) else continue
       batches[batches.size - 1].rings[kind] = count
       return batches
     }
-
-    prove rings.with_item_at(kind, rings[kind]) == rings
 
     // Some tube has the widest ring, and it may as well be this one.
     if room == @sizes.tube and rings[kind] > 0 { return none }

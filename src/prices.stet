@@ -3,7 +3,7 @@
 // all the tubes can be, they don't fit.
 part proofs/prices
 
-import ./layouts { Sizes, can_finish, total, total_after_change, total_of, total_of_none }
+import ./layouts { Sizes, can_finish, total, total_after_change, total_of }
 
 // `most[kind][room]` is the most that can be cut from a length, using that kind and those after it.
 pub data Prices { by_kind: List<Size>, most: List<List<Size>> }

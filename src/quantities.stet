@@ -5,7 +5,7 @@ import ./design { Design }
 import ./grid { common_size }
 import ./layouts {
   Batch, Budget, Sizes, can_cut, is_layout, layouts_can_be_cut, of_kind, total_after_change,
-  total_of, total_of_none,
+  total_of,
 }
 import ./length { Length }
 import ./packing { Packing }

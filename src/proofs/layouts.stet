@@ -9,19 +9,7 @@ pub proof fn total_after_change(amounts: [Size], rings: [Size], kind: Int, count
     == total_of(amounts, rings) + (count - rings[kind]) * amounts[kind]
 
   last = rings.size - 1
-  if kind < last {
-    total_after_change(amounts, rings[..last], kind, count)
-    prove rings.with_item_at(kind, count)[..last] == rings[..last].with_item_at(kind, count)
-  } else {
-    prove rings.with_item_at(kind, count)[..last] == rings[..last]
-  }
-}
-
-pub proof fn total_of_none(amounts: [Size], rings: [Size]) {
-  decreases rings.size
-  claim if (every count in rings { count == 0 }) { total_of(amounts, rings) == 0 }
-
-  if rings.size > 0 { total_of_none(amounts, rings[..rings.size - 1]) }
+  if kind < last { total_after_change(amounts, rings[..last], kind, count) }
 }
 
 pub proof fn tubes_are_long_enough(sizes: Sizes, rings: [Size], spare: Int, first: Int, room: Int) {
@@ -32,7 +20,6 @@ pub proof fn tubes_are_long_enough(sizes: Sizes, rings: [Size], spare: Int, firs
   }
 
   if first >= rings.size {
-    total_of_none(sizes.widths, rings)
     if spare > 0 {
       tubes_are_long_enough(sizes, rings, spare - 1, 0, sizes.tube)
     }
@@ -91,28 +78,16 @@ pub proof fn layouts_can_be_cut(
   if first == rings.size {
     if others.size > 0 {
       last = others.size - 1
-      prove every kind in 0..rings.size {
-        of_kind(others, kind) == others[last][kind] + of_kind(others[..last], kind)
-      }
-
       layouts_can_be_cut(sizes, rings, others[last], others[..last], 0, sizes.tube)
     }
   } else if room == sizes.tube and rings[first] > 0 and open[first] == 0 {
     // Another tube has the widest ring, so that one goes first.
     prove any layout in others { layout[first] > 0 }
     if others.find_where(layout => (layout.get(first) else 0) > 0) is some(at) {
-      prove every kind in 0..rings.size {
-        others[at][kind] <= of_kind(others, kind)
-          and of_kind(others.with_item_at(at, open), kind)
-            == of_kind(others, kind) - others[at][kind] + open[kind]
-      }
-
       layouts_can_be_cut(sizes, rings, others[at], others.with_item_at(at, open), first, room)
     }
   } else {
     count = open[first]
-    prove of_kind(others, first) >= 0
-    total_after_change(sizes.widths, open, first, 0)
     layouts_can_be_cut(
       sizes,
       rings.with_item_at(first, rings[first] - count),

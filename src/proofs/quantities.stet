@@ -10,8 +10,6 @@ proof fn rings_match_columns(plan: Plan, cutting: Cutting, cut_widths: [Length],
 
   columns = cutting.rings.map(ring => ring.column)
   prove rings_of(cutting.rings, width) == columns.count(column => cut_widths.get(column) == width)
-  prove columns.count(column => cut_widths.get(column) == width)
-    == range_list(0, cut_widths.size).count(column => cut_widths.get(column) == width)
 }
 
 // How many rings of each width come from one tube.
@@ -34,9 +32,7 @@ proof fn layout_fits(rings: [Ring], widths: [Length], measure: Int, sizes: Sizes
   decreases rings.size
   claim total_of(sizes.widths, layout_of(rings, widths, tube)) * measure <= taken_from(rings, tube)
 
-  if rings.size == 0 {
-    total_of_none(sizes.widths, layout_of(rings, widths, tube))
-  } else {
+  if rings.size > 0 {
     (earlier, ring) = (rings[..rings.size - 1], rings[rings.size - 1])
     layout_fits(earlier, widths, measure, sizes, tube)
     before = layout_of(earlier, widths, tube)
@@ -96,7 +92,6 @@ proof fn cutting_can_be_cut(
   rings = cutting.rings
   prove every tube in 0..tubes { is_layout(sizes, layout_of(rings, widths, tube)) } by {
     layout_fits(rings, widths, measure, sizes, tube)
-    prove taken_from(rings, tube) <= length
   }
 
   prove every kind in 0..widths.size {
@@ -106,6 +101,5 @@ proof fn cutting_can_be_cut(
   }
 
   nothing = widths.map(_ => Size(0))
-  total_of_none(sizes.widths, nothing)
   layouts_can_be_cut(sizes, counts, nothing, layouts_of(rings, widths, tubes), counts.size, 0)
 }
