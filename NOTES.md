@@ -7,11 +7,13 @@
 4. Every column has a width that I allowed, and the finished widths add up to exactly my quilt's width.
 5. If I buy what the plan says, I don't run out: every strip and every ring has a seam allowance on both sides, and every ring fits in the tube that it's cut from.
 6. If I follow the instructions, I get the quilt in the preview.
-7. No other plan within my limits scores better against my picture.
+7. No other plan within my limits scores better against my picture. For a plan that had to be fitted to my tubes or fabric, that covers just the plans that can be cut in column order.
 8. The same pixels give me the same plan and preview, however the PNG was compressed.
 9. Whatever file I give as my picture, I get a plan or a plain refusal, and never a crash.
 10. If the program exits with 0, saving the preview hasn't cost me the instructions.
 11. Unless the plan says that my rings might fit in fewer tubes, they can't.
+12. A plan never takes more tubes than I allow, or more of a fabric than I have.
+13. If I'm told that my quilt needs at least so many tubes, that many will do, and fewer won't.
 
 ## Other rules
 - A step is the number of strips between the seams at which two rings were opened, the short way round the tube, whichever way up the columns are. So turning a ring over is no step by itself.
@@ -22,6 +24,8 @@
 - That average is of red, green and blue in sRGB, each multiplied by the opacity, and of the opacity itself. A distance is multiplied by the cell's opacity, from 0 to 255. Each of these steps rounds to the nearest whole number, with halves going up.
 - A sketch is matched by color too, so two fabrics of the same color are alike to it. Its rows have to be equally long, and blank lines are skipped.
 - A length is never rounded. It has to be a whole number of 400ths, which covers sixteenths and hundredths, above 0 and at most 10,000.
+- The number in a `have` length follows that rule in its own unit, so it may be up to 10,000 yd or m. Yards may also be a whole number of thirds, but not of sixths. A number of tubes or strips is written in digits alone, and is below 2^63.
+- A `have` line for a fabric that isn't in the tube is still checked for mistakes, and still adds the "Spare" column.
 - A tube has at least two strips. A smallest step of more than half the tube is refused, and a largest step of more than that is no limit.
 - A width whose ring is wider than the fabric is refused, even if the plan wouldn't use it.
 - If no mix of the widths adds up to the quilt's width, the message names the nearest widths that can be made.
@@ -29,7 +33,11 @@
 - The time grows with the square of the number of strips: 100,000 of them take about 3 s for 80 slices, or 6 s if columns may be turned.
 - The outer edges get seam allowances too, for the binding.
 - Rings go to the first tube with room, from the widest, unless a cutting with fewer tubes is found. Then, of two tubes, the one with more of the widest rings comes first, and the next widest decides a tie. Among rings of one width, lower-numbered columns go to earlier tubes. Either way, a tube's rows run from the widest, and its rings may fill it exactly.
-- The columns are chosen without regard to the number of tubes.
+- The columns are chosen without regard to the number of tubes, unless their cutting would go over the limit that `tubes` and `have` set. They're then fitted to the limit, and the plan says so under its number of columns, with the tubes that it would have taken.
+- A fitted plan may take fewer tubes than its limit. Fabric is counted for the tubes that are sewn.
+- If the search for fewer tubes gives up while a fitted plan is still over its limit, the rings are shared among the tubes in column order, and the search starts again from there. The table is in the order above either way.
+- If no plan fits the limit, the exit code is 1. The message gives the fewest tubes that any plan takes, the `tubes` line if it's too low, and each fabric that's short of that many, with what it needs in all and what there is. Mistakes in the design or the picture, widths that don't add up and too many cells are reported first.
+- A quilt that's too large to fit (README.md) may still be told how many tubes it needs. A plan for that many exists, though finding the best one may be refused.
 - The search for fewer tubes gives up after a fixed amount of work, which should take under a second. It's never timed, so the same inputs give the same plan on any machine.
 - Fabric is rounded up to 1/8 yd or 10 cm, and has nothing extra for shrinkage, squaring up, backing or binding. A fabric that isn't in the tube isn't listed.
 - A preview is saved only if `--preview` names a file, which can't be one of the inputs, or the ordinary file that standard output goes to, by any name or link. Those are refused with exit 2, once the plan has been made. It's 1,600 pixels on its long side, and each pixel shows the patch at its top left corner. A patch that's at least 4 pixels tall has a seam line along its top, an eighth darker, and one that's as wide has one down its left.
