@@ -6,8 +6,14 @@ pub const max_fabrics = 16
 
 pub type FabricIndex = u8 where it < max_fabrics
 
-// The letter stands for the fabric in the tube, in a sketch and in the instructions.
-pub data Fabric { letter: Char, color: Color, name: Text }
+pub type Count = Int where it >= 1
+
+// All that the quilter has of a fabric: a length of it, or strips that are already cut to size.
+pub type Stock = length(Size) | strips(Count)
+
+// The letter stands for the fabric in the tube, in a sketch and in the instructions. A fabric with
+// no stock is bought.
+pub data Fabric { letter: Char, color: Color, name: Text, stock: Stock? = none }
 
 pub fn find_letter(fabrics: [Fabric], letter: Char) -> FabricIndex? {
   require fabrics.size <= max_fabrics
@@ -28,6 +34,7 @@ pub data Design {
   min_step: Size,
   max_step: Size,
   may_turn: Bool,  // Whether a column may be turned upside down.
+  max_tubes: Count? = none,
 }
   where fabrics.size <= max_fabrics,
     tube.size >= 2,

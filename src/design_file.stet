@@ -1,6 +1,6 @@
 // Reads a design from its text, which has one setting on each line. README.md lists the settings.
 import colors
-import ./design { Design, Fabric, FabricIndex, find_letter, max_fabrics }
+import ./design { Count, Design, Fabric, FabricIndex, Stock, find_letter, max_fabrics }
 import ./length { Length, Unit, max_units }
 
 // The line is none if the mistake is something that's missing.
@@ -23,6 +23,8 @@ table Key      | word: Str {
   fabric_width | "fabric-width"
   fabric       | "fabric"
   tube         | "tube"
+  tubes        | "tubes"
+  have         | "have"
 }
 
 data Setting { line: Size, key: Key, value: Text }
@@ -35,8 +37,10 @@ pub fn parse(text: Str) -> Design {
   seam = find(settings, :seam)?.length() else unit.usual_seam
   fabric_width = find(settings, :fabric_width)?.length() else unit.usual_fabric_width
   may_turn = find(settings, :turn)?.yes_or_no() else false
+  max_tubes = find(settings, :tubes)?.tubes()
 
-  fabrics = read_fabrics(settings)
+  var fabrics = read_fabrics(settings)
+  read_stocks(settings, unit, edit fabrics)
   tube = read_tube(settings, fabrics)
   (min_step, max_step) = required(settings, :steps).steps(tube.size)
 
@@ -62,6 +66,7 @@ pub fn parse(text: Str) -> Design {
     min_step,
     max_step,
     may_turn,
+    max_tubes,
   }
 }
 
@@ -78,7 +83,7 @@ fn read_settings(text: Str) -> List<Setting> {
       fail Mistake { line, message: "'{word}' isn't a setting. The settings are {known}" }
     }
 
-    if key is not :fabric and find(settings, key) is some(earlier) {
+    if key is not :fabric | :have and find(settings, key) is some(earlier) {
       fail Mistake { line, message: "'{word}' was already set on line {earlier.line}" }
     }
 
@@ -110,11 +115,20 @@ fn Setting.yes_or_no(self) -> Bool {
 
 fn Setting.length(self) -> Length { @length_in(@value) }
 
-fn Setting.length_in(self, text: Str) -> Length {
-  length.parse(text) else fail @mistake(
+fn Setting.length_in(self, text: Str) -> Length { length.parse(text) else fail @not_a_length(text) }
+
+fn Setting.not_a_length(self, text: Str) -> Mistake {
+  @mistake(
     "'{text}' isn't a length. Write one like 2, 2.5 or 2 1/2, in sixteenths or hundredths, above 0 "
       + "and up to {max_units}"
   )
+}
+
+fn Setting.tubes(self) -> Count { @count_in(@value, "tubes") }
+
+fn Setting.count_in(self, text: Str, things: Str) -> Count {
+  if text.parse_digits(10) is some(count) and count >= 1 { return count }
+  fail @mistake("expected a whole number of {things}, from 1")
 }
 
 // Reads "1 to 2". No two seams are more than half the tube apart, so a larger limit means the same.
@@ -207,6 +221,35 @@ fn read_fabrics(settings: [Setting]) -> List<Fabric> {
   }
 
   fabrics
+}
+
+// Reads "N 1/2 yd" or "W 6 strips".
+fn Setting.stock(self, unit: Unit) -> (Char, Stock) {
+  form = "expected a letter, an amount, and '{unit.symbol}', '{unit.shop_symbol}' or 'strips', "
+    + "such as 'N 2 {unit.shop_symbol}'"
+  (first, some(rest)) = @value.cut(' ') else fail @mistake(form)
+  (amount, some(last)) = rest.cut_last(' ') else fail @mistake(form)
+  [letter] = first.char_list() else fail @mistake(form)
+
+  if last is "strip" | "strips" { return (letter, :strips(@count_in(amount, "strips"))) }
+  if last == unit.symbol { return (letter, :length(@length_in(amount))) }
+  if last != unit.shop_symbol { fail @mistake(form) }
+  (letter, :length(unit.parse_for_shop(amount) else fail @not_a_length(amount)))
+}
+
+fn read_stocks(settings: [Setting], unit: Unit, edit fabrics: [Fabric]) {
+  for setting in settings {
+    if setting.key is not :have { continue }
+
+    (letter, stock) = setting.stock(unit)
+    index =
+      find_letter(fabrics, letter) else fail setting.mistake("no fabric has the letter {letter}")
+    if fabrics[index].stock is not none {
+      fail setting.mistake("another 'have' line has the letter {letter}")
+    }
+
+    fabrics[index].stock = stock
+  }
 }
 
 // Without a tube line, the tube has one strip of each fabric, in the order that they're listed.

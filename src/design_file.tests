@@ -130,6 +130,39 @@ test "a fabric has the color that CSS means, and then all of its name" (a: u8, b
   expect mistake_in("fabric N {css}").contains("a color and a name")
 }
 
+test "the most tubes are a whole number, given once" {
+  expect parse_with("tubes 2").max_tubes == 2
+  expect mistake_in(each("tubes", "tubes 0", "tubes -1", "tubes +1", "tubes 1.5", "tubes 2 3"))
+    == "line 1: expected a whole number of tubes, from 1"
+  expect mistake_in("tubes 2\ntubes 2") == "line 2: 'tubes' was already set on line 1"
+}
+
+// The lines come before the fabric's own.
+fn stock_of_blue(lines: Str) -> Stock? { parse_with(lines).fabrics[1].stock }
+
+test "what I have is a length or some strips" {
+  expect stock_of_blue(each("have B 1/2 yd", "have B 18 in")) == :length(18 * inch)
+  expect stock_of_blue("have B 1 2/3 yd") == :length(60 * inch)
+  expect stock_of_blue(each("have B 0.25 m\nunits cm", "have B 25 cm\nunits cm")) == :length(10_000)
+  expect stock_of_blue("have K 1 strip\nhave B 6 strips") == :strips(6)
+  expect stock_of_blue("have K 1 strip") is none
+}
+
+test "each mistake in what I have is explained" {
+  line =
+    each("have", "have B", "have B 2", "have B 2in", "have B 1 m", "have B 2 cm", "have BK 1 yd")
+  expect mistake_in(line)
+    == "line 1: expected a letter, an amount, and 'in', 'yd' or 'strips', such as 'N 2 yd'"
+  expect mistake_in("units cm\nhave B 1 yd").starts_with("line 2: expected a letter, an amount")
+  expect mistake_in(each("have B 0 yd", "have B 1/3 in", "have B 1/3 m\nunits cm"))
+    .contains("isn't a length")
+  expect mistake_in(each("have B 0 strips", "have B 1 1/2 strips"))
+    == "line 1: expected a whole number of strips, from 1"
+  expect mistake_in("have b 1 yd") == "line 1: no fabric has the letter b"
+  expect mistake_in("tube KW\nhave B 1 yd\nhave B 2 strips")
+    == "line 3: another 'have' line has the letter B"
+}
+
 test "each required setting is missed" {
   key = each("width", "strip", "widths", "steps", "fabric")
   text = small.lines().filter(line => not line.starts_with("{key} ")).join("\n")

@@ -30,3 +30,18 @@ test "fabric is sold in yards and meters" {
   expect Unit.inches.show_for_shop(11 * Unit.inches.shop_increment) == "1 3/8 yd"
   expect Unit.centimeters.show_for_shop(11 * Unit.centimeters.shop_increment) == "1.1 m"
 }
+
+test "yards and meters are written like other lengths, and yards in thirds too" {
+  expect Unit.inches.parse_for_shop(each("1 1/2", "1.5", "3/2")) == 54 * ticks_per_unit
+  expect Unit.inches.parse_for_shop(each("1 1/3", "4/3", "1 2/6")) == 48 * ticks_per_unit
+  expect Unit.inches.parse_for_shop("10000") == 360_000 * ticks_per_unit
+  expect Unit.centimeters.parse_for_shop("0.25") == 25 * ticks_per_unit
+
+  expect Unit.inches.parse_for_shop(each("0/3", "1/6", "0.333", "1 3/3", "10000 1/3")) is none
+  expect Unit.centimeters.parse_for_shop(each("0", "1/3", "10001")) is none
+}
+
+test "what's sold reads back exactly as it was shown" (unit: Unit, increments: u16) {
+  ticks = (Int(increments) + 1) * unit.shop_increment
+  expect unit.parse_for_shop(unit.show_for_shop(ticks).cut_last(' ').0) == ticks
+}
