@@ -1,0 +1,76 @@
+// How many tubes the quilter is willing to sew, and has the fabric for.
+import ./design { Design, Stock }
+import ./quantities { yardage }
+
+// Whether that many tubes keep to the `tubes` line, and to every `have` line.
+pub spec fn may_sew(design: Design, tubes: Int) -> Bool {
+  (if design.max_tubes is some(most) { tubes <= most })
+    and every fabric in 0..design.fabrics.size { has_enough(design, fabric, tubes) }
+}
+
+spec fn has_enough(design: Design, fabric: Int, tubes: Int) -> Bool {
+  strips = tubes * design.tube.count(strip => strip == fabric)
+  match design.fabrics.get(fabric)?.stock {
+    some(:strips(count)) => strips <= count
+    some(:length(length)) => strips * (design.strip_height + 2 * design.seam) <= length
+    none => true
+  }
+}
+
+// Returns the most tubes that may be sewn, which can be 0, or none if nothing limits them.
+pub fn tube_limit(design: Design) -> Int? {
+  claim every tubes: Size {
+    may_sew(design, tubes) == if result is some(most) { tubes <= most } else { true }
+  }
+
+  var limit: Int? = design.max_tubes
+  for fabric in 0..design.fabrics.size {
+    most = limit_from(design, fabric) else continue
+    limit = min(limit else most, most)
+  }
+
+  limit
+}
+
+fn limit_from(design: Design, fabric: Size) -> Int? {
+  require fabric < design.fabrics.size
+
+  claim every tubes: Size {
+    has_enough(design, fabric, tubes) == if result is some(most) { tubes <= most } else { true }
+  }
+
+  stock = try design.fabrics[fabric].stock
+  per_tube = design.tube.count(strip => strip == fabric)
+  if per_tube == 0 { return none }
+
+  match stock {
+    :strips(count) => count / per_tube
+    :length(length) => length / design.cut_size(design.strip_height) / per_tube
+  }
+}
+
+// Says which of the quilter's limits are too low for a quilt that needs this many tubes.
+pub fn shortage(design: Design, tubes: Size) -> Text {
+  var sentences: List<Text> = ["this quilt needs at least {tubes.with_noun("tube")}"]
+  if design.max_tubes is some(most) and most < tubes {
+    sentences.push("The 'tubes' line allows only {most}")
+  }
+
+  for index, fabric in design.fabrics {
+    if fabric.stock is some(stock) and limit_from(design, index) is some(most) and most < tubes {
+      sentences.push("{fabric.name} ({fabric.letter}) {shortfall(design, tubes, index, stock)}")
+    }
+  }
+
+  sentences.join(". ")
+}
+
+fn shortfall(design: Design, tubes: Size, fabric: Size, stock: Stock) -> Text {
+  amount = yardage(design, tubes, fabric)
+  strips = amount.strips.with_noun("strip")
+  match stock {
+    :strips(count) => "needs {strips} altogether, and you have {count}"
+    :length(length) => "needs {design.unit.show(amount.needed)} altogether, for {strips}, "
+      + "and you have {design.unit.show(length)}"
+  }
+}
