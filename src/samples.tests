@@ -2,7 +2,7 @@
 import colors
 import random
 import ./design { Design, Fabric, FabricIndex }
-import ./length { ticks_per_unit }
+import ./length { Length, ticks_per_unit }
 import ./picture { Picture, Pixel, pixel_of }
 
 pub const inch = ticks_per_unit
@@ -40,6 +40,25 @@ pub fn random_design(edit rng: random.Rng, strips: Size) -> Design {
 
   tube: List<FabricIndex> = List.filled_by(strips, _ => u8(rng.below(16)))
   Design { ..small_design(), fabrics, tube, min_step: 0, max_step: 1 }
+}
+
+// A random design that has a plan, and whose tubes give only a few rings each.
+pub fn tight_design(edit rng: random.Rng, strips: Size, most_columns: Size) -> Design {
+  grain = 1 + rng.below(3)
+  widths = List.filled_by(1 + rng.below(4), _ => Length(grain * (2 + rng.below(6)))).sorted()
+  seam = 1 + rng.below(3)
+  steps = [rng.below(strips / 2 + 1), rng.below(strips / 2 + 1)].sorted()
+  columns = List.filled_by(1 + rng.below(most_columns), _ => widths[rng.below(widths.size)])
+  Design {
+    ..random_design(edit rng, strips),
+    seam,
+    fabric_width: widths[widths.size - 1] + 2 * seam + rng.below(20 * grain),
+    quilt_width: columns.sum(),
+    widths,
+    min_step: steps[0],
+    max_step: steps[1],
+    may_turn: rng.below(2) == 0,
+  }
 }
 
 // Some pixels repeat the one above, and some are partly or wholly transparent.
