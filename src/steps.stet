@@ -1,10 +1,10 @@
 // Finds, for every seam at once, the least of the keys at the seams that are a step away from it.
 part of sweep
 
-data Limits { strips: Size, min_step: Size, max_step: Size }
+pub data Limits { strips: Size, min_step: Size, max_step: Size }
   where 2 <= strips <= max_cells, min_step <= max_step <= strips / 2
 
-spec fn Limits.allow(self, from: Int, to: Int) -> Bool {
+pub spec fn Limits.allow(self, from: Int, to: Int) -> Bool {
   apart = max(from - to, to - from)
   0 <= from < @strips
     and 0 <= to < @strips
@@ -18,10 +18,10 @@ spec fn Limits.is_least(self, least: Int, keys: [Int], seam: Int) -> Bool {
 }
 
 // The answers are at the start of `least`. The rest of it, and `unrolled`, are room to work in.
-type Steps { limits: Limits, least: List<Int>, unrolled: List<Int> }
+pub type Steps { pub readonly limits: Limits, least: List<Int>, unrolled: List<Int> }
   claim @least.size == padded(@limits.strips) + 2 * @limits.max_step, @unrolled.size == @least.size
 
-fn Steps.new(limits: Limits) -> Steps {
+pub fn Steps.new(limits: Limits) -> Steps {
   claim result.limits == limits
 
   room = List.filled(stride_for(limits.strips) + 2 * limits.max_step, 0)
@@ -43,6 +43,12 @@ inline fn Steps.find_least(edit self, keys: [Int], span_bits: SpanBits) {
   }
 
   @least[keys.size..stride_for(keys.size)].fill(0)
+}
+
+// Does the same for costs, which don't say where they're opened, and returns the answers.
+pub inline fn Steps.least_beside(edit self, costs: [u32]) -> List<u32> {
+  least_within(edit @least, edit @unrolled, costs.map(cost => Int(cost)), @limits)
+  @least[..costs.size].map(cost => u32(cost))
 }
 
 // Any step is allowed, except perhaps none at all.
