@@ -41,17 +41,42 @@ pub spec fn is_cutting_for(plan: Plan, cutting: Cutting) -> Bool {
     })
 }
 
+spec fn uses_every_tube(cutting: Cutting) -> Bool {
+  every tube in 0..cutting.tubes { taken_from(cutting.rings, tube) > 0 }
+}
+
+// No tube is sewn for nothing, and if it's sure, no other way to cut the rings takes fewer.
+pub spec fn is_good_cutting_for(plan: Plan, cutting: Cutting) -> Bool {
+  is_cutting_for(plan, cutting) and uses_every_tube(cutting) and every other: Cutting {
+    if cutting.is_fewest and is_cutting_for(plan, other) { cutting.tubes <= other.tubes }
+  }
+}
+
 // Keeps the rings in the first tubes with room, unless a search finds a way that takes fewer.
 pub fn cut_rings(plan: Plan, budget: Budget = usual_budget) -> Cutting {
-  claim is_cutting_for(plan, result)
+  claim is_good_cutting_for(plan, result)
 
-  // No tube is sewn for nothing, and if it's sure, no other way to cut the rings takes fewer.
-  claim every tube in 0..result.tubes { taken_from(result.rings, tube) > 0 }
-  claim every other: Cutting {
-    if result.is_fewest and is_cutting_for(plan, other) { result.tubes <= other.tubes }
-  }
+  improved(plan, first_fit(plan, List.filled(plan.columns.size, 0)), budget)
+}
 
-  var cutting = first_fit(plan, List.filled(plan.columns.size, 0))
+// Does the same for a plan that can be cut in column order from `limit` tubes, and takes no more
+// than that even if the search gives up.
+pub fn cut_rings_within(plan: Plan, limit: Int, budget: Budget = usual_budget) -> Cutting {
+  claim is_good_cutting_for(plan, result), result.tubes <= limit
+
+  usual = cut_rings(plan, budget)
+  if usual.tubes <= limit { return usual }
+
+  cutting = improved(plan, first_fit(plan, tubes_in_column_order(plan)), budget)
+  if cutting.tubes > limit { panic("column order is within the limit") }
+  cutting
+}
+
+fn improved(plan: Plan, take start: Cutting, budget: Budget) -> Cutting {
+  proved require is_cutting_for(plan, start), uses_every_tube(start)
+  claim is_good_cutting_for(plan, result)
+
+  var cutting = start
   packing = repack(plan, cutting.tubes, budget)
   if packing.batches is some(batches) { cutting = first_fit(plan, tube_for_each_ring(batches)) }
   cutting.is_fewest = cutting.tubes <= packing.min_tubes
@@ -116,13 +141,35 @@ fn tube_for_each_ring(batches: [Batch]) -> List<Size> {
   tubes
 }
 
+// Lists the rings in the same way, for the tubes that column order gives. Those are numbered as
+// batches are, so that of two tubes, the one with more of the widest rings comes first.
+fn tubes_in_column_order(plan: Plan) -> List<Size> {
+  var tubes = List<List<Size>>(), room: Size = 0
+  for column in plan.columns {
+    cut_width = plan.design.cut_size(column.width)
+    if cut_width > room {
+      tubes.push([])
+      room = plan.design.fabric_width
+    }
+
+    tubes[tubes.size - 1].push(cut_width)
+    room -= cut_width
+  }
+
+  var rings = List<(Size, Size)>()
+  for tube, widths in tubes.map(widths => widths.sorted().reversed()).sorted().reversed() {
+    for width in widths { rings.push((width, tube)) }
+  }
+
+  rings.sorted_by(((width, _)) => -width).map(((_, tube)) => tube)
+}
+
 // Takes the rings from the widest, and cuts each from the first tube that has room. `earliest`
 // says, in that order, which tube to look at first.
 fn first_fit(plan: Plan, earliest: [Size]) -> Cutting {
   require earliest.size == plan.columns.size
 
-  claim is_cutting_for(plan, result)
-  claim every tube in 0..result.tubes { taken_from(result.rings, tube) > 0 }
+  claim is_cutting_for(plan, result), uses_every_tube(result)
 
   design = plan.design
   order = List

@@ -34,6 +34,10 @@ test "a ring is never pieced from the ends of two tubes" {
 
 // Cuts rings of these widths from tubes of this length, all in ticks.
 fn cutting_of(cut_widths: [Int], fabric_width: Length, budget: Budget = usual_budget) -> Cutting {
+  cut_rings(plan_of(cut_widths, fabric_width), budget)
+}
+
+fn plan_of(cut_widths: [Int], fabric_width: Length) -> Plan {
   columns = cut_widths.map(width => Column { opening: 0, is_turned: false, width: width - 2 })
   design = Design {
     ..small_design(),
@@ -44,7 +48,7 @@ fn cutting_of(cut_widths: [Int], fabric_width: Length, budget: Budget = usual_bu
     min_step: 0,
   }
 
-  cut_rings(Plan.of(design, columns) else panic("the columns are allowed"), budget)
+  Plan.of(design, columns) else panic("the columns are allowed")
 }
 
 // Tries every order of the rings, and starts a new tube whenever one doesn't fit. For each set of
@@ -127,6 +131,34 @@ test "a search that gives up says so, and is no worse than first fit" (seed: u64
     if cutting.is_fewest { expect cutting.tubes == plain_fewest_tubes(rings, length) }
     expect_the_tickets_order(cutting)
     expect_no_worse_than_first_fit(cutting, rings, length)
+  }
+}
+
+test "column order keeps to a limit that first fit misses, with no search at all" {
+  plan = plan_of([6, 6, 8, 6, 8, 6], 20)
+  expect cut_rings(plan, Budget { steps: 0 }).tubes == 3
+
+  cutting = cut_rings_within(plan, 2, Budget { steps: 0 })
+  expect cutting.rings.map(ring => (ring.column, ring.tube))
+    == [(2, 0), (4, 1), (0, 0), (1, 0), (3, 1), (5, 1)]
+  expect cutting.tubes == 2 and cutting.is_fewest
+}
+
+test "a limit is kept whenever the search gives up, and the rings are listed in order" (seed: u64) {
+  var rng = random.new(seed)
+  for _ in 0..20 {
+    // In column order, each three rings fill a tube.
+    (limit, length) = (1 + rng.below(3), 20 + rng.below(40))
+    var rings = List<Int>()
+    for _ in 0..limit {
+      two = List.filled_by(2, _ => length / 4 + rng.below(length / 6))
+      rings.extend(two + [length - two.sum()])
+    }
+
+    (plan, budget) = (plan_of(rings, length), Budget { steps: rng.below(1 << rng.below(16)) })
+    (usual, cutting) = (cut_rings(plan, budget), cut_rings_within(plan, limit, budget))
+    expect cutting.tubes == limit and (usual.tubes > limit or cutting == usual)
+    expect_the_tickets_order(cutting)
   }
 }
 
