@@ -1,28 +1,24 @@
 // Writes a plan for the quilter to follow. Here strips, tubes and columns are numbered from 1.
 import unicode
 import ./design { Design, FabricIndex }
+import ./pattern { Fitted, Pattern }
 import ./plan { Column, Plan, fabric_at }
-import ./quantities { Cutting, Ring, cut_rings, yardage }
+import ./quantities { Cutting, Ring, yardage }
 
-pub fn write(plan: Plan) -> Text {
+pub fn write(pattern: Pattern) -> Text {
   // The fabric is bought for as many tubes as are sewn, and as the rings are cut from.
   claim before yardage(design, tubes, _) {
-    design == plan.design
-      and any cut_rings(cut, _) returned rings { cut == plan and rings.tubes == tubes }
+    design == pattern.plan.design and tubes == pattern.cutting.tubes
   }
 
-  claim before tube_section(_, tubes) {
-    any cut_rings(cut, _) returned rings { cut == plan and rings.tubes == tubes }
-  }
+  claim before tube_section(_, tubes) { tubes == pattern.cutting.tubes }
 
   // The table of rings shows that cutting, along with any doubt about it.
-  claim before ring_section(_, shown) {
-    any cut_rings(cut, _) returned rings { cut == plan and rings == shown }
-  }
+  claim before ring_section(_, shown) { shown == pattern.cutting }
 
-  cutting = cut_rings(plan)
+  (plan, cutting) = (pattern.plan, pattern.cutting)
   [
-    overview(plan),
+    overview(plan) + fitting_line(pattern.fitted),
     fabric_section(plan.design, cutting.tubes),
     tube_section(plan.design, cutting.tubes),
     ring_section(plan.design, cutting),
@@ -39,6 +35,11 @@ fn overview(plan: Plan) -> Text {
     It has {plan.columns.size.with_noun("column", "columns")} of {design.tube.size} patches. Every seam is {unit.show(design.seam)}, and every size to cut allows for that.
 
     """
+}
+
+fn fitting_line(fitted: Fitted?) -> Text {
+  Fitted { limit, unlimited } = fitted else return ""
+  "Planned to fit {limit.with_noun("tube")}. With no limit, it would take {unlimited.with_commas()}.\n"
 }
 
 fn fabric_section(design: Design, tubes: Size) -> Text {

@@ -6,15 +6,17 @@ import io
 import system
 import ./design { Design }
 import ./design_file
+import ./fitting { TooLarge }
 import ./grid { grid_for }
 import ./instructions
+import ./pattern { TooFewTubes, best_pattern }
 import ./plan { Plan }
 import ./png_format
 import ./png_reader
 import ./preview
-import ./search
 import ./sketch
 import ./slices { Slices }
+import ./supply
 
 // Plans a bargello quilt that looks like a picture, and prints how much fabric to buy and how to
 // sew it.
@@ -187,9 +189,18 @@ fn run(options: Options) {
     fail Failure { exit_code: no_plan, message: e.explanation(design) }
   }
 
-  plan = search.best_plan(design, grid, read_picture(options.picture, design, grid.slices))
-  save_preview(options, plan)
-  io.with_stdout(print => print(instructions.write(plan))) catch e {
+  slices = read_picture(options.picture, design, grid.slices)
+  pattern = best_pattern(design, grid, slices) catch e {
+    message = match e {
+      TooFewTubes(short) => supply.shortage(design, short.needed)
+      TooLarge(large) => "{large}"
+    }
+
+    fail Failure { exit_code: no_plan, message }
+  }
+
+  save_preview(options, pattern.plan)
+  io.with_stdout(print => print(instructions.write(pattern))) catch e {
     fail Failure { exit_code: lost_output, message: "the instructions are incomplete: {e.text()}" }
   }
 }

@@ -73,6 +73,70 @@ test "the wave takes two tubes when it's 61 inches wide" with scenarios {
   })
 }
 
+test "a plan that takes too many tubes is fitted to the limit" with scenarios {
+  with_tool(() => expect_golden_plan("fit-one-tube.quilt", "fit-one-tube.txt", "fit-one-tube.out"))
+}
+
+test "a plan that's within the limit is kept, though column order wouldn't fit" with scenarios {
+  with_tool(() => expect_golden_plan("fit-already.quilt", "fit-already.txt", "fit-already.out"))
+}
+
+test "the preview shows the fitted plan" with scenarios {
+  with_tool(() => {
+    design = golden_file("fit-one-tube.quilt").utf8_lossy()
+    write_file("design", design)
+    write_file("sketch", golden_file("fit-one-tube.txt"))
+    fitted = run_command("design sketch -p out.png").stdout
+
+    write_file("design", design.replace("tubes 1\n", ""))
+    expect run_command("design out.png").stdout
+      == fitted.replace("Planned to fit 1 tube. With no limit, it would take 2.\n", "")
+  })
+}
+
+// Runs a design of four fabrics, whose other lines come first and last.
+fn run_four(first: Str, last: Str, sketch: Str = "WRNS\nRNSW\nNSWR\nSWRN\n") -> CommandResult {
+  write_file("sketch", sketch)
+  write_file(
+    "design",
+    """
+      {first}
+      strip 2
+      steps 1 to 1
+      fabric W #fbf3e4 Cream
+      fabric R #d23c55 Red
+      fabric N #2b1b45 Night
+      fabric S #6f93c4 Cornflower
+      {last}
+      """,
+  )
+  run_command("design sketch -p out.png")
+}
+
+test "a limit that no plan meets is explained, and no preview is saved" with scenarios {
+  with_tool(() => {
+    expect run_four("width 15\nwidths 3\nfabric-width 10", "tubes 2")
+      == refusal(1, "this quilt needs at least 3 tubes. The 'tubes' line allows only 2")
+    expect run_four("width 60\nwidths 1, 2, 3", "have W 1 yd\nhave N 1/8 yd") == refusal(
+      1,
+      "this quilt needs at least 2 tubes. "
+        + "Night (N) needs 5 in altogether, for 2 strips, and you have 4 1/2 in",
+    )
+    expect read_file_bytes("out.png") is none
+  })
+}
+
+test "mistakes, and widths that don't add up, come before a limit that's too low" with scenarios {
+  with_tool(() => {
+    wrong_unit = run_four("width 8\nwidths 1, 2, 3", "have N 1 m")
+    expect wrong_unit.exit_code == 2 and wrong_unit.stderr.contains("design: line 9: expected")
+    expect run_four("width 8\nwidths 1, 2, 3", "have N 1 in", "X")
+      == refusal(2, "sketch: line 1: no fabric has the letter 'X'")
+    expect run_four("width 8\nwidths 3", "have N 1 in")
+      == refusal(1, "no mix of the widths adds up to 8 in. Try a quilt of 6 in or 9 in")
+  })
+}
+
 test "a mistake names its file" with scenarios {
   with_tool(() => {
     write_file("bad", "steps 1 to 2\n")

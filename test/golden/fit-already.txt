@@ -1,0 +1,4 @@
+RNSWWWWRRRRW
+NSWRRRRNNNNR
+SWRNNNNSSSSN
+WRNSSSSWWWWS
