@@ -6,13 +6,13 @@ pub const max_fabrics = 16
 
 pub type FabricIndex = u8 where it < max_fabrics
 
-pub type Count = Int where it >= 1
+pub type Count = Int where it >= 0
 
-// All that the quilter has of a fabric: a length of it, or strips that are already cut to size.
+// An amount of a fabric: a length of it, or strips that are already cut to size.
 pub type Stock = length(Size) | strips(Count)
 
-// The letter stands for the fabric in the tube, in a sketch and in the instructions. A fabric with
-// no stock is bought.
+// The letter stands for the fabric in the tube, in a sketch and in the instructions. The stock is
+// all that the quilter has of it, and without one it's bought.
 pub data Fabric { letter: Char, color: Color, name: Text, stock: Stock? = none }
 
 pub fn find_letter(fabrics: [Fabric], letter: Char) -> FabricIndex? {

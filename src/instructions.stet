@@ -4,6 +4,7 @@ import ./design { Design, FabricIndex }
 import ./pattern { Fitted, Pattern }
 import ./plan { Column, Plan, fabric_at }
 import ./quantities { Cutting, Ring, yardage }
+import ./supply { spare }
 
 pub fn write(pattern: Pattern) -> Text {
   // The fabric is bought for as many tubes as are sewn, and as the rings are cut from.
@@ -44,17 +45,28 @@ fn fitting_line(fitted: Fitted?) -> Text {
 
 fn fabric_section(design: Design, tubes: Size) -> Text {
   unit = design.unit
+  shows_spare = design.fabrics.any(fabric => fabric.stock is not none)
   var rows: List<List<Text>> = [["Letter", "Fabric", "Strips", "They take", "Buy"]]
+  if shows_spare { rows[0].push("Spare") }
   for index, fabric in design.fabrics {
     amount = yardage(design, tubes, index)
     if amount.strips == 0 { continue }
-    rows.push([
+    var row: List<Text> = [
       "{fabric.letter}",
       fabric.name,
       "{amount.strips}",
       unit.show(amount.needed),
-      unit.show_for_shop(amount.to_buy),
-    ])
+      if fabric.stock is none { unit.show_for_shop(amount.to_buy) } else { "none" },
+    ]
+
+    if shows_spare {
+      row.push(match spare(design, tubes, index) {
+        :strips(count) => count.with_noun("strip")
+        :length(length) => unit.show(length)
+      })
+    }
+
+    rows.push(row)
   }
 
   """

@@ -12,3 +12,14 @@ test "a cutting that may not be the best says so, under the first line" {
 
     """
 }
+
+test "having a fabric that isn't in the tube adds the spare column, and no row" {
+  var design = Design { ..small_design(), tube: [0, 1], max_step: 1 }
+  design.fabrics[5].stock = :strips(1)
+  expect fabric_section(design, 9).ends_with("""
+    Letter  Fabric  Strips  They take  Buy     Spare
+    K       Black   9       22 1/2 in  5/8 yd  0 in
+    B       Blue    9       22 1/2 in  5/8 yd  0 in
+
+    """)
+}

@@ -81,6 +81,11 @@ test "a plan that's within the limit is kept, though column order wouldn't fit" 
   with_tool(() => expect_golden_plan("fit-already.quilt", "fit-already.txt", "fit-already.out"))
 }
 
+test "a plan keeps to the fabric that I have, and says what's spare" with scenarios {
+  name = each("have-lengths", "have-centimeters", "have-just-enough")
+  with_tool(() => expect_golden_plan("{name}.quilt", "{name}.txt", "{name}.out"))
+}
+
 test "the preview shows the fitted plan" with scenarios {
   with_tool(() => {
     design = golden_file("fit-one-tube.quilt").utf8_lossy()

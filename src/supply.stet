@@ -49,6 +49,19 @@ fn limit_from(design: Design, fabric: Size) -> Int? {
   }
 }
 
+// What's left of a fabric once its strips are cut: of what the quilter has, or else of what's
+// bought.
+pub fn spare(design: Design, tubes: Size, fabric: Size) -> Stock {
+  require fabric < design.fabrics.size
+
+  amount = yardage(design, tubes, fabric)
+  match design.fabrics[fabric].stock {
+    some(:strips(count)) => :strips(count - amount.strips)
+    some(:length(length)) => :length(length - amount.needed)
+    none => :length(amount.to_buy - amount.needed)
+  }
+}
+
 // Says which of the quilter's limits are too low for a quilt that needs this many tubes.
 pub fn shortage(design: Design, tubes: Size) -> Text {
   var sentences: List<Text> = ["this quilt needs at least {tubes.with_noun("tube")}"]

@@ -1,0 +1,4 @@
+WSWWNWWRRR
+RWRSSSRNWW
+NRNNWNNSSS
+SNSRRRSWNN

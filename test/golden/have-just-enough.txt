@@ -1,0 +1,4 @@
+SSNNNSSSSWWSSWWRRW
+WWSSSWWWWRRWWRRNNR
+RRWWWRRRRNNRRNNSSN
+NNRRRNNNNSSNNSSWWS
