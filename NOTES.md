@@ -37,7 +37,7 @@
 - A fitted plan may take fewer tubes than its limit. Fabric is counted for the tubes that are sewn.
 - If the search for fewer tubes gives up while a fitted plan is still over its limit, the rings are shared among the tubes in column order, and the search starts again from there. The table is in the order above either way.
 - If no plan fits the limit, the exit code is 1. The message gives the fewest tubes that any plan takes, the `tubes` line if it's too low, and each fabric that's short of that many, with what it needs in all and what there is. Mistakes in the design or the picture, widths that don't add up and too many cells are reported first.
-- A quilt that's too large to fit (README.md) may still be told how many tubes it needs. A plan for that many exists, though finding the best one may be refused.
+- A quilt that's too large to fit (README.md) may still be told how many tubes it needs. A plan for that many exists, and if finding the best one would be refused, the message says that too.
 - The search for fewer tubes gives up after a fixed amount of work, which should take under a second. It's never timed, so the same inputs give the same plan on any machine.
 - Fabric is rounded up to 1/8 yd or 10 cm, and has nothing extra for shrinkage, squaring up, backing or binding. A fabric that isn't in the tube isn't listed.
 - A preview is saved only if `--preview` names a file, which can't be one of the inputs, or the ordinary file that standard output goes to, by any name or link. Those are refused with exit 2, once the plan has been made. It's 1,600 pixels on its long side, and each pixel shows the patch at its top left corner. A patch that's at least 4 pixels tall has a seam line along its top, an eighth darker, and one that's as wide has one down its left.

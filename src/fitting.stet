@@ -24,18 +24,15 @@ const max_tries = 10_000_000_000
 // No plan costs this much, and a column's cost can be added to it.
 const unreachable: u32 = 1 << 31
 
-pub data TooLarge {}
-
-TooLarge is Shown {
-  fn text(self) -> Text {
-    "this quilt is too large to fit to a limit on tubes or fabric. Try fewer widths, or rounder ones"
-  }
+// Whether a table with this many places in all would take too much memory or time.
+pub fn is_too_large(design: Design, grid: Grid, places: Size) -> Bool {
+  places > min(max_costs, max_tries / grid.spans.size) / stride_for(design.tube.size)
 }
 
-// Fails if a table with this many places in all would take too much memory or time.
-pub fn check_size(design: Design, grid: Grid, places: Size) {
-  most = min(max_costs, max_tries / grid.spans.size)
-  if places > most / stride_for(design.tube.size) { fail TooLarge {} }
+pub fn count_places(reach: Reach, tubes: Size) -> Size {
+  var places: Size = 0
+  for edge in 0..reach.earliest.size { places += places_at(reach, tubes * reach.ruler.tube, edge) }
+  places
 }
 
 // `end` is the place where the last tube ends.
@@ -46,14 +43,15 @@ type Rows = List<List<u32>>
 
 pub fn fitted_plan(reach: Reach, slices: Slices, tubes: Size) -> Plan {
   (design, grid) = (reach.ruler.design, reach.ruler.grid)
-  end = tubes * reach.ruler.tube
-  var places: Size = 0
-  for edge in 0..grid.slices + 1 { places += places_at(reach, end, edge) }
-  check_size(design, grid, places)
-
   palette = Palette.of(design.fabrics)
   target = Target { slices, slice_width: grid.slice_width, palette, tube: design.tube }
-  fit = Fit { reach, totals: Totals.new(design, target), strips: design.tube.size, end }
+  fit = Fit {
+    reach,
+    totals: Totals.new(design, target),
+    strips: design.tube.size,
+    end: tubes * reach.ruler.tube,
+  }
+
   Plan.of(design, fit.columns(fit.table())) else panic("the columns keep the rules")
 }
 

@@ -101,16 +101,16 @@ test "that holds for a tube at the edge of a vector" {
 
 test "a table may be as large as README.md says, and no larger" {
   few = small_design()
-  check_size(few, grid_for(few), 100_000_000 / 32)
-  expect check_size(few, grid_for(few), 100_000_000 / 32 + 1) fails TooLarge {}
+  expect not is_too_large(few, grid_for(few), 100_000_000 / 32)
+  expect is_too_large(few, grid_for(few), 100_000_000 / 32 + 1)
 
   many = Design { ..few, widths: List.filled_by(1000, at => at + 1) }
-  check_size(many, grid_for(many), 10_000_000 / 32)
-  expect check_size(many, grid_for(many), 10_000_000 / 32 + 1) fails TooLarge {}
+  expect not is_too_large(many, grid_for(many), 10_000_000 / 32)
+  expect is_too_large(many, grid_for(many), 10_000_000 / 32 + 1)
 }
 
 // The table is largest with every width, and more tubes than any plan takes.
-test "no ordinary quilt is too large, whatever its fabric's width" {
+test "an ordinary quilt takes under half of the largest table, on any narrow fabric" {
   (grain, grains, widest, seam) = each((inch / 4, 480, 16, inch / 4), (inch / 2, 600, 20, 300))
   var rng = random.new(0)
   design = Design {
@@ -122,7 +122,5 @@ test "no ordinary quilt is too large, whatever its fabric's width" {
   }
 
   grid = grid_for(design)
-  reach = Reach.new(design, grid)
-  places = List.filled_by(grains + 1, edge => places_at(reach, 1000 * reach.ruler.tube, edge)).sum()
-  check_size(design, grid, 2 * places)
+  expect not is_too_large(design, grid, 2 * count_places(Reach.new(design, grid), 1000))
 }

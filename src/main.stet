@@ -6,17 +6,15 @@ import io
 import system
 import ./design { Design }
 import ./design_file
-import ./fitting { TooLarge }
 import ./grid { grid_for }
 import ./instructions
-import ./pattern { TooFewTubes, best_pattern }
+import ./pattern { best_pattern }
 import ./plan { Plan }
 import ./png_format
 import ./png_reader
 import ./preview
 import ./sketch
 import ./slices { Slices }
-import ./supply
 
 // Plans a bargello quilt that looks like a picture, and prints how much fabric to buy and how to
 // sew it.
@@ -191,12 +189,7 @@ fn run(options: Options) {
 
   slices = read_picture(options.picture, design, grid.slices)
   pattern = best_pattern(design, grid, slices) catch e {
-    message = match e {
-      TooFewTubes(short) => supply.shortage(design, short.needed)
-      TooLarge(large) => "{large}"
-    }
-
-    fail Failure { exit_code: no_plan, message }
+    fail Failure { exit_code: no_plan, message: e.explanation(design) }
   }
 
   save_preview(options, pattern.plan)

@@ -1,13 +1,13 @@
 // Settles on a plan and a cutting that keep to the quilter's limits on tubes and fabric.
 import ./column_order { Reach }
 import ./design { Design }
-import ./fitting { check_size, fitted_plan }
+import ./fitting { count_places, fitted_plan, is_too_large }
 import ./grid { Grid }
 import ./plan { Plan }
 import ./quantities { Cutting, cut_rings, cut_rings_within, is_good_cutting_for }
 import ./search { best_plan }
 import ./slices { Slices }
-import ./supply { may_sew, tube_limit }
+import ./supply { may_sew, shortage, tube_limit }
 
 // What the instructions and the preview are made from.
 pub type Pattern {
@@ -21,7 +21,16 @@ pub type Pattern {
 // The limit on tubes, and how many the best plan of all would have taken.
 pub data Fitted { limit: Size, unlimited: Size }
 
-pub data TooFewTubes { needed: Size }
+pub type NoFit = too_few_tubes(needed: Size, would_be_too_large: Bool) | too_large
+
+pub fn NoFit.explanation(self, design: Design) -> Text {
+  too_large = "too large to fit to a limit on tubes or fabric. Try fewer widths, or rounder ones"
+  match self {
+    :too_few_tubes(needed, false) => shortage(design, needed)
+    :too_few_tubes(needed, true) => "{shortage(design, needed)}. It's also {too_large}"
+    :too_large => "this quilt is {too_large}"
+  }
+}
 
 pub fn best_pattern(design: Design, grid: Grid, slices: Slices) -> Pattern {
   require slices.strips == design.tube.size, slices.repeats.sum() == grid.slices
@@ -34,10 +43,16 @@ pub fn best_pattern(design: Design, grid: Grid, slices: Slices) -> Pattern {
   if cutting.tubes <= limit { return Pattern { plan: best, cutting } }
 
   // Finding the places takes about as long as a table with one of them for each slice would.
-  check_size(design, grid, grid.slices)
+  if is_too_large(design, grid, grid.slices) { fail NoFit.too_large }
+
   reach = Reach.new(design, grid)
   needed = reach.fewest_tubes()
-  if needed > limit { fail TooFewTubes { needed } }
+  is_refused = is_too_large(design, grid, count_places(reach, max(limit, needed)))
+  if needed > limit {
+    fail NoFit.too_few_tubes(needed, is_refused and needed < cutting.tubes)
+  }
+
+  if is_refused { fail NoFit.too_large }
 
   plan = fitted_plan(reach, slices, limit)
   Pattern {

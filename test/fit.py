@@ -1,0 +1,77 @@
+#!/usr/bin/env python3
+"""Fits the largest ordinary quilts, and the largest that the limits allow, and prints how long each takes."""
+import os
+import random
+import re
+import resource
+import subprocess
+
+EXAMPLES = os.path.join(os.path.dirname(os.path.abspath(__file__)), "..", "examples")
+LETTERS = "ABCDEFGHIJKLMNOP"
+TOO_LARGE = (1, "", "quiltplan: this quilt is too large to fit to a limit on tubes or fabric. Try fewer widths, or rounder ones\n")
+rng = random.Random(1)
+FABRICS = "".join(f"fabric {letter} #{rng.randrange(1 << 24):06x} Cotton\n" for letter in LETTERS)
+
+
+def run(design, picture="sketch"):
+    """Returns the exit code and what was printed, and then the seconds of work."""
+    with open("design", "w") as file:
+        file.write(design)
+    before = resource.getrusage(resource.RUSAGE_CHILDREN).ru_utime
+    done = subprocess.run([os.environ["PROGRAM"], "design", picture, "-p", "out.png"], capture_output=True, text=True)
+    return (done.returncode, done.stdout, done.stderr), resource.getrusage(resource.RUSAGE_CHILDREN).ru_utime - before
+
+
+def tubes_in(printed):
+    return int(re.search(r"SEW (\d+)", printed)[1])
+
+
+def fit(name, design, limit, most_seconds, picture="sketch"):
+    (code, printed, _), seconds = run(f"{design}\ntubes {limit}", picture)
+    print(f"{name}, in {limit} tubes: {seconds:.2f} s")
+    assert code == 0 and f"Planned to fit {limit} tube" in printed
+    assert tubes_in(printed) <= limit and seconds < most_seconds
+
+
+def noisy(settings, strips, slices):
+    """Draws noise, which the narrowest columns match best, and returns a design for it."""
+    with open("sketch", "w") as file:
+        file.writelines("".join(rng.choices(LETTERS, k=slices)) + "\n" for _ in range(strips))
+    return f"{settings}\nstrip 1\nturn yes\n{FABRICS}tube {''.join(rng.choices(LETTERS, k=strips))}\n"
+
+
+with open(os.path.join(EXAMPLES, "mountains.quilt")) as file:
+    fit("mountains", file.read(), 2, 3, os.path.join(EXAMPLES, "mountains.png"))
+
+# The table is largest when the limit is only just too low, and steps take longest when they're long.
+for name, settings, slices in [
+    ("120 in", "width 120\nwidths 1/2 to 4 by 1/4\nfabric-width 20\nsteps 2 to 59", 480),
+    ("300 cm", "units cm\nwidth 300\nwidths 1 to 10 by 0.5\nfabric-width 52.4\nsteps 2 to 59", 600),
+]:
+    design = noisy(settings, 120, slices)
+    fit(name, design, tubes_in(run(design)[0][1]) - 1, 3)
+
+    # The tubes that it's said to need will do, and one fewer won't.
+    needed = int(re.search(r"needs at least (\d+) tubes", run(design + "tubes 1")[0][2])[1])
+    fit(name, design, needed, 3)
+    refusal = f"quiltplan: this quilt needs at least {needed} tubes. The 'tubes' line allows only {needed - 1}\n"
+    assert run(f"{design}tubes {needed - 1}")[0] == (1, "", refusal)
+
+# One more tube takes each of these over a limit: the first on scores, and the second on tries.
+for name, settings, strips, slices, limit in [
+    ("the most scores", "width 120\nwidths 1/8 to 4 by 1/8\nfabric-width 44\nsteps 2 to 119", 240, 960, 4),
+    ("the most tries", "width 40\nwidths 0.02 to 8 by 0.02\nfabric-width 10\nsteps 0 to 1", 32, 2000, 5),
+]:
+    design = noisy(settings, strips, slices)
+    fit(name, design, limit, 30)
+    assert run(f"{design}tubes {limit + 1}")[0] == TOO_LARGE
+
+# If even the fewest tubes would be refused, the quilter is told before looking for more fabric.
+design = noisy("width 100\nwidths 0.02 to 8 by 0.02\nfabric-width 10\nsteps 0 to 1", 32, 5000)
+assert re.search("needs at least 12 tubes.* It's also too large to fit", run(design + "tubes 11")[0][2])
+assert run(design + "tubes 12")[0] == TOO_LARGE
+
+# Even counting the tubes would take too long here. A limit that the best plan meets is no trouble.
+design = noisy("width 600\nwidths 0.0025 to 30 by 0.0025\nsteps 0 to 1", 2, 10)
+assert run(design + "tubes 1")[0] == TOO_LARGE
+assert run(design + "tubes 1000")[0] == run(design)[0]
