@@ -6,6 +6,7 @@ The scores are worked out from the picture, by the words of NOTES.md, with none 
 import functools
 import math
 import random
+import subprocess
 from fractions import Fraction
 
 import quilts
@@ -67,7 +68,8 @@ def distance(cell, color):
     return min(math.floor(apart * opacity + 0.5), 255)
 
 
-def check(design, picture):
+def check(design, picture, tries_limits=False):
+    """Returns how many fitted plans it checked."""
     tube, strips = design["tube"], len(design["tube"])
     cell_width = Fraction(math.gcd(*(int(400 * width) for width in design["widths"])), 400)
     slices = int(design["width"] / cell_width)
@@ -100,14 +102,47 @@ def check(design, picture):
             ending[ring[0]] = min([ending[ring[0]], *scores])
         before.append([min(ending[other] for other in others) for others in neighbors])
 
-    total, left, last_seam = 0, 0, None
-    for _, width, between, _, way_up, _ in quilts.table(quilts.sections(quilts.run(design))[4]):
-        seam, span = int(between.split()[-1]) - 1, quilts.length(width) / cell_width
-        assert span in spans and (last_seam is None or may_follow(seam, last_seam))
-        total += score((seam, way_up), left, left + int(span))
-        left, last_seam = left + int(span), seam
+    def printed_score(printed):
+        total, left, last_seam = 0, 0, None
+        for _, width, between, _, way_up, _ in quilts.table(quilts.sections(printed)[4]):
+            seam, span = int(between.split()[-1]) - 1, quilts.length(width) / cell_width
+            assert span in spans and (last_seam is None or may_follow(seam, last_seam))
+            total += score((seam, way_up), left, left + int(span))
+            left, last_seam = left + int(span), seam
 
-    assert left == slices and total == min(ending), (total, min(ending))
+        assert left == slices
+        return total
+
+    printed = quilts.run(design)
+    assert printed_score(printed) == min(ending), (printed_score(printed), min(ending))
+    if not tries_limits:
+        return 0
+
+    # For each edge, this has the best scores for each number of tubes that column order has begun,
+    # and each length that's left of the last.
+    seam_allowances, fabric_width = int(800 * design["seam"]), int(400 * design["fabric_width"])
+    endings = [{} for _ in range(slices + 1)]
+    endings[0][0, 0] = [0] * strips
+    for left in range(slices):
+        for (tubes, room), ending in endings[left].items():
+            before = [min(ending[other] for other in others) for others in neighbors]
+            for span in (span for span in spans if left + span <= slices):
+                cut_width = int(400 * cell_width) * span + seam_allowances
+                state = (tubes, room - cut_width) if cut_width <= room else (tubes + 1, fabric_width - cut_width)
+                best = endings[left + span].setdefault(state, [math.inf] * strips)
+                for ring in rings:
+                    best[ring[0]] = min(best[ring[0]], before[ring[0]] + score(ring, left, left + span))
+
+    fewest, takes = min(tubes for tubes, _ in endings[slices]), quilts.tubes_in(printed)
+    for limit in range(max(fewest - 1, 1), takes):
+        try:
+            fitted = quilts.run(quilts.with_limit(rng, design, limit))
+        except subprocess.CalledProcessError as refusal:
+            assert refusal.returncode == 1 and limit < fewest and f"needs at least {fewest} tubes" in refusal.stderr
+            continue
+        best = min(min(ending) for (tubes, _), ending in endings[slices].items() if tubes <= limit)
+        assert printed_score(fitted) == best and quilts.tubes_in(fitted) <= limit, limit
+    return takes - fewest
 
 
 # The longer tubes take more than one shuffle for a row, and the longest more than one batch of rows.
@@ -119,3 +154,14 @@ for trials, fewest_strips, most_strips, most_columns in [(100, 2, 12, 12), (25, 
         except AssertionError:
             print(design)
             raise
+
+# Each of these is also fitted to every limit that its best plan misses, down to one that no plan meets.
+fitted = 0
+for _ in range(130):
+    design = quilts.random_design(rng, rng.randint(2, 6), 8)
+    try:
+        fitted += check(design, quilts.write_picture(rng, design), tries_limits=True)
+    except AssertionError:
+        print(design)
+        raise
+assert fitted >= 40, fitted

@@ -6,6 +6,8 @@ import re
 import resource
 import subprocess
 
+from quilts import tubes_in
+
 EXAMPLES = os.path.join(os.path.dirname(os.path.abspath(__file__)), "..", "examples")
 LETTERS = "ABCDEFGHIJKLMNOP"
 TOO_LARGE = (1, "", "quiltplan: this quilt is too large to fit to a limit on tubes or fabric. Try fewer widths, or rounder ones\n")
@@ -20,10 +22,6 @@ def run(design, picture="sketch"):
     before = resource.getrusage(resource.RUSAGE_CHILDREN).ru_utime
     done = subprocess.run([os.environ["PROGRAM"], "design", picture, "-p", "out.png"], capture_output=True, text=True)
     return (done.returncode, done.stdout, done.stderr), resource.getrusage(resource.RUSAGE_CHILDREN).ru_utime - before
-
-
-def tubes_in(printed):
-    return int(re.search(r"SEW (\d+)", printed)[1])
 
 
 def fit(name, design, limit, most_seconds, picture="sketch"):

@@ -84,7 +84,28 @@ def run(design, *options):
             "units {unit}\nwidth {width}\nstrip {strip}\nseam {seam}\nfabric-width {fabric_width}\n"
             "widths {ranges}\nsteps {steps[0]} to {steps[1]}\nturn {turn}\n".format(**design)
         )
+        file.writelines(line + "\n" for line in design.get("limits", []))
         print("tube", *design["tube"], file=file)
         for letter, color in design["colors"].items():
             print("fabric", letter, "#" + color.hex(), design["names"][letter], file=file)
-    return subprocess.check_output([os.environ["PROGRAM"], "design", "picture", *options], encoding="utf-8")
+    return subprocess.check_output([os.environ["PROGRAM"], "design", "picture", *options], encoding="utf-8", stderr=subprocess.PIPE)
+
+
+def tubes_in(printed):
+    return int(re.search(r"SEW (\d+)", printed)[1])
+
+
+def with_limit(rng, design, tubes):
+    """Adds lines that allow that many tubes and no more. `have` has strips, or a length."""
+    cut_width, have, limits = design["strip"] + 2 * design["seam"], {}, []
+    letters = rng.sample([*design["colors"]], rng.randint(0, len(design["colors"])))
+    tightest = rng.choice(["tubes", *(letter for letter in letters if letter in design["tube"])])
+    if tightest == "tubes" or rng.random() < 0.5:
+        limits.append(f"tubes {tubes + (tightest != 'tubes') * rng.randrange(3)}")
+    for letter in letters:
+        per_tube = max(design["tube"].count(letter), 1)
+        strips = tubes * per_tube + rng.randrange(per_tube if letter == tightest else 3 * per_tube)
+        amount = rng.choice([f"{strips} strips", f"{(strips + 1) * cut_width - Fraction(1, 100)} {design['unit']}"])
+        limits.append(f"have {letter} {amount}")
+        have[letter] = strips if amount.endswith("strips") else length(amount)
+    return design | {"limits": limits, "have": have, "most_tubes": tubes}

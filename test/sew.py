@@ -7,6 +7,7 @@ run out, the quilt has to keep to the design, and it has to be the one in the pr
 import math
 import random
 import re
+import subprocess
 from collections import Counter
 from fractions import Fraction
 
@@ -26,17 +27,27 @@ def sew(design, printed):
     strip_width, strip_length = map(length, re.search(r"strip (.*?) wide.* has to be (.*?) long", cutting).groups())
     assert strip_width - allowances == design["strip"] and strip_length == design["fabric_width"]
     strips = Counter()
-    for letter, name, count, taken, bought in table(cutting):
+    have = design.get("have", {})
+    for letter, name, count, taken, bought, *spare in table(cutting):
         assert name == design["names"][letter] and letter not in strips
         assert 0 < int(count) * strip_width == length(taken)
-        assert length(bought) == math.ceil(length(taken) / SOLD_BY[design["unit"]]) * SOLD_BY[design["unit"]]
+        if letter in have:
+            assert bought == "none"
+        else:
+            assert length(bought) == math.ceil(length(taken) / SOLD_BY[design["unit"]]) * SOLD_BY[design["unit"]]
+
+        assert len(spare) == bool(have)
+        if isinstance(have.get(letter), int):
+            assert 0 <= int(re.fullmatch(r"(\d+) strips?", spare[0])[1]) == have[letter] - int(count)
+        elif have:
+            assert 0 <= length(spare[0]) == (have.get(letter) or length(bought)) - length(taken)
         strips[letter] = int(count)
 
     tube = design["tube"]
     assert table(sewing) == [[str(number), letter, design["names"][letter]] for number, letter in enumerate(tube, 1)]
     assert f"Then sew strip {len(tube)} to strip 1." in sewing
     tubes_left = [strip_length] * int(re.match(r"SEW (\d+)", sewing)[1])
-    assert strips == Counter(tube * len(tubes_left))
+    assert strips == Counter(tube * len(tubes_left)) and len(tubes_left) <= design.get("most_tubes", math.inf)
 
     rings = {}
     for tube_number, cut_width, count, labels in table(slicing):
@@ -121,3 +132,28 @@ for trials, fewest_strips, most_strips in [(150, 2, 40), (60, 41, 300), (5, 1601
         except AssertionError:
             print(design)
             raise
+
+# These have a limit that their best plan meets, or one tube less.
+fitted = 0
+for _ in range(200):
+    design = quilts.random_design(rng, rng.randint(2, 40), 40)
+    quilts.write_picture(rng, design)
+    unlimited = quilts.run(design)
+    takes = quilts.tubes_in(unlimited)
+    limit = max(takes - rng.choice([0, 1, 1, 1]), 1)
+    design = quilts.with_limit(rng, design, limit)
+    try:
+        printed = quilts.run(design, "--preview", "preview.png")
+        compare_with_preview(design, sew(design, printed))
+        if limit == takes:
+            assert quilts.sections(printed)[2:] == quilts.sections(unlimited)[2:] and "Planned" not in printed
+        else:
+            line = f"Planned to fit {limit} tube{'s' * (limit > 1)}. With no limit, it would take {takes}."
+            assert printed.splitlines()[2] == line
+            fitted += 1
+    except subprocess.CalledProcessError as refusal:
+        assert refusal.returncode == 1 and limit < takes and f"needs at least {takes} tubes" in refusal.stderr, design
+    except AssertionError:
+        print(design)
+        raise
+assert fitted >= 40, fitted
