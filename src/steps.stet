@@ -11,7 +11,7 @@ pub spec fn Limits.allow(self, from: Int, to: Int) -> Bool {
     and @min_step <= min(apart, @strips - apart) <= @max_step
 }
 
-spec fn Limits.is_least(self, least: Int, keys: [Int], seam: Int) -> Bool {
+pub spec fn Limits.is_least(self, least: Int, keys: [Int], seam: Int) -> Bool {
   (every from, key in keys {
     if @allow(from, seam) { least <= key }
   }) and (any from in 0..keys.size { @allow(from, seam) and least == keys[from] })
@@ -47,6 +47,11 @@ inline fn Steps.find_least(edit self, keys: [Int], span_bits: SpanBits) {
 
 // Does the same for costs, which don't say where they're opened, and returns the answers.
 pub inline fn Steps.least_beside(edit self, costs: [u32]) -> List<u32> {
+  require costs.size == @limits.strips
+
+  claim @limits == old @limits, result.size == costs.size
+  claim every seam, least in result { @limits.is_least(least, costs.map(cost => Int(cost)), seam) }
+
   least_within(edit @least, edit @unrolled, costs.map(cost => Int(cost)), @limits)
   @least[..costs.size].map(cost => u32(cost))
 }

@@ -54,6 +54,15 @@ fn limit_from(design: Design, fabric: Size) -> Int? {
 pub fn spare(design: Design, tubes: Size, fabric: Size) -> Stock {
   require fabric < design.fabrics.size
 
+  // The strips that are cut and what's spare add up to what there was.
+  spec strips = tubes * design.tube.count(strip => strip == fabric)
+  spec needed = strips * (design.strip_height + 2 * design.seam)
+  claim match design.fabrics[fabric].stock {
+    some(:strips(count)) => result is :strips(left) and strips + left == count
+    some(:length(length)) => result is :length(left) and needed + left == length
+    none => result is :length(left) and needed + left == yardage(design, tubes, fabric).to_buy
+  }
+
   amount = yardage(design, tubes, fabric)
   match design.fabrics[fabric].stock {
     some(:strips(count)) => :strips(count - amount.strips)

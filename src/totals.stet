@@ -1,6 +1,7 @@
 // Each way's scores, added up from the left side to every edge, so that any column's cost is a
 // subtraction. A *way* is an index into a row of scores.
 import ./design { Design }
+import ./grid { max_cells }
 import ./plan_score { Target }
 import ./score { Scores, stride_for }
 import ./sweep { column_cost, turn_cost }
@@ -8,6 +9,9 @@ import ./sweep { column_cost, turn_cost }
 pub type Totals { stride: Size, may_turn: Bool, rows: List<List<i32>> }
 
 pub fn Totals.new(design: Design, target: Target) -> Totals {
+  require target.slices.strips == design.tube.size <= max_cells
+  require target.slices.repeats.size >= 1, target.slices.is_valid()
+
   slices = target.slices
   var scores = Scores.new(design, slices)
   stride = stride_for(design.tube.size)
