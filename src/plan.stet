@@ -77,6 +77,16 @@ pub spec fn may_be_joined(design: Design, columns: [Column]) -> Bool {
     })
 }
 
+pub proof fn join_one_more(design: Design, earlier: [Column], column: Column) {
+  claim may_be_joined(design, earlier + [column])
+    == (may_be_joined(design, earlier)
+      and column.opening < design.tube.size
+      and (design.may_turn or not column.is_turned)
+      and design.widths.has(column.width)
+      and (earlier.size == 0
+        or may_follow(design, earlier[earlier.size - 1].opening, column.opening)))
+}
+
 // This is the only way to make a Plan, so the search that proposes the columns needn't be trusted.
 pub fn Plan.of(design: Design, take columns: List<Column>) -> Plan? {
   claim (result is not none) == keeps_the_rules(design, old columns)

@@ -23,7 +23,7 @@ pub data Cutting { tubes: Size, rings: List<Ring>, is_fewest: Bool = false }
 // The strips to cut from one fabric, the length of it that they take, and that length as it's sold.
 pub data Yardage { strips: Size, needed: Size, to_buy: Size }
 
-spec fn taken_from(rings: [Ring], tube: Int) -> Int {
+pub spec fn taken_from(rings: [Ring], tube: Int) -> Int {
   rings.sum(ring => if ring.tube == tube { ring.cut_width } else { 0 })
 }
 

@@ -11,7 +11,9 @@ part proofs/best, proofs/recurrence, proofs/steps, proofs/sweep, proofs/window
 import cpu/simd512
 import ./design { Design }
 import ./grid { Grid, is_rising, max_cells }
-import ./plan { Column, is_step, keeps_the_rules, may_be_joined, may_follow, width_of }
+import ./plan {
+  Column, is_step, join_one_more, keeps_the_rules, may_be_joined, may_follow, width_of,
+}
 import ./plan_score { Target, is_best }
 import ./score { opening_of, padded, stride_for }
 

@@ -32,16 +32,6 @@ proof fn score_of_one_more(model: Model, earlier: [Column], column: Column, left
   totals_grow(model, left, left + span, way)
 }
 
-proof fn join_one_more(design: Design, earlier: [Column], column: Column) {
-  claim may_be_joined(design, earlier + [column])
-    == (may_be_joined(design, earlier)
-      and column.opening < design.tube.size
-      and (design.may_turn or not column.is_turned)
-      and design.widths.has(column.width)
-      and (earlier.size == 0
-        or may_follow(design, earlier[earlier.size - 1].opening, column.opening)))
-}
-
 // Following the choices back gives columns that keep the rules, and that score the key's cost.
 proof fn choices_make_a_plan(model: Model, edge: Int, key: Int) {
   require 1 <= edge <= model.grid.slices, model.is_column(edge, key)
