@@ -1,9 +1,10 @@
 // Settles on a plan and a cutting that keep to the quilter's limits on tubes and fabric.
-import ./column_order { Reach }
+import ./column_order { Reach, fits_in_order, is_fewest }
 import ./design { Design }
-import ./fitting { count_places, fitted_plan, is_too_large }
+import ./fitting { count_places, fitted_plan, is_best_in_order, is_too_large }
 import ./grid { Grid }
-import ./plan { Plan }
+import ./plan { Column, Plan }
+import ./plan_score { is_best, target_for }
 import ./quantities { Cutting, cut_rings, cut_rings_within, is_good_cutting_for }
 import ./search { best_plan }
 import ./slices { Slices }
@@ -36,6 +37,37 @@ pub fn best_pattern(design: Design, grid: Grid, slices: Slices) -> Pattern {
   require slices.strips == design.tube.size, slices.repeats.sum() == grid.slices
 
   proved require grid.is_for(design)
+  claim if succeeds { result.plan.design == design }
+
+  // It's the best plan of all, or else the best in column order within the limit that it states.
+  spec target = target_for(design, grid, slices)
+  claim if succeeds {
+    match result.fitted {
+      none => is_best(design, target, result.plan.columns)
+      some(fitted) => is_best_in_order(design, target, result.plan.columns, fitted.limit)
+        and may_sew(design, fitted.limit)
+        and not may_sew(design, fitted.limit + 1)
+    }
+  }
+
+  // However many tubes the quilter could sew, no plan in column order from them scores better.
+  claim every other: List<Column>, tubes: Size {
+    if succeeds and may_sew(design, tubes) and fits_in_order(design, other, tubes) {
+      target.score(result.plan.columns) <= target.score(other)
+    }
+  }
+
+  // Nothing is refused or changed if the best plan of all is within the limit.
+  claim any cut_rings(best, _) returned cutting {
+    is_best(design, target, best.columns)
+      and if may_sew(design, cutting.tubes) {
+        succeeds and result.plan == best and result.cutting == cutting and result.fitted is none
+      }
+  }
+
+  claim if fails :too_few_tubes(needed, _) {
+    is_fewest(design, needed) and not may_sew(design, needed)
+  }
 
   best = best_plan(design, grid, slices)
   cutting = cut_rings(best)

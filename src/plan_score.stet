@@ -1,5 +1,6 @@
 // What a plan scores against the picture, as NOTES.md defines it.
 import ./design { Design, FabricIndex }
+import ./grid { Grid }
 import ./mismatch { Palette }
 import ./plan { Column, keeps_the_rules, width_of }
 import ./score { ring_score }
@@ -8,6 +9,15 @@ import ./slices { Slices }
 // The picture's cells, and what's laid over them.
 pub data Target { slices: read Slices, slice_width: Size, palette: Palette, tube: [FabricIndex] }
   where slice_width >= 1
+
+pub fn target_for(design: Design, grid: Grid, slices: Slices) -> Target {
+  Target {
+    slices,
+    slice_width: grid.slice_width,
+    palette: Palette.of(design.fabrics),
+    tube: design.tube,
+  }
+}
 
 pub spec fn is_best(design: Design, target: Target, columns: [Column]) -> Bool {
   keeps_the_rules(design, columns) and every other: List<Column> {
@@ -44,4 +54,12 @@ pub spec fn stored_for(repeats: [Size], slice: Int) -> Int {
   if repeats.size == 0 { return 0 }
   earlier = repeats[..repeats.size - 1]
   if slice >= earlier.sum() { earlier.size } else { stored_for(earlier, slice) }
+}
+
+pub proof fn slice_is_stored(repeats: [Size], at: Int, slice: Int) {
+  require 0 <= at < repeats.size, repeats[..at].sum() <= slice < repeats[..at].sum() + repeats[at]
+  decreases repeats.size
+  claim stored_for(repeats, slice) == at
+
+  if at < repeats.size - 1 { slice_is_stored(repeats[..repeats.size - 1], at, slice) }
 }

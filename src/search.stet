@@ -3,7 +3,7 @@ import ./design { Design }
 import ./grid { Grid, max_cells }
 import ./mismatch { Palette }
 import ./plan { Plan }
-import ./plan_score { Target, is_best, stored_for }
+import ./plan_score { Target, is_best, slice_is_stored }
 import ./score { Scores, is_like, opening_of, padded }
 import ./slices { Slices }
 import ./sweep { Sweep }
@@ -70,12 +70,4 @@ pub fn best_plan(design: Design, grid: Grid, slices: Slices) -> Plan {
   }
 
   Plan.of(design, sweep.columns()) else panic("the columns are proved to keep the rules")
-}
-
-proof fn slice_is_stored(repeats: [Size], at: Int, slice: Int) {
-  require 0 <= at < repeats.size, repeats[..at].sum() <= slice < repeats[..at].sum() + repeats[at]
-  decreases repeats.size
-  claim stored_for(repeats, slice) == at
-
-  if at < repeats.size - 1 { slice_is_stored(repeats[..repeats.size - 1], at, slice) }
 }

@@ -2,40 +2,127 @@
 // subtraction. A *way* is an index into a row of scores.
 import ./design { Design }
 import ./grid { max_cells }
-import ./plan_score { Target }
-import ./score { Scores, stride_for }
+import ./mismatch { Palette }
+import ./plan_score { Target, slice_is_stored }
+import ./score { Scores, is_like, opening_of, padded, stride_for }
 import ./sweep { column_cost, turn_cost }
 
-pub type Totals { stride: Size, may_turn: Bool, rows: List<List<i32>> }
+pub type Totals {
+  pub readonly target: read Target,
+  pub readonly may_turn: Bool,
+  stride: Size,
+  rows: List<List<i32>>,
+}
+  claim @stride == padded(@target.slices.strips), @rows.size == @target.slices.repeats.sum() + 1
+  claim every edge, row in @rows { are_totals(@target, @may_turn, row, edge) }
+
+spec fn mismatch_of(target: Target, left: Int, right: Int, opening: Int, is_turned: Bool) -> Int {
+  range_list(left, right).sum(slice => target.slice_score(slice, opening, is_turned))
+}
+
+spec fn are_totals(target: Target, may_turn: Bool, row: [i32], edge: Int) -> Bool {
+  stride = padded(target.slices.strips)
+  row.size == (if may_turn { 2 * stride } else { stride }) and every way, total in row {
+    total == mismatch_of(target, 0, edge, opening_of(way, stride), way >= stride)
+  }
+}
+
+pub spec fn column_cost_of(
+  target: Target,
+  left: Int,
+  right: Int,
+  opening: Int,
+  is_turned: Bool,
+) -> Int {
+  opaque
+
+  mismatch_of(target, left, right, opening, is_turned) + if is_turned { 2 } else { 1 }
+}
+
+pub spec fn Totals.least_cost(self, left: Int, right: Int, opening: Int) -> Int {
+  upright = column_cost_of(@target, left, right, opening, false)
+  if @may_turn {
+    min(upright, column_cost_of(@target, left, right, opening, true))
+  } else {
+    upright
+  }
+}
 
 pub fn Totals.new(design: Design, target: Target) -> Totals {
   require target.slices.strips == design.tube.size <= max_cells
   require target.slices.repeats.size >= 1, target.slices.is_valid()
 
+  proved require identical(target.palette, Palette.of(design.fabrics)), target.tube == design.tube
+  claim identical(result.target, target), result.may_turn == design.may_turn
+
   slices = target.slices
   var scores = Scores.new(design, slices)
   stride = stride_for(design.tube.size)
   var rows: List<List<i32>> = [List.filled(if design.may_turn { 2 * stride } else { stride }, 0)]
+  spec scorer = scores.scorer
   for at, repeats in slices.repeats {
+    invariant scores.slices == slices, is_like(scores.scorer, scorer)
+    invariant rows.size == slices.repeats[..at].sum() + 1
+    invariant every edge, row in rows { are_totals(target, design.may_turn, row, edge) }
+
     scores.prepare(at)
-    for _ in 0..repeats { rows.push(added(rows[rows.size - 1], scores.row(at))) }
+    latest = scores.row(at)
+    for done in 0..repeats {
+      invariant rows.size == slices.repeats[..at].sum() + done + 1
+      invariant every edge, row in rows { are_totals(target, design.may_turn, row, edge) }
+
+      slice = rows.size - 1
+      proof slice_is_stored(slices.repeats, at, slice)
+      prove every way, score in latest {
+        score == target.slice_score(slice, opening_of(way, stride), way >= stride)
+      } by {
+        unfold target.slice_score(slice, opening_of(way, stride), way >= stride)
+      }
+
+      next = added(rows[slice], latest)
+      prove every way, total in next {
+        total == mismatch_of(target, 0, slice + 1, opening_of(way, stride), way >= stride)
+      } by {
+        mismatches_add_up(target, slice, slice + 1, opening_of(way, stride), way >= stride)
+      }
+
+      rows.push(next)
+    }
   }
 
-  Totals { stride, may_turn: design.may_turn, rows }
+  Totals { target, may_turn: design.may_turn, stride, rows }
 }
 
 fn added(totals: [i32], scores: [i32]) -> List<i32> {
   require scores.size == totals.size
+
+  claim result.size == totals.size,
+    every way, total in result { total == totals[way] + scores[way] }
 
   List.filled_by(totals.size, way => totals[way] + scores[way])
 }
 
 // Returns what a column between two edges costs, the better way up, and whether that's turned.
 pub inline fn Totals.column(self, left: Size, right: Size, opening: Size) -> (u32, Bool) {
+  proved require left <= right, opening < @target.slices.strips
+  claim result.0 == @least_cost(left, right, opening), @may_turn or not result.1
+  claim result.0 == column_cost_of(@target, left, right, opening, result.1)
+
+  proof mismatches_add_up(@target, left, right, opening, false)
+  proof mismatches_add_up(@target, left, right, opening, true)
+  proof unfold column_cost_of(@target, left, right, opening, false)
+  proof unfold column_cost_of(@target, left, right, opening, true)
   (before, after) = (@rows[left], @rows[right])
   upright = u32(after[opening] - before[opening]) + column_cost
   if not @may_turn { return (upright, false) }
 
   turned = u32(after[@stride + opening] - before[@stride + opening]) + column_cost + turn_cost
   (min(upright, turned), turned < upright)
+}
+
+proof fn mismatches_add_up(target: Target, left: Int, right: Int, opening: Int, is_turned: Bool) {
+  require 0 <= left <= right
+  claim mismatch_of(target, 0, right, opening, is_turned)
+    == mismatch_of(target, 0, left, opening, is_turned)
+      + mismatch_of(target, left, right, opening, is_turned)
 }
