@@ -52,11 +52,8 @@ fn Ruler.new(design: Design, grid: Grid) -> Ruler {
   claim identical(result.design, design), identical(result.grid, grid)
 
   cut_widths = grid.spans.map(span => Length(design.cut_size(span * grid.slice_width)))
-  prove every width in cut_widths { width <= design.fabric_width }
   measure = common_size(cut_widths)
   rings: List<Size> = cut_widths.map(width => width / measure)
-  prove every kind, ring in rings { ring * measure == cut_widths[kind] }
-  prove every ring in rings { 1 <= ring <= design.fabric_width / measure }
   Ruler { design, grid, measure, tube: design.fabric_width / measure, rings }
 }
 
@@ -66,7 +63,6 @@ pub inline fn Ruler.after(self, place: Size, kind: Size) -> Size {
 
   claim result == @next(place, kind)
 
-  proof unfold place_after(@tube, place, @rings[kind])
   room = (-place).floor_mod(@tube)
   if @rings[kind] <= room { place + @rings[kind] } else { place + room + @rings[kind] }
 }
@@ -152,7 +148,6 @@ pub fn Reach.new(design: Design, grid: Grid) -> Reach {
   var earliest: List<Size> = [0], latest: List<Size> = [0]
   for edge in 1..grid.slices + 1 {
     invariant earliest.size == edge, latest.size == edge, earliest[0] == 0
-    invariant every done in 1..edge { ruler.bounds(earliest, latest, done) }
 
     (first, last) = ruler.bounds_at(earliest, latest)
     proof bounds_grow(ruler, earliest, latest, first, last)
@@ -187,7 +182,6 @@ fn Ruler.bounds_at(self, earliest: [Size], latest: [Size]) -> (Size, Size) {
     if span > edge or not @grid.is_edge[edge - span] { continue }
 
     place = @after(earliest[edge - span], kind)
-    prove @comes_to(earliest, edge, kind, place)
     first = min(first else place, place)
     last = max(last, @after(latest[edge - span], kind))
   }
@@ -204,7 +198,6 @@ pub fn Reach.fewest_tubes(self) -> Size {
   spec columns = @thriftiest(@ruler.grid.slices)
   proof earliest_is_reached(self, @ruler.grid.slices)
   proof place_gives_the_tubes(@ruler, columns, tubes)
-  prove fits_in_order(@ruler.design, columns, tubes)
   prove every plan: Plan, cutting: Cutting {
     if plan.design == @ruler.design and is_cutting_for(plan, cutting) { tubes <= cutting.tubes }
   } by {

@@ -110,17 +110,10 @@ fn Fit.table(self) -> List<Rows> {
   var table = List.filled(last + 1, List<List<u32>>())
   table[last] = List.filled(places_at(@reach, @end, last), List.filled(@strips, u32(0)))
   prove @are_rows(table[last], last) by {
-    prove every place: Int, seam: Int { @rest(last, place, seam) == 0 } by {
-      unfold @rest(last, place, seam)
-    }
+    prove every place: Int, seam: Int { @rest(last, place, seam) == 0 }
   }
 
-  for edge in reverse 1..last {
-    invariant @is_filled_after(table, edge - 1), steps.limits == @limits()
-
-    table[edge] = @rows_at(table, edge, edit steps)
-  }
-
+  for edge in reverse 1..last { table[edge] = @rows_at(table, edge, edit steps) }
   table
 }
 
@@ -136,7 +129,6 @@ simd fn Fit.rows_at(self, table: [Rows], edge: Size, edit steps: Steps) -> Rows 
   costs = @costs_from(edge)
   for at in 0..places {
     invariant rows.size == at, steps.limits == @limits()
-    invariant every done, row in rows { @is_row(row, edge, @reach.earliest[edge] + done) }
 
     place = @reach.earliest[edge] + at
     starting = @starting(table, costs, edge, place)
@@ -162,9 +154,7 @@ inline fn Fit.costs_from(self, edge: Size) -> List<List<u32>> {
     }
 
     if edge + span > grid.slices { break }
-    column = List.filled_by(@strips, opening => @totals.column(edge, edge + span, opening).0)
-    prove @is_column(column, edge, kind)
-    costs.push(column)
+    costs.push(List.filled_by(@strips, opening => @totals.column(edge, edge + span, opening).0))
   }
 
   costs
@@ -182,16 +172,11 @@ inline fn Fit.starting(
   claim @is_starting(result, edge, place, @kinds())
 
   var least = List.filled(@strips, unreachable)
-  prove every opening, cost in least { cost == @least_kind(edge, place, opening, 0) } by {
-    unfold @least_kind(edge, place, opening, 0)
-  }
-
   for kind, column in costs {
     invariant @is_starting(least, edge, place, kind)
 
     if @rest_after(table, edge, place, kind) is some(rest) { keep_least(edit least, column, rest) }
     prove every opening, cost in least { cost == @least_kind(edge, place, opening, kind + 1) } by {
-      unfold @least_kind(edge, place, opening, kind + 1)
       unfold @through(edge, place, opening, kind)
     }
   }
@@ -293,10 +278,6 @@ fn Fit.best_opening(self, starting: [u32], edge: Size, neighbor: Size) -> Size {
   allowed = openings.filter(opening => {
     edge == 0 or design.min_step <= step(@strips, neighbor, opening) <= design.max_step
   })
-
-  prove every opening in 0..@strips {
-    openings[opening] == opening and allowed.has(opening) == @may_open(edge, neighbor, opening)
-  }
 
   allowed.min_by(opening => starting[opening]) else panic("there's always a step")
 }

@@ -82,8 +82,6 @@ pub fn Totals.new(design: Design, target: Target) -> Totals {
       next = added(rows[slice], latest)
       prove every way, total in next {
         total == mismatch_of(target, 0, slice + 1, opening_of(way, stride), way >= stride)
-      } by {
-        mismatches_add_up(target, slice, slice + 1, opening_of(way, stride), way >= stride)
       }
 
       rows.push(next)
@@ -109,9 +107,6 @@ pub inline fn Totals.column(self, left: Size, right: Size, opening: Size) -> (u3
   claim result.0 == column_cost_of(@target, left, right, opening, result.1)
 
   proof mismatches_add_up(@target, left, right, opening, false)
-  proof mismatches_add_up(@target, left, right, opening, true)
-  proof unfold column_cost_of(@target, left, right, opening, false)
-  proof unfold column_cost_of(@target, left, right, opening, true)
   (before, after) = (@rows[left], @rows[right])
   upright = u32(after[opening] - before[opening]) + column_cost
   if not @may_turn { return (upright, false) }

@@ -1,39 +1,16 @@
 // Why places stand for column order, and why no cutting takes fewer tubes than the earliest does.
 part of column_order
 
-// A ring lies within one tube, and doesn't start before the place.
-proof fn ring_is_whole(tube: Int, place: Int, ring: Int) {
-  require place >= 0, 1 <= ring <= tube
-
-  spec end = place_after(tube, place, ring)
-  spec full = (end - 1) / tube
-  claim full >= 0, full * tube <= end - ring, end <= (full + 1) * tube
-
-  unfold place_after(tube, place, ring)
-  begun = (place + tube - 1) / tube
-  prove (-place).floor_mod(tube) == begun * tube - place
-  prove full == if ring <= begun * tube - place { begun - 1 } else { begun }
-}
-
-// It ends no later than it would from any other start that keeps it within one tube.
+// A ring ends no later than it would from any other start that keeps it within one tube.
 proof fn ring_is_earliest(tube: Int, place: Int, ring: Int, full: Int, start: Int) {
   require 0 <= place <= start, 1 <= ring <= tube
   require full * tube <= start, start + ring <= (full + 1) * tube
   claim place_after(tube, place, ring) <= start + ring
-
-  unfold place_after(tube, place, ring)
-  begun = (place + tube - 1) / tube
-  prove (-place).floor_mod(tube) == begun * tube - place
-  prove begun <= full or begun == full + 1
 }
 
 proof fn later_stays_later(tube: Int, place: Int, later: Int, ring: Int) {
   require 0 <= place <= later, 1 <= ring <= tube
   claim place_after(tube, place, ring) <= place_after(tube, later, ring)
-
-  end = place_after(tube, later, ring)
-  ring_is_whole(tube, later, ring)
-  ring_is_earliest(tube, place, ring, (end - 1) / tube, end - ring)
 }
 
 // Rings are cut from both ends of the tubes. One that fits on the near side fits on the far side.
@@ -43,7 +20,6 @@ proof fn either_end_will_do(tube: Int, tubes: Int, near: Int, far: Int, ring: In
   claim near + place_after(tube, far, ring) <= tubes * tube
 
   end = place_after(tube, near, ring)
-  ring_is_whole(tube, near, ring)
   ring_is_earliest(tube, far, ring, tubes - 1 - (end - 1) / tube, tubes * tube - end)
 }
 
@@ -65,11 +41,6 @@ pub proof fn place_of_one_more(ruler: Ruler, earlier: [Column], column: Column, 
     column.width == ruler.grid.spans[kind] * ruler.grid.slice_width
   claim ruler.place_of(earlier + [column]) == ruler.next(ruler.place_of(earlier), kind)
   claim width_of(earlier + [column]) == width_of(earlier) + column.width
-
-  columns = earlier + [column]
-  prove columns[..columns.size - 1] == earlier
-  prove (column.width + 2 * ruler.design.seam) / ruler.measure == ruler.rings[kind]
-  unfold ruler.place_of(columns)
 }
 
 proof fn place_is_the_order(ruler: Ruler, columns: [Column]) {
@@ -82,9 +53,6 @@ proof fn place_is_the_order(ruler: Ruler, columns: [Column]) {
 
   if columns.size > 0 {
     (earlier, column) = (columns[..columns.size - 1], columns[columns.size - 1])
-    prove columns == earlier + [column]
-    join_one_more(ruler.design, earlier, column)
-    prove width_of(columns) == width_of(earlier) + column.width, width_of(earlier) >= 0
     place_is_the_order(ruler, earlier)
 
     kind = ruler.kind_of(column.width)
@@ -93,8 +61,6 @@ proof fn place_is_the_order(ruler: Ruler, columns: [Column]) {
     ring_in_measures(ruler.measure, left, ruler.rings[kind])
     ring_in_measures(ruler.measure, ruler.design.fabric_width, ruler.rings[kind])
     room_is_left(ruler.tube, begun, left / ruler.measure, ruler.rings[kind])
-  } else {
-    unfold ruler.place_of(columns)
   }
 }
 
@@ -108,10 +74,6 @@ proof fn room_is_left(tube: Int, begun: Int, room: Int, ring: Int) {
   require 0 <= room < tube
   claim place_after(tube, begun * tube - room, ring)
     == if ring <= room { begun * tube - room + ring } else { begun * tube + ring }
-
-  prove (-(begun * tube - room)).floor_mod(tube) == room
-
-  unfold place_after(tube, begun * tube - room, ring)
 }
 
 pub proof fn place_gives_the_tubes(ruler: Ruler, columns: [Column], tubes: Int) {
@@ -155,9 +117,6 @@ pub proof fn reach_goes_on(reach: Reach, left: Int, place: Int, kind: Int) {
 
   prove ruler.bounds(reach.earliest, reach.latest, right)
   later_stays_later(ruler.tube, reach.earliest[left], place, ruler.rings[kind])
-  if place <= reach.latest[left] {
-    later_stays_later(ruler.tube, place, reach.latest[left], ruler.rings[kind])
-  }
 }
 
 // If there's room for `rest` slices after a column, there's room for it and them before it.
@@ -220,24 +179,17 @@ proof fn earliest_is_reached(reach: Reach, edge: Int) {
   claim ruler.place_of(columns) == reach.earliest[edge], columns.size <= edge
   claim if columns.last() is some(last) { last.opening == 0 or last.opening == design.min_step }
 
-  unfold reach.thriftiest(edge)
   if edge > 0 {
     kind = reach.last_kind(edge)
     span = ruler.grid.spans[kind]
     width = span * ruler.grid.slice_width
-    prove 1 <= width <= design.quilt_width, design.widths.has(width)
     earliest_is_reached(reach, edge - span)
 
     earlier = reach.thriftiest(edge - span)
     opening = if earlier.last()?.opening == 0 { design.min_step } else { 0 }
     column = Column { opening, is_turned: false, width }
-    prove columns == earlier + [column]
     prove is_step(design.tube.size, 0, design.min_step, design.min_step)
-    prove is_step(design.tube.size, design.min_step, 0, design.min_step)
-    join_one_more(design, earlier, column)
     place_of_one_more(ruler, earlier, column, kind)
-  } else {
-    unfold ruler.place_of(columns)
   }
 }
 
@@ -277,16 +229,13 @@ proof fn one_more_ring(reach: Reach, before: Int, full: Int, taken: Int, width: 
   claim reach.is_cut_by(before + width, full * ruler.tube + more / ruler.measure)
 
   if before + width <= design.quilt_width {
-    prove before >= 0, width >= 1
     (left, kind) = (before / ruler.grid.slice_width, ruler.kind_of(width))
     (ring, right) = (ruler.rings[kind], left + ruler.grid.spans[kind])
     prove right * ruler.grid.slice_width == before + width
     prove (before + width) / ruler.grid.slice_width == right, right <= ruler.grid.slices
     ring_in_measures(ruler.measure, more, ring)
-    prove more / ruler.measure <= ruler.tube
     start = full * ruler.tube + taken / ruler.measure
     reach_goes_on(reach, left, start, kind)
-    ring_is_earliest(ruler.tube, start, ring, full, start)
   }
 }
 
@@ -327,10 +276,6 @@ proof fn tubes_could_be_in_order(reach: Reach, rings: [Ring], tubes: Int) {
     before = width_before(design, rings, tubes - 1)
     tubes_could_be_in_order(reach, rings, tubes - 1)
     one_more_tube(reach, rings, before, tubes - 1)
-    prove width_before(design, rings, tubes) == before + width_from(design, rings, tubes - 1)
-    prove taken_from(rings, tubes - 1) / ruler.measure <= ruler.tube
-  } else {
-    prove width_before(design, rings, tubes) == 0
   }
 }
 
@@ -342,8 +287,6 @@ proof fn no_cutting_is_earlier(reach: Reach, plan: Plan, cutting: Cutting) {
   claim reach.earliest[ruler.grid.slices] <= cutting.tubes * ruler.tube
 
   rings_add_up(plan, cutting)
-  prove width_before(design, cutting.rings, cutting.tubes) == design.quilt_width
-  prove design.quilt_width / ruler.grid.slice_width == ruler.grid.slices
   tubes_could_be_in_order(reach, cutting.rings, cutting.tubes)
 }
 

@@ -126,7 +126,6 @@ proof fn kind_is_least(fit: Fit, edge: Int, place: Int, opening: Int, count: Int
   claim least <= unreachable,
     every kind in 0..count { least <= fit.through(edge, place, opening, kind) }
 
-  unfold fit.least_kind(edge, place, opening, count)
   if count > 0 { kind_is_least(fit, edge, place, opening, count - 1) }
 }
 
@@ -144,8 +143,6 @@ proof fn wide_kinds_add_nothing(
   claim fit.least_kind(edge, place, opening, count) == fit.least_kind(edge, place, opening, tried)
 
   if count > tried {
-    unfold fit.least_kind(edge, place, opening, count)
-    unfold fit.through(edge, place, opening, count - 1)
     wide_kinds_add_nothing(fit, edge, place, opening, tried, count - 1)
     kind_is_least(fit, edge, place, opening, tried)
   }
@@ -167,7 +164,6 @@ proof fn opening_is_least(fit: Fit, edge: Int, place: Int, neighbor: Int, count:
       and least == fit.least_kind(edge, place, opening, fit.kinds())
   }
 
-  unfold fit.least_opening(edge, place, neighbor, count)
   if count > 0 { opening_is_least(fit, edge, place, neighbor, count - 1) }
 }
 
@@ -191,7 +187,6 @@ proof fn least_is_the_rest(
 
   claim least == fit.rest(edge, place, neighbor), least <= unreachable
 
-  unfold fit.rest(edge, place, neighbor)
   opening_is_least(fit, edge, place, neighbor, fit.strips)
 }
 
@@ -234,11 +229,7 @@ proof fn score_of_one_more(
       + column_cost_of(target, left, left + span, column.opening, column.is_turned)
 
   columns = earlier + [column]
-  prove columns[..columns.size - 1] == earlier
   prove width_of(columns) == (left + span) * target.slice_width
-  prove width_of(earlier) / target.slice_width == left
-  prove width_of(columns) / target.slice_width == left + span
-  unfold column_cost_of(target, left, left + span, column.opening, column.is_turned)
 }
 
 // Whether some columns keep the rules so far, and come to this edge and place.
@@ -270,12 +261,10 @@ proof fn one_more_column(
   claim target.score(earlier + [column])
     == target.score(earlier) + column_cost_of(target, edge, right, column.opening, column.is_turned)
 
-  prove ruler.design.widths.has(column.width)
   if earlier.size > 0 {
     limits_are_the_rule(fit, last_opening(earlier), column.opening)
   }
 
-  join_one_more(ruler.design, earlier, column)
   place_of_one_more(ruler, earlier, column, kind)
   score_of_one_more(target, earlier, column, edge, ruler.grid.spans[kind])
 }
@@ -294,8 +283,6 @@ proof fn columns_are_in_reach(fit: Fit, columns: [Column]) {
   if columns.size > 0 {
     (earlier, column) = (columns[..columns.size - 1], columns[columns.size - 1])
     prove columns == earlier + [column]
-    join_one_more(ruler.design, earlier, column)
-    prove width_of(columns) == width_of(earlier) + column.width, width_of(earlier) >= 0
     columns_are_in_reach(fit, earlier)
 
     (left, kind) = (width_of(earlier) / ruler.grid.slice_width, ruler.kind_of(column.width))
@@ -321,7 +308,6 @@ proof fn no_columns_beat_the_table(fit: Fit, columns: [Column], edge: Int, place
     prove columns == earlier + [column]
     join_one_more(ruler.design, earlier, column)
     prove width_of(columns) == width_of(earlier) + column.width, width_of(earlier) >= 0
-    prove width_of(columns) <= ruler.design.quilt_width
     columns_are_in_reach(fit, earlier)
 
     (left, kind) = (width_of(earlier) / ruler.grid.slice_width, ruler.kind_of(column.width))
@@ -332,7 +318,6 @@ proof fn no_columns_beat_the_table(fit: Fit, columns: [Column], edge: Int, place
     room_goes_back(reach, fit.tubes, before, kind, fit.slices() - edge)
     no_columns_beat_the_table(fit, earlier, left, before)
 
-    unfold fit.rest(left, before, neighbor)
     opening_is_least(fit, left, before, neighbor, fit.strips)
     kind_is_least(fit, left, before, column.opening, fit.kinds())
     unfold fit.through(left, before, column.opening, kind)
@@ -348,7 +333,5 @@ proof fn no_plan_beats_the_table(fit: Fit, columns: [Column]) {
 
   place_gives_the_tubes(ruler, columns, fit.tubes)
   columns_are_in_reach(fit, columns)
-  prove width_of(columns) / ruler.grid.slice_width == fit.slices()
   no_columns_beat_the_table(fit, columns, fit.slices(), ruler.place_of(columns))
-  unfold fit.rest(fit.slices(), ruler.place_of(columns), last_opening(columns))
 }
