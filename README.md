@@ -6,7 +6,7 @@ Plans a bargello quilt that looks like your drawing. You sew strips into a tube,
     out/quiltplan examples/mountains.quilt examples/mountains.png --preview out/mountains.png
     out/quiltplan examples/wave.quilt examples/wave.txt --preview out/wave.png > out/wave-plan.txt
 
-It exits with 1 if it can't make a plan from the widths, with 2 for a mistake in the input, and with 3 if it couldn't write the result. A preview that would overwrite an input, or the file that the instructions go to, is refused with 2.
+It exits with 1 if it can't make a plan from the widths or within your tubes and fabric, with 2 for a mistake in the input, and with 3 if it couldn't write the result. A preview that would overwrite an input, or the file that the instructions go to, is refused with 2.
 
 ## The design
 A design has one setting on each line. A line that starts with `#` is a comment. Write a length as `2`, `2.5`, `1/2` or `2 1/2`. Sizes are finished ones, and the program adds the seam allowances. The file may be up to 32 MB.
@@ -23,6 +23,8 @@ A design has one setting on each line. A line that starts with `#` is a comment.
 | `units cm` | `in` or `cm`. | `in` |
 | `seam 3/8` | The seam allowance. | 1/4 in or 0.75 cm |
 | `fabric-width 42` | The length of a trimmed strip, all of which can be cut into rings. | 40 in or 100 cm |
+| `tubes 2` | The most tubes that you'll sew. | no limit |
+| `have N 1/2 yd` | All that you have of one fabric, and you won't buy more. Give a length in `in` or `yd` (thirds too), or in `cm` or `m` for a metric design. Or give `6 strips`, already cut to size. | it's bought |
 
 With `steps 1 to …` every seam shifts the stripes, so a level stretch of the drawing zigzags. `steps 0 to …` lets it lie flat.
 
@@ -38,10 +40,25 @@ If one tube is too short for the rings, the plan asks for the fewest tubes that 
 
 You can follow that plan like any other, and the program still exits with 0. At worst, you sew more tubes than you had to. Without that line, no cutting takes fewer.
 
+## Planning within what you have
+Your limit is the most whole tubes that the `tubes` line and all the `have` lines allow. A length yields only whole strips, each with both seam allowances. With any `have` line, the table of fabrics also shows what's spare.
+
+If the best plan is within your limit, you get that plan. Otherwise other columns are chosen, and the plan says so:
+
+    Planned to fit 2 tubes. With no limit, it would take 3.
+
+Such a fitted plan scores at least as well as any that can be cut within your limit *in column order*: from the first tube until the next ring won't fit, then from the second, and so on. A plan that only fits when its rings are shuffled among the tubes might score better, and isn't looked for. You don't have to cut in column order. The table of rings is made as usual, and never goes over your limit.
+
+If no plan fits, however it's cut, the program exits with 1. It says how many tubes the quilt needs at least, and which of your lines fall short of that.
+
+Fitting takes under half a second and about 140 MB for the largest ordinary quilt: 120 in or 300 cm wide and 120 strips, with the usual seam, fabric at least 20 in or 50 cm wide, and columns of 1/2 to 4 in by quarters or 1 to 10 cm by halves. It keeps a score for each slice, each strip (counted up to a multiple of 32), and each place along the tubes that the rings up to that slice could end at. Places are as far apart as the largest length that divides every ring. Fitting is refused with exit 1 if that makes **over 100 million scores, or if the scores times the number of widths is over 10 billion**, with at least one place counted for each slice. Near those limits it takes about 5 s, or 400 MB. Fewer widths, rounder ones and a lower limit all make for fewer scores.
+
 ## How it works
 The picture is divided into thin vertical slices (src/slices.stet). Each cell gets a table of sixteen bytes, which say how far each fabric is from its color. A byte shuffle of that table by the tube's order scores up to 64 openings at once, and only the cells that differ from the slice before are scored again (src/score.stet). Dynamic programming then finds the best sequence of openings and widths (src/sweep.stet).
 
 Rings go to the first tube with room. Unless their total width shows that's the best, a search looks for fewer tubes (src/packing.stet). A linear program suggests which tubes to try first (src/blend.stet), and prices for the rings that rule most other ways out (src/prices.stet).
+
+To fit a plan to a limit, a second dynamic program also follows how far along the tubes the rings have come (src/fitting.stet). A plan's widths could be rearranged to suit any cutting, so column order also gives the fewest tubes that any plan can take (src/column_order.stet).
 
 A PNG is decompressed a piece at a time, straight into the slices, and a large one is shared among the cores (src/png_jobs.stet). The preview is written from runs of color. So neither is held as pixels, unless the PNG is interlaced.
 
@@ -60,8 +77,12 @@ Apart from one about PNGs, the proofs start from the design once it has been rea
 - Reading the header of a PNG's compressed block, and building the tables for its codes, never panics, whatever its bits are (src/tokenizer.stet). That the tables are right, and that the rest of the reader never panics, is only tested. That includes the search for headers at which cores can start (src/segments.stet).
 - A design that has been read is left without a plan only if no mix of its widths adds up to the quilt's width, or if it would have over 8 million cells, counted as NOTES.md says (src/grid.stet).
 - Otherwise the search always ends with a plan, and never overflows or panics (src/search.stet).
-- In that plan, each column is opened at a seam of the tube, and is upside down only if that's allowed. Every step is within the limits. Every width is an allowed one, and they add up to exactly the quilt's width.
-- No other plan that keeps those rules has a lower score (src/plan_score.stet), given each cell's distances from the fabrics. That covers the byte shuffles, scoring only the cells that change, sharing that among cores, and the sweep. Working out the distances is only tested.
+- In that plan, and in a fitted one, each column is opened at a seam of the tube, and is upside down only if that's allowed. Every step is within the limits. Every width is an allowed one, and they add up to exactly the quilt's width.
+- Unless the plan is fitted, no other that keeps those rules has a lower score (src/plan_score.stet), given each cell's distances from the fabrics. That covers the byte shuffles, scoring only the cells that change, sharing that among cores, and the sweep. Working out the distances is only tested.
+- A plan never takes more tubes than you allow, or more of a fabric than you have (src/pattern.stet). If the search for fewer tubes gives up over the limit, that rests on a check, below.
+- If the best plan's cutting is within your limit, that plan and cutting are kept. Otherwise, if you get a plan, no other that can be cut in column order within your limit has a lower score, and the limit that it states is the most that your lines allow.
+- If you're told that a quilt needs at least so many tubes, your lines don't allow that many, some plan can be cut from that many, and none can be cut from fewer in any order (src/column_order.stet).
+- What's spare of a fabric and what its strips take add up to what you have, or else to what's bought.
 - The fabrics that are worked out for a column are exactly the tube's, parted at one seam, and reversed only if the column is turned.
 - Each column gets one ring, with a seam allowance on both sides, and the rings that are cut from a tube fit in it.
 - If the search says that it's sure, no cutting of the plan's rings takes fewer tubes (src/quantities.stet). That covers all of its shortcuts, whatever the linear program suggests.
@@ -69,17 +90,18 @@ Apart from one about PNGs, the proofs start from the design once it has been rea
 - The rows that are worked out for the table of rings have each ring once, under its own tube and width. The strip numbers that are worked out for opening a ring give that column's fabrics.
 - The preview has at least one pixel, and exactly as many as its header says. Each is drawn in the palette's entry for its patch's fabric, or for that fabric's seam line (src/preview.stet).
 
-The last six are about calls that return: they rule out a wrong answer, and not a panic. The longer proofs are in src/proofs/, and the sweep's goes by way of a plain model, src/recurrence.stet.
+The last ten, and all that's said of fitted plans, are about calls that return: they rule out a wrong answer, and not a panic. The longer proofs are in src/proofs/, and the sweep's goes by way of a plain model, src/recurrence.stet.
 
-**Checked on every run,** before the search, since its proof relies on it: the cells have the quilt's strips and slices, and no cell's color is more than its opacity.
+**Checked on every run,** before the search, since its proof relies on it: the cells have the quilt's strips and slices, and no cell's color is more than its opacity. And whenever a fitted plan's rings fall back on column order, it's checked that sorting them for the table has kept them within the limit.
 
 **Only tested:**
 - Averaging the picture into cells, which is compared with a plain version.
 - Each cell's distances from the fabrics. They're estimated in single precision and compared with their definition, and test/colors.stet checks every color against the error that's allowed for.
 - That all of this adds up to the score in NOTES.md. test/best.py works scores out from the picture and those words alone, for 127 random designs, and finds no better plan than the printed one.
 - That the search for fewer tubes gets an answer. test/ordinary.stet settles 100,000 ordinary quilts on a twentieth of the allowed work, and test/tubes.py tries freak ones. Other tests check the order of the tubes, that first fit is kept unless it's beaten, and that the plan says so when the search isn't sure.
+- That fitting gives a plan whenever there are enough tubes, and is refused only beyond its limits on size. It's compared with plain searches in src/fitting.tests and test/best.py, and test/fit.py times the largest quilts. Other tests check which lines are said to fall short, the tubes that it would take with no limit, and the table's order when the rings fall back on column order.
 - The nearest widths that are suggested for a design that's refused.
-- Writing the numbers out as instructions, and writing the preview's palette, compressed rows and checksums. test/sew.py follows the instructions for 215 random designs, with sketches and PNGs and with tubes of up to thousands of strips. It compares each quilt with every pixel of its preview.
+- Writing the numbers out as instructions, and writing the preview's palette, compressed rows and checksums. test/sew.py follows the instructions for 215 random designs, with sketches and PNGs and with tubes of up to thousands of strips, and tries 200 more with limits on tubes and fabric. It compares each quilt with every pixel of its preview.
 - Reading designs, sketches and PNGs, and refusing damaged ones. The PNG reader is compared with a plain one, on one core and on several, with its jobs in random orders. Every color type and depth is shared among cores, as noise and as a drawing.
 - That the compression makes no difference. test/compression.py compresses 24 drawings of pen strokes in 15 ways each, and expects the same plan and preview. With the stream damaged, it expects that plan or a refusal.
 - That a wrong design or picture is refused even if it's larger than memory, or endless (test/oversized.py). Other tests limit the memory for reading a design's widths, a sketch's lines and a PNG's chunks.
