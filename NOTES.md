@@ -1,5 +1,8 @@
 # Notes
 
+## Open question
+- **What if a `have` length covers a fabric's strips, but not the `extra` as well?** The extra is meant to leave the strips, tubes, columns and preview alone, but that plan would take more than I have, against rule 12. The rule wins, for just those designs: the plan is fitted to the tubes that the fabric gives after the extra, or refused with exit 1 if none fits. Would you rather have the usual plan, and be told how much more to buy?
+
 ## Rules that must always hold
 1. I can make every column from my tube by unpicking one seam.
 2. No column is upside down unless I allowed that.
@@ -14,6 +17,8 @@
 11. Unless the plan says that my rings might fit in fewer tubes, they can't.
 12. A plan never takes more tubes than I allow, or more of a fabric than I have.
 13. If I'm told that my quilt needs at least so many tubes, that many will do, and fewer won't.
+14. Unless a fabric is precut, what it's said to take is its strips, with their seam allowances, and my extra, counted once.
+15. What I'm told to buy is the shortest length that's sold and covers that.
 
 ## Other rules
 - A step is the number of strips between the seams at which two rings were opened, the short way round the tube, whichever way up the columns are. So turning a ring over is no step by itself.
@@ -36,10 +41,12 @@
 - The columns are chosen without regard to the number of tubes, unless their cutting would go over the limit that `tubes` and `have` set. They're then fitted to the limit, and the plan says so under its number of columns, with the tubes that it would have taken.
 - A fitted plan may take fewer tubes than its limit. Fabric is counted for the tubes that are sewn.
 - If the search for fewer tubes gives up while a fitted plan is still over its limit, the rings are shared among the tubes in column order, and the search starts again from there. The table is in the order above either way.
-- If no plan fits the limit, the exit code is 1. The message gives the fewest tubes that any plan takes, the `tubes` line if it's too low, and each fabric that's short of that many, with what it needs in all and what there is. Mistakes in the design or the picture, widths that don't add up and too many cells are reported first.
+- If no plan fits the limit, the exit code is 1. The message gives the fewest tubes that any plan takes, the `tubes` line if it's too low, and each fabric that's short of that many, with what it needs in all, including any extra, and what there is. Mistakes in the design or the picture, widths that don't add up and too many cells are reported first.
 - A quilt that's too large to fit (README.md) may still be told how many tubes it needs. A plan for that many exists, and if finding the best one would be refused, the message says that too.
 - The search for fewer tubes gives up after a fixed amount of work, which should take under a second. It's never timed, so the same inputs give the same plan on any machine.
-- Fabric is rounded up to 1/8 yd or 10 cm, and has nothing extra for shrinkage, squaring up, backing or binding. A fabric that isn't in the tube isn't listed.
+- Fabric is rounded up to 1/8 yd or 10 cm. It has nothing for shrinkage and squaring up but my `extra`, and nothing for backing or binding. A fabric that isn't in the tube isn't listed, and takes no extra.
+- `extra 0` is refused, like any length of 0. With an `extra` line, the plan states the extra even if every fabric is precut.
+- If the plan that I'd get without `extra` leaves enough of every fabric for it, only the amounts and the line about shrinkage change. So its "Planned to fit" line may name a limit that leaves the extra out, though the tubes that are sewn allow for it. If that plan would be too large to fit, the lower limit that allows for the extra is still tried.
 - A preview is saved only if `--preview` names a file, which can't be one of the inputs, or the ordinary file that standard output goes to, by any name or link. Those are refused with exit 2, once the plan has been made. It's 1,600 pixels on its long side, and each pixel shows the patch at its top left corner. A patch that's at least 4 pixels tall has a seam line along its top, an eighth darker, and one that's as wide has one down its left.
 - A PNG's color profile and gamma are ignored, and so is the low byte of a 16-bit sample, except to tell whether it's the transparent color.
 - Every sound PNG within the limits is read, and a damaged one is refused with exit 2. That includes a header, palette or transparency chunk that's repeated, comes after the rows or is over 768 bytes. A flaw that leaves no doubt about the pixels, such as a gap among unused codes, may be overlooked.
