@@ -35,6 +35,7 @@ pub data Design {
   max_step: Size,
   may_turn: Bool,  // Whether a column may be turned upside down.
   max_tubes: Count? = none,
+  extra: Length? = none,  // What a length of fabric loses before its first strip is cut.
 }
   where fabrics.size <= max_fabrics,
     tube.size >= 2,

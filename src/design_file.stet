@@ -25,6 +25,7 @@ table Key      | word: Str {
   tube         | "tube"
   tubes        | "tubes"
   have         | "have"
+  extra        | "extra"
 }
 
 data Setting { line: Size, key: Key, value: Text }
@@ -38,6 +39,7 @@ pub fn parse(text: Str) -> Design {
   fabric_width = find(settings, :fabric_width)?.length() else unit.usual_fabric_width
   may_turn = find(settings, :turn)?.yes_or_no() else false
   max_tubes = find(settings, :tubes)?.tubes()
+  extra = find(settings, :extra)?.length()
 
   var fabrics = read_fabrics(settings)
   read_stocks(settings, unit, edit fabrics)
@@ -67,6 +69,7 @@ pub fn parse(text: Str) -> Design {
     max_step,
     may_turn,
     max_tubes,
+    extra,
   }
 }
 

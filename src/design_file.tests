@@ -163,6 +163,13 @@ test "each mistake in what I have is explained" {
     == "line 3: another 'have' line has the letter B"
 }
 
+test "the extra is a length, given once" {
+  expect parse_with(each("extra 4 1/2", "extra 4.5")).extra == 4 * inch + inch / 2
+  line = each("extra", "extra 0", "extra -1", "extra 5%", "extra 4 in", "extra 1/3", "extra 10001")
+  expect mistake_in(line).starts_with("line 1: ") and mistake_in(line).contains("isn't a length")
+  expect mistake_in("extra 2\nextra 2") == "line 2: 'extra' was already set on line 1"
+}
+
 test "each required setting is missed" {
   key = each("width", "strip", "widths", "steps", "fabric")
   text = small.lines().filter(line => not line.starts_with("{key} ")).join("\n")

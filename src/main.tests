@@ -142,6 +142,16 @@ test "mistakes, and widths that don't add up, come before a limit that's too low
   })
 }
 
+test "a bad extra, or a second one, is refused with its line" with scenarios {
+  with_tool(() => {
+    percent = run_four("width 8\nwidths 1, 2, 3", "extra 5%")
+    expect percent.exit_code == 2 and percent.stdout == ""
+    expect percent.stderr.contains("design: line 9: '5%' isn't a length")
+    expect run_four("width 8\nwidths 1, 2, 3\nextra 2", "extra 3")
+      == refusal(2, "design: line 10: 'extra' was already set on line 3")
+  })
+}
+
 test "a mistake names its file" with scenarios {
   with_tool(() => {
     write_file("bad", "steps 1 to 2\n")
