@@ -72,10 +72,18 @@ fn fabric_section(design: Design, tubes: Size) -> Text {
   """
     1. CUT THE STRIPS
     Cut each strip {unit.show(design.cut_size(design.strip_height))} wide, across the fabric. It has to be {unit.show(design.fabric_width)} long once it's trimmed.
-    Buy more for shrinkage and squaring up, and for the backing and binding.
+    {shrinkage_line(design)}
 
     {unicode.format_table(rows, [])}
     """
+}
+
+fn shrinkage_line(design: Design) -> Text {
+  extra = design.extra
+    else return "Buy more for shrinkage and squaring up, and for the backing and binding."
+
+  "Each length of fabric has {design.unit.show(extra)} extra for shrinkage and squaring up. "
+    + "Buy more for the backing and binding."
 }
 
 fn tube_section(design: Design, tubes: Size) -> Text {

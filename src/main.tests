@@ -86,6 +86,12 @@ test "a plan keeps to the fabric that I have, and says what's spare" with scenar
   with_tool(() => expect_golden_plan("{name}.quilt", "{name}.txt", "{name}.out"))
 }
 
+test "each length of fabric takes the extra once, and precut strips take none" with scenarios {
+  name =
+    each("extra-inches", "extra-three-tubes", "extra-centimeters", "extra-have", "extra-fitted")
+  with_tool(() => expect_golden_plan("{name}.quilt", "{name}.txt", "{name}.out"))
+}
+
 test "the preview shows the fitted plan" with scenarios {
   with_tool(() => {
     design = golden_file("fit-one-tube.quilt").utf8_lossy()
@@ -128,6 +134,32 @@ test "a limit that no plan meets is explained, and no preview is saved" with sce
         + "Night (N) needs 5 in altogether, for 2 strips, and you have 4 1/2 in",
     )
     expect read_file_bytes("out.png") is none
+  })
+}
+
+test "a fabric that covers its strips but not the extra is short" with scenarios {
+  with_tool(() => {
+    expect run_four("width 8\nwidths 1, 2, 3", "have N 1/8 yd\nextra 2 1/4") == refusal(
+      1,
+      "this quilt needs at least 1 tube. "
+        + "Night (N) needs 4 3/4 in altogether, for 1 strip and 2 1/4 in extra, and you have 4 1/2 in",
+    )
+    expect run_four("width 8\nwidths 1, 2, 3", "have N 4 3/4 in\nextra 2 1/4").stdout
+      .contains("N       Night       1       4 3/4 in   none    0 in\n")
+  })
+}
+
+test "a plan that would leave too little for the extra is fitted to fewer tubes" with scenarios {
+  with_tool(() => {
+    design = golden_file("extra-fitted.quilt").utf8_lossy()
+    write_file("sketch", golden_file("extra-fitted.txt"))
+    write_file("design", design.replace("tubes 1", "have N 7 in"))
+    expect run_command("design sketch").stdout.contains("SEW 2 TUBES")
+
+    write_file("design", design.replace("tubes 1", "have N 6.99 in"))
+    printed = run_command("design sketch").stdout
+    expect printed.contains("Planned to fit 1 tube. With no limit, it would take 2.")
+    expect printed.contains("N       Night       1       4 1/2 in   none    2.49 in\n")
   })
 }
 

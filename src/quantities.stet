@@ -20,7 +20,8 @@ pub data Ring { column: Size, cut_width: Size, tube: Size }
 // The rings are listed from the widest. `is_fewest` says that they can't be cut from fewer tubes.
 pub data Cutting { tubes: Size, rings: List<Ring>, is_fewest: Bool = false }
 
-// The strips to cut from one fabric, the length of it that they take, and that length as it's sold.
+// The strips to cut from one fabric, the length of it that they take with any extra, and that
+// length as it's sold.
 pub data Yardage { strips: Size, needed: Size, to_buy: Size }
 
 pub spec fn taken_from(rings: [Ring], tube: Int) -> Int {
@@ -196,15 +197,26 @@ fn first_fit(plan: Plan, earliest: [Size]) -> Cutting {
 }
 
 pub fn yardage(design: Design, tubes: Size, fabric: Size) -> Yardage {
+  require fabric < design.fabrics.size
+
   // Every tube has all of its strips, each with a seam allowance on both sides.
   claim result.strips == tubes * design.tube.count(strip => strip == fabric)
-  claim result.needed == result.strips * (design.strip_height + 2 * design.seam)
+
+  // The extra counts once, unless the fabric is precut or isn't used.
+  spec for_strips =
+    tubes * design.tube.count(strip => strip == fabric) * (design.strip_height + 2 * design.seam)
+  claim result.needed == match (design.fabrics[fabric].stock, design.extra) {
+    (none | some(:length(_)), some(extra)) if result.strips > 0 => for_strips + extra
+    else => for_strips
+  }
 
   // What's bought is a length that's sold. It's never short, and a smaller one wouldn't do.
   claim result.to_buy % design.unit.shop_increment == 0
   claim result.needed <= result.to_buy < result.needed + design.unit.shop_increment
 
   strips = tubes * design.tube.count(strip => strip == fabric)
-  needed = strips * design.cut_size(design.strip_height)
+  is_precut = design.fabrics[fabric].stock is some(:strips(_))
+  lost = if strips == 0 or is_precut { 0 } else { design.extra else 0 }
+  needed = strips * design.cut_size(design.strip_height) + lost
   Yardage { strips, needed, to_buy: needed.round_up(design.unit.shop_increment) }
 }

@@ -12,7 +12,8 @@ spec fn has_enough(design: Design, fabric: Int, tubes: Int) -> Bool {
   strips = tubes * design.tube.count(strip => strip == fabric)
   match design.fabrics.get(fabric)?.stock {
     some(:strips(count)) => strips <= count
-    some(:length(length)) => strips * (design.strip_height + 2 * design.seam) <= length
+    some(:length(length)) => strips == 0
+      or strips * (design.strip_height + 2 * design.seam) + (design.extra else 0) <= length
     none => true
   }
 }
@@ -45,7 +46,10 @@ fn limit_from(design: Design, fabric: Size) -> Int? {
 
   match stock {
     :strips(count) => count / per_tube
-    :length(length) => length / design.cut_size(design.strip_height) / per_tube
+    :length(length) => {
+      usable = max(length - (design.extra else 0), 0)
+      usable / design.cut_size(design.strip_height) / per_tube
+    }
   }
 }
 
@@ -54,9 +58,10 @@ fn limit_from(design: Design, fabric: Size) -> Int? {
 pub fn spare(design: Design, tubes: Size, fabric: Size) -> Stock {
   require fabric < design.fabrics.size
 
-  // The strips that are cut and what's spare add up to what there was.
+  // The strips that are cut, any extra and what's spare add up to what there was.
   spec strips = tubes * design.tube.count(strip => strip == fabric)
-  spec needed = strips * (design.strip_height + 2 * design.seam)
+  spec lost = if strips > 0 { design.extra else 0 } else { 0 }
+  spec needed = strips * (design.strip_height + 2 * design.seam) + lost
   claim match design.fabrics[fabric].stock {
     some(:strips(count)) => result is :strips(left) and strips + left == count
     some(:length(length)) => result is :length(left) and needed + left == length
@@ -90,9 +95,11 @@ pub fn shortage(design: Design, tubes: Size) -> Text {
 fn shortfall(design: Design, tubes: Size, fabric: Size, stock: Stock) -> Text {
   amount = yardage(design, tubes, fabric)
   strips = amount.strips.with_noun("strip")
+  and_extra = if design.extra is some(extra) { " and {design.unit.show(extra)} extra" } else { "" }
   match stock {
     :strips(count) => "needs {strips} altogether, and you have {count}"
-    :length(length) => "needs {design.unit.show(amount.needed)} altogether, for {strips}, "
-      + "and you have {design.unit.show(length)}"
+    :length(length) =>
+      "needs {design.unit.show(amount.needed)} altogether, for {strips}{and_extra}, "
+        + "and you have {design.unit.show(length)}"
   }
 }

@@ -26,6 +26,18 @@ test "a fabric that isn't in the tube limits nothing" {
   expect tube_limit(design_with([none, none, none, :length(1)])) is none
 }
 
+fn with_extra(stocks: [Stock?]) -> Design { Design { ..design_with(stocks), extra: 6 * inch } }
+
+test "the extra comes off a length once, and off no precut strips" {
+  expect tube_limit(with_extra([none, :length(21 * inch)])) == 3
+  expect tube_limit(with_extra([none, :length(21 * inch - 1)])) == 2
+  expect tube_limit(with_extra([:length(each(1, 6 * inch, 8 * inch))])) == 0
+  expect tube_limit(with_extra([none, :strips(6)])) == 3
+  expect tube_limit(with_extra([none, none, none, :length(1)])) is none
+  expect shortage(with_extra([:strips(1), :strips(4)]), 2)
+    == "this quilt needs at least 2 tubes. Black (K) needs 2 strips altogether, and you have 1"
+}
+
 test "a shortage names just the limits that are too low" {
   stocks: List<Stock?> = [:strips(3), :strips(5), :length(7 * inch), :length(1)]
   expect shortage(design_with(stocks, 3), 3)

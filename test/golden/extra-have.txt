@@ -1,0 +1,4 @@
+SSSNNRNS
+WWWSSNSW
+RRRWWSWR
+NNNRRWRN

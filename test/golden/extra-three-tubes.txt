@@ -1,0 +1,4 @@
+RRRWWWRRRRNW
+RRRRRRRRRNWR
+NNNRRRNNNWRR
+WWWNNNWWWRRN
