@@ -48,3 +48,5 @@ pub data Design {
 pub fn Design.cut_size(self, finished: Length) -> Size { finished + 2 * @seam }
 
 pub fn Design.quilt_height(self) -> Size { @tube.size * @strip_height }
+
+pub fn Design.without_extra(self) -> Design { Design { ..self, extra: none } }

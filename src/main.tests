@@ -163,6 +163,23 @@ test "a plan that would leave too little for the extra is fitted to fewer tubes"
   })
 }
 
+test "a fitted plan that leaves enough for the extra is kept, with its preview" with scenarios {
+  with_tool(() => {
+    // The fabric gives four strips, or three after the extra. Fitted to four tubes, it takes three.
+    design = "width 15\nwidths 2, 3\nfabric-width 6\nhave N 10 in"
+    sketch = "RRRNNNSSSNNNRRR\nNNNSSSWWWSSSNNN\nSSSWWWRRRWWWSSS\nWWWRRRNNNRRRWWW\n"
+    usual = run_four(design, "", sketch).stdout
+    usual_preview = read_file_bytes("out.png")
+    expect usual.contains("Planned to fit 4 tubes") and usual.contains("SEW 3 TUBES")
+
+    printed = run_four(design, "extra 2 1/2", sketch).stdout
+    expect printed.contains("N       Night       3       10 in      none    0 in\n")
+    expect printed.cut_text("1. CUT").0 == usual.cut_text("1. CUT").0
+    expect printed.cut_text("2. SEW").1 == usual.cut_text("2. SEW").1
+    expect read_file_bytes("out.png") == usual_preview
+  })
+}
+
 test "mistakes, and widths that don't add up, come before a limit that's too low" with scenarios {
   with_tool(() => {
     wrong_unit = run_four("width 8\nwidths 1, 2, 3", "have N 1 m")

@@ -33,6 +33,10 @@ pub fn NoFit.explanation(self, design: Design) -> Text {
   }
 }
 
+spec fn is_limit(design: Design, tubes: Int) -> Bool {
+  may_sew(design, tubes) and not may_sew(design, tubes + 1)
+}
+
 pub fn best_pattern(design: Design, grid: Grid, slices: Slices) -> Pattern {
   require slices.strips == design.tube.size, slices.repeats.sum() == grid.slices
 
@@ -40,13 +44,13 @@ pub fn best_pattern(design: Design, grid: Grid, slices: Slices) -> Pattern {
   claim if succeeds { result.plan.design == design }
 
   // It's the best plan of all, or else the best in column order within the limit that it states.
+  // That limit may leave the extra out, though the tubes of a Pattern never do.
   spec target = target_for(design, grid, slices)
   claim if succeeds {
     match result.fitted {
       none => is_best(design, target, result.plan.columns)
       some(fitted) => is_best_in_order(design, target, result.plan.columns, fitted.limit)
-        and may_sew(design, fitted.limit)
-        and not may_sew(design, fitted.limit + 1)
+        and (is_limit(design, fitted.limit) or is_limit(design.without_extra(), fitted.limit))
     }
   }
 
@@ -85,6 +89,19 @@ pub fn best_pattern(design: Design, grid: Grid, slices: Slices) -> Pattern {
   }
 
   if is_refused { fail NoFit.too_large }
+
+  // The extra changes the plan only if fabric would run out. A plan that's fitted without it may
+  // take fewer tubes than its limit, and so leave enough.
+  usual_limit = tube_limit(design.without_extra()) else limit
+  if limit < usual_limit < cutting.tubes
+      and not is_too_large(design, grid, count_places(reach, usual_limit)) {
+    usual_plan = fitted_plan(reach, slices, usual_limit)
+    usual_cutting = cut_rings_within(usual_plan, usual_limit)
+    if usual_cutting.tubes <= limit {
+      fitted = Fitted { limit: usual_limit, unlimited: cutting.tubes }
+      return Pattern { plan: usual_plan, cutting: usual_cutting, fitted }
+    }
+  }
 
   plan = fitted_plan(reach, slices, limit)
   Pattern {
