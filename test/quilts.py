@@ -85,6 +85,8 @@ def run(design, *options):
             "widths {ranges}\nsteps {steps[0]} to {steps[1]}\nturn {turn}\n".format(**design)
         )
         file.writelines(line + "\n" for line in design.get("limits", []))
+        if "extra" in design:
+            print("extra", design["extra"], file=file)
         print("tube", *design["tube"], file=file)
         for letter, color in design["colors"].items():
             print("fabric", letter, "#" + color.hex(), design["names"][letter], file=file)

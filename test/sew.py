@@ -27,10 +27,13 @@ def sew(design, printed):
     strip_width, strip_length = map(length, re.search(r"strip (.*?) wide.* has to be (.*?) long", cutting).groups())
     assert strip_width - allowances == design["strip"] and strip_length == design["fabric_width"]
     strips = Counter()
-    have = design.get("have", {})
+    have, extra = design.get("have", {}), design.get("extra", 0)
+    assert [*map(length, re.findall(r"fabric has (.*?) extra for shrinkage", cutting))] == [extra] * bool(extra)
+    assert ("Buy more for shrinkage" in cutting) == (not extra)
     for letter, name, count, taken, bought, *spare in table(cutting):
         assert name == design["names"][letter] and letter not in strips
-        assert 0 < int(count) * strip_width == length(taken)
+        lost = 0 if isinstance(have.get(letter), int) else extra
+        assert 0 < int(count) * strip_width == length(taken) - lost
         if letter in have:
             assert bought == "none"
         else:
@@ -157,3 +160,81 @@ for _ in range(200):
         print(design)
         raise
 assert fitted >= 40, fitted
+
+
+def with_lengths(design, lengths):
+    """Has those lengths of some fabrics, in place of anything else that I had of them."""
+    others = [line for line in design["limits"] if not any(line.startswith(f"have {letter} ") for letter in lengths)]
+    lines = [f"have {letter} {amount} {design['unit']}" for letter, amount in lengths.items()]
+    return design | {"limits": others + lines, "have": design["have"] | lengths}
+
+
+def short_fabrics(design, tubes):
+    """Returns what's needed of each length that I have too little of, once it has lost the extra."""
+    cut_width = design["strip"] + 2 * design["seam"]
+    needs = {letter: tubes * count * cut_width + design["extra"] for letter, count in Counter(design["tube"]).items()}
+    lengths = {letter: amount for letter, amount in design.get("have", {}).items() if not isinstance(amount, int)}
+    return {letter: needs[letter] for letter in lengths if needs.get(letter, 0) > lengths[letter]}
+
+
+def all_but_amounts(printed):
+    """Returns the rest of the instructions, and the preview."""
+    overview, cutting, *others = quilts.sections(printed)
+    with open("preview.png", "rb") as file:
+        return overview, [row[:3] for row in table(cutting)], others, file.read()
+
+
+def try_extra(design):
+    """Runs a design without its extra and with it, and returns what became of the plan."""
+    try:
+        usual = quilts.run({key: design[key] for key in design if key != "extra"}, "--preview", "preview.png")
+    except subprocess.CalledProcessError:
+        usual = None
+    is_enough = usual and not short_fabrics(design, quilts.tubes_in(usual))
+    expected = usual and all_but_amounts(usual)
+
+    try:
+        printed = quilts.run(design, "--preview", "preview.png")
+    except subprocess.CalledProcessError as refusal:
+        assert refusal.returncode == 1 and not is_enough
+        needed = int(re.search(r"needs at least (\d+)", refusal.stderr)[1])
+        stated = re.findall(r"\((.)\) needs ([^,]*? (?:in|cm)) altogether", refusal.stderr)
+        short = {letter: length(amount) for letter, amount in stated}
+        assert short == short_fabrics(design, needed) and (short or not usual)
+        if usual:
+            # Just what it's said to need will do.
+            design = with_lengths(design, short)
+            sew(design, quilts.run(design))
+        return "refused"
+
+    compare_with_preview(design, sew(design, printed))
+    if is_enough:
+        assert all_but_amounts(printed) == expected
+        return "kept, fitted" if "Planned" in printed else "kept"
+
+    limit = int(re.search(r"Planned to fit (\d+)", printed)[1])
+    assert not short_fabrics(design, limit) and short_fabrics(design, limit + 1)
+    return "changed"
+
+
+# An extra changes only the amounts, unless a fabric that I have would run out.
+outcomes = Counter()
+for _ in range(300):
+    design = quilts.random_design(rng, rng.randint(2, 12), 40)
+    quilts.write_picture(rng, design)
+    design["extra"] = Fraction(rng.randint(1, rng.choice([4, 400, 4000])), 400)
+    if rng.random() < 0.85:
+        limit = max(quilts.tubes_in(quilts.run(design)) - rng.randrange(2), 1)
+        design = quilts.with_limit(rng, design, limit)
+
+        # One fabric has just enough for the strips, or for the extra too, or is a tick short of that.
+        letter = rng.choice(design["tube"])
+        for_strips = limit * design["tube"].count(letter) * (design["strip"] + 2 * design["seam"])
+        to_spare = rng.choice([0, design["extra"], design["extra"], design["extra"] - Fraction(1, 400)])
+        design = with_lengths(design, {letter: for_strips + to_spare})
+    try:
+        outcomes[try_extra(design)] += 1
+    except (AssertionError, subprocess.CalledProcessError):
+        print(design)
+        raise
+assert len(outcomes) == 4 and min(outcomes.values()) >= 10, outcomes
