@@ -31,6 +31,17 @@ def fit(name, design, limit, most_seconds, picture="sketch"):
     assert tubes_in(printed) <= limit and seconds < most_seconds
 
 
+def fit_with_extra(name, design, limit, most_seconds):
+    """Has a fabric that would give one tube more, but for the extra."""
+    tube = design.split("tube ")[1]
+    cut_width, unit = (2.5, "cm") if "units cm" in design else (1.5, "in")
+    have = (limit + 1) * tube.count(tube[0]) * cut_width
+    (code, printed, _), seconds = run(f"{design}have {tube[0]} {have} {unit}\nextra 1")
+    print(f"{name}, in {limit} tubes after an extra: {seconds:.2f} s")
+    assert code == 0 and f"Planned to fit {limit} tube" in printed
+    assert tubes_in(printed) <= limit and seconds < most_seconds
+
+
 def noisy(settings, strips, slices):
     """Draws noise, which the narrowest columns match best, and returns a design for it."""
     with open("sketch", "w") as file:
@@ -47,7 +58,11 @@ for name, settings, slices in [
     ("300 cm", "units cm\nwidth 300\nwidths 1 to 10 by 0.5\nfabric-width 52.4\nsteps 2 to 59", 600),
 ]:
     design = noisy(settings, 120, slices)
-    fit(name, design, tubes_in(run(design)[0][1]) - 1, 3)
+    takes = tubes_in(run(design)[0][1])
+    fit(name, design, takes - 1, 3)
+
+    # This is fitted twice: without the extra, and then with it.
+    fit_with_extra(name, design, takes - 2, 6)
 
     # The tubes that it's said to need will do, and one fewer won't.
     needed = int(re.search(r"needs at least (\d+) tubes", run(design + "tubes 1")[0][2])[1])
@@ -63,6 +78,7 @@ for name, settings, strips, slices, limit in [
     design = noisy(settings, strips, slices)
     fit(name, design, limit, 30)
     assert run(f"{design}tubes {limit + 1}")[0] == TOO_LARGE
+    fit_with_extra(name, design, limit, 30)
 
 # If even the fewest tubes would be refused, the quilter is told before looking for more fabric.
 design = noisy("width 100\nwidths 0.02 to 8 by 0.02\nfabric-width 10\nsteps 0 to 1", 32, 5000)
