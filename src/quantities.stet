@@ -214,6 +214,12 @@ pub fn yardage(design: Design, tubes: Size, fabric: Size) -> Yardage {
   claim result.to_buy % design.unit.shop_increment == 0
   claim result.needed <= result.to_buy < result.needed + design.unit.shop_increment
 
+  // Once it's been washed and straightened, what's bought still gives every strip.
+  claim if design.fabrics[fabric].stock is none and result.strips > 0 {
+    (result.to_buy - (design.extra else 0)) / (design.strip_height + 2 * design.seam)
+      >= result.strips
+  }
+
   strips = tubes * design.tube.count(strip => strip == fabric)
   is_precut = design.fabrics[fabric].stock is some(:strips(_))
   lost = if strips == 0 or is_precut { 0 } else { design.extra else 0 }
