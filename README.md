@@ -25,6 +25,9 @@ A design has one setting on each line. A line that starts with `#` is a comment.
 | `fabric-width 42` | The length of a trimmed strip, all of which can be cut into rings. | 40 in or 100 cm |
 | `tubes 2` | The most tubes that you'll sew. | no limit |
 | `have N 1/2 yd` | All that you have of one fabric, and you won't buy more. Give a length in `in` or `yd` (thirds too), or in `cm` or `m` for a metric design. Or give `6 strips`, already cut to size. | it's bought |
+| `extra 4 1/2` | The length that each fabric loses to washing and straightening, before its first strip is cut. | nothing is added |
+
+The `extra` counts once for each fabric in the tube, however many strips and tubes there are, and precut strips lose nothing. "They take" includes it, and "Buy" and "Spare" follow from that total. It changes only those amounts, unless a fabric that you have would run out (below).
 
 With `steps 1 to …` every seam shifts the stripes, so a level stretch of the drawing zigzags. `steps 0 to …` lets it lie flat.
 
@@ -41,13 +44,15 @@ If one tube is too short for the rings, the plan asks for the fewest tubes that 
 You can follow that plan like any other, and the program still exits with 0. At worst, you sew more tubes than you had to. Without that line, no cutting takes fewer.
 
 ## Planning within what you have
-Your limit is the most whole tubes that the `tubes` line and all the `have` lines allow. A length yields only whole strips, each with both seam allowances. With any `have` line, the table of fabrics also shows what's spare.
+Your limit is the most whole tubes that the `tubes` line and all the `have` lines allow. A length loses any `extra` first, and then yields only whole strips, each with both seam allowances. With any `have` line, the table of fabrics also shows what's spare.
 
 If the best plan is within your limit, you get that plan. Otherwise other columns are chosen, and the plan says so:
 
     Planned to fit 2 tubes. With no limit, it would take 3.
 
 Such a fitted plan scores at least as well as any that can be cut within your limit *in column order*: from the first tube until the next ring won't fit, then from the second, and so on. A plan that only fits when its rings are shuffled among the tubes might score better, and isn't looked for. You don't have to cut in column order. The table of rings is made as usual, and never goes over your limit.
+
+With an `extra`, you get the plan that you'd get without it, as long as that leaves enough of every fabric. If it was fitted, it then states the limit that it would without the extra. If a length that you have covers its strips but not the extra too, the plan is fitted to fewer tubes or refused, so that you don't run out. Finding that out can take a second fitting, and so twice the times below.
 
 If no plan fits, however it's cut, the program exits with 1. It says how many tubes the quilt needs at least, and which of your lines fall short of that.
 
@@ -79,14 +84,14 @@ Apart from one about PNGs, the proofs start from the design once it has been rea
 - Otherwise the search always ends with a plan, and never overflows or panics (src/search.stet).
 - In that plan, and in a fitted one, each column is opened at a seam of the tube, and is upside down only if that's allowed. Every step is within the limits. Every width is an allowed one, and they add up to exactly the quilt's width.
 - Unless the plan is fitted, no other that keeps those rules has a lower score (src/plan_score.stet), given each cell's distances from the fabrics. That covers the byte shuffles, scoring only the cells that change, sharing that among cores, and the sweep. Working out the distances is only tested.
-- A plan never takes more tubes than you allow, or more of a fabric than you have (src/pattern.stet). If the search for fewer tubes gives up over the limit, that rests on a check, below.
-- If the best plan's cutting is within your limit, that plan and cutting are kept. Otherwise, if you get a plan, no other that can be cut in column order within your limit has a lower score, and the limit that it states is the most that your lines allow.
+- A plan never takes more tubes than you allow, or more of a fabric than you have, counting any extra (src/pattern.stet). If the search for fewer tubes gives up over the limit, that rests on a check, below.
+- If the best plan's cutting is within your limit, that plan and cutting are kept. Otherwise, if you get a plan, no other that can be cut in column order within your limit has a lower score, and the limit that it states is the most that your lines allow, with the extra or without it.
 - If you're told that a quilt needs at least so many tubes, your lines don't allow that many, some plan can be cut from that many, and none can be cut from fewer in any order (src/column_order.stet).
-- What's spare of a fabric and what its strips take add up to what you have, or else to what's bought.
+- What's spare of a fabric, what its strips take and any extra that it loses add up to what you have, or else to what's bought.
 - The fabrics that are worked out for a column are exactly the tube's, parted at one seam, and reversed only if the column is turned.
 - Each column gets one ring, with a seam allowance on both sides, and the rings that are cut from a tube fit in it.
 - If the search says that it's sure, no cutting of the plan's rings takes fewer tubes (src/quantities.stet). That covers all of its shortcuts, whatever the linear program suggests.
-- A fabric's amount covers its strips in every tube, each with both seam allowances, and is rounded up to the next length that's sold.
+- A fabric's amount is its strips in every tube, each with both seam allowances, and your extra, counted once unless it's precut. What's bought is the shortest length that's sold and covers that.
 - The rows that are worked out for the table of rings have each ring once, under its own tube and width. The strip numbers that are worked out for opening a ring give that column's fabrics.
 - The preview has at least one pixel, and exactly as many as its header says. Each is drawn in the palette's entry for its patch's fabric, or for that fabric's seam line (src/preview.stet).
 
@@ -100,6 +105,7 @@ The last ten, and all that's said of fitted plans, are about calls that return: 
 - That all of this adds up to the score in NOTES.md. test/best.py works scores out from the picture and those words alone, for 127 random designs, and finds no better plan than the printed one.
 - That the search for fewer tubes gets an answer. test/ordinary.stet settles 100,000 ordinary quilts on a twentieth of the allowed work, and test/tubes.py tries freak ones. Other tests check the order of the tubes, that first fit is kept unless it's beaten, and that the plan says so when the search isn't sure.
 - That fitting gives a plan whenever there are enough tubes, and is refused only beyond its limits on size. It's compared with plain searches in src/fitting.tests and test/best.py, and test/fit.py times the largest quilts. Other tests check which lines are said to fall short, the tubes that it would take with no limit, and the table's order when the rings fall back on column order.
+- That an `extra` changes only the amounts unless a fabric would run out, and which limit a fitted plan then states. test/sew.py plans 300 random designs with and without one.
 - The nearest widths that are suggested for a design that's refused.
 - Writing the numbers out as instructions, and writing the preview's palette, compressed rows and checksums. test/sew.py follows the instructions for 215 random designs, with sketches and PNGs and with tubes of up to thousands of strips, and tries 200 more with limits on tubes and fabric. It compares each quilt with every pixel of its preview.
 - Reading designs, sketches and PNGs, and refusing damaged ones. The PNG reader is compared with a plain one, on one core and on several, with its jobs in random orders. Every color type and depth is shared among cores, as noise and as a drawing.
