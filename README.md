@@ -76,28 +76,35 @@ A PNG is decompressed a piece at a time, straight into the slices, and a large o
 | A photograph of 4,000 by 3,000 pixels | 22 ms | 13 MB |
 
 ## How sure it is
-Apart from one about PNGs, the proofs start from the design once it has been read, and from the picture once it has been averaged into cells. They stop at the numbers that go into the instructions, and at the preview's rows before they're compressed.
+The proofs start once your design has been read, and your picture has been averaged into cells (NOTES.md). They stop at the numbers that go into the instructions, and at the preview's pixels. So reading the files and writing the results are only tested, apart from one step in reading a PNG.
 
-**Proved:**
-- Reading the header of a PNG's compressed block, and building the tables for its codes, never panics, whatever its bits are (src/tokenizer.stet). That the tables are right, and that the rest of the reader never panics, is only tested. That includes the search for headers at which cores can start (src/segments.stet).
-- A design that has been read is left without a plan only if no mix of its widths adds up to the quilt's width, or if it would have over 8 million cells, counted as NOTES.md says (src/grid.stet).
-- Otherwise the search always ends with a plan, and never overflows or panics (src/search.stet).
-- In that plan, and in a fitted one, each column is opened at a seam of the tube, and is upside down only if that's allowed. Every step is within the limits. Every width is an allowed one, and they add up to exactly the quilt's width.
-- Unless the plan is fitted, no other that keeps those rules has a lower score (src/plan_score.stet), given each cell's distances from the fabrics. That covers the byte shuffles, scoring only the cells that change, sharing that among cores, and the sweep. Working out the distances is only tested.
-- A plan never takes more tubes than you allow, or more of a fabric than you have, counting any extra (src/pattern.stet). If the search for fewer tubes gives up over the limit, that rests on a check, below.
-- If the best plan's cutting is within your limit, that plan and cutting are kept. Otherwise, if you get a plan, no other that can be cut in column order within your limit has a lower score, and the limit that it states is the most that your lines allow, with the extra or without it.
-- If you're told that a quilt needs at least so many tubes, your lines don't allow that many, some plan can be cut from that many, and none can be cut from fewer in any order (src/column_order.stet).
-- What's spare of a fabric, what its strips take and any extra that it loses add up to what you have, or else to what's bought.
-- The fabrics that are worked out for a column are exactly the tube's, parted at one seam, and reversed only if the column is turned.
-- Each column gets one ring, with a seam allowance on both sides, and the rings that are cut from a tube fit in it.
-- If the search says that it's sure, no cutting of the plan's rings takes fewer tubes (src/quantities.stet). That covers all of its shortcuts, whatever the linear program suggests.
-- A fabric's amount is its strips in every tube, each with both seam allowances, and your extra, counted once unless it's precut. What's bought is the shortest length that's sold and covers that.
-- The rows that are worked out for the table of rings have each ring once, under its own tube and width. The strip numbers that are worked out for opening a ring give that column's fabrics.
-- The preview has at least one pixel, and exactly as many as its header says. Each is drawn in the palette's entry for its patch's fabric, or for that fabric's seam line (src/preview.stet).
+**Proved of every plan, fitted or not:**
+- Each column is the tube's fabrics, opened at one seam, and is upside down only if you allow that. The strip numbers for opening its ring give just those fabrics.
+- Every step is within your limits. Every width is one that you allow, and they add up to exactly the quilt's width (src/plan.stet).
+- Each column gets one ring, with a seam allowance on both sides, and each tube is long enough for its rings. The table of rings has each ring once, under its own tube and width.
+- The plan's rings can't be cut from fewer tubes, unless the search for fewer gave up (src/quantities.stet). That the plan then says so is only tested.
+- The plan never takes more tubes than you allow, or more of a fabric than you have, counting any extra (src/pattern.stet). If the search for fewer tubes gives up while it's over your limit, this rests on a check, below.
+- What a fabric takes is its strips for all the tubes, each with both seam allowances, and your extra once. Precut strips take no extra.
+- What you're told to buy is the shortest length that's sold and covers that. What's spare is what you have or buy, less what the fabric takes.
+- Every pixel of the preview shows its patch's fabric, or that fabric's seam line (src/preview.stet).
 
-The last ten, and all that's said of fitted plans, are about calls that return: they rule out a wrong answer, and not a panic. The longer proofs are in src/proofs/, and the sweep's goes by way of a plain model, src/recurrence.stet.
+**Proved of which plan you get:**
+- Unless the plan is fitted, no other with your widths, steps and turns has a better score (src/plan_score.stet). The score adds up how far each fabric's color is from the picture's, and working out those distances is only tested.
+- If the plan that you'd get with no limit is within your limit, you get it unchanged.
+- No plan that can be cut in column order within your limit scores better than a fitted one. One that needs its rings shuffled among the tubes may. The limit that a fitted plan states is the most tubes that your lines allow, but it may leave out the extra.
 
-**Checked on every run,** before the search, since its proof relies on it: the cells have the quilt's strips and slices, and no cell's color is more than its opacity. And whenever a fitted plan's rings fall back on column order, it's checked that sorting them for the table has kept them within the limit.
+**Proved of refusals:**
+- You're told that no mix of the widths adds up, or that they make too many slices, only if that's so. Too many means over 8 million cells, counted as NOTES.md says (src/grid.stet).
+- If you're told that a quilt needs at least so many tubes, your lines don't allow that many, some plan can be cut from that many, and none from fewer (src/column_order.stet).
+- A design with `tubes` or `have` may also be refused as too large to fit. That you otherwise get a plan whenever there are enough tubes is only tested.
+
+Those proofs rule out a wrong answer, and not a crash. **Proved never to crash:**
+- Checking the widths, and then finding the best plan with no limit, which always ends with one (src/search.stet).
+- One step in reading a PNG: setting up the codes for a block of compressed data, whatever its bytes are (src/tokenizer.stet).
+
+**Checked as it runs,** because a proof relies on it. If a check failed, the program would stop with no plan.
+- Before the search, that the picture's cells match the quilt's strips and slices, and that each has a valid color.
+- If a fitted plan's rings fall back on column order, that they're still within your limit once they're sorted for the table.
 
 **Only tested:**
 - Averaging the picture into cells, which is compared with a plain version.
