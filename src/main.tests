@@ -34,10 +34,12 @@ fn golden_file(name: Str) -> List<u8> {
   (golden.first_where(file => file.0 == name) else panic("it's in test/golden")).1
 }
 
+fn golden_text(name: Str) -> Text { golden_file(name).utf8_lossy() }
+
 fn expect_golden_plan(design: Str, picture: Str, plan: Str) {
   write_file("design", golden_file(design))
   write_file("picture", golden_file(picture))
-  expect run_command("design picture") == CommandResult { stdout: golden_file(plan).utf8_lossy() }
+  expect run_command("design picture") == CommandResult { stdout: golden_text(plan) }
 }
 
 test "a step is counted between the seams, whichever way up the columns are" with scenarios {
@@ -94,7 +96,7 @@ test "each length of fabric takes the extra once, and precut strips take none" w
 
 test "the preview shows the fitted plan" with scenarios {
   with_tool(() => {
-    design = golden_file("fit-one-tube.quilt").utf8_lossy()
+    design = golden_text("fit-one-tube.quilt")
     write_file("design", design)
     write_file("sketch", golden_file("fit-one-tube.txt"))
     fitted = run_command("design sketch -p out.png").stdout
@@ -151,7 +153,7 @@ test "a fabric that covers its strips but not the extra is short" with scenarios
 
 test "a plan that would leave too little for the extra is fitted to fewer tubes" with scenarios {
   with_tool(() => {
-    design = golden_file("extra-fitted.quilt").utf8_lossy()
+    design = golden_text("extra-fitted.quilt")
     write_file("sketch", golden_file("extra-fitted.txt"))
     write_file("design", design.replace("tubes 1", "have N 7 in"))
     expect run_command("design sketch").stdout.contains("SEW 2 TUBES")
@@ -209,6 +211,34 @@ test "a mistake names its file" with scenarios {
     expect run_command("gone sketch") == refusal(2, "gone: no such file or folder")
     expect run_command("design gone") == refusal(2, "gone: no such file or folder")
     expect run_command("design").exit_code == 2
+  })
+}
+
+const night_and_white = "fabric N black Night\nfabric W white White\n"
+const ribbon_design = "width 8\nstrip 2\nwidths 1, 2, 4\nsteps 0 to 1\n{night_and_white}tube NWWW\n"
+
+fn run_on(design: Str, picture: [u8]) -> CommandResult {
+  write_file("design", design)
+  write_file("picture", picture)
+  run_command("design picture -p out.png")
+}
+
+test "a sketch that's drawn with leading spaces is refused" with scenarios {
+  (sketch, line) =
+    each(("NN\n  NN\n    NN\n      NN\n", 2), ("\n  NN..\n  .NN.\n\t\t..NN\nNN..\n", 4))
+  with_tool(() => {
+    expect run_on(ribbon_design, sketch) == refusal(
+      2,
+      "picture: line {line}: this row isn't indented like the first one. "
+        + "Use dots, and not spaces or tabs, to move its letters over",
+    )
+  })
+}
+
+test "a sketch whose rows are all indented alike keeps its shape" with scenarios {
+  with_tool(() => {
+    sketch = "\r\n \tNN......  \r\n \t..NN....\r\n   \r\n \t....NN..\t\r\n \t......NN"
+    expect run_on(ribbon_design, sketch) == CommandResult { stdout: golden_text("ribbon.out") }
   })
 }
 
