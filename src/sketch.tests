@@ -21,6 +21,57 @@ test "each mistake has its line" {
   expect read("K K") fails :unknown_letter(1, ' ')
 }
 
+fn random_text(edit rng: random.Rng, size: Size, choices: Str) -> Text {
+  var text = ""
+  for _ in 0..size { text.push_char(Char(choices[rng.below(choices.size)])) }
+  text
+}
+
+// The rows are equally long. Most have the same margin, and each may be followed by a blank line.
+fn random_page(edit rng: random.Rng) -> Text {
+  (width, margin) = (1 + rng.below(4), random_text(edit rng, rng.below(3), " \t"))
+  var page = ""
+  for _ in 0..1 + rng.below(5) {
+    page += ["", "", "\r", "\u{c}"][rng.below(4)]
+    page += if rng.below(4) == 0 { random_text(edit rng, rng.below(3), " \t") } else { margin }
+    page += random_text(edit rng, width, "KW.")
+    for _ in 0..1 + rng.below(2) { page += random_text(edit rng, rng.below(3), " \t\r") + "\n" }
+  }
+
+  page
+}
+
+// Returns the column in which a line's first letter shows.
+fn first_column(line: Str, tab_width: Size) -> Size? {
+  var column: Size = 0
+  for char in line.chars {
+    match char {
+      ' ' => column += 1
+      '\t' => column = (column + 1).round_up(tab_width)
+      '\r' | '\u{c}' => {}
+      else => return column
+    }
+  }
+
+  none
+}
+
+test "a sketch is read just if its rows line up, however wide a tab is" (seed: u32) {
+  var rng = random.new(seed)
+  page = random_page(edit rng)
+  is_lined_up = [1, 2, 4, 8].all(tab_width => {
+    columns = page.split('\n').filter_map(line => first_column(line, tab_width))
+    columns.min() == columns.max()
+  })
+
+  picture = read(page) catch _ {
+    expect not is_lined_up
+    return
+  }
+
+  expect is_lined_up and picture == read(page.words().list().join("\n"))
+}
+
 test "a byte is a stray if no sketch could have it" {
   fabrics = small_design().fabrics
   for byte in 0..256 {
