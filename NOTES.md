@@ -19,6 +19,7 @@
 13. If I'm told that my quilt needs at least so many tubes, that many will do, and fewer won't.
 14. Unless a fabric is precut, what it's said to take is its strips, with their seam allowances, and my extra, counted once.
 15. What I'm told to buy is the shortest length that's sold and covers that.
+16. A sketch is planned with its letters lined up as I typed them, or it's refused.
 
 ## Other rules
 - A step is the number of strips between the seams at which two rings were opened, the short way round the tube, whichever way up the columns are. So turning a ring over is no step by itself.
@@ -27,7 +28,7 @@
 - A plan's score is the distance in Oklab between each patch and the picture under it, from 0 to 255 for each cell, added up over the quilt. Each column adds 1, and a turned one adds 1 more, so that seams and turns that gain nothing are left out. The lowest score wins.
 - A cell is one strip tall, and as wide as the largest length that divides every allowed width. Its color is the average of the picture there.
 - That average is of red, green and blue in sRGB, each multiplied by the opacity, and of the opacity itself. A distance is multiplied by the cell's opacity, from 0 to 255. Each of these steps rounds to the nearest whole number, with halves going up.
-- A sketch is matched by color too, so two fabrics of the same color are alike to it. Its rows have to be equally long, and blank lines are skipped.
+- A sketch is matched by color too, so two fabrics of the same color are alike to it. Its rows have to be equally long, and blank lines are skipped. A carriage return or a form feed at the start of a line is no part of its indent.
 - A length is never rounded. It has to be a whole number of 400ths, which covers sixteenths and hundredths, above 0 and at most 10,000.
 - The number in a `have` length follows that rule in its own unit, so it may be up to 10,000 yd or m. Yards may also be a whole number of thirds, but not of sixths. A number of tubes or strips is written in digits alone, and is below 2^63.
 - A `have` line for a fabric that isn't in the tube is still checked for mistakes, and still adds the "Spare" column.

@@ -36,6 +36,8 @@ With `turn yes`, the stripes can jump beside a turned column, because a step is 
 ## The picture
 It's a PNG, or a text sketch in the fabrics' letters, like examples/wave.txt. A sketch may be up to 256 MB. The picture is stretched to fill the quilt. Any fabric will do where a PNG is transparent or a sketch has a dot, so you can draw just the line that one fabric should follow. Every column has all of the tube's strips, so waves, ridges and ribbons come out well, and closed shapes don't.
 
+In a sketch, use dots to move letters over. You may indent it, but every row has to begin with exactly the same spaces and tabs as the first, or it's refused. Blank lines and trailing spaces are ignored.
+
 ## The tubes
 If one tube is too short for the rings, the plan asks for the fewest tubes that they can be cut from. Some freak sets of rings would take too long to settle, so the search gives up after a fixed amount of work, which takes about a third of a second. The plan then has the best cutting that was found, and this line above its table of rings:
 

@@ -3,12 +3,18 @@
 import ./design { Fabric, find_letter }
 import ./picture { Picture, solid_pixel }
 
-pub type Mistake = empty | uneven(line: Size) | unknown_letter(line: Size, letter: Char)
+pub type Mistake =
+  | empty
+  | misaligned(line: Size)
+  | uneven(line: Size)
+  | unknown_letter(line: Size, letter: Char)
 
 Mistake is Shown {
   fn text(self) -> Text {
     match self {
       :empty => "the sketch is empty"
+      :misaligned(line) => "line {line}: this row isn't indented like the first one. "
+        + "Use dots, and not spaces or tabs, to move its letters over"
       :uneven(line) => "line {line}: this row isn't as long as the first one"
       :unknown_letter(line, letter) => "line {line}: no fabric has the letter '{letter}'"
     }
@@ -16,6 +22,9 @@ Mistake is Shown {
 }
 
 const byte_order_mark = "\u{feff}"
+
+// A carriage return or a form feed at the start of a line doesn't move its letters over.
+const line_breaks = ascii_set("\r\u{c}")
 
 // Returns the first place from `from` whose byte no sketch could have, or else the size. It passes
 // over the place where a byte order mark would be.
@@ -38,13 +47,17 @@ pub fn parse(text: Str, fabrics: [Fabric]) -> Picture {
     (pixels[letter], is_known[letter]) = (solid_pixel(fabric.color).load_le32(0), true)
   }
 
-  var bytes = List<u8>(), width = 0, height = 0
+  var bytes = List<u8>(), width = 0, height = 0, first_indent: Str = ""
   bytes.reserve(4 * text.size)
 
   // A list of the lines could take more memory than the pixels.
   for index, line in text.trim_prefix(byte_order_mark).split('\n') {
     row = line.trim()
     if row.is_empty() { continue }
+
+    indent = indent_of(line)
+    if height == 0 { (width, first_indent) = (row.size, indent) }
+    if indent != first_indent { fail Mistake.misaligned(index + 1) }
 
     bytes.grow_to(bytes.size + 4 * row.size, 0)
     edit drawn = bytes[bytes.size - 4 * row.size..]
@@ -57,11 +70,14 @@ pub fn parse(text: Str, fabrics: [Fabric]) -> Picture {
       drawn.store_le32(4 * x, pixels[row[x]])
     }
 
-    if height == 0 { width = row.size }
     if row.size != width { fail Mistake.uneven(index + 1) }
     height += 1
   }
 
   if height == 0 { fail Mistake.empty }
   Picture { width, height, bytes }
+}
+
+inline fn indent_of(line: Str) -> Str {
+  line[..line.size - line.trim_start().size].trim_start_chars(line_breaks)
 }

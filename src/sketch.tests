@@ -16,6 +16,7 @@ test "each letter is a pixel of its fabric's color" {
 test "each mistake has its line" {
   expect read(each("", " \n")) fails :empty
   expect read(each("KK\n\nK", "KK\nKK\nKKK")) fails :uneven(3)
+  expect read(each("KK\n KK", " KK\nKK", " KK\n\tKK", "KK\n K", "KK\n Kk")) fails :misaligned(2)
   expect read("KK\nKk") fails :unknown_letter(2, 'k')
   expect read("KK\nKKé") fails :unknown_letter(2, 'é')
   expect read("K K") fails :unknown_letter(1, ' ')
