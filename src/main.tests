@@ -242,6 +242,33 @@ test "a sketch whose rows are all indented alike keeps its shape" with scenarios
   })
 }
 
+// Returns a sketch that's all dots, apart from two rows.
+fn sparse_sketch(height: Size, first: (Size, Str), second: (Size, Str)) -> Text {
+  var rows = List.filled(height, ".".repeat(first.1.size) + "\n")
+  for (y, row) in [first, second] { rows[y] = "{row}\n" }
+  rows.join("")
+}
+
+const two_strips = "strip 2\nwidths 1 to 3 by 1\nsteps 0 to 1\n{night_and_white}"
+
+test "a plan says that its picture is too faint, unless a cell's opacity rounds to 8"
+    with scenarios {
+  // A row has 7.29 of a cell's 255 in the first sketch, and 7.5 in the second.
+  (height, y, plan) = each((70, 52, "faint.out"), (68, 51, "faint-just-enough.out"))
+  with_tool(() => {
+    expect run_on("width 4\n{two_strips}", sparse_sketch(height, (17, ".NNN"), (y, "N...")))
+      == CommandResult { stdout: golden_text(plan) }
+  })
+}
+
+test "a fitted plan says that its picture is too faint, after its limit" with scenarios {
+  with_tool(() => {
+    design = "width 5\nfabric-width 6\ntubes 1\n{two_strips}"
+    expect run_on(design, sparse_sketch(80, (20, "..N.N"), (60, "NN.N.")))
+      == CommandResult { stdout: golden_text("faint-fitted.out") }
+  })
+}
+
 test "limits that no plan meets are explained" with scenarios {
   with_tool(() => {
     write_file("design", small_design.replace("width 6\nstrip", "width 6 1/2\nstrip"))

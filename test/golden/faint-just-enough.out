@@ -1,0 +1,36 @@
+BARGELLO QUILT, 4 in wide and 4 in tall
+It has 2 columns of 2 patches. Every seam is 1/4 in, and every size to cut allows for that.
+
+1. CUT THE STRIPS
+Cut each strip 2 1/2 in wide, across the fabric. It has to be 40 in long once it's trimmed.
+Buy more for shrinkage and squaring up, and for the backing and binding.
+
+Letter  Fabric  Strips  They take  Buy
+N       Night   1       2 1/2 in   1/8 yd
+W       White   1       2 1/2 in   1/8 yd
+
+2. SEW 1 TUBE
+For each tube, join these strips along their long edges, in order, and press the seams one way.
+Chalk a line along the back of strip 1, to count from. Then sew strip 2 to strip 1.
+
+Strip  Letter  Fabric
+1      N       Night
+2      W       White
+
+3. SLICE THE RINGS
+Lay each tube flat, and cut across its seams. Label each ring with its column.
+
+Tube  Cut width  Rings  For columns
+1     3 1/2 in   1      2
+1     1 1/2 in   1      1
+
+4. OPEN THE RINGS
+Unpick one seam of each ring, and don't cut it. Lay the columns out face up, from left to right.
+
+Column  Finished width  Unpick between  Top strip  Way up   Fabrics from the top
+1       1 in            1 and 2         2          upright  WN
+2       3 in            2 and 1         1          upright  NW
+
+5. JOIN THE COLUMNS
+Sew them together in order, matching the seams.
+The top now measures 4 1/2 in by 4 1/2 in, with a seam allowance all round for the binding.
