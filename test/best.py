@@ -2,13 +2,16 @@
 """Checks that no plan scores better than the printed one, for random designs and pictures.
 
 The scores are worked out from the picture, by the words of NOTES.md, with none of the program's code.
+So is whether the plan has to say that the picture is too faint.
 """
 import functools
 import math
 import random
 import subprocess
+from collections import Counter
 from fractions import Fraction
 
+import pngs
 import quilts
 
 TO_CONES = [
@@ -21,6 +24,7 @@ TO_OKLAB = [
     [1.9779984951, -2.4285922050, 0.4505937099],
     [0.0259040371, 0.7827717662, -0.8086757660],
 ]
+TOO_FAINT = "The picture is empty, or too faint to follow. Try thicker lines."
 rng = random.Random(1)
 
 
@@ -60,6 +64,15 @@ def cells_of(picture, slices, strips):
     ]
 
 
+def cell_width_of(design):
+    return Fraction(math.gcd(*(int(400 * width) for width in design["widths"])), 400)
+
+
+def highest_opacity(design, picture):
+    slices = cells_of(picture, int(design["width"] / cell_width_of(design)), len(design["tube"]))
+    return max(cell[3] for cells in slices for cell in cells)
+
+
 def distance(cell, color):
     *faded, opacity = cell
     if opacity == 0:
@@ -71,7 +84,7 @@ def distance(cell, color):
 def check(design, picture, tries_limits=False):
     """Returns how many fitted plans it checked."""
     tube, strips = design["tube"], len(design["tube"])
-    cell_width = Fraction(math.gcd(*(int(400 * width) for width in design["widths"])), 400)
+    cell_width = cell_width_of(design)
     slices = int(design["width"] / cell_width)
     spans = [int(width / cell_width) for width in design["widths"]]
 
@@ -102,7 +115,10 @@ def check(design, picture, tries_limits=False):
             ending[ring[0]] = min([ending[ring[0]], *scores])
         before.append([min(ending[other] for other in others) for others in neighbors])
 
+    warnings = [TOO_FAINT] * (highest_opacity(design, picture) < 8)
+
     def printed_score(printed):
+        assert quilts.sections(printed)[0].strip().splitlines()[2 + ("Planned to fit" in printed):] == warnings
         total, left, last_seam = 0, 0, None
         for _, width, between, _, way_up, _ in quilts.table(quilts.sections(printed)[4]):
             seam, span = int(between.split()[-1]) - 1, quilts.length(width) / cell_width
@@ -165,3 +181,35 @@ for _ in range(130):
         print(design)
         raise
 assert fitted >= 40, fitted
+
+
+def write_faint_picture(design):
+    """Writes a few marks on a faint or empty ground, as a sketch or a PNG, and returns its rows."""
+    is_sketch = rng.random() < 0.4
+    width, height = rng.randint(1, 9), rng.randint(1, 50 * len(design["tube"]))
+    letter, color = rng.choice([*design["colors"].items()])
+    ground = 0 if is_sketch else rng.randrange(9)
+    rows = [[[*color, ground]] * width for _ in range(height)]
+    for _ in range(rng.randrange(3)):
+        rng.choice(rows)[rng.randrange(width)] = [*color, 255 if is_sketch else rng.randrange(64)]
+
+    with open("picture", "wb") as file:
+        if is_sketch:
+            file.writelines("".join(letter if pixel[3] else "." for pixel in row).encode() + b"\n" for row in rows)
+        else:
+            file.write(pngs.encode(rows, 8, 6, rng.randrange(2), b"", rng))
+    return rows
+
+
+# These pictures are empty, or their boldest cell is near to the least that counts.
+opacities, fitted = Counter(), 0
+for _ in range(200):
+    design = quilts.random_design(rng, rng.randint(2, 6), 8)
+    picture = write_faint_picture(design)
+    opacities[highest_opacity(design, picture)] += 1
+    try:
+        fitted += check(design, picture, tries_limits=True)
+    except AssertionError:
+        print(design)
+        raise
+assert min(opacities[0], opacities[7], opacities[8]) >= 10 and fitted >= 10, (opacities, fitted)
