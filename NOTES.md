@@ -20,6 +20,7 @@
 14. Unless a fabric is precut, what it's said to take is its strips, with their seam allowances, and my extra, counted once.
 15. What I'm told to buy is the shortest length that's sold and covers that.
 16. A sketch is planned with its letters lined up as I typed them, or it's refused.
+17. A plan says that my picture is too faint exactly when none of its cells has an opacity of 8 or more.
 
 ## Other rules
 - A step is the number of strips between the seams at which two rings were opened, the short way round the tube, whichever way up the columns are. So turning a ring over is no step by itself.

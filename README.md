@@ -38,6 +38,12 @@ It's a PNG, or a text sketch in the fabrics' letters, like examples/wave.txt. A 
 
 In a sketch, use dots to move letters over. You may indent it, but every row has to begin with exactly the same spaces and tabs as the first, or it's refused. Blank lines and trailing spaces are ignored.
 
+Draw a line in a solid color, and **at least a tenth as thick as a strip is tall** in your picture. For 27 strips, that's 12 pixels on a picture that's 3,000 tall. The picture is averaged into cells that are one strip tall, and a thinner line fades away. If no cell's opacity reaches 8 out of 255, you still get a plan, a preview and exit 0, with this line under the number of columns and any "Planned to fit" line:
+
+    The picture is empty, or too faint to follow. Try thicker lines.
+
+A hairline beside bolder marks, or on a solid background, gets no warning, though it may be ignored. So look at the preview before you buy.
+
 ## The tubes
 If one tube is too short for the rings, the plan asks for the fewest tubes that they can be cut from. Some freak sets of rings would take too long to settle, so the search gives up after a fixed amount of work, which takes about a third of a second. The plan then has the best cutting that was found, and this line above its table of rings:
 
@@ -88,6 +94,7 @@ The proofs start once your design has been read, and your picture has been avera
 - The plan never takes more tubes than you allow, or more of a fabric than you have, counting any extra (src/pattern.stet). If the search for fewer tubes gives up while it's over your limit, this rests on a check, below.
 - What a fabric takes is its strips for all the tubes, each with both seam allowances, and your extra once. Precut strips take no extra.
 - What you're told to buy is the shortest length that's sold and covers that. What's spare is what you have or buy, less what the fabric takes.
+- The picture is found too faint exactly when none of its cells has an opacity of 8 or more (src/slices.stet). That the plan then says so is only tested, by test/best.py.
 - Every pixel of the preview shows its patch's fabric, or that fabric's seam line (src/preview.stet).
 
 **Proved of which plan you get:**

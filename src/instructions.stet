@@ -19,7 +19,7 @@ pub fn write(pattern: Pattern) -> Text {
 
   (plan, cutting) = (pattern.plan, pattern.cutting)
   [
-    overview(plan) + fitting_line(pattern.fitted),
+    overview(plan) + fitting_line(pattern.fitted) + faint_line(pattern.is_faint),
     fabric_section(plan.design, cutting.tubes),
     tube_section(plan.design, cutting.tubes),
     ring_section(plan.design, cutting),
@@ -41,6 +41,14 @@ fn overview(plan: Plan) -> Text {
 fn fitting_line(fitted: Fitted?) -> Text {
   Fitted { limit, unlimited } = fitted else return ""
   "Planned to fit {limit.with_noun("tube")}. With no limit, it would take {unlimited.with_commas()}.\n"
+}
+
+fn faint_line(is_faint: Bool) -> Text {
+  if is_faint {
+    "The picture is empty, or too faint to follow. Try thicker lines.\n"
+  } else {
+    ""
+  }
 }
 
 fn fabric_section(design: Design, tubes: Size) -> Text {

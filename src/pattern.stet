@@ -7,7 +7,7 @@ import ./plan { Column, Plan }
 import ./plan_score { is_best, target_for }
 import ./quantities { Cutting, cut_rings, cut_rings_within, is_good_cutting_for }
 import ./search { best_plan }
-import ./slices { Slices }
+import ./slices { Slices, are_faint }
 import ./supply { may_sew, shortage, tube_limit }
 
 // What the instructions and the preview are made from.
@@ -16,6 +16,8 @@ pub type Pattern {
   pub readonly cutting: Cutting,
   // This is none if the best plan of all was within the limit.
   pub readonly fitted: Fitted? = none,
+  // Whether the picture has too little in it to follow.
+  pub readonly is_faint: Bool,
 }
   claim is_good_cutting_for(@plan, @cutting), may_sew(@plan.design, @cutting.tubes)
 
@@ -41,7 +43,9 @@ pub fn best_pattern(design: Design, grid: Grid, slices: Slices) -> Pattern {
   require slices.strips == design.tube.size, slices.repeats.sum() == grid.slices
 
   proved require grid.is_for(design)
-  claim if succeeds { result.plan.design == design }
+  claim if succeeds {
+    result.plan.design == design and result.is_faint == are_faint(slices.cells)
+  }
 
   // It's the best plan of all, or else the best in column order within the limit that it states.
   // That limit may leave the extra out, though the tubes of a Pattern never do.
@@ -73,10 +77,11 @@ pub fn best_pattern(design: Design, grid: Grid, slices: Slices) -> Pattern {
     is_fewest(design, needed) and not may_sew(design, needed)
   }
 
+  is_faint = slices.is_faint()
   best = best_plan(design, grid, slices)
   cutting = cut_rings(best)
   limit = tube_limit(design) else cutting.tubes
-  if cutting.tubes <= limit { return Pattern { plan: best, cutting } }
+  if cutting.tubes <= limit { return Pattern { plan: best, cutting, is_faint } }
 
   // Finding the places takes about as long as a table with one of them for each slice would.
   if is_too_large(design, grid, grid.slices) { fail NoFit.too_large }
@@ -99,7 +104,7 @@ pub fn best_pattern(design: Design, grid: Grid, slices: Slices) -> Pattern {
     usual_cutting = cut_rings_within(usual_plan, usual_limit)
     if usual_cutting.tubes <= limit {
       fitted = Fitted { limit: usual_limit, unlimited: cutting.tubes }
-      return Pattern { plan: usual_plan, cutting: usual_cutting, fitted }
+      return Pattern { plan: usual_plan, cutting: usual_cutting, fitted, is_faint }
     }
   }
 
@@ -108,5 +113,6 @@ pub fn best_pattern(design: Design, grid: Grid, slices: Slices) -> Pattern {
     cutting: cut_rings_within(plan, limit),
     plan,
     fitted: Fitted { limit, unlimited: cutting.tubes },
+    is_faint,
   }
 }

@@ -40,6 +40,19 @@ pub simd fn Slices.is_valid(self) -> Bool {
   excess == 0
 }
 
+// A picture needs a cell with this much opacity to be followed.
+const min_opacity = 8
+
+pub spec fn are_faint(cells: [Cell]) -> Bool {
+  every cell in cells { cell.le_bytes()[3] < 8 }
+}
+
+pub fn Slices.is_faint(self) -> Bool {
+  claim result == are_faint(@cells)
+
+  @cells.all(cell => cell >> 24 < min_opacity)
+}
+
 // The cells of a stored slice, if there's such a slice.
 pub spec fn Slices.stored(self, at: Int) -> [Cell] {
   opaque
