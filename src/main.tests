@@ -242,6 +242,18 @@ test "a sketch whose rows are all indented alike keeps its shape" with scenarios
   })
 }
 
+test "a picture that's tagged as turned gets its upright plan and preview" with scenarios {
+  with_tool(() => {
+    upright = run_on(ribbon_design, golden_file("upright.png"))
+    preview = read_file_bytes("out.png")
+    columns = upright.stdout.lines().filter_map(line => line.cut_text("upright  ").1)
+    expect columns.join(", ") == "WNWW, WWNW, WWWN, NWWW"
+
+    expect run_on(ribbon_design, golden_file("sideways.png")) == upright
+    expect read_file_bytes("out.png") == preview
+  })
+}
+
 // Returns a sketch that's all dots, apart from two rows.
 fn sparse_sketch(height: Size, first: (Size, Str), second: (Size, Str)) -> Text {
   var rows = List.filled(height, ".".repeat(first.1.size) + "\n")
