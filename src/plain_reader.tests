@@ -5,6 +5,7 @@ import ./picture { Picture, Pixel, pixel_of, transparent }
 import ./plain_inflate
 import ./png_format { Problem }
 import ./png_writer { signature }
+import ./samples { pixel_at }
 
 // A small file can stand for a huge picture. This many pixels take a gigabyte.
 const max_pixels = 1 << 28
@@ -20,7 +21,7 @@ table ColorType | code: u8 | channels: Int | min_depth: Int | max_depth: Int {
 // The depth is the number of bits in one channel.
 data Header { width: Size, height: Size, depth: Int, color_type: ColorType, is_interlaced: Bool }
 
-data Chunks { header: [u8] = [], palette: [u8] = [], transparency: [u8] = [], data: List<u8> = [] }
+data Chunks { header: [u8] = [], palette: [u8] = [], transparency: [u8] = [], exif: [u8]? = none, data: List<u8> = [] }
 
 // A grid of pixels that's stored as a picture of its own.
 data Pass { left: Int, top: Int, x_step: Int, y_step: Int }
@@ -63,7 +64,56 @@ pub fn decode(file: [u8]) -> Picture fails Problem {
     }
   }
 
-  Picture { width: header.width, height: header.height, bytes }
+  stored = Picture { width: header.width, height: header.height, bytes }
+  match orientation_in(chunks.exif else []) catch _ { 1 } {
+    2 => mirrored(stored)
+    3 => turned(turned(stored))
+    4 => turned(turned(mirrored(stored)))
+    5 => mirrored(turned(stored))
+    6 => turned(stored)
+    7 => turned(mirrored(stored))
+    8 => turned(turned(turned(stored)))
+    else => stored
+  }
+}
+
+// Returns the value of the first directory's first orientation, if that's one short number.
+pub fn orientation_in(exif: [u8]) -> Int fails cursor.Error {
+  var input = cursor.new(exif)
+  order: cursor.ByteOrder = match input.bytes(4) {
+    "MM\0*" => :big
+    "II*\0" => :little
+    else => return 1
+  }
+
+  _ = input.bytes(Int(input.u32(order)) - 8)
+  for _ in 0..input.u16(order) {
+    (tag, kind, count, value) = (input.u16(order), input.u16(order), input.u32(order), input.u16(order))
+    _ = input.bytes(2)
+    if tag == 0x112 { return if kind == 3 and count == 1 and 1 <= value <= 8 { value } else { 1 } }
+  }
+
+  1
+}
+
+// Swaps left and right.
+fn mirrored(picture: Picture) -> Picture {
+  var bytes = List<u8>()
+  for y in 0..picture.height {
+    for x in reverse 0..picture.width { bytes.extend(pixel_at(picture, x, y)) }
+  }
+
+  Picture { ..picture, bytes }
+}
+
+// Turns it a quarter of the way round, clockwise.
+fn turned(picture: Picture) -> Picture {
+  var bytes = List<u8>()
+  for x in 0..picture.width {
+    for y in reverse 0..picture.height { bytes.extend(pixel_at(picture, x, y)) }
+  }
+
+  Picture { width: picture.height, height: picture.width, bytes }
 }
 
 fn read_chunks(bytes: [u8]) -> Chunks {
@@ -89,6 +139,7 @@ fn read_chunks(bytes: [u8]) -> Chunks {
       "IHDR" => chunks.header = contents
       "PLTE" => chunks.palette = contents
       "tRNS" => chunks.transparency = contents
+      "eXIf" => if chunks.exif is none and not has_rows { chunks.exif = contents }
       "IDAT" => chunks.data.extend(contents)
       "IEND" => return chunks
 

@@ -1,5 +1,6 @@
 // test/pictures.py tries every kind of PNG, compressed by zlib itself, on the built program.
 import colors
+import cursor
 import random
 import tasks
 import ./picture { Picture }
@@ -7,6 +8,7 @@ import ./plain_reader
 import ./plain_writer { Indexed }
 import ./png_format { ColorType, Header }
 import ./png_writer { put_chunk }
+import ./random_exif { Entry, exif_of, random_exif }
 import ./random_streams { stream_in_blocks }
 
 // Builds a file from rows that each start with their filter.
@@ -202,7 +204,11 @@ fn random_file(
     rng.below(2) * 2 * color_type.channels
   }
 
-  extras: List<(Text, List<u8>)> = [("PLTE", palette), ("tRNS", List.filled(clear, 0))]
+  var extras: List<(Text, List<u8>)> = [("PLTE", palette), ("tRNS", List.filled(clear, 0))]
+  if rng.below(2) == 0 {
+    extras.push(("eXIf", random_exif(edit rng, 1 + rng.below(8))))
+  }
+
   file_of(size, depth, color_type, rows, extras, u8(Int(is_interlaced)))
 }
 
@@ -286,6 +292,98 @@ test "a picture is read just if it's described before its rows" (seed: u32) {
   }
 }
 
+// The Exif standard gives each orientation as the sides that the first row and column lie along.
+const first_sides = [
+  "top left", "top right", "bottom right", "bottom left",
+  "left top", "right top", "right bottom", "left bottom",
+]
+
+// Takes the rows of a gray picture as it should be seen.
+fn file_stored_as(upright: [List<u8>], orientation: Int, exif: [u8]) -> List<u8> {
+  (width, height) = (upright[0].size, upright.size)
+  sides = first_sides[orientation - 1]
+  is_sideways = sides.cut(' ').0 is "left" | "right"
+  size = if is_sideways { (height, width) } else { (width, height) }
+
+  var rows = List<u8>()
+  for row in 0..size.1 {
+    rows.push(0)
+    for column in 0..size.0 {
+      (across, down) = if is_sideways { (row, column) } else { (column, row) }
+      x = if sides.contains("left") { across } else { width - 1 - across }
+      y = if sides.contains("top") { down } else { height - 1 - down }
+      rows.push(upright[y][x])
+    }
+  }
+
+  file_of((u32(size.0), u32(size.1)), 8, :gray, rows, [("eXIf", copy exif)])
+}
+
+// The slices are all that a plan and its preview know of the picture.
+test "a picture has the same slices however it's stored, if its tag says how" (seed: u32) {
+  var rng = random.new(seed)
+  (width, height) = (1 + rng.below(30), 1 + rng.below(30))
+  upright = List.filled_by(height, _ => List.filled_by(width, _ => u8(rng.below(256))))
+  (count, strips) = (1 + rng.below(70), 1 + rng.below(70))
+  expected = read_bytes(file_stored_as(upright, 1, []), alone, count, strips)
+  for orientation in 1..=8 {
+    file = file_stored_as(upright, orientation, random_exif(edit rng, orientation))
+    expect read_bytes(file, alone, count, strips) == expected
+    expect reds(file) == upright.join([])
+  }
+}
+
+// The chunks go before and after the rows of a picture that has 1 on the left and 2 on the right.
+fn file_between(before: [(Text, List<u8>)], after: [(Text, List<u8>)] = []) -> List<u8> {
+  var chunks: List<(Text, List<u8>)> = [("IHDR", [0, 0, 0, 2, 0, 0, 0, 1, 8, 0, 0, 0, 0])]
+  chunks.extend(before)
+  chunks.push(("IDAT", plain_writer.compress([0, 1, 2])))
+  chunks.extend(after)
+  file_from(chunks)
+}
+
+const mirror_entry = Entry { value: 2 }
+
+test "only the first eXIf chunk counts, and only before the rows" {
+  mirror: (Text, List<u8>) = ("eXIf", exif_of(:big, [mirror_entry]))
+  other: (Text, List<u8>) =
+    ("eXIf", each(exif_of(:big, [Entry { value: 1 }]), exif_of(:big, []), []))
+  expect reds(file_between([mirror, other], [other])) == [2, 1]
+  expect reds(file_between([other, mirror])) == [1, 2]
+  expect reds(file_between([], [mirror])) == [1, 2]
+  expect reds(file_between([("IDAT", []), mirror])) == [1, 2]
+
+  // A second chunk doesn't carry on from the first.
+  expect reds(file_between([("eXIf", mirror.1[..10]), ("eXIf", mirror.1[10..])])) == [1, 2]
+}
+
+test "a picture is read as it's stored if its orientation can't be understood" {
+  order = each(cursor.ByteOrder.all)
+  sound = exif_of(order, [mirror_entry])
+  exif = each(
+    exif_of(order, [Entry { value: 0 }]),
+    exif_of(order, [Entry { value: 9 }, mirror_entry]),
+    exif_of(order, [Entry { value: 0x200 }]),
+    exif_of(order, [Entry { ..mirror_entry, kind: 2 }]),
+    exif_of(order, [Entry { ..mirror_entry, count: 2 }]),
+    concat(["IM", sound[2..]]),
+    concat([sound[..4], [0, 0, 0, 0], sound[8..]]),
+    concat([sound[..4], [255, 255, 255, 255], sound[8..]]),
+    concat([sound[..8], [0, 0], sound[10..]]),  // The entry is past the directory's end.
+    copy sound[..19],
+  )
+
+  expect reds(file_between([("eXIf", sound)])) == [2, 1]
+  expect reds(file_between([("eXIf", exif)])) == [1, 2]
+}
+
+test "an orientation is found wherever it is in its chunk, which isn't held" {
+  // The first gaps put each of the directory's bytes at the end of the reader's buffer.
+  gap = each(List.filled_by(20, at => 65_478 + at) + [3 << 20])
+  file = file_between([("eXIf", exif_of(:little, [mirror_entry], gap))])
+  expect problem_in_a_megabyte(file) is none and reds(file) == [2, 1]
+}
+
 test "a file that's cut short is said to be, even if its rows are damaged too" {
   file = file_of((1, 1), 8, :gray, [5, 0])
   var longer = copy file[..file.size - 12]
@@ -337,6 +435,10 @@ fn file_of_kind(edit rng: random.Rng, header: Header, is_drawing: Bool) -> List<
   if header.color_type is :indexed {
     extras.push(("PLTE", List.filled_by(3 * 256, _ => u8(rng.below(256)))))
     extras.push(("tRNS", List.filled_by(rng.below(256), _ => u8(rng.below(256)))))
+  }
+
+  if rng.below(2) == 0 {
+    extras.push(("eXIf", random_exif(edit rng, 1 + rng.below(8))))
   }
 
   size = (u32(header.width), u32(header.height))
