@@ -21,6 +21,7 @@
 15. What I'm told to buy is the shortest length that's sold and covers that.
 16. A sketch is planned with its letters lined up as I typed them, or it's refused.
 17. A plan says that my picture is too faint exactly when none of its cells has an opacity of 8 or more.
+18. A picture with an orientation tag gets the same plan and preview as that picture stored upright.
 
 ## Other rules
 - A step is the number of strips between the seams at which two rings were opened, the short way round the tube, whichever way up the columns are. So turning a ring over is no step by itself.
@@ -51,6 +52,7 @@
 - If the plan that I'd get without `extra` leaves enough of every fabric for it, only the amounts and the line about shrinkage change. So its "Planned to fit" line may name a limit that leaves the extra out, though the tubes that are sewn allow for it. If that plan would be too large to fit, the lower limit that allows for the extra is still tried.
 - A preview is saved only if `--preview` names a file, which can't be one of the inputs, or the ordinary file that standard output goes to, by any name or link. Those are refused with exit 2, once the plan has been made. It's 1,600 pixels on its long side, and each pixel shows the patch at its top left corner. A patch that's at least 4 pixels tall has a seam line along its top, an eighth darker, and one that's as wide has one down its left.
 - A PNG's color profile and gamma are ignored, and so is the low byte of a 16-bit sample, except to tell whether it's the transparent color.
+- An orientation is understood only as the Exif standard writes it: one 16-bit number from 1 to 8, in the first directory of a chunk that starts with its TIFF header. The first orientation tag decides, even if it's faulty, and what follows it isn't looked at. An eXIf chunk with a wrong checksum makes the PNG damaged, as any chunk does.
 - Every sound PNG within the limits is read, and a damaged one is refused with exit 2. That includes a header, palette or transparency chunk that's repeated, comes after the rows or is over 768 bytes. A flaw that leaves no doubt about the pixels, such as a gap among unused codes, may be overlooked.
 - If whatever reads the instructions stops early, as `| head` does, the program ends quietly with 141.
 - A picture that isn't a PNG is read no further than 64 MB past the first byte that no sketch could have. It's refused for its first mistake if that much is UTF-8, and otherwise as neither a PNG nor a sketch.

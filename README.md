@@ -36,6 +36,8 @@ With `turn yes`, the stripes can jump beside a turned column, because a step is 
 ## The picture
 It's a PNG, or a text sketch in the fabrics' letters, like examples/wave.txt. A sketch may be up to 256 MB. The picture is stretched to fill the quilt. Any fabric will do where a PNG is transparent or a sketch has a dot, so you can draw just the line that one fabric should follow. Every column has all of the tube's strips, so waves, ridges and ribbons come out well, and closed shapes don't.
 
+A PNG is turned or mirrored as its orientation tag says, so a photograph is planned the way up that it was taken. All eight orientations are read, in either byte order. Only the first eXIf chunk counts, and only if it comes before the rows. If it has no orientation that can be understood, the picture is read as it's stored.
+
 In a sketch, use dots to move letters over. You may indent it, but every row has to begin with exactly the same spaces and tabs as the first, or it's refused. Blank lines and trailing spaces are ignored.
 
 Draw a line in a solid color, and **at least a tenth as thick as a strip is tall** in your picture. For 27 strips, that's 12 pixels on a picture that's 3,000 tall. The picture is averaged into cells that are one strip tall, and a thinner line fades away. If no cell's opacity reaches 8 out of 255, you still get a plan, a preview and exit 0, with this line under the number of columns and any "Planned to fit" line:
@@ -73,7 +75,7 @@ Rings go to the first tube with room. Unless their total width shows that's the 
 
 To fit a plan to a limit, a second dynamic program also follows how far along the tubes the rings have come (src/fitting.stet). A plan's widths could be rearranged to suit any cutting, so column order also gives the fewest tubes that any plan can take (src/column_order.stet).
 
-A PNG is decompressed a piece at a time, straight into the slices, and a large one is shared among the cores (src/png_jobs.stet). The preview is written from runs of color. So neither is held as pixels, unless the PNG is interlaced.
+A PNG is decompressed a piece at a time, straight into the slices, and a large one is shared among the cores (src/png_jobs.stet). The preview is written from runs of color. So neither is held as pixels, unless the PNG is interlaced. A turned PNG is sliced as it's stored, and then its cells are put upright (src/orientation.stet).
 
 `slow/round.py out/quiltplan` times 200 king-size quilts, of 96 to 120 inches and 48 to 240 strips. On four cores, each with its preview, they average:
 

@@ -21,7 +21,13 @@ table ColorType | code: u8 | channels: Int | min_depth: Int | max_depth: Int {
 // The depth is the number of bits in one channel.
 data Header { width: Size, height: Size, depth: Int, color_type: ColorType, is_interlaced: Bool }
 
-data Chunks { header: [u8] = [], palette: [u8] = [], transparency: [u8] = [], exif: [u8]? = none, data: List<u8> = [] }
+data Chunks {
+  header: [u8] = [],
+  palette: [u8] = [],
+  transparency: [u8] = [],
+  exif: [u8]? = none,
+  data: List<u8> = [],
+}
 
 // A grid of pixels that's stored as a picture of its own.
 data Pass { left: Int, top: Int, x_step: Int, y_step: Int }
@@ -88,9 +94,12 @@ pub fn orientation_in(exif: [u8]) -> Int fails cursor.Error {
 
   _ = input.bytes(Int(input.u32(order)) - 8)
   for _ in 0..input.u16(order) {
-    (tag, kind, count, value) = (input.u16(order), input.u16(order), input.u32(order), input.u16(order))
+    (tag, kind, count, value) =
+      (input.u16(order), input.u16(order), input.u32(order), input.u16(order))
     _ = input.bytes(2)
-    if tag == 0x112 { return if kind == 3 and count == 1 and 1 <= value <= 8 { value } else { 1 } }
+    if tag == 0x112 {
+      return if kind == 3 and count == 1 and 1 <= value <= 8 { value } else { 1 }
+    }
   }
 
   1

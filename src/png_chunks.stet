@@ -2,6 +2,7 @@
 //
 // The file is given as `read_at`, which fills a buffer from an offset and returns how much it read.
 import crc
+import ./exif { Finder }
 import ./png_format { Problem }
 import ./png_writer { signature }
 
@@ -10,8 +11,15 @@ const buffer_size = 1 << 16
 // A full palette is the longest chunk that describes a picture.
 const max_description_size = 3 * 256
 
-// The contents of these chunks. Each comes at most once, and before the rows.
-pub data Description { header: List<u8> = [], palette: List<u8> = [], transparency: List<u8> = [] }
+pub data Description {
+  // The contents of these chunks. Each comes at most once, and before the rows.
+  header: List<u8> = [],
+  palette: List<u8> = [],
+  transparency: List<u8> = [],
+
+  // What's been found in the first eXIf chunk, if that comes before the rows. Others are skipped.
+  exif: Finder? = none,
+}
 
 pub type Reader {
   pub readonly description: Description = Description {},
@@ -28,7 +36,7 @@ pub type Reader {
   chunk: Chunk? = none,
 }
 
-data Chunk { kind: [u8; 4], left: Size, crc: u32 }
+data Chunk { kind: [u8; 4], left: Size, crc: u32, is_first_exif: Bool }
 
 pub fn Reader.new(file_size: Size) -> Reader {
   Reader { buffer: List.filled(file_size.clamp(8, buffer_size), 0) }
@@ -69,6 +77,8 @@ pub fn Reader.read_data<E>(
     @start += contents.size
     if is_data {
       data.extend(contents)
+    } else if chunk.is_first_exif and edit @description.exif is some(finder) {
+      finder.add(contents)
     } else if edit @description.contents_of(chunk.kind) is some(kept) {
       kept.extend(contents)
     }
@@ -90,7 +100,9 @@ fn Reader.begin_chunk(edit self, kind: [u8; 4], size: Size) {
   }
 
   if kind[..] == "IDAT".bytes { @has_rows = true }
-  @chunk = Chunk { kind, left: size, crc: crc.crc32(0, kind) }
+  is_first_exif = kind[..] == "eXIf".bytes and not @has_rows and @description.exif is none
+  if is_first_exif { @description.exif = Finder.new() }
+  @chunk = Chunk { kind, left: size, crc: crc.crc32(0, kind), is_first_exif }
   @start += 8
 }
 

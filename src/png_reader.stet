@@ -74,8 +74,8 @@ fn read_from(file: [u8], at: Int, edit into: [u8]) -> Int {
   bytes.size
 }
 
-// Returns the picture as `count` slices of `strips` cells. `read_at` fills a buffer from an offset
-// in the file, and returns how much it read.
+// Returns the picture, upright, as `count` slices of `strips` cells. `read_at` fills a buffer from
+// an offset in the file, and returns how much it read.
 pub fn read<E: Copy>(
   file_size: Size,
   sharing: Sharing,
@@ -115,7 +115,8 @@ fn prepare(
 
   is_flat = header.stored_size() / flat_ratio > file_size
   portion: Portion = if is_flat { :rows } else if sharing.workers == 1 { :bands } else { :segments }
-  (Expander.new(header, portion), Painter.new(header, colors, count, strips))
+  orientation = description.exif?.orientation else :top_left
+  (Expander.new(header, portion), Painter.new(header, colors, orientation, count, strips))
 }
 
 // Returns whether the job found the file damaged.

@@ -1,6 +1,7 @@
 // Turns a PNG's decompressed rows into slices, a piece at a time.
 import cpu/simd512
 import ./filters { band_rows, unfilter }
+import ./orientation { Orientation }
 import ./picture { Pixel, pixel_of }
 import ./png_format { Colors, Header, Pass, Problem, large_pixel, small_pixel }
 import ./slices { Slicer, Slices }
@@ -12,6 +13,7 @@ pub data Piece { pass: Pass, first: Size, count: Size }
 pub type Painter {
   header: Header,
   colors: Colors,
+  orientation: Orientation,
   slicer: Slicer,
   checksum: Checksum,
 
@@ -22,11 +24,19 @@ pub type Painter {
   canvas: List<u8>,
 }
 
-pub fn Painter.new(header: Header, take colors: Colors, count: Size, strips: Size) -> Painter {
+pub fn Painter.new(
+  header: Header,
+  take colors: Colors,
+  orientation: Orientation,
+  count: Size,
+  strips: Size,
+) -> Painter {
+  (across, down) = orientation.stored_cells(count, strips)
   Painter {
     header,
     colors,
-    slicer: Slicer.new((header.width, header.height), count, strips),
+    orientation,
+    slicer: Slicer.new((header.width, header.height), across, down),
     checksum: Checksum.new(),
     canvas: List.filled(if header.is_interlaced { 4 * header.width * header.height } else { 0 }, 0),
   }
@@ -103,7 +113,7 @@ simd fn Painter.paint_row(edit self, pass: Pass, index: Size, row: [u8], in_piec
 pub fn Painter.finish(take self, checksum: u32) -> Slices? {
   if checksum != @checksum.value() { return none }
   if @header.is_interlaced { @slicer.add_picture(@canvas) }
-  @slicer.finish()
+  @orientation.upright(@slicer.finish(), @header.height)
 }
 
 // The commonest kinds of picture get code of their own.
