@@ -127,6 +127,7 @@ Those proofs rule out a wrong answer, and not a crash. **Proved never to crash:*
 - The nearest widths that are suggested for a design that's refused.
 - Writing the numbers out as instructions, and writing the preview's palette, compressed rows and checksums. test/sew.py follows the instructions for 215 random designs, with sketches and PNGs and with tubes of up to thousands of strips, and tries 200 more with limits on tubes and fabric. It compares each quilt with every pixel of its preview.
 - Reading designs, sketches and PNGs, and refusing damaged ones. The PNG reader is compared with a plain one, on one core and on several, with its jobs in random orders. Every color type and depth is shared among cores, as noise and as a drawing.
+- That a picture with an orientation tag gets the plan and preview of that picture stored upright. test/turned.py stores 30 random pictures in all eight ways, and other tests compare their cells, and try faulty tags.
 - That the compression makes no difference. test/compression.py compresses 24 drawings of pen strokes in 15 ways each, and expects the same plan and preview. With the stream damaged, it expects that plan or a refusal.
 - That a wrong design or picture is refused even if it's larger than memory, or endless (test/oversized.py). Other tests limit the memory for reading a design's widths, a sketch's lines and a PNG's chunks.
 - That the preview never overwrites the instructions. test/redirect.py sends both to files by many names and links. The program can't tell where a pipe leads, so `-p out | tee out` isn't refused.

@@ -278,7 +278,10 @@ fn Slicer.advance(edit self, rows: [u8], stride: Size, count: Size) {
       min(min(count - index, (@height - @depth) / whole), max_rows_at_once)
     }
 
-    if not @sums.is_empty() {
+    // All of this strip and the last are in one row. A sideways picture has the quilt's slices for
+    // its strips, and there can be far too many to sum a row for each.
+    is_repeat = @height <= min(left, whole - left)
+    if not @sums.is_empty() and not is_repeat {
       add_weighted(
         edit @sums[..@channels * @width],
         rows[index * stride..],
@@ -291,7 +294,7 @@ fn Slicer.advance(edit self, rows: [u8], stride: Size, count: Size) {
     @depth += many * weight
     left -= weight
     if left == 0 { (index, left) = (index + many, whole) }
-    if @depth == @height { @finish_strip() }
+    if is_repeat { @repeat_strip() } else if @depth == @height { @finish_strip() }
   }
 }
 
@@ -337,6 +340,12 @@ fn Slicer.finish_strip(edit self) {
     F64(@height),
     edit @extra,
   )
+  (@strip, @depth) = (@strip + 1, 0)
+}
+
+fn Slicer.repeat_strip(edit self) {
+  edit cells = @slices.cells[..]
+  for at in @strip..cells.size by @slices.strips { cells[at] = cells[at - 1] }
   (@strip, @depth) = (@strip + 1, 0)
 }
 
