@@ -281,6 +281,19 @@ test "a fitted plan says that its picture is too faint, after its limit" with sc
   })
 }
 
+test "a quilt that's too large to fit is told to try a rounder seam" with scenarios {
+  design =
+    "units cm\nwidth 300\nstrip 4\nwidths 1 to 10 by 0.5\nsteps 0 to 26\nseam 0.635\ntubes 5\n"
+      + "{night_and_white}tube {"N".repeat(26)}{"W".repeat(26)}\n"
+  with_tool(() => {
+    expect run_on(design, "{"NW".repeat(150)}\n{"WN".repeat(150)}\n") == refusal(
+      1,
+      "this quilt is too large to fit to a limit on tubes or fabric. "
+        + "Try fewer widths, rounder ones, or a rounder seam",
+    )
+  })
+}
+
 test "limits that no plan meets are explained" with scenarios {
   with_tool(() => {
     write_file("design", small_design.replace("width 6\nstrip", "width 6 1/2\nstrip"))
