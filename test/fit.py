@@ -89,3 +89,17 @@ assert run(design + "tubes 12")[0] == TOO_LARGE
 design = noisy("width 600\nwidths 0.0025 to 30 by 0.0025\nsteps 0 to 1", 2, 10)
 assert run(design + "tubes 1")[0] == TOO_LARGE
 assert run(design + "tubes 1000")[0] == run(design)[0]
+
+# If making one setting rounder is enough to get a plan, the refusal has to name that setting.
+# It has one form for a limit that some plan meets, and another for a limit that none does.
+for _ in range(4):
+    width, strips = rng.randint(280, 300), rng.randint(70, 96)
+    for key, odd, rounder, others in [
+        ("seam", rng.choice(["0.635", "0.6375", "0.745"]), "0.65", "widths 1 to 10 by 0.5"),
+        ("widths", "1 to 10 by 0.5, " + rng.choice(["1.27", "2.54", "3.81"]), "1 to 10 by 0.5", "seam 0.75"),
+    ]:
+        design = noisy(f"units cm\nwidth {width}\nsteps 0 to 2\n{others}", strips, width)
+        fit(f"{width} cm, with {key} {rounder}", f"{design}{key} {rounder}", 4, 10)
+        for limit in [4, 1]:
+            code, _, message = run(f"{design}{key} {odd}\ntubes {limit}")[0]
+            assert code == 1 and "too large to fit" in message and key in message.split("Try")[1], (odd, message)
