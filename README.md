@@ -66,7 +66,7 @@ With an `extra`, you get the plan that you'd get without it, as long as that lea
 
 If no plan fits, however it's cut, the program exits with 1. It says how many tubes the quilt needs at least, and which of your lines fall short of that.
 
-Fitting takes under half a second and about 140 MB for the largest ordinary quilt: 120 in or 300 cm wide and 120 strips, with the usual seam, fabric at least 20 in or 50 cm wide, and columns of 1/2 to 4 in by quarters or 1 to 10 cm by halves. It keeps a score for each slice, each strip (counted up to a multiple of 32), and each place along the tubes that the rings up to that slice could end at. Places are as far apart as the largest length that divides every ring. Fitting is refused with exit 1 if that makes **over 100 million scores, or if the scores times the number of widths is over 10 billion**, with at least one place counted for each slice. Near those limits it takes about 5 s, or 400 MB. Fewer widths, rounder ones and a lower limit all make for fewer scores.
+Fitting takes under half a second and about 140 MB for the largest ordinary quilt: 120 in or 300 cm wide and 120 strips, with the usual seam, fabric at least 20 in or 50 cm wide, and columns of 1/2 to 4 in by quarters or 1 to 10 cm by halves. It keeps a score for each slice, each strip (counted up to a multiple of 32), and each place along the tubes that the rings up to that slice could end at. Places are as far apart as the largest length that divides every ring. Fitting is refused with exit 1 if that makes **over 100 million scores, or if the scores times the number of widths is over 10 billion**, with at least one place counted for each slice. Near those limits it takes about 5 s, or 400 MB. Fewer widths, rounder ones, a rounder seam and a lower limit all make for fewer scores. For a quarter-inch seam in a metric design, try `seam 0.65` in place of `seam 0.635`.
 
 ## How it works
 The picture is divided into thin vertical slices (src/slices.stet). Each cell gets a table of sixteen bytes, which say how far each fabric is from its color. A byte shuffle of that table by the tube's order scores up to 64 openings at once, and only the cells that differ from the slice before are scored again (src/score.stet). Dynamic programming then finds the best sequence of openings and widths (src/sweep.stet).

@@ -27,7 +27,8 @@ pub data Fitted { limit: Size, unlimited: Size }
 pub type NoFit = too_few_tubes(needed: Size, would_be_too_large: Bool) | too_large
 
 pub fn NoFit.explanation(self, design: Design) -> Text {
-  too_large = "too large to fit to a limit on tubes or fabric. Try fewer widths, or rounder ones"
+  too_large = "too large to fit to a limit on tubes or fabric. "
+    + "Try fewer widths, rounder ones, or a rounder seam"
   match self {
     :too_few_tubes(needed, false) => shortage(design, needed)
     :too_few_tubes(needed, true) => "{shortage(design, needed)}. It's also {too_large}"

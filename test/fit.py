@@ -10,7 +10,7 @@ from quilts import tubes_in
 
 EXAMPLES = os.path.join(os.path.dirname(os.path.abspath(__file__)), "..", "examples")
 LETTERS = "ABCDEFGHIJKLMNOP"
-TOO_LARGE = (1, "", "quiltplan: this quilt is too large to fit to a limit on tubes or fabric. Try fewer widths, or rounder ones\n")
+TOO_LARGE = (1, "", "quiltplan: this quilt is too large to fit to a limit on tubes or fabric. Try fewer widths, rounder ones, or a rounder seam\n")
 rng = random.Random(1)
 FABRICS = "".join(f"fabric {letter} #{rng.randrange(1 << 24):06x} Cotton\n" for letter in LETTERS)
 
