@@ -294,6 +294,17 @@ test "a quilt that's too large to fit is told to try a rounder seam" with scenar
   })
 }
 
+test "a range that misses its end is refused, whether or not its widths add up" with scenarios {
+  design = "width {each("6 1/2", "6")}\nstrip 2\nwidths 3, 1 to 2 1/2 by 1\nsteps 0 to 1\n{night_and_white}"
+  with_tool(() => {
+    expect run_on(design, "NW\nWN\n") == refusal(
+      2,
+      "design: line 3: '1 to 2 1/2 by 1' doesn't land on its end. "
+        + "The last width that it reaches is 2 in",
+    )
+  })
+}
+
 test "limits that no plan meets are explained" with scenarios {
   with_tool(() => {
     write_file("design", small_design.replace("width 6\nstrip", "width 6 1/2\nstrip"))
