@@ -78,6 +78,26 @@ test "the widths are those in any range, in memory that doesn't grow with the ra
   expect widths_in(items, 256 << 10).map(width => Int(width)) == expected
 }
 
+test "a range gives both of its ends, or is refused with the last width that it reaches" (
+  seed: u32,
+) {
+  var rng = random.new(seed)
+  unit = Unit.all[rng.below(2)]
+  (low, increment) = (1 + rng.below(2000), 1 + rng.below(1 << rng.below(11)))
+  reached = List.filled_by(1 + rng.below(8), step => low + step * increment)
+  last = reached[reached.size - 1]
+  high = last + rng.below(2) * rng.below(increment)
+
+  range = "{unit.number(low)} to {unit.number(high)} by {unit.number(increment)}"
+  lines = "widths {range}\nunits {unit.symbol}"
+  if high == last {
+    expect parse_with(lines).widths.map(width => Int(width)) == reached
+  } else {
+    expect mistake_in(lines).starts_with("line 1: '{range}' ")
+    expect mistake_in(lines).ends_with(" is {unit.show(last)}")
+  }
+}
+
 test "a step limit beyond half the tube is no limit" {
   expect parse_with("steps 0 to 99").max_step == 3
 }
