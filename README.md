@@ -17,7 +17,7 @@ A design has one setting on each line. A line that starts with `#` is a comment.
 | `tube WBNB WBNB` | The strips, in order round the tube. Spaces are ignored. | each fabric once, in order |
 | `strip 1 1/2` | A strip's height. The quilt is as tall as all the strips together. | required |
 | `width 36` | The quilt's width. | required |
-| `widths 1/2, 1 to 3 by 1/4` | The widths that a column may have, as lengths and ranges. | required |
+| `widths 1/2, 1 to 3 by 1/4` | The widths that a column may have, as lengths and ranges. A range's steps have to land on its end, so `1 to 2 1/2 by 1` is refused. | required |
 | `steps 1 to 2` | The fewest and the most strips between the seams at which two neighbors are opened. | required |
 | `turn yes` | Whether a column may be turned upside down. | `no` |
 | `units cm` | `in` or `cm`. | `in` |

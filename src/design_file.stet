@@ -47,7 +47,7 @@ pub fn parse(text: Str) -> Design {
   (min_step, max_step) = required(settings, :steps).steps(tube.size)
 
   widths_setting = required(settings, :widths)
-  widths = widths_setting.widths()
+  widths = widths_setting.widths(unit)
   if widths.first_where(width => width + 2 * seam > fabric_width) is some(too_wide) {
     fail widths_setting.mistake(
       "a ring for a column of {unit.show(too_wide)} can't be cut from fabric that's "
@@ -148,11 +148,11 @@ fn Setting.steps(self, strips: Size) -> (Size, Size) {
 }
 
 // Reads "1/2, 1 to 3 by 1/4". The comma needs its space, so that 1,5 isn't taken for two widths.
-fn Setting.widths(self) -> List<Length> {
+fn Setting.widths(self, unit: Unit) -> List<Length> {
   // Ranges may overlap, so listing each in full could take any amount of memory.
   var is_allowed = List<Bool>()
   for item in @value.split_text(", ") {
-    (low, high, increment) = @range_in(item)
+    (low, high, increment) = @range_in(item, unit)
     is_allowed.grow_to(high + 1, false)
     for width in low..=high by increment { is_allowed[width] = true }
   }
@@ -166,17 +166,26 @@ fn Setting.widths(self) -> List<Length> {
 }
 
 // Returns the lowest width, the highest and the increment. A lone width is a range of one.
-fn Setting.range_in(self, item: Str) -> (Length, Length, Length) {
+fn Setting.range_in(self, item: Str, unit: Unit) -> (Length, Length, Length) {
   (first, some(rest)) = item.cut_text(" to ") else {
     width = @length_in(item)
     return (width, width, 1)
   }
 
   form = "expected a rising range, such as '1 to 3 by 1/4'"
-  (last, some(increment)) = rest.cut_text(" by ") else fail @mistake(form)
+  (last, some(step)) = rest.cut_text(" by ") else fail @mistake(form)
   (low, high) = (@length_in(first), @length_in(last))
   if low > high { fail @mistake(form) }
-  (low, high, @length_in(increment))
+
+  increment = @length_in(step)
+  reached = high - (high - low) % increment
+  if reached != high {
+    fail @mistake(
+      "'{item}' doesn't land on its end. The last width that it reaches is {unit.show(reached)}"
+    )
+  }
+
+  (low, high, increment)
 }
 
 // Reads "N #1b2a49 Midnight blue".

@@ -50,13 +50,13 @@ test "centimeters have their own defaults" {
 }
 
 test "widths are lengths and ranges, in any order" {
-  expect parse_with("widths 3, 1 1/2, 1 to 2.2 by 1/2").widths == [400, 600, 800, 1200]
+  expect parse_with("widths 3, 1 1/2, 1 to 2 by 1/2").widths == [400, 600, 800, 1200]
   expect parse_with("widths 39 1/2").widths == [40 * inch - inch / 2]
 }
 
 fn widths_in(items: [Text], memory: Size) -> List<Length> {
   setting = Setting { line: 1, key: :widths, value: items.join(", ") }
-  tasks.isolated(limits: tasks.Limits { memory }, () => setting.widths())
+  tasks.isolated(limits: tasks.Limits { memory }, () => setting.widths(:inches))
 }
 
 test "a range that's repeated takes no more memory" {
@@ -66,8 +66,8 @@ test "a range that's repeated takes no more memory" {
 test "the widths are those in any range, in memory that doesn't grow with the ranges" (seed: u32) {
   var rng = random.new(seed)
   ranges = List.filled_by(1 + rng.below(100), _ => {
-    low = 1 + rng.below(2000)
-    (low, low + rng.below(2000), 1 + (rng.below(64) >> rng.below(12)))
+    (low, by) = (1 + rng.below(2000), 1 + (rng.below(64) >> rng.below(12)))
+    (low, low + rng.below(2000) / by * by, by)
   })
 
   items = ranges.map(((low, high, by)) => "{low}/400 to {high}/400 by {by}/400")
@@ -110,6 +110,8 @@ test "each mistake is explained" {
   expect mistake_in("strip 1/3").starts_with("line 1: '1/3' isn't a length")
   expect mistake_in("widths 1,5").starts_with("line 1: '1,5' isn't a length")
   expect mistake_in(each("widths 1 to 3", "widths 3 to 1 by 1")).contains("expected a rising range")
+  expect mistake_in("widths 3, 1 to 2.2 by 1/2")
+    == "line 1: '1 to 2.2 by 1/2' doesn't land on its end. The last width that it reaches is 2 in"
   expect mistake_in("widths 1, 39 3/4")
     == "line 1: a ring for a column of 39 3/4 in can't be cut from fabric that's 40 in wide"
   expect mistake_in("steps 4 to 5") == "line 1: a tube of 6 strips has no step above 3"
