@@ -1,8 +1,5 @@
 # Notes
 
-## Open question
-- **What if a `have` length covers a fabric's strips, but not the `extra` as well?** The extra is meant to leave the strips, tubes, columns and preview alone, but that plan would take more than I have, against rule 12. The rule wins, for just those designs: the plan is fitted to the tubes that the fabric gives after the extra, or refused with exit 1 if none fits. Would you rather have the usual plan, and be told how much more to buy?
-
 ## Rules that must always hold
 1. I can make every column from my tube by unpicking one seam.
 2. No column is upside down unless I allowed that.
