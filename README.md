@@ -40,7 +40,7 @@ A PNG is turned or mirrored as its orientation tag says, so a photograph is plan
 
 In a sketch, use dots to move letters over. You may indent it, but every row has to begin with exactly the same spaces and tabs as the first, or it's refused. Blank lines and trailing spaces are ignored.
 
-Draw a line in a solid color, and **at least a tenth as thick as a strip is tall** in your picture. For 27 strips, that's 12 pixels on a picture that's 3,000 tall. The picture is averaged into cells that are one strip tall, and a thinner line fades away. If no cell's opacity reaches 8 out of 255, you still get a plan, a preview and exit 0, with this line under the number of columns and any "Planned to fit" line:
+Draw a line in a solid color, and **at least a tenth as thick as a strip is tall** in your picture. For 27 strips, that's 12 pixels on a picture that's 3,000 tall. The picture is averaged into cells that are one strip tall, and a thinner line may fade away. If no cell's opacity reaches 8 out of 255, you still get a plan, a preview and exit 0, with this line under the number of columns and any "Planned to fit" line:
 
     The picture is empty, or too faint to follow. Try thicker lines.
 
