@@ -9,6 +9,7 @@ import ./design_file
 import ./grid { grid_for }
 import ./instructions
 import ./pattern { best_pattern }
+import ./picture_file { Contents }
 import ./plan { Plan }
 import ./png_format
 import ./png_reader
@@ -31,21 +32,15 @@ Options is cli.Cli {
 // This is room for the longest tube that can be planned, four times over.
 const max_design_size = 32 << 20
 
-// A sketch may have as many bytes as a PNG may have pixels.
-const max_sketch_size = 256 << 20
-
-const min_large_file = 1 << 18
-
-// A file that can't be a picture is read this much further, to tell whether it's text.
-const max_read_past_stray = 1 << 26
+// A smaller PNG takes little memory, and is as quick to read all at once. Only the time and the
+// memory depend on this size.
+const min_streamed_size = 256 << 10
 
 const no_plan = 1
 const bad_input = 2
 const lost_output = 3
 
 data Failure { exit_code: u8, message: Text }
-
-data LongSketch {}
 
 fn bad_file(file: cli.File, message: Str) -> Failure {
   Failure { exit_code: bad_input, message: "{file}: {message}" }
@@ -65,94 +60,73 @@ fn read_design(file: cli.File) -> Design {
   design_file.parse(text) catch e { fail bad_file(file, "{e}") }
 }
 
-// Returns the picture, stretched over `count` slices.
+// Returns the picture, stretched over `count` slices. A PNG gets one of three readers, which give
+// the same answers:
+// - A large one in an ordinary file is streamed from there, and none of it is held.
+// - Any other is held whole, if it has up to `png_reader.min_start` bytes.
+// - A longer one, as in a pipe, has that much of its start held, and the rest is read as it comes.
 fn read_picture(file: cli.File, design: Design, count: Size) -> Slices {
   strips = design.tube.size
   {
-    if read_large_png(file, count, strips) is some(slices) { return slices }
-
-    opened = io.open(file.path())
-    bytes = read_enough(opened, design)
-    if png_reader.is_png(bytes) {
-      if bytes.size <= png_reader.min_start {
-        return png_reader.read_bytes(bytes, png_reader.sharing_for(bytes.size), count, strips)
-      }
-
-      return png_reader.read_on(
-        bytes,
-        count,
-        strips,
-        (at, edit into) => opened.read_at(at, edit into),
-      )
+    // If the file couldn't be read or was changing, reading it again deals with that.
+    streamed = stream_png(file.path(), count, strips) catch io.Error(_) { Streamed.skipped }
+    match take streamed {
+      :sound(slices) => return slices
+      :faulty(problem) => fail problem
+      :skipped => {}
     }
 
-    text =
-      bytes.utf8() else fail bad_file(file, "a picture has to be a PNG, or a sketch in letters")
-    picture = sketch.parse(text, design.fabrics) catch e { fail bad_file(file, "{e}") }
-    Slices.of(picture, count, strips)
+    opened = io.open(file.path())
+    match read_contents(opened, design) {
+      :whole_png(bytes) =>
+        png_reader.read_bytes(bytes, png_reader.sharing_for(bytes.size), count, strips)
+      :start_of_png(start) =>
+        png_reader.read_on(start, count, strips, (at, edit into) => opened.read_at(at, edit into))
+      :text(text) => Slices.of(sketch.parse(text, design.fabrics), count, strips)
+    }
   } catch e {
     fail match e {
       png_format.Problem(problem) => bad_file(file, problem.message)
-      LongSketch(_) => bad_file(file, "a sketch has at most {max_sketch_size >> 20} MB")
+      picture_file.Mistake(mistake) => bad_file(file, "{mistake}")
+      sketch.Mistake(mistake) => bad_file(file, "{mistake}")
       io.Error(error) => unreadable(error)
-      Failure(failure) => failure
     }
   }
 }
 
-// A wrong file may be larger than memory, or endless. So this returns just the start of a long PNG,
-// all of a file that could be a sketch, and otherwise enough of it to have its first mistake.
-fn read_enough(opened: io.File, design: Design) -> List<u8> {
+// A file that's being saved can look damaged. So a problem is returned as a value, which
+// `fail_if_changed` throws away if the file changed. A failure would skip that test.
+type Streamed = sound(Slices) | faulty(png_format.Problem) | skipped
+
+fn stream_png(path: Path, count: Size, strips: Size) -> Streamed {
+  // This looks before it opens, since a named pipe mustn't be opened twice.
+  stat = io.stat(path) else return :skipped
+  if stat.kind is not :file or stat.size < min_streamed_size { return :skipped }
+
+  opened = io.open(path)
+  opened.fail_if_changed(() => {
+    start = opened.read_exact(0, 8) else return Streamed.skipped
+    if not png_reader.is_png(start) { return :skipped }
+
+    sharing = png_reader.sharing_for(stat.size)
+    slices = png_reader.read(opened.size(), sharing, count, strips, (at, edit into) => {
+      opened.read_at(at, edit into)
+    }) catch png_format.Problem(problem) {
+      return :faulty(problem)
+    }
+
+    :sound(slices)
+  })
+}
+
+fn read_contents(opened: io.File, design: Design) -> Contents {
   stat = opened.stat()
-  if stat.kind is :file and stat.size <= max_read_past_stray { return opened.read_all() }
-
-  var bytes = List<u8>(), at: Size = 0, stray: Size = 0
-  while opened.next_at(edit at) is some(chunk) {
-    bytes.extend(chunk)
-    if png_reader.is_png(bytes) {
-      if bytes.size > png_reader.min_start { break }
-      continue
-    }
-
-    stray = sketch.find_stray(bytes, stray, design.fabrics)
-    if stray > max_sketch_size { fail LongSketch {} }
-    if bytes.size - stray > max_read_past_stray {
-      bytes.truncate(bytes.trim_partial_char().size)
-      break
-    }
+  if stat.kind is :file and stat.size <= picture_file.max_whole_size {
+    return Contents.of(opened.read_all())
   }
 
-  bytes
-}
-
-// Reads a large PNG a piece at a time. Returns none for anything else, and if the file couldn't be
-// read or was changing: reading it again deals with that.
-fn read_large_png(file: cli.File, count: Size, strips: Size) -> Slices? {
-  var problem: png_format.Problem? = none
-  slices: Slices? = {
-    stat = try io.stat(file.path())
-    if stat.kind is not :file or stat.size < min_large_file { return none }
-
-    opened = io.open(file.path())
-    opened.fail_if_changed(() => {
-      if not png_reader.is_png(try opened.read_exact(0, 8)) { return none }
-      png_reader.read(
-        opened.size(),
-        png_reader.sharing_for(stat.size),
-        count,
-        strips,
-        (at, edit into) => opened.read_at(at, edit into),
-      ) catch png_format.Problem(found) {
-        problem = found
-        none
-      }
-    })
-  } catch _ {
-    return none
-  }
-
-  if problem is some(found) { fail found }
-  slices
+  var at: Size = 0
+  picture_file.gather(design.fabrics, () => opened.next_at(edit at))
 }
 
 // Whether standard output is an ordinary file, and `path` leads to it.
