@@ -7,7 +7,6 @@ So is whether the plan has to say that the picture is too faint.
 import functools
 import math
 import random
-import subprocess
 from collections import Counter
 from fractions import Fraction
 
@@ -129,7 +128,7 @@ def check(design, picture, tries_limits=False):
         assert left == slices
         return total
 
-    printed = quilts.run(design)
+    printed = quilts.plan(design).printed
     assert printed_score(printed) == min(ending), (printed_score(printed), min(ending))
     if not tries_limits:
         return 0
@@ -151,11 +150,12 @@ def check(design, picture, tries_limits=False):
 
     fewest, takes = min(tubes for tubes, _ in endings[slices]), quilts.tubes_in(printed)
     for limit in range(max(fewest - 1, 1), takes):
-        try:
-            fitted = quilts.run(quilts.with_limit(rng, design, limit))
-        except subprocess.CalledProcessError as refusal:
-            assert refusal.returncode == 1 and limit < fewest and f"needs at least {fewest} tubes" in refusal.stderr
+        answer = quilts.run(quilts.with_limit(rng, design, limit))
+        if limit < fewest:
+            assert answer.code == 1 and f"needs at least {fewest} tubes" in answer.message, answer
             continue
+        assert answer.code == 0, answer
+        fitted = answer.printed
         best = min(min(ending) for (tubes, _), ending in endings[slices].items() if tubes <= limit)
         assert printed_score(fitted) == best and quilts.tubes_in(fitted) <= limit, limit
     return takes - fewest

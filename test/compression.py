@@ -6,19 +6,18 @@ Then it damages their streams, inside sound chunks, and expects that plan or a p
     test/compression.py [DRAWINGS [SEED]]
 """
 import math
-import os
 import random
-import subprocess
 import sys
 import zlib
 from pathlib import Path
 
 import pngs
+import program
 
 DRAWINGS, SEED = (int(word) for word in sys.argv[1:] + ["24", "1"][len(sys.argv) - 1:])
 STRATEGIES = [zlib.Z_DEFAULT_STRATEGY, zlib.Z_FILTERED, zlib.Z_HUFFMAN_ONLY, zlib.Z_RLE, zlib.Z_FIXED]
 FLUSHES = [zlib.Z_BLOCK, zlib.Z_PARTIAL_FLUSH, zlib.Z_SYNC_FLUSH, zlib.Z_FULL_FLUSH]
-REFUSAL = (2, b"", b"quiltplan: picture.png: the PNG is damaged\n", None)
+REFUSAL = program.refusal(2, "picture.png: the PNG is damaged")
 
 rng = random.Random(SEED)
 
@@ -67,10 +66,7 @@ def damaged(stream):
 
 def run(width, height, color_type, stream):
     Path("picture.png").write_bytes(pngs.assemble(width, height, 8, color_type, stream))
-    preview = Path("preview.png")
-    preview.unlink(missing_ok=True)
-    done = subprocess.run([os.environ["PROGRAM"], "design", "picture.png", "-p", preview], capture_output=True)
-    return done.returncode, done.stdout, done.stderr, preview.read_bytes() if preview.exists() else None
+    return program.run("design", "picture.png", with_preview=True)
 
 
 Path("design").write_text(
@@ -84,6 +80,6 @@ for drawing in range(DRAWINGS):
     for way, stream in enumerate(streams(stored_rows(strokes(width, height), color_type))):
         found = run(width, height, color_type, stream)
         expected = expected or found
-        assert found[0] == 0 and found == expected, (drawing, way, found[2])
+        assert found.code == 0 and found == expected, (drawing, way, found.message)
         found = run(width, height, color_type, damaged(stream))
-        assert found in [expected, REFUSAL], (drawing, way, found[2])
+        assert found in [expected, REFUSAL], (drawing, way, found.message)

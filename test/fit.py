@@ -3,32 +3,33 @@
 import os
 import random
 import re
-import resource
-import subprocess
 
+import program
 from quilts import tubes_in
 
 EXAMPLES = os.path.join(os.path.dirname(os.path.abspath(__file__)), "..", "examples")
 LETTERS = "ABCDEFGHIJKLMNOP"
-TOO_LARGE = (1, "", "quiltplan: this quilt is too large to fit to a limit on tubes or fabric. Try fewer widths, rounder ones, or a rounder seam\n")
+TOO_LARGE = program.refusal(
+    1, "this quilt is too large to fit to a limit on tubes or fabric. Try fewer widths, rounder ones, or a rounder seam"
+)
 rng = random.Random(1)
 FABRICS = "".join(f"fabric {letter} #{rng.randrange(1 << 24):06x} Cotton\n" for letter in LETTERS)
 
 
 def run(design, picture="sketch"):
-    """Returns the exit code and what was printed, and then the seconds of work."""
     with open("design", "w") as file:
         file.write(design)
-    before = resource.getrusage(resource.RUSAGE_CHILDREN).ru_utime
-    done = subprocess.run([os.environ["PROGRAM"], "design", picture, "-p", "out.png"], capture_output=True, text=True)
-    return (done.returncode, done.stdout, done.stderr), resource.getrusage(resource.RUSAGE_CHILDREN).ru_utime - before
+    return program.run("design", picture, with_preview=True)
+
+
+def expect_fitted(name, answer, limit, most_seconds):
+    print(f"{name}, in {limit} tubes: {answer.seconds:.2f} s")
+    assert answer.code == 0 and f"Planned to fit {limit} tube" in answer.printed
+    assert tubes_in(answer.printed) <= limit and answer.seconds < most_seconds
 
 
 def fit(name, design, limit, most_seconds, picture="sketch"):
-    (code, printed, _), seconds = run(f"{design}\ntubes {limit}", picture)
-    print(f"{name}, in {limit} tubes: {seconds:.2f} s")
-    assert code == 0 and f"Planned to fit {limit} tube" in printed
-    assert tubes_in(printed) <= limit and seconds < most_seconds
+    expect_fitted(name, run(f"{design}\ntubes {limit}", picture), limit, most_seconds)
 
 
 def fit_with_extra(name, design, limit, most_seconds):
@@ -36,10 +37,7 @@ def fit_with_extra(name, design, limit, most_seconds):
     tube = design.split("tube ")[1]
     cut_width, unit = (2.5, "cm") if "units cm" in design else (1.5, "in")
     have = (limit + 1) * tube.count(tube[0]) * cut_width
-    (code, printed, _), seconds = run(f"{design}have {tube[0]} {have} {unit}\nextra 1")
-    print(f"{name}, in {limit} tubes after an extra: {seconds:.2f} s")
-    assert code == 0 and f"Planned to fit {limit} tube" in printed
-    assert tubes_in(printed) <= limit and seconds < most_seconds
+    expect_fitted(f"{name}, with an extra", run(f"{design}have {tube[0]} {have} {unit}\nextra 1"), limit, most_seconds)
 
 
 def noisy(settings, strips, slices):
@@ -58,17 +56,17 @@ for name, settings, slices in [
     ("300 cm", "units cm\nwidth 300\nwidths 1 to 10 by 0.5\nfabric-width 52.4\nsteps 2 to 59", 600),
 ]:
     design = noisy(settings, 120, slices)
-    takes = tubes_in(run(design)[0][1])
+    takes = tubes_in(run(design).printed)
     fit(name, design, takes - 1, 3)
 
     # This is fitted twice: without the extra, and then with it.
     fit_with_extra(name, design, takes - 2, 6)
 
     # The tubes that it's said to need will do, and one fewer won't.
-    needed = int(re.search(r"needs at least (\d+) tubes", run(design + "tubes 1")[0][2])[1])
+    needed = int(re.search(r"needs at least (\d+) tubes", run(design + "tubes 1").message)[1])
     fit(name, design, needed, 3)
-    refusal = f"quiltplan: this quilt needs at least {needed} tubes. The 'tubes' line allows only {needed - 1}\n"
-    assert run(f"{design}tubes {needed - 1}")[0] == (1, "", refusal)
+    message = f"this quilt needs at least {needed} tubes. The 'tubes' line allows only {needed - 1}"
+    assert run(f"{design}tubes {needed - 1}") == program.refusal(1, message)
 
 # One more tube takes each of these over a limit: the first on scores, and the second on tries.
 for name, settings, strips, slices, limit in [
@@ -77,18 +75,18 @@ for name, settings, strips, slices, limit in [
 ]:
     design = noisy(settings, strips, slices)
     fit(name, design, limit, 30)
-    assert run(f"{design}tubes {limit + 1}")[0] == TOO_LARGE
+    assert run(f"{design}tubes {limit + 1}") == TOO_LARGE
     fit_with_extra(name, design, limit, 30)
 
 # If even the fewest tubes would be refused, the quilter is told before looking for more fabric.
 design = noisy("width 100\nwidths 0.02 to 8 by 0.02\nfabric-width 10\nsteps 0 to 1", 32, 5000)
-assert re.search("needs at least 12 tubes.* It's also too large to fit", run(design + "tubes 11")[0][2])
-assert run(design + "tubes 12")[0] == TOO_LARGE
+assert re.search("needs at least 12 tubes.* It's also too large to fit", run(design + "tubes 11").message)
+assert run(design + "tubes 12") == TOO_LARGE
 
 # Even counting the tubes would take too long here. A limit that the best plan meets is no trouble.
 design = noisy("width 600\nwidths 0.0025 to 30 by 0.0025\nsteps 0 to 1", 2, 10)
-assert run(design + "tubes 1")[0] == TOO_LARGE
-assert run(design + "tubes 1000")[0] == run(design)[0]
+assert run(design + "tubes 1") == TOO_LARGE
+assert run(design + "tubes 1000") == run(design)
 
 # If making one setting rounder is enough to get a plan, the refusal has to name that setting.
 # It has one form for a limit that some plan meets, and another for a limit that none does.
@@ -101,5 +99,6 @@ for _ in range(4):
         design = noisy(f"units cm\nwidth {width}\nsteps 0 to 2\n{others}", strips, width)
         fit(f"{width} cm, with {key} {rounder}", f"{design}{key} {rounder}", 4, 10)
         for limit in [4, 1]:
-            code, _, message = run(f"{design}{key} {odd}\ntubes {limit}")[0]
-            assert code == 1 and "too large to fit" in message and key in message.split("Try")[1], (odd, message)
+            answer = run(f"{design}{key} {odd}\ntubes {limit}")
+            assert answer.code == 1 and "too large to fit" in answer.message, (odd, answer)
+            assert key in answer.message.split("Try")[1], (odd, answer)

@@ -6,9 +6,11 @@ import subprocess
 from pathlib import Path
 
 import pngs
+import program
+from program import refusal
 
 PROJECT = Path(__file__).resolve().parent.parent
-COMMAND = [os.environ["PROGRAM"], PROJECT / "test/golden/lines.quilt"]
+DESIGN = PROJECT / "test/golden/lines.quilt"
 TERABYTE = 1 << 40
 
 rng = random.Random(1)
@@ -20,10 +22,9 @@ def answer(start, size):
     try:
         picture.write_bytes(start)
         os.truncate(picture, size)
-        done = subprocess.run(COMMAND + [picture], capture_output=True, text=True, timeout=30)
+        return program.run(DESIGN, picture, timeout=30)
     finally:
         picture.unlink()
-    return done.returncode, done.stdout, done.stderr
 
 
 def random_start():
@@ -42,15 +43,15 @@ def random_start():
 
 def piped_answer(start, filler=b"\0"):
     """The pipe goes on with the filler for as long as it's read, which mustn't be for a gigabyte."""
-    pipes = dict.fromkeys(["stdin", "stdout", "stderr"], subprocess.PIPE)
-    with subprocess.Popen(COMMAND + ["/dev/stdin"], bufsize=0, **pipes) as child:
+    with program.start(DESIGN, "/dev/stdin", stdin=subprocess.PIPE, bufsize=0) as child:
         try:
             for piece in [start] + [filler * ((1 << 20) // len(filler))] * 1024:
                 child.stdin.write(piece)
             raise AssertionError("it's still reading")
         except BrokenPipeError:
-            printed, message = child.stdout.read().decode(), child.stderr.read().decode()
-            return child.wait(), printed, message.replace("/dev/stdin", "picture")
+            found = program.finish(child)
+            found.message = found.message.replace("/dev/stdin", "picture")
+            return found
 
 
 for start, message in [
@@ -59,16 +60,16 @@ for start, message in [
     (b"\x89PNG\r\n\x1a\n", "the PNG is damaged"),
 ]:
     found = answer(start, TERABYTE)
-    assert found == (2, "", f"quiltplan: picture: {message}\n"), found
+    assert found == refusal(2, f"picture: {message}"), found
 
 # A PNG that comes through a pipe isn't read to the pipe's end.
-assert piped_answer(b"\x89PNG\r\n\x1a\n") == (2, "", "quiltplan: picture: the PNG is damaged\n")
+assert piped_answer(b"\x89PNG\r\n\x1a\n") == refusal(2, "picture: the PNG is damaged")
 
 # However long a file goes on, it gets the answer that it would if it were short.
 for case in range(40):
     start = random_start()
     expected = answer(start, len(start) + 100_000)
-    assert expected[0] in [0, 2] and answer(start, TERABYTE) == expected, case
+    assert expected.code in [0, 2] and answer(start, TERABYTE) == expected, case
     assert piped_answer(start) == expected, case
 
 # A long PNG gets its plan through a pipe, wherever in it the rows come.
@@ -81,13 +82,13 @@ for megabytes in [63, 64, 100]:
 rows = [b"W" * 5000 + b"K" * 5000 + b"\n", b"K" * 5000 + b"W" * 5000 + b"\n"]
 short, long = b"".join(rows), b"".join(row * 4000 for row in rows)
 assert answer(long, len(long)) == answer(short, len(short))
-assert answer(long, TERABYTE) == (2, "", "quiltplan: picture: line 8001: no fabric has the letter '\\x00'\n")
+assert answer(long, TERABYTE) == refusal(2, "picture: line 8001: no fabric has the letter '\\x00'")
 for indent in [b"", b" "]:
     text = indent + "\u00e9".encode() * 40_000_000
-    assert answer(text, len(text)) == (2, "", "quiltplan: picture: line 1: no fabric has the letter '\u00e9'\n")
+    assert answer(text, len(text)) == refusal(2, "picture: line 1: no fabric has the letter '\u00e9'")
 
 # A sketch that never ends is refused, whatever its shape. The longest is read, and a byte more isn't.
-TOO_LONG = (2, "", "quiltplan: picture: a sketch has at most 256 MB\n")
+TOO_LONG = refusal(2, "picture: a sketch has at most 256 MB")
 for filler in [b"W\n", b"K", b"\n", b" ", b" .WK\r\n"]:
     assert piped_answer(b"", filler) == TOO_LONG, filler
 assert answer(short.ljust(256 << 20), 256 << 20) == answer(short, len(short))
@@ -97,13 +98,13 @@ assert answer(short.ljust((256 << 20) + 1), (256 << 20) + 1) == TOO_LONG
 try:
     Path("design").touch()
     os.truncate("design", TERABYTE)
-    done = subprocess.run([COMMAND[0], "design", COMMAND[1]], capture_output=True, text=True, timeout=30)
+    found = program.run("design", DESIGN, timeout=30)
 finally:
     Path("design").unlink()
-assert (done.returncode, done.stderr) == (2, "quiltplan: design: a design has at most 32 MB\n"), done
+assert found == refusal(2, "design: a design has at most 32 MB"), found
 
 # The longest design is read, and a byte more isn't.
-command = [COMMAND[0], "/dev/stdin", PROJECT / "test/golden/gray.png"]
 for size, expected in [(32 << 20, 0), ((32 << 20) + 1, 2)]:
-    done = subprocess.run(command, input=COMMAND[1].read_bytes().ljust(size), capture_output=True, timeout=30)
-    assert done.returncode == expected, done
+    design = DESIGN.read_bytes().ljust(size)
+    found = program.run("/dev/stdin", PROJECT / "test/golden/gray.png", piped=design, timeout=30)
+    assert found.code == expected, found

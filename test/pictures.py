@@ -2,9 +2,9 @@
 """Draws a quilt that can be sewn as each kind of PNG, and expects the program to find that quilt."""
 import os
 import random
-import subprocess
 
 import pngs
+import program
 
 TUBE = "KWWKKKWKWWWWK"
 rng = random.Random(1)
@@ -35,7 +35,7 @@ def check(color_type, depth, interlace, count, zoom):
         file.write(f"width {count}\nstrip 1\nwidths 1\nsteps 0 to 6\ntube {TUBE}\n")
         file.write("fabric K black Black\nfabric W white White\n")
 
-    printed = subprocess.check_output([os.environ["PROGRAM"], "design", "picture.png"], text=True)
+    printed = program.plan("design", "picture.png").printed
     found = [line.split()[-1] for line in printed.splitlines() if "upright" in line]
     assert found == columns, (color_type, depth, interlace, count, zoom)
 

@@ -47,11 +47,9 @@ def encode(pixels, depth, color_type, interlace, palette, rng):
     return assemble(len(pixels[0]), len(pixels), depth, color_type, stream, interlace, palette)
 
 
-def read_preview(path):
+def read_preview(file):
     """Returns the palette as #rrggbb, and the rows of indexes into it."""
-    with open(path, "rb") as file:
-        rest = file.read()[8:]
-    chunks = {}
+    rest, chunks = file[8:], {}
     while rest:
         (size,) = struct.unpack(">I", rest[:4])
         kind, body = rest[4:8], rest[8:8 + size]

@@ -1,10 +1,9 @@
-"""Makes random designs and pictures for the scripts, runs the program, and reads what it prints."""
-import os
+"""Makes random designs and pictures for the scripts, plans them, and reads the instructions."""
 import re
-import subprocess
 from fractions import Fraction
 
 import pngs
+import program
 
 UNITS = {"in": 1, "cm": 1, "yd": 36, "m": 100}
 NAMES = ["Cotton", "Night sky", "Café au lait", "Kona #1019"]
@@ -77,8 +76,7 @@ def write_picture(rng, design):
         return [[pixels[letter] for letter in row] for row in rows]
 
 
-def run(design, *options):
-    """Plans the last picture that was written, and returns the instructions."""
+def write_design(design):
     with open("design", "w", encoding="utf-8") as file:
         file.write(
             "units {unit}\nwidth {width}\nstrip {strip}\nseam {seam}\nfabric-width {fabric_width}\n"
@@ -90,7 +88,18 @@ def run(design, *options):
         print("tube", *design["tube"], file=file)
         for letter, color in design["colors"].items():
             print("fabric", letter, "#" + color.hex(), design["names"][letter], file=file)
-    return subprocess.check_output([os.environ["PROGRAM"], "design", "picture", *options], encoding="utf-8", stderr=subprocess.PIPE)
+
+
+def run(design, **options):
+    """Gives the program a design and the last picture that was written, and returns its Answer."""
+    write_design(design)
+    return program.run("design", "picture", **options)
+
+
+def plan(design, **options):
+    """Does the same for a design that has to get a plan."""
+    write_design(design)
+    return program.plan("design", "picture", **options)
 
 
 def tubes_in(printed):

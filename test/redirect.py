@@ -10,8 +10,11 @@ import tempfile
 import tty
 from pathlib import Path
 
+import program
+from program import Answer
+
 GOLDEN = Path(__file__).resolve().parent / "golden"
-COMMAND = [os.environ["PROGRAM"], GOLDEN / "small.quilt", GOLDEN / "small.txt"]
+DESIGN, SKETCH = GOLDEN / "small.quilt", GOLDEN / "small.txt"
 INSTRUCTIONS = (GOLDEN / "small.out").read_bytes()
 
 # Stet's runtime adds this in the build that `stet test` makes.
@@ -19,13 +22,13 @@ HARD_LINK_NOTICE = "A saved file had other names (hard links), which still have 
 
 
 def run(preview, **options):
-    """Returns the exit code and the message."""
-    done = subprocess.run(COMMAND + ["--preview", preview], stderr=subprocess.PIPE, timeout=30, **options)
-    return done.returncode, done.stderr.decode().removeprefix(HARD_LINK_NOTICE)
+    answer = program.run(DESIGN, SKETCH, "--preview", preview, timeout=30, **options)
+    answer.message = answer.message.removeprefix(HARD_LINK_NOTICE)
+    return answer
 
 
 def refusal(name):
-    return 2, f"quiltplan: {name}: the preview would overwrite the instructions\n"
+    return program.refusal(2, f"{name}: the preview would overwrite the instructions")
 
 
 # These are the shell's `> out` and `>> out`.
@@ -35,7 +38,7 @@ for mode, kept in [("wb", b""), ("ab", b"an earlier plan\n")]:
         assert run("out", stdout=out) == refusal("out")
     assert Path("out").read_bytes() == kept
 
-assert run("preview.png", stdout=subprocess.DEVNULL) == (0, "")
+assert run("preview.png", stdout=subprocess.DEVNULL) == Answer(0)
 PREVIEW = Path("preview.png").read_bytes()
 
 # Two files have the same name in different folders, and each has several other names.
@@ -71,33 +74,34 @@ for output, preview, mode in itertools.product(NAMES, NAMES + DESCRIPTORS + ["ne
         if is_one_file:
             assert answer == refusal(preview) and output.read_bytes() == held, case
         else:
-            assert answer == (0, "") and Path(preview).read_bytes() == PREVIEW, case
+            assert answer == Answer(0) and Path(preview).read_bytes() == PREVIEW, case
             assert output.read_bytes() == (held if mode == "ab" else b"") + INSTRUCTIONS, case
 
 # A file that has no name is no different.
 with tempfile.TemporaryFile(dir=".") as out:
     assert run("/dev/stdout", stdout=out) == refusal("/dev/stdout")
-    assert run("preview.png", stdout=out) == (0, "")
+    assert run("preview.png", stdout=out) == Answer(0)
     out.seek(0)
     assert out.read() == INSTRUCTIONS
 
 # Overwriting an input is still reported as that.
-Path("design").write_bytes(COMMAND[1].read_bytes())
+Path("design").write_bytes(DESIGN.read_bytes())
 with open("design", "ab") as out:
-    done = subprocess.run([COMMAND[0], "design", COMMAND[2], "-p", "design"], stdout=out, stderr=subprocess.PIPE)
-assert (done.returncode, done.stderr) == (2, b"quiltplan: design: the preview would overwrite an input\n")
+    answer = program.run("design", SKETCH, "-p", "design", stdout=out)
+assert answer == program.refusal(2, "design: the preview would overwrite an input")
 
 # Nothing is overwritten in a pipe, a socket, a terminal or /dev/null, so they may take both.
-assert subprocess.check_output(COMMAND + ["-p", "/dev/stdout"]) == PREVIEW + INSTRUCTIONS
-assert subprocess.check_output(COMMAND + ["-p", "preview.png"]) == INSTRUCTIONS
-assert run("/dev/null", stdout=subprocess.DEVNULL) == (0, "")
+assert run("/dev/null", stdout=subprocess.DEVNULL) == Answer(0)
 for preview, both in [("preview.png", INSTRUCTIONS), ("/dev/stdout", PREVIEW + INSTRUCTIONS)]:
+    with program.start(DESIGN, SKETCH, "-p", preview) as child:
+        assert child.stdout.read() == both and child.wait() == 0
+
     near, far = socket.socketpair()
-    with subprocess.Popen(COMMAND + ["-p", preview], stdout=far) as child:
+    with program.start(DESIGN, SKETCH, "-p", preview, stdout=far) as child:
         far.close()
         assert near.makefile("rb").read() == both and child.wait() == 0
 
     screen, terminal = pty.openpty()
     tty.setraw(terminal)
-    with subprocess.Popen(COMMAND + ["-p", preview], stdout=terminal) as child:
+    with program.start(DESIGN, SKETCH, "-p", preview, stdout=terminal) as child:
         assert open(screen, "rb", closefd=False).read(len(both)) == both and child.wait() == 0

@@ -7,7 +7,6 @@ run out, the quilt has to keep to the design, and it has to be the one in the pr
 import math
 import random
 import re
-import subprocess
 from collections import Counter
 from fractions import Fraction
 
@@ -94,9 +93,11 @@ def sew(design, printed):
     return columns
 
 
-def compare_with_preview(design, columns):
-    """Checks every pixel. Each shows the patch that's at its top left corner."""
-    palette, rows = pngs.read_preview("preview.png")
+def compare_with_preview(design, answer):
+    """Sews the quilt, and checks every pixel. Each shows the patch that's at its top left corner."""
+    assert answer.code == 0, answer
+    columns = sew(design, answer.printed)
+    palette, rows = pngs.read_preview(answer.preview)
     height = len(design["tube"]) * design["strip"]
     scale = 1600 / max(design["width"], height)
     assert (len(rows[0]), len(rows)) == (math.ceil(design["width"] * scale), math.ceil(height * scale))
@@ -131,7 +132,7 @@ for trials, fewest_strips, most_strips in [(150, 2, 40), (60, 41, 300), (5, 1601
         design = quilts.random_design(rng, rng.randint(fewest_strips, most_strips), 40)
         quilts.write_picture(rng, design)
         try:
-            compare_with_preview(design, sew(design, quilts.run(design, "--preview", "preview.png")))
+            compare_with_preview(design, quilts.run(design, with_preview=True))
         except AssertionError:
             print(design)
             raise
@@ -141,21 +142,24 @@ fitted = 0
 for _ in range(200):
     design = quilts.random_design(rng, rng.randint(2, 40), 40)
     quilts.write_picture(rng, design)
-    unlimited = quilts.run(design)
+    unlimited = quilts.plan(design).printed
     takes = quilts.tubes_in(unlimited)
     limit = max(takes - rng.choice([0, 1, 1, 1]), 1)
     design = quilts.with_limit(rng, design, limit)
     try:
-        printed = quilts.run(design, "--preview", "preview.png")
-        compare_with_preview(design, sew(design, printed))
+        answer = quilts.run(design, with_preview=True)
+        if answer.code != 0:
+            assert answer.code == 1 and limit < takes and f"needs at least {takes} tubes" in answer.message, answer
+            continue
+
+        compare_with_preview(design, answer)
+        printed = answer.printed
         if limit == takes:
             assert quilts.sections(printed)[2:] == quilts.sections(unlimited)[2:] and "Planned" not in printed
         else:
             line = f"Planned to fit {limit} tube{'s' * (limit > 1)}. With no limit, it would take {takes}."
             assert printed.splitlines()[2] == line
             fitted += 1
-    except subprocess.CalledProcessError as refusal:
-        assert refusal.returncode == 1 and limit < takes and f"needs at least {takes} tubes" in refusal.stderr, design
     except AssertionError:
         print(design)
         raise
@@ -177,42 +181,37 @@ def short_fabrics(design, tubes):
     return {letter: needs[letter] for letter in lengths if needs.get(letter, 0) > lengths[letter]}
 
 
-def all_but_amounts(printed):
+def all_but_amounts(answer):
     """Returns the rest of the instructions, and the preview."""
-    overview, cutting, *others = quilts.sections(printed)
-    with open("preview.png", "rb") as file:
-        return overview, [row[:3] for row in table(cutting)], others, file.read()
+    overview, cutting, *others = quilts.sections(answer.printed)
+    return overview, [row[:3] for row in table(cutting)], others, answer.preview
 
 
 def try_extra(design):
     """Runs a design without its extra and with it, and returns what became of the plan."""
-    try:
-        usual = quilts.run({key: design[key] for key in design if key != "extra"}, "--preview", "preview.png")
-    except subprocess.CalledProcessError:
-        usual = None
-    is_enough = usual and not short_fabrics(design, quilts.tubes_in(usual))
-    expected = usual and all_but_amounts(usual)
+    without_extra = quilts.run({key: design[key] for key in design if key != "extra"}, with_preview=True)
+    had_plan = without_extra.code == 0
+    is_enough = had_plan and not short_fabrics(design, quilts.tubes_in(without_extra.printed))
 
-    try:
-        printed = quilts.run(design, "--preview", "preview.png")
-    except subprocess.CalledProcessError as refusal:
-        assert refusal.returncode == 1 and not is_enough
-        needed = int(re.search(r"needs at least (\d+)", refusal.stderr)[1])
-        stated = re.findall(r"\((.)\) needs ([^,]*? (?:in|cm)) altogether", refusal.stderr)
+    answer = quilts.run(design, with_preview=True)
+    if answer.code != 0:
+        assert answer.code == 1 and not is_enough, answer
+        needed = int(re.search(r"needs at least (\d+)", answer.message)[1])
+        stated = re.findall(r"\((.)\) needs ([^,]*? (?:in|cm)) altogether", answer.message)
         short = {letter: length(amount) for letter, amount in stated}
-        assert short == short_fabrics(design, needed) and (short or not usual)
-        if usual:
+        assert short == short_fabrics(design, needed) and (short or not had_plan)
+        if had_plan:
             # Just what it's said to need will do.
             design = with_lengths(design, short)
-            sew(design, quilts.run(design))
+            sew(design, quilts.plan(design).printed)
         return "refused"
 
-    compare_with_preview(design, sew(design, printed))
+    compare_with_preview(design, answer)
     if is_enough:
-        assert all_but_amounts(printed) == expected
-        return "kept, fitted" if "Planned" in printed else "kept"
+        assert all_but_amounts(answer) == all_but_amounts(without_extra)
+        return "kept, fitted" if "Planned" in answer.printed else "kept"
 
-    limit = int(re.search(r"Planned to fit (\d+)", printed)[1])
+    limit = int(re.search(r"Planned to fit (\d+)", answer.printed)[1])
     assert not short_fabrics(design, limit) and short_fabrics(design, limit + 1)
     return "changed"
 
@@ -224,7 +223,7 @@ for _ in range(300):
     quilts.write_picture(rng, design)
     design["extra"] = Fraction(rng.randint(1, rng.choice([4, 400, 4000])), 400)
     if rng.random() < 0.85:
-        limit = max(quilts.tubes_in(quilts.run(design)) - rng.randrange(2), 1)
+        limit = max(quilts.tubes_in(quilts.plan(design).printed) - rng.randrange(2), 1)
         design = quilts.with_limit(rng, design, limit)
 
         # One fabric has just enough for the strips, or for the extra too, or is a tick short of that.
@@ -234,7 +233,7 @@ for _ in range(300):
         design = with_lengths(design, {letter: for_strips + to_spare})
     try:
         outcomes[try_extra(design)] += 1
-    except (AssertionError, subprocess.CalledProcessError):
+    except AssertionError:
         print(design)
         raise
 assert len(outcomes) == 4 and min(outcomes.values()) >= 10, outcomes

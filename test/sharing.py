@@ -1,11 +1,10 @@
 #!/usr/bin/env python3
 """Draws a quilt as each kind of PNG that's large enough for cores to share, and expects that quilt."""
-import os
 import random
-import subprocess
 import zlib
 
 import pngs
+import program
 import quilts
 
 TUBE = "KWWKKKWKWWWWK"
@@ -65,9 +64,8 @@ def check(color_type, depth, is_drawing):
     with open("picture.png", "wb") as out:
         out.write(file)
 
-    for cores in ["1", "4"]:
-        command = [os.environ["PROGRAM"], "design", "picture.png"]
-        printed = subprocess.check_output(command, text=True, env={**os.environ, "STET_CORES": cores})
+    for cores in [1, 4]:
+        printed = program.plan("design", "picture.png", cores=cores).printed
         found = [row[-1] for row in quilts.table(quilts.sections(printed)[4])]
         assert found == columns, (color_type, depth, is_drawing, cores)
 

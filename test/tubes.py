@@ -1,12 +1,10 @@
 #!/usr/bin/env python3
 """Gives the built program freak sets of rings, which it has to settle or give up on in good time."""
-import os
 import random
 import re
-import resource
-import subprocess
 from fractions import Fraction
 
+import program
 import quilts
 
 DOUBT = "Label each ring with its column.\nThese rings might fit in fewer tubes.\n\n"
@@ -14,7 +12,7 @@ rng = random.Random(1)
 
 
 def plan(widths, seam, fabric_width, grain, **options):
-    """Draws a sketch that only these columns match. Returns the instructions, and the seconds of work."""
+    """Draws a sketch that only these columns match, and returns the program's Answer."""
     with open("design", "w") as file:
         file.write(f"width {sum(widths)}\nstrip 2\nseam {seam}\nfabric-width {fabric_width}\nsteps 1 to 1\n")
         file.write("fabric A white White\nfabric B black Black\nwidths " + ", ".join(map(str, set(widths))))
@@ -22,9 +20,7 @@ def plan(widths, seam, fabric_width, grain, **options):
         for letters in ["AB", "BA"]:
             print("".join(letters[at % 2] * int(width / grain) for at, width in enumerate(widths)), file=file)
 
-    before = resource.getrusage(resource.RUSAGE_CHILDREN).ru_utime
-    printed = subprocess.check_output([os.environ["PROGRAM"], "design", "sketch"], text=True, **options)
-    return printed, resource.getrusage(resource.RUSAGE_CHILDREN).ru_utime - before
+    return program.plan("design", "sketch", **options)
 
 
 def first_fit(rings, length):
@@ -53,20 +49,20 @@ widths = []
 for _ in range(50):
     two = [rng.randint(1000, 1400) * hundredth for _ in range(2)]
     widths += two + [40 - 6 * seam - sum(two)]
-printed, seconds = plan(widths, seam, 40, hundredth)
-print(f"giving up: {seconds:.2f} s")
-assert DOUBT in printed and seconds < 5
-assert 50 <= tubes_in(printed, widths, seam, 40) <= first_fit([int((width + 2 * seam) * 100) for width in widths], 4000)
-assert plan(widths, seam, 40, hundredth, env={**os.environ, "STET_CORES": "1"})[0] == printed
+answer = plan(widths, seam, 40, hundredth)
+print(f"giving up: {answer.seconds:.2f} s")
+assert DOUBT in answer.printed and answer.seconds < 5
+assert 50 <= tubes_in(answer.printed, widths, seam, 40) <= first_fit([int((width + 2 * seam) * 100) for width in widths], 4000)
+assert plan(widths, seam, 40, hundredth, cores=1) == answer
 
 # These are too finely measured for a blend, and trying them goes as deep as the search may.
 widths, seam = [hundredth * count for count in [3, 2, 2] * 6000], Fraction(600_001, 400)
 fabric_width = 6 * seam + 7 * hundredth
-printed, seconds = plan(widths, seam, fabric_width, hundredth)
-assert DOUBT in printed and seconds < 5 and tubes_in(printed, widths, seam, fabric_width) == 7000
+answer = plan(widths, seam, fabric_width, hundredth)
+assert DOUBT in answer.printed and answer.seconds < 5 and tubes_in(answer.printed, widths, seam, fabric_width) == 7000
 
 # As many slices as there can be, in rings that first fit would cut from 41,667 tubes.
 widths, seam = [hundredth * count for count in [3, 2, 2] * 35_714], hundredth / 2
-printed, seconds = plan(widths, seam, 10 * hundredth, hundredth)
-print(f"{len(widths)} rings: {seconds:.2f} s")
-assert DOUBT not in printed and tubes_in(printed, widths, seam, 10 * hundredth) == 35_714
+answer = plan(widths, seam, 10 * hundredth, hundredth)
+print(f"{len(widths)} rings: {answer.seconds:.2f} s")
+assert DOUBT not in answer.printed and tubes_in(answer.printed, widths, seam, 10 * hundredth) == 35_714

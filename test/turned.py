@@ -1,14 +1,12 @@
 #!/usr/bin/env python3
 """Stores pictures turned and mirrored, with a tag that says so, and expects the upright plan and preview."""
-import os
 import random
-import resource
 import struct
-import subprocess
 import zlib
 from pathlib import Path
 
 import pngs
+import program
 import quilts
 
 rng = random.Random(1)
@@ -30,16 +28,17 @@ def stored_as(rows, orientation):
 
 
 def answer(file, is_piped=False):
-    """Uses the last design, and returns the instructions and the preview."""
+    """Uses the last design."""
+    if is_piped:
+        return program.plan("design", "/dev/stdin", piped=file, with_preview=True)
     Path("picture").write_bytes(file)
-    command = [os.environ["PROGRAM"], "design", "/dev/stdin" if is_piped else "picture", "-p", "preview.png"]
-    return subprocess.check_output(command, input=file if is_piped else b""), Path("preview.png").read_bytes()
+    return program.plan("design", "picture", with_preview=True)
 
 
 for _ in range(30):
     design = quilts.random_design(rng, rng.randint(2, 40), 20)
     rows = quilts.write_picture(rng, design)
-    expected = quilts.run(design, "-p", "preview.png").encode(), Path("preview.png").read_bytes()
+    expected = quilts.plan(design, with_preview=True)
     for orientation in range(1, 9):
         file = pngs.encode(stored_as(rows, orientation), 8, 6, rng.randrange(2), b"", rng)
         assert answer(tagged(file, orientation), rng.random() < 0.2) == expected, (design, orientation)
@@ -50,11 +49,6 @@ def gray_file(rows):
     return pngs.assemble(len(rows[0]), len(rows), 8, 0, stream)
 
 
-def timed_answer(file):
-    before = resource.getrusage(resource.RUSAGE_CHILDREN).ru_utime
-    return answer(file), resource.getrusage(resource.RUSAGE_CHILDREN).ru_utime - before
-
-
 # These are large enough for cores to share. The second quilt has the most slices that any can.
 for name, settings, width, height in [
     ("king size", "width 120\nwidths 1/4 to 6 by 1/16\ntube " + "KWWGK" * 48, 1500, 2000),
@@ -63,8 +57,8 @@ for name, settings, width, height in [
     fabrics = "fabric K black Black\nfabric G gray Gray\nfabric W white White\n"
     Path("design").write_text(f"{settings}\nstrip 1/2\nsteps 0 to 9\n{fabrics}")
     rows = [rng.randbytes(width) for _ in range(height)]
-    expected, usual = timed_answer(gray_file(rows))
+    upright = answer(gray_file(rows))
     for orientation in [3, 6]:
-        found, seconds = timed_answer(tagged(gray_file(stored_as(rows, orientation)), orientation))
-        print(f"{name}, with orientation {orientation}: {seconds:.2f} s, and {usual:.2f} s upright")
-        assert found == expected and seconds < 3 * usual + 1
+        found = answer(tagged(gray_file(stored_as(rows, orientation)), orientation))
+        print(f"{name}, with orientation {orientation}: {found.seconds:.2f} s, and {upright.seconds:.2f} s upright")
+        assert found == upright and found.seconds < 3 * upright.seconds + 1
