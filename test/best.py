@@ -165,21 +165,15 @@ def check(design, picture, tries_limits=False):
 for trials, fewest_strips, most_strips, most_columns in [(100, 2, 12, 12), (25, 30, 70, 6), (2, 257, 300, 3)]:
     for _ in range(trials):
         design = quilts.random_design(rng, rng.randint(fewest_strips, most_strips), most_columns)
-        try:
+        with quilts.showing(design):
             check(design, quilts.write_picture(rng, design))
-        except AssertionError:
-            print(design)
-            raise
 
 # Each of these is also fitted to every limit that its best plan misses, down to one that no plan meets.
 fitted = 0
 for _ in range(130):
     design = quilts.random_design(rng, rng.randint(2, 6), 8)
-    try:
+    with quilts.showing(design):
         fitted += check(design, quilts.write_picture(rng, design), tries_limits=True)
-    except AssertionError:
-        print(design)
-        raise
 assert fitted >= 40, fitted
 
 
@@ -207,9 +201,6 @@ for _ in range(200):
     design = quilts.random_design(rng, rng.randint(2, 6), 8)
     picture = write_faint_picture(design)
     opacities[highest_opacity(design, picture)] += 1
-    try:
+    with quilts.showing(design):
         fitted += check(design, picture, tries_limits=True)
-    except AssertionError:
-        print(design)
-        raise
 assert min(opacities[0], opacities[7], opacities[8]) >= 10 and fitted >= 10, (opacities, fitted)

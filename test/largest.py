@@ -51,7 +51,7 @@ assert program.run("design", "photo.png", cores=1) == Answer(0, from_photo)
 assert program.run("design", "/dev/stdin", piped=photo) == Answer(0, from_photo)
 
 # A pipe's first 64 MB are held, and the cores take turns to read the rest.
-padded = photo[:33] + pngs.chunk(b"tEXt", bytes((64 << 20) - len(photo) // 2)) + photo[33:]
+padded = pngs.with_chunk(photo, b"tEXt", bytes((64 << 20) - len(photo) // 2))
 assert program.run("design", "/dev/stdin", piped=padded) == Answer(0, from_photo)
 assert program.run("design", "/dev/stdin", piped=padded[:-1000]) == refusal(2, "/dev/stdin: the PNG is incomplete")
 

@@ -75,8 +75,8 @@ for case in range(40):
 # A long PNG gets its plan through a pipe, wherever in it the rows come.
 gray = (PROJECT / "test/golden/gray.png").read_bytes()
 for megabytes in [63, 64, 100]:
-    comment = pngs.chunk(b"tEXt", bytes((megabytes << 20) - 1000))
-    assert piped_answer(gray[:33] + comment + gray[33:]) == answer(gray, len(gray)), megabytes
+    padded = pngs.with_chunk(gray, b"tEXt", bytes((megabytes << 20) - 1000))
+    assert piped_answer(padded) == answer(gray, len(gray)), megabytes
 
 # A long sketch is read to its end, and long text is still text when it's cut inside a character.
 rows = [b"W" * 5000 + b"K" * 5000 + b"\n", b"K" * 5000 + b"W" * 5000 + b"\n"]

@@ -4,9 +4,9 @@ import os
 import random
 
 import pngs
-import program
+import two_tone
+from two_tone import TUBE
 
-TUBE = "KWWKKKWKWWWWK"
 rng = random.Random(1)
 
 
@@ -21,23 +21,13 @@ def noisy_pixel(letter, depth, color_type):
 
 
 def check(color_type, depth, interlace, count, zoom):
-    openings = [rng.randrange(len(TUBE)) for _ in range(count)]
-    columns = [TUBE[opening:] + TUBE[:opening] for opening in openings]
+    columns = [two_tone.column(rng.randrange(len(TUBE))) for _ in range(count)]
     pixels = [
         [noisy_pixel(columns[x // zoom][y // zoom], depth, color_type) for x in range(count * zoom)]
         for y in range(len(TUBE) * zoom)
     ]
-    grays = [index * 255 // (2**depth - 1) for index in range(2**depth)] if color_type == 3 else []
-    palette = bytes(gray for gray in grays for _ in range(3))
-    with open("picture.png", "wb") as file:
-        file.write(pngs.encode(pixels, depth, color_type, interlace, palette, rng))
-    with open("design", "w") as file:
-        file.write(f"width {count}\nstrip 1\nwidths 1\nsteps 0 to 6\ntube {TUBE}\n")
-        file.write("fabric K black Black\nfabric W white White\n")
-
-    printed = program.plan("design", "picture.png").printed
-    found = [line.split()[-1] for line in printed.splitlines() if "upright" in line]
-    assert found == columns, (color_type, depth, interlace, count, zoom)
+    file = pngs.encode(pixels, depth, color_type, interlace, two_tone.palette(depth, color_type), rng)
+    assert two_tone.planned_columns(file, count) == columns, (color_type, depth, interlace, count, zoom)
 
 
 for color_type, depths in pngs.DEPTHS.items():

@@ -2,6 +2,7 @@
 import struct
 import zlib
 
+SIGNATURE = b"\x89PNG\r\n\x1a\n"
 CHANNELS = {0: 1, 2: 3, 3: 1, 4: 2, 6: 4}
 DEPTHS = {0: [1, 2, 4, 8, 16], 2: [8, 16], 3: [1, 2, 4, 8], 4: [8, 16], 6: [8, 16]}
 ADAM7 = [(0, 0, 8, 8), (4, 0, 8, 8), (0, 4, 4, 8), (2, 0, 4, 4), (0, 2, 2, 4), (1, 0, 2, 2), (0, 1, 1, 2)]
@@ -16,7 +17,13 @@ def assemble(width, height, depth, color_type, stream, interlace=0, palette=b"")
     half = len(stream) // 2
     chunks = [(b"IHDR", header)] + ([(b"PLTE", palette)] if palette else [])
     chunks += [(b"IDAT", stream[:half]), (b"IDAT", stream[half:]), (b"IEND", b"")]
-    return b"\x89PNG\r\n\x1a\n" + b"".join(chunk(*each) for each in chunks)
+    return SIGNATURE + b"".join(chunk(*each) for each in chunks)
+
+
+def with_chunk(file, kind, body):
+    """Adds a chunk just after the signature and the header."""
+    at = len(SIGNATURE) + len(chunk(b"IHDR", bytes(13)))
+    return file[:at] + chunk(kind, body) + file[at:]
 
 
 def predict(kind, left, up, corner):
@@ -49,7 +56,7 @@ def encode(pixels, depth, color_type, interlace, palette, rng):
 
 def read_preview(file):
     """Returns the palette as #rrggbb, and the rows of indexes into it."""
-    rest, chunks = file[8:], {}
+    rest, chunks = file[len(SIGNATURE):], {}
     while rest:
         (size,) = struct.unpack(">I", rest[:4])
         kind, body = rest[4:8], rest[8:8 + size]

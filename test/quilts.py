@@ -1,4 +1,5 @@
 """Makes random designs and pictures for the scripts, plans them, and reads the instructions."""
+import contextlib
 import re
 from fractions import Fraction
 
@@ -50,6 +51,16 @@ def random_design(rng, strips, most_columns):
         "steps": (fewest, fewest + rng.choice([0, 1, 3, rng.randint(0, strips // 2), strips])),
         "turn": rng.choice(["yes", "no"]),
     }
+
+
+@contextlib.contextmanager
+def showing(design):
+    """Prints the design if a check of it fails."""
+    try:
+        yield
+    except Exception:
+        print(design)
+        raise
 
 
 def write_picture(rng, design):

@@ -131,11 +131,8 @@ for trials, fewest_strips, most_strips in [(150, 2, 40), (60, 41, 300), (5, 1601
     for _ in range(trials):
         design = quilts.random_design(rng, rng.randint(fewest_strips, most_strips), 40)
         quilts.write_picture(rng, design)
-        try:
+        with quilts.showing(design):
             compare_with_preview(design, quilts.run(design, with_preview=True))
-        except AssertionError:
-            print(design)
-            raise
 
 # These have a limit that their best plan meets, or one tube less.
 fitted = 0
@@ -146,7 +143,7 @@ for _ in range(200):
     takes = quilts.tubes_in(unlimited)
     limit = max(takes - rng.choice([0, 1, 1, 1]), 1)
     design = quilts.with_limit(rng, design, limit)
-    try:
+    with quilts.showing(design):
         answer = quilts.run(design, with_preview=True)
         if answer.code != 0:
             assert answer.code == 1 and limit < takes and f"needs at least {takes} tubes" in answer.message, answer
@@ -160,9 +157,6 @@ for _ in range(200):
             line = f"Planned to fit {limit} tube{'s' * (limit > 1)}. With no limit, it would take {takes}."
             assert printed.splitlines()[2] == line
             fitted += 1
-    except AssertionError:
-        print(design)
-        raise
 assert fitted >= 40, fitted
 
 
@@ -231,9 +225,6 @@ for _ in range(300):
         for_strips = limit * design["tube"].count(letter) * (design["strip"] + 2 * design["seam"])
         to_spare = rng.choice([0, design["extra"], design["extra"], design["extra"] - Fraction(1, 400)])
         design = with_lengths(design, {letter: for_strips + to_spare})
-    try:
+    with quilts.showing(design):
         outcomes[try_extra(design)] += 1
-    except AssertionError:
-        print(design)
-        raise
 assert len(outcomes) == 4 and min(outcomes.values()) >= 10, outcomes

@@ -4,10 +4,9 @@ import random
 import zlib
 
 import pngs
-import program
-import quilts
+import two_tone
+from two_tone import TUBE
 
-TUBE = "KWWKKKWKWWWWK"
 COLUMNS = 50
 
 # The program shares a file from this size, and takes it for a drawing if it shrank this many times.
@@ -47,32 +46,23 @@ def stored_rows(columns, depth, color_type, is_drawing, patch_bytes, patch_rows)
 
 
 def check(color_type, depth, is_drawing):
-    columns = [TUBE[opening:] + TUBE[:opening] for opening in rng.choices(range(len(TUBE)), k=COLUMNS)]
+    columns = [two_tone.column(opening) for opening in rng.choices(range(len(TUBE)), k=COLUMNS)]
     patch_bytes, patch_rows = (120, 320) if is_drawing else (48, 80)
     rows = b"".join(stored_rows(columns, depth, color_type, is_drawing, patch_bytes, patch_rows))
     packer = zlib.compressobj(1, memLevel=3 if is_drawing else 8, strategy=zlib.Z_RLE if is_drawing else 0)
     stream = packer.compress(rows) + packer.flush()
 
-    grays = [index * 255 // (2**depth - 1) for index in range(2**depth)] if color_type == 3 else []
     width = COLUMNS * patch_bytes * 8 // (depth * pngs.CHANNELS[color_type])
-    palette = bytes(gray for gray in grays for _ in range(3))
+    palette = two_tone.palette(depth, color_type)
     file = pngs.assemble(width, len(TUBE) * patch_rows, depth, color_type, stream, 0, palette)
     if is_drawing:
         # A long comment makes up the size, as a color profile or a thumbnail would.
-        file = file[:33] + pngs.chunk(b"tEXt", b"Comment\0".ljust(SHARED_SIZE - len(file))) + file[33:]
+        file = pngs.with_chunk(file, b"tEXt", b"Comment\0".ljust(SHARED_SIZE - len(file)))
     assert len(file) >= SHARED_SIZE and (len(rows) // FLAT_RATIO > len(file)) == is_drawing
-    with open("picture.png", "wb") as out:
-        out.write(file)
 
     for cores in [1, 4]:
-        printed = program.plan("design", "picture.png", cores=cores).printed
-        found = [row[-1] for row in quilts.table(quilts.sections(printed)[4])]
-        assert found == columns, (color_type, depth, is_drawing, cores)
+        assert two_tone.planned_columns(file, COLUMNS, cores=cores) == columns, (color_type, depth, is_drawing, cores)
 
-
-with open("design", "w") as design:
-    design.write(f"width {COLUMNS}\nstrip 1\nwidths 1\nsteps 0 to 6\ntube {TUBE}\n")
-    design.write("fabric K black Black\nfabric W white White\n")
 
 for color_type, depths in pngs.DEPTHS.items():
     for depth in depths:

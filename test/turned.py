@@ -15,7 +15,7 @@ rng = random.Random(1)
 def tagged(file, orientation):
     mark, order = rng.choice([(b"MM", ">"), (b"II", "<")])
     exif = mark + struct.pack(order + "HIHHHIHHI", 42, 8, 1, 0x112, 3, 1, orientation, 0, 0)
-    return file[:33] + pngs.chunk(b"eXIf", exif) + file[33:]
+    return pngs.with_chunk(file, b"eXIf", exif)
 
 
 def stored_as(rows, orientation):
