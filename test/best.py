@@ -80,100 +80,142 @@ def distance(cell, color):
     return min(math.floor(apart * opacity + 0.5), 255)
 
 
-def check(design, picture, tries_limits=False):
-    """Returns how many fitted plans it checked."""
-    tube, strips = design["tube"], len(design["tube"])
-    cell_width = cell_width_of(design)
-    slices = int(design["width"] / cell_width)
-    spans = [int(width / cell_width) for width in design["widths"]]
+class Scoring:
+    """What each column would score against a picture, and which may be neighbors."""
 
-    # A ring is a seam and a way up, and has these fabrics from the top.
-    rings = {(seam, "upright"): tube[seam:] + tube[:seam] for seam in range(strips)}
-    if design["turn"] == "yes":
-        rings |= {(seam, "upside down"): fabrics[::-1] for (seam, _), fabrics in rings.items()}
+    def __init__(self, design, picture):
+        tube, (fewest, most) = design["tube"], design["steps"]
+        self.design, self.strips = design, len(tube)
+        self.cell_width = cell_width_of(design)
+        self.slices = int(design["width"] / self.cell_width)
+        self.spans = [int(width / self.cell_width) for width in design["widths"]]
+        seams = range(self.strips)
+        self.neighbors = [
+            [other for other in seams if fewest <= min((seam - other) % self.strips, (other - seam) % self.strips) <= most]
+            for seam in seams
+        ]
 
-    left_of = {ring: [0] for ring in rings}
-    for cells in cells_of(picture, slices, strips):
-        distances = [{letter: distance(cell, color) for letter, color in design["colors"].items()} for cell in cells]
-        for ring, fabrics in rings.items():
-            left_of[ring].append(left_of[ring][-1] + sum(map(dict.get, distances, fabrics)))
+        # A ring is a seam and a way up, and has these fabrics from the top.
+        self.rings = {(seam, "upright"): tube[seam:] + tube[:seam] for seam in seams}
+        if design["turn"] == "yes":
+            self.rings |= {(seam, "upside down"): fabrics[::-1] for (seam, _), fabrics in self.rings.items()}
 
-    def score(ring, left, right):
-        return left_of[ring][right] - left_of[ring][left] + (1 if ring[1] == "upright" else 2)
+        self.left_of = {ring: [0] for ring in self.rings}
+        for cells in cells_of(picture, self.slices, self.strips):
+            distances = [{letter: distance(cell, color) for letter, color in design["colors"].items()} for cell in cells]
+            for ring, fabrics in self.rings.items():
+                self.left_of[ring].append(self.left_of[ring][-1] + sum(map(dict.get, distances, fabrics)))
 
-    def may_follow(seam, other):
-        return design["steps"][0] <= min((seam - other) % strips, (other - seam) % strips) <= design["steps"][1]
+    def of_column(self, ring, left, right):
+        return self.left_of[ring][right] - self.left_of[ring][left] + (1 if ring[1] == "upright" else 2)
 
-    # For each edge and seam, this is the best score to its left if the next ring is opened there.
-    neighbors = [[other for other in range(strips) if may_follow(seam, other)] for seam in range(strips)]
-    before = [[0] * strips]
-    for edge in range(1, slices + 1):
-        ending = [math.inf] * strips
-        for ring in rings:
-            scores = [before[edge - span][ring[0]] + score(ring, edge - span, edge) for span in spans if span <= edge]
-            ending[ring[0]] = min([ending[ring[0]], *scores])
-        before.append([min(ending[other] for other in others) for others in neighbors])
-
-    warnings = [TOO_FAINT] * (highest_opacity(design, picture) < 8)
-
-    def printed_score(printed):
-        assert quilts.sections(printed)[0].strip().splitlines()[2 + ("Planned to fit" in printed):] == warnings
+    def of_plan(self, printed):
         total, left, last_seam = 0, 0, None
         for _, width, between, _, way_up, _ in quilts.table(quilts.sections(printed)[4]):
-            seam, span = int(between.split()[-1]) - 1, quilts.length(width) / cell_width
-            assert span in spans and (last_seam is None or may_follow(seam, last_seam))
-            total += score((seam, way_up), left, left + int(span))
+            seam, span = int(between.split()[-1]) - 1, quilts.length(width) / self.cell_width
+            assert span in self.spans and (last_seam is None or last_seam in self.neighbors[seam])
+            total += self.of_column((seam, way_up), left, left + int(span))
             left, last_seam = left + int(span), seam
 
-        assert left == slices
+        assert left == self.slices
         return total
 
-    printed = quilts.plan(design).printed
-    assert printed_score(printed) == min(ending), (printed_score(printed), min(ending))
-    if not tries_limits:
-        return 0
+    def before_each_seam(self, ending):
+        """Takes the best score that ends with each seam, and returns the best that may go before each."""
+        return [min(ending[other] for other in others) for others in self.neighbors]
+
+
+def best_score(scoring):
+    # For each edge and seam, this is the best score to its left if the next ring is opened there.
+    before = [[0] * scoring.strips]
+    for edge in range(1, scoring.slices + 1):
+        ending = [math.inf] * scoring.strips
+        for ring in scoring.rings:
+            lefts = [edge - span for span in scoring.spans if span <= edge]
+            scores = [before[left][ring[0]] + scoring.of_column(ring, left, edge) for left in lefts]
+            ending[ring[0]] = min([ending[ring[0]], *scores])
+        before.append(scoring.before_each_seam(ending))
+    return min(ending)
+
+
+def best_scores_in_order(scoring):
+    """Returns the best score for each number of tubes that column order can take."""
+    seam_allowances, fabric_width = int(800 * scoring.design["seam"]), int(400 * scoring.design["fabric_width"])
 
     # For each edge, this has the best scores for each number of tubes that column order has begun,
     # and each length that's left of the last.
-    seam_allowances, fabric_width = int(800 * design["seam"]), int(400 * design["fabric_width"])
-    endings = [{} for _ in range(slices + 1)]
-    endings[0][0, 0] = [0] * strips
-    for left in range(slices):
+    endings = [{} for _ in range(scoring.slices + 1)]
+    endings[0][0, 0] = [0] * scoring.strips
+    for left in range(scoring.slices):
         for (tubes, room), ending in endings[left].items():
-            before = [min(ending[other] for other in others) for others in neighbors]
-            for span in (span for span in spans if left + span <= slices):
-                cut_width = int(400 * cell_width) * span + seam_allowances
+            before = scoring.before_each_seam(ending)
+            for span in (span for span in scoring.spans if left + span <= scoring.slices):
+                cut_width = int(400 * scoring.cell_width) * span + seam_allowances
                 state = (tubes, room - cut_width) if cut_width <= room else (tubes + 1, fabric_width - cut_width)
-                best = endings[left + span].setdefault(state, [math.inf] * strips)
-                for ring in rings:
-                    best[ring[0]] = min(best[ring[0]], before[ring[0]] + score(ring, left, left + span))
+                best = endings[left + span].setdefault(state, [math.inf] * scoring.strips)
+                for ring in scoring.rings:
+                    best[ring[0]] = min(best[ring[0]], before[ring[0]] + scoring.of_column(ring, left, left + span))
 
-    fewest, takes = min(tubes for tubes, _ in endings[slices]), quilts.tubes_in(printed)
-    for limit in range(max(fewest - 1, 1), takes):
-        answer = quilts.run(quilts.with_limit(rng, design, limit))
-        if limit < fewest:
-            assert answer.code == 1 and f"needs at least {fewest} tubes" in answer.message, answer
-            continue
-        assert answer.code == 0, answer
-        fitted = answer.printed
-        best = min(min(ending) for (tubes, _), ending in endings[slices].items() if tubes <= limit)
-        assert printed_score(fitted) == best and quilts.tubes_in(fitted) <= limit, limit
-    return takes - fewest
+    scores = {}
+    for (tubes, _), ending in endings[-1].items():
+        scores[tubes] = min(scores.get(tubes, math.inf), *ending)
+    return scores
+
+
+def check_best(scoring):
+    """Returns the instructions for the plan with no limit."""
+    printed = quilts.plan(scoring.design).printed
+    found, expected = scoring.of_plan(printed), best_score(scoring)
+    assert found == expected, (found, expected)
+    return printed
+
+
+def check_fitted(scoring, takes):
+    """Tries each limit below `takes` tubes, down to one that no plan meets. Returns the fitted plans."""
+    scores, plans = best_scores_in_order(scoring), []
+    fewest = min(scores)
+    if fewest > 1:
+        answer = quilts.run(quilts.with_limit(rng, scoring.design, fewest - 1))
+        assert answer.code == 1 and f"needs at least {fewest} tubes" in answer.message, answer
+
+    for limit in range(fewest, takes):
+        printed = quilts.plan(quilts.with_limit(rng, scoring.design, limit)).printed
+        best = min(score for tubes, score in scores.items() if tubes <= limit)
+        assert scoring.of_plan(printed) == best and quilts.tubes_in(printed) <= limit, limit
+        plans.append(printed)
+    return plans
+
+
+def check_warning(design, picture, plans):
+    warnings = [TOO_FAINT] * (highest_opacity(design, picture) < 8)
+    for printed in plans:
+        assert quilts.sections(printed)[0].strip().splitlines()[2 + ("Planned to fit" in printed):] == warnings
+
+
+def check_every_limit(design, picture):
+    """Checks the plan with no limit, and the fitted ones. Returns how many of those there were."""
+    scoring = Scoring(design, picture)
+    printed = check_best(scoring)
+    fitted = check_fitted(scoring, quilts.tubes_in(printed))
+    check_warning(design, picture, [printed, *fitted])
+    return len(fitted)
 
 
 # The longer tubes take more than one shuffle for a row, and the longest more than one batch of rows.
 for trials, fewest_strips, most_strips, most_columns in [(100, 2, 12, 12), (25, 30, 70, 6), (2, 257, 300, 3)]:
     for _ in range(trials):
         design = quilts.random_design(rng, rng.randint(fewest_strips, most_strips), most_columns)
+        picture = quilts.write_picture(rng, design)
         with quilts.showing(design):
-            check(design, quilts.write_picture(rng, design))
+            printed = check_best(Scoring(design, picture))
+            check_warning(design, picture, [printed])
 
 # Each of these is also fitted to every limit that its best plan misses, down to one that no plan meets.
 fitted = 0
 for _ in range(130):
     design = quilts.random_design(rng, rng.randint(2, 6), 8)
     with quilts.showing(design):
-        fitted += check(design, quilts.write_picture(rng, design), tries_limits=True)
+        fitted += check_every_limit(design, quilts.write_picture(rng, design))
 assert fitted >= 40, fitted
 
 
@@ -202,5 +244,5 @@ for _ in range(200):
     picture = write_faint_picture(design)
     opacities[highest_opacity(design, picture)] += 1
     with quilts.showing(design):
-        fitted += check(design, picture, tries_limits=True)
+        fitted += check_every_limit(design, picture)
 assert min(opacities[0], opacities[7], opacities[8]) >= 10 and fitted >= 10, (opacities, fitted)
