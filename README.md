@@ -36,7 +36,7 @@ With `turn yes`, the stripes can jump beside a turned column, because a step is 
 ## The picture
 It's a PNG, or a text sketch in the fabrics' letters, like examples/wave.txt. A sketch may be up to 256 MB. The picture is stretched to fill the quilt. Any fabric will do where a PNG is transparent or a sketch has a dot, so you can draw just the line that one fabric should follow. Every column has all of the tube's strips, so waves, ridges and ribbons come out well, and closed shapes don't.
 
-A PNG is turned or mirrored as its orientation tag says, so a photograph is planned the way up that it was taken. All eight orientations are read, in either byte order. Only the first eXIf chunk counts, and only if it comes before the rows. If it has no orientation that can be understood, the picture is read as it's stored.
+A PNG is rotated or mirrored as its orientation tag says, so a photograph is planned the way up that it was taken. All eight orientations are read, in either byte order. Only the first eXIf chunk counts, and only if it comes before the rows. If it has no orientation that can be understood, the picture is read as it's stored.
 
 In a sketch, use dots to move letters over. You may indent it, but every row has to begin with exactly the same spaces and tabs as the first, or it's refused. Blank lines and trailing spaces are ignored.
 
@@ -75,7 +75,7 @@ Rings go to the first tube with room. Unless their total width shows that's the 
 
 To fit a plan to a limit, a second dynamic program also follows how far along the tubes the rings have come (src/fitting.stet). A plan's widths could be rearranged to suit any cutting, so column order also gives the fewest tubes that any plan can take (src/column_order.stet).
 
-A PNG is decompressed a piece at a time, straight into the slices, and a large one is shared among the cores (src/png_jobs.stet). The preview is written from runs of color. So neither is held as pixels, unless the PNG is interlaced. A turned PNG is sliced as it's stored, and then its cells are put upright (src/orientation.stet).
+A PNG is decompressed a piece at a time, straight into the slices, and a large one is shared among the cores (src/png_jobs.stet). The preview is written from runs of color. So neither is held as pixels, unless the PNG is interlaced. A rotated PNG is sliced as it's stored, and then its cells are put upright (src/orientation.stet).
 
 `slow/round.py out/quiltplan` times 200 king-size quilts, of 96 to 120 inches and 48 to 240 strips. On four cores, each with its preview, they average:
 
@@ -127,7 +127,7 @@ Those proofs rule out a wrong answer, and not a crash. **Proved never to crash:*
 - The nearest widths that are suggested for a design that's refused.
 - Writing the numbers out as instructions, and writing the preview's palette, compressed rows and checksums. test/sew.py follows the instructions for 215 random designs, with sketches and PNGs and with tubes of up to thousands of strips, and tries 200 more with limits on tubes and fabric. It compares each quilt with every pixel of its preview.
 - Reading designs, sketches and PNGs, and refusing damaged ones. The PNG reader is compared with a plain one, on one core and on several, with its jobs in random orders. Every color type and depth is shared among cores, as noise and as a drawing.
-- That a picture with an orientation tag gets the plan and preview of that picture stored upright. test/turned.py stores 30 random pictures in all eight ways, and other tests compare their cells, and try faulty tags.
+- That a picture with an orientation tag gets the plan and preview of that picture stored upright. test/orientation.py stores 30 random pictures in all eight ways, and other tests compare their cells, and try faulty tags.
 - That the compression makes no difference. test/compression.py compresses 24 drawings of pen strokes in 15 ways each, and expects the same plan and preview. With the stream damaged, it expects that plan or a refusal.
 - That a wrong design or picture is refused even if it's larger than memory, or endless (test/oversized.py). Other tests limit the memory for reading a design's widths, a sketch's lines and a PNG's chunks.
 - That the preview never overwrites the instructions. test/redirect.py sends both to files by many names and links. The program can't tell where a pipe leads, so `-p out | tee out` isn't refused.

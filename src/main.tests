@@ -242,7 +242,7 @@ test "a sketch whose rows are all indented alike keeps its shape" with scenarios
   })
 }
 
-test "a picture that's tagged as turned gets its upright plan and preview" with scenarios {
+test "a picture that's tagged as rotated gets its upright plan and preview" with scenarios {
   with_tool(() => {
     upright = run_on(ribbon_design, golden_file("upright.png"))
     preview = read_file_bytes("out.png")

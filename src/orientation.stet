@@ -1,4 +1,4 @@
-// Puts a picture upright that's stored turned or mirrored.
+// Puts a picture upright that's stored rotated or mirrored.
 //
 // An average is the same whichever way up its pixels are. So the picture is sliced as it's stored,
 // and only its cells are moved.

@@ -114,7 +114,7 @@ def plan(design, **options):
 
 
 def tubes_in(printed):
-    return int(re.search(r"SEW (\d+)", printed)[1])
+    return int(re.search(r"SEW ([\d,]+)", printed)[1].replace(",", ""))
 
 
 def with_limit(rng, design, tubes):

@@ -1,7 +1,6 @@
 #!/usr/bin/env python3
 """Gives the built program freak sets of rings, which it has to settle or give up on in good time."""
 import random
-import re
 from fractions import Fraction
 
 import program
@@ -31,16 +30,15 @@ def first_fit(rings, length):
     return len(rooms)
 
 
-def tubes_in(printed, widths, seam, fabric_width):
+def check_rings(printed, widths, seam, fabric_width):
     """Checks that every column has its ring, and that no tube runs out."""
-    rooms = [fabric_width] * int(re.search(r"SEW ([\d,]+)", printed)[1].replace(",", ""))
+    rooms = [fabric_width] * quilts.tubes_in(printed)
     rings = []
     for tube, cut_width, _, labels in quilts.table(quilts.sections(printed)[3]):
         for label in labels.split(", "):
             rings.append((int(label), quilts.length(cut_width) - 2 * seam))
             rooms[int(tube) - 1] -= quilts.length(cut_width)
     assert sorted(rings) == list(enumerate(widths, 1)) and min(rooms) >= 0
-    return len(rooms)
 
 
 # Over a hundred rings of different widths fill their tubes exactly, three to each.
@@ -52,17 +50,20 @@ for _ in range(50):
 answer = plan(widths, seam, 40, hundredth)
 print(f"giving up: {answer.seconds:.2f} s")
 assert DOUBT in answer.printed and answer.seconds < 5
-assert 50 <= tubes_in(answer.printed, widths, seam, 40) <= first_fit([int((width + 2 * seam) * 100) for width in widths], 4000)
+check_rings(answer.printed, widths, seam, 40)
+assert 50 <= quilts.tubes_in(answer.printed) <= first_fit([int((width + 2 * seam) * 100) for width in widths], 4000)
 assert plan(widths, seam, 40, hundredth, cores=1) == answer
 
 # These are too finely measured for a blend, and trying them goes as deep as the search may.
 widths, seam = [hundredth * count for count in [3, 2, 2] * 6000], Fraction(600_001, 400)
 fabric_width = 6 * seam + 7 * hundredth
 answer = plan(widths, seam, fabric_width, hundredth)
-assert DOUBT in answer.printed and answer.seconds < 5 and tubes_in(answer.printed, widths, seam, fabric_width) == 7000
+assert DOUBT in answer.printed and answer.seconds < 5 and quilts.tubes_in(answer.printed) == 7000
+check_rings(answer.printed, widths, seam, fabric_width)
 
 # As many slices as there can be, in rings that first fit would cut from 41,667 tubes.
 widths, seam = [hundredth * count for count in [3, 2, 2] * 35_714], hundredth / 2
 answer = plan(widths, seam, 10 * hundredth, hundredth)
 print(f"{len(widths)} rings: {answer.seconds:.2f} s")
-assert DOUBT not in answer.printed and tubes_in(answer.printed, widths, seam, 10 * hundredth) == 35_714
+assert DOUBT not in answer.printed and quilts.tubes_in(answer.printed) == 35_714
+check_rings(answer.printed, widths, seam, 10 * hundredth)

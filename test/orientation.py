@@ -1,5 +1,5 @@
 #!/usr/bin/env python3
-"""Stores pictures turned and mirrored, with a tag that says so, and expects the upright plan and preview."""
+"""Stores pictures rotated and mirrored, with a tag that says so, and expects the upright plan and preview."""
 import random
 import struct
 import zlib
