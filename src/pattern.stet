@@ -78,11 +78,22 @@ pub fn best_pattern(design: Design, grid: Grid, slices: Slices) -> Pattern {
     is_fewest(design, needed) and not may_sew(design, needed)
   }
 
-  is_faint = slices.is_faint()
-  best = best_plan(design, grid, slices)
-  cutting = cut_rings(best)
-  limit = tube_limit(design) else cutting.tubes
-  if cutting.tubes <= limit { return Pattern { plan: best, cutting, is_faint } }
+  var plan = best_plan(design, grid, slices), cutting = cut_rings(plan), fitted: Fitted? = none
+  unlimited = cutting.tubes
+  if tube_limit(design) is some(limit) and limit < unlimited {
+    reach = reach_within(design, grid, limit, unlimited)
+    fit = fit_without_extra(reach, slices, limit, unlimited)
+      else FittedPlan.new(reach, slices, limit)
+    (plan, cutting, fitted) = (fit.plan, fit.cutting, Fitted { limit: fit.limit, unlimited })
+  }
+
+  Pattern { plan, cutting, fitted, is_faint: slices.is_faint() }
+}
+
+// Returns how far along the tubes columns can reach, or refuses a quilt that can't be fitted to
+// `limit` tubes. Its best plan takes `unlimited`.
+fn reach_within(design: Design, grid: Grid, limit: Size, unlimited: Size) -> Reach {
+  proved require grid.is_for(design)
 
   // Finding the places takes about as long as a table with one of them for each slice would.
   if is_too_large(design, grid, grid.slices) { fail NoFit.too_large }
@@ -91,29 +102,30 @@ pub fn best_pattern(design: Design, grid: Grid, slices: Slices) -> Pattern {
   needed = reach.fewest_tubes()
   is_refused = is_too_large(design, grid, count_places(reach, max(limit, needed)))
   if needed > limit {
-    fail NoFit.too_few_tubes(needed, is_refused and needed < cutting.tubes)
+    fail NoFit.too_few_tubes(needed, is_refused and needed < unlimited)
   }
 
   if is_refused { fail NoFit.too_large }
+  reach
+}
 
-  // The extra changes the plan only if fabric would run out. A plan that's fitted without it may
-  // take fewer tubes than its limit, and so leave enough.
-  usual_limit = tube_limit(design.without_extra()) else limit
-  if limit < usual_limit < cutting.tubes
-      and not is_too_large(design, grid, count_places(reach, usual_limit)) {
-    usual_plan = fitted_plan(reach, slices, usual_limit)
-    usual_cutting = cut_rings_within(usual_plan, usual_limit)
-    if usual_cutting.tubes <= limit {
-      fitted = Fitted { limit: usual_limit, unlimited: cutting.tubes }
-      return Pattern { plan: usual_plan, cutting: usual_cutting, fitted, is_faint }
-    }
-  }
+// The best plan in column order within a limit on tubes, and how its rings are cut.
+data FittedPlan { plan: Plan, cutting: Cutting, limit: Size }
 
+fn FittedPlan.new(reach: Reach, slices: Slices, limit: Size) -> FittedPlan {
   plan = fitted_plan(reach, slices, limit)
-  Pattern {
-    cutting: cut_rings_within(plan, limit),
-    plan,
-    fitted: Fitted { limit, unlimited: cutting.tubes },
-    is_faint,
-  }
+  FittedPlan { cutting: cut_rings_within(plan, limit), plan, limit }
+}
+
+// The extra changes the plan only if fabric would run out. Without it the limit may be higher, but
+// a plan that's fitted to that may take fewer tubes than it's allowed. Returns that plan, if it
+// keeps to the real `limit`.
+fn fit_without_extra(reach: Reach, slices: Slices, limit: Size, unlimited: Size) -> FittedPlan? {
+  (design, grid) = (reach.ruler.design, reach.ruler.grid)
+  higher_limit = try tube_limit(design.without_extra())
+  if not (limit < higher_limit < unlimited) { return none }
+  if is_too_large(design, grid, count_places(reach, higher_limit)) { return none }
+
+  fit = FittedPlan.new(reach, slices, higher_limit)
+  if fit.cutting.tubes <= limit { fit } else { none }
 }

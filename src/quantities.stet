@@ -12,7 +12,7 @@ import ./packing { Packing }
 import ./plan { Plan }
 
 // This much searching takes up to about a third of a second.
-const usual_budget = Budget { steps: 500_000_000 }
+const full_budget = Budget { steps: 500_000_000 }
 
 // The ring for one column, and which copy of the tube it's cut from.
 pub data Ring { column: Size, cut_width: Size, tube: Size }
@@ -54,7 +54,7 @@ pub spec fn is_good_cutting_for(plan: Plan, cutting: Cutting) -> Bool {
 }
 
 // Keeps the rings in the first tubes with room, unless a search finds a way that takes fewer.
-pub fn cut_rings(plan: Plan, budget: Budget = usual_budget) -> Cutting {
+pub fn cut_rings(plan: Plan, budget: Budget = full_budget) -> Cutting {
   claim is_good_cutting_for(plan, result)
 
   improved(plan, first_fit(plan, List.filled(plan.columns.size, 0)), budget)
@@ -62,11 +62,11 @@ pub fn cut_rings(plan: Plan, budget: Budget = usual_budget) -> Cutting {
 
 // Does the same for a plan that can be cut in column order from `limit` tubes, and takes no more
 // than that even if the search gives up.
-pub fn cut_rings_within(plan: Plan, limit: Int, budget: Budget = usual_budget) -> Cutting {
+pub fn cut_rings_within(plan: Plan, limit: Int, budget: Budget = full_budget) -> Cutting {
   claim is_good_cutting_for(plan, result), result.tubes <= limit
 
-  usual = cut_rings(plan, budget)
-  if usual.tubes <= limit { return usual }
+  first_try = cut_rings(plan, budget)
+  if first_try.tubes <= limit { return first_try }
 
   cutting = improved(plan, first_fit(plan, tubes_in_column_order(plan)), budget)
   if cutting.tubes > limit { panic("column order is within the limit") }

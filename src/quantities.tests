@@ -33,7 +33,7 @@ test "a ring is never pieced from the ends of two tubes" {
 }
 
 // Cuts rings of these widths from tubes of this length, all in ticks.
-fn cutting_of(cut_widths: [Int], fabric_width: Length, budget: Budget = usual_budget) -> Cutting {
+fn cutting_of(cut_widths: [Int], fabric_width: Length, budget: Budget = full_budget) -> Cutting {
   cut_rings(plan_of(cut_widths, fabric_width), budget)
 }
 
@@ -156,8 +156,8 @@ test "a limit is kept whenever the search gives up, and the rings are listed in 
     }
 
     (plan, budget) = (plan_of(rings, length), Budget { steps: rng.below(1 << rng.below(16)) })
-    (usual, cutting) = (cut_rings(plan, budget), cut_rings_within(plan, limit, budget))
-    expect cutting.tubes == limit and (usual.tubes > limit or cutting == usual)
+    (first_try, cutting) = (cut_rings(plan, budget), cut_rings_within(plan, limit, budget))
+    expect cutting.tubes == limit and (first_try.tubes > limit or cutting == first_try)
     expect_the_tickets_order(cutting)
   }
 }
