@@ -92,7 +92,7 @@ The proofs start once your design has been read, and your picture has been avera
 - Each column is the tube's fabrics, opened at one seam, and is upside down only if you allow that. The strip numbers for opening its ring give just those fabrics.
 - Every step is within your limits. Every width is one that you allow, and they add up to exactly the quilt's width (src/plan.stet).
 - Each column gets one ring, with a seam allowance on both sides, and each tube is long enough for its rings. The table of rings has each ring once, under its own tube and width.
-- The plan's rings can't be cut from fewer tubes, unless the search for fewer gave up (src/quantities.stet). That the plan then says so is only tested.
+- The plan's rings can't be cut from fewer tubes, unless the search for fewer gave up (src/cutting.stet). That the plan then says so is only tested.
 - The plan never takes more tubes than you allow, or more of a fabric than you have, counting any extra (src/pattern.stet). If the search for fewer tubes gives up while it's over your limit, this rests on a check, below.
 - What a fabric takes is its strips for all the tubes, each with both seam allowances, and your extra once. Precut strips take no extra.
 - What you're told to buy is the shortest length that's sold and covers that. What's spare is what you have or buy, less what the fabric takes.

@@ -5,11 +5,11 @@
 // *kind* is an index into the grid's spans, and so stands for a column's width.
 part proofs/column_order
 
+import ./cutting { Cutting, Ring, is_cutting_for, taken_from }
 import ./design { Design }
 import ./grid { Grid, common_size }
 import ./length { Length }
 import ./plan { Column, Plan, is_step, join_one_more, keeps_the_rules, may_be_joined, width_of }
-import ./quantities { Cutting, Ring, is_cutting_for, taken_from }
 
 // The tubes that column order has begun, and the length that's left of the last.
 spec fn in_order(design: Design, columns: [Column]) -> (Int, Int) {

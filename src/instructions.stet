@@ -1,10 +1,10 @@
 // Writes a plan for the quilter to follow. Here strips, tubes and columns are numbered from 1.
 import unicode
+import ./cutting { Cutting, Ring }
 import ./design { Design, FabricIndex }
 import ./pattern { Fitted, Pattern }
 import ./plan { Column, Plan, fabric_at }
-import ./quantities { Cutting, Ring, yardage }
-import ./supply { spare }
+import ./supply { spare, yardage }
 
 pub fn write(pattern: Pattern) -> Text {
   // The fabric is bought for as many tubes as are sewn, and as the rings are cut from.

@@ -1,11 +1,11 @@
 // Settles on a plan and a cutting that keep to the quilter's limits on tubes and fabric.
 import ./column_order { Reach, fits_in_order, is_fewest }
+import ./cutting { Cutting, cut_rings, cut_rings_within, is_good_cutting_for }
 import ./design { Design }
 import ./fitting { count_places, fitted_plan, is_best_in_order, is_too_large }
 import ./grid { Grid }
 import ./plan { Column, Plan }
 import ./plan_score { is_best, target_for }
-import ./quantities { Cutting, cut_rings, cut_rings_within, is_good_cutting_for }
 import ./search { best_plan }
 import ./slices { Slices, are_faint }
 import ./supply { may_sew, shortage, tube_limit }

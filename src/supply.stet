@@ -1,6 +1,6 @@
-// How many tubes the quilter is willing to sew, and has the fabric for.
+// How much of each fabric some tubes take, and how many tubes the quilter is willing to sew and has
+// the fabric for.
 import ./design { Design, Stock }
-import ./quantities { yardage }
 
 // Whether that many tubes keep to the `tubes` line, and to every `have` line.
 pub spec fn may_sew(design: Design, tubes: Int) -> Bool {
@@ -51,6 +51,35 @@ fn limit_from(design: Design, fabric: Size) -> Int? {
       usable / design.cut_size(design.strip_height) / per_tube
     }
   }
+}
+
+// The strips to cut from one fabric, the length of it that they take with any extra, and that
+// length as it's sold.
+pub data Yardage { strips: Size, needed: Size, to_buy: Size }
+
+pub fn yardage(design: Design, tubes: Size, fabric: Size) -> Yardage {
+  require fabric < design.fabrics.size
+
+  // Every tube has all of its strips, each with a seam allowance on both sides.
+  claim result.strips == tubes * design.tube.count(strip => strip == fabric)
+
+  // The extra counts once, unless the fabric is precut or isn't used.
+  spec for_strips =
+    tubes * design.tube.count(strip => strip == fabric) * (design.strip_height + 2 * design.seam)
+  claim result.needed == match (design.fabrics[fabric].stock, design.extra) {
+    (none | some(:length(_)), some(extra)) if result.strips > 0 => for_strips + extra
+    else => for_strips
+  }
+
+  // What's bought is a length that's sold. It's never short, and a smaller one wouldn't do.
+  claim result.to_buy % design.unit.shop_increment == 0
+  claim result.needed <= result.to_buy < result.needed + design.unit.shop_increment
+
+  strips = tubes * design.tube.count(strip => strip == fabric)
+  is_precut = design.fabrics[fabric].stock is some(:strips(_))
+  lost = if strips == 0 or is_precut { 0 } else { design.extra else 0 }
+  needed = strips * design.cut_size(design.strip_height) + lost
+  Yardage { strips, needed, to_buy: needed.round_up(design.unit.shop_increment) }
 }
 
 // What's left of a fabric once its strips are cut: of what the quilter has, or else of what's

@@ -1,11 +1,11 @@
 // Cuts the rings of many ordinary quilts. Each has to be settled, and quickly.
 import colors
 import random
+import /src/cutting { cut_rings }
 import /src/design { Design, Fabric }
 import /src/layouts { Budget }
 import /src/length { Length, Unit, ticks_per_unit }
 import /src/plan { Column, Plan }
-import /src/quantities { cut_rings }
 
 const quilts = 100_000
 

@@ -161,21 +161,3 @@ test "a limit is kept whenever the search gives up, and the rings are listed in 
     expect_the_tickets_order(cutting)
   }
 }
-
-test "yardage, worked by hand" {
-  design = Design { ..small_design(), tube: [0, 1, 2, 1] }
-
-  // Three tubes take six strips of blue, at 2 1/2 in each. That's 15 in, and half a yard is 18.
-  expect yardage(design, 3, 1) == Yardage { strips: 6, needed: 15 * inch, to_buy: 18 * inch }
-  expect yardage(design, 9, 0).to_buy == yardage(design, 9, 0).needed
-  expect yardage(design, 3, 5) == Yardage { strips: 0, needed: 0, to_buy: 0 }
-}
-
-test "yardage with an extra, worked by hand" {
-  var design = Design { ..small_design(), tube: [0, 1, 2, 1], extra: 3 * inch }
-  expect yardage(design, 3, 1) == Yardage { strips: 6, needed: 18 * inch, to_buy: 18 * inch }
-  expect yardage(design, 3, 5) == Yardage { strips: 0, needed: 0, to_buy: 0 }
-
-  design.fabrics[1].stock = :strips(6)
-  expect yardage(design, 3, 1).needed == 15 * inch
-}

@@ -1,5 +1,5 @@
-// Works out how many tubes a plan takes, and how much of each fabric to buy for them.
-part proofs/quantities
+// Works out how many tubes a plan takes, and which of them each ring is cut from.
+part proofs/cutting
 
 import ./design { Design }
 import ./grid { common_size }
@@ -19,10 +19,6 @@ pub data Ring { column: Size, cut_width: Size, tube: Size }
 
 // The rings are listed from the widest. `is_fewest` says that they can't be cut from fewer tubes.
 pub data Cutting { tubes: Size, rings: List<Ring>, is_fewest: Bool = false }
-
-// The strips to cut from one fabric, the length of it that they take with any extra, and that
-// length as it's sold.
-pub data Yardage { strips: Size, needed: Size, to_buy: Size }
 
 pub spec fn taken_from(rings: [Ring], tube: Int) -> Int {
   rings.sum(ring => if ring.tube == tube { ring.cut_width } else { 0 })
@@ -194,35 +190,4 @@ fn first_fit(plan: Plan, earliest: [Size]) -> Cutting {
   }
 
   Cutting { tubes: used.size, rings }
-}
-
-pub fn yardage(design: Design, tubes: Size, fabric: Size) -> Yardage {
-  require fabric < design.fabrics.size
-
-  // Every tube has all of its strips, each with a seam allowance on both sides.
-  claim result.strips == tubes * design.tube.count(strip => strip == fabric)
-
-  // The extra counts once, unless the fabric is precut or isn't used.
-  spec for_strips =
-    tubes * design.tube.count(strip => strip == fabric) * (design.strip_height + 2 * design.seam)
-  claim result.needed == match (design.fabrics[fabric].stock, design.extra) {
-    (none | some(:length(_)), some(extra)) if result.strips > 0 => for_strips + extra
-    else => for_strips
-  }
-
-  // What's bought is a length that's sold. It's never short, and a smaller one wouldn't do.
-  claim result.to_buy % design.unit.shop_increment == 0
-  claim result.needed <= result.to_buy < result.needed + design.unit.shop_increment
-
-  // Once it's been washed and straightened, what's bought still gives every strip.
-  claim if design.fabrics[fabric].stock is none and result.strips > 0 {
-    (result.to_buy - (design.extra else 0)) / (design.strip_height + 2 * design.seam)
-      >= result.strips
-  }
-
-  strips = tubes * design.tube.count(strip => strip == fabric)
-  is_precut = design.fabrics[fabric].stock is some(:strips(_))
-  lost = if strips == 0 or is_precut { 0 } else { design.extra else 0 }
-  needed = strips * design.cut_size(design.strip_height) + lost
-  Yardage { strips, needed, to_buy: needed.round_up(design.unit.shop_increment) }
 }

@@ -1,5 +1,5 @@
 // Why any cutting of a plan's rings is one that the search allows for, once its rings are counted.
-part of quantities
+part of cutting
 
 spec fn rings_of(rings: [Ring], width: Int) -> Int { rings.count(ring => ring.cut_width == width) }
 
