@@ -16,7 +16,7 @@ import ./plan { Column, Plan, is_step, join_one_more, may_be_joined, may_follow,
 import ./plan_score { Target, target_for }
 import ./score { stride_for }
 import ./slices { Slices }
-import ./sweep { Limits, Steps }
+import ./steps { StepRange, Steps, range_is_the_rule }
 import ./totals { Totals, column_cost_of }
 
 // README.md gives these limits. The table takes four bytes for each cost, and a cost takes one try
@@ -105,8 +105,7 @@ fn Fit.table(self) -> List<Rows> {
   claim @is_filled_after(result, 0)
 
   (design, last) = (@reach.ruler.design, @reach.ruler.grid.slices)
-  var steps =
-    Steps.new(Limits { strips: @strips, min_step: design.min_step, max_step: design.max_step })
+  var steps = Steps.new(StepRange.of(design))
   var table = List.filled(last + 1, List<List<u32>>())
   table[last] = List.filled(places_at(@reach, @end, last), List.filled(@strips, u32(0)))
   prove @are_rows(table[last], last) by {
@@ -118,8 +117,8 @@ fn Fit.table(self) -> List<Rows> {
 }
 
 simd fn Fit.rows_at(self, table: [Rows], edge: Size, edit steps: Steps) -> Rows {
-  proved require 1 <= edge < @slices(), @is_filled_after(table, edge), steps.limits == @limits()
-  claim @are_rows(result, edge), steps.limits == @limits()
+  proved require 1 <= edge < @slices(), @is_filled_after(table, edge), steps.range == @step_range()
+  claim @are_rows(result, edge), steps.range == @step_range()
 
   simd512.enable()
   var rows = List<List<u32>>()
@@ -128,7 +127,7 @@ simd fn Fit.rows_at(self, table: [Rows], edge: Size, edit steps: Steps) -> Rows 
 
   costs = @costs_from(edge)
   for at in 0..places {
-    invariant rows.size == at, steps.limits == @limits()
+    invariant rows.size == at, steps.range == @step_range()
 
     place = @reach.earliest[edge] + at
     starting = @starting(table, costs, edge, place)

@@ -2,7 +2,7 @@
 // proofs/best.stet shows that they lead to a plan that keeps the rules and scores best.
 part of sweep
 
-// All that decides the keys. A function that takes it as `_model` only needs it for its proof.
+// All that decides the keys. A function that takes a `model` only needs it for its proof.
 pub type Model {
   pub readonly design: read Design,
   pub readonly grid: read Grid,
@@ -22,10 +22,10 @@ spec fn Model.ways(self) -> Int {
 
 spec fn Model.is_edge(self, edge: Int) -> Bool { 0 <= edge <= @grid.slices and @grid.is_edge[edge] }
 
-spec fn Model.limits(self) -> Limits {
+spec fn Model.step_range(self) -> StepRange {
   claim result.strips == @strips()
 
-  Limits { strips: @design.tube.size, min_step: @design.min_step, max_step: @design.max_step }
+  StepRange.of(@design)
 }
 
 spec fn Model.score(self, slice: Int, way: Int) -> Int {
@@ -80,7 +80,7 @@ spec fn Model.least_ending(self, edge: Int, seam: Int, count: Int) -> Int {
 
   if edge <= 0 or count <= 0 { return unreachable }
   least = @least_ending(edge, seam, count - 1)
-  if @limits().allow(count - 1, seam) { min(least, @ending(edge, count - 1)) } else { least }
+  if @step_range().allows(count - 1, seam) { min(least, @ending(edge, count - 1)) } else { least }
 }
 
 // The least key for a column that's opened at a seam and ends at an edge, whichever way up it is.

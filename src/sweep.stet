@@ -1,34 +1,29 @@
 // Sweeps across the quilt a slice at a time, and keeps the cheapest plans that reach each edge.
 //
 // A *way* is an index into a row of scores, and so stands for an opening and which way up the ring
-// is. A *span* is a column's width in slices. A *key* has a cost in its high 32 bits, and below
-// that the opening, the turn and the span of the last column. So the least of some keys is the
-// cheapest, breaks ties, and also says which choice it was. Only those choices are kept for every
-// edge.
-part choices, recurrence, steps, window
-part proofs/best, proofs/recurrence, proofs/steps, proofs/sweep, proofs/window
+// is. A *span* is a column's width in slices. A *key* is a cost with the choice of the last column
+// below it (keys.stet). Only those choices are kept for every edge.
+part choices, recurrence, window
+part proofs/best, proofs/recurrence, proofs/sweep, proofs/window
 
 import cpu/simd512
 import ./design { Design }
 import ./grid { Grid, is_rising, max_cells }
+import ./keys { SpanBits, choice_in, cost_unit, least_of, opening_in, unreachable }
 import ./plan {
   Column, is_step, join_one_more, keeps_the_rules, may_be_joined, may_follow, width_of,
 }
 import ./plan_score { Target, is_best }
 import ./score { opening_of, padded, stride_for }
+import ./steps { StepRange, Steps, range_is_the_rule }
 
 // A plan costs its total mismatch, and these for each column. They're as small as a mismatch can
 // be, and only keep a plan from having seams and turns that gain nothing.
 pub const column_cost = 1
 pub const turn_cost = 1
 
-const cost_unit = 1 << 32
-const unreachable = Int.max_value()
-
 // This many consecutive spans are quicker to try as a Window than one at a time.
 const min_window = 4
-
-type SpanBits = Int where 0 <= it <= 20
 
 pub type Sweep {
   pub readonly model: Model,
@@ -57,7 +52,7 @@ pub type Sweep {
 }
   claim @edge <= @model.grid.slices, @strips == @model.strips(), @stride == @model.stride()
   claim @span_bits == @model.span_bits,
-    @steps.limits == @model.limits(),
+    @steps.range == @model.step_range(),
     @ending.size == @model.ways()
   claim covers(@lone_spans, @windows, @model.grid.spans, @starting.size)
   claim @model.are_charges(@charges), @model.is_running(@running, @edge)
@@ -92,7 +87,7 @@ pub fn Sweep.new(design: Design, grid: Grid, target: Target) -> Sweep {
     running: row,
     starting: List.filled(depth, row),
     ending: row,
-    steps: Steps.new(Limits { strips, min_step: design.min_step, max_step: design.max_step }),
+    steps: Steps.new(StepRange.of(design)),
     choices: Choices.new(grid.slices + 1, strips, (2 * strips) << span_bits > 1 << 16),
   }
 }
@@ -364,16 +359,6 @@ pub fn Sweep.columns(self) -> List<Column> {
   columns
 }
 
-inline fn choice_in(key: Int) -> Int {
-  claim result == key.floor_mod(cost_unit)
-
-  key & (cost_unit - 1)
-}
-
-spec fn opening_in(key: Int, span_bits: SpanBits) -> Int {
-  key.floor_mod(cost_unit) >> (span_bits + 1)
-}
-
 inline fn add_scores(edit running: [Int], scores: [i32]) {
   require scores.size == running.size
 
@@ -418,13 +403,4 @@ inline fn keep_least(edit least: [Int], keys: [Int]) {
   claim every way, key in keys { least[way] == min((old least)[way], key) }
 
   for way, key in keys { least[way] = min(least[way], key) }
-}
-
-inline fn least_of(keys: [Int]) -> Int {
-  claim every key in keys { result <= key }
-  claim keys.has(result) or (keys.is_empty() and result == unreachable)
-
-  var least = unreachable
-  for key in keys { least = min(least, key) }
-  least
 }

@@ -1,16 +1,6 @@
 // Why the model's columns keep the rules, and why no other plan scores better.
 part of sweep
 
-proof fn limits_are_the_rule(model: Model, from: Int, to: Int) {
-  require 0 <= from < model.strips(), 0 <= to < model.strips()
-  claim model.limits().allow(from, to) == may_follow(model.design, from, to)
-
-  strips = model.strips()
-  apart = max(from - to, to - from)
-  shortest = min(apart, strips - apart)
-  prove is_step(strips, from, to, shortest)
-}
-
 // The score of some columns is that of all but the last, and the last one's share of the totals.
 proof fn score_of_one_more(model: Model, earlier: [Column], column: Column, left: Int, span: Int) {
   require left >= 0, span >= 1, column.opening < model.strips()
@@ -51,7 +41,11 @@ proof fn choices_make_a_plan(model: Model, edge: Int, key: Int) {
   if left > 0 {
     before_is_a_column(model, left, opening)
     choices_make_a_plan(model, left, model.before(left, opening))
-    limits_are_the_rule(model, opening_in(model.before(left, opening), model.span_bits), opening)
+    range_is_the_rule(
+      model.design,
+      opening_in(model.before(left, opening), model.span_bits),
+      opening,
+    )
   }
 
   score_of_one_more(model, earlier, column, left, span)
@@ -76,7 +70,7 @@ proof fn no_columns_beat_the_key(model: Model, columns: [Column]) {
   left = width_of(earlier) / model.grid.slice_width
   if earlier.size > 0 {
     no_columns_beat_the_key(model, earlier)
-    limits_are_the_rule(model, earlier[earlier.size - 1].opening, column.opening)
+    range_is_the_rule(model.design, earlier[earlier.size - 1].opening, column.opening)
     edges_are_bounded(model, left)
     before_is_least(model, left, column.opening)
   }

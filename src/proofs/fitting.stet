@@ -9,10 +9,7 @@ spec fn Fit.right_of(self, edge: Int, kind: Int) -> Int {
   edge + (@reach.ruler.grid.spans.get(kind) else 0)
 }
 
-spec fn Fit.limits(self) -> Limits {
-  design = @reach.ruler.design
-  Limits { strips: @strips, min_step: design.min_step, max_step: design.max_step }
-}
+spec fn Fit.step_range(self) -> StepRange { StepRange.of(@reach.ruler.design) }
 
 // Whether the table has a row for this edge and place.
 spec fn has_row(reach: Reach, end: Int, edge: Int, place: Int) -> Bool {
@@ -31,7 +28,7 @@ spec fn Fit.leaves_room(self, edge: Int, place: Int, kind: Int) -> Bool {
 
 // The first column may be opened anywhere.
 spec fn Fit.may_open(self, edge: Int, neighbor: Int, opening: Int) -> Bool {
-  0 <= opening < @strips and (edge == 0 or @limits().allow(opening, neighbor))
+  0 <= opening < @strips and (edge == 0 or @step_range().allows(opening, neighbor))
 }
 
 // The least that the rest of the quilt can cost, after a column that was opened at `neighbor`.
@@ -195,7 +192,7 @@ proof fn steps_give_the_row(fit: Fit, starting: [u32], row: [u32], edge: Int, pl
     fit.is_starting(starting, edge, place, fit.kinds()),
     row.size == fit.strips
   require every seam, least in row {
-    fit.limits().is_least(least, starting.map(cost => Int(cost)), seam)
+    fit.step_range().is_least(least, starting.map(cost => Int(cost)), seam)
   }
 
   claim fit.is_row(row, edge, place)
@@ -203,14 +200,6 @@ proof fn steps_give_the_row(fit: Fit, starting: [u32], row: [u32], edge: Int, pl
   prove every seam, cost in row { cost == fit.rest(edge, place, seam) and cost <= unreachable } by {
     least_is_the_rest(fit, starting, edge, place, seam, cost)
   }
-}
-
-proof fn limits_are_the_rule(fit: Fit, from: Int, to: Int) {
-  require 0 <= from < fit.strips, 0 <= to < fit.strips
-  claim fit.limits().allow(to, from) == may_follow(fit.reach.ruler.design, from, to)
-
-  apart = max(from - to, to - from)
-  prove is_step(fit.strips, from, to, min(apart, fit.strips - apart))
 }
 
 spec fn last_opening(columns: [Column]) -> Int { columns.last()?.opening else 0 }
@@ -262,7 +251,7 @@ proof fn one_more_column(
     == target.score(earlier) + column_cost_of(target, edge, right, column.opening, column.is_turned)
 
   if earlier.size > 0 {
-    limits_are_the_rule(fit, last_opening(earlier), column.opening)
+    range_is_the_rule(ruler.design, last_opening(earlier), column.opening)
   }
 
   place_of_one_more(ruler, earlier, column, kind)
@@ -312,7 +301,7 @@ proof fn no_columns_beat_the_table(fit: Fit, columns: [Column], edge: Int, place
 
     (left, kind) = (width_of(earlier) / ruler.grid.slice_width, ruler.kind_of(column.width))
     (before, neighbor) = (ruler.place_of(earlier), last_opening(earlier))
-    if earlier.size > 0 { limits_are_the_rule(fit, neighbor, column.opening) }
+    if earlier.size > 0 { range_is_the_rule(ruler.design, neighbor, column.opening) }
     one_more_column(fit, earlier, column, left, before, kind)
     prove edge == fit.right_of(left, kind)
     room_goes_back(reach, fit.tubes, before, kind, fit.slices() - edge)

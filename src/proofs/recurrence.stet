@@ -170,11 +170,11 @@ proof fn least_ending_is_least(model: Model, edge: Int, seam: Int, count: Int) {
 
   spec least = model.least_ending(edge, seam, count)
   claim every from in 0..count {
-    if model.limits().allow(from, seam) { least <= model.ending(edge, from) }
+    if model.step_range().allows(from, seam) { least <= model.ending(edge, from) }
   }
 
   claim least == unreachable or any from in 0..count {
-    model.limits().allow(from, seam) and least == model.ending(edge, from)
+    model.step_range().allows(from, seam) and least == model.ending(edge, from)
   }
 
   if count > 0 { least_ending_is_least(model, edge, seam, count - 1) }
@@ -186,11 +186,11 @@ proof fn before_is_least(model: Model, edge: Int, seam: Int) {
 
   spec key = model.before(edge, seam)
   claim every from in 0..model.strips() {
-    if model.limits().allow(from, seam) { key <= model.ending(edge, from) }
+    if model.step_range().allows(from, seam) { key <= model.ending(edge, from) }
   }
 
   claim any from in 0..model.strips() {
-    model.limits().allow(from, seam) and key == model.ending(edge, from)
+    model.step_range().allows(from, seam) and key == model.ending(edge, from)
   }
 
   least_ending_is_least(model, edge, seam, model.strips())
@@ -230,7 +230,8 @@ proof fn before_is_a_column(model: Model, edge: Int, seam: Int) {
   require edge >= 1, model.is_edge(edge), 0 <= seam < model.strips()
 
   spec key = model.before(edge, seam)
-  claim model.is_column(edge, key), model.limits().allow(opening_in(key, model.span_bits), seam)
+  claim model.is_column(edge, key),
+    model.step_range().allows(opening_in(key, model.span_bits), seam)
 
   edges_are_bounded(model, edge)
   before_is_least(model, edge, seam)

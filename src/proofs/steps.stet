@@ -1,5 +1,5 @@
 // Why the least of two runs of the unrolled keys is the least that's a step away.
-part of sweep
+part of steps
 
 // The least key from one place up to another, or `unreachable` if there's none.
 spec fn least_in(keys: [Int], from: Int, to: Int) -> Int {
@@ -47,18 +47,16 @@ spec fn is_wrapped(around: [Int], keys: [Int], max_step: Int) -> Bool {
     }
 }
 
-proof fn runs_are_the_steps(around: [Int], keys: [Int], limits: Limits, seam: Int) {
-  require keys.size == limits.strips,
-    is_wrapped(around, keys, limits.max_step),
-    0 <= seam < keys.size
+proof fn runs_are_the_steps(around: [Int], keys: [Int], range: StepRange, seam: Int) {
+  require keys.size == range.strips, is_wrapped(around, keys, range.max_step), 0 <= seam < keys.size
 
-  spec middle = seam + limits.max_step
-  spec behind = least_in(around, seam, middle - limits.min_step + 1)
-  spec ahead = least_in(around, middle + limits.min_step, middle + limits.max_step + 1)
-  claim limits.is_least(min(behind, ahead), keys, seam)
+  spec middle = seam + range.max_step
+  spec behind = least_in(around, seam, middle - range.min_step + 1)
+  spec ahead = least_in(around, middle + range.min_step, middle + range.max_step + 1)
+  claim range.is_least(min(behind, ahead), keys, seam)
 
   prove every from, key in keys {
-    if limits.allow(from, seam) { min(behind, ahead) <= key }
+    if range.allows(from, seam) { min(behind, ahead) <= key }
   } by {
     size = min(max(from - seam, seam - from), keys.size - max(from - seam, seam - from))
     prove around[middle - size] == key or around[middle + size] == key

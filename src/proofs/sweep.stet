@@ -187,7 +187,7 @@ proof fn endings_are_in_place(model: Model, keys: [Int], edge: Int) {
 proof fn steps_give_before(model: Model, keys: [Int], before: [Int], edge: Int) {
   require edge >= 1, model.is_edge(edge), model.is_ending(keys, edge), before.size == model.stride()
   require every seam in 0..model.strips() {
-    model.limits().is_least(before[seam], keys[..model.strips()], seam)
+    model.step_range().is_least(before[seam], keys[..model.strips()], seam)
   }
 
   require every seam in model.strips()..before.size { before[seam] == 0 }
