@@ -13,11 +13,11 @@ import ./column_order {
 import ./design { Design }
 import ./grid { Grid, max_cells }
 import ./plan { Column, Plan, is_step, join_one_more, may_be_joined, may_follow, step, width_of }
-import ./plan_score { Target, target_for }
+import ./plan_score { Target, column_cost_of, score_of_one_more, target_for }
 import ./score { stride_for }
 import ./slices { Slices }
 import ./steps { StepRange, Steps, range_is_the_rule }
-import ./totals { Totals, column_cost_of }
+import ./totals { Totals }
 
 // README.md gives these limits. The table takes four bytes for each cost, and a cost takes one try
 // for each width.

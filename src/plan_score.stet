@@ -35,6 +35,46 @@ pub spec fn Target.score(self, columns: [Column]) -> Int {
   @score(earlier) + mismatch + if column.is_turned { 2 } else { 1 }
 }
 
+pub spec fn mismatch_of(
+  target: Target,
+  left: Int,
+  right: Int,
+  opening: Int,
+  is_turned: Bool,
+) -> Int {
+  range_list(left, right).sum(slice => target.slice_score(slice, opening, is_turned))
+}
+
+pub spec fn column_cost_of(
+  target: Target,
+  left: Int,
+  right: Int,
+  opening: Int,
+  is_turned: Bool,
+) -> Int {
+  opaque
+
+  mismatch_of(target, left, right, opening, is_turned) + if is_turned { 2 } else { 1 }
+}
+
+// The score of some columns is that of all but the last, and the last one's cost.
+pub proof fn score_of_one_more(
+  target: Target,
+  earlier: [Column],
+  column: Column,
+  left: Int,
+  span: Int,
+) {
+  require width_of(earlier) == left * target.slice_width, column.width == span * target.slice_width
+  claim width_of(earlier + [column]) == (left + span) * target.slice_width
+  claim target.score(earlier + [column])
+    == target.score(earlier)
+      + column_cost_of(target, left, left + span, column.opening, column.is_turned)
+
+  columns = earlier + [column]
+  prove width_of(columns) == (left + span) * target.slice_width
+}
+
 pub spec fn Target.slice_score(self, slice: Int, opening: Int, is_turned: Bool) -> Int {
   opaque
 

@@ -3,7 +3,7 @@
 import ./design { Design }
 import ./grid { max_cells }
 import ./mismatch { Palette }
-import ./plan_score { Target, slice_is_stored }
+import ./plan_score { Target, column_cost_of, mismatch_of, slice_is_stored }
 import ./score { Scores, is_like, opening_of, padded, stride_for }
 import ./sweep { column_cost, turn_cost }
 
@@ -16,27 +16,11 @@ pub type Totals {
   claim @stride == padded(@target.slices.strips), @rows.size == @target.slices.repeats.sum() + 1
   claim every edge, row in @rows { are_totals(@target, @may_turn, row, edge) }
 
-spec fn mismatch_of(target: Target, left: Int, right: Int, opening: Int, is_turned: Bool) -> Int {
-  range_list(left, right).sum(slice => target.slice_score(slice, opening, is_turned))
-}
-
 spec fn are_totals(target: Target, may_turn: Bool, row: [i32], edge: Int) -> Bool {
   stride = padded(target.slices.strips)
   row.size == (if may_turn { 2 * stride } else { stride }) and every way, total in row {
     total == mismatch_of(target, 0, edge, opening_of(way, stride), way >= stride)
   }
-}
-
-pub spec fn column_cost_of(
-  target: Target,
-  left: Int,
-  right: Int,
-  opening: Int,
-  is_turned: Bool,
-) -> Int {
-  opaque
-
-  mismatch_of(target, left, right, opening, is_turned) + if is_turned { 2 } else { 1 }
 }
 
 pub spec fn Totals.least_cost(self, left: Int, right: Int, opening: Int) -> Int {

@@ -1,25 +1,15 @@
 // Why the model's columns keep the rules, and why no other plan scores better.
 part of sweep
 
-// The score of some columns is that of all but the last, and the last one's share of the totals.
-proof fn score_of_one_more(model: Model, earlier: [Column], column: Column, left: Int, span: Int) {
-  require left >= 0, span >= 1, column.opening < model.strips()
-  require width_of(earlier) == left * model.grid.slice_width,
-    column.width == span * model.grid.slice_width
+// A column costs its share of its way's totals, and its charge.
+proof fn totals_give_the_cost(model: Model, column: Column, left: Int, right: Int) {
+  require 0 <= left <= right, column.opening < model.strips()
 
   spec way = model.way_for(column.opening, column.is_turned)
-  claim width_of(earlier + [column]) == (left + span) * model.grid.slice_width
-  claim model.target.score(earlier + [column])
-    == model.target.score(earlier)
-      + model.total(left + span, way)
-      - model.total(left, way)
-      + if column.is_turned { 2 } else { 1 }
+  claim column_cost_of(model.target, left, right, column.opening, column.is_turned)
+    == model.total(right, way) - model.total(left, way) + if column.is_turned { 2 } else { 1 }
 
-  columns = earlier + [column]
-  prove columns[..columns.size - 1] == earlier
-  prove width_of(earlier) / model.target.slice_width == left
-  prove width_of(columns) / model.target.slice_width == left + span
-  totals_grow(model, left, left + span, way)
+  totals_grow(model, left, right, way)
 }
 
 // Following the choices back gives columns that keep the rules, and that score the key's cost.
@@ -48,7 +38,8 @@ proof fn choices_make_a_plan(model: Model, edge: Int, key: Int) {
     )
   }
 
-  score_of_one_more(model, earlier, column, left, span)
+  score_of_one_more(model.target, earlier, column, left, span)
+  totals_give_the_cost(model, column, left, edge)
   join_one_more(model.design, earlier, column)
 }
 
@@ -79,7 +70,8 @@ proof fn no_columns_beat_the_key(model: Model, columns: [Column]) {
     cost_in(model.before(left, column.opening)) <= model.target.score(earlier)
   if model.grid.spans.first_where(span => column.width == span * model.grid.slice_width)
       is some(span) {
-    score_of_one_more(model, earlier, column, left, span)
+    score_of_one_more(model.target, earlier, column, left, span)
+    totals_give_the_cost(model, column, left, left + span)
     prove edge == left + span, edge <= model.grid.slices
     edges_are_bounded(model, edge)
     way_ends_well(model, edge, model.way_for(column.opening, column.is_turned))

@@ -204,23 +204,6 @@ proof fn steps_give_the_row(fit: Fit, starting: [u32], row: [u32], edge: Int, pl
 
 spec fn last_opening(columns: [Column]) -> Int { columns.last()?.opening else 0 }
 
-// The score of some columns is that of all but the last, and the last one's cost.
-proof fn score_of_one_more(
-  target: Target,
-  earlier: [Column],
-  column: Column,
-  left: Int,
-  span: Int,
-) {
-  require width_of(earlier) == left * target.slice_width, column.width == span * target.slice_width
-  claim target.score(earlier + [column])
-    == target.score(earlier)
-      + column_cost_of(target, left, left + span, column.opening, column.is_turned)
-
-  columns = earlier + [column]
-  prove width_of(columns) == (left + span) * target.slice_width
-}
-
 // Whether some columns keep the rules so far, and come to this edge and place.
 spec fn Fit.comes_to(self, columns: [Column], edge: Int, place: Int) -> Bool {
   ruler = @reach.ruler
