@@ -45,7 +45,7 @@ pub spec fn padded(strips: Int) -> Int {
   (strips + lanes - 1) / lanes * lanes
 }
 
-fn ways_for(design: Design) -> Size {
+pub fn ways_for(design: Design) -> Size {
   stride_for(design.tube.size) * if design.may_turn { 2 } else { 1 }
 }
 

@@ -3,8 +3,8 @@ import ./design { Design }
 import ./grid { Grid, max_cells }
 import ./mismatch { Palette }
 import ./plan { Plan }
-import ./plan_score { Target, is_best, slice_is_stored }
-import ./score { Scores, is_like, opening_of, padded }
+import ./plan_score { Target, is_best, target_for }
+import ./score_walk { ScoreWalk }
 import ./slices { Slices }
 import ./sweep { Sweep }
 
@@ -30,43 +30,15 @@ pub fn best_plan(design: Design, grid: Grid, slices: Slices) -> Plan {
   )
 
   prove design.tube.size <= max_cells
-  var scores = Scores.new(design, slices)
-  target = Target {
-    slices,
-    slice_width: grid.slice_width,
-    palette: copy scores.scorer.palette,
-    tube: design.tube,
-  }
+  target = target_for(design, grid, slices)
+  var walk = ScoreWalk.new(design, target), sweep = Sweep.new(design, grid, target)
+  spec model = sweep.model
+  for slice in 0..grid.slices {
+    invariant identical(walk.target, target), identical(walk.design, design), walk.edge == slice
+    invariant identical(sweep.model, model), sweep.edge == slice
 
-  var sweep = Sweep.new(design, grid, target)
-  spec (model, scorer) = (sweep.model, scores.scorer)
-  for at, repeats in slices.repeats {
-    invariant identical(sweep.model, model), sweep.edge == slices.repeats[..at].sum()
-    invariant scores.slices == slices, is_like(scores.scorer, scorer)
-
-    scores.prepare(at)
-    row = scores.row(at)
-    prove sweep.edge + repeats <= grid.slices
-    for done in 0..repeats {
-      invariant identical(sweep.model, model), sweep.edge == slices.repeats[..at].sum() + done
-
-      proof slice_is_stored(slices.repeats, at, sweep.edge)
-      prove every way, score in row {
-        score == target.slice_score(
-          sweep.edge,
-          opening_of(way, padded(slices.strips)),
-          way >= padded(slices.strips),
-        )
-      } by {
-        unfold target.slice_score(
-          sweep.edge,
-          opening_of(way, padded(slices.strips)),
-          way >= padded(slices.strips),
-        )
-      }
-
-      sweep.add_slice(row)
-    }
+    walk.advance()
+    sweep.add_slice(walk.row())
   }
 
   Plan.of(design, sweep.columns()) else panic("the columns are proved to keep the rules")

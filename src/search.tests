@@ -5,7 +5,7 @@ import ./mismatch { max_mismatch }
 import ./picture { Picture }
 import ./plan { Column, step }
 import ./samples { inch, random_design, random_picture, small_design }
-import ./score { lanes, stride_for }
+import ./score { Scores, lanes, stride_for }
 import ./sketch
 import ./sweep { column_cost, turn_cost }
 

@@ -14,7 +14,7 @@ import ./plan {
   Column, is_step, join_one_more, keeps_the_rules, may_be_joined, may_follow, width_of,
 }
 import ./plan_score { Target, column_cost_of, is_best, score_of_one_more }
-import ./score { opening_of, padded, stride_for }
+import ./score { opening_of, padded, stride_for, ways_for }
 import ./steps { StepRange, Steps, range_is_the_rule }
 
 // A plan costs its total mismatch, and these for each column. They're as small as a mismatch can
@@ -69,7 +69,7 @@ pub fn Sweep.new(design: Design, grid: Grid, target: Target) -> Sweep {
 
   strips = design.tube.size
   stride = stride_for(strips)
-  ways = if design.may_turn { 2 * stride } else { stride }
+  ways = ways_for(design)
   span_bits = bits_for(grid.spans[grid.spans.size - 1])
   model = Model { design, grid, target, span_bits }
 

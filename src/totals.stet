@@ -2,9 +2,9 @@
 // subtraction. A *way* is an index into a row of scores.
 import ./design { Design }
 import ./grid { max_cells }
-import ./mismatch { Palette }
-import ./plan_score { Target, column_cost_of, mismatch_of, slice_is_stored }
-import ./score { Scores, is_like, opening_of, padded, stride_for }
+import ./plan_score { Target, column_cost_of, mismatch_of }
+import ./score { opening_of, padded, stride_for, ways_for }
+import ./score_walk { ScoreWalk, is_target_for }
 import ./sweep { column_cost, turn_cost }
 
 pub type Totals {
@@ -33,43 +33,26 @@ pub spec fn Totals.least_cost(self, left: Int, right: Int, opening: Int) -> Int 
 }
 
 pub fn Totals.new(design: Design, target: Target) -> Totals {
-  require target.slices.strips == design.tube.size <= max_cells
-  require target.slices.repeats.size >= 1, target.slices.is_valid()
+  require design.tube.size <= max_cells, target.slices.is_valid()
 
-  proved require identical(target.palette, Palette.of(design.fabrics)), target.tube == design.tube
+  proved require is_target_for(target, design), 1 <= target.slices.repeats.sum() <= max_cells
   claim identical(result.target, target), result.may_turn == design.may_turn
 
-  slices = target.slices
-  var scores = Scores.new(design, slices)
   stride = stride_for(design.tube.size)
-  var rows: List<List<i32>> = [List.filled(if design.may_turn { 2 * stride } else { stride }, 0)]
-  spec scorer = scores.scorer
-  for at, repeats in slices.repeats {
-    invariant scores.slices == slices, is_like(scores.scorer, scorer)
-    invariant rows.size == slices.repeats[..at].sum() + 1
+  var walk = ScoreWalk.new(design, target)
+  var rows: List<List<i32>> = [List.filled(ways_for(design), 0)]
+  for slice in 0..target.slices.repeats.sum() {
+    invariant identical(walk.target, target), identical(walk.design, design), walk.edge == slice
+    invariant rows.size == slice + 1
     invariant every edge, row in rows { are_totals(target, design.may_turn, row, edge) }
 
-    scores.prepare(at)
-    latest = scores.row(at)
-    for done in 0..repeats {
-      invariant rows.size == slices.repeats[..at].sum() + done + 1
-      invariant every edge, row in rows { are_totals(target, design.may_turn, row, edge) }
-
-      slice = rows.size - 1
-      proof slice_is_stored(slices.repeats, at, slice)
-      prove every way, score in latest {
-        score == target.slice_score(slice, opening_of(way, stride), way >= stride)
-      } by {
-        unfold target.slice_score(slice, opening_of(way, stride), way >= stride)
-      }
-
-      next = added(rows[slice], latest)
-      prove every way, total in next {
-        total == mismatch_of(target, 0, slice + 1, opening_of(way, stride), way >= stride)
-      }
-
-      rows.push(next)
+    walk.advance()
+    next = added(rows[slice], walk.row())
+    prove every way, total in next {
+      total == mismatch_of(target, 0, slice + 1, opening_of(way, stride), way >= stride)
     }
+
+    rows.push(next)
   }
 
   Totals { target, may_turn: design.may_turn, stride, rows }
