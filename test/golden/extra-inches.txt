@@ -1,4 +1,0 @@
-SSSNNRNS
-WWWSSNSW
-RRRWWSWR
-NNNRRWRN

@@ -1,4 +1,0 @@
-RRRWWWRRRRNW
-RRRRRRRRRNWR
-NNNRRRNNNWRR
-WWWNNNWWWRRN

@@ -1,3 +1,0 @@
-AAAAABBBBBBBBBCCCAAAAABBBBBBBCCCCC
-BBBBBCCCCCCCCCAAABBBBBCCCCCCCAAAAA
-CCCCCAAAAAAAAABBBCCCCCAAAAAAABBBBB
