@@ -148,6 +148,15 @@ test "a plan keeps to the fabric that I have, and says what's spare" with scenar
   })
 }
 
+test "a fabric that I have and don't use adds the spare column, from a sketch or its preview"
+    with scenarios {
+  with_tool(() => {
+    (design, expected) = (golden("unused-fabric.quilt"), golden_plan("unused-fabric.out"))
+    expect run_design(design, golden("unused-fabric.txt")) == expected
+    expect run_design(design, read_file_bytes("out.png") else panic("it was saved")) == expected
+  })
+}
+
 test "a limit that no plan meets is explained, and no preview is saved" with scenarios {
   with_tool(() => {
     expect run_design("width 15\nwidths 3\nfabric-width 10\n{four_strips}tubes 2", diagonal_sketch)
@@ -185,6 +194,7 @@ test "each length of fabric takes the extra once, and precut strips take none" w
     ("extra-centimeters", "three-fabrics"),
     ("extra-have", "four-fabrics"),
     ("extra-fitted", "four-fabrics"),
+    ("extra-short", "four-fabrics"),
   )
 
   with_tool(() => {
@@ -227,6 +237,7 @@ test "a fitted plan that leaves enough for the extra is kept, with its preview" 
 
     printed = run_design("{design}extra 2 1/2", sketch).stdout
     expect printed.contains("N       Night       3       10 in      none    0 in\n")
+    expect printed == golden_plan("extra-kept.out").stdout  // Three other plans score as well.
     expect printed.cut_text("1. CUT").0 == without.cut_text("1. CUT").0
     expect printed.cut_text("2. SEW").1 == without.cut_text("2. SEW").1
     expect read_file_bytes("out.png") == preview
@@ -353,6 +364,16 @@ test "mistakes, and widths that don't add up, come before a limit that's too low
       == refusal(2, "picture: line 1: no fabric has the letter 'X'")
     expect run_design("width 8\nwidths 3\n{four_strips}have N 1 in", diagonal_sketch)
       == refusal(1, "no mix of the widths adds up to 8 in. Try a quilt of 6 in or 9 in")
+  })
+}
+
+test "a mistake in the picture comes before widths that don't add up" with scenarios {
+  with_tool(() => {
+    design = "width 8\nwidths 3\n{four_strips}"
+    expect run_design(design, diagonal_sketch)
+      == refusal(1, "no mix of the widths adds up to 8 in. Try a quilt of 6 in or 9 in")
+    expect run_design(design, "WRNS\nRNS\n")
+      == refusal(2, "picture: line 2: this row isn't as long as the first one")
   })
 }
 

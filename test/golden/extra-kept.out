@@ -1,0 +1,49 @@
+BARGELLO QUILT, 15 in wide and 8 in tall
+It has 6 columns of 4 patches. Every seam is 1/4 in, and every size to cut allows for that.
+Planned to fit 4 tubes. With no limit, it would take 5.
+
+1. CUT THE STRIPS
+Cut each strip 2 1/2 in wide, across the fabric. It has to be 6 in long once it's trimmed.
+Each length of fabric has 2 1/2 in extra for shrinkage and squaring up. Buy more for the backing and binding.
+
+Letter  Fabric      Strips  They take  Buy     Spare
+W       Cream       3       10 in      3/8 yd  3 1/2 in
+R       Red         3       10 in      3/8 yd  3 1/2 in
+N       Night       3       10 in      none    0 in
+S       Cornflower  3       10 in      3/8 yd  3 1/2 in
+
+2. SEW 3 TUBES
+For each tube, join these strips along their long edges, in order, and press the seams one way.
+Chalk a line along the back of strip 1, to count from. Then sew strip 4 to strip 1.
+
+Strip  Letter  Fabric
+1      W       Cream
+2      R       Red
+3      N       Night
+4      S       Cornflower
+
+3. SLICE THE RINGS
+Lay each tube flat, and cut across its seams. Label each ring with its column.
+
+Tube  Cut width  Rings  For columns
+1     3 1/2 in   1      4
+1     2 1/2 in   1      1
+2     3 1/2 in   1      5
+2     2 1/2 in   1      2
+3     3 1/2 in   1      6
+3     2 1/2 in   1      3
+
+4. OPEN THE RINGS
+Unpick one seam of each ring, and don't cut it. Lay the columns out face up, from left to right.
+
+Column  Finished width  Unpick between  Top strip  Way up   Fabrics from the top
+1       2 in            4 and 1         1          upright  WRNS
+2       2 in            1 and 2         2          upright  RNSW
+3       2 in            2 and 3         3          upright  NSWR
+4       3 in            3 and 4         4          upright  SWRN
+5       3 in            2 and 3         3          upright  NSWR
+6       3 in            1 and 2         2          upright  RNSW
+
+5. JOIN THE COLUMNS
+Sew them together in order, matching the seams.
+The top now measures 15 1/2 in by 8 1/2 in, with a seam allowance all round for the binding.

@@ -1,0 +1,3 @@
+WWWWRRRNNNWW
+RRRRNNNWWWRR
+NNNNWWWRRRNN
