@@ -1,36 +1,7 @@
 import random
 import ./length { Length }
 import ./plan { Column }
-import ./samples { inch, small_design }
-
-// Cuts columns of these widths in inches, with seams of 1/4 inch.
-fn cutting_for(inches: [Int], fabric_width: Length) -> Cutting {
-  columns = inches.map(width => Column { opening: 0, is_turned: false, width: width * inch })
-  design = Design { ..small_design(), fabric_width, min_step: 0, quilt_width: inches.sum() * inch }
-  cut_rings(Plan.of(design, columns) else panic("the columns are allowed"))
-}
-
-test "a tube can be used to its very end, and no further" {
-  expect cutting_for([1, 2, 3], 3000).tubes == 1
-  expect cutting_for([1, 2, 3], 2999).tubes == 2
-}
-
-test "narrow rings fill what the wide ones leave" {
-  expect cutting_for([1, 1, 3, 3], 5 * inch) == Cutting {
-    tubes: 2,
-    rings: [
-      Ring { column: 2, cut_width: 1400, tube: 0 },
-      Ring { column: 3, cut_width: 1400, tube: 1 },
-      Ring { column: 0, cut_width: 600, tube: 0 },
-      Ring { column: 1, cut_width: 600, tube: 1 },
-    ],
-    is_fewest: true,
-  }
-}
-
-test "a ring is never pieced from the ends of two tubes" {
-  expect cutting_for([3, 3, 3], 6 * inch).tubes == 3
-}
+import ./samples { small_design }
 
 // Cuts rings of these widths from tubes of this length, all in ticks.
 fn cutting_of(cut_widths: [Int], fabric_width: Length, budget: Budget = full_budget) -> Cutting {
@@ -49,6 +20,28 @@ fn plan_of(cut_widths: [Int], fabric_width: Length) -> Plan {
   }
 
   Plan.of(design, columns) else panic("the columns are allowed")
+}
+
+test "a tube can be used to its very end, and no further" {
+  expect cutting_of([600, 1000, 1400], 3000).tubes == 1
+  expect cutting_of([600, 1000, 1400], 2999).tubes == 2
+}
+
+test "narrow rings fill what the wide ones leave" {
+  expect cutting_of([600, 600, 1400, 1400], 2000) == Cutting {
+    tubes: 2,
+    rings: [
+      Ring { column: 2, cut_width: 1400, tube: 0 },
+      Ring { column: 3, cut_width: 1400, tube: 1 },
+      Ring { column: 0, cut_width: 600, tube: 0 },
+      Ring { column: 1, cut_width: 600, tube: 1 },
+    ],
+    is_fewest: true,
+  }
+}
+
+test "a ring is never pieced from the ends of two tubes" {
+  expect cutting_of([1400, 1400, 1400], 2400).tubes == 3
 }
 
 // Tries every order of the rings, and starts a new tube whenever one doesn't fit. For each set of
@@ -80,7 +73,8 @@ fn plain_first_fit(cut_widths: [Int], length: Int) -> List<Int> {
   tubes
 }
 
-fn expect_the_tickets_order(cutting: Cutting) {
+// NOTES.md gives this order.
+fn expect_table_order(cutting: Cutting) {
   // Of two tubes, the one with more of the widest rings comes first, and so on.
   contents = List.filled_by(cutting.tubes, tube => {
     cutting.rings.filter(ring => ring.tube == tube).map(ring => ring.cut_width)
@@ -118,7 +112,7 @@ test "any few rings take the fewest tubes, and are listed in order" (seed: u64) 
     (rings, length) = few_rings(edit rng)
     cutting = cutting_of(rings, length)
     expect cutting.tubes == plain_fewest_tubes(rings, length) and cutting.is_fewest
-    expect_the_tickets_order(cutting)
+    expect_table_order(cutting)
     expect_no_worse_than_first_fit(cutting, rings, length)
   }
 }
@@ -129,7 +123,7 @@ test "a search that gives up says so, and is no worse than first fit" (seed: u64
     (rings, length) = few_rings(edit rng)
     cutting = cutting_of(rings, length, Budget { steps: rng.below(1 << rng.below(20)) })
     if cutting.is_fewest { expect cutting.tubes == plain_fewest_tubes(rings, length) }
-    expect_the_tickets_order(cutting)
+    expect_table_order(cutting)
     expect_no_worse_than_first_fit(cutting, rings, length)
   }
 }
@@ -158,6 +152,6 @@ test "a limit is kept whenever the search gives up, and the rings are listed in 
     (plan, budget) = (plan_of(rings, length), Budget { steps: rng.below(1 << rng.below(16)) })
     (first_try, cutting) = (cut_rings(plan, budget), cut_rings_within(plan, limit, budget))
     expect cutting.tubes == limit and (first_try.tubes > limit or cutting == first_try)
-    expect_the_tickets_order(cutting)
+    expect_table_order(cutting)
   }
 }

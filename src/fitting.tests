@@ -4,8 +4,8 @@ import ./picture { Picture }
 import ./samples { inch, random_design, random_picture, small_design, tight_design }
 import ./score { Scores }
 
-// The plain search is from the ticket's words, in ticks. It shares only the rows of scores with the
-// real one, and measures steps by walking round the tube.
+// The plain search follows README.md's words for column order, in ticks. It shares only the rows
+// of scores with the real one, and measures steps by walking round the tube.
 data Plain { design: Design, slice_width: Int, scores: List<List<i32>> }
 
 // How far a plan has got: its width, its last opening, and the tubes and the room that are left.

@@ -73,12 +73,12 @@ pub fn decode(file: [u8]) -> Picture fails Problem {
   stored = Picture { width: header.width, height: header.height, bytes }
   match orientation_in(chunks.exif else []) catch _ { 1 } {
     2 => mirrored(stored)
-    3 => turned(turned(stored))
-    4 => turned(turned(mirrored(stored)))
-    5 => mirrored(turned(stored))
-    6 => turned(stored)
-    7 => turned(mirrored(stored))
-    8 => turned(turned(turned(stored)))
+    3 => rotated(rotated(stored))
+    4 => rotated(rotated(mirrored(stored)))
+    5 => mirrored(rotated(stored))
+    6 => rotated(stored)
+    7 => rotated(mirrored(stored))
+    8 => rotated(rotated(rotated(stored)))
     else => stored
   }
 }
@@ -115,8 +115,8 @@ fn mirrored(picture: Picture) -> Picture {
   Picture { ..picture, bytes }
 }
 
-// Turns it a quarter of the way round, clockwise.
-fn turned(picture: Picture) -> Picture {
+// Rotates it a quarter of the way round, clockwise.
+fn rotated(picture: Picture) -> Picture {
   var bytes = List<u8>()
   for x in 0..picture.width {
     for y in reverse 0..picture.height { bytes.extend(pixel_at(picture, x, y)) }
