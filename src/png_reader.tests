@@ -7,26 +7,10 @@ import ./picture { Picture }
 import ./plain_reader
 import ./plain_writer { Indexed }
 import ./png_format { ColorType, Header }
-import ./png_writer { put_chunk }
 import ./random_exif { Entry, exif_of, random_exif }
-import ./random_streams { stream_in_blocks }
-
-// Builds a file from rows that each start with their filter.
-fn file_of(
-  size: (u32, u32),
-  depth: u8,
-  color_type: ColorType,
-  rows: [u8],
-  extras: [(Text, List<u8>)] = [],
-  interlace: u8 = 0,
-) -> List<u8> {
-  var file = copy signature[..]
-  header = concat([size.0.be_bytes(), size.1.be_bytes(), [depth, color_type.code, 0, 0, interlace]])
-  put_chunk(edit file, "IHDR", header)
-  for (kind, contents) in extras { put_chunk(edit file, kind, contents) }
-  put_chunk(edit file, "IDAT", plain_writer.compress(rows))
-  put_chunk(edit file, "IEND", [])
-  file
+import ./sample_pngs {
+  Chunk, Look, file_for, file_from, file_in_blocks, file_of, header_chunk, header_of, random_file,
+  rows_chunk,
 }
 
 fn problem_in(file: [u8]) -> Problem? {
@@ -82,7 +66,8 @@ test "white is transparent even if its unused bits are set" {
 
 test "an interlaced picture is put back in order" {
   rows: List<u8> = [0, 1, 0, 3, 0, 7, 9, 0, 2, 0, 8, 0, 4, 5, 6]
-  expect reds(file_of((3, 3), 8, :gray, rows, interlace: 1)) == [1, 2, 3, 4, 5, 6, 7, 8, 9]
+  header = header_of((3, 3), 8, :gray, is_interlaced: true)
+  expect reds(file_for(header, [], [rows_chunk(rows)])) == [1, 2, 3, 4, 5, 6, 7, 8, 9]
 }
 
 test "what the writer makes reads back" (rows: List<[Bool; 5]>) {
@@ -104,8 +89,7 @@ test "a file that breaks the format is refused" {
 }
 
 test "a sound chunk that holds a broken header or stream is refused" {
-  sound = file_of((1, 1), 8, :gray, [0, 9])
-  (header, stream) = (sound[16..29], plain_writer.compress([0, 9]))
+  (header, stream) = (header_chunk(header_of((1, 1), 8, :gray)).1, rows_chunk([0, 9]).1)
   (bad_header, bad_stream) = each(
     (copy header[..12], copy stream),
     (concat([header[..9], [1], header[10..]]), copy stream),  // There's no such color type.
@@ -114,11 +98,7 @@ test "a sound chunk that holds a broken header or stream is refused" {
     (copy header, concat([stream[..stream.size - 1], [~stream[stream.size - 1]]])),
   )
 
-  var file = copy signature[..]
-  put_chunk(edit file, "IHDR", bad_header)
-  put_chunk(edit file, "IDAT", bad_stream)
-  put_chunk(edit file, "IEND", [])
-  expect decode(file) fails :damaged
+  expect decode(file_from([("IHDR", bad_header), ("IDAT", bad_stream)])) fails :damaged
 }
 
 test "a header alone can't ask for memory" {
@@ -149,11 +129,10 @@ test "no picture makes it panic" (
   transparency: List<u8>,
   filter: u8,
 ) {
-  header = Header { width: size.0, height: size.1, depth: 1 << power, color_type, is_interlaced }
+  header = header_of((size.0, size.1), 1 << power, color_type, is_interlaced)
   count = header.passes().sum(pass => header.rows_in(pass) * (1 + header.row_size(pass)))
   rows = List.filled_by(count, at => u8((at + filter) % 5))
-  extras: List<(Text, List<u8>)> = [("PLTE", palette), ("tRNS", transparency)]
-  file = file_of(size, u8(1 << power), color_type, rows, extras, u8(Int(is_interlaced)))
+  file = file_for(header, [("PLTE", palette), ("tRNS", transparency)], [rows_chunk(rows)])
   _ = decode(file) catch _ { return }
 }
 
@@ -172,81 +151,44 @@ test "a pixel is transparent just if it has the named color, in the bits that it
   samples = key.map(level => level ^ (Int(rng.below(3) == 0) << rng.below(depth)))
 
   row = samples.flat_map(level => copy u16(level << (16 - depth)).be_bytes()[..depth.ceil_div(8)])
-  extras: List<(Text, List<u8>)> = [("tRNS", named.flat_map(level => copy level.be_bytes()[..]))]
-  pixel = decode(file_of((1, 1), u8(depth), color_type, concat([[0], row]), extras)).bytes
+  transparency: Chunk = ("tRNS", named.flat_map(level => copy level.be_bytes()[..]))
+  pixel = decode(file_of((1, 1), depth, color_type, concat([[0], row]), [transparency])).bytes
   expect pixel[3] == if samples == key { 0 } else { 255 }
 }
 
-// Most bytes are zero, so with Up or Paeth most pixels are the same as above.
-fn random_file(
-  edit rng: random.Rng,
-  size: (u32, u32),
-  color_type: ColorType,
-  depth: u8,
-) -> List<u8> {
-  is_interlaced = rng.below(4) == 0
-  header = Header { width: size.0, height: size.1, depth, color_type, is_interlaced }
-  rarity = 1 << rng.below(9)
-  var rows = List<u8>()
-  for pass in header.passes() {
-    for _ in 0..header.rows_in(pass) {
-      rows.push(u8([0, 1, 2, 2, 3, 4, 4][rng.below(7)]))
-      for _ in 0..header.row_size(pass) {
-        rows.push(u8(if rng.below(rarity) == 0 { rng.below(256) } else { 0 }))
-      }
-    }
-  }
-
-  palette = List.filled_by(3 * (256 - rng.below(2) * rng.below(256)), _ => u8(rng.below(256)))
-  clear = if color_type is :indexed {
-    rng.below(256)
-  } else {
-    rng.below(2) * 2 * color_type.channels
-  }
-
-  var extras: List<(Text, List<u8>)> = [("PLTE", palette), ("tRNS", List.filled(clear, 0))]
-  if rng.below(2) == 0 {
-    extras.push(("eXIf", random_exif(edit rng, 1 + rng.below(8))))
-  }
-
-  file_of(size, depth, color_type, rows, extras, u8(Int(is_interlaced)))
+fn random_header(edit rng: random.Rng, color_type: ColorType, largest: (Size, Size)) -> Header {
+  depth = (1 << rng.below(5)).clamp(color_type.min_depth, color_type.max_depth)
+  size = (1 + rng.below(largest.0), 1 + rng.below(largest.1))
+  header_of(size, depth, color_type, rng.below(4) == 0)
 }
 
 test "any picture is read as the plain reader reads it" (color_type: ColorType, seed: u32) {
   var rng = random.new(seed)
-  depth = u8((1 << rng.below(5)).clamp(color_type.min_depth, color_type.max_depth))
-  file = random_file(edit rng, (u32(1 + rng.below(150)), u32(1 + rng.below(20))), color_type, depth)
-  _ = decode(file) catch _ { return }
+  header = random_header(edit rng, color_type, (150, 20))
+  _ = decode(random_file(edit rng, header, :sparse)) catch _ { return }
 }
 
 test "a picture can take several pieces" {
   var rng = random.new(each(0..4))
-  _ = decode(random_file(edit rng, (300, 170), each(ColorType.rgb, :rgba), 8))
+  header = header_of((300, 170), 8, each(ColorType.rgb, :rgba), rng.below(4) == 0)
+  _ = decode(random_file(edit rng, header, :sparse))
 }
+
+const long_chunk_of_rows: Chunk = ("IDAT", List.filled(100_000, 0))
 
 test "a chunk that describes the picture is refused, even far past its rows" {
-  file = file_of((1, 1), 8, :indexed, List.filled(2, 0), [("PLTE", [1, 2, 3])])
-  var later = copy file[..file.size - 12]
-  put_chunk(edit later, "IDAT", List.filled(100_000, 0))
-  put_chunk(edit later, "PLTE", [7, 8, 9])
-  put_chunk(edit later, "IEND", [])
-  expect decode(later) fails :damaged
-}
-
-fn file_from(chunks: [(Text, List<u8>)]) -> List<u8> {
-  var file = copy signature[..]
-  for (kind, contents) in chunks { put_chunk(edit file, kind, contents) }
-  put_chunk(edit file, "IEND", [])
-  file
+  later: List<Chunk> = [rows_chunk([0, 0]), long_chunk_of_rows, ("PLTE", [7, 8, 9])]
+  file = file_for(header_of((1, 1), 8, :indexed), [("PLTE", [1, 2, 3])], later)
+  expect decode(file) fails :damaged
 }
 
 // The chunks of a sound picture of one pixel, which is half transparent.
-fn sound_chunks() -> List<(Text, List<u8>)> {
+fn sound_chunks() -> List<Chunk> {
   [
-    ("IHDR", [0, 0, 0, 1, 0, 0, 0, 1, 8, ColorType.indexed.code, 0, 0, 0]),
+    header_chunk(header_of((1, 1), 8, :indexed)),
     ("PLTE", [20, 40, 60]),
     ("tRNS", [128]),
-    ("IDAT", plain_writer.compress([0, 0])),
+    rows_chunk([0, 0]),
   ]
 }
 
@@ -267,7 +209,7 @@ test "a palette of megabytes is refused without being held" {
   expect problem_in_a_megabyte(file_from(chunks)) == :damaged
 }
 
-test "no extra chunk changes the picture, or is held" (seed: u32) {
+test "no added chunk changes the picture, or is held" (seed: u32) {
   var rng = random.new(seed), chunks = sound_chunks()
   kind = ["IHDR", "PLTE", "tRNS", "IDAT", "tEXt"][rng.below(5)]
   size = if rng.below(4) == 0 { rng.below(2 << 20) } else { 3 * rng.below(6) }
@@ -316,7 +258,7 @@ fn file_stored_as(upright: [List<u8>], orientation: Int, exif: [u8]) -> List<u8>
     }
   }
 
-  file_of((u32(size.0), u32(size.1)), 8, :gray, rows, [("eXIf", copy exif)])
+  file_of(size, 8, :gray, rows, [("eXIf", copy exif)])
 }
 
 // The slices are all that a plan and its preview know of the picture.
@@ -334,20 +276,17 @@ test "a picture has the same slices however it's stored, if its tag says how" (s
 }
 
 // The chunks go before and after the rows of a picture that has 1 on the left and 2 on the right.
-fn file_between(before: [(Text, List<u8>)], after: [(Text, List<u8>)] = []) -> List<u8> {
-  var chunks: List<(Text, List<u8>)> = [("IHDR", [0, 0, 0, 2, 0, 0, 0, 1, 8, 0, 0, 0, 0])]
-  chunks.extend(before)
-  chunks.push(("IDAT", plain_writer.compress([0, 1, 2])))
-  chunks.extend(after)
-  file_from(chunks)
+fn file_between(before: [Chunk], after: [Chunk] = []) -> List<u8> {
+  var rest: List<Chunk> = [rows_chunk([0, 1, 2])]
+  rest.extend(after)
+  file_for(header_of((2, 1), 8, :gray), before, rest)
 }
 
 const mirror_entry = Entry { value: 2 }
 
 test "only the first eXIf chunk counts, and only before the rows" {
-  mirror: (Text, List<u8>) = ("eXIf", exif_of(:big, [mirror_entry]))
-  other: (Text, List<u8>) =
-    ("eXIf", each(exif_of(:big, [Entry { value: 1 }]), exif_of(:big, []), []))
+  mirror: Chunk = ("eXIf", exif_of(:big, [mirror_entry]))
+  other: Chunk = ("eXIf", each(exif_of(:big, [Entry { value: 1 }]), exif_of(:big, []), []))
   expect reds(file_between([mirror, other], [other])) == [2, 1]
   expect reds(file_between([other, mirror])) == [1, 2]
   expect reds(file_between([], [mirror])) == [1, 2]
@@ -385,72 +324,8 @@ test "an orientation is found wherever it is in its chunk, which isn't held" {
 }
 
 test "a file that's cut short is said to be, even if its rows are damaged too" {
-  file = file_of((1, 1), 8, :gray, [5, 0])
-  var longer = copy file[..file.size - 12]
-  put_chunk(edit longer, "IDAT", List.filled(100_000, 0))
-  expect decode(longer) fails :cut_short
-}
-
-// Noise with every filter, which takes several segments. It may have a row too many or too few.
-fn file_in_blocks(edit rng: random.Rng, extra_rows: Int) -> List<u8> {
-  (width, height) = (1 + rng.below(120), 2 + rng.below(60))
-  var rows = List<u8>()
-  for _ in 0..height + extra_rows {
-    rows.push(u8(rng.below(5)))
-    for _ in 0..3 * width { rows.push(u8(rng.below(256))) }
-  }
-
-  var file = copy file_of((u32(width), u32(height)), 8, :rgb, [])[..33]
-  for part in stream_in_blocks(rows, 500 + rng.below(1500)).chunks(1 + rng.below(9000)) {
-    put_chunk(edit file, "IDAT", part)
-  }
-
-  put_chunk(edit file, "IEND", [])
-  file
-}
-
-// A drawing has bands of rows that are alike, in a few flat colors. Any other picture is noise.
-fn file_of_kind(edit rng: random.Rng, header: Header, is_drawing: Bool) -> List<u8> {
-  back = header.pixel_bits().ceil_div(8)
-  var rows = List<u8>()
-  for pass in header.passes() {
-    var row = List.filled(header.row_size(pass), u8(0))
-    for _ in 0..header.rows_in(pass) {
-      if not is_drawing {
-        for edit byte in row { byte = u8(rng.below(256)) }
-      } else if rng.below(8) == 0 {
-        color = List.filled_by(back, _ => u8(rng.below(256)))
-        left = rng.below(row.size / back)
-        for x in left..=left + rng.below(row.size / back - left) {
-          row.chunk(x, back).copy_from(color)
-        }
-      }
-
-      rows.push(u8(if is_drawing { 0 } else { rng.below(5) }))
-      rows.extend(row)
-    }
-  }
-
-  var extras = List<(Text, List<u8>)>()
-  if header.color_type is :indexed {
-    extras.push(("PLTE", List.filled_by(3 * 256, _ => u8(rng.below(256)))))
-    extras.push(("tRNS", List.filled_by(rng.below(256), _ => u8(rng.below(256)))))
-  }
-
-  if rng.below(2) == 0 {
-    extras.push(("eXIf", random_exif(edit rng, 1 + rng.below(8))))
-  }
-
-  size = (u32(header.width), u32(header.height))
-  interlace = u8(Int(header.is_interlaced))
-  var file = file_of(size, u8(header.depth), header.color_type, rows, extras, interlace)
-  if is_drawing and rng.below(2) == 0 { return file }
-
-  // Only a stream in blocks has segments that can be read ahead.
-  file.truncate((file.find_bytes("IDAT") else panic("it has rows")) - 4)
-  put_chunk(edit file, "IDAT", stream_in_blocks(rows, 300 + rng.below(1500)))
-  put_chunk(edit file, "IEND", [])
-  file
+  file = file_for(header_of((1, 1), 8, :gray), [], [rows_chunk([5, 0]), long_chunk_of_rows])
+  expect decode(file[..file.size - 12]) fails :cut_short  // Only the last chunk is missing.
 }
 
 fn plain_slices(file: [u8], size: (Size, Size) = (7, 5)) -> Slices? {
@@ -489,8 +364,8 @@ test "workers that take and finish jobs in any order read the same picture" (see
   expect read_in_any_order(edit rng, file, (7, 5)) == plain_slices(file)
 }
 
-fn expect_shared_alike(edit rng: random.Rng, header: Header, is_drawing: Bool) {
-  file = file_of_kind(edit rng, header, is_drawing)
+fn expect_shared_alike(edit rng: random.Rng, header: Header, look: Look) {
+  file = random_file(edit rng, header, look)
   for size in [(header.width, header.height), (7, 5)] {
     expected = plain_slices(file, size)
     expect expected is not none and read_in_any_order(edit rng, file, size) == expected
@@ -503,24 +378,20 @@ test "workers share every kind of picture, as noise and as a drawing" {
 
   var rng = random.new(depth)
   width = 1 + 1200 / (depth * color_type.channels)
-  header = Header { width, height: 45, depth, color_type, is_interlaced: each(false, true) }
-  expect_shared_alike(edit rng, header, each(false, true))
+  header = header_of((width, 45), depth, color_type, is_interlaced: each(false, true))
+  expect_shared_alike(edit rng, header, each(Look.noise, :drawing))
 }
 
 test "workers share a picture of any size" (color_type: ColorType, is_drawing: Bool, seed: u32) {
   var rng = random.new(seed)
-  depth = (1 << rng.below(5)).clamp(color_type.min_depth, color_type.max_depth)
-  (width, height) = (1 + rng.below(120), 1 + rng.below(60))
-  header = Header { width, height, depth, color_type, is_interlaced: rng.below(4) == 0 }
-  expect_shared_alike(edit rng, header, is_drawing)
+  header = random_header(edit rng, color_type, (120, 60))
+  expect_shared_alike(edit rng, header, if is_drawing { :drawing } else { :noise })
 }
 
 test "several cores share a gray picture, one with a palette, and a drawing" {
   var rng = random.new(1)
-  (color_type, is_drawing) =
-    each((ColorType.gray, false), (ColorType.indexed, false), (ColorType.rgba, true))
-  header = Header { width: 90, height: 70, depth: 8, color_type, is_interlaced: false }
-  file = file_of_kind(edit rng, header, is_drawing)
+  (color_type, look) = each((ColorType.gray, Look.noise), (:indexed, :noise), (:rgba, :drawing))
+  file = random_file(edit rng, header_of((90, 70), 8, color_type), look)
   expected = plain_slices(file)
   simulate(() => {
     expect read_bytes(file, Sharing { workers: 3, segment_size: 1000 }, 7, 5) == expected
