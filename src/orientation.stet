@@ -2,7 +2,7 @@
 //
 // An average is the same whichever way up its pixels are. So the picture is sliced as it's stored,
 // and only its cells are moved.
-import ./slices { Cell, Slices }
+import ./slices { Cell, Slices, is_repeat }
 
 // What has to be done to a stored picture, in the order of Exif's numbers from 1. Transposing comes
 // first, and makes its rows into columns. Mirroring swaps left and right, and flipping swaps top
@@ -43,7 +43,7 @@ fn transposed(stored: Slices, height: Size) -> Slices {
   var repeats = List<Size>(), cells = List<Cell>()
   strips = stored.strips
   for strip in 0..strips {
-    if strip > 0 and (strip - 1) * height / strips == ((strip + 1) * height - 1) / strips {
+    if is_repeat(strip, strips, height) {
       repeats[repeats.size - 1] += 1
       continue
     }

@@ -71,6 +71,16 @@ pub inline fn Slices.cells_of(self, at: Size) -> [Cell] {
   @cells.chunk(at, @strips)
 }
 
+// With a line of `pixels` divided into `cells`, whether a cell lies wholly in the same pixel as the
+// one before it. The two are then alike.
+pub inline fn is_repeat(cell: Size, cells: Size, pixels: Size) -> Bool {
+  require cells >= 1, pixels >= 1
+
+  claim result == (cell > 0 and (cell - 1) * pixels / cells == ((cell + 1) * pixels - 1) / cells)
+
+  cell > 0 and 2 * pixels <= cells and (cell - 1) * pixels % cells + 2 * pixels <= cells
+}
+
 pub fn Slices.of(picture: Picture, count: Size, strips: Size) -> Slices {
   var slicer = Slicer.new((picture.width, picture.height), count, strips)
   slicer.add_picture(picture.bytes)
@@ -133,11 +143,11 @@ pub fn Slicer.new(size: (Size, Size), count: Size, strips: Size) -> Slicer {
   repeats.reserve(min(count, 2 * width))
   footprint_of_slice.reserve(count)
   for slice in 0..count {
-    (start, end) = (slice * width, (slice + 1) * width)
-    (first, last) = (start / count, (end - 1) / count)
-    if first == last and footprints.last()?.first == first {
+    if is_repeat(slice, count, width) {
       repeats[repeats.size - 1] += 1
     } else {
+      (start, end) = (slice * width, (slice + 1) * width)
+      (first, last) = (start / count, (end - 1) / count)
       first_weight = F64(min(end, (first + 1) * count) - start)
       last_weight = F64(if first == last { 0 } else { end - last * count })
       footprints.push(Footprint { first, last, first_weight, last_weight })
@@ -265,37 +275,48 @@ fn Slicer.start_summing(edit self, channels: Channels) {
   @sums = List.filled(channels * @width + 1, 0)  // Any pixel can be read as four sums.
 }
 
-// Moves down past some rows. Each turn takes the part of a row that's in this strip, or some whole
-// rows that are.
+// Moves down past some rows. While changes are followed, `rows` is empty.
 fn Slicer.advance(edit self, rows: [u8], stride: Size, count: Size) {
-  whole = @slices.strips
-  var index = 0, left = whole
+  row_height = @slices.strips
+  var index = 0
   while index < count {
-    weight = min(left, @height - @depth)
-    many = if weight < whole {
-      1
+    rows_that_fit = (@height - @depth) / row_height
+    if rows_that_fit == 0 {
+      @share_row(rows[index * stride..])
+      index += 1
     } else {
-      min(min(count - index, (@height - @depth) / whole), max_rows_at_once)
+      taken = min(rows_that_fit, min(count - index, max_rows_at_once))
+      @add_to_strip(rows[index * stride..], stride, taken, row_height)
+      index += taken
     }
-
-    // All of this strip and the last are in one row. A sideways picture has the quilt's slices for
-    // its strips, and there can be far too many to sum a row for each.
-    is_repeat = @height <= min(left, whole - left)
-    if not @sums.is_empty() and not is_repeat {
-      add_weighted(
-        edit @sums[..@channels * @width],
-        rows[index * stride..],
-        stride,
-        many,
-        i32(weight),
-      )
-    }
-
-    @depth += many * weight
-    left -= weight
-    if left == 0 { (index, left) = (index + many, whole) }
-    if is_repeat { @repeat_strip() } else if @depth == @height { @finish_strip() }
   }
+}
+
+// Moves past a row that goes beyond this strip, and gives each strip its part.
+fn Slicer.share_row(edit self, row: [u8]) {
+  var left = @slices.strips
+  while left > 0 {
+    part = min(left, @height - @depth)
+    left -= part
+
+    // A sideways picture has the quilt's slices for its strips, and there can be far too many to
+    // sum a row for each.
+    if is_repeat(@strip, @slices.strips, @height) {
+      @repeat_strip()
+    } else {
+      @add_to_strip(row, 0, 1, part)
+    }
+  }
+}
+
+// Adds that much of each row's height to the strip, and finishes the strip if that fills it.
+inline fn Slicer.add_to_strip(edit self, rows: [u8], stride: Size, count: RowCount, part: Size) {
+  if not @sums.is_empty() {
+    add_weighted(edit @sums[..@channels * @width], rows, stride, count, i32(part))
+  }
+
+  @depth += count * part
+  if @depth == @height { @finish_strip() }
 }
 
 type RowCount = Int where 1 <= it <= max_rows_at_once
@@ -346,7 +367,7 @@ fn Slicer.finish_strip(edit self) {
 fn Slicer.repeat_strip(edit self) {
   edit cells = @slices.cells[..]
   for at in @strip..cells.size by @slices.strips { cells[at] = cells[at - 1] }
-  (@strip, @depth) = (@strip + 1, 0)
+  @strip += 1
 }
 
 simd fn add_sums<channels>(
