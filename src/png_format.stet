@@ -80,20 +80,20 @@ pub fn Header.has_small_pixels(self) -> Bool { @pixel_bits() <= 8 }
 pub data Colors { palette: List<Pixel> = [], key: [Int; 3]? = none }
 
 // Takes the contents of the palette and transparency chunks.
-pub fn read_colors(header: Header, entries: [u8], extra: [u8]) -> Colors {
+pub fn read_colors(header: Header, entries: [u8], transparency: [u8]) -> Colors {
   match header.color_type {
     :indexed => {
       if entries.size % 3 != 0 { fail Problem.damaged }
       var palette = List<Pixel>()
       for rgb in entries.chunks(3) {
         // Entries past the end of the transparency chunk are opaque.
-        palette.push(pixel_of(rgb[0], rgb[1], rgb[2], extra.get(palette.size) else 255))
+        palette.push(pixel_of(rgb[0], rgb[1], rgb[2], transparency.get(palette.size) else 255))
       }
 
       Colors { palette }
     }
-    :gray if extra.size is 0 | 2 => {
-      key: Int? = if extra.is_empty() { none } else { key_sample(header, extra, 0) }
+    :gray if transparency.size is 0 | 2 => {
+      key: Int? = if transparency.is_empty() { none } else { key_sample(header, transparency, 0) }
       if header.depth == 16 { return Colors { key: key.map(level => [level; 3]) } }
       Colors {
         palette: List.filled_by(1 << header.depth, level => {
@@ -102,21 +102,21 @@ pub fn read_colors(header: Header, entries: [u8], extra: [u8]) -> Colors {
         }),
       }
     }
-    :rgb if extra.size == 6 => Colors {
+    :rgb if transparency.size == 6 => Colors {
       key: [
-        key_sample(header, extra, 0),
-        key_sample(header, extra, 1),
-        key_sample(header, extra, 2),
+        key_sample(header, transparency, 0),
+        key_sample(header, transparency, 1),
+        key_sample(header, transparency, 2),
       ],
     }
-    :gray | :rgb if not extra.is_empty() => fail Problem.damaged
+    :gray | :rgb if not transparency.is_empty() => fail Problem.damaged
     :gray | :rgb | :gray_alpha | :rgba => Colors {}
   }
 }
 
 // The transparent color has 16 bits for each channel, of which only the picture's depth count.
-fn key_sample(header: Header, extra: [u8], channel: Int) -> Int {
-  sample(extra, channel, 16) % (1 << header.depth)
+fn key_sample(header: Header, transparency: [u8], channel: Int) -> Int {
+  sample(transparency, channel, 16) % (1 << header.depth)
 }
 
 pub inline fn small_pixel(colors: Colors, row: [u8], x: Int, depth: Int) -> Pixel {

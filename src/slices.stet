@@ -122,10 +122,10 @@ pub type Slicer {
   depth: Size = 0,
 
   // For each footprint, its total across the current row while changes are followed. The strip's
-  // total is that times the strip's height, and `extra`, which makes up for the rows that were
-  // different.
+  // total is that times the strip's height, plus a correction for the rows that were different or
+  // were summed.
   across: List<Total>,
-  extra: List<Total>,
+  corrections: List<Total>,
   footprint_of_slice: List<u32>,
   changes_left: Int,
 
@@ -166,7 +166,7 @@ pub fn Slicer.new(size: (Size, Size), count: Size, strips: Size) -> Slicer {
     footprints,
     slices: Slices { strips, repeats, cells },
     across: zeros,
-    extra: zeros,
+    corrections: zeros,
     footprint_of_slice,
     changes_left: spare_rows * width,
   }
@@ -246,7 +246,7 @@ inline fn Slicer.follow_change(edit self, x: Size, before: Pixel, now: Pixel) {
     inner = if x == footprint.last { footprint.last_weight } else { F64(@count) }
     weight = if x == footprint.first { footprint.first_weight } else { inner }
     for k in 0..4 { @across[at][k] += change[k] * weight }
-    for k in 0..4 { @extra[at][k] -= change[k] * weight * depth }
+    for k in 0..4 { @corrections[at][k] -= change[k] * weight * depth }
   }
 }
 
@@ -267,7 +267,7 @@ pub fn Slicer.finish(take self) -> Slices {
 
 fn Slicer.start_summing(edit self, channels: Channels) {
   for at, edit total in @across {
-    for k in 0..4 { @extra[at][k] += total[k] * F64(@depth) }
+    for k in 0..4 { @corrections[at][k] += total[k] * F64(@depth) }
     total = [0.0; 4]
   }
 
@@ -344,9 +344,9 @@ simd fn add_weighted(edit sums: [i32], rows: [u8], stride: Size, count: RowCount
 fn Slicer.finish_strip(edit self) {
   if not @sums.is_empty() {
     if @channels == 3 {
-      add_sums<3>(edit @extra, @footprints, @sums, F64(@count))
+      add_sums<3>(edit @corrections, @footprints, @sums, F64(@count))
     } else {
-      add_sums<4>(edit @extra, @footprints, @sums, F64(@count))
+      add_sums<4>(edit @corrections, @footprints, @sums, F64(@count))
     }
 
     @sums.fill(0)
@@ -359,7 +359,7 @@ fn Slicer.finish_strip(edit self) {
     average,
     @across,
     F64(@height),
-    edit @extra,
+    edit @corrections,
   )
   (@strip, @depth) = (@strip + 1, 0)
 }
@@ -395,26 +395,26 @@ simd fn add_sums<channels>(
   }
 }
 
-// Sets every `stride`th cell, and clears `extra` for the next strip.
+// Sets every `stride`th cell, and clears `corrections` for the next strip.
 simd fn write_cells(
   edit cells: [Cell],
   stride: Size,
   average: Average,
   across: [Total],
   height: F64,
-  edit extra: [Total],
+  edit corrections: [Total],
 ) {
-  require extra.size == across.size
+  require corrections.size == across.size
 
   for at in 0..across.size {
     var total = [0.0; 4]
-    for k in 0..4 { total[k] = across[at][k] * height + extra[at][k] }
+    for k in 0..4 { total[k] = across[at][k] * height + corrections[at][k] }
     cells[at * stride] = average.of(total)
-    extra[at] = [0.0; 4]
+    corrections[at] = [0.0; 4]
   }
 }
 
-// Divides by an area, rounding to the nearest. The extra half in `offset` is far more than the
+// Divides by an area, rounding to the nearest. The added half in `offset` is far more than the
 // floats can be off by, and too little to reach the next whole number.
 data Average { scale: Total, offset: Total }
 

@@ -71,10 +71,10 @@ pub simd fn Checksum.add(edit self, bytes: [u8]) {
       for k in 0..16 { weighted[k] += by_place[k] }
     }
 
-    var sum = 0, extra = 0
+    var sum = 0, weighted_sum = 0
     for k in 0..16 { sum += sums[k] }
-    for k in 0..16 { extra += 64 * Int(earlier[k]) + weighted[k] }
-    high = (high + block.size * low + extra) % adler_modulus
+    for k in 0..16 { weighted_sum += 64 * Int(earlier[k]) + weighted[k] }
+    high = (high + block.size * low + weighted_sum) % adler_modulus
     low = (low + sum) % adler_modulus
   }
 
