@@ -214,7 +214,7 @@ pub inline fn Slicer.follow_row<E>(
   }
 
   @changes_left += @width.ceil_div(pixels_per_change)
-  @advance([], 0, 1)
+  @add_row([])
 }
 
 // Returns the first place from `start` where the rows differ, or else their size.
@@ -275,25 +275,25 @@ fn Slicer.start_summing(edit self, channels: Channels) {
   @sums = List.filled(channels * @width + 1, 0)  // Any pixel can be read as four sums.
 }
 
-// Moves down past some rows. While changes are followed, `rows` is empty.
+// Moves down past some rows. Those that fit in a strip together are added to it at once.
 fn Slicer.advance(edit self, rows: [u8], stride: Size, count: Size) {
   row_height = @slices.strips
   var index = 0
   while index < count {
-    rows_that_fit = (@height - @depth) / row_height
-    if rows_that_fit == 0 {
-      @share_row(rows[index * stride..])
-      index += 1
+    together = min(min(count - index, max_rows_at_once), (@height - @depth) / row_height)
+    if together > 1 {
+      @add_to_strip(rows[index * stride..], stride, together, row_height)
+      index += together
     } else {
-      taken = min(rows_that_fit, min(count - index, max_rows_at_once))
-      @add_to_strip(rows[index * stride..], stride, taken, row_height)
-      index += taken
+      @add_row(rows[index * stride..])
+      index += 1
     }
   }
 }
 
-// Moves past a row that goes beyond this strip, and gives each strip its part.
-fn Slicer.share_row(edit self, row: [u8]) {
+// Moves down past one row, and gives each strip that it lies in its part. The row's bytes are only
+// needed once columns are summed.
+inline fn Slicer.add_row(edit self, row: [u8]) {
   var left = @slices.strips
   while left > 0 {
     part = min(left, @height - @depth)
