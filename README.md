@@ -29,7 +29,9 @@ A design has one setting on each line. A line that starts with `#` is a comment.
 
 The `extra` counts once for each fabric in the tube, however many strips and tubes there are, and precut strips lose nothing. "They take" includes it, and "Buy" and "Spare" follow from that total. It changes only those amounts, unless a fabric that you have would run out (below).
 
-With `steps 1 to …` every seam shifts the stripes, so a level stretch of the drawing zigzags. `steps 0 to …` lets it lie flat.
+With `steps 1 to …`, neighbors are always opened at different seams, so a level stretch of the drawing usually zigzags. `steps 0 to …` lets it lie flat. A step doesn't always shift the stripes, though, because a tube can repeat itself. With `tube ABC ABC`, a step of 3 moves nothing.
+
+Give the seam that you'll really sew. If you write `seam 0.65` in a metric design but sew a true quarter inch, each column comes out 0.03 cm too wide, which is about 1 cm over 37 columns.
 
 With `turn yes`, the stripes can jump beside a turned column, because a step is counted between the opened seams, whichever way up the columns are. Even `steps 0 to 0` allows ABCD next to DCBA.
 
@@ -60,13 +62,13 @@ If the best plan is within your limit, you get that plan. Otherwise other column
 
     Planned to fit 2 tubes. With no limit, it would take 3.
 
-Such a fitted plan scores at least as well as any that can be cut within your limit *in column order*: from the first tube until the next ring won't fit, then from the second, and so on. A plan that only fits when its rings are shuffled among the tubes might score better, and isn't looked for. You don't have to cut in column order. The table of rings is made as usual, and never goes over your limit.
+Such a fitted plan scores at least as well as any that can be cut within your limit *in column order*: from the first tube until the next ring won't fit, then from the second, and so on. A plan that only fits when its rings are shuffled among the tubes might score better, and isn't looked for. In about 50 fits of each example, that cost up to 8% of the score for the wave, and about 0.2% for the mountains. You don't have to cut in column order. The table of rings is made as usual, and never goes over your limit.
 
 With an `extra`, you get the plan that you'd get without it, as long as that leaves enough of every fabric. If it was fitted, it then states the limit that it would without the extra. If a length that you have covers its strips but not the extra too, the plan is fitted to fewer tubes or refused, so that you don't run out. Finding that out can take a second fitting, and so twice the times below.
 
 If no plan fits, however it's cut, the program exits with 1. It says how many tubes the quilt needs at least, and which of your lines fall short of that.
 
-Fitting takes under half a second and about 140 MB for the largest ordinary quilt: 120 in or 300 cm wide and 120 strips, with the usual seam, fabric at least 20 in or 50 cm wide, and columns of 1/2 to 4 in by quarters or 1 to 10 cm by halves. It keeps a score for each slice, each strip (counted up to a multiple of 32), and each place along the tubes that the rings up to that slice could end at. Places are as far apart as the largest length that divides every ring. Fitting is refused with exit 1 if that makes **over 100 million scores, or if the scores times the number of widths is over 10 billion**, with at least one place counted for each slice. Near those limits it takes about 5 s, or 400 MB. Fewer widths, rounder ones, a rounder seam and a lower limit all make for fewer scores. For a quarter-inch seam in a metric design, try `seam 0.65` in place of `seam 0.635`.
+Fitting takes under half a second and about 140 MB for the largest ordinary quilt: 120 in or 300 cm wide and 120 strips, with the usual seam, fabric at least 20 in or 50 cm wide, and columns of 1/2 to 4 in by quarters or 1 to 10 cm by halves. It keeps a score for each slice, each strip (counted up to a multiple of 32), and each place along the tubes that the rings up to that slice could end at. Places are as far apart as the largest length that divides every ring. Fitting is refused with exit 1 if that makes **over 100 million scores, or if the scores times the number of widths is over 10 billion**, with at least one place counted for each slice. Near those limits, fits have taken up to 16 s and 447 MB. Fewer widths, rounder ones, a rounder seam and a lower limit all make for fewer scores. For a quarter-inch seam in a metric design, try `seam 0.65` in place of `seam 0.635`, and sew that much, or your quilt will be a little too wide.
 
 ## How it works
 The picture is divided into thin vertical slices (src/slices.stet). Each cell gets a table of sixteen bytes, which say how far each fabric is from its color. A byte shuffle of that table by the tube's order scores up to 64 openings at once, and only the cells that differ from the slice before are scored again (src/score.stet). Dynamic programming then finds the best sequence of openings and widths (src/sweep.stet).
