@@ -9,6 +9,9 @@ const small_sketch: Str = embed "../test/golden/small.txt"
 const small_instructions: Str = embed "../test/golden/small.out"
 const wave_design: Str = embed "../examples/wave.quilt"
 const wave_sketch: Str = embed "../examples/wave.txt"
+const readme: Str = embed "../README.md"
+const readme_design: Str = embed "../examples/ribbon.quilt"
+const readme_sketch: Str = embed "../examples/ribbon.txt"
 const golden_files = embed "../test/golden/"
 
 // These are parts of designs.
@@ -67,6 +70,15 @@ fn sparse_sketch(height: Size, first: (Size, Str), second: (Size, Str)) -> Text 
 test "a plan that was checked by hand" with scenarios {
   with_tool(() => {
     expect run_command("design sketch") == CommandResult { stdout: small_instructions }
+  })
+}
+
+test "README.md shows its first example's files, and two tables of their plan" with scenarios {
+  with_tool(() => {
+    parts = run_design(readme_design, readme_sketch).stdout.split_text("\n\n").list()
+    for shown in [readme_design, readme_sketch, parts[2], parts[8]] {
+      expect readme.contains(shown.lines().map(line => "    {line}\n").join(""))
+    }
   })
 }
 
