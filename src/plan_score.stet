@@ -70,9 +70,6 @@ pub proof fn score_of_one_more(
   claim target.score(earlier + [column])
     == target.score(earlier)
       + column_cost_of(target, left, left + span, column.opening, column.is_turned)
-
-  columns = earlier + [column]
-  prove width_of(columns) == (left + span) * target.slice_width
 }
 
 pub spec fn Target.slice_score(self, slice: Int, opening: Int, is_turned: Bool) -> Int {

@@ -66,8 +66,6 @@ pub inline fn ScoreWalk.row(self) -> [i32] {
   claim result.size == ways_for(@design)
   claim every way, score in result {
     score == @target.slice_score(@edge - 1, opening_of(way, stride), way >= stride)
-  } by {
-    unfold @target.slice_score(@edge - 1, opening_of(way, stride), way >= stride)
   }
 
   proof slice_is_stored(@target.slices.repeats, @scored - 1, @edge - 1)
