@@ -9,7 +9,7 @@ import ./cutting { Cutting, Ring, is_cutting_for, taken_from }
 import ./design { Design }
 import ./grid { Grid, common_size }
 import ./length { Length }
-import ./plan { Column, Plan, is_step, join_one_more, keeps_the_rules, may_be_joined, width_of }
+import ./plan { Column, Plan, is_step, keeps_the_rules, may_be_joined, width_of }
 
 // The tubes that column order has begun, and the length that's left of the last.
 spec fn in_order(design: Design, columns: [Column]) -> (Int, Int) {

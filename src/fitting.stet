@@ -12,7 +12,7 @@ import ./column_order {
 }
 import ./design { Design }
 import ./grid { Grid, max_cells }
-import ./plan { Column, Plan, is_step, join_one_more, may_be_joined, may_follow, step, width_of }
+import ./plan { Column, Plan, join_one_more, may_be_joined, step, width_of }
 import ./plan_score { Target, column_cost_of, score_of_one_more, target_for }
 import ./score { stride_for }
 import ./slices { Slices }

@@ -10,9 +10,7 @@ import cpu/simd512
 import ./design { Design }
 import ./grid { Grid, is_rising, max_cells }
 import ./keys { SpanBits, choice_in, cost_unit, least_of, opening_in, unreachable }
-import ./plan {
-  Column, is_step, join_one_more, keeps_the_rules, may_be_joined, may_follow, width_of,
-}
+import ./plan { Column, join_one_more, keeps_the_rules, may_be_joined, width_of }
 import ./plan_score { Target, column_cost_of, is_best, score_of_one_more }
 import ./score { opening_of, padded, stride_for, ways_for }
 import ./steps { StepRange, Steps, range_is_the_rule }
